@@ -30,7 +30,7 @@ pub fn Value.write(self, edit out: Text) {
   }
 }
 
-pub fn parse(line: Str) -> Record {
+pub fn parse(line: [u8]) -> Record {
   document = json.parse(line) catch e { fail NotARecord { reason: "{e}" } }
   members = document.root().as_object() else fail NotARecord { reason: "it isn't a JSON object" }
   var record = Record()
