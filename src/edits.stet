@@ -13,12 +13,18 @@ pub type Edit =
 pub data Split { field: Text, separator: Text, first: Text, rest: Text } where first != rest
 
 // A way in which a record doesn't have the layout that a change expects.
-pub type Misfit = taken(field: Text) | not_text(field: Text)
+pub type Misfit =
+  | taken(field: Text)
+  | not_text(field: Text)
+  | no_key(field: Text)
+  | repeated_key(field: Text)
 
 pub fn Misfit.message(self) -> Text {
   match self {
     :taken(field) => "the record already has the field {json.quote(field)}"
     :not_text(field) => "the field {json.quote(field)} isn't a string or null"
+    :no_key(field) => "the key {json.quote(field)} is missing or null"
+    :repeated_key(field) => "an earlier record has the same {json.quote(field)}"
   }
 }
 

@@ -1,0 +1,84 @@
+// Moves fields from the records of one file to the records of another that have the same key.
+import json
+import ./edits { Misfit }
+import ./record_files { Fate, Files, RecordFile }
+import ./records { Record, Value }
+
+// A file, and the field that identifies its records.
+pub data Side { file: Text, key: Text }
+
+pub data Move { fields: List<Text>, from: Side, to: Side }
+
+// The fields that were taken from one record, after its key. They're kept as a line of JSON, which
+// is far smaller than a Record.
+type Parcel = waiting(Text) | delivered
+
+// By the canonical JSON of their keys, in the order of the records that they came from.
+type Parcels = Map<Text, Parcel>
+
+// Fields that no record is waiting for get a new one, at the end of the file.
+pub fn Move.apply(self, edit files: Files) {
+  var parcels = @collect(edit files, @from, @to, emptied: :keep)
+  @deliver(edit files, @to, edit parcels)
+  var added = ""
+  for _, parcel in parcels {
+    if parcel is :waiting(line) { added.add("{line}\n") }
+  }
+
+  if added.is_empty() { return }
+  origin = copy files[@from.file].origin
+  edit file = files.get_or_insert(@to.file, RecordFile([], origin))
+  file.contents = Frozen.of(concat([file.contents[..], added]))
+}
+
+// Also removes the records and the file that `apply` would have had to make. Fields that have no
+// record to go back to are dropped, which the caller finds out by applying the move again.
+pub fn Move.undo(self, edit files: Files) {
+  var parcels = @collect(edit files, @to, @from, emptied: :remove)
+  @deliver(edit files, @from, edit parcels)
+  if not parcels.is_empty() and files[@to.file].record_count() == 0 { files.swap_remove(@to.file) }
+}
+
+// Takes the fields out of the records of `source`. `emptied` is what becomes of a record that is
+// then left with just its key.
+fn Move.collect(self, edit files: Files, source: Side, target: Side, emptied: Fate) -> Parcels {
+  var parcels = Parcels()
+  record_files.rewrite(edit files, source.file, record => {
+    if not @fields.any(field => record.has(field)) { return :keep }
+    key = key_of(record, source) else fail Misfit.no_key(source.key)
+    if parcels.has(key) { fail Misfit.repeated_key(source.key) }
+
+    var taken = Map.of_pairs([(target.key, record[source.key])]), line = ""
+    for field in @fields {
+      taken[field] = record.get(field) else continue
+      edits.remove(edit record, field)
+    }
+
+    records.write(taken, edit line)
+    parcels[key] = :waiting(line)
+    if record.size == 1 { emptied } else { :keep }
+  })
+
+  parcels
+}
+
+fn Move.deliver(self, edit files: Files, target: Side, edit parcels: Parcels) {
+  record_files.rewrite(edit files, target.file, record => {
+    if @fields.first_where(field => record.has(field)) is some(field) { fail Misfit.taken(field) }
+    key = key_of(record, target) else return :keep
+    edit parcel = parcels.get(key) else return :keep
+    :waiting(line) = replace(edit parcel, :delivered) else fail Misfit.repeated_key(target.key)
+    taken = records.parse(line) catch _ { panic("`collect` wrote this record") }
+    for field in @fields { record[field] = taken.get(field) else continue }
+    :keep
+  })
+}
+
+// Returns none if the key is missing or null. The keys 1 and 1.0 are the same, and "1" is another.
+fn key_of(record: Record, side: Side) -> Text? {
+  value = try record.get(side.key)
+  if value.is_null() { return none }
+  var written = ""
+  value.write(edit written)
+  json.normalize(written) catch _ { panic("a value is written as JSON") }
+}
