@@ -6,3 +6,13 @@ pub fn files_of(files: [(Str, Str)]) -> Files {
 }
 
 pub fn lines_of(words: Str) -> Text { words.words().map(word => "{word}\n").join("") }
+
+// Returns a steps file with one step for each of these lists of changes.
+pub fn steps_text(changes: [Str]) -> Text {
+  var steps = List<Text>()
+  for index, list in changes {
+    steps.push("\{\"version\":{index + 2},\"about\":\"step {index + 2}\",\"changes\":[{list}]}")
+  }
+
+  "\{\"steps\":[{steps.join(",")}]}"
+}
