@@ -1,0 +1,70 @@
+// A version that's being built. Nothing selects it yet, so a kill at any point harms nothing.
+import file_details
+import io
+import ./marker
+import ./steps { Version }
+
+// `model` is the folder whose permissions it's to have.
+data NewFolder { path: Text, model: Text }
+
+// Each method takes a path in the new version, and one in the data folder for what it's made from.
+pub type Draft { top: read io.Folder, root: Text, folders: List<NewFolder> = [] }
+
+pub fn Draft.new(top: io.Folder, version: Version, model: Str) -> Draft {
+  from top
+
+  var draft = Draft { top, root: marker.root_of(version) }
+  draft.make_folder(copy draft.root, model)
+  draft
+}
+
+pub fn Draft.add_folder(edit self, path: Str, model: Str) { @make_folder("{@root}/{path}", model) }
+
+// A folder stays private until `finish`, when nothing more has to be written in it.
+fn Draft.make_folder(edit self, path: Str, model: Str) {
+  @top.make_folders(path, mode: 0o700, durable: false)
+  @folders.push(NewFolder { path, model })
+}
+
+// A file gets a hard link, so it takes no room, and keeps its owner, its mode and its times.
+pub fn Draft.carry(edit self, path: Str, from: Str, stat: io.Stat) {
+  if stat.kind == :folder { return @add_folder(path, from) }
+  file_details.make_hard_link_in(@top, from, "{@root}/{path}")
+}
+
+// Makes the whole version durable.
+pub fn Draft.finish(take self) {
+  claim if succeeds { io.Folder.sync_tree(path: marker.versions) returned _ }
+
+  for folder in reverse @folders { copy_permissions(@top, folder.model, folder.path) }
+  @top.sync_tree(marker.versions)
+}
+
+// An empty `from` is the data folder itself.
+pub fn copy_permissions(top: io.Folder, from: Str, to: Str) {
+  folder = top.subfolder(to)
+  if from.is_empty() { imitate(top, folder) } else { imitate(top.subfolder(from), folder) }
+}
+
+fn imitate(model: io.Folder, folder: io.Folder) {
+  if not file_details.copy_permissions(model, folder) { fail model.error("", :denied) }
+
+  // That leaves out the set-group-ID and sticky bits.
+  mode = file_details.metadata_of(model).mode
+  if mode > 0o777 { file_details.set_metadata(folder, mode: mode) }
+}
+
+// Removes a version that isn't selected. Its files live on under their other hard links.
+pub fn remove(top: io.Folder, version: Version) {
+  root = marker.root_of(version)
+  top.remove_tree(root) catch io.Error { reason: :denied, .. } {
+    // Nothing can be removed from a read-only folder.
+    for entry in top.walk(root, _ => true) {
+      if entry.stat.kind == :folder {
+        file_details.set_metadata(top, "{root}/{entry.name}", mode: 0o700)
+      }
+    }
+
+    top.remove_tree(root)
+  }
+}

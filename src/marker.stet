@@ -1,0 +1,53 @@
+// The version marker is a symbolic link, `current -> versions/3/files`. The application opens its
+// files through it, so the one rename that changes the version also changes the files.
+import file_details
+import io
+import ./refusals { Refusal }
+import ./steps { Version }
+
+pub const current = "current"
+pub const pending = "current.next"  // The next marker, while its version is being built.
+pub const versions = "versions"
+
+pub fn root_of(version: Version) -> Text { "{versions}/{version}" }
+pub fn files_of(version: Version) -> Text { "{root_of(version)}/files" }
+
+fn version_of(target: [u8]) -> Version? {
+  claim if result is some(version) { files_of(version).bytes == target }
+
+  version = try Version.of(try (try target.split('/').get(1)).to_int())
+  if files_of(version).bytes == target { version } else { none }
+}
+
+// Returns the version that a link selects, or none if nothing has that name.
+pub fn read(top: io.Folder, link: Str) -> Version? {
+  stat = try top.stat(link)
+  if stat.kind == :link and version_of(file_details.link_target_in(top, link)) is some(version) {
+    return version
+  }
+
+  fail Refusal(:folder, "{top.name_of(link)} isn't a link to {versions}/N/files")
+}
+
+// Makes the pending marker, which also shows a later run that this version was never finished.
+pub fn announce(top: io.Folder, version: Version) {
+  file_details.make_symlink_below(top, pending, files_of(version))
+  top.sync()
+}
+
+// Selects the version that was announced.
+pub fn switch(top: io.Folder) { top.rename(pending, current) }
+
+expect version_of("versions/12/files") == 12
+
+test "only the exact spelling is a marker" {
+  target = each(
+    "versions/0/files",
+    "versions/01/files",
+    "versions/1",
+    "/versions/1/files",
+    "v/1/files",
+    "",
+  )
+  expect version_of(target) is none
+}

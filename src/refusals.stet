@@ -1,0 +1,13 @@
+// The ways that a command can stop without doing its job.
+
+pub table Reason | exit_code: u8 {
+  records        | 1  // The records don't allow it.
+  request        | 2  // The command line or the steps file is wrong.
+  newer          | 3
+  busy           | 4
+  folder         | 5  // The folder is damaged, or can't be read or written.
+}
+
+pub data Refusal { reason: Reason, message: Text }
+
+pub fn Refusal.new(reason: Reason, take message: Text) -> Refusal { Refusal { reason, message } }
