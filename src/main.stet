@@ -4,6 +4,7 @@ import io
 import system
 import ./commands
 import ./refusals { Reason, Refusal }
+import ./steps { Step }
 
 // Carries a folder of record files through ordered format changes.
 data Options {
@@ -14,11 +15,18 @@ data Options {
 Options is cli.Cli { wait as "--wait DURATION", command as "COMMAND" }
 
 type Command =
-  | init(folder: cli.File)  // make a folder's files, if it has any, version 1
+  | init(folder: cli.File)                     // make a folder's files, if it has any, version 1
+  | status(folder: cli.File, steps: cli.File)  // show the folder's version, and what remains
+
+fn read_steps(file: cli.File) -> List<Step> {
+  source = io.read(file.path()) catch e { fail Refusal(:request, e.unquoted()) }
+  steps.parse(source) catch e { fail Refusal(:request, "{file}: {e}") }
+}
 
 fn run(options: Options) {
   match options.command {
     :init(folder) => commands.init(folder.path(), options.wait)
+    :status(folder, file) => commands.status(folder.path(), read_steps(file), options.wait)
   }
 }
 

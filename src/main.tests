@@ -4,15 +4,31 @@ import io
 import server/scenarios {
   CommandResult, check_all_or_nothing, check_concurrent, main_host, run_command, write_file,
 }
-import ./helpers { lines_of }
+import ./helpers { lines_of, steps_text }
 
 const people = `{"id":1,"name":"Ada-King","mail":"a@x","fax":7} {"id":2,"name":"Cher"}`
 
-// Runs a test's commands on a machine that has a plain folder, d.
+// Step 3 discards a fax number, and the others lose nothing.
+const changes: List<Text> = [
+  `{"op":"split","file":"people","field":"name","separator":"-","into":["given","family"]}`,
+  `{"op":"drop","file":"people","field":"fax"}`,
+  `{"op":"move","file":"people","fields":["mail"],"key":"id","to_file":"contacts"},`
+    + `{"op":"add","file":"contacts","field":"ok","value":false}`,
+]
+
+// Runs a test's commands on a machine that has a plain folder, d, and the steps file s.
 fn with_plain_folder(scene: fn()) {
-  lines = lines_of(people)
-  files: [(Str, [u8])] = [("d/people", lines), ("d/photos/1.png", "picture")]
+  (lines, known) = (lines_of(people), steps_text(changes.map(list => list[..])))
+  files: [(Str, [u8])] = [("d/people", lines), ("d/photos/1.png", "picture"), ("s", known)]
   scenarios.run(main, autostart: false, files: files, scene)
+}
+
+// The same, after `init`.
+fn with_folder(scene: fn()) {
+  with_plain_folder(() => {
+    expect run_command("init d").exit_code == 0
+    scene()
+  })
 }
 
 // Describes all that's below a folder: names, modes, owners, contents and where links lead.
@@ -109,5 +125,56 @@ test "whatever fails during init, one whole copy is there, and a second run fini
     expect run_command("init d").exit_code == 0
     scenarios.power_loss()
     expect names_in("d") == "current versions" and tree("d/current/") == before
+  })
+}
+
+test "status lists the steps that remain" with scenarios {
+  with_folder(() => {
+    expect run_command("status d s") == CommandResult {
+      stdout: "at version 1 of 4, 3 steps remain\n"
+        + "remains: step 2 (step 2): reversible\n"
+        + "remains: step 3 (step 3): discards information\n"
+        + "remains: step 4 (step 4): reversible if the records allow\n",
+    }
+  })
+}
+
+fn point_marker_at(target: Path) {
+  on_disk(() => {
+    io.remove("d/current")
+    file_details.make_symlink(target, "d/current")
+  })
+}
+
+// The commands that need a steps file.
+const commands_with_steps: List<Text> = ["status d s"]
+
+test "a newer folder is refused, and even its leftovers stay" with scenarios {
+  with_folder(() => {
+    write_file("d/versions/5/files/people", "some future format")
+    point_marker_at("versions/5/files")
+    expect_refusal(each(commands_with_steps), 3, "d is at version 5, but the steps only go up to 4")
+  })
+}
+
+test "a marker that's missing or leads nowhere is refused" with scenarios {
+  with_folder(() => {
+    command = each(commands_with_steps)
+    point_marker_at("versions/2/files")
+    expect_refusal(command, 5, "no such file or folder")
+    point_marker_at("versions/1")
+    expect_refusal(command, 5, "isn't a link to versions/N/files")
+    on_disk(() => io.remove("d/current"))
+    expect_refusal(command, 5, "has no version marker")
+  })
+}
+
+test "a steps file that's wrong or missing is refused" with scenarios {
+  with_folder(() => {
+    command = each(commands_with_steps)
+    write_file("s", steps_text([`{"op":"copy"}`]))
+    expect_refusal(command, 2, "steps[0].changes[0].op")
+    on_disk(() => io.remove("s"))
+    expect_refusal(command, 2, "s: no such file or folder")
   })
 }

@@ -41,6 +41,8 @@ pub fn Step.file_names(self) -> List<Text> {
   names.keys()
 }
 
+pub fn latest(known: [Step]) -> Version { known.size + 1 }
+
 // The step at index i leads to version i + 2.
 pub fn parse(source: [u8]) -> List<Step> {
   document = json.parse(source)
