@@ -1,9 +1,13 @@
 // What each command does, and what it prints.
 import io
 import ./adoption
-import ./data_folder
+import ./data_folder { DataFolder, Successor }
+import ./history { History, Receipt }
 import ./marker
+import ./record_files { BadRecord, Difference, Files }
+import ./refusals { Refusal }
 import ./steps { Step, Version }
+import ./trials
 
 pub fn init(path: Path, wait: Duration) {
   top = io.Folder.open_or_create(path)
@@ -23,6 +27,11 @@ pub fn status(path: Path, known: [Step], wait: Duration) {
 
   folder = data_folder.open(path, known, :look, wait)
   Console.print("at {position(folder.version, known)}")
+  for index, receipt in folder.history.receipts {
+    way_back = if receipt.kept is none { "lost nothing" } else { "the previous files are kept" }
+    Console.print("applied: {title(known[index])}: {way_back}")
+  }
+
   for step in known[folder.version - 1..] {
     Console.print("remains: {title(step)}: {step.outlook().description}")
   }
@@ -32,6 +41,87 @@ pub fn status(path: Path, known: [Step], wait: Duration) {
       "an interrupted run left files behind, which the next upgrade or rollback removes"
     )
   }
+}
+
+pub data Request { path: Path, known: List<Step>, wait: Duration, is_dry_run: Bool }
+
+fn Request.open(self) -> DataFolder {
+  folder = data_folder.open(@path, @known, if @is_dry_run { :look } else { :change }, @wait)
+  say("at {position(folder.version, @known)}")
+  folder
+}
+
+pub fn upgrade(request: Request, to: Version?) {
+  claim if request.is_dry_run {
+    DataFolder.commit never called and DataFolder.sweep never called
+  }
+
+  claim never uses files except [files.read, data_folder.open, DataFolder.commit, DataFolder.sweep]
+
+  var folder = request.open()
+  latest = steps.latest(request.known)
+  target = to else latest
+  if not folder.version <= target <= latest {
+    fail Refusal(:request, "--to has to be from {folder.version} to {latest}")
+  }
+
+  // Trying every step first keeps a folder from being stranded between two releases. A single step
+  // is tried as it's committed.
+  route = request.known[folder.version - 1..target - 1]
+  if request.is_dry_run or route.size > 1 { rehearse_upgrade(folder, route) }
+  if request.is_dry_run { return }
+
+  for step in route {
+    commit_step(edit folder, step)
+    say("committed {position(folder.version, request.known)}")
+  }
+
+  folder.sweep()
+}
+
+fn rehearse_upgrade(folder: DataFolder, route: [Step]) {
+  var files = folder.read(steps.file_names(route))
+  for step in route {
+    count = step.file_names().sum(name => files.get(name)?.record_count() else 0)
+    outcome = match try_step(step, edit files) {
+      none => "loses nothing"
+      some(loss) => "can't be undone at {loss.place()}, so it keeps the previous files"
+    }
+
+    say("tried {title(step)} on {count.with_noun("record", "records")}: {outcome}")
+  }
+}
+
+fn commit_step(edit folder: DataFolder, step: Step) {
+  // The previous files are kept, unless the step has just been undone on these records.
+  claim before DataFolder.commit(_, next) { next.keeps_replaced or trials.advance returned none }
+
+  before = folder.read(step.file_names())
+  var files = copy before
+  is_lossy = try_step(step, edit files) is not none
+  kept = if is_lossy { some(history.kept_files(step, before, files)) } else { none }
+  receipts = folder.history.receipts + [Receipt { fingerprint: step.fingerprint, kept }]
+  folder.commit(Successor {
+    version: step.version,
+    history: History { receipts },
+    replaced: step.file_names(),
+    files,
+    keeps_replaced: is_lossy,
+  })
+}
+
+fn try_step(step: Step, edit files: Files) -> Difference? {
+  trials.advance(step, edit files) catch bad { fail misfit(title(step), bad) }
+}
+
+fn misfit(action: Str, bad: BadRecord) -> Refusal {
+  Refusal(:records, "{action} doesn't fit {bad.file} line {bad.line}: {bad.reason}")
+}
+
+// Prints at once, so that the output of a run that's killed shows how far it got.
+fn say(line: Str) {
+  Console.print(line)
+  _ = Stdout.flush()
 }
 
 fn title(step: Step) -> Text { "step {step.version} ({step.about})" }

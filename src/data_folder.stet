@@ -1,12 +1,26 @@
-// A data folder that has a marker, and is locked for as long as it's open.
+// A data folder that has a marker, and is locked for as long as it's open. Beside the
+// application's files, each version has its history and the files that were kept for a rollback, so
+// the one rename of the marker commits them all.
 import io
+import json
+import ./adoption
+import ./drafts { Draft }
+import ./history { History }
 import ./marker
+import ./record_files { Files, RecordFile }
 import ./refusals { Refusal }
 import ./steps { Step, Version }
 
 pub type Access = look | change
 
-pub type DataFolder { top: io.Folder, _lock: io.Lock, pub readonly version: Version }
+const history_file = "history.json"
+
+pub type DataFolder {
+  top: io.Folder,
+  _lock: io.Lock,
+  pub readonly version: Version,
+  pub readonly history: History,
+}
 
 // The kernel releases the lock however the program ends, so it's never left stale.
 pub fn lock(top: io.Folder, access: Access, wait: Duration) -> io.Lock {
@@ -34,7 +48,112 @@ pub fn open(path: Path, known: [Step], access: Access, wait: Duration) -> DataFo
   }
 
   _ = top.subfolder(marker.files_of(version))  // This fails if the marker leads nowhere.
-  DataFolder { top, _lock: held, version }
+  applied = read_history(top, version)
+  for index, receipt in applied.receipts {
+    if receipt.fingerprint != known[index].fingerprint {
+      fail Refusal(:request, "step {index + 2} isn't the one that was applied to {top.name}")
+    }
+  }
+
+  DataFolder { top, _lock: held, version, history: applied }
+}
+
+fn read_history(top: io.Folder, version: Version) -> History {
+  if version == 1 { return History {} }
+  path = "{marker.root_of(version)}/{history_file}"
+  saved = json.decode_saved<History>(top.read(path)) catch json.Error(e) {
+    fail Refusal(:folder, "{top.name_of(path)}: {e}")
+  }
+
+  if saved.receipts.size != version - 1 {
+    fail Refusal(:folder, "{top.name_of(path)} isn't the history of version {version}")
+  }
+
+  saved
+}
+
+// Returns the path in the data folder of a path in the selected version.
+fn DataFolder.locate(self, path: Str) -> Text { "{marker.root_of(@version)}/{path}" }
+
+fn DataFolder.read_file(self, path: Str) -> RecordFile? {
+  contents = @top.read(@locate(path)) catch io.Error { reason: :missing, .. } { return none }
+  RecordFile(contents, origin: path)
+}
+
+// Reads those of these record files that exist.
+pub fn DataFolder.read(self, names: [Text]) -> Files {
+  var files = Files()
+  for name in names { files[name] = @read_file("files/{name}") else continue }
+  files
+}
+
+// The next version to select. It differs from this one only in the files that are `replaced`, of
+// which `files` has those that still exist.
+pub data Successor {
+  version: Version,
+  history: History,
+  replaced: List<Text>,
+  files: Files,
+  keeps_replaced: Bool,
+}
+
+pub fn DataFolder.commit(edit self, take next: Successor) {
+  // The marker only moves to a version that's complete and on the disk.
+  claim before marker.switch(_) { DataFolder.build returned _ and Draft.finish returned _ }
+
+  @sweep()
+  @build(next) catch e {
+    @sweep() catch _ {}  // This only frees room, and the next run will try again.
+    fail e
+  }
+
+  marker.switch(@top)
+  @version = next.version
+  @history = next.history
+}
+
+fn DataFolder.build(self, next: Successor) {
+  marker.announce(@top, next.version)
+  root = marker.root_of(@version)
+  var draft = Draft(@top, next.version, model: root)
+  replaced = next.replaced.map(name => "files/{name}")
+  for entry in @top.walk(root, _ => true) {
+    if entry.name == history_file or replaced.has(entry.name) { continue }
+    draft.carry(entry.name, @locate(entry.name), entry.stat)
+  }
+
+  if next.keeps_replaced { @shelve(edit draft, "kept", "{@version}", next.replaced) }
+  for name, file in next.files {
+    draft.add_file("files/{name}", file.contents, @locate(file.origin))
+  }
+
+  if next.version > 1 {
+    draft.add_own_file(history_file, json.pretty(json.encode(next.history)) + "\n")
+  }
+
+  draft.finish()
+}
+
+// Links this version's files into the draft, in the new folder `shelf`/`label`.
+fn DataFolder.shelve(self, edit draft: Draft, shelf: Str, label: Str, names: [Text]) {
+  model = @locate("files")
+  if not @top.exists(@locate(shelf)) { draft.add_folder(shelf, model) }
+  draft.add_folder("{shelf}/{label}", model)
+  for name in names {
+    path = @locate("files/{name}")
+    draft.carry("{shelf}/{label}/{name}", path, @top.stat(path) else continue)
+  }
+}
+
+// Removes what the marker doesn't select: the previous version, or one that was never finished.
+pub fn DataFolder.sweep(self) {
+  // The selected version is never removed, and nor is one that a power cut could select again.
+  claim before drafts.remove(_, version) { version != @version and io.Folder.sync returned _ }
+
+  @top.sync()
+  for version in @unselected_versions() { drafts.remove(@top, version) }
+  @top.remove(marker.pending)
+  if @version == 1 { adoption.remove_originals(@top) }
 }
 
 fn DataFolder.unselected_versions(self) -> List<Version> {

@@ -32,6 +32,23 @@ pub fn Draft.carry(edit self, path: Str, from: Str, stat: io.Stat) {
   file_details.make_hard_link_in(@top, from, "{@root}/{path}")
 }
 
+// The file gets the owner, mode and ACL of the file `model`.
+pub fn Draft.add_file(self, path: Str, contents: [u8], model: Str) {
+  write_all(@top.create_new("{@root}/{path}", replacing: model), contents)
+}
+
+// Adds a file of the runner's own, for whoever may use the data folder.
+pub fn Draft.add_own_file(self, path: Str, contents: [u8]) {
+  file = @top.create_new("{@root}/{path}", replacing: none, mode: 0o600)
+  if not file_details.copy_permissions(@top, file, mask: 0o666) { fail file.error(:denied) }
+  write_all(file, contents)
+}
+
+fn write_all(file: io.File, contents: [u8]) {
+  file.add(contents)
+  file.sync()
+}
+
 // Makes the whole version durable.
 pub fn Draft.finish(take self) {
   claim if succeeds { io.Folder.sync_tree(path: marker.versions) returned _ }

@@ -2,9 +2,9 @@
 import cli
 import io
 import system
-import ./commands
+import ./commands { Request }
 import ./refusals { Reason, Refusal }
-import ./steps { Step }
+import ./steps { Step, Version }
 
 // Carries a folder of record files through ordered format changes.
 data Options {
@@ -15,18 +15,33 @@ data Options {
 Options is cli.Cli { wait as "--wait DURATION", command as "COMMAND" }
 
 type Command =
-  | init(folder: cli.File)                     // make a folder's files, if it has any, version 1
+  | init(folder: cli.File)  // make a folder's files, if it has any, version 1
   | status(folder: cli.File, steps: cli.File)  // show the folder's version, and what remains
+  | upgrade(folder: cli.File, steps: cli.File, Upgrade)  // apply the steps that remain
+
+data Upgrade {
+  to: Version?,   // stop at this version
+  dry_run: Bool,  // only try the steps on the records
+}
+
+Upgrade is cli.Cli { to as "--to VERSION" }
 
 fn read_steps(file: cli.File) -> List<Step> {
   source = io.read(file.path()) catch e { fail Refusal(:request, e.unquoted()) }
   steps.parse(source) catch e { fail Refusal(:request, "{file}: {e}") }
 }
 
+fn Options.request(self, folder: cli.File, file: cli.File, is_dry_run: Bool) -> Request {
+  Request { path: folder.path(), known: read_steps(file), wait: @wait, is_dry_run }
+}
+
 fn run(options: Options) {
   match options.command {
     :init(folder) => commands.init(folder.path(), options.wait)
     :status(folder, file) => commands.status(folder.path(), read_steps(file), options.wait)
+    :upgrade(folder, file, upgrade) => {
+      commands.upgrade(options.request(folder, file, upgrade.dry_run), upgrade.to)
+    }
   }
 }
 

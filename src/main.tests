@@ -147,7 +147,7 @@ fn point_marker_at(target: Path) {
 }
 
 // The commands that need a steps file.
-const commands_with_steps: List<Text> = ["status d s"]
+const commands_with_steps: List<Text> = ["status d s", "upgrade d s", "upgrade d s --dry-run"]
 
 test "a newer folder is refused, and even its leftovers stay" with scenarios {
   with_folder(() => {
@@ -176,5 +176,116 @@ test "a steps file that's wrong or missing is refused" with scenarios {
     expect_refusal(command, 2, "steps[0].changes[0].op")
     on_disk(() => io.remove("s"))
     expect_refusal(command, 2, "s: no such file or folder")
+  })
+}
+
+// The files `people` and `contacts` at each version.
+table records_at(version: Int) -> (Str, Str?) {
+  1    => (people, none)
+  2    => (`{"id":1,"given":"Ada","mail":"a@x","fax":7,"family":"King"} {"id":2,"given":"Cher"}`, none)
+  3    => (`{"id":1,"given":"Ada","mail":"a@x","family":"King"} {"id":2,"given":"Cher"}`, none)
+  else => (`{"id":1,"given":"Ada","family":"King"} {"id":2,"given":"Cher"}`, some(`{"id":1,"mail":"a@x","ok":false}`))
+}
+
+// Expects the files to be those of the version that the marker names, and returns that version.
+fn whole_version() -> Int {
+  target = main_host().run_function(() => file_details.link_target("d/current") catch _ { [] })
+  version = target.split('/').get(1)?.to_int() else panic("there's no marker")
+  (expected_people, expected_contacts) = records_at(version)
+  expect contents("d/current/people") == lines_of(expected_people)
+  expect contents("d/current/contacts") == expected_contacts.map(words => lines_of(words))
+  expect contents("d/current/photos/1.png") == "picture"
+
+  kept = contents("d/versions/{version}/kept/2/people")
+  expect kept == if version >= 3 { some(lines_of(records_at(2).0)) } else { none }
+  version
+}
+
+fn expect_no_leftovers(version: Int) {
+  expect names_in("d") == "current versions" and names_in("d/versions") == "{version}"
+}
+
+const trial_lines = "at version 1 of 4, 3 steps remain\n"
+  + "tried step 2 (step 2) on 2 records: loses nothing\n"
+  + "tried step 3 (step 3) on 2 records: can't be undone at people line 1, so it keeps the previous files\n"
+  + "tried step 4 (step 4) on 2 records: loses nothing\n"
+
+test "an upgrade tries every step, and then commits each" with scenarios {
+  with_folder(() => {
+    expect run_command("upgrade d s") == CommandResult {
+      stdout: trial_lines
+        + "committed version 2 of 4, 2 steps remain\n"
+        + "committed version 3 of 4, 1 step remains\n"
+        + "committed version 4 of 4, up to date\n",
+    }
+
+    expect run_command("upgrade d s") == CommandResult { stdout: "at version 4 of 4, up to date\n" }
+    expect whole_version() == 4
+    expect_no_leftovers(4)
+  })
+}
+
+test "an upgrade stops where it's told to" with scenarios {
+  with_folder(() => {
+    expect run_command("upgrade d s --to 3").exit_code == 0 and whole_version() == 3
+    expect run_command("status d s").stdout
+      == "at version 3 of 4, 1 step remains\n"
+        + "applied: step 2 (step 2): lost nothing\n"
+        + "applied: step 3 (step 3): the previous files are kept\n"
+        + "remains: step 4 (step 4): reversible if the records allow\n"
+    expect_refusal("upgrade d s --to {each(2, 5)}", 2, "--to has to be from 3 to 4")
+  })
+}
+
+test "a dry run changes nothing" with scenarios {
+  with_folder(() => {
+    before = tree("d")
+    expect run_command("upgrade d s --dry-run") == CommandResult { stdout: trial_lines }
+    expect tree("d") == before
+  })
+}
+
+test "records that don't fit the last step stop the first" with scenarios {
+  with_folder(() => {
+    write_file("d/versions/1/files/people", lines_of(`{"id":1} {"mail":"b@x"}`))
+    expect_refusal(
+      "upgrade d s",
+      1,
+      `step 4 (step 4) doesn't fit people line 2: the key "id" is missing`,
+    )
+  })
+}
+
+test "a step that was edited after it was applied is refused" with scenarios {
+  with_folder(() => {
+    expect run_command("upgrade d s --to 3").exit_code == 0
+    write_file("s", steps_text([changes[0], changes[1].replace("fax", "pager"), changes[2]]))
+    expect_refusal(each(commands_with_steps), 2, "step 3 isn't the one that was applied to d")
+  })
+}
+
+test "files keep their permissions, and moved or kept records stay as private" with scenarios {
+  with_folder(() => {
+    on_disk(() => {
+      file_details.chmod("d/current/people", 0o600)
+      file_details.chown("d/current/people", 1000, 1000)
+      file_details.chmod("d/current/photos", 0o555)
+      file_details.chmod("d/versions/1/files", 0o750)
+    })
+
+    expect run_command("upgrade d s").exit_code == 0
+    listing = tree("d/versions/4")
+    for start in [
+      "files 750",
+      "files/people 600 1000",
+      "files/contacts 600 1000",
+      "files/photos 555",
+      "kept 750",
+      "kept/2/people 600 1000",
+    ] {
+      expect listing.lines().any(line => line.starts_with(start))
+    }
+
+    expect_no_leftovers(4)
   })
 }

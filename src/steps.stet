@@ -41,6 +41,10 @@ pub fn Step.file_names(self) -> List<Text> {
   names.keys()
 }
 
+pub fn file_names(route: [Step]) -> List<Text> {
+  Set.of(route.flat_map(step => step.file_names())).keys()
+}
+
 pub fn latest(known: [Step]) -> Version { known.size + 1 }
 
 // The step at index i leads to version i + 2.

@@ -1,0 +1,23 @@
+// What each version records about the steps that led to it.
+import json { Json }
+import ./record_files { Files }
+import ./steps { Step }
+
+// The receipt at index i is for the step to version i + 2.
+pub data History { receipts: List<Receipt> = [] }
+
+pub History is Json { is_saved = true }
+
+// `kept` is none if the step lost nothing. Otherwise it has each file that the step names.
+pub data Receipt { fingerprint: Text, kept: List<KeptFile>? = none }
+
+// The digests of a file from before and after its step, or none where it didn't exist.
+pub data KeptFile { name: Text, before: Text?, after: Text? }
+
+pub fn digest_of(files: Files, name: Str) -> Text? { files.get(name)?.digest() }
+
+pub fn kept_files(step: Step, before: Files, after: Files) -> List<KeptFile> {
+  step.file_names().map(name => {
+    KeptFile { name, before: digest_of(before, name), after: digest_of(after, name) }
+  })
+}
