@@ -150,7 +150,9 @@ pub fn DataFolder.sweep(self) {
   // The selected version is never removed, and nor is one that a power cut could select again.
   claim before drafts.remove(_, version) { version != @version and io.Folder.sync returned _ }
 
+  // A run that was killed may have moved the marker or removed a version, without syncing.
   @top.sync()
+  @top.sync(marker.versions)
   for version in @unselected_versions() { drafts.remove(@top, version) }
   @top.remove(marker.pending)
   if @version == 1 { adoption.remove_originals(@top) }

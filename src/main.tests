@@ -289,3 +289,71 @@ test "files keep their permissions, and moved or kept records stay as private" w
     expect_no_leftovers(4)
   })
 }
+
+// Runs a command that ends at `target`, with a kill, a power cut or a disk fault at each of its
+// file operations in turn.
+fn expect_to_survive_faults(command: Str, target: Int) {
+  first = simulate(() => run_command(command))
+  version = whole_version()
+  if first.exit_code == 0 { expect version == target }
+  status = run_command("status d s")
+  expect status.exit_code == 0 and status.stdout.starts_with("at version {version} of 4")
+  expect status.stdout.count("remains: ") == 4 - version
+
+  // The simulation may cut the power here too. That undoes a switch of the marker if the run was
+  // killed before it could sync or report it, and so selects the previous whole version again.
+  resumed = whole_version()
+  expect resumed == version or not first.stdout.contains("committed version {version}")
+  second = run_command(command)
+  expect second.exit_code == 0 and second.stdout.starts_with("at version {resumed} of 4")
+  scenarios.power_loss()
+  expect whole_version() == target
+  expect_no_leftovers(target)
+}
+
+test "whatever fails during an upgrade, a whole version is selected, and a second run finishes"
+    with scenarios {
+  set_time_limit(120s)
+  with_folder(() => expect_to_survive_faults("upgrade d s", 4))
+}
+
+test "a step is all or nothing, even if the run that recovers fails too" with scenarios {
+  set_time_limit(120s)
+  with_folder(() => {
+    expect run_command("upgrade d s --to 2").exit_code == 0
+    check_all_or_nothing("upgrade d s --to 3", reads: ["upgrade d s --dry-run"])
+  })
+}
+
+test "status says that a run was interrupted" with scenarios {
+  with_folder(() => {
+    write_file("d/versions/2/files/people", `{"torn`)
+    expect run_command("status d s").stdout.contains("an interrupted run left files behind")
+    expect run_command("upgrade d s").exit_code == 0 and whole_version() == 4
+    expect not run_command("status d s").stdout.contains("interrupted")
+  })
+}
+
+test "an upgrade finishes what a killed init left" with scenarios {
+  with_folder(() => {
+    on_disk(() => file_details.make_hard_link("d/current/people", "d/people"))
+    write_file("d/readme", "mine")
+    expect run_command("upgrade d s").exit_code == 0
+    expect names_in("d") == "current readme versions"
+  })
+}
+
+table Concurrent | arguments: Str {
+  init           | "init d"
+  status         | "status d s"
+  upgrade        | "upgrade d s"
+}
+
+test "two commands at once act as if one ran after the other" with scenarios {
+  set_time_limit(120s)
+  (first, second) = (each(Concurrent.all), each(Concurrent.all))
+  with_folder(() => {
+    expect run_command("upgrade d s --to 3").exit_code == 0
+    check_concurrent(first.arguments, second.arguments, busy: ["has locked"])
+  })
+}
