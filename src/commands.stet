@@ -4,7 +4,7 @@ import ./adoption
 import ./data_folder { DataFolder, Successor }
 import ./history { History, Receipt }
 import ./marker
-import ./record_files { BadRecord, Difference, Files }
+import ./record_files { BadRecord, Difference, Files, RecordFile }
 import ./refusals { Refusal }
 import ./steps { Step, Version }
 import ./trials
@@ -112,6 +112,73 @@ fn commit_step(edit folder: DataFolder, step: Step) {
 
 fn try_step(step: Step, edit files: Files) -> Difference? {
   trials.advance(step, edit files) catch bad { fail misfit(title(step), bad) }
+}
+
+pub fn rollback(request: Request, target: Version) {
+  claim if request.is_dry_run {
+    DataFolder.commit never called and DataFolder.sweep never called
+  }
+
+  claim never uses files except [files.read, data_folder.open, DataFolder.commit, DataFolder.sweep]
+
+  var folder = request.open()
+  if target > folder.version {
+    fail Refusal(:request, "--to has to be from 1 to {folder.version}")
+  }
+
+  route = request.known[target - 1..folder.version - 1].reversed()
+  if request.is_dry_run or route.size > 1 { rehearse_rollback(folder, route) }
+  if request.is_dry_run { return }
+
+  for step in route {
+    commit_undo(edit folder, step)
+    say("committed {position(folder.version, request.known)}")
+  }
+
+  folder.sweep()
+}
+
+fn rehearse_rollback(folder: DataFolder, route: [Step]) {
+  var files = folder.read(steps.file_names(route))
+  for step in route {
+    if try_undo(folder, step, edit files) is some(loss) { fail would_lose(step, loss) }
+    say("tried undoing {title(step)}: loses nothing")
+  }
+}
+
+fn commit_undo(edit folder: DataFolder, step: Step) {
+  claim before DataFolder.commit(_, _) { try_undo returned none }
+
+  var files = folder.read(step.file_names())
+  if try_undo(folder, step, edit files) is some(loss) { fail would_lose(step, loss) }
+  folder.commit(Successor {
+    version: step.version - 1,
+    history: History { receipts: copy folder.history.receipts[..step.version - 2] },
+    replaced: step.file_names(),
+    files,
+    keeps_replaced: false,
+  })
+}
+
+// Takes the files back to before the step. Returns the first place where that loses something which
+// was written since.
+fn try_undo(folder: DataFolder, step: Step, edit files: Files) -> Difference? {
+  kept_files = folder.history.receipts[step.version - 2].kept else {
+    return trials.retreat(step, edit files) catch bad { fail misfit("undoing {title(step)}", bad) }
+  }
+
+  changed = kept_files.first_where(kept => history.digest_of(files, kept.name) != kept.after)
+  for kept in kept_files {
+    newer = files.swap_remove(kept.name)
+    older = folder.read_kept(step.version - 1, kept) else continue
+    files[kept.name] = RecordFile { ..older, origin: newer?.origin else older.origin }
+  }
+
+  changed.map(kept => Difference { file: kept.name })
+}
+
+fn would_lose(step: Step, loss: Difference) -> Refusal {
+  Refusal(:records, "undoing {title(step)} would lose what was written since, in {loss.place()}")
 }
 
 fn misfit(action: Str, bad: BadRecord) -> Refusal {

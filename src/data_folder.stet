@@ -5,7 +5,7 @@ import io
 import json
 import ./adoption
 import ./drafts { Draft }
-import ./history { History }
+import ./history { History, KeptFile }
 import ./marker
 import ./record_files { Files, RecordFile }
 import ./refusals { Refusal }
@@ -87,6 +87,17 @@ pub fn DataFolder.read(self, names: [Text]) -> Files {
   files
 }
 
+// Reads a file that was kept from `version`. Returns none if that version didn't have it.
+pub fn DataFolder.read_kept(self, version: Version, kept: KeptFile) -> RecordFile? {
+  path = "kept/{version}/{kept.name}"
+  file = @read_file(path)
+  if file?.digest() != kept.before {
+    fail Refusal(:folder, "{@top.name_of(@locate(path))} has been changed or removed")
+  }
+
+  file
+}
+
 // The next version to select. It differs from this one only in the files that are `replaced`, of
 // which `files` has those that still exist.
 pub data Successor {
@@ -117,8 +128,9 @@ fn DataFolder.build(self, next: Successor) {
   root = marker.root_of(@version)
   var draft = Draft(@top, next.version, model: root)
   replaced = next.replaced.map(name => "files/{name}")
-  for entry in @top.walk(root, _ => true) {
-    if entry.name == history_file or replaced.has(entry.name) { continue }
+  restored = "kept/{next.version}"  // Only a rollback finds this.
+  for entry in @top.walk(root, path => path != restored) {
+    if entry.name == history_file or entry.name == restored or replaced.has(entry.name) { continue }
     draft.carry(entry.name, @locate(entry.name), entry.stat)
   }
 

@@ -18,13 +18,21 @@ type Command =
   | init(folder: cli.File)  // make a folder's files, if it has any, version 1
   | status(folder: cli.File, steps: cli.File)  // show the folder's version, and what remains
   | upgrade(folder: cli.File, steps: cli.File, Upgrade)  // apply the steps that remain
+  | rollback(folder: cli.File, steps: cli.File, Rollback)  // go back to an earlier version
 
 data Upgrade {
   to: Version?,   // stop at this version
   dry_run: Bool,  // only try the steps on the records
 }
 
+// `to` is required, so that repeating an interrupted command can't go back a version too far.
+data Rollback {
+  to: Version,    // the version to go back to
+  dry_run: Bool,  // only try undoing the steps on the records
+}
+
 Upgrade is cli.Cli { to as "--to VERSION" }
+Rollback is cli.Cli { to as "--to VERSION" }
 
 fn read_steps(file: cli.File) -> List<Step> {
   source = io.read(file.path()) catch e { fail Refusal(:request, e.unquoted()) }
@@ -41,6 +49,9 @@ fn run(options: Options) {
     :status(folder, file) => commands.status(folder.path(), read_steps(file), options.wait)
     :upgrade(folder, file, upgrade) => {
       commands.upgrade(options.request(folder, file, upgrade.dry_run), upgrade.to)
+    }
+    :rollback(folder, file, rollback) => {
+      commands.rollback(options.request(folder, file, rollback.dry_run), rollback.to)
     }
   }
 }

@@ -1,6 +1,7 @@
 // These tests run the real main on a simulated machine.
 import file_details
 import io
+import json
 import server/scenarios {
   CommandResult, check_all_or_nothing, check_concurrent, main_host, run_command, write_file,
 }
@@ -147,7 +148,12 @@ fn point_marker_at(target: Path) {
 }
 
 // The commands that need a steps file.
-const commands_with_steps: List<Text> = ["status d s", "upgrade d s", "upgrade d s --dry-run"]
+const commands_with_steps: List<Text> = [
+  "status d s",
+  "upgrade d s",
+  "upgrade d s --dry-run",
+  "rollback d s --to 1",
+]
 
 test "a newer folder is refused, and even its leftovers stay" with scenarios {
   with_folder(() => {
@@ -187,12 +193,18 @@ table records_at(version: Int) -> (Str, Str?) {
   else => (`{"id":1,"given":"Ada","family":"King"} {"id":2,"given":"Cher"}`, some(`{"id":1,"mail":"a@x","ok":false}`))
 }
 
+// A field that's moved back goes at the end of its record.
+fn sorted_fields(text: Str) -> List<Text> {
+  text.lines().map(line => json.normalize(line) catch e { panic("{line} isn't JSON: {e}") })
+}
+
 // Expects the files to be those of the version that the marker names, and returns that version.
 fn whole_version() -> Int {
   target = main_host().run_function(() => file_details.link_target("d/current") catch _ { [] })
   version = target.split('/').get(1)?.to_int() else panic("there's no marker")
   (expected_people, expected_contacts) = records_at(version)
-  expect contents("d/current/people") == lines_of(expected_people)
+  expect sorted_fields(contents("d/current/people") else "")
+    == sorted_fields(lines_of(expected_people))
   expect contents("d/current/contacts") == expected_contacts.map(words => lines_of(words))
   expect contents("d/current/photos/1.png") == "picture"
 
@@ -347,6 +359,7 @@ table Concurrent | arguments: Str {
   init           | "init d"
   status         | "status d s"
   upgrade        | "upgrade d s"
+  rollback       | "rollback d s --to 2"
 }
 
 test "two commands at once act as if one ran after the other" with scenarios {
@@ -356,4 +369,85 @@ test "two commands at once act as if one ran after the other" with scenarios {
     expect run_command("upgrade d s --to 3").exit_code == 0
     check_concurrent(first.arguments, second.arguments, busy: ["has locked"])
   })
+}
+
+// The same as `with_folder`, at version 4.
+fn with_upgraded_folder(scene: fn()) {
+  with_folder(() => {
+    expect run_command("upgrade d s").exit_code == 0
+    scene()
+  })
+}
+
+fn add_record(file: Path, line: Str) { on_disk(() => io.append_lines(file, "{line}\n")) }
+
+test "a rollback gives back each earlier version, which can be upgraded again" with scenarios {
+  with_upgraded_folder(() => {
+    target = each(1..=4)
+    expect run_command("rollback d s --to {target}").exit_code == 0 and whole_version() == target
+    expect_no_leftovers(target)
+    expect_refusal("rollback d s --to {target + 1}", 2, "--to has to be from 1 to {target}")
+    expect run_command("upgrade d s").exit_code == 0 and whole_version() == 4
+  })
+}
+
+test "a rollback's dry run changes nothing" with scenarios {
+  with_upgraded_folder(() => {
+    before = tree("d")
+    expect run_command("rollback d s --to 2 --dry-run") == CommandResult {
+      stdout: "at version 4 of 4, up to date\n"
+        + "tried undoing step 4 (step 4): loses nothing\n"
+        + "tried undoing step 3 (step 3): loses nothing\n",
+    }
+
+    expect tree("d") == before
+  })
+}
+
+test "what was written since is carried back through a step that lost nothing" with scenarios {
+  with_upgraded_folder(() => {
+    add_record("d/current/contacts", `{"id":2,"mail":"c@x","ok":false}`)
+    expect run_command("rollback d s --to 3").exit_code == 0
+    expect contents("d/current/people")?.ends_with(`{"id":2,"given":"Cher","mail":"c@x"}` + "\n")
+      == true
+  })
+}
+
+test "files that a step doesn't name keep what was written since" with scenarios {
+  with_upgraded_folder(() => {
+    on_disk(() => io.save("d/current/photos/1.png", "retouched"))
+    expect run_command("rollback d s --to 1").exit_code == 0
+    expect contents("d/current/photos/1.png") == "retouched"
+  })
+}
+
+test "a rollback that would lose what was written since is refused" with scenarios {
+  with_upgraded_folder(() => {
+    add_record("d/current/people", `{"id":3,"given":"Bo"}`)
+    expect_refusal(
+      "rollback d s --to 1",
+      1,
+      "(step 3) would lose what was written since, in people",
+    )
+    add_record("d/current/contacts", `{"id":3,"mail":"b@x","ok":true}`)
+    expect_refusal(
+      "rollback d s --to 3",
+      1,
+      "would lose what was written since, in contacts line 2",
+    )
+  })
+}
+
+test "kept files that were changed or removed aren't restored" with scenarios {
+  with_upgraded_folder(() => {
+    kept: Path = "d/versions/4/kept/2/people"
+    if each(true, false) { add_record(kept, "\{}") } else { on_disk(() => io.remove(kept)) }
+    expect_refusal("rollback d s --to 1", 5, "kept/2/people has been changed or removed")
+  })
+}
+
+test "whatever fails during a rollback, a whole version is selected, and a second run finishes"
+    with scenarios {
+  set_time_limit(120s)
+  with_upgraded_folder(() => expect_to_survive_faults("rollback d s --to 1", 1))
 }
