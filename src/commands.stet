@@ -36,6 +36,7 @@ pub fn status(path: Path, known: [Step], wait: Duration) {
     Console.print("remains: {title(step)}: {step.outlook().description}")
   }
 
+  list_set_aside(folder)
   if folder.was_interrupted() {
     Console.print(
       "an interrupted run left files behind, which the next upgrade or rollback removes"
@@ -114,7 +115,7 @@ fn try_step(step: Step, edit files: Files) -> Difference? {
   trials.advance(step, edit files) catch bad { fail misfit(title(step), bad) }
 }
 
-pub fn rollback(request: Request, target: Version) {
+pub fn rollback(request: Request, target: Version, may_set_aside: Bool) {
   claim if request.is_dry_run {
     DataFolder.commit never called and DataFolder.sweep never called
   }
@@ -127,36 +128,47 @@ pub fn rollback(request: Request, target: Version) {
   }
 
   route = request.known[target - 1..folder.version - 1].reversed()
-  if request.is_dry_run or route.size > 1 { rehearse_rollback(folder, route) }
+  if request.is_dry_run or route.size > 1 { rehearse_rollback(folder, route, may_set_aside) }
   if request.is_dry_run { return }
 
   for step in route {
-    commit_undo(edit folder, step)
+    commit_undo(edit folder, step, may_set_aside)
     say("committed {position(folder.version, request.known)}")
   }
 
   folder.sweep()
+  list_set_aside(folder)
 }
 
-fn rehearse_rollback(folder: DataFolder, route: [Step]) {
+fn rehearse_rollback(folder: DataFolder, route: [Step], may_set_aside: Bool) {
   var files = folder.read(steps.file_names(route))
   for step in route {
-    if try_undo(folder, step, edit files) is some(loss) { fail would_lose(step, loss) }
-    say("tried undoing {title(step)}: loses nothing")
+    outcome = match try_undo(folder, step, edit files) {
+      none => "loses nothing"
+      some(loss) if may_set_aside =>
+        "can't carry {loss.place()} back, so it sets the newer files aside"
+      some(loss) => fail would_lose(step, loss)
+    }
+
+    say("tried undoing {title(step)}: {outcome}")
   }
 }
 
-fn commit_undo(edit folder: DataFolder, step: Step) {
-  claim before DataFolder.commit(_, _) { try_undo returned none }
+fn commit_undo(edit folder: DataFolder, step: Step, may_set_aside: Bool) {
+  // Newer files are only replaced if that loses nothing, or if the user has them set aside.
+  claim before DataFolder.commit(_, next) {
+    try_undo returned none or (may_set_aside and next.keeps_replaced)
+  }
 
   var files = folder.read(step.file_names())
-  if try_undo(folder, step, edit files) is some(loss) { fail would_lose(step, loss) }
+  loss = try_undo(folder, step, edit files)
+  if loss is some(place) and not may_set_aside { fail would_lose(step, place) }
   folder.commit(Successor {
     version: step.version - 1,
     history: History { receipts: copy folder.history.receipts[..step.version - 2] },
     replaced: step.file_names(),
     files,
-    keeps_replaced: false,
+    keeps_replaced: loss is not none,
   })
 }
 
@@ -178,7 +190,12 @@ fn try_undo(folder: DataFolder, step: Step, edit files: Files) -> Difference? {
 }
 
 fn would_lose(step: Step, loss: Difference) -> Refusal {
-  Refusal(:records, "undoing {title(step)} would lose what was written since, in {loss.place()}")
+  problem = "undoing {title(step)} would lose what was written since, in {loss.place()}"
+  Refusal(:records, "{problem}. To go back anyway and keep the newer files, add --set-aside")
+}
+
+fn list_set_aside(folder: DataFolder) {
+  for path in folder.set_aside_folders() { say("set aside: {path}") }
 }
 
 fn misfit(action: Str, bad: BadRecord) -> Refusal {

@@ -14,6 +14,8 @@ import ./steps { Step, Version }
 pub type Access = look | change
 
 const history_file = "history.json"
+const kept_shelf = "kept"        // The files from before each step that lost something.
+const aside_shelf = "set-aside"  // The files from before each rollback that lost something.
 
 pub type DataFolder {
   top: io.Folder,
@@ -89,7 +91,7 @@ pub fn DataFolder.read(self, names: [Text]) -> Files {
 
 // Reads a file that was kept from `version`. Returns none if that version didn't have it.
 pub fn DataFolder.read_kept(self, version: Version, kept: KeptFile) -> RecordFile? {
-  path = "kept/{version}/{kept.name}"
+  path = "{kept_shelf}/{version}/{kept.name}"
   file = @read_file(path)
   if file?.digest() != kept.before {
     fail Refusal(:folder, "{@top.name_of(@locate(path))} has been changed or removed")
@@ -128,13 +130,18 @@ fn DataFolder.build(self, next: Successor) {
   root = marker.root_of(@version)
   var draft = Draft(@top, next.version, model: root)
   replaced = next.replaced.map(name => "files/{name}")
-  restored = "kept/{next.version}"  // Only a rollback finds this.
+  restored = "{kept_shelf}/{next.version}"  // Only a rollback finds this.
   for entry in @top.walk(root, path => path != restored) {
     if entry.name == history_file or entry.name == restored or replaced.has(entry.name) { continue }
     draft.carry(entry.name, @locate(entry.name), entry.stat)
   }
 
-  if next.keeps_replaced { @shelve(edit draft, "kept", "{@version}", next.replaced) }
+  if next.keeps_replaced and next.version > @version {
+    @shelve(edit draft, kept_shelf, "{@version}", next.replaced)
+  } else if next.keeps_replaced {
+    @shelve(edit draft, aside_shelf, @unused_aside_label(), next.replaced)
+  }
+
   for name, file in next.files {
     draft.add_file("files/{name}", file.contents, @locate(file.origin))
   }
@@ -144,6 +151,23 @@ fn DataFolder.build(self, next: Successor) {
   }
 
   draft.finish()
+}
+
+// The same version can be rolled back many times, and nothing that was set aside is ever replaced.
+fn DataFolder.unused_aside_label(self) -> Text {
+  var number = 1
+  loop {
+    label = "version-{@version}.{number}"
+    if not @top.exists(@locate("{aside_shelf}/{label}")) { return label }
+    number += 1
+  }
+}
+
+// Returns the paths of the folders that rollbacks have set files aside in.
+pub fn DataFolder.set_aside_folders(self) -> List<Text> {
+  shelf = @locate(aside_shelf)
+  labels = @top.list_names(shelf) catch io.Error { reason: :missing, .. } { [] }
+  labels.map(label => @top.name_of("{shelf}/{label}"))
 }
 
 // Links this version's files into the draft, in the new folder `shelf`/`label`.

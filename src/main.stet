@@ -27,8 +27,9 @@ data Upgrade {
 
 // `to` is required, so that repeating an interrupted command can't go back a version too far.
 data Rollback {
-  to: Version,    // the version to go back to
-  dry_run: Bool,  // only try undoing the steps on the records
+  to: Version,      // the version to go back to
+  dry_run: Bool,    // only try undoing the steps on the records
+  set_aside: Bool,  // go back even if newer records can't, and keep their files
 }
 
 Upgrade is cli.Cli { to as "--to VERSION" }
@@ -51,7 +52,11 @@ fn run(options: Options) {
       commands.upgrade(options.request(folder, file, upgrade.dry_run), upgrade.to)
     }
     :rollback(folder, file, rollback) => {
-      commands.rollback(options.request(folder, file, rollback.dry_run), rollback.to)
+      commands.rollback(
+        options.request(folder, file, rollback.dry_run),
+        rollback.to,
+        rollback.set_aside,
+      )
     }
   }
 }

@@ -451,3 +451,45 @@ test "whatever fails during a rollback, a whole version is selected, and a secon
   set_time_limit(120s)
   with_upgraded_folder(() => expect_to_survive_faults("rollback d s --to 1", 1))
 }
+
+test "--set-aside goes back anyway, and keeps the newer files through every later run"
+    with scenarios {
+  with_upgraded_folder(() => {
+    var newer = List<Text?>()
+    for line in [`{"id":3,"given":"Bo"}`, `{"id":4,"given":"Di"}`] {
+      add_record("d/current/people", line)
+      expect run_command("rollback d s --to 3").exit_code == 0
+      newer.push(contents("d/current/people"))
+      expect run_command("rollback d s --to 1 --set-aside").exit_code == 0 and whole_version() == 1
+      expect run_command("upgrade d s").exit_code == 0
+    }
+
+    expect contents("d/versions/4/set-aside/version-3.1/people") == newer[0]
+    expect contents("d/versions/4/set-aside/version-3.2/people") == newer[1]
+    expect run_command("status d s").stdout
+      .ends_with("set aside: d/versions/4/set-aside/version-3.2\n")
+  })
+}
+
+test "--set-aside carries back what it can through a step that lost nothing" with scenarios {
+  with_upgraded_folder(() => {
+    add_record("d/current/contacts", `{"id":2,"mail":"c@x","ok":true}`)
+    newer = contents("d/current/contacts")
+    expect run_command("rollback d s --to 3 --set-aside").stdout
+      .ends_with("set aside: d/versions/3/set-aside/version-4.1\n")
+    expect contents("d/current/people")?.contains("c@x") == true
+    expect contents("d/versions/3/set-aside/version-4.1/contacts") == newer
+  })
+}
+
+test "whatever fails, a damaged file is either still selected or set aside" with scenarios {
+  set_time_limit(120s)
+  with_folder(() => {
+    expect run_command("upgrade d s --to 3").exit_code == 0
+    on_disk(() => io.save("d/current/people", "damaged"))
+    simulate(() => { _ = run_command("rollback d s --to 2 --set-aside") })
+    expect run_command("rollback d s --to 2 --set-aside").exit_code == 0 and whole_version() == 2
+    expect names_in("d/versions/2/set-aside") == "version-3.1"
+    expect contents("d/versions/2/set-aside/version-3.1/people") == "damaged"
+  })
+}
