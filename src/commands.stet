@@ -97,6 +97,7 @@ fn commit_step(edit folder: DataFolder, step: Step) {
   // The previous files are kept, unless the step has just been undone on these records.
   claim before DataFolder.commit(_, next) { next.keeps_replaced or trials.advance returned none }
 
+  survey = folder.survey()
   before = folder.read(step.file_names())
   var files = copy before
   is_lossy = try_step(step, edit files) is not none
@@ -108,6 +109,7 @@ fn commit_step(edit folder: DataFolder, step: Step) {
     replaced: step.file_names(),
     files,
     keeps_replaced: is_lossy,
+    survey,
   })
 }
 
@@ -160,6 +162,7 @@ fn commit_undo(edit folder: DataFolder, step: Step, may_set_aside: Bool) {
     try_undo returned none or (may_set_aside and next.keeps_replaced)
   }
 
+  survey = folder.survey()
   var files = folder.read(step.file_names())
   loss = try_undo(folder, step, edit files)
   if loss is some(place) and not may_set_aside { fail would_lose(step, place) }
@@ -169,6 +172,7 @@ fn commit_undo(edit folder: DataFolder, step: Step, may_set_aside: Bool) {
     replaced: step.file_names(),
     files,
     keeps_replaced: loss is not none,
+    survey,
   })
 }
 

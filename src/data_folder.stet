@@ -100,6 +100,13 @@ pub fn DataFolder.read_kept(self, version: Version, kept: KeptFile) -> RecordFil
   file
 }
 
+// All that the selected version held at one moment.
+pub type Survey { entries: List<io.Entry> }
+
+pub fn DataFolder.survey(self) -> Survey {
+  Survey { entries: @top.walk(marker.root_of(@version), _ => true) }
+}
+
 // The next version to select. It differs from this one only in the files that are `replaced`, of
 // which `files` has those that still exist.
 pub data Successor {
@@ -108,38 +115,60 @@ pub data Successor {
   replaced: List<Text>,
   files: Files,
   keeps_replaced: Bool,
+  survey: Survey,  // from before the replaced files were read
+}
+
+fn Successor.replaces(self, path: Str) -> Bool {
+  path.strip_prefix("files/") is some(name) and @replaced.has(name)
 }
 
 pub fn DataFolder.commit(edit self, take next: Successor) {
   // The marker only moves to a version that's complete and on the disk.
   claim before marker.switch(_) { DataFolder.build returned _ and Draft.finish returned _ }
+  claim before marker.switch(_) { DataFolder.find_other_writer returned none }
 
   @sweep()
-  @build(next) catch e {
+  {
+    @build(next)
+    if @find_other_writer(next) is some(sign) { fail Refusal(:busy, sign) }
+  } catch e {
     @sweep() catch _ {}  // This only frees room, and the next run will try again.
     fail e
   }
 
   marker.switch(@top)
+
+  // A write may have come between that look and the switch. The old version then gets a name that
+  // no sweep removes.
+  if @find_other_writer(next) is some(sign) {
+    rescued = "{marker.versions}/" + @unused_name(marker.versions, "{@version}-written-late")
+    @top.rename_new(marker.root_of(@version), rescued)
+    fail Refusal(
+      :busy,
+      "version {next.version} is committed, but {sign}. See {@top.name_of(rescued)}",
+    )
+  }
+
   @version = next.version
   @history = next.history
 }
 
 fn DataFolder.build(self, next: Successor) {
   marker.announce(@top, next.version)
-  root = marker.root_of(@version)
-  var draft = Draft(@top, next.version, model: root)
-  replaced = next.replaced.map(name => "files/{name}")
+  var draft = Draft(@top, next.version, model: marker.root_of(@version))
   restored = "{kept_shelf}/{next.version}"  // Only a rollback finds this.
-  for entry in @top.walk(root, path => path != restored) {
-    if entry.name == history_file or entry.name == restored or replaced.has(entry.name) { continue }
+  for entry in next.survey.entries {
+    if entry.name == history_file or next.replaces(entry.name) { continue }
+    if entry.name == restored or entry.name.starts_with("{restored}/") { continue }
     draft.carry(entry.name, @locate(entry.name), entry.stat)
   }
 
   if next.keeps_replaced and next.version > @version {
     @shelve(edit draft, kept_shelf, "{@version}", next.replaced)
   } else if next.keeps_replaced {
-    @shelve(edit draft, aside_shelf, @unused_aside_label(), next.replaced)
+    // The same version can be rolled back many times, so each gets a folder of its own.
+    label = @unused_name(@locate(aside_shelf), "version-{@version}")
+    @shelve(edit draft, aside_shelf, label, next.replaced)
   }
 
   for name, file in next.files {
@@ -153,14 +182,30 @@ fn DataFolder.build(self, next: Successor) {
   draft.finish()
 }
 
-// The same version can be rolled back many times, and nothing that was set aside is ever replaced.
-fn DataFolder.unused_aside_label(self) -> Text {
-  var number = 1
-  loop {
-    label = "version-{@version}.{number}"
-    if not @top.exists(@locate("{aside_shelf}/{label}")) { return label }
-    number += 1
+// Describes a sign of an application that ignores the lock, and would lose what it writes to this
+// version. A write in place to a file that isn't replaced is safe, since both versions share it.
+fn DataFolder.find_other_writer(self, next: Successor) -> Text? {
+  for name in next.replaced {
+    if @top.is_open_for_writing(@locate("files/{name}")) == true {
+      return "another program has {name} open for writing"
+    }
   }
+
+  (earlier, now) = (next.survey.entries, @survey().entries)
+  is_unchanged = earlier.size == now.size and every index in 0..now.size {
+    now[index].name == earlier[index].name
+      and now[index].stat.is_same_file(earlier[index].stat)
+      and (now[index].stat == earlier[index].stat or not next.replaces(now[index].name))
+  }
+
+  if is_unchanged { none } else { "another program changed the files meanwhile" }
+}
+
+// Returns the first of `stem`.1, `stem`.2 and so on that is free in `folder`.
+fn DataFolder.unused_name(self, folder: Str, stem: Str) -> Text {
+  var number = 1
+  while @top.exists("{folder}/{stem}.{number}") { number += 1 }
+  "{stem}.{number}"
 }
 
 // Returns the paths of the folders that rollbacks have set files aside in.

@@ -2,6 +2,7 @@
 import file_details
 import io
 import json
+import sim
 import server/scenarios {
   CommandResult, check_all_or_nothing, check_concurrent, main_host, run_command, write_file,
 }
@@ -491,5 +492,44 @@ test "whatever fails, a damaged file is either still selected or set aside" with
     expect run_command("rollback d s --to 2 --set-aside").exit_code == 0 and whole_version() == 2
     expect names_in("d/versions/2/set-aside") == "version-3.1"
     expect contents("d/versions/2/set-aside/version-3.1/people") == "damaged"
+  })
+}
+
+table Intrusion | file: Str {
+  append        | "people"
+  replace       | "photos/1.png"
+  create        | "photos/2.png"
+}
+
+fn below(folder: Path, name: Str) -> Path {
+  folder.inside(name) else panic("{name} is a plain path")
+}
+
+test "a write that ignores the lock is never lost, whenever it comes" with scenarios {
+  set_time_limit(120s)
+  (intrusion, operation) = (each(Intrusion.all), each(1..=400))
+  with_folder(() => {
+    file = below("d/current", intrusion.file)
+    (outcome, written) = sim.pause_at_file_operation(
+      operation,
+      1m,
+      () => run_command("upgrade d s --to 2"),
+      _ => {
+        if intrusion == :append {
+          add_record(file, `{"id":"late"}`)
+        } else {
+          on_disk(() => io.save(file, "late"))
+        }
+      },
+    )
+
+    if operation == 400 { expect written is none }  // So no operation was left out.
+    if written is none { return }
+    expect outcome.exit_code == if outcome.stderr.contains("another program") { 4 } else { 0 }
+    expect run_command("upgrade d s --to 2").exit_code == 0
+
+    was_rescued = outcome.stderr.contains("See d/versions/1-written-late.1")
+    home: Path = if was_rescued { "d/versions/1-written-late.1/files" } else { "d/current" }
+    expect contents(below(home, intrusion.file))?.contains("late") == true
   })
 }
