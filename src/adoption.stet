@@ -64,12 +64,30 @@ fn refuse_link_that_would_break(top: io.Folder, entry: io.Entry) {
 
 // Removes the old names of the files that version 1 has. Nothing else is touched.
 pub fn remove_originals(top: io.Folder) {
-  for entry in reverse list_originals(top) {
-    adopted = top.stat("{marker.files_of(1)}/{entry.name}") else continue
-    if entry.stat.kind == :folder and adopted.kind == :folder {
-      _ = top.remove_folder_if_empty(entry.name)
-    } else if entry.stat.is_same_file(adopted) {
-      top.remove(entry.name)
+  entries = top.walk("", path => not is_ours(path) and top.exists(adopted_path(path)))
+  originals = entries.filter(entry => not is_ours(entry.name) and is_adopted(top, entry))
+  for entry in originals {
+    if entry.stat.kind == :folder { drafts.allow_removal_from(top, entry.name) }
+  }
+
+  for entry in reverse originals {
+    if entry.stat.kind == :folder {
+      _ = top.remove_folder_if_empty(entry.name, durable: false)
+    } else {
+      top.remove(entry.name, durable: false)
     }
+  }
+
+  if not originals.is_empty() { top.sync() }
+}
+
+fn adopted_path(path: Str) -> Text { "{marker.files_of(1)}/{path}" }
+
+fn is_adopted(top: io.Folder, entry: io.Entry) -> Bool {
+  adopted = top.stat(adopted_path(entry.name)) else return false
+  if entry.stat.kind == :folder {
+    adopted.kind == :folder
+  } else {
+    entry.stat.is_same_file(adopted)
   }
 }

@@ -75,13 +75,17 @@ fn imitate(model: io.Folder, folder: io.Folder) {
 pub fn remove(top: io.Folder, version: Version) {
   root = marker.root_of(version)
   top.remove_tree(root) catch io.Error { reason: :denied, .. } {
-    // Nothing can be removed from a read-only folder.
     for entry in top.walk(root, _ => true) {
-      if entry.stat.kind == :folder {
-        file_details.set_metadata(top, "{root}/{entry.name}", mode: 0o700)
-      }
+      if entry.stat.kind == :folder { allow_removal_from(top, "{root}/{entry.name}") }
     }
 
     top.remove_tree(root)
   }
+}
+
+// Nothing can be removed from a read-only folder.
+pub fn allow_removal_from(top: io.Folder, path: Str) {
+  folder = top.subfolder(path)
+  mode = file_details.metadata_of(folder).mode
+  if (mode & 0o200) == 0 { file_details.set_metadata(folder, mode: mode | 0o200) }
 }

@@ -94,6 +94,16 @@ test "init makes a folder's files version 1, and can be repeated" with scenarios
   })
 }
 
+test "init adopts a read-only folder, and a later one that can't be read is left alone"
+    with scenarios {
+  with_plain_folder(() => {
+    on_disk(() => file_details.chmod("d/photos", 0o555))
+    expect run_command("init d").exit_code == 0 and names_in("d") == "current versions"
+    on_disk(() => file_details.make_folder("d/private", 0))
+    expect run_command("upgrade d s").exit_code == 0 and names_in("d") == "current private versions"
+  })
+}
+
 test "init makes a missing folder" with scenarios {
   with_plain_folder(() => {
     expect run_command("init e/f").exit_code == 0
