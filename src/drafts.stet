@@ -1,6 +1,7 @@
 // A version that's being built. Nothing selects it yet, so a kill at any point harms nothing.
 import file_details
 import io
+import unix { FileControl, FileInfo }
 import ./marker
 import ./steps { Version }
 
@@ -63,7 +64,28 @@ pub fn copy_permissions(top: io.Folder, from: Str, to: Str) {
   if from.is_empty() { imitate(top, folder) } else { imitate(top.subfolder(from), folder) }
 }
 
+const default_acl = "system.posix_acl_default"
+
+// The default ACL decides who may read the files that the application makes later.
+fn copy_default_acl(model: io.Folder, folder: io.Folder) {
+  if not has_default_acl(model) and not has_default_acl(folder) { return }
+  acl = match FileInfo.get_attribute(model.handle, default_acl) {
+    :ok(bytes) => bytes
+    :failed(:missing) => []  // This removes the one that the new folder inherited.
+    :failed(reason) => fail model.error("", reason)
+  }
+
+  if FileControl.set_attribute(folder.handle, default_acl, acl) is :failed(reason) {
+    fail folder.error("", reason)
+  }
+}
+
+fn has_default_acl(folder: io.Folder) -> Bool {
+  file_details.attributes(folder).any(name => name == default_acl.bytes)
+}
+
 fn imitate(model: io.Folder, folder: io.Folder) {
+  copy_default_acl(model, folder)
   if not file_details.copy_permissions(model, folder) { fail model.error("", :denied) }
 
   // That leaves out the set-group-ID and sticky bits.
