@@ -1,9 +1,56 @@
 #!/bin/sh
-# Tries the built program, $PROGRAM, on a real disk. It runs in an empty folder.
+# Tries the built program, $PROGRAM, on a real disk, with the README's example and real locks. It
+# runs in an empty folder.
 set -eu
+example=$(dirname "$0")/../example
+steps=$example/steps.json
 
-mkdir -p data/photos
-echo '{"id":1}' > data/people.jsonl
-"$PROGRAM" init data
+# Runs a command, saves what it prints in the file out, and checks its exit code and some words.
+expect() {
+  expected_code=$1
+  words=$2
+  shift 2
+  code=0
+  "$@" > out 2>&1 || code=$?
+  if [ "$code" != "$expected_code" ] || ! grep -qF -- "$words" out; then
+    echo "$*: expected exit code $expected_code and '$words', but got $code: $(cat out)"
+    exit 1
+  fi
+}
+
+cp -R "$example/data" data
+chmod -R u+w data
+mkfifo data/pipe
+expect 0 'at version 1' "$PROGRAM" init data
+expect 0 'step 3 (forget fax numbers): discards information' "$PROGRAM" status data "$steps"
+
+# An application's shared lock lets a look in, and keeps an upgrade out.
+expect 0 '3 steps remain' flock --shared data "$PROGRAM" upgrade data "$steps" --dry-run
+expect 4 'has locked' flock --shared data "$PROGRAM" upgrade data "$steps" --wait 100ms
 [ "$(readlink data/current)" = versions/1/files ]
-[ "$(cat data/current/people.jsonl)" = '{"id":1}' ]
+
+expect 0 'committed version 4 of 4, up to date' "$PROGRAM" upgrade data "$steps"
+[ "$(readlink data/current)" = versions/4/files ]
+[ -p data/current/pipe ]
+diff - data/current/people.jsonl <<'END'
+{"id":1,"given":"Ada","family":"Lovelace","language":"en"}
+{"id":2,"given":"Émilie","language":"fr","family":"du Châtelet"}
+{"id":3,"given":"Hypatia","language":"en"}
+END
+diff - data/current/contacts.jsonl <<'END'
+{"person":1,"email":"ada@example.org","verified":false}
+{"person":2,"email":"emilie@example.org","verified":false}
+END
+
+echo '{"steps":[]}' > old-steps.json
+expect 3 'is at version 4, but the steps only go up to 1' "$PROGRAM" upgrade data old-steps.json
+
+expect 0 'committed version 1 of 4' "$PROGRAM" rollback data "$steps" --to 1
+cmp "$example/data/people.jsonl" data/current/people.jsonl
+[ ! -e data/current/contacts.jsonl ]
+
+# A writer with no lock is noticed while it has a record file open.
+exec 3>> data/current/people.jsonl
+expect 4 'has people.jsonl open for writing' "$PROGRAM" upgrade data "$steps"
+exec 3>&-
+[ "$(ls data/versions)" = 1 ]
