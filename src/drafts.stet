@@ -81,7 +81,8 @@ fn copy_default_acl(model: io.Folder, folder: io.Folder) {
 }
 
 fn has_default_acl(folder: io.Folder) -> Bool {
-  file_details.attributes(folder).any(name => name == default_acl.bytes)
+  names = file_details.attributes(folder) catch io.Error { reason: :unsupported, .. } { [] }
+  names.any(name => name == default_acl.bytes)
 }
 
 fn imitate(model: io.Folder, folder: io.Folder) {

@@ -171,6 +171,10 @@ test "a newer folder is refused, and even its leftovers stay" with scenarios {
     write_file("d/versions/5/files/people", "some future format")
     point_marker_at("versions/5/files")
     expect_refusal(each(commands_with_steps), 3, "d is at version 5, but the steps only go up to 4")
+
+    before = tree("d")
+    expect run_command("init d") == CommandResult { stdout: "at version 5\n" }
+    expect tree("d") == before
   })
 }
 
