@@ -18,3 +18,32 @@
 5. A folder from a newer release is left exactly as it is.
 6. Looking changes nothing: not a status, not a dry run, and not a run that my records don't fit.
 7. What a step doesn't name stays as it was: other fields, other files, and who may read them.
+
+## Other rules
+- `init` takes a folder's files to be version 1, and moves them all behind `current`. For a new user
+  it makes an empty folder, which `upgrade` then takes to the latest version.
+- `init` refuses a folder that already has something else named `current`, `current.next` or
+  `versions`, or a relative link that leaves the folder, which would lead elsewhere afterward.
+- Each numbered folder in `versions` that the marker doesn't select is removed by the next upgrade or
+  rollback. Kept files are removed by the rollback that restores them. Set-aside files never are.
+- A record file that doesn't exist has no records, and a record without the field is left alone by a
+  `rename`, `split`, `drop` or `move`.
+- A step names only top-level fields, and only regular files that are directly in `current`.
+- A line that isn't one JSON object, or that repeats a field's name, stops the run.
+- A file that a step names is rewritten as compact JSON with LF endings. Numbers keep their spelling.
+- A `split` gives a null to its first field, and refuses anything else that isn't a string. Its undo
+  skips a part that's missing or null.
+- A `move` refuses a record that has something to move if its key is missing, null or repeated. The
+  keys 1 and 1.0 are the same, and "1" is another.
+- A file that a `move` makes gets the permissions of the file that it moves from. One that exists keeps
+  its own. Folders keep their owner, mode and ACLs, but not their times or other extended attributes.
+- A step's changes can't be edited once a folder has had them, though its `about` can.
+- Restoring kept files takes back all the files that the step names, so a write to any of them since
+  needs `--set-aside`. Other files keep their newer contents. A kept file that was changed or removed
+  stops the rollback.
+- A record that an undo can't be applied to at all stops a rollback, even with `--set-aside`.
+- If an application that ignores the lock changes files during a commit, or has a record file open for
+  writing, the commit is refused. If that's only seen after the marker has moved, the old version stays
+  as `versions/N-written-late.1` and the run exits with 4. A kill at that very moment can lose such a
+  write, so only the lock is a guarantee.
+- A failed run keeps the versions that it had committed, and its last line of output says what remains.
