@@ -46,4 +46,4 @@
   writing, the commit is refused. If that's only seen after the marker has moved, the old version stays
   as `versions/N-written-late.1` and the run exits with 4. A kill at that very moment can lose such a
   write, so only the lock is a guarantee.
-- A failed run keeps the versions that it had committed, and its last line of output says what remains.
+- A failed run keeps the versions that it had committed, and has printed what remains after each.

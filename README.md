@@ -61,9 +61,10 @@ The files that the steps name are held in memory, at about five times their size
 
 ## What's proved
 
-- A rename, split or add can be undone on every record that it accepts. A change to one record leaves alone each
-  field that it doesn't name, a default never replaces a value, and a rename never overwrites one.
-  These are about one parsed record. Reading and writing JSON, and moves, are only tested.
+- A rename, split or add can be undone on every record that it accepts. A change to one record
+  leaves alone each field that it doesn't name, a default never replaces a value, and a rename never
+  overwrites one. These are about one parsed record. Reading and writing JSON, and moves, are only
+  tested.
 - A folder that's newer than the steps can't be opened, and opening only reads and locks it. A status
   or a dry run does nothing more than read.
 - An upgrade or a rollback only moves the marker once the new version has been built and synced, and

@@ -127,6 +127,10 @@ pub fn DataFolder.commit(edit self, take next: Successor) {
   claim before marker.switch(_) { DataFolder.build returned _ and Draft.finish returned _ }
   claim before marker.switch(_) { DataFolder.find_other_writer returned none }
 
+  // Afterward, the version that a sweep spares is the one that the marker was given.
+  claim before marker.announce(_, version) { version == (old next).version }
+  claim if succeeds { marker.switch returned _ and @version == (old next).version }
+
   @sweep()
   {
     @build(next)

@@ -36,6 +36,8 @@ pub table Outlook | description: Str {
 }
 
 pub fn Edit.outlook(self) -> Outlook {
+  claim if self is :rename(_, _) | :split(_) | :add(_, _) { result == :reversible }
+
   match self {
     :rename(_, _) | :split(_) | :add(_, _) => :reversible
     :default(_, _) => :depends
@@ -54,6 +56,9 @@ pub spec fn Edit.names(self, name: Text) -> Bool {
 pub fn Edit.apply(self, edit record: Record) {
   // The fields that an edit doesn't name are left alone.
   claim every name: Text { @names(name) or record.get(name) == (old record).get(name) }
+
+  // A rename never overwrites a value.
+  claim if self is :rename(_, to) and (old record).has(to) { fails and record == old record }
 
   // A default fills the field where it's missing, and never replaces a value.
   claim if self is :default(field, value) {
