@@ -547,3 +547,86 @@ test "a write that ignores the lock is never lost, whenever it comes" with scena
     expect contents(below(home, intrusion.file))?.contains("late") == true
   })
 }
+
+// Runs a test's commands on a folder with the files a and b, after `count` steps that each drop a
+// field from both. So every step keeps two files.
+fn with_lossy_steps(count: Int, scene: fn()) {
+  drops = List.filled_by(count, index => {
+    drop = `{"op":"drop","file":"FILE","field":"f` + "{index + 2}\"}"
+    drop.replace("FILE", "a") + "," + drop.replace("FILE", "b")
+  })
+
+  known = steps_text(drops.map(list => list[..]))
+  (a, b) = (undropped("a", 1, count), undropped("b", 1, count))
+  files: [(Str, [u8])] = [("d/a", a), ("d/b", b), ("s", known)]
+  scenarios.run(main, autostart: false, files: files, () => {
+    expect run_command("init d").exit_code == 0 and run_command("upgrade d s").exit_code == 0
+    scene()
+  })
+}
+
+// What one of those two files holds at a version.
+fn undropped(file: Str, version: Int, count: Int) -> Text {
+  var line = "\{\"in\":\"{file}\""
+  for later in version + 1..=count + 1 { line.add(",\"f{later}\":{later}") }
+  line + "}\n"
+}
+
+// Expects the files of `version`, and the kept files of just the versions before it.
+fn expect_undropped(version: Int, count: Int) {
+  for file in ["a", "b"] {
+    expect contents("d/current/{file}") == undropped(file, version, count)
+    for earlier in 1..=count {
+      expect contents("d/versions/{version}/kept/{earlier}/{file}")
+        == if earlier < version { some(undropped(file, earlier, count)) } else { none }
+    }
+  }
+}
+
+test "a write to any file that a step kept stops its rollback, or is set aside" with scenarios {
+  with_lossy_steps(1, () => {
+    name = each("a", "b")
+    file: Path = "d/current/{name}"
+    if each(true, false) { add_record(file, `{"new":1}`) } else { on_disk(() => io.remove(file)) }
+    newer = (contents("d/current/a"), contents("d/current/b"))
+    expect_refusal("rollback d s --to 1", 1, "would lose what was written since, in {name}.")
+
+    expect run_command("rollback d s --to 1 --set-aside").exit_code == 0
+    expect_undropped(1, 1)
+    aside: Path = "d/versions/1/set-aside/version-2.1"
+    expect (contents("{aside}/a"), contents("{aside}/b")) == newer
+  })
+}
+
+test "undoing a step leaves the files that earlier steps kept" with scenarios {
+  with_lossy_steps(12, () => {
+    for version in reverse 1..13 {
+      expect run_command("rollback d s --to {version}").exit_code == 0
+      expect_undropped(version, 12)
+    }
+  })
+}
+
+test "whatever fails while kept files are restored, an earlier step's are safe" with scenarios {
+  set_time_limit(120s)
+  with_lossy_steps(2, () => {
+    simulate(() => { _ = run_command("rollback d s --to 2") })
+    expect run_command("rollback d s --to 2").exit_code == 0
+    scenarios.power_loss()
+    expect_undropped(2, 2)
+  })
+}
+
+test "a restored file has the permissions of the one that it replaces, or else its own"
+    with scenarios {
+  with_lossy_steps(1, () => {
+    on_disk(() => {
+      file_details.chmod("d/current/a", 0o600)
+      file_details.chmod("d/versions/2/kept/1/b", 0o640)
+      io.remove("d/current/b")
+    })
+
+    expect run_command("rollback d s --to 1 --set-aside").exit_code == 0
+    expect tree("d/current/") == "a 600 0 {undropped("a", 1, 1)}\nb 640 0 {undropped("b", 1, 1)}"
+  })
+}
