@@ -7,6 +7,8 @@ import server/scenarios {
   CommandResult, check_all_or_nothing, check_concurrent, main_host, run_command, write_file,
 }
 import ./helpers { lines_of, steps_text }
+import ./lives { Event, Folder }
+import ./model { Model, Row }
 
 const people = `{"id":1,"name":"Ada-King","mail":"a@x","fax":7} {"id":2,"name":"Cher"}`
 
@@ -629,4 +631,106 @@ test "a restored file has the permissions of the one that it replaces, or else i
     expect run_command("rollback d s --to 1 --set-aside").exit_code == 0
     expect tree("d/current/") == "a 600 0 {undropped("a", 1, 1)}\nb 640 0 {undropped("b", 1, 1)}"
   })
+}
+
+// Takes a real folder through a drawn life, and compares it with the model's after each event.
+fn expect_life(seed: u64) {
+  life = lives.draw(seed)
+  lists = life.steps.map(step => step.map(change => change.text()).join(","))
+  known = steps_text(lists.map(list => list[..]))
+  files: [(Str, [u8])] = [("d/note", ""), ("s", known)]
+  scenarios.run(main, autostart: false, files: files, () => {
+    for file, rows in life.start { write_file("d/{file}", model.text_of(rows)) }
+    expect run_command("init d").exit_code == 0
+
+    var expected = Folder { files: life.start }
+    for event in life.events {
+      outcomes = expected.live_through(event, life.steps)
+      act(event, expected, outcomes)
+      expect_folder(expected)
+    }
+  })
+}
+
+fn act(event: Event, after: Folder, outcomes: [lives.Outcome]) {
+  match event {
+    :write(write) => save_rows(write.file(), after.files, model.text_of)
+    :respell(file) => save_rows(file, after.files, respelled)
+    :note(text) => on_disk(() => io.save("d/current/note", text))
+    :upgrade(to, is_dry_run) => expect_command("upgrade d s --to {to}", is_dry_run, outcomes)
+    :rollback(to, is_dry_run, may_set_aside) => {
+      option = if may_set_aside { " --set-aside" } else { "" }
+      expect_command("rollback d s --to {to}{option}", is_dry_run, outcomes)
+    }
+  }
+}
+
+// The file is written in place, which would show if it still shared its bytes with a kept one.
+fn save_rows(file: model.File, files: Model, spell: fn([Row]) -> Text) {
+  path: Path = "d/current/{file.name}"
+  rows = files.get(file) else return on_disk(() => io.remove(path))
+  text = spell(rows)
+  on_disk(() => {
+    opened = io.open_to_write(path)
+    opened.resize(0)
+    opened.add(text)
+  })
+}
+
+fn respelled(rows: [Row]) -> Text {
+  reversed =
+    rows.map(row => Map.of_pairs(row.map((name, value) => (copy name, copy value)).reversed()))
+  model.text_of(reversed).replace(":", " : ").replace("\n", "\r\n\n")
+}
+
+fn expect_command(command: Str, is_dry_run: Bool, outcomes: [lives.Outcome]) {
+  line = if is_dry_run { "{command} --dry-run" } else { copy command }
+  match outcomes {
+    [:misfit] => expect_refusal(line, 1, "doesn't fit")
+    [:would_lose] => expect_refusal(line, 1, "would lose what was written since")
+    else => {
+      before = tree("d")
+      outcome = run_command(line)
+      expect outcome.exit_code == 0 and outcome.stdout.count("committed") == outcomes.size
+      if is_dry_run { expect tree("d") == before }
+    }
+  }
+}
+
+fn expect_folder(expected: Folder) {
+  root: Path = "d/versions/{expected.version}"
+  expect_no_leftovers(expected.version)
+  expect contents("d/current/note") == expected.note
+
+  var wanted = Map<Text, List<Row>>()
+  for file, rows in expected.files { wanted["files/{file}"] = rows }
+  for version, kept in expected.kept {
+    for file, rows in kept.before { wanted["kept/{version}/{file}"] = rows }
+  }
+
+  for label, files in expected.set_aside {
+    for file, rows in files { wanted["set-aside/{label}/{file}"] = rows }
+  }
+
+  expect main_host().run_function(() => records_below(root) catch e { panic("{e}") }) == wanted
+}
+
+fn records_below(root: Path) -> Map<Text, List<Row>> {
+  folder = io.Folder.open_to_read(root)
+  entries = folder.walk("", _ => true).filter(entry => {
+    entry.stat.kind == :file and entry.name is not "history.json" | "files/note"
+  })
+
+  Map.of(entries, entry => (copy entry.name, model.rows_in(folder.read(entry.name).utf8_lossy())))
+}
+
+test "each fixed life leaves the files that the model says" with scenarios {
+  set_time_limit(120s)
+  run_as_written()  // The next test is also run with damaged files.
+  expect_life(u64(each(0..lives.fixed_lives)))
+}
+
+test "so does any other life" (seed: u64) with scenarios {
+  set_time_limit(120s)
+  expect_life(seed)
 }

@@ -69,6 +69,14 @@ pub fn Plain.is_allowed(self) -> Bool {
   }
 }
 
+pub fn Plain.names(self, named: File) -> Bool {
+  match self {
+    :rename(file, _, _) | :split(file, _, _, _, _) | :drop(file, _) => file == named
+    :add(file, _, _) | :default(file, _, _) => file == named
+    :move(_, _, _, _) => true
+  }
+}
+
 fn for_each_row(edit model: Model, file: File, change: fn(edit Row) fails Refused) {
   edit rows = model.get(file) else return
   for edit row in rows { change(edit row) }
@@ -225,6 +233,12 @@ pub type Write =
   | delete(File, position: u8)
   | swap(File)
   | remove(File)
+
+pub fn Write.file(self) -> File {
+  match self {
+    :append(file, _) | :set(file, _, _, _) | :delete(file, _) | :swap(file) | :remove(file) => file
+  }
+}
 
 pub fn Write.apply(self, edit model: Model) {
   match self {

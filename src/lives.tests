@@ -1,0 +1,194 @@
+// Draws a folder's whole life: its steps, its first records, and then upgrades, rollbacks and the
+// application's writes. A plain model of the folder says what each of those should leave.
+import random { Rng }
+import ./model { Cells, File, Keys, Model, Name, Plain, Sample, Write }
+
+pub type Event =
+  | write(Write)
+  | respell(File)  // the same records, with other spacing and their fields in another order
+  | note(Text)     // a write to a file that no step names
+  | upgrade(to: Int, is_dry_run: Bool)
+  | rollback(to: Int, is_dry_run: Bool, may_set_aside: Bool)
+
+// The step at index i leads to version i + 2.
+pub data Life { steps: List<List<Plain>>, start: Model, events: List<Event> }
+
+// The files that a step names, from just before and just after it.
+pub data Kept { before: Model, after: Model }
+
+pub data Folder {
+  files: Model,
+  note: Text = "",
+  version: Int = 1,
+  kept: Map<Int, Kept> = Map(),         // by the version that the files are from
+  set_aside: Map<Text, Model> = Map(),  // by the name of their folder
+}
+
+// What a step or its undo did, or what stopped it.
+pub type Outcome = lost_nothing | kept | carried_back | restored | set_aside | misfit | would_lose
+
+// Returns the outcome for each step. A command that's stopped at any step changes nothing.
+pub fn Folder.live_through(edit self, event: Event, steps: [List<Plain>]) -> List<Outcome> {
+  var next = copy self, outcomes = List<Outcome>()
+  match event {
+    :write(write) => write.apply(edit next.files)
+    :respell(_) => {}
+    :note(text) => next.note = text
+    :upgrade(to, is_dry_run) => {
+      while next.version < to {
+        outcomes.push(next.advance(steps[next.version - 1]) catch stop { return [stop] })
+      }
+
+      if is_dry_run { return [] }
+    }
+    :rollback(to, is_dry_run, may_set_aside) => {
+      while next.version > to {
+        outcomes.push(next.retreat(steps[next.version - 2], may_set_aside) catch stop {
+          return [stop]
+        })
+      }
+
+      if is_dry_run { return [] }
+    }
+  }
+
+  self = next
+  outcomes
+}
+
+fn named_by(step: [Plain], files: Model) -> Model {
+  var named = copy files
+  named.retain((file, _) => step.any(change => change.names(file)))
+  named
+}
+
+fn Folder.advance(edit self, step: [Plain]) -> Outcome {
+  before = copy @files
+  @files = model.applied(step, before) else fail Outcome.misfit
+  @version += 1
+  if model.undone(step, @files) == before { return :lost_nothing }
+  @kept[@version - 1] = Kept { before: named_by(step, before), after: named_by(step, @files) }
+  :kept
+}
+
+fn Folder.retreat(edit self, step: [Plain], may_set_aside: Bool) -> Outcome {
+  newer = copy @files
+  @version -= 1
+  if @kept.swap_remove(@version) is some(kept) {
+    @files.retain((file, _) => not step.any(change => change.names(file)))
+    for file, rows in kept.before { @files[file] = rows }
+    if named_by(step, newer) == kept.after { return :restored }
+  } else {
+    @files = model.undone(step, newer) else fail Outcome.misfit
+    if model.applied(step, @files) == newer { return :carried_back }
+  }
+
+  if not may_set_aside { fail Outcome.would_lose }
+  stem = "version-{@version + 1}."
+  number = @set_aside.count((label, _) => label.starts_with(stem)) + 1
+  @set_aside["{stem}{number}"] = named_by(step, newer)
+  :set_aside
+}
+
+// Stet's own generated steps seldom fit the records, so a life is drawn from a seed, with retries.
+pub fn draw(seed: u64) -> Life {
+  var rng = random.new(seed), start = Model()
+  for file in File.all {
+    if file == :b and rng.chance(0.4) { continue }
+    ids = rng.sample(Sample.all[1..], rng.between(if file == :a { 1 } else { 0 }, 3))
+    start[file] = ids.map(id => model.row_of((id, maybe_sample(edit rng), maybe_sample(edit rng))))
+  }
+
+  var steps = List<List<Plain>>(), files = copy start
+  for _ in 0..rng.between(2, 5) { steps.push(draw_step(edit rng, edit files)) }
+
+  var folder = Folder { files: start }, events = List<Event>()
+  for _ in 0..20 {
+    event = draw_event(edit rng, folder.version, steps.size + 1)
+    _ = folder.live_through(event, steps)
+    events.push(event)
+  }
+
+  // Whatever is still kept gets its turn too.
+  Life { steps, start, events: events + [Event.rollback(1, false, true)] }
+}
+
+fn one_of<T: Copy>(edit rng: Rng, items: [T]) -> T { items[rng.below(items.size)] }
+
+fn maybe_sample(edit rng: Rng) -> Sample? {
+  if rng.chance(0.3) { none } else { one_of(edit rng, Sample.all) }
+}
+
+// Most changes that do nothing to these records are drawn again, as are all that don't fit them.
+fn draw_step(edit rng: Rng, edit files: Model) -> List<Plain> {
+  var step = List<Plain>()
+  size = rng.between(1, 3)
+  while step.size < size {
+    change = draw_change(edit rng)
+    if not change.is_allowed() { continue }
+    next = model.applied([change], files) else continue
+    if next == files and rng.chance(0.9) { continue }
+    files = next
+    step.push(change)
+  }
+
+  step
+}
+
+fn draw_change(edit rng: Rng) -> Plain {
+  (file, value) = (one_of(edit rng, File.all), one_of(edit rng, Sample.all))
+  names = List.filled_by(4, _ => one_of(edit rng, Name.all))
+  more = if rng.chance(0.3) { some(names[3]) } else { none }
+  match rng.below(12) {
+    0 | 1 => :rename(file, names[0], names[1])
+    2 | 3 | 4 => :split(file, names[0], names[1], names[2], more)
+    5 => :add(file, names[0], value)
+    6 => :default(file, names[0], value)
+    7 => :drop(file, names[0])
+    else => :move(file, names[0], more, one_of(edit rng, Keys.all))
+  }
+}
+
+fn draw_event(edit rng: Rng, version: Int, latest: Int) -> Event {
+  (file, position) = (one_of(edit rng, File.all), u8(rng.below(6)))
+  cells: Cells = (maybe_sample(edit rng), maybe_sample(edit rng), maybe_sample(edit rng))
+  is_dry_run = rng.chance(0.1)
+  match rng.below(24) {
+    0 => :write(:append(file, cells))
+    1 | 2 => :write(:set(file, position, one_of(edit rng, Name.all), cells.0))
+    3 => :write(:delete(file, position))
+    4 => :write(if rng.chance(0.5) { Write.swap(file) } else { Write.remove(file) })
+    5 => :respell(file)
+    6 => :note("note {rng.below(1000)}")
+    7..=16 if version < latest => :upgrade(rng.between(version + 1, latest), is_dry_run)
+    _ if version == 1 => :upgrade(latest, is_dry_run)
+    else => :rollback(rng.between(1, version - 1), is_dry_run, rng.chance(0.4))
+  }
+}
+
+// The lives that every run of the tests goes through, beside newly drawn ones.
+pub const fixed_lives = 200
+
+test "the fixed lives often reach each outcome, and the cases that take a long life" {
+  var seen = Map<Text, Int>()
+  for seed in 0..fixed_lives {
+    life = draw(u64(seed))
+    var folder = Folder { files: life.start }, was_written = false
+    for event in life.events {
+      kept_two = folder.kept.any((_, kept) => kept.before.size == 2)
+      outcomes = folder.live_through(event, life.steps)
+      for outcome in outcomes { seen.increment(outcome.name) }
+      if outcomes.has(:restored) and not folder.kept.is_empty() { seen.increment("still kept") }
+      if outcomes == [:would_lose] and kept_two { seen.increment("refused with two kept") }
+      if outcomes.first() == :carried_back and was_written { seen.increment("write carried") }
+      if folder.set_aside.any((label, _) => label.ends_with(".2")) and outcomes.has(:set_aside) {
+        seen.increment("set aside again")
+      }
+
+      was_written = event is :write(_)
+    }
+  }
+
+  expect seen.size == Outcome.all.size + 4
+  expect seen.filter((_, count) => count < 20).is_empty()
+}
