@@ -52,6 +52,8 @@ pub fn rewrite(edit files: Files, name: Str, change: fn(edit Record) -> Fate fai
 data Line { number: Int, bytes: [u8] }
 
 fn RecordFile.record_lines(self) -> List<Line> {
+  claim result.map(line => line.bytes) == written_records(self)
+
   var lines = List<Line>(), number = 0
   for bytes in @contents.split('\n') {
     number += 1
@@ -65,15 +67,15 @@ pub fn RecordFile.record_count(self) -> Size { @record_lines().size }
 
 // One spelling for a line's value. It doesn't use our own parser, so a slip there shows up as a
 // difference. A line that isn't JSON stands for itself.
-fn Line.canonical(self) -> List<u8> {
-  (json.normalize(@bytes) catch _ { return copy @bytes }).into_bytes()
+fn canonical(line: [u8]) -> List<u8> {
+  (json.normalize(line) catch _ { return copy line }).into_bytes()
 }
 
 // A hash of the records, which ignores their spacing and the order of their fields.
 pub fn RecordFile.digest(self) -> Text {
   var hash = Sha256.new()
   for line in @record_lines() {
-    hash.add(line.canonical())
+    hash.add(canonical(line.bytes))
     hash.add("\n")
   }
 
@@ -87,19 +89,35 @@ pub fn Difference.place(self) -> Text {
   if @line is some(number) { "{@file} line {number}" } else { @file }
 }
 
+// Each line that isn't blank is a record.
+spec fn written_records(file: RecordFile) -> [[u8]] {
+  file.contents.parts('\n').filter(line => not line.trim().is_empty())
+}
+
+// Two lines hold the same record if they're the same JSON value, or else the same bytes.
+spec fn is_same_record(ours: [u8], theirs: [u8]) -> Bool {
+  ours == theirs or canonical(ours) == canonical(theirs)
+}
+
+spec fn has_same_records(ours: RecordFile, theirs: RecordFile) -> Bool {
+  (our, their) = (written_records(ours), written_records(theirs))
+  our.size == their.size and every index in 0..our.size { is_same_record(our[index], their[index]) }
+}
+
+// The same files exist, and each has the same records in the same order.
+pub spec fn hold_the_same(ours: Files, theirs: Files) -> Bool {
+  (every name, _ in theirs { ours.has(name) }) and every name, file in ours {
+    theirs.get(name) is some(other) and has_same_records(file, other)
+  }
+}
+
 // Returns the first place in `expected` where `actual` doesn't have the same record.
 pub fn first_difference(expected: Files, actual: Files) -> Difference? {
+  claim (result is none) == hold_the_same(expected, actual)
+
   for name, file in expected {
     other = actual.get(name) else return Difference { file: name }
-    if file.contents == other.contents { continue }
-    (ours, theirs) = (file.record_lines(), other.record_lines())
-    for index, line in ours {
-      is_same = theirs.get(index) is some(their)
-        and (line.bytes == their.bytes or line.canonical() == their.canonical())
-      if not is_same { return Difference { file: name, line: line.number } }
-    }
-
-    if theirs.size > ours.size { return Difference { file: name } }
+    if compare(name, file, other) is some(difference) { return difference }
   }
 
   for name, _ in actual {
@@ -107,4 +125,21 @@ pub fn first_difference(expected: Files, actual: Files) -> Difference? {
   }
 
   none
+}
+
+fn compare(name: Str, expected: RecordFile, actual: RecordFile) -> Difference? {
+  claim (result is none) == has_same_records(expected, actual)
+
+  if expected.contents == actual.contents { return none }
+  (ours, theirs) = (expected.record_lines(), actual.record_lines())
+  for index, line in ours {
+    invariant index <= theirs.size
+    invariant every at in 0..index { is_same_record(ours[at].bytes, theirs[at].bytes) }
+
+    is_same = theirs.get(index) is some(their)
+      and (line.bytes == their.bytes or canonical(line.bytes) == canonical(their.bytes))
+    if not is_same { return Difference { file: name, line: line.number } }
+  }
+
+  if theirs.size > ours.size { Difference { file: name } } else { none }
 }

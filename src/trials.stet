@@ -1,30 +1,44 @@
 // Carries records through a step, in either direction, and finds out whether that lost anything by
 // carrying a copy of them back.
-import ./record_files { BadRecord, Difference, Files, first_difference }
+import ./record_files { BadRecord, Difference, Files, first_difference, hold_the_same }
 import ./steps { Step }
 
 // Applies a step. Returns the first place that undoing it wouldn't restore.
 pub fn advance(step: Step, edit files: Files) -> Difference? {
+  claim if succeeds {
+    applied(step, old files) returns after and identical(files, after)
+  }
+
+  claim if succeeds {
+    (result is none) == (undone(step, files) returns back and hold_the_same(old files, back))
+  }
+
   before = copy files
-  apply(step, edit files)
-  var returned = copy files
-  undo(step, edit returned) catch e { return unreadable(e) }
+  files = applied(step, before)
+  returned = undone(step, files) catch e { return unreadable(e) }
   first_difference(before, returned)
 }
 
 // Undoes a step. Returns the first place that applying it again wouldn't restore.
 pub fn retreat(step: Step, edit files: Files) -> Difference? {
-  before = copy files
-  undo(step, edit files)
-  var returned = copy files
-  apply(step, edit returned) catch e { return unreadable(e) }
-  first_difference(before, returned)
+  claim if succeeds {
+    undone(step, old files) returns before and identical(files, before)
+  }
+
+  claim if succeeds {
+    (result is none) == (applied(step, files) returns again and hold_the_same(old files, again))
+  }
+
+  after = copy files
+  files = undone(step, after)
+  returned = applied(step, files) catch e { return unreadable(e) }
+  first_difference(after, returned)
 }
 
 // If the way back refuses a record, there's no way back.
 fn unreadable(bad: BadRecord) -> Difference { Difference { file: bad.file, line: bad.line } }
 
-fn apply(step: Step, edit files: Files) {
+pub fn applied(step: Step, take files: Files) -> Files {
   for change in step.changes {
     match change {
       :edits(file, edits) => record_files.rewrite(edit files, file, record => {
@@ -34,9 +48,11 @@ fn apply(step: Step, edit files: Files) {
       :move(move) => move.apply(edit files)
     }
   }
+
+  files
 }
 
-fn undo(step: Step, edit files: Files) {
+pub fn undone(step: Step, take files: Files) -> Files {
   for change in reverse step.changes {
     match change {
       :edits(file, edits) => record_files.rewrite(edit files, file, record => {
@@ -46,4 +62,6 @@ fn undo(step: Step, edit files: Files) {
       :move(move) => move.undo(edit files)
     }
   }
+
+  files
 }
