@@ -4,7 +4,7 @@ import ./adoption
 import ./data_folder { DataFolder, Successor }
 import ./history { History, Receipt }
 import ./marker
-import ./record_files { BadRecord, Difference, Files, RecordFile }
+import ./record_files { BadRecord, Difference, Files, RecordFile, hold_the_same }
 import ./refusals { Refusal }
 import ./steps { Step, Version }
 import ./trials
@@ -97,6 +97,33 @@ fn commit_step(edit folder: DataFolder, step: Step) {
   // The previous files are kept, unless the step has just been undone on these records.
   claim before DataFolder.commit(_, next) { next.keeps_replaced or trials.advance returned none }
 
+  // What's committed is the step's result. It can be undone, or else all that it replaces is kept.
+  claim before DataFolder.commit(_, next) {
+    next.version == step.version and next.replaced == step.file_names()
+  }
+
+  claim before DataFolder.read(_, names) { names == step.file_names() }
+  claim before DataFolder.commit(_, next) {
+    last DataFolder.read returned before
+      and trials.applied(step, before) returns after
+      and identical(next.files, after)
+  }
+
+  claim before DataFolder.commit(_, next) {
+    next.keeps_replaced
+      or (last DataFolder.read returned before
+        and trials.undone(step, next.files) returns back
+        and hold_the_same(before, back))
+  }
+
+  // The history gains one receipt, which lists the files if and only if they're kept.
+  claim before DataFolder.commit(_, next) {
+    next.history.receipts.last() is some(receipt)
+      and next.history.receipts == (old folder).history.receipts + [receipt]
+      and (receipt.kept is not none) == next.keeps_replaced
+      and if receipt.kept is some(list) { list.map(kept => kept.name) == next.replaced }
+  }
+
   survey = folder.survey()
   before = folder.read(step.file_names())
   var files = copy before
@@ -162,6 +189,13 @@ fn commit_undo(edit folder: DataFolder, step: Step, may_set_aside: Bool) {
     try_undo returned none or (may_set_aside and next.keeps_replaced)
   }
 
+  claim before DataFolder.commit(_, next) {
+    next.version == step.version - 1
+      and next.replaced == step.file_names()
+      and next.history.receipts == (old folder).history.receipts[..step.version - 2]
+      and any try_undo(_, _, files) returned _ { identical(next.files, files) }
+  }
+
   survey = folder.survey()
   var files = folder.read(step.file_names())
   loss = try_undo(folder, step, edit files)
@@ -179,6 +213,33 @@ fn commit_undo(edit folder: DataFolder, step: Step, may_set_aside: Bool) {
 // Takes the files back to before the step. Returns the first place where that loses something which
 // was written since.
 fn try_undo(folder: DataFolder, step: Step, edit files: Files) -> Difference? {
+  spec receipt = folder.history.receipts[step.version - 2]
+
+  // Restoring kept files loses nothing only if every one is still as the step left it.
+  claim if succeeds and receipt.kept is some(list) {
+    (result is none) == every kept in list { (old files).get(kept.name)?.digest() == kept.after }
+  }
+
+  claim if succeeds and receipt.kept is some(list) {
+    every name: Text {
+      list.any(kept => kept.name == name) or files.get(name) == (old files).get(name)
+    }
+  }
+
+  // Each gets back the records that it had, or is removed if it didn't exist.
+  claim if succeeds and receipt.kept is some(list) {
+    every kept in list {
+      any same in list {
+        same.name == kept.name and files.get(kept.name)?.digest() == same.before
+      }
+    }
+  }
+
+  // Otherwise it takes applying the step again to give the newer files back.
+  claim if succeeds and receipt.kept is none and result is none {
+    trials.applied(step, files) returns again and hold_the_same(old files, again)
+  }
+
   kept_files = folder.history.receipts[step.version - 2].kept else {
     return trials.retreat(step, edit files) catch bad { fail misfit("undoing {title(step)}", bad) }
   }

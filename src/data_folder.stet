@@ -91,6 +91,8 @@ pub fn DataFolder.read(self, names: [Text]) -> Files {
 
 // Reads a file that was kept from `version`. Returns none if that version didn't have it.
 pub fn DataFolder.read_kept(self, version: Version, kept: KeptFile) -> RecordFile? {
+  claim if succeeds { result?.digest() == kept.before }
+
   path = "{kept_shelf}/{version}/{kept.name}"
   file = @read_file(path)
   if file?.digest() != kept.before {

@@ -17,6 +17,11 @@ pub data KeptFile { name: Text, before: Text?, after: Text? }
 pub fn digest_of(files: Files, name: Str) -> Text? { files.get(name)?.digest() }
 
 pub fn kept_files(step: Step, before: Files, after: Files) -> List<KeptFile> {
+  claim result.map(kept => kept.name) == step.file_names()
+  claim every kept in result {
+    kept.before == before.get(kept.name)?.digest() and kept.after == after.get(kept.name)?.digest()
+  }
+
   step.file_names().map(name => {
     KeptFile { name, before: digest_of(before, name), after: digest_of(after, name) }
   })

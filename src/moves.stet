@@ -18,6 +18,10 @@ type Parcels = Map<Text, Parcel>
 
 // Fields that no record is waiting for get a new one, at the end of the file.
 pub fn Move.apply(self, edit files: Files) {
+  claim every name: Text {
+    name == @from.file or name == @to.file or files.get(name) == (old files).get(name)
+  }
+
   var parcels = @collect(edit files, @from, @to, emptied: :keep)
   @deliver(edit files, @to, edit parcels)
   var added = ""
@@ -34,6 +38,10 @@ pub fn Move.apply(self, edit files: Files) {
 // Also removes the records and the file that `apply` would have had to make. Fields that have no
 // record to go back to are dropped, which the caller finds out by applying the move again.
 pub fn Move.undo(self, edit files: Files) {
+  claim every name: Text {
+    name == @from.file or name == @to.file or files.get(name) == (old files).get(name)
+  }
+
   var parcels = @collect(edit files, @to, @from, emptied: :remove)
   @deliver(edit files, @from, edit parcels)
   if not parcels.is_empty() and files[@to.file].record_count() == 0 { files.swap_remove(@to.file) }

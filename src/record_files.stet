@@ -25,6 +25,8 @@ pub fn RecordFile.new(take contents: List<u8>, origin: Str) -> RecordFile {
 // Passes each record of a file to `change`. Blank lines stay, so that a later change's messages
 // have the line numbers of the file on the disk.
 pub fn rewrite(edit files: Files, name: Str, change: fn(edit Record) -> Fate fails Misfit) {
+  claim every other: Text { other == name or files.get(other) == (old files).get(other) }
+
   edit file = files.get(name) else return
   if file.contents.trim().is_empty() { return }
   var out = "", line = 0

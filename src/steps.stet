@@ -28,10 +28,27 @@ pub fn Step.outlook(self) -> Outlook {
   outlooks.max_by(outlook => Int(outlook)) else :reversible
 }
 
+pub spec fn Change.names(self, name: Text) -> Bool {
+  match self {
+    :edits(file, _) => name == file
+    :move(move) => name == move.from.file or name == move.to.file
+  }
+}
+
+pub spec fn Step.names(self, name: Text) -> Bool {
+  any change in @changes { change.names(name) }
+}
+
 // The record files that the step may change.
 pub fn Step.file_names(self) -> List<Text> {
+  claim every name: Text { result.has(name) == @names(name) }
+
   var names = Set<Text>()
-  for change in @changes {
+  for index, change in @changes {
+    invariant every name: Text {
+      names.has(name) == any done in @changes[..index] { done.names(name) }
+    }
+
     match change {
       :edits(file, _) => names.add(file)
       :move(move) => names.extend([move.from.file, move.to.file])

@@ -39,6 +39,13 @@ pub fn retreat(step: Step, edit files: Files) -> Difference? {
 fn unreadable(bad: BadRecord) -> Difference { Difference { file: bad.file, line: bad.line } }
 
 pub fn applied(step: Step, take files: Files) -> Files {
+  // Only the files that a step names are kept, so it must change no other.
+  claim if succeeds {
+    every name: Text {
+      step.names(name) or result.get(name) == (old files).get(name)
+    }
+  }
+
   for change in step.changes {
     match change {
       :edits(file, edits) => record_files.rewrite(edit files, file, record => {
@@ -53,6 +60,12 @@ pub fn applied(step: Step, take files: Files) -> Files {
 }
 
 pub fn undone(step: Step, take files: Files) -> Files {
+  claim if succeeds {
+    every name: Text {
+      step.names(name) or result.get(name) == (old files).get(name)
+    }
+  }
+
   for change in reverse step.changes {
     match change {
       :edits(file, edits) => record_files.rewrite(edit files, file, record => {
