@@ -124,6 +124,23 @@ fn Successor.replaces(self, path: Str) -> Bool {
   path.strip_prefix("files/") is some(name) and @replaced.has(name)
 }
 
+// Returns whether it shares what the selected version has at this path.
+fn Successor.inherits(self, path: Str) -> Bool {
+  // Of the application's files, only those that are replaced are left behind.
+  claim if path.starts_with("files/") { result == not @replaced.has(path[6..]) }
+
+  // Kept files stay until the rollback to their own version, and those set aside always do.
+  claim every version: Version {
+    if path.starts_with("kept/{version}/") { result == (version != @version) }
+  }
+
+  claim if path.starts_with("set-aside/") or path is "files" | "kept" | "set-aside" { result }
+
+  restored = "{kept_shelf}/{@version}"  // Only a rollback finds this.
+  if path == restored or path.starts_with("{restored}/") { return false }
+  path != history_file and not @replaces(path)
+}
+
 pub fn DataFolder.commit(edit self, take next: Successor) {
   // The marker only moves to a version that's complete and on the disk.
   claim before marker.switch(_) { DataFolder.build returned _ and Draft.finish returned _ }
@@ -160,13 +177,33 @@ pub fn DataFolder.commit(edit self, take next: Successor) {
 }
 
 fn DataFolder.build(self, next: Successor) {
+  // All that it inherits is linked under the same path, and each new file is written.
+  claim if succeeds {
+    every entry in next.survey.entries {
+      if next.inherits(entry.name) { Draft.carry(_, entry.name, @locate(entry.name)) returned _ }
+    }
+  }
+
+  claim if succeeds {
+    every name, file in next.files { Draft.add_file(_, "files/{name}", file.contents) returned _ }
+  }
+
+  // An upgrade keeps the replaced files where a rollback looks, and a rollback sets them aside.
+  claim if succeeds and next.keeps_replaced {
+    any DataFolder.shelve(_, _, shelf, label, names) returned _ {
+      names == next.replaced
+        and if next.version > @version {
+          shelf == "kept" and label == "{@version}"
+        } else {
+          shelf == "set-aside"
+        }
+    }
+  }
+
   marker.announce(@top, next.version)
   var draft = Draft(@top, next.version, model: marker.root_of(@version))
-  restored = "{kept_shelf}/{next.version}"  // Only a rollback finds this.
   for entry in next.survey.entries {
-    if entry.name == history_file or next.replaces(entry.name) { continue }
-    if entry.name == restored or entry.name.starts_with("{restored}/") { continue }
-    draft.carry(entry.name, @locate(entry.name), entry.stat)
+    if next.inherits(entry.name) { draft.carry(entry.name, @locate(entry.name), entry.stat) }
   }
 
   if next.keeps_replaced and next.version > @version {
@@ -223,6 +260,13 @@ pub fn DataFolder.set_aside_folders(self) -> List<Text> {
 
 // Links this version's files into the draft, in the new folder `shelf`/`label`.
 fn DataFolder.shelve(self, edit draft: Draft, shelf: Str, label: Str, names: [Text]) {
+  claim if succeeds {
+    every name in names {
+      Draft.carry(_, "{shelf}/{label}/{name}", @locate("files/{name}")) returned _
+        or io.Folder.stat(_, @locate("files/{name}")) returned none
+    }
+  }
+
   model = @locate("files")
   if not @top.exists(@locate(shelf)) { draft.add_folder(shelf, model) }
   draft.add_folder("{shelf}/{label}", model)
