@@ -206,16 +206,17 @@ fn DataFolder.build(self, next: Successor) {
     if next.inherits(entry.name) { draft.carry(entry.name, @locate(entry.name), entry.stat) }
   }
 
+  // This comes before shelving, since the runtime warns about replacing a file with two names.
+  for name, file in next.files {
+    draft.add_file("files/{name}", file.contents, @locate(file.origin))
+  }
+
   if next.keeps_replaced and next.version > @version {
     @shelve(edit draft, kept_shelf, "{@version}", next.replaced)
   } else if next.keeps_replaced {
     // The same version can be rolled back many times, so each gets a folder of its own.
     label = @unused_name(@locate(aside_shelf), "version-{@version}")
     @shelve(edit draft, aside_shelf, label, next.replaced)
-  }
-
-  for name, file in next.files {
-    draft.add_file("files/{name}", file.contents, @locate(file.origin))
   }
 
   if next.version > 1 {

@@ -734,3 +734,23 @@ test "so does any other life" (seed: u64) with scenarios {
   set_time_limit(120s)
   expect_life(seed)
 }
+
+test "whatever fails, an ordinary user's read-only folders are carried and cleared away"
+    with scenarios {
+  set_time_limit(120s)
+  with_plain_folder(() => {
+    on_disk(() => {
+      for name in ["d", "d/people", "d/photos", "d/photos/1.png"] {
+        file_details.chown(below(".", name), 1000, 1000)
+      }
+
+      file_details.chmod("d/photos", 0o555)
+    })
+
+    main_host().edit_disk(disk => { (disk.user, disk.group) = (1000, 1000) })
+    expect run_command("init d").exit_code == 0 and run_command("upgrade d s --to 2").exit_code == 0
+    on_disk(() => file_details.chmod("d/versions/2/files", 0o555))
+    expect_to_survive_faults("upgrade d s --to 3", 3)
+    expect tree("d/versions/3").contains("files/photos 555 1000")
+  })
+}

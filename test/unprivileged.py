@@ -1,0 +1,151 @@
+#!/usr/bin/env python3
+"""Runs the built program with an ordinary user's rights, so that the kernel enforces permissions.
+
+Under root it stays the same user, and gives up every capability. That's also the only way to set
+up the cases with another user's files, so anyone else runs just the first part.
+"""
+import os
+import shutil
+import stat
+import subprocess
+
+EXAMPLE = os.path.join(os.path.dirname(os.path.abspath(__file__)), "../example")
+STEPS = f"{EXAMPLE}/steps.json"
+IS_ROOT = os.geteuid() == 0
+UNPRIVILEGED = ["setpriv", "--bounding-set=-all", "--inh-caps=-all"] if IS_ROOT else []
+STRANGER = 54321  # a user and a group that only own files
+
+
+def are_permissions_enforced():
+    os.close(os.open("closed", os.O_CREAT, 0))
+    if IS_ROOT and not shutil.which("setpriv"):
+        return False
+    return subprocess.run([*UNPRIVILEGED, "test", "!", "-r", "closed"]).returncode == 0
+
+
+def migrate(*arguments, code=0, words="", umask=0o022):
+    command = [*UNPRIVILEGED, os.environ["PROGRAM"], *arguments]
+    result = subprocess.run(command, capture_output=True, text=True, umask=umask)
+    assert result.returncode == code and words in result.stderr, result
+    assert code != 0 or result.stderr == "", result
+
+
+def shell(folder, commands):
+    subprocess.run(["sh", "-ec", commands], cwd=folder, check=True)
+
+
+def create(folder, commands=""):
+    os.mkdir(folder)
+    shutil.copyfile(f"{EXAMPLE}/data/people.jsonl", f"{folder}/people.jsonl")
+    shell(folder, commands)
+
+
+def describe(path):
+    """Returns the permissions and contents of a file, or of a folder and all that's in it."""
+    info = os.lstat(path)
+    contents = None
+    if stat.S_ISLNK(info.st_mode):
+        contents = os.readlink(path)
+    elif stat.S_ISDIR(info.st_mode) and info.st_mode & 0o400:
+        contents = {name: describe(f"{path}/{name}") for name in os.listdir(path)}
+    elif stat.S_ISREG(info.st_mode) and info.st_mode & 0o400:
+        with open(path, "rb") as file:
+            contents = file.read()
+    return (stat.filemode(info.st_mode), info.st_uid, info.st_gid, info.st_size > 0, contents)
+
+
+def expect_version(folder, version):
+    assert os.readlink(f"{folder}/current") == f"versions/{version}/files"
+    assert sorted(os.listdir(folder)) == ["current", "versions"]
+    assert os.listdir(f"{folder}/versions") == [str(version)]
+
+
+def expect_round_trip(folder, umask=0o022):
+    before = describe(f"{folder}/current/")
+    migrate("upgrade", folder, STEPS, umask=umask)
+    expect_version(folder, 4)
+    migrate("rollback", folder, STEPS, "--to", "1", umask=umask)
+    expect_version(folder, 1)
+    assert describe(f"{folder}/current/") == before, folder
+
+
+def expect_denial(folder, commands, name):
+    """Expects an upgrade to be refused, with nothing changed, after these shell commands."""
+    create(folder)
+    migrate("init", folder)
+    shell(f"{folder}/current", commands)
+    before = describe(folder)
+    migrate("upgrade", folder, STEPS, code=5, words=f"{name}: access is denied")
+    assert describe(folder) == before, folder
+
+
+def with_own_files():
+    for umask in [0o000, 0o077]:
+        folder = f"awkward-{umask}"
+        create(folder, r"""
+            mkdir -p album/2020 shared; echo photo > album/2020/1.png; echo key > secret
+            echo odd > "$(printf 'not\377utf8')"; ln -s nowhere dangling; mkfifo pipe
+            chmod 440 people.jsonl album/2020/1.png; chmod 555 album/2020 album
+            chmod 0 secret; chmod 3770 shared
+        """)
+        before = describe(folder)
+        migrate("init", folder, umask=umask)
+        assert describe(f"{folder}/current/") == before
+        expect_round_trip(folder, umask)
+
+    # Kept and set-aside files go in folders that are as read-only as the one that they came from.
+    create("frozen")
+    migrate("init", "frozen")
+    os.chmod("frozen/current", 0o555)
+    expect_round_trip("frozen")
+    migrate("upgrade", "frozen", STEPS, "--to", "3")
+    shell("frozen/current", "echo '{\"id\":4}' >> people.jsonl")
+    newer = describe("frozen/current/")
+    migrate("rollback", "frozen", STEPS, "--to", "1", "--set-aside")
+    expect_round_trip("frozen")
+    assert describe("frozen/versions/1/set-aside/version-3.1") == newer
+
+    # Looking needs no right to write.
+    create("backup")
+    migrate("init", "backup")
+    shell("backup", "chmod -R a-w .")
+    before = describe("backup")
+    migrate("status", "backup", STEPS)
+    migrate("upgrade", "backup", STEPS, "--dry-run")
+    migrate("upgrade", "backup", STEPS, code=5, words="access is denied")
+    assert describe("backup") == before
+
+    # What can't be read isn't taken to be missing.
+    expect_denial("closed-records", "chmod 0 people.jsonl", "people.jsonl")
+    expect_denial("closed-folder", "mkdir mine; echo text > mine/note; chmod 0 mine", "mine")
+
+
+def with_other_users_files():
+    expect_denial("other-group", f"mkdir team; chgrp {STRANGER} team; chmod 750 team", "team")
+
+    # A user can't give a file away, so one that's rewritten becomes theirs, with the same mode.
+    create("teamwork", f"chown {STRANGER} people.jsonl; chmod 660 people.jsonl")
+    migrate("init", "teamwork")
+    migrate("upgrade", "teamwork", STEPS)
+    assert describe("teamwork/current/people.jsonl")[:3] == ("-rw-rw----", 0, os.getegid())
+
+    # If root does use its rights on a user's folder, all that it makes belongs to that user.
+    create("sudo", f"chown -R {STRANGER}:{STRANGER} .")
+    for arguments in [["init", "sudo"], ["upgrade", "sudo", STEPS]]:
+        subprocess.run([os.environ["PROGRAM"], *arguments], check=True, stdout=subprocess.DEVNULL)
+    for parent, folders, files in os.walk("sudo/versions"):
+        for name in [".", *folders, *files]:
+            assert describe(f"{parent}/{name}")[1:3] == (STRANGER, STRANGER), (parent, name)
+
+
+if not are_permissions_enforced():
+    with open(os.environ["SKIP_FILE"], "w") as skip:
+        skip.write("root's capabilities can't be given up here")
+    raise SystemExit(0)
+
+try:
+    with_own_files()
+    if IS_ROOT:
+        with_other_users_files()
+finally:
+    shell(".", "chmod -R u+rwX .")  # so that the folder can be removed
