@@ -37,6 +37,9 @@
   keys 1 and 1.0 are the same, and "1" is another.
 - A file that a `move` makes gets the permissions of the file that it moves from. One that exists keeps
   its own. Folders keep their owner, mode and ACLs, but not their times or other extended attributes.
+- Only root can give files away, so for anyone else a rewritten file, and each folder, becomes their
+  own. A run is refused, before it commits, if that user can't keep a group that has rights of its own,
+  can't link another user's file, or couldn't empty another user's folder afterward.
 - A step's changes can't be edited once a folder has had them, though its `about` can.
 - Restoring kept files takes back all the files that the step names, so a write to any of them since
   needs `--set-aside`. Other files keep their newer contents. A kept file that was changed or removed

@@ -35,7 +35,11 @@ pub fn Draft.carry(edit self, path: Str, from: Str, stat: io.Stat) {
 
 // The file gets the owner, mode and ACL of the file `model`.
 pub fn Draft.add_file(self, path: Str, contents: [u8], model: Str) {
-  write_all(@top.create_new("{@root}/{path}", replacing: model), contents)
+  file = @top.create_new("{@root}/{path}", replacing: model)
+
+  // If this user can't keep the group, that has shut its members out instead of failing.
+  if not file_details.copy_permissions(@top.open(model), file) { fail @top.error(model, :denied) }
+  write_all(file, contents)
 }
 
 // Adds a file of the runner's own, for whoever may use the data folder.
@@ -90,14 +94,33 @@ fn imitate(model: io.Folder, folder: io.Folder) {
   if not file_details.copy_permissions(model, folder) { fail model.error("", :denied) }
 
   // That leaves out the set-group-ID and sticky bits.
-  mode = file_details.metadata_of(model).mode
-  if mode > 0o777 { file_details.set_metadata(folder, mode: mode) }
+  details = file_details.metadata_of(model)
+  if details.mode > 0o777 { file_details.set_metadata(folder, mode: details.mode) }
+
+  // The owners differ if the model is another user's. A version that couldn't be removed afterward
+  // would stop every later run.
+  user = file_details.metadata_of(folder).user
+  if user != details.user and not can_empty(model, details.mode, user) {
+    fail model.error("", :denied)
+  }
+}
+
+const sticky_bit = 0o1000
+
+// Returns whether `user`, who runs this program, may remove all that's in another user's folder.
+fn can_empty(folder: io.Folder, mode: Int, user: Int) -> Bool {
+  names = folder.list_names()
+  if names.is_empty() { return true }
+  if FileControl.check_write_access_in(folder.handle, "", false) is :failed(_) { return false }
+  (mode & sticky_bit) == 0
+    or names.all(name => file_details.metadata_in(folder, name)?.user == user)
 }
 
 // Removes a version that isn't selected. Its files live on under their other hard links.
 pub fn remove(top: io.Folder, version: Version) {
   root = marker.root_of(version)
   top.remove_tree(root) catch io.Error { reason: :denied, .. } {
+    allow_removal_from(top, root)
     for entry in top.walk(root, _ => true) {
       if entry.stat.kind == :folder { allow_removal_from(top, "{root}/{entry.name}") }
     }

@@ -105,6 +105,12 @@ def with_own_files():
     expect_round_trip("frozen")
     assert describe("frozen/versions/1/set-aside/version-3.1") == newer
 
+    # A version that's read-only all the way up can still be cleared away.
+    create("sealed")
+    migrate("init", "sealed")
+    shell("sealed", "chmod -R a-w versions/1")
+    expect_round_trip("sealed")
+
     # Looking needs no right to write.
     create("backup")
     migrate("init", "backup")
@@ -123,8 +129,21 @@ def with_own_files():
 def with_other_users_files():
     expect_denial("other-group", f"mkdir team; chgrp {STRANGER} team; chmod 750 team", "team")
 
+    # The rewritten file couldn't keep its group, whose members could then no longer read it.
+    readers = f"chgrp {STRANGER} people.jsonl; chmod 640 people.jsonl"
+    expect_denial("lost-readers", readers, "people.jsonl")
+
+    # The old version couldn't be removed afterward, and that would stop every later run.
+    theirs = f"mkdir theirs; echo text > theirs/note; chown {STRANGER} theirs"
+    expect_denial("their-folder", f"{theirs}; chmod 755 theirs", "theirs")
+    sticky = f"chown {STRANGER} theirs/note; chmod 666 theirs/note; chmod 1777 theirs"
+    expect_denial("their-sticky-folder", f"{theirs}; {sticky}", "theirs")
+
     # A user can't give a file away, so one that's rewritten becomes theirs, with the same mode.
-    create("teamwork", f"chown {STRANGER} people.jsonl; chmod 660 people.jsonl")
+    create("teamwork", f"""
+        chown {STRANGER} people.jsonl; chmod 660 people.jsonl
+        {theirs}; chmod 1777 theirs; mkdir empty; chown {STRANGER} empty
+    """)
     migrate("init", "teamwork")
     migrate("upgrade", "teamwork", STEPS)
     assert describe("teamwork/current/people.jsonl")[:3] == ("-rw-rw----", 0, os.getegid())
