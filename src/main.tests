@@ -287,9 +287,67 @@ test "records that don't fit the last step stop the first" with scenarios {
 
 test "a step that was edited after it was applied is refused" with scenarios {
   with_folder(() => {
+    expect run_command("upgrade d s --to {each(3, 4)}").exit_code == 0
+    (version, field) = each((2, "given"), (3, "fax"))
+    write_file("s", steps_text(changes.map(list => list[..])).replace(field, "pager"))
+    expect_refusal(
+      each(commands_with_steps),
+      2,
+      "step {version} isn't the one that was applied to d",
+    )
+  })
+}
+
+test "a step's description can be edited at any time" with scenarios {
+  with_upgraded_folder(() => {
+    write_file("s", steps_text(changes.map(list => list[..])).replace("step 3", "no faxes"))
+    expect run_command("rollback d s --to 1").exit_code == 0 and whole_version() == 1
+  })
+}
+
+test "a history that's damaged, or is another version's, is refused" with scenarios {
+  with_folder(() => {
+    expect run_command("upgrade d s --to 2").exit_code == 0
+    earlier = contents("d/versions/2/history.json") else panic("version 2 has a history")
     expect run_command("upgrade d s --to 3").exit_code == 0
-    write_file("s", steps_text([changes[0], changes[1].replace("fax", "pager"), changes[2]]))
-    expect_refusal(each(commands_with_steps), 2, "step 3 isn't the one that was applied to d")
+    on_disk(() => io.save("d/versions/3/history.json", each(earlier[..], earlier[..20], "")))
+    expect_refusal(each(commands_with_steps), 5, "d/versions/3/history.json")
+  })
+}
+
+// Users' folders hold hashes like these, so the way that they're worked out can't change. They're
+// the SHA-256 of the changes, and of a's lines, as compact JSON with sorted names.
+const first_history = """
+  \{"receipts": [\{
+    "fingerprint": "8222951b896c3bfbe67dd34536ff8b3cae29362f2ff891a29994b5eb547eccec",
+    "kept": [
+      \{"name": "a",
+        "before": "3e2f2b03147a9850eeee0106ec83695b0004370e016a805f10ec06d961558bfa",
+        "after": "51bc513113548e062ada62b03efea153cae2abdf46b051c551c3e62a4dfb88cf"},
+      \{"name": "b", "before": null, "after": null}]}]}
+  """
+
+test "a folder that the first release upgraded can be rolled back" with scenarios {
+  known = steps_text([`{"op":"drop","file":"a","field":"x"},{"op":"drop","file":"b","field":"x"}`])
+  files: [(Str, [u8])] = [
+    ("d/versions/2/history.json", first_history),
+    ("d/versions/2/files/a", `{"id":1}`),
+    ("d/versions/2/kept/1/a", `{"x": 2, "id": 1}`),
+    ("s", known),
+  ]
+  scenarios.run(main, autostart: false, files: files, () => {
+    point_marker_at("versions/2/files")
+    expect run_command("rollback d s --to 1").exit_code == 0
+    expect names_in("d/current") == "a" and contents("d/current/a") == `{"x": 2, "id": 1}`
+  })
+}
+
+test "a step can't name a folder or a link" with scenarios {
+  with_folder(() => {
+    on_disk(() => file_details.make_symlink("people", "d/versions/1/files/alias"))
+    name = each("photos", "alias")
+    write_file("s", steps_text([changes[1].replace("people", name)]))
+    expect_refusal("upgrade d s", 5, "d/versions/1/files/{name}: ")
   })
 }
 
