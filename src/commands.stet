@@ -10,6 +10,18 @@ import ./steps { Step, Version }
 import ./trials
 
 pub fn init(path: Path, wait: Duration) {
+  // A folder that already has a marker isn't adopted again, and one past version 1 isn't changed.
+  claim before adoption.adopt(_) { last io.Folder.exists(_, marker.current) returned false }
+  claim before adoption.remove_originals(_) { last marker.read(_, marker.current) returned some(1) }
+  claim never uses files except [
+    files.read,
+    io.Folder.open_or_create,
+    io.Folder.lock,
+    io.Folder.sync,
+    adoption.adopt,
+    adoption.remove_originals,
+  ]
+
   top = io.Folder.open_or_create(path)
   _lock = data_folder.lock(top, :change, wait)
   if not top.exists(marker.current) { adoption.adopt(top) }

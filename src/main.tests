@@ -120,6 +120,26 @@ test "init refuses a folder that has something else under one of its names" with
   })
 }
 
+test "init doesn't take another version's files for its own leftovers" with scenarios {
+  with_plain_folder(() => {
+    write_file("d/versions/1/files/people", "mine")
+    write_file("d/versions/2/files/people", "mine too")
+    on_disk(() => file_details.make_symlink("versions/1/files", "d/current.next"))
+    expect_refusal("init d", 5, "is in the way")
+  })
+}
+
+test "cleaning up spares a file or a folder that only looks like a leftover" with scenarios {
+  with_folder(() => {
+    mine = ["d/people", "d/photos/1.png", "d/versions/01/people", "d/versions/1-written-late.1/a"]
+    for name in mine { write_file(name, "mine") }
+    expect not run_command("status d s").stdout.contains("interrupted")
+    expect run_command(each("init d", "upgrade d s")).exit_code == 0
+    expect mine.all(name => contents(below(".", name)) == "mine")
+    expect not run_command("status d s").stdout.contains("interrupted")
+  })
+}
+
 test "init refuses a link that would lead elsewhere afterward" with scenarios {
   with_plain_folder(() => {
     on_disk(() => file_details.make_symlink("../../shared", "d/photos/more"))
@@ -172,6 +192,7 @@ test "a newer folder is refused, and even its leftovers stay" with scenarios {
   with_folder(() => {
     write_file("d/versions/5/files/people", "some future format")
     point_marker_at("versions/5/files")
+    on_disk(() => file_details.make_hard_link("d/versions/1/files/people", "d/people"))
     expect_refusal(each(commands_with_steps), 3, "d is at version 5, but the steps only go up to 4")
 
     before = tree("d")
@@ -369,6 +390,7 @@ test "files keep their permissions, and moved or kept records stay as private" w
       "files/photos 555",
       "kept 750",
       "kept/2/people 600 1000",
+      "history.json 644",
     ] {
       expect listing.lines().any(line => line.starts_with(start))
     }
@@ -605,6 +627,54 @@ test "a write that ignores the lock is never lost, whenever it comes" with scena
     was_rescued = outcome.stderr.contains("See d/versions/1-written-late.1")
     home: Path = if was_rescued { "d/versions/1-written-late.1/files" } else { "d/current" }
     expect contents(below(home, intrusion.file))?.contains("late") == true
+  })
+}
+
+test "a write that ignores the lock is never lost by a rollback either" with scenarios {
+  set_time_limit(120s)
+  (name, operation) = (each("a", "b"), each(1..=400))
+  with_lossy_steps(1, () => {
+    (outcome, written) = sim.pause_at_file_operation(
+      operation,
+      1m,
+      () => run_command("rollback d s --to 1"),
+      _ => add_record(below("d/current", name), `{"id":"late"}`),
+    )
+
+    if operation == 400 { expect written is none }  // So no operation was left out.
+    if written is none { return }
+    expected = if outcome.stderr.contains("would lose") {
+      1
+    } else if outcome.stderr.contains("another program") {
+      4
+    } else {
+      0
+    }
+
+    expect outcome.exit_code == expected
+    was_rescued = outcome.stderr.contains("See d/versions/2-written-late.1")
+    home: Path = if was_rescued { "d/versions/2-written-late.1/files" } else { "d/current" }
+    expect contents(below(home, name))?.contains("late") == true
+  })
+}
+
+test "a private folder's files are never exposed while a version is built" with scenarios {
+  set_time_limit(120s)
+  operation = each(1..=400)
+  with_folder(() => {
+    on_disk(() => file_details.chmod("d/current/photos", 0o700))
+    (outcome, listing) = sim.pause_at_file_operation(
+      operation,
+      1m,
+      () => run_command("upgrade d s --to 2"),
+      _ => tree("d/versions"),
+    )
+
+    expect outcome.exit_code == 0
+    if operation == 400 { expect listing is none }  // So no operation was left out.
+    for line in (listing else "").lines() {
+      if line.contains("/photos ") { expect line.contains("/photos 700 ") }
+    }
   })
 }
 

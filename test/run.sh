@@ -54,3 +54,10 @@ exec 3>> data/current/people.jsonl
 expect 4 'has people.jsonl open for writing' "$PROGRAM" upgrade data "$steps"
 exec 3>&-
 [ "$(ls data/versions)" = 1 ]
+
+# That goes for each file that a step names, and for a rollback too.
+expect 0 'up to date' "$PROGRAM" upgrade data "$steps"
+exec 3>> data/current/contacts.jsonl
+expect 4 'has contacts.jsonl open for writing' "$PROGRAM" rollback data "$steps" --to 3
+exec 3>&-
+[ "$(ls data/versions)" = 4 ]
