@@ -549,6 +549,16 @@ test "whatever fails during a rollback, a whole version is selected, and a secon
   with_upgraded_folder(() => expect_to_survive_faults("rollback d s --to 1", 1))
 }
 
+// That rollback has more faults than a simulation tries, so each of its steps gets one of its own.
+test "undoing any one step survives every fault" with scenarios {
+  set_time_limit(120s)
+  target = each(1..=3)
+  with_folder(() => {
+    expect run_command("upgrade d s --to {target + 1}").exit_code == 0
+    expect_to_survive_faults("rollback d s --to {target}", target)
+  })
+}
+
 test "--set-aside goes back anyway, and keeps the newer files through every later run"
     with scenarios {
   with_upgraded_folder(() => {
