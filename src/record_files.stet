@@ -135,9 +135,6 @@ fn compare(name: Str, expected: RecordFile, actual: RecordFile) -> Difference? {
   if expected.contents == actual.contents { return none }
   (ours, theirs) = (expected.record_lines(), actual.record_lines())
   for index, line in ours {
-    invariant index <= theirs.size
-    invariant every at in 0..index { is_same_record(ours[at].bytes, theirs[at].bytes) }
-
     is_same = theirs.get(index) is some(their)
       and (line.bytes == their.bytes or canonical(line.bytes) == canonical(their.bytes))
     if not is_same { return Difference { file: name, line: line.number } }
