@@ -136,6 +136,15 @@ fn commit_step(edit folder: DataFolder, step: Step) {
       and if receipt.kept is some(list) { list.map(kept => kept.name) == next.replaced }
   }
 
+  claim before DataFolder.commit(_, next) {
+    if next.history.receipts.last() is some(receipt) and receipt.kept is some(list) {
+      last DataFolder.read returned before and every kept in list {
+        kept.before == before.get(kept.name)?.digest()
+          and kept.after == next.files.get(kept.name)?.digest()
+      }
+    }
+  }
+
   survey = folder.survey()
   before = folder.read(step.file_names())
   var files = copy before
@@ -199,6 +208,12 @@ fn commit_undo(edit folder: DataFolder, step: Step, may_set_aside: Bool) {
   // Newer files are only replaced if that loses nothing, or if the user has them set aside.
   claim before DataFolder.commit(_, next) {
     try_undo returned none or (may_set_aside and next.keeps_replaced)
+  }
+
+  // That's judged on the step's files as they are now, and what's committed is the undo's result.
+  claim before DataFolder.read(_, names) { names == step.file_names() }
+  claim before try_undo(_, undone, files) {
+    identical(undone, step) and last DataFolder.read returned newer and identical(files, newer)
   }
 
   claim before DataFolder.commit(_, next) {

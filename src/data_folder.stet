@@ -144,6 +144,7 @@ fn Successor.inherits(self, path: Str) -> Bool {
 pub fn DataFolder.commit(edit self, take next: Successor) {
   // The marker only moves to a version that's complete and on the disk.
   claim before marker.switch(_) { DataFolder.build returned _ and Draft.finish returned _ }
+  claim before DataFolder.build(_, built) { identical(built, old next) }
   claim before marker.switch(_) { DataFolder.find_other_writer returned none }
 
   // Afterward, the version that a sweep spares is the one that the marker was given.
