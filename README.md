@@ -61,25 +61,50 @@ The files that the steps name are held in memory, at about five times their size
 
 ## What's proved
 
-- A rename, split or add can be undone on every record that it accepts. A change to one record
-  leaves alone each field that it doesn't name, a default never replaces a value, and a rename never
-  overwrites one. These are about one parsed record. Reading and writing JSON, and moves, are only
+- **Records.** A rename, split or add can be undone on every record that it accepts. A change to one
+  record leaves alone each field that it doesn't name, a default never replaces a value, and a rename
+  never overwrites one. These are about one parsed record. Reading and writing JSON, and what a move
+  does to records, are only tested.
+- **Files.** A step, or its undo, changes no record file that it doesn't name.
+- **The comparison** finds no difference exactly when the same files exist, with the same records in
+  the same order. That two lines count as the same record only if they have the same JSON value is
+  only tested.
+- **An upgrade** commits the step's result on the files that it read. Unless undoing that result gives
+  them back, it keeps each file that the step names, and lists them all in the history.
+- **A rollback** only commits if it loses nothing, or if the user has the newer files set aside. Losing
+  nothing means that applying the step again gives the newer records back or, if the step kept files,
+  that every one listed still has the digest that the step left. Each file that's restored has the
+  digest that it was kept with. That the digest changes whenever the records do is only tested, and
+  so is saving and reading the history.
+- **A new version** is given each of the application's files that the step doesn't name, each
+  set-aside file, and each kept file except those that a rollback to this version restores. The proof
+  stops at the calls that list, read, link and write files. What those do on the disk, permissions
+  included, is only tested.
+- **The marker** is only moved by an upgrade or a rollback once the new version has been built and
+  synced, and their cleanup never picks the selected version. Surviving kills and power cuts is only
   tested.
-- A folder that's newer than the steps can't be opened, and opening only reads and locks it. A status
-  or a dry run does nothing more than read.
-- An upgrade or a rollback only moves the marker once the new version has been built and synced, and
-  its cleanup never picks the selected version. That the right files were built is only tested.
+- **Looking.** A folder that's newer than the steps can't be opened, and opening only reads and locks
+  it. A status or a dry run does nothing more than read. `init` neither adopts nor removes
+  anything in a folder that's past version 1. That a run which the records don't fit changes
+  nothing is only tested.
 
 ## What's checked on every run
 
-Whether a step loses anything is decided by carrying the records there and back, and comparing them.
-It's proved that an upgrade asks for the previous files to be kept unless that check passed, and that
-a rollback only goes ahead if its own check passed or the newer files are to be set aside. The
-comparison, and the keeping itself, are only tested.
+Whether a step or its undo loses anything is decided by carrying the actual records there and back,
+or by the digests of the files that it kept. The proofs say that this check is made and obeyed, and
+not that it passes. Each commit also looks for an application that ignores the lock, before and after
+the marker moves.
 
 ## What's tested
 
-- All six changes, against a plain model, on generated steps and records.
+- All six changes and their undos, against a plain model, on generated steps, records and later writes.
+- The comparison and the digest, on values that are easily confused. The hashes in a saved history are
+  pinned, so that a later release can still read it.
+- Whole lives of a folder, through the real commands on a simulated disk: up to five steps, the
+  application's writes, dry runs, and rollbacks with and without `--set-aside`. After each, the
+  current, kept and set-aside records have to be those of a plain model.
 - `init`, `upgrade` and `rollback` on a simulated disk, with kills, power cuts and disk faults at their
   file operations, two commands at once, and an application that ignores the lock.
 - The built program, with real locks, ACLs, SIGKILL at random moments, and 200,000 records.
+- The built program with an ordinary user's rights, on read-only and unreadable files. Under root, the
+  script gives up every capability instead of changing user, and also tries another user's files.
