@@ -510,6 +510,22 @@ test "what was written since is carried back through a step that lost nothing" w
   })
 }
 
+const default_of_one = `{"op":"default","file":"a","field":"x","value":1}`
+
+test "a default is undone alike, however the application has spelled it since" with scenarios {
+  with_folder(() => {
+    original = lines_of(each(`{"id":1,"x":1.0} {"id":2}`, `{"id":1} {"id":2}`))
+    write_file("d/versions/1/files/a", original)
+    write_file("s", steps_text([default_of_one]))
+    expect run_command("upgrade d s").exit_code == 0
+
+    saved = lines_of(`{"id":1,"x":N} {"id":2,"x":N}`).replace("N", each("1", "1.0"))
+    on_disk(() => io.save("d/current/a", saved))
+    expect run_command("rollback d s --to 1").exit_code == 0
+    expect sorted_fields(contents("d/current/a") else "") == sorted_fields(original)
+  })
+}
+
 test "files that a step doesn't name keep what was written since" with scenarios {
   with_upgraded_folder(() => {
     on_disk(() => io.save("d/current/photos/1.png", "retouched"))
