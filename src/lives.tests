@@ -5,7 +5,7 @@ import ./model { Cells, File, Keys, Model, Name, Plain, Sample, Write }
 
 pub type Event =
   | write(Write)
-  | respell(File)  // the same records, with other spacing and their fields in another order
+  | respell(File)  // the same records, with other spacing, spelling and order of fields
   | note(Text)     // a write to a file that no step names
   | upgrade(to: Int, is_dry_run: Bool)
   | rollback(to: Int, is_dry_run: Bool, may_set_aside: Bool)

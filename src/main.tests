@@ -834,7 +834,7 @@ fn save_rows(file: model.File, files: Model, spell: fn([Row]) -> Text) {
 fn respelled(rows: [Row]) -> Text {
   reversed =
     rows.map(row => Map.of_pairs(row.map((name, value) => (copy name, copy value)).reversed()))
-  model.text_of(reversed).replace(":", " : ").replace("\n", "\r\n\n")
+  model.text_of(reversed).replace(":1", ":1.0").replace(":", " : ").replace("\n", "\r\n\n")
 }
 
 fn expect_command(command: Str, is_dry_run: Bool, outcomes: [lives.Outcome]) {

@@ -276,8 +276,9 @@ pub fn text_of(rows: [Row]) -> Text {
 
 pub fn rows_in(text: Str) -> List<Row> {
   text.lines().filter(line => not line.is_blank()).map(line => {
-    Map.of_pairs(
-      json.parse(line).root().entries().map(member => (copy member.name, member.value.json()))
-    )
+    Map.of_pairs(json.parse(line)
+      .root()
+      .entries()
+      .map(member => { (copy member.name, json.normalize(member.value.json())) }))
   })
 }

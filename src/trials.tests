@@ -40,9 +40,16 @@ test "an undo can lose what was written after the step" {
     == "b line 2"
 }
 
-fn files_from(start: Model) -> Files {
+// How the records spell the number one. The model knows only its value.
+table Spelling | one: Str {
+  plain        | "1"
+  decimal      | "1.0"
+}
+
+fn files_from(start: Model, spelling: Spelling) -> Files {
   Map.of_pairs(start.map((file, rows) => {
-    (copy file.name, record_files.RecordFile(model.text_of(rows).into_bytes(), file.name))
+    text = model.text_of(rows).replace("1", spelling.one)
+    (copy file.name, record_files.RecordFile(text.into_bytes(), file.name))
   }))
 }
 
@@ -67,6 +74,7 @@ test "a step and its undo do what the model does, and each says whether it lost 
   has_empty_files: Bool,
   plan: Plan,
   writes: Writes,
+  spelling: Spelling,
 ) {
   var start = Model()
   for (file, rows) in [(File.a, a), (File.b, b)] {
@@ -83,7 +91,7 @@ test "a step and its undo do what the model does, and each says whether it lost 
     }
 
     step = step_from(changes)
-    var files = files_from(start)
+    var files = files_from(start, spelling)
     var expected = model.applied(changes, start) else {
       expect advance(step, edit files) fails BadRecord { .. }
       continue
@@ -101,13 +109,13 @@ test "a step and its undo do what the model does, and each says whether it lost 
 
     for write in writes {
       write.apply(edit expected)
-      expect_retreat(changes, expected)
+      expect_retreat(changes, expected, spelling)
     }
   }
 }
 
-fn expect_retreat(changes: [Plain], newer: Model) {
-  var files = files_from(newer)
+fn expect_retreat(changes: [Plain], newer: Model, spelling: Spelling) {
+  var files = files_from(newer, spelling)
   older = model.undone(changes, newer) else {
     expect retreat(step_from(changes), edit files) fails BadRecord { .. }
     return
