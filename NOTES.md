@@ -6,7 +6,8 @@
   are carried back where that loses nothing. Otherwise the rollback is refused, unless the user asks
   for the newer files to be set aside.
 - The spec doesn't say what counts as information. Here it is every field and value, the order of
-  the records, and whether a file exists. Spacing, escapes and the order of a record's fields aren't.
+  the records, and whether a file exists. Spacing, escapes, the order of an object's fields and the
+  spelling of a number aren't, so a rollback may give back 1.1 where the application has written 1.10.
 
 ## Rules that must always hold
 1. The version that my folder says it has is the version of the files that I open, whenever the
@@ -33,6 +34,8 @@
 - A file that a step names is rewritten as compact JSON with LF endings. Numbers keep their spelling.
 - A `split` gives a null to its first field, and refuses anything else that isn't a string. Its undo
   skips a part that's missing or null.
+- A `default`'s undo removes its value however it's spelled. Where the first release applied the step,
+  it removes only the step's own spelling. That release can't read the history of a step applied since.
 - A `move` refuses a record that has something to move if its key is missing, null or repeated. The
   keys 1 and 1.0 are the same, and "1" is another.
 - A file that a `move` makes gets the permissions of the file that it moves from. One that exists keeps

@@ -124,7 +124,8 @@ fn commit_step(edit folder: DataFolder, step: Step) {
   claim before DataFolder.commit(_, next) {
     next.keeps_replaced
       or (last DataFolder.read returned before
-        and trials.undone(step, next.files) returns back
+        and next.history.receipts.last() is some(receipt)
+        and trials.undone(step, next.files, receipt.matching()) returns back
         and hold_the_same(before, back))
   }
 
@@ -150,7 +151,8 @@ fn commit_step(edit folder: DataFolder, step: Step) {
   var files = copy before
   is_lossy = try_step(step, edit files) is not none
   kept = if is_lossy { some(history.kept_files(step, before, files)) } else { none }
-  receipts = folder.history.receipts + [Receipt { fingerprint: step.fingerprint, kept }]
+  receipts =
+    folder.history.receipts + [Receipt { fingerprint: step.fingerprint, kept, tried: :by_value }]
   folder.commit(Successor {
     version: step.version,
     history: History { receipts },
@@ -262,13 +264,21 @@ fn try_undo(folder: DataFolder, step: Step, edit files: Files) -> Difference? {
     }
   }
 
-  // Otherwise it takes applying the step again to give the newer files back.
+  // Otherwise the step is undone in the way that the upgrade tried.
+  claim if succeeds and receipt.kept is none {
+    trials.undone(step, old files, receipt.matching()) returns back and identical(files, back)
+  }
+
+  // It then takes applying the step again to give the newer files back.
   claim if succeeds and receipt.kept is none and result is none {
     trials.applied(step, files) returns again and hold_the_same(old files, again)
   }
 
-  kept_files = folder.history.receipts[step.version - 2].kept else {
-    return trials.retreat(step, edit files) catch bad { fail misfit("undoing {title(step)}", bad) }
+  applied = folder.history.receipts[step.version - 2]
+  kept_files = applied.kept else {
+    return trials.retreat(step, edit files, applied.matching()) catch bad {
+      fail misfit("undoing {title(step)}", bad)
+    }
   }
 
   changed = kept_files.first_where(kept => history.digest_of(files, kept.name) != kept.after)

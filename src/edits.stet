@@ -77,16 +77,27 @@ pub fn Edit.apply(self, edit record: Record) {
   }
 }
 
+// How an undo recognizes a default that was filled in. A step has to be undone in the way that it
+// was tried, and the first release went by spelling, so that 1.0 wasn't the default 1.
+pub type Matching = by_value | by_spelling
+
+fn Matching.matches(self, found: Value, default: Value) -> Bool {
+  found == default or (self == :by_value and found.canonical() == default.canonical())
+}
+
 // Puts a record in the layout from before the edit. That may lose something, which the caller finds
 // out by applying the edit again.
-pub fn Edit.undo(self, edit record: Record) {
+pub fn Edit.undo(self, edit record: Record, matching: Matching = :by_value) {
   claim every name: Text { @names(name) or record.get(name) == (old record).get(name) }
 
   match self {
     :rename(field, to) => rename(edit record, to, field)
     :split(split) => split.undo(edit record)
     :add(field, _) => remove(edit record, field)
-    :default(field, value) => if record.get(field) == value { remove(edit record, field) }
+    :default(field, value) => if record.get(field) is some(found)
+        and matching.matches(found, value) {
+      remove(edit record, field)
+    }
     :drop(_) => {}
   }
 }

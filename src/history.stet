@@ -1,5 +1,6 @@
 // What each version records about the steps that led to it.
 import json { Json }
+import ./edits { Matching }
 import ./record_files { Files }
 import ./steps { Step }
 
@@ -9,7 +10,10 @@ pub data History { receipts: List<Receipt> = [] }
 pub History is Json { is_saved = true }
 
 // `kept` is none if the step lost nothing. Otherwise it has each file that the step names.
-pub data Receipt { fingerprint: Text, kept: List<KeptFile>? = none }
+pub data Receipt { fingerprint: Text, kept: List<KeptFile>? = none, tried: Matching? = none }
+
+// The first release's receipts don't say how their steps were tried.
+pub fn Receipt.matching(self) -> Matching { @tried else :by_spelling }
 
 // The digests of a file from before and after its step, or none where it didn't exist.
 pub data KeptFile { name: Text, before: Text?, after: Text? }

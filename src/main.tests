@@ -526,6 +526,22 @@ test "a default is undone alike, however the application has spelled it since" w
   })
 }
 
+test "a default that the first release filled in is still undone by its spelling" with scenarios {
+  fingerprint = "9432d883a7fbd33a7e9d3f6ff862886cec65124020c549172d7d0a5ee50139ed"
+  saved = `{"receipts":[{"fingerprint":"HASH"}]}`.replace("HASH", fingerprint)
+  (known, lines) = (steps_text([default_of_one]), lines_of(`{"x":1.0} {"x":1}`))
+  files: [(Str, [u8])] = [
+    ("d/versions/2/history.json", saved),
+    ("d/versions/2/files/a", lines),
+    ("s", known),
+  ]
+  scenarios.run(main, autostart: false, files: files, () => {
+    point_marker_at("versions/2/files")
+    expect run_command("rollback d s --to 1").exit_code == 0
+    expect contents("d/current/a") == lines_of(`{"x":1.0} {}`)
+  })
+}
+
 test "files that a step doesn't name keep what was written since" with scenarios {
   with_upgraded_folder(() => {
     on_disk(() => io.save("d/current/photos/1.png", "retouched"))

@@ -1,5 +1,4 @@
 // Moves fields from the records of one file to the records of another that have the same key.
-import json
 import ./edits { Misfit }
 import ./record_files { Fate, Files, RecordFile }
 import ./records { Record, Value }
@@ -82,11 +81,9 @@ fn Move.deliver(self, edit files: Files, target: Side, edit parcels: Parcels) {
   })
 }
 
-// Returns none if the key is missing or null. The keys 1 and 1.0 are the same, and "1" is another.
+// Returns none if the key is missing or null.
 fn key_of(record: Record, side: Side) -> Text? {
   value = try record.get(side.key)
   if value.is_null() { return none }
-  var written = ""
-  value.write(edit written)
-  json.normalize(written) catch _ { panic("a value is written as JSON") }
+  value.canonical()
 }

@@ -30,6 +30,13 @@ pub fn Value.write(self, edit out: Text) {
   }
 }
 
+// One spelling for the value, so 1 and 1.0 have the same, and "1" has another.
+pub fn Value.canonical(self) -> Text {
+  var written = ""
+  @write(edit written)
+  json.normalize(written) catch _ { panic("a value is written as JSON") }
+}
+
 pub fn parse(line: [u8]) -> Record {
   document = json.parse(line) catch e { fail NotARecord { reason: "{e}" } }
   members = document.root().as_object() else fail NotARecord { reason: "it isn't a JSON object" }

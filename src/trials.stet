@@ -1,5 +1,6 @@
 // Carries records through a step, in either direction, and finds out whether that lost anything by
 // carrying a copy of them back.
+import ./edits { Matching }
 import ./record_files { BadRecord, Difference, Files, first_difference, hold_the_same }
 import ./steps { Step }
 
@@ -20,9 +21,9 @@ pub fn advance(step: Step, edit files: Files) -> Difference? {
 }
 
 // Undoes a step. Returns the first place that applying it again wouldn't restore.
-pub fn retreat(step: Step, edit files: Files) -> Difference? {
+pub fn retreat(step: Step, edit files: Files, matching: Matching = :by_value) -> Difference? {
   claim if succeeds {
-    undone(step, old files) returns before and identical(files, before)
+    undone(step, old files, matching) returns before and identical(files, before)
   }
 
   claim if succeeds {
@@ -30,7 +31,7 @@ pub fn retreat(step: Step, edit files: Files) -> Difference? {
   }
 
   after = copy files
-  files = undone(step, after)
+  files = undone(step, after, matching)
   returned = applied(step, files) catch e { return unreadable(e) }
   first_difference(after, returned)
 }
@@ -48,8 +49,8 @@ pub fn applied(step: Step, take files: Files) -> Files {
 
   for change in step.changes {
     match change {
-      :edits(file, edits) => record_files.rewrite(edit files, file, record => {
-        for each in edits { each.apply(edit record) }
+      :edits(file, list) => record_files.rewrite(edit files, file, record => {
+        for each in list { each.apply(edit record) }
         :keep
       })
       :move(move) => move.apply(edit files)
@@ -59,7 +60,7 @@ pub fn applied(step: Step, take files: Files) -> Files {
   files
 }
 
-pub fn undone(step: Step, take files: Files) -> Files {
+pub fn undone(step: Step, take files: Files, matching: Matching = :by_value) -> Files {
   claim if succeeds {
     every name: Text {
       step.names(name) or result.get(name) == (old files).get(name)
@@ -68,8 +69,8 @@ pub fn undone(step: Step, take files: Files) -> Files {
 
   for change in reverse step.changes {
     match change {
-      :edits(file, edits) => record_files.rewrite(edit files, file, record => {
-        for each in reverse edits { each.undo(edit record) }
+      :edits(file, list) => record_files.rewrite(edit files, file, record => {
+        for each in reverse list { each.undo(edit record, matching) }
         :keep
       })
       :move(move) => move.undo(edit files)
