@@ -770,6 +770,23 @@ test "a write to any file that a step kept stops its rollback, or is set aside" 
   })
 }
 
+test "a write through a record file's other name changes nothing that's kept or set aside"
+    with scenarios {
+  with_folder(() => {
+    expect run_command("upgrade d s --to 2").exit_code == 0
+    on_disk(() => file_details.make_hard_link("d/current/people", "d/current/older"))
+    expect run_command("upgrade d s --to 3").exit_code == 0
+    add_record("d/current/older", `{"id":3}`)
+
+    add_record("d/current/people", `{"id":4}`)
+    newer = contents("d/current/people")
+    on_disk(() => file_details.make_hard_link("d/current/people", "d/current/newer"))
+    expect run_command("rollback d s --to 2 --set-aside").exit_code == 0 and whole_version() == 2
+    add_record("d/current/newer", `{"id":5}`)
+    expect contents("d/versions/2/set-aside/version-3.1/people") == newer
+  })
+}
+
 test "undoing a step leaves the files that earlier steps kept" with scenarios {
   with_lossy_steps(12, () => {
     for version in reverse 1..13 {
