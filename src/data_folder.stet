@@ -1,6 +1,7 @@
 // A data folder that has a marker, and is locked for as long as it's open. Beside the
 // application's files, each version has its history and the files that were kept for a rollback, so
 // the one rename of the marker commits them all.
+import file_details
 import io
 import json
 import ./adoption
@@ -268,6 +269,9 @@ fn DataFolder.shelve(self, edit draft: Draft, shelf: Str, label: Str, names: [Te
         or io.Folder.stat(_, @locate("files/{name}")) returned none
     }
   }
+
+  // Whoever can still write to the original, by another name or an open file, can't change these.
+  claim file_details.make_hard_link_in never called
 
   model = @locate("files")
   if not @top.exists(@locate(shelf)) { draft.add_folder(shelf, model) }

@@ -672,6 +672,24 @@ test "a write that ignores the lock is never lost, whenever it comes" with scena
   })
 }
 
+test "a write that ignores the lock never closes the way back, whenever it comes" with scenarios {
+  set_time_limit(120s)
+  operation = each(1..=400)
+  with_folder(() => {
+    write_file("s", steps_text([changes[1]]))
+    (_, written) = sim.pause_at_file_operation(
+      operation,
+      1m,
+      () => run_command("upgrade d s"),
+      _ => add_record("d/current/people", `{"id":"late"}`),
+    )
+
+    if operation == 400 { expect written is none }  // So no operation was left out.
+    expect run_command("rollback d s --to 1 --set-aside").exit_code == 0
+    expect contents("d/current/people")?.starts_with(lines_of(people)) == true
+  })
+}
+
 test "a write that ignores the lock is never lost by a rollback either" with scenarios {
   set_time_limit(120s)
   (name, operation) = (each("a", "b"), each(1..=400))
