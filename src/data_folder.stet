@@ -208,7 +208,6 @@ fn DataFolder.build(self, next: Successor) {
     if next.inherits(entry.name) { draft.carry(entry.name, @locate(entry.name), entry.stat) }
   }
 
-  // This comes before shelving, since the runtime warns about replacing a file with two names.
   for name, file in next.files {
     draft.add_file("files/{name}", file.contents, @locate(file.origin))
   }
@@ -261,11 +260,11 @@ pub fn DataFolder.set_aside_folders(self) -> List<Text> {
   labels.map(label => @top.name_of("{shelf}/{label}"))
 }
 
-// Links this version's files into the draft, in the new folder `shelf`/`label`.
+// Copies this version's files into the draft, in the new folder `shelf`/`label`.
 fn DataFolder.shelve(self, edit draft: Draft, shelf: Str, label: Str, names: [Text]) {
   claim if succeeds {
     every name in names {
-      Draft.carry(_, "{shelf}/{label}/{name}", @locate("files/{name}")) returned _
+      Draft.add_copy(_, "{shelf}/{label}/{name}", @locate("files/{name}")) returned _
         or io.Folder.stat(_, @locate("files/{name}")) returned none
     }
   }
@@ -278,7 +277,7 @@ fn DataFolder.shelve(self, edit draft: Draft, shelf: Str, label: Str, names: [Te
   draft.add_folder("{shelf}/{label}", model)
   for name in names {
     path = @locate("files/{name}")
-    draft.carry("{shelf}/{label}/{name}", path, @top.stat(path) else continue)
+    draft.add_copy("{shelf}/{label}/{name}", path, @top.stat(path) else continue)
   }
 }
 

@@ -42,6 +42,17 @@ pub fn Draft.add_file(self, path: Str, contents: [u8], model: Str) {
   write_all(file, contents)
 }
 
+// Unlike a link, a copy can't be changed through the original's other names.
+pub fn Draft.add_copy(self, path: Str, from: Str, stat: io.Stat) {
+  claim if succeeds {
+    last io.Folder.read(_, from) returned contents
+      and Draft.add_file(_, path, contents, from) returned _
+  }
+
+  @add_file(path, @top.read(from), from)
+  file_details.set_metadata(@top, "{@root}/{path}", modified: stat.modified)
+}
+
 // Adds a file of the runner's own, for whoever may use the data folder.
 pub fn Draft.add_own_file(self, path: Str, contents: [u8]) {
   file = @top.create_new("{@root}/{path}", replacing: none, mode: 0o600)
