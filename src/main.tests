@@ -336,6 +336,16 @@ test "a history that's damaged, or is another version's, is refused" with scenar
   })
 }
 
+test "a history that leaves out the files that a step kept is refused" with scenarios {
+  with_lossy_steps(1, () => {
+    path: Path = "d/versions/2/history.json"
+    saved = json.parse(contents(path) else "").at("receipts").item(0).at("fingerprint").json()
+    damaged = `{"receipts":[{"fingerprint":` + saved + each("", `,"kept":[]`) + "}]}"
+    on_disk(() => io.save(path, damaged))
+    expect_refusal("rollback d s --to 1", 5, "doesn't list the files that step 2 kept")
+  })
+}
+
 // Users' folders hold hashes like these, so the way that they're worked out can't change. They're
 // the SHA-256 of the changes, and of a's lines, as compact JSON with sorted names.
 const first_history = """
