@@ -41,6 +41,18 @@ pub fn open(path: Path, known: [Step], access: Access, wait: Duration) -> DataFo
   claim if succeeds { result.version <= known.size + 1 }
   claim never uses files except [files.read, io.Folder.open_to_edit, io.Folder.lock]
 
+  // A rollback trusts the history. So each applied step has its own receipt, which lists all the
+  // step's files, or else there are none on its shelf.
+  claim if succeeds {
+    result.history.receipts.size == result.version - 1
+      and every index, receipt in result.history.receipts {
+        receipt.fingerprint == known[index].fingerprint and match receipt.kept {
+          some(list) => list.map(kept => kept.name) == known[index].file_names()
+          none => io.Folder.exists(_, kept_folder(result.version, index + 1)) returned false
+        }
+      }
+  }
+
   top = if access == :look { io.Folder.open_to_read(path) } else { io.Folder.open_to_edit(path) }
   held = lock(top, access, wait)
   version = marker.read(top, marker.current)
@@ -59,6 +71,11 @@ pub fn open(path: Path, known: [Step], access: Access, wait: Duration) -> DataFo
   }
 
   DataFolder { top, _lock: held, version, history: applied }
+}
+
+// Returns where a version has the files that were kept from an earlier one.
+fn kept_folder(version: Version, earlier: Int) -> Text {
+  "{marker.root_of(version)}/{kept_shelf}/{earlier}"
 }
 
 fn read_history(top: io.Folder, version: Version) -> History {
