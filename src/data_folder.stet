@@ -68,6 +68,18 @@ pub fn open(path: Path, known: [Step], access: Access, wait: Duration) -> DataFo
     if receipt.fingerprint != known[index].fingerprint {
       fail Refusal(:request, "step {index + 2} isn't the one that was applied to {top.name}")
     }
+
+    is_complete = match receipt.kept {
+      some(list) => list.map(kept => kept.name) == known[index].file_names()
+      none => not top.exists(kept_folder(version, index + 1))
+    }
+
+    if not is_complete {
+      fail Refusal(
+        :folder,
+        "{top.name}'s history doesn't list the files that step {index + 2} kept",
+      )
+    }
   }
 
   DataFolder { top, _lock: held, version, history: applied }
@@ -79,6 +91,8 @@ fn kept_folder(version: Version, earlier: Int) -> Text {
 }
 
 fn read_history(top: io.Folder, version: Version) -> History {
+  claim if succeeds { result.receipts.size == version - 1 }
+
   if version == 1 { return History {} }
   path = "{marker.root_of(version)}/{history_file}"
   saved = json.decode_saved<History>(top.read(path)) catch json.Error(e) {
