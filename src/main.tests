@@ -649,6 +649,14 @@ table Intrusion | file: Str {
   create        | "photos/2.png"
 }
 
+fn intrude(intrusion: Intrusion, file: Path) {
+  if intrusion == :append {
+    add_record(file, `{"id":"late"}`)
+  } else {
+    on_disk(() => io.save(file, "late"))
+  }
+}
+
 fn below(folder: Path, name: Str) -> Path {
   folder.inside(name) else panic("{name} is a plain path")
 }
@@ -662,13 +670,7 @@ test "a write that ignores the lock is never lost, whenever it comes" with scena
       operation,
       1m,
       () => run_command("upgrade d s --to 2"),
-      _ => {
-        if intrusion == :append {
-          add_record(file, `{"id":"late"}`)
-        } else {
-          on_disk(() => io.save(file, "late"))
-        }
-      },
+      _ => intrude(intrusion, file),
     )
 
     if operation == 400 { expect written is none }  // So no operation was left out.
@@ -679,6 +681,39 @@ test "a write that ignores the lock is never lost, whenever it comes" with scena
     was_rescued = outcome.stderr.contains("See d/versions/1-written-late.1")
     home: Path = if was_rescued { "d/versions/1-written-late.1/files" } else { "d/current" }
     expect contents(below(home, intrusion.file))?.contains("late") == true
+  })
+}
+
+test "init neither loses a write that ignores the lock, nor quietly leaves it behind"
+    with scenarios {
+  set_time_limit(120s)
+  (intrusion, operation) = (each(Intrusion.all), each(1..=400))
+  with_plain_folder(() => {
+    (original, adopted) = (below("d", intrusion.file), below("d/current", intrusion.file))
+    (outcome, written) = sim.pause_at_file_operation(
+      operation,
+      1m,
+      () => run_command("init d"),
+      _ => {
+        // The application has no files left.
+        if contents("d/photos/1.png") is none { return false }
+        intrude(intrusion, original)
+        true
+      },
+    )
+
+    if operation == 400 { expect written is none }  // So no operation was left out.
+    if written != true { return }
+    if contents(adopted)?.contains("late") == true {
+      expect outcome.exit_code == 0 and names_in("d") == "current versions"
+      return
+    }
+
+    expect contents(original)?.contains("late") == true
+    expect outcome.exit_code == 4
+    if not outcome.stderr.contains("version 1 is committed") {
+      expect run_command("init d").exit_code == 0 and contents(adopted)?.contains("late") == true
+    }
   })
 }
 
