@@ -64,6 +64,10 @@ fn refuse_link_that_would_break(top: io.Folder, entry: io.Entry) {
 
 // Removes the old names of the files that version 1 has. Nothing else is touched.
 pub fn remove_originals(top: io.Folder) {
+  // No file is removed under a name that the application could have just saved another to.
+  claim before io.Folder.remove(_, path, _) { path.starts_with("versions/") }
+  claim io.Folder.remove_tree never called
+
   entries = top.walk("", path => not is_ours(path) and top.exists(adopted_path(path)))
   originals = entries.filter(entry => not is_ours(entry.name) and is_adopted(top, entry))
   for entry in originals {
