@@ -53,3 +53,6 @@
   as `versions/N-written-late.1` and the run exits with 4. A kill at that very moment can lose such a
   write, so only the lock is a guarantee.
 - A failed run keeps the versions that it had committed, and has printed what remains after each.
+- `init` exits with 4 if a file is saved or made while it runs. If the marker hadn't been made yet, the
+  next `init` adopts that file. Otherwise it stays beside `current`, or as `versions/original-N` if
+  `init` is killed just then. Nothing reports a file that's saved beside `current` after a kill.

@@ -8,6 +8,8 @@ import ./refusals { Refusal }
 
 // The caller holds the lock, and has seen that there's no marker.
 pub fn adopt(top: io.Folder) {
+  claim before marker.switch(_) { Draft.finish returned _ and last still_has returned true }
+
   was_interrupted = marker.read(top, marker.pending) == 1
   if top.exists(marker.versions) and not (was_interrupted and has_only_version_1(top)) {
     fail Refusal(:folder, "{top.name_of(marker.versions)} is in the way, and has no marker")
@@ -25,7 +27,29 @@ pub fn adopt(top: io.Folder) {
   draft.add_folder("files", model: "")
   for entry in entries { draft.carry("files/{entry.name}", entry.name, entry.stat) }
   draft.finish()
+  if not still_has(top, entries) {
+    fail Refusal(:busy, "another program changed the files meanwhile")
+  }
+
   marker.switch(top)
+}
+
+// A write in place doesn't count, since version 1 shares the file.
+fn still_has(top: io.Folder, earlier: [io.Entry]) -> Bool {
+  now = list_originals(top)
+  earlier.size == now.size and every index in 0..now.size {
+    now[index].name == earlier[index].name and now[index].stat.is_same_file(earlier[index].stat)
+  }
+}
+
+// Anything that's left once the originals have gone was saved too late to be adopted.
+pub fn refuse_late_files(top: io.Folder) {
+  names = top.list_names()
+  name = names.first_where(found => not is_ours(found)) else return
+  fail Refusal(
+    :busy,
+    "version 1 is committed, but not what another program wrote meanwhile. See {top.name_of(name)}",
+  )
 }
 
 fn has_only_version_1(top: io.Folder) -> Bool {
@@ -68,6 +92,12 @@ pub fn remove_originals(top: io.Folder) {
   claim before io.Folder.remove(_, path, _) { path.starts_with("versions/") }
   claim io.Folder.remove_tree never called
 
+  for entry in top.list(marker.versions) {
+    if "{marker.versions}/{entry.name}" == parked_path(entry.stat) {
+      top.remove(parked_path(entry.stat))
+    }
+  }
+
   entries = top.walk("", path => not is_ours(path) and top.exists(adopted_path(path)))
   originals = entries.filter(entry => not is_ours(entry.name) and is_adopted(top, entry))
   for entry in originals {
@@ -78,12 +108,31 @@ pub fn remove_originals(top: io.Folder) {
     if entry.stat.kind == :folder {
       _ = top.remove_folder_if_empty(entry.name, durable: false)
     } else {
-      top.remove(entry.name, durable: false)
+      remove_original_file(top, entry)
     }
   }
 
-  if not originals.is_empty() { top.sync() }
+  top.sync()
+  top.sync(marker.versions)
 }
+
+// The application may save another file to this name at any moment. So the file is first parked out
+// of its reach, and put back if it isn't the one that was adopted.
+fn remove_original_file(top: io.Folder, entry: io.Entry) {
+  parked = parked_path(entry.stat)
+  top.rename_new(entry.name, parked, durable: false) catch io.Error { reason: :missing, .. } {
+    return
+  }
+
+  if top.stat(parked)?.is_same_file(entry.stat) == true {
+    top.remove(parked, durable: false)
+  } else {
+    top.rename_new(parked, entry.name)
+  }
+}
+
+// The name says which file it's meant for, so that the run after a kill can tell too.
+fn parked_path(original: io.Stat) -> Text { "{marker.versions}/original-{original.inode}" }
 
 fn adopted_path(path: Str) -> Text { "{marker.files_of(1)}/{path}" }
 

@@ -24,13 +24,15 @@ pub fn init(path: Path, wait: Duration) {
 
   top = io.Folder.open_or_create(path)
   _lock = data_folder.lock(top, :change, wait)
-  if not top.exists(marker.current) { adoption.adopt(top) }
+  is_plain = not top.exists(marker.current)
+  if is_plain { adoption.adopt(top) }
   version = marker.read(top, marker.current) else fail top.error(marker.current, :missing)
   if version == 1 {
     top.sync()  // A run that was killed may have left the marker unsynced.
     adoption.remove_originals(top)
   }
 
+  if is_plain { adoption.refuse_late_files(top) }
   Console.print("at version {version}")
 }
 

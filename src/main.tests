@@ -158,7 +158,8 @@ test "whatever fails during init, one whole copy is there, and a second run fini
 
     expect run_command("init d").exit_code == 0
     scenarios.power_loss()
-    expect names_in("d") == "current versions" and tree("d/current/") == before
+    expect tree("d/current/") == before
+    expect_no_leftovers(1)
   })
 }
 
