@@ -61,3 +61,10 @@ exec 3>> data/current/contacts.jsonl
 expect 4 'has contacts.jsonl open for writing' "$PROGRAM" rollback data "$steps" --to 3
 exec 3>&-
 [ "$(ls data/versions)" = 4 ]
+
+# An absolute link to one of the folder's own files would lead nowhere once init had moved them.
+mkdir linked
+echo text > linked/note
+ln -s "$PWD/linked/note" linked/latest
+expect 5 'make it relative' "$PROGRAM" init linked
+[ "$(cat linked/latest)" = text ]
