@@ -24,7 +24,8 @@
 - `init` takes a folder's files to be version 1, and moves them all behind `current`. For a new user
   it makes an empty folder, which `upgrade` then takes to the latest version.
 - `init` refuses a folder that already has something else named `current`, `current.next` or
-  `versions`, or a relative link that leaves the folder, which would lead elsewhere afterward.
+  `versions`, or a link that would lead elsewhere afterward: a relative one that leaves the folder, or
+  an absolute one that enters it. It can't see the links that lead in from other places.
 - Each numbered folder in `versions` that the marker doesn't select is removed by the next upgrade or
   rollback. Kept files are removed by the rollback that restores them. Set-aside files never are.
 - A record file that doesn't exist has no records, and a record without the field is left alone by a

@@ -1,13 +1,13 @@
 // Turns a plain folder into version 1 of a data folder. Its files are linked into the version
 // first, and only lose their old names once the marker selects it.
-import file_details
 import io
 import ./drafts { Draft }
+import ./links
 import ./marker
 import ./refusals { Refusal }
 
 // The caller holds the lock, and has seen that there's no marker.
-pub fn adopt(top: io.Folder) {
+pub fn adopt(top: io.Folder, path: Path) {
   claim before marker.switch(_) { Draft.finish returned _ and last still_has returned true }
 
   was_interrupted = marker.read(top, marker.pending) == 1
@@ -16,7 +16,9 @@ pub fn adopt(top: io.Folder) {
   }
 
   entries = list_originals(top)
-  for entry in entries { refuse_link_that_would_break(top, entry) }
+  for entry in entries {
+    if entry.stat.kind == :link { links.refuse_if_it_would_break(top, path, entry.name) }
+  }
 
   if not was_interrupted { marker.announce(top, 1) }
   top.make_folders(marker.versions)
@@ -62,28 +64,6 @@ fn is_ours(path: Str) -> Bool {
 
 fn list_originals(top: io.Folder) -> List<io.Entry> {
   top.walk("", path => not is_ours(path)).filter(entry => not is_ours(entry.name))
-}
-
-// The files move two levels down, so a relative link that leaves the folder would lead elsewhere.
-fn refuse_link_that_would_break(top: io.Folder, entry: io.Entry) {
-  if entry.stat.kind != :link { return }
-  target = file_details.link_target_in(top, entry.name)
-  if target.starts_with("/") { return }
-  var depth = entry.name.count("/")
-  for name in target.split('/') {
-    if name == "..".bytes {
-      depth -= 1
-    } else if not name.is_empty() and name != ".".bytes {
-      depth += 1
-    }
-
-    if depth < 0 {
-      fail Refusal(
-        :folder,
-        "the link {top.name_of(entry.name)} leaves the folder, so make it absolute first",
-      )
-    }
-  }
 }
 
 // Removes the old names of the files that version 1 has. Nothing else is touched.

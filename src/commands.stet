@@ -11,7 +11,7 @@ import ./trials
 
 pub fn init(path: Path, wait: Duration) {
   // A folder that already has a marker isn't adopted again, and one past version 1 isn't changed.
-  claim before adoption.adopt(_) { last io.Folder.exists(_, marker.current) returned false }
+  claim before adoption.adopt(_, _) { last io.Folder.exists(_, marker.current) returned false }
   claim before adoption.remove_originals(_) { last marker.read(_, marker.current) returned some(1) }
   claim never uses files except [
     files.read,
@@ -25,7 +25,7 @@ pub fn init(path: Path, wait: Duration) {
   top = io.Folder.open_or_create(path)
   _lock = data_folder.lock(top, :change, wait)
   is_plain = not top.exists(marker.current)
-  if is_plain { adoption.adopt(top) }
+  if is_plain { adoption.adopt(top, path) }
   version = marker.read(top, marker.current) else fail top.error(marker.current, :missing)
   if version == 1 {
     top.sync()  // A run that was killed may have left the marker unsynced.

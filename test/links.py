@@ -18,6 +18,7 @@ def create():
         os.makedirs(f"{ROOT}/{folder}")
         with open(f"{ROOT}/{folder}/note", "w") as note:
             note.write(folder)
+    os.symlink("link", f"{ROOT}/link")
     os.symlink("data", f"{ROOT}/alias")
     os.symlink("data/sub", f"{ROOT}/inward")
     os.symlink("..", f"{ROOT}/data/sub/up")
@@ -41,6 +42,21 @@ def survives_the_move(target):
     return read(f"{ROOT}/data/versions/1/files/link") == before
 
 
+def first_way_in(names):
+    """Returns the name by which a path from outside first gets to something in the folder."""
+    for name, following in zip(names, names[1:]):
+        if name == "inward" or (name in ["data", "alias"] and following != ".."):
+            return name
+
+
+def expect_init(folder, target, code):
+    create()
+    os.symlink(target, f"{ROOT}/data/link")
+    result = subprocess.run([os.environ["PROGRAM"], "init", folder], capture_output=True)
+    assert result.returncode == code and (result.stderr == b"") == (code == 0), (target, result)
+    assert os.path.exists(f"{ROOT}/data/versions") == (code == 0), target
+
+
 create()
 spellings = [
     start + "/".join([*names, "note"])
@@ -50,13 +66,20 @@ spellings = [
 ]
 working = [it for it in spellings if read(os.path.join(f"{ROOT}/data", it)) is not None]
 
+dead_ends = ["nowhere/at/all", "note/below", "link", "x" * 300, os.fsdecode(b"\xff")]
+others = ["/dev/null", *dead_ends, *(f"{ROOT}/{it}" for it in dead_ends)]
+
 codes = []
-for target in working + ["nowhere", "link", "/nowhere/at/all", f"{ROOT}/note/below", "/dev/null"]:
-    codes.append(0 if survives_the_move(target) else 5)
-    create()
-    os.symlink(target, f"{ROOT}/data/link")
-    result = subprocess.run([os.environ["PROGRAM"], "init", "case/data"], capture_output=True)
-    assert result.returncode == codes[-1], (target, result)
-    assert os.path.exists(f"{ROOT}/data/versions") == (codes[-1] == 0), target
+for target in working + others:
+    # The program may read nothing outside the folder, so it can't see where these two links lead.
+    names = target.removeprefix(f"{ROOT}/").split("/")
+    is_hidden = (target.startswith("/") or names[0] == "away") and first_way_in(names) != "data"
+    codes.append(0 if is_hidden or survives_the_move(target) else 5)
+    expect_init("case/data", target, codes[-1])
 
 assert min(codes.count(0), codes.count(5)) >= 10
+
+# It knows the folder by the name that it was given, as well as by its real one.
+for name in ["alias", "data"]:
+    expect_init(f"{ROOT}/alias", f"{ROOT}/{name}/note", 5)
+    expect_init(f"{ROOT}/alias", f"{ROOT}/{name}", 5)
