@@ -202,6 +202,12 @@ test "a newer folder is refused, and even its leftovers stay" with scenarios {
   })
 }
 
+test "a version's files aren't taken for a plain folder" with scenarios {
+  with_upgraded_folder(() => {
+    expect_refusal("init d/current", 2, "name the folder that has current in it")
+  })
+}
+
 test "a marker that's missing or leads nowhere is refused" with scenarios {
   with_folder(() => {
     command = each(commands_with_steps)
