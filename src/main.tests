@@ -202,9 +202,18 @@ test "a newer folder is refused, and even its leftovers stay" with scenarios {
   })
 }
 
-test "a version's files aren't taken for a plain folder" with scenarios {
+test "a version's files aren't taken for a plain folder, by any command or name" with scenarios {
   with_upgraded_folder(() => {
-    expect_refusal("init d/current", 2, "name the folder that has current in it")
+    on_disk(() => file_details.make_symlink("d/current", "shortcut"))
+    folder =
+      each("d/current", "d/current/", "d/versions/4/files", "d/current/photos/..", "shortcut")
+    for command in commands_with_steps + ["init d"] {
+      expect_refusal(
+        command.replace(" d", " {folder}"),
+        2,
+        "name the folder that has current in it",
+      )
+    }
   })
 }
 
