@@ -26,6 +26,7 @@
 - `init` refuses a folder that already has something else named `current`, `current.next` or
   `versions`, or a link that would lead elsewhere afterward: a relative one that leaves the folder, or
   an absolute one that enters it. It can't see the links that lead in from other places.
+- A folder with no marker whose real path ends in `versions/N/files` is refused, with exit code 2.
 - Each numbered folder in `versions` that the marker doesn't select is removed by the next upgrade or
   rollback. Kept files are removed by the rollback that restores them. Set-aside files never are.
 - A record file that doesn't exist has no records, and a record without the field is left alone by a

@@ -10,6 +10,7 @@ import ./refusals { Refusal }
 pub fn adopt(top: io.Folder, path: Path) {
   claim before marker.switch(_) { Draft.finish returned _ and last still_has returned true }
 
+  marker.refuse_files_of_a_version(path)
   was_interrupted = marker.read(top, marker.pending) == 1
   if top.exists(marker.versions) and not (was_interrupted and has_only_version_1(top)) {
     fail Refusal(:folder, "{top.name_of(marker.versions)} is in the way, and has no marker")

@@ -55,8 +55,11 @@ pub fn open(path: Path, known: [Step], access: Access, wait: Duration) -> DataFo
 
   top = if access == :look { io.Folder.open_to_read(path) } else { io.Folder.open_to_edit(path) }
   held = lock(top, access, wait)
-  version = marker.read(top, marker.current)
-    else fail Refusal(:folder, "{top.name} has no version marker, so run init on it first")
+  version = marker.read(top, marker.current) else {
+    marker.refuse_files_of_a_version(path)
+    fail Refusal(:folder, "{top.name} has no version marker, so run init on it first")
+  }
+
   latest = steps.latest(known)
   if version > latest {
     fail Refusal(:newer, "{top.name} is at version {version}, but the steps only go up to {latest}")
