@@ -222,6 +222,7 @@ test "a marker that's missing or leads nowhere is refused" with scenarios {
     command = each(commands_with_steps)
     point_marker_at("versions/2/files")
     expect_refusal(command, 5, "no such file or folder")
+    expect_refusal("init d", 5, "no such file or folder")
     point_marker_at("versions/1")
     expect_refusal(command, 5, "isn't a link to versions/N/files")
     on_disk(() => io.remove("d/current"))
