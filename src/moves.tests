@@ -42,6 +42,20 @@ test "the file is only made if a record goes into it, and has its source's permi
   expect shown(files) == `a: {"id":1}; b: {"of":1,"email":"x"}` and files["b"].origin == "a"
 }
 
+const json_space = ascii_set(" \t\r\n")
+
+test "whatever byte the other file holds, a move refuses it or adds a whole line of JSON" {
+  var files = files_of([("a", `{"id":1,"email":"x"}`)])
+  byte = u8(each(0..256))
+  files["b"] = RecordFile([byte], "b")
+  if [byte].trim().is_empty() {
+    move_email().apply(edit files)
+    expect files["b"].contents.utf8_lossy().trim_chars(json_space) == `{"of":1,"email":"x"}`
+  } else {
+    expect move_email().apply(edit files) fails BadRecord { file: "b", line: 1, .. }
+  }
+}
+
 test "a move refuses to guess whose value it is, or to overwrite one" {
   (source, target, file, line) = each(
     (`{"email":"x"}`, "", "a", 1),
