@@ -28,7 +28,11 @@ pub fn rewrite(edit files: Files, name: Str, change: fn(edit Record) -> Fate fai
   claim every other: Text { other == name or files.get(other) == (old files).get(other) }
 
   edit file = files.get(name) else return
-  if file.contents.trim().is_empty() { return }
+  if file.contents.trim().is_empty() {
+    file.contents = Frozen.of([])
+    return
+  }
+
   var out = "", line = 0
   for bytes in file.contents.trim_end().split('\n') {
     line += 1
