@@ -26,6 +26,13 @@ test "a line that couldn't be written back whole is refused" {
   expect parse(line) fails NotARecord { .. }
 }
 
+test "a line with many names that hold U+FFFD is read in good time" {
+  run_as_written()
+  count = 200_000
+  line = "\{" + List.filled_by(count, index => "\"\\ufffd{index}\":0").join(",") + "}"
+  expect parse(line).size == count
+}
+
 test "any names and strings read back" (fields: List<(Text, Text)>) {
   record = Map.of(fields, field => (field.0, Value.text(field.1)))
   var line = ""
