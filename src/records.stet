@@ -41,12 +41,9 @@ pub fn parse(line: [u8]) -> Record {
   document = json.parse(line) catch e { fail NotARecord { reason: "{e}" } }
   members = document.root().as_object() else fail NotARecord { reason: "it isn't a JSON object" }
   var record = Record()
-  for member in members {
-    if member.name.contains("\u{fffd}") and json.has_lone_surrogate(line) {
-      fail NotARecord { reason: "a field's name may have half a surrogate pair" }
-    }
-
-    record[member.name] = Value.of(member.value)
+  for member in members { record[member.name] = Value.of(member.value) }
+  if record.any((name, _) => name.contains("\u{fffd}")) and json.has_lone_surrogate(line) {
+    fail NotARecord { reason: "a field's name may have half a surrogate pair" }
   }
 
   record
