@@ -109,6 +109,8 @@ fn rehearse_upgrade(folder: DataFolder, route: [Step]) {
 }
 
 fn commit_step(edit folder: DataFolder, step: Step) {
+  require step.version - 1 == folder.version  // So no step is skipped, or applied twice.
+
   // The previous files are kept, unless the step has just been undone on these records.
   claim before DataFolder.commit(_, next) { next.keeps_replaced or trials.advance returned none }
 
@@ -210,6 +212,8 @@ fn rehearse_rollback(folder: DataFolder, route: [Step], may_set_aside: Bool) {
 }
 
 fn commit_undo(edit folder: DataFolder, step: Step, may_set_aside: Bool) {
+  require step.version == folder.version
+
   // Newer files are only replaced if that loses nothing, or if the user has them set aside.
   claim before DataFolder.commit(_, next) {
     try_undo returned none or (may_set_aside and next.keeps_replaced)

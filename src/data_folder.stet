@@ -119,6 +119,13 @@ fn DataFolder.read_file(self, path: Str) -> RecordFile? {
 
 // Reads those of these record files that exist.
 pub fn DataFolder.read(self, names: [Text]) -> Files {
+  // A file that was left out would be left out of the next version too, and not be kept.
+  claim if succeeds {
+    every name in names {
+      result.has(name) or DataFolder.read_file(_, "files/{name}") returned none
+    }
+  }
+
   var files = Files()
   for name in names { files[name] = @read_file("files/{name}") else continue }
   files
@@ -185,6 +192,7 @@ pub fn DataFolder.commit(edit self, take next: Successor) {
   // Afterward, the version that a sweep spares is the one that the marker was given.
   claim before marker.announce(_, version) { version == (old next).version }
   claim if succeeds { marker.switch returned _ and @version == (old next).version }
+  claim if succeeds { @history == (old next).history }
 
   @sweep()
   {
@@ -223,6 +231,9 @@ fn DataFolder.build(self, next: Successor) {
   claim if succeeds {
     every name, file in next.files { Draft.add_file(_, "files/{name}", file.contents) returned _ }
   }
+
+  // The next run can't open a version that has no history.
+  claim if succeeds and next.version > 1 { Draft.add_own_file(_, "history.json") returned _ }
 
   // An upgrade keeps the replaced files where a rollback looks, and a rollback sets them aside.
   claim if succeeds and next.keeps_replaced {

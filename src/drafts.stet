@@ -129,6 +129,8 @@ fn can_empty(folder: io.Folder, mode: Int, user: Int) -> Bool {
 
 // Removes a version that isn't selected. Its files live on under their other hard links.
 pub fn remove(top: io.Folder, version: Version) {
+  claim before io.Folder.remove_tree(_, path, _) { path == "versions/{version}" }
+
   root = marker.root_of(version)
   top.remove_tree(root) catch io.Error { reason: :denied, .. } {
     allow_removal_from(top, root)

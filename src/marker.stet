@@ -41,6 +41,10 @@ pub fn refuse_files_of_a_version(path: Path) {
 
 // Makes the pending marker, which also shows a later run that this version was never finished.
 pub fn announce(top: io.Folder, version: Version) {
+  claim if succeeds {
+    file_details.make_symlink_below(_, pending, "versions/{version}/files") returned _
+  }
+
   file_details.make_symlink_below(top, pending, files_of(version))
   top.sync()
 }
