@@ -426,6 +426,16 @@ test "files keep their permissions, and moved or kept records stay as private" w
   })
 }
 
+test "whoever may read the folder may read its history, and only its owner may change it"
+    with scenarios {
+  with_folder(() => {
+    (mode, expected) = each((0o1777, "644"), (0o3770, "640"), (0o700, "600"))
+    on_disk(() => file_details.chmod("d", mode))
+    expect run_command("upgrade d s --to 2").exit_code == 0
+    expect tree("d/versions/2").contains("history.json {expected}")
+  })
+}
+
 // Runs a command that ends at `target`, with a kill, a power cut or a disk fault at each of its
 // file operations in turn.
 fn expect_to_survive_faults(command: Str, target: Int) {
