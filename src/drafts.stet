@@ -53,10 +53,10 @@ pub fn Draft.add_copy(self, path: Str, from: Str, stat: io.Stat) {
   file_details.set_metadata(@top, "{@root}/{path}", modified: stat.modified)
 }
 
-// Adds a file of the runner's own, for whoever may use the data folder.
+// Adds a file of the runner's own, to be read by whoever may read the data folder.
 pub fn Draft.add_own_file(self, path: Str, contents: [u8]) {
   file = @top.create_new("{@root}/{path}", replacing: none, mode: 0o600)
-  if not file_details.copy_permissions(@top, file, mask: 0o666) { fail file.error(:denied) }
+  if not file_details.copy_permissions(@top, file, mask: 0o644) { fail file.error(:denied) }
   write_all(file, contents)
 }
 
