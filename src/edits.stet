@@ -22,7 +22,7 @@ pub type Misfit =
 pub fn Misfit.message(self) -> Text {
   match self {
     :taken(field) => "the record already has the field {json.quote(field)}"
-    :not_text(field) => "the field {json.quote(field)} isn't a string or null"
+    :not_text(field) => "the field {json.quote(field)} isn't null or a string of whole characters"
     :no_key(field) => "the key {json.quote(field)} is missing or null"
     :repeated_key(field) => "an earlier record has the same {json.quote(field)}"
   }
