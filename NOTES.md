@@ -8,6 +8,17 @@
 - The spec doesn't say what counts as information. Here it is every field and value, the order of
   the records, and whether a file exists. Spacing, escapes, the order of an object's fields and the
   spelling of a number aren't, so a rollback may give back 1.1 where the application has written 1.10.
+- Should a write that ignores the lock be safe too? Today only the lock is a guarantee. Such a write is
+  lost if it comes just before the marker moves and the run is then killed or fails, or if it goes
+  into the old version after the last look. Closing the first gap means saving what each commit saw.
+- Should `status` list a `versions/N-written-late.1`? Today only the run that makes it says so.
+- Should `--set-aside` get past a record that can't be undone, such as a torn last line? Today that
+  stops the rollback until the user mends it. The alternative is to leave the record out.
+- Should a `move` into a file that more people may read be refused? Today it goes ahead.
+- Should a step that names a missing file say so? Today it's applied to no records, as a new user's
+  folder needs, so a misspelled name goes unnoticed.
+- May the program read links outside the data folder? Today it may not, so `init` accepts, and breaks,
+  an absolute link that comes back in through one, unless that's the name it was given for the folder.
 
 ## Rules that must always hold
 1. The version that my folder says it has is the version of the files that I open, whenever the
@@ -25,7 +36,7 @@
   it makes an empty folder, which `upgrade` then takes to the latest version.
 - `init` refuses a folder that already has something else named `current`, `current.next` or
   `versions`, or a link that would lead elsewhere afterward: a relative one that leaves the folder, or
-  an absolute one that enters it. It can't see the links that lead in from other places.
+  an absolute one that enters it.
 - A folder with no marker whose real path ends in `versions/N/files` is refused, with exit code 2.
 - Each numbered folder in `versions` that the marker doesn't select is removed by the next upgrade or
   rollback. Kept files are removed by the rollback that restores them. Set-aside files never are.
@@ -34,26 +45,26 @@
 - A step names only top-level fields, and only regular files that are directly in `current`.
 - A line that isn't one JSON object, or that repeats a field's name, stops the run.
 - A file that a step names is rewritten as compact JSON with LF endings. Numbers keep their spelling.
-- A `split` gives a null to its first field, and refuses anything else that isn't a string. Its undo
-  skips a part that's missing or null.
+  Any other hard link to it keeps the old records.
+- A `split` gives a null to its first field, and refuses anything else that isn't a string, or has
+  half a surrogate pair. Its undo skips a part that's missing or null.
 - A `default`'s undo removes its value however it's spelled. Where the first release applied the step,
   it removes only the step's own spelling. That release can't read the history of a step applied since.
 - A `move` refuses a record that has something to move if its key is missing, null or repeated. The
   keys 1 and 1.0 are the same, and "1" is another.
 - A file that a `move` makes gets the permissions of the file that it moves from. One that exists keeps
   its own. Folders keep their owner, mode and ACLs, but not their times or other extended attributes.
-- Only root can give files away, so for anyone else a rewritten file, and each folder, becomes their
-  own. A run is refused, before it commits, if that user can't keep a group that has rights of its own,
-  can't link another user's file, or couldn't empty another user's folder afterward.
+- Only root can give files away, so for anyone else each folder, and each file that's rewritten, kept
+  or set aside, becomes their own. A run is refused, before it commits, if that user can't keep a group
+  that has rights of its own, can't link another user's file, or couldn't empty another user's folder
+  afterward.
 - A step's changes can't be edited once a folder has had them, though its `about` can.
 - Restoring kept files takes back all the files that the step names, so a write to any of them since
   needs `--set-aside`. Other files keep their newer contents. A kept file that was changed or removed
   stops the rollback.
-- A record that an undo can't be applied to at all stops a rollback, even with `--set-aside`.
 - If an application that ignores the lock changes files during a commit, or has a record file open for
   writing, the commit is refused. If that's only seen after the marker has moved, the old version stays
-  as `versions/N-written-late.1` and the run exits with 4. A kill at that very moment can lose such a
-  write, so only the lock is a guarantee.
+  as `versions/N-written-late.1` and the run exits with 4.
 - A failed run keeps the versions that it had committed, and has printed what remains after each.
 - `init` exits with 4 if a file is saved or made while it runs. If the marker hadn't been made yet, the
   next `init` adopts that file. Otherwise it stays beside `current`, or as `versions/original-N` if

@@ -26,6 +26,8 @@ since the upgrade, it refuses. With `--set-aside` it goes back anyway, and keeps
 | 3 | The folder is newer than any step |
 | 4 | Another program is using the folder |
 | 5 | The folder is damaged, or can't be read or written |
+| 101 | The output couldn't be written, or the program has a bug. `status` says how far it got |
+| 141 | The output was a pipe that closed. That interrupts the run, as a kill does |
 
 ## The folder
 
@@ -74,14 +76,17 @@ The files that the steps name are held in memory, at about five times their size
 - **A rollback** only commits if it loses nothing, or if the user has the newer files set aside. Losing
   nothing means that applying the step again gives the newer records back or, if the step kept files,
   that every one listed still has the digest that the step left. Each file that's restored has the
-  digest that it was kept with. That the digest changes whenever the records do is only tested, and
-  so is saving and reading the history.
+  digest that it was kept with. That the digest changes whenever the records do is only tested.
+- **The history** is only accepted if it has one receipt for each applied step, with that step's
+  fingerprint, and each either lists all of the step's files or has no folder of kept files. Saving
+  and reading it are only tested.
 - **A new version** is given each of the application's files that the step doesn't name, each
-  set-aside file, and each kept file except those that a rollback to this version restores. The proof
-  stops at the calls that list, read, link and write files. What those do on the disk, permissions
-  included, is only tested.
-- **The marker** is only moved by an upgrade or a rollback once the new version has been built and
-  synced, and their cleanup never picks the selected version. Surviving kills and power cuts is only
+  set-aside file, and each kept file except those that a rollback to this version restores. A file
+  that's newly kept or set aside is a copy, and never a link. The proof stops at the calls that list,
+  read, link and write files. What those do on the disk, permissions included, is only tested, and so
+  is which files `init` adopts.
+- **The marker** is only made or moved once the new version has been synced, and the cleanup of an
+  upgrade or a rollback never picks the selected version. Surviving kills and power cuts is only
   tested.
 - **Looking.** A folder that's newer than the steps can't be opened, and opening only reads and locks
   it. A status or a dry run does nothing more than read. `init` neither adopts nor removes
@@ -92,8 +97,8 @@ The files that the steps name are held in memory, at about five times their size
 
 Whether a step or its undo loses anything is decided by carrying the actual records there and back,
 or by the digests of the files that it kept. The proofs say that this check is made and obeyed, and
-not that it passes. Each commit also looks for an application that ignores the lock, before and after
-the marker moves.
+not that it passes. Each commit, including `init`'s, also looks for an application that ignores the
+lock, before and after the marker moves. Each step is checked to be the next one in order.
 
 ## What's tested
 
@@ -106,5 +111,6 @@ the marker moves.
 - `init`, `upgrade` and `rollback` on a simulated disk, with kills, power cuts and disk faults at their
   file operations, two commands at once, and an application that ignores the lock.
 - The built program, with real locks, ACLs, SIGKILL at random moments, and 200,000 records.
+- Which symbolic links `init` refuses, against where the kernel says that they lead.
 - The built program with an ordinary user's rights, on read-only and unreadable files. Under root, the
   script gives up every capability instead of changing user, and also tries another user's files.
