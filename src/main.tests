@@ -253,10 +253,14 @@ fn sorted_fields(text: Str) -> List<Text> {
   text.lines().map(line => json.normalize(line) catch e { panic("{line} isn't JSON: {e}") })
 }
 
+fn selected_version() -> Int {
+  target = main_host().run_function(() => file_details.link_target("d/current") catch _ { [] })
+  target.split('/').get(1)?.to_int() else panic("there's no marker")
+}
+
 // Expects the files to be those of the version that the marker names, and returns that version.
 fn whole_version() -> Int {
-  target = main_host().run_function(() => file_details.link_target("d/current") catch _ { [] })
-  version = target.split('/').get(1)?.to_int() else panic("there's no marker")
+  version = selected_version()
   (expected_people, expected_contacts) = records_at(version)
   expect sorted_fields(contents("d/current/people") else "")
     == sorted_fields(lines_of(expected_people))
@@ -1029,5 +1033,31 @@ test "whatever fails, an ordinary user's read-only folders are carried and clear
     on_disk(() => file_details.chmod("d/versions/2/files", 0o555))
     expect_to_survive_faults("upgrade d s --to 3", 3)
     expect tree("d/versions/3").contains("files/photos 555 1000")
+  })
+}
+
+test "a record that's appended as the marker moves outlives a kill" with scenarios {
+  set_time_limit(120s)
+  with_folder(() => {
+    var operation = 0
+    while selected_version() == 1 {
+      operation += 1
+      expect run_command("upgrade d s --to 1").exit_code == 0  // This clears the last try away.
+      _ = sim.pause_at_file_operation(
+        operation,
+        1m,
+        () => run_command("upgrade d s"),
+        runner => {
+          if selected_version() == 2 { add_record("d/versions/1/files/people", `{"id":"late"}`) }
+          sim.kill(runner)
+        },
+      )
+    }
+
+    resumed = run_command("upgrade d s")
+    expect resumed.exit_code == 4 and resumed.stderr.contains("See d/versions/1-written-late.1")
+    expect run_command("upgrade d s").exit_code == 0 and whole_version() == 4
+    expect contents("d/versions/1-written-late.1/files/people")
+      == lines_of(people + ` {"id":"late"}`)
   })
 }
