@@ -1061,3 +1061,69 @@ test "a record that's appended as the marker moves outlives a kill" with scenari
       == lines_of(people + ` {"id":"late"}`)
   })
 }
+
+// One commit in each direction.
+table Crossing | command: Str          | from: Int | to: Int {
+  up           | "upgrade d s --to 2"  | 1         | 2
+  down         | "rollback d s --to 1" | 2         | 1
+}
+
+fn Crossing.prepare(self) {
+  expect run_command("upgrade d s --to {@from}").exit_code == 0
+}
+
+// Returns the number of the file operation that moves the marker.
+fn Crossing.switch_operation(self) -> Int {
+  found = sim.cached("the switch {self}", () => {
+    var operation = 0
+    with_folder(() => {
+      @prepare()
+      while selected_version() == @from {
+        operation += 1
+        @prepare()
+        _ = sim.pause_at_file_operation(
+          operation,
+          1m,
+          () => run_command(@command),
+          runner => sim.kill(runner),
+        )
+      }
+    })
+
+    "{operation - 1}".into_bytes()
+  })
+
+  found.to_int() else panic("it's a number")
+}
+
+// Runs the command again until it has finished, and expects the write to be where the user is told.
+fn Crossing.expect_write_to_be_saved(self, intrusion: Intrusion, first: CommandResult) {
+  second = run_command(@command)
+  rescued: Path = "d/versions/{@from}-written-late.1"
+  expect second.exit_code == if second.stderr.contains("See {rescued}") { 4 } else { 0 }
+  expect run_command(@command).exit_code == 0 and selected_version() == @to
+
+  was_told = (first.stderr + second.stderr).contains("See {rescued}")
+  home: Path = if was_told { "{rescued}/files" } else { "d/current" }
+  expect contents(below(home, intrusion.file))?.contains("late") == true
+  expect names_in("d/versions").words().count() == if was_told { 2 } else { 1 }
+}
+
+test "whatever fails, a write just before the marker moves is saved, and reported" with scenarios {
+  set_time_limit(120s)
+  (crossing, intrusion) = (each(Crossing.all), each(Intrusion.all))
+  operation = crossing.switch_operation()
+  with_folder(() => {
+    crossing.prepare()
+    (first, written) = simulate(
+      () => sim.pause_at_file_operation(
+        operation,
+        1m,
+        () => run_command(crossing.command),
+        _ => intrude(intrusion, below("d/current", intrusion.file)),
+      )
+    )
+
+    if written is not none { crossing.expect_write_to_be_saved(intrusion, first) }
+  })
+}
