@@ -8,9 +8,6 @@
 - The spec doesn't say what counts as information. Here it is every field and value, the order of
   the records, and whether a file exists. Spacing, escapes, the order of an object's fields and the
   spelling of a number aren't, so a rollback may give back 1.1 where the application has written 1.10.
-- Should a write that ignores the lock be safe too? Today only the lock is a guarantee. Such a write is
-  lost if it comes just before the marker moves and the run is then killed or fails, or if it goes
-  into the old version after the last look. Closing the first gap means saving what each commit saw.
 - Should `status` list a `versions/N-written-late.1`? Today only the run that makes it says so.
 - Should `--set-aside` get past a record that can't be undone, such as a torn last line? Today that
   stops the rollback until the user mends it. The alternative is to leave the record out.
@@ -30,6 +27,7 @@
 5. A folder from a newer release is left exactly as it is.
 6. Looking changes nothing: not a status, not a dry run, and not a run that my records don't fit.
 7. What a step doesn't name stays as it was: other fields, other files, and who may read them.
+8. Killing the runner never costs me a write that an uninterrupted run would have saved.
 
 ## Other rules
 - `init` takes a folder's files to be version 1, and moves them all behind `current`. For a new user
@@ -64,7 +62,10 @@
   stops the rollback.
 - If an application that ignores the lock changes files during a commit, or has a record file open for
   writing, the commit is refused. If that's only seen after the marker has moved, the old version stays
-  as `versions/N-written-late.1` and the run exits with 4.
+  as `versions/N-written-late.K`, with the first free K, and the run exits with 4.
+- An interrupted commit's last look is made by the next upgrade or rollback, before it tries any step,
+  and not by a status or a dry run. A folder that was copied in between has other inodes, and so counts
+  as written late. What an earlier release left has no `N-seen.json`, and is removed without a look.
 - A failed run keeps the versions that it had committed, and has printed what remains after each.
 - `init` exits with 4 if a file is saved or made while it runs. If the marker hadn't been made yet, the
   next `init` adopts that file. Otherwise it stays beside `current`, or as `versions/original-N` if

@@ -36,10 +36,17 @@ since the upgrade, it refuses. With `--set-aside` it goes back anyway, and keeps
     versions/4/history.json       the steps that were applied
     versions/4/kept/2/            version 2's files, if step 3 lost something
     versions/4/set-aside/         newer files that a rollback couldn't carry back
+    versions/3-seen.json          what a commit saw of version 3, until it has had its last look
+    versions/3-written-late.1/    version 3, if an application wrote to it as it was replaced
 
 A version is built and synced beside the current one, and then one rename of the marker commits it.
 The application should hold a shared `flock` on the folder while it runs, as with
 `flock --shared FOLDER app`. The runner waits 10 seconds for that to end, or as long as `--wait` says.
+
+A commit also looks for an application that ignores the lock, before and after the marker moves. If the
+last look finds a write, the old version is kept as `versions/N-written-late.K`, and the run names it
+and exits with 4. If the run is killed or fails first, the next upgrade or rollback does that, and the
+one after carries on. Only the lock protects a write that comes after a commit's last look.
 
 ## The steps file
 

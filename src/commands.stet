@@ -69,10 +69,18 @@ fn Request.open(self) -> DataFolder {
 
 pub fn upgrade(request: Request, to: Version?) {
   claim if request.is_dry_run {
-    DataFolder.commit never called and DataFolder.sweep never called
+    DataFolder.commit never called
+      and DataFolder.sweep never called
+      and DataFolder.finish_last_look never called
   }
 
-  claim never uses files except [files.read, data_folder.open, DataFolder.commit, DataFolder.sweep]
+  claim never uses files except [
+    files.read,
+    data_folder.open,
+    DataFolder.finish_last_look,
+    DataFolder.commit,
+    DataFolder.sweep,
+  ]
 
   var folder = request.open()
   latest = steps.latest(request.known)
@@ -80,6 +88,8 @@ pub fn upgrade(request: Request, to: Version?) {
   if not folder.version <= target <= latest {
     fail Refusal(:request, "--to has to be from {folder.version} to {latest}")
   }
+
+  if not request.is_dry_run { folder.finish_last_look() }
 
   // Trying every step first keeps a folder from being stranded between two releases. A single step
   // is tried as it's committed.
@@ -174,15 +184,25 @@ fn try_step(step: Step, edit files: Files) -> Difference? {
 
 pub fn rollback(request: Request, target: Version, may_set_aside: Bool) {
   claim if request.is_dry_run {
-    DataFolder.commit never called and DataFolder.sweep never called
+    DataFolder.commit never called
+      and DataFolder.sweep never called
+      and DataFolder.finish_last_look never called
   }
 
-  claim never uses files except [files.read, data_folder.open, DataFolder.commit, DataFolder.sweep]
+  claim never uses files except [
+    files.read,
+    data_folder.open,
+    DataFolder.finish_last_look,
+    DataFolder.commit,
+    DataFolder.sweep,
+  ]
 
   var folder = request.open()
   if target > folder.version {
     fail Refusal(:request, "--to has to be from 1 to {folder.version}")
   }
+
+  if not request.is_dry_run { folder.finish_last_look() }
 
   route = request.known[target - 1..folder.version - 1].reversed()
   if request.is_dry_run or route.size > 1 { rehearse_rollback(folder, route, may_set_aside) }

@@ -7,6 +7,7 @@ import json
 import ./adoption
 import ./drafts { Draft }
 import ./history { History, KeptFile }
+import ./late_writes { Sighting }
 import ./marker
 import ./record_files { Files, RecordFile }
 import ./refusals { Refusal }
@@ -187,7 +188,16 @@ pub fn DataFolder.commit(edit self, take next: Successor) {
   // The marker only moves to a version that's complete and on the disk.
   claim before marker.switch(_) { DataFolder.build returned _ and Draft.finish returned _ }
   claim before DataFolder.build(_, built) { identical(built, old next) }
-  claim before marker.switch(_) { DataFolder.find_other_writer returned none }
+  claim before marker.switch(_) { Sighting.find_other_writer returned none }
+
+  // If this run can't make the last look, the next one has what it needs to.
+  claim before marker.switch(_) {
+    any late_writes.save_sighting(_, version, entries, replaced) returned _ {
+      version == (old self).version
+        and identical(entries, (old next).survey.entries[..])
+        and replaced == (old next).replaced
+    }
+  }
 
   // Afterward, the version that a sweep spares is the one that the marker was given.
   claim before marker.announce(_, version) { version == (old next).version }
@@ -197,7 +207,8 @@ pub fn DataFolder.commit(edit self, take next: Successor) {
   @sweep()
   {
     @build(next)
-    if @find_other_writer(next) is some(sign) { fail Refusal(:busy, sign) }
+    sighting = late_writes.save_sighting(@top, @version, next.survey.entries, next.replaced)
+    if sighting.find_other_writer(@top, @version) is some(sign) { fail Refusal(:busy, sign) }
   } catch e {
     @sweep() catch _ {}  // This only frees room, and the next run will try again.
     fail e
@@ -205,17 +216,9 @@ pub fn DataFolder.commit(edit self, take next: Successor) {
 
   marker.switch(@top)
 
-  // A write may have come between that look and the switch. The old version then gets a name that
-  // no sweep removes.
-  if @find_other_writer(next) is some(sign) {
-    rescued = "{marker.versions}/" + @unused_name(marker.versions, "{@version}-written-late")
-    @top.rename_new(marker.root_of(@version), rescued)
-    fail Refusal(
-      :busy,
-      "version {next.version} is committed, but {sign}. See {@top.name_of(rescued)}",
-    )
-  }
-
+  // A write may have come between that look and the switch.
+  late_writes.look_back(@top, next.version)
+  late_writes.forget_sightings(@top)
   @version = next.version
   @history = next.history
 }
@@ -261,7 +264,7 @@ fn DataFolder.build(self, next: Successor) {
     @shelve(edit draft, kept_shelf, "{@version}", next.replaced)
   } else if next.keeps_replaced {
     // The same version can be rolled back many times, so each gets a folder of its own.
-    label = @unused_name(@locate(aside_shelf), "version-{@version}")
+    label = marker.unused_name(@top, @locate(aside_shelf), "version-{@version}")
     @shelve(edit draft, aside_shelf, label, next.replaced)
   }
 
@@ -270,32 +273,6 @@ fn DataFolder.build(self, next: Successor) {
   }
 
   draft.finish()
-}
-
-// Describes a sign of an application that ignores the lock, and would lose what it writes to this
-// version. A write in place to a file that isn't replaced is safe, since both versions share it.
-fn DataFolder.find_other_writer(self, next: Successor) -> Text? {
-  for name in next.replaced {
-    if @top.is_open_for_writing(@locate("files/{name}")) == true {
-      return "another program has {name} open for writing"
-    }
-  }
-
-  (earlier, now) = (next.survey.entries, @survey().entries)
-  is_unchanged = earlier.size == now.size and every index in 0..now.size {
-    now[index].name == earlier[index].name
-      and now[index].stat.is_same_file(earlier[index].stat)
-      and (now[index].stat == earlier[index].stat or not next.replaces(now[index].name))
-  }
-
-  if is_unchanged { none } else { "another program changed the files meanwhile" }
-}
-
-// Returns the first of `stem`.1, `stem`.2 and so on that is free in `folder`.
-fn DataFolder.unused_name(self, folder: Str, stem: Str) -> Text {
-  var number = 1
-  while @top.exists("{folder}/{stem}.{number}") { number += 1 }
-  "{stem}.{number}"
 }
 
 // Returns the paths of the folders that rollbacks have set files aside in.
@@ -326,13 +303,22 @@ fn DataFolder.shelve(self, edit draft: Draft, shelf: Str, label: Str, names: [Te
   }
 }
 
+// Fails if the commit that selected this version was interrupted, and so missed a late write.
+pub fn DataFolder.finish_last_look(self) { late_writes.look_back(@top, @version) }
+
 // Removes what the marker doesn't select: the previous version, or one that was never finished.
 pub fn DataFolder.sweep(self) {
   // The selected version is never removed, and nor is one that a power cut could select again.
   claim before drafts.remove(_, version) { version != @version and io.Folder.sync returned _ }
 
+  // Nor is one whose last look is still to be made.
+  claim before drafts.remove(_, _) { late_writes.look_back(_, @version) returned _ }
+
+  @finish_last_look()
+
   // A run that was killed may have moved the marker or removed a version, without syncing.
   @top.sync()
+  late_writes.forget_sightings(@top)
   @top.sync(marker.versions)
   for version in @unselected_versions() { drafts.remove(@top, version) }
   @top.remove(marker.pending)
@@ -340,10 +326,9 @@ pub fn DataFolder.sweep(self) {
 }
 
 fn DataFolder.unselected_versions(self) -> List<Version> {
-  @top.list_names(marker.versions).filter_map(name => {
-    version = try Version.of(try name.to_int())
-    if name == "{version}" and version != @version { version } else { none }
-  })
+  @top.list_names(marker.versions)
+    .filter_map(name => marker.version_named(name))
+    .filter(version => version != @version)
 }
 
 pub fn DataFolder.was_interrupted(self) -> Bool {

@@ -1,9 +1,8 @@
 // The command line, and the exit codes.
 import cli
 import io
-import system
 import ./commands { Request }
-import ./refusals { Reason, Refusal }
+import ./refusals { Reason, Refusal, Reported }
 import ./steps { Step, Version }
 
 // Carries a folder of record files through ordered format changes.
@@ -62,7 +61,8 @@ fn run(options: Options) {
 }
 
 fn report(reason: Reason, message: Str) -> u8 {
-  io.report(reason.exit_code, "migrate: {system.unquoted_line(message)}")
+  refusals.tell(message)
+  reason.exit_code
 }
 
 fn main() -> u8 {
@@ -70,6 +70,7 @@ fn main() -> u8 {
   run(options) catch e {
     return match e {
       Refusal(refusal) => report(refusal.reason, refusal.message)
+      Reported(refusal) => refusal.reason.exit_code
       io.Error(error) => report(:folder, error.unquoted())
     }
   }

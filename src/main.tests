@@ -680,13 +680,15 @@ table Intrusion | file: Str {
   create        | "photos/2.png"
 }
 
-fn intrude(intrusion: Intrusion, file: Path) {
-  if intrusion == :append {
-    add_record(file, `{"id":"late"}`)
+fn Intrusion.write(self, file: Path) {
+  if self == :append {
+    io.append_lines(file, `{"id":"late"}` + "\n")
   } else {
-    on_disk(() => io.save(file, "late"))
+    io.save(file, "late")
   }
 }
+
+fn intrude(intrusion: Intrusion, file: Path) { on_disk(() => intrusion.write(file)) }
 
 fn below(folder: Path, name: Str) -> Path {
   folder.inside(name) else panic("{name} is a plain path")
@@ -1120,10 +1122,72 @@ test "whatever fails, a write just before the marker moves is saved, and reporte
         operation,
         1m,
         () => run_command(crossing.command),
-        _ => intrude(intrusion, below("d/current", intrusion.file)),
+        _ => main_host().run_function(() => {
+          // The fault may be in the application's own write, which it then knows to have failed.
+          intrusion.write(below("d/current", intrusion.file)) catch _ { return false }
+          true
+        }),
       )
     )
 
-    if written is not none { crossing.expect_write_to_be_saved(intrusion, first) }
+    if written == true { crossing.expect_write_to_be_saved(intrusion, first) }
+  })
+}
+
+// Kills the command just after it has moved the marker, which takes this file operation.
+fn Crossing.interrupt(self, operation: Int) {
+  @prepare()
+  _ = sim.pause_at_file_operation(
+    operation + 1,
+    1m,
+    () => run_command(@command),
+    runner => sim.kill(runner),
+  )
+  expect selected_version() == @to
+}
+
+test "a write to the new version, after a kill, isn't taken for a late one" with scenarios {
+  (crossing, intrusion) = (each(Crossing.all), each(Intrusion.all))
+  operation = crossing.switch_operation()
+  with_folder(() => {
+    crossing.interrupt(operation)
+    add_record("d/current/photos/1.png", "in both versions")
+    intrude(intrusion, below("d/current", intrusion.file))
+    expect run_command(crossing.command).exit_code == 0
+    expect_no_leftovers(crossing.to)
+  })
+}
+
+test "a look leaves a late write alone, and either command rescues it under a free name"
+    with scenarios {
+  operation = Crossing.up.switch_operation()
+  with_folder(() => {
+    Crossing.up.interrupt(operation)
+    write_file("d/versions/1-written-late.1/files/people", "earlier")
+    add_record("d/versions/1/files/people", "late")
+    if each(true, false) { on_disk(() => io.save("d/versions/1-seen.json", "damaged")) }
+
+    before = tree("d")
+    for look in ["status d s", "upgrade d s --dry-run", "rollback d s --to 1 --dry-run"] {
+      expect run_command(look).exit_code == 0 and tree("d") == before
+    }
+
+    command = each("upgrade d s", "rollback d s --to 1")
+    outcome = run_command(command)
+    expect outcome.exit_code == 4 and outcome.stderr.contains("See d/versions/1-written-late.2")
+    expect whole_version() == 2 and run_command(command).exit_code == 0
+    expect contents("d/versions/1-written-late.1/files/people") == "earlier"
+    expect contents("d/versions/1-written-late.2/files/people") == lines_of("{people} late")
+  })
+}
+
+test "whatever fails in the run after a kill, a late write is saved, and reported" with scenarios {
+  set_time_limit(120s)
+  crossing = each(Crossing.all)
+  operation = crossing.switch_operation()
+  with_folder(() => {
+    crossing.interrupt(operation)
+    intrude(:append, "d/versions/{crossing.from}/files/people")
+    crossing.expect_write_to_be_saved(:append, simulate(() => run_command(crossing.command)))
   })
 }

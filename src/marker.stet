@@ -12,6 +12,19 @@ pub const versions = "versions"
 pub fn root_of(version: Version) -> Text { "{versions}/{version}" }
 pub fn files_of(version: Version) -> Text { "{root_of(version)}/files" }
 
+// Returns the version whose folder has this name.
+pub fn version_named(name: Str) -> Version? {
+  version = try Version.of(try name.to_int())
+  if name == "{version}" { version } else { none }
+}
+
+// Returns the first of `stem`.1, `stem`.2 and so on that is free in `folder`.
+pub fn unused_name(top: io.Folder, folder: Str, stem: Str) -> Text {
+  var number = 1
+  while top.exists("{folder}/{stem}.{number}") { number += 1 }
+  "{stem}.{number}"
+}
+
 fn version_of(target: [u8]) -> Version? {
   claim if result is some(version) { files_of(version).bytes == target }
 

@@ -1,4 +1,5 @@
 // The ways that a command can stop without doing its job.
+import system
 
 pub table Reason | exit_code: u8 {
   records        | 1  // The records don't allow it.
@@ -11,3 +12,9 @@ pub table Reason | exit_code: u8 {
 pub data Refusal { reason: Reason, message: Text }
 
 pub fn Refusal.new(reason: Reason, take message: Text) -> Refusal { Refusal { reason, message } }
+
+// A refusal whose message has already been printed.
+pub data Reported { reason: Reason }
+
+// Prints one line on standard error.
+pub fn tell(message: Str) { Log.line("migrate: {system.unquoted_line(message)}") }

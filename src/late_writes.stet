@@ -1,0 +1,139 @@
+// Looks for what an application that ignores the lock writes to a version that's being replaced.
+// What the commit saw is on the disk until its last look, so the run after a kill can make that
+// look.
+import codec
+import file_details
+import io
+import json { Json }
+import sha256 { Sha256 }
+import ./marker
+import ./refusals { Reported }
+import ./steps { Version }
+
+// What a commit saw of the version that it replaces.
+pub data Sighting {
+  inode: Int,            // of the version's folder, to find it again once it's renamed
+  replaced: List<Text>,  // the record files that the next version doesn't share
+  digest: Text,
+}
+
+Sighting is Json { is_saved = true }
+
+const sighting_suffix = "-seen.json"
+const rescue_suffix = "-written-late"
+
+fn sighting_path(version: Version) -> Text { marker.root_of(version) + sighting_suffix }
+
+// A write in place to a file that isn't replaced doesn't count, since both versions share it. Nor
+// does a device's number, which can change when the machine restarts.
+fn digest_of(entries: [io.Entry], replaced: [Text]) -> Text {
+  var hash = Sha256.new()
+  for entry in entries {
+    hash.add("{entry.name}\0{entry.stat.inode}")
+    if entry.name.strip_prefix("files/") is some(name) and replaced.has(name) {
+      hash.add(" {entry.stat.size} {entry.stat.modified}")
+    }
+
+    hash.add("\0")
+  }
+
+  codec.hex(hash.digest())
+}
+
+// `entries` is all that the version held, from before the replaced files were read.
+pub fn save_sighting(
+  top: io.Folder,
+  version: Version,
+  entries: [io.Entry],
+  replaced: [Text],
+) -> Sighting {
+  claim if succeeds {
+    io.File.sync returned _ and io.Folder.sync(_, marker.versions) returned _
+  }
+
+  inode = file_details.metadata_of(top.subfolder(marker.root_of(version))).inode
+  sighting = Sighting { inode, replaced: copy replaced, digest: digest_of(entries, replaced) }
+  file = top.create_new(sighting_path(version), replacing: none, mode: 0o600)
+  file_details.set_metadata(file, mode: 0o644)  // Another of the folder's users may resume the run.
+  file.add(json.encode(sighting) + "\n")
+  file.sync()
+  top.sync(marker.versions)
+  sighting
+}
+
+// Describes a sign of an application that would lose what it writes to this version.
+pub fn Sighting.find_other_writer(self, top: io.Folder, version: Version) -> Text? {
+  for name in @replaced {
+    if top.is_open_for_writing("{marker.files_of(version)}/{name}") == true {
+      return "another program has {name} open for writing"
+    }
+  }
+
+  now = digest_of(top.walk(marker.root_of(version), _ => true), @replaced)
+  if now == @digest { none } else { "another program changed the files meanwhile" }
+}
+
+fn sighted_versions(top: io.Folder) -> List<Version> {
+  top.list_names(marker.versions)
+    .filter_map(name => { marker.version_named(try name.strip_suffix(sighting_suffix)) })
+}
+
+// Makes the last look of the commit that selected this version, if that's still to be made. After a
+// late write, the old version gets a name that no sweep removes, and this fails to say so.
+pub fn look_back(top: io.Folder, selected: Version) {
+  // The selected version is never renamed, and nor is one that a power cut could select again.
+  claim before rescue(_, version) { version != selected and io.Folder.sync(_, "") returned _ }
+
+  for version in sighted_versions(top) {
+    if version == selected { continue }
+    top.sync()
+    (sign, path) = rescue(top, version) else continue
+    top.sync(marker.versions)
+
+    // A kill between these two makes the next run say it again. The other way around, none would.
+    refusals.tell("version {selected} is committed, but {sign}. See {top.name_of(path)}")
+    forget_sightings(top)
+    fail Reported { reason: :busy }
+  }
+}
+
+// Returns the sign of a late write to this version, and the path that the version now has.
+fn rescue(top: io.Folder, version: Version) -> (Text, Text)? {
+  saved = top.read(sighting_path(version))
+  sighting = some(json.decode_saved<Sighting>(saved)) catch _ { none }
+  root = marker.root_of(version)
+  if not top.exists(root) {
+    // A run renamed it, and was killed before it could say so.
+    for path in rescued_paths(top) {
+      if top.stat(path)?.inode == sighting?.inode {
+        return ("another program was using the files", copy path)
+      }
+    }
+
+    return none
+  }
+
+  sign = match sighting {
+    some(seen) => try seen.find_other_writer(top, version)
+    none => "what was seen of version {version} is damaged, so a late write can't be ruled out"
+  }
+
+  path = "{marker.versions}/" + marker.unused_name(top, marker.versions, "{version}{rescue_suffix}")
+  top.rename_new(root, path)
+  (sign, path)
+}
+
+// This has to come before a version is removed, or half of one would pass for a late write.
+pub fn forget_sightings(top: io.Folder) {
+  for version in sighted_versions(top) { top.remove(sighting_path(version)) }
+}
+
+// Returns the path of each versions/N-written-late.K, ordered by name.
+pub fn rescued_paths(top: io.Folder) -> List<Text> {
+  top.list(marker.versions).filter_map(entry => {
+    (version, number) = entry.name.cut_text("{rescue_suffix}.")
+    _ = try marker.version_named(version)
+    _ = try (try number).to_u64()
+    if entry.stat.kind == :folder { "{marker.versions}/{entry.name}" } else { none }
+  })
+}
