@@ -8,7 +8,6 @@
 - The spec doesn't say what counts as information. Here it is every field and value, the order of
   the records, and whether a file exists. Spacing, escapes, the order of an object's fields and the
   spelling of a number aren't, so a rollback may give back 1.1 where the application has written 1.10.
-- Should `status` list a `versions/N-written-late.1`? Today only the run that makes it says so.
 - Should `--set-aside` get past a record that can't be undone, such as a torn last line? Today that
   stops the rollback until the user mends it. The alternative is to leave the record out.
 - Should a `move` into a file that more people may read be refused? Today it goes ahead.

@@ -46,7 +46,8 @@ The application should hold a shared `flock` on the folder while it runs, as wit
 A commit also looks for an application that ignores the lock, before and after the marker moves. If the
 last look finds a write, the old version is kept as `versions/N-written-late.K`, and the run names it
 and exits with 4. If the run is killed or fails first, the next upgrade or rollback does that, and the
-one after carries on. Only the lock protects a write that comes after a commit's last look.
+one after carries on. `status` lists those folders as `written late:` until you remove them. Only the
+lock protects a write that comes after a commit's last look.
 
 ## The steps file
 

@@ -282,6 +282,10 @@ pub fn DataFolder.set_aside_folders(self) -> List<Text> {
   labels.map(label => @top.name_of("{shelf}/{label}"))
 }
 
+pub fn DataFolder.written_late_folders(self) -> List<Text> {
+  late_writes.rescued_paths(@top).map(path => @top.name_of(path))
+}
+
 // Copies this version's files into the draft, in the new folder `shelf`/`label`.
 fn DataFolder.shelve(self, edit draft: Draft, shelf: Str, label: Str, names: [Text]) {
   claim if succeeds {

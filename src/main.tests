@@ -1191,3 +1191,19 @@ test "whatever fails in the run after a kill, a late write is saved, and reporte
     crossing.expect_write_to_be_saved(:append, simulate(() => run_command(crossing.command)))
   })
 }
+
+test "status lists the versions that were written late, by name" with scenarios {
+  with_lossy_steps(1, () => {
+    add_record("d/current/a", "\{}")
+    late = ["10-written-late.1", "2-written-late.1", "2-written-late.10", "2-written-late.2"]
+    for name in late[..] + ["2-written-late.bak", "my-written-late.1"] {
+      write_file("d/versions/{name}/files/a", "")
+    }
+
+    write_file("d/versions/3-written-late.1", "not a folder")
+    aside = "set aside: d/versions/1/set-aside/version-2.1\n"
+    expect run_command("rollback d s --to 1 --set-aside").stdout.ends_with(aside)
+    expect run_command("status d s").stdout
+      .ends_with(aside + late.map(name => "written late: d/versions/{name}\n").join(""))
+  })
+}
