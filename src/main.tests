@@ -1207,3 +1207,28 @@ test "status lists the versions that were written late, by name" with scenarios 
       .ends_with(aside + late.map(name => "written late: d/versions/{name}\n").join(""))
   })
 }
+
+test "--set-aside leaves out a torn line, which stops anything else" with scenarios {
+  with_upgraded_folder(() => {
+    torn = (contents("d/current/people") else "") + `{"id":4,"giv`
+    on_disk(() => io.save("d/current/people", torn))
+    expect_refusal("rollback d s --to 2", 1, "doesn't fit people line 3")
+
+    tried = "at version 4 of 4, up to date\n"
+      + "tried undoing step 4 (step 4): can't carry people line 3 back, so it sets the newer files aside\n"
+      + "tried undoing step 3 (step 3): loses nothing\n"
+    expect run_command("rollback d s --to 2 --set-aside --dry-run")
+      == CommandResult { stdout: tried }
+    expect run_command("rollback d s --to 2 --set-aside") == CommandResult {
+      stdout: tried
+        + "left out: people line 3\n"
+        + "committed version 3 of 4, 1 step remains\n"
+        + "committed version 2 of 4, 2 steps remain\n"
+        + "set aside: d/versions/2/set-aside/version-4.1\n",
+    }
+
+    expect whole_version() == 2 and contents("d/versions/2/set-aside/version-4.1/people") == torn
+    add_record("d/current/people", `{"id":4,"giv`)
+    expect_refusal("upgrade d s", 1, "doesn't fit people line 3")
+  })
+}
