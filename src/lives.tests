@@ -22,13 +22,18 @@ pub data Folder {
   version: Int = 1,
   kept: Map<Int, Kept> = Map(),         // by the version that the files are from
   set_aside: Map<Text, Model> = Map(),  // by the name of their folder
+  left_out: List<LeftOut> = [],         // by the latest event
 }
+
+// A row that a rollback to `version` left out, by its position in a file that was set aside.
+pub data LeftOut { version: Int, label: Text, file: File, position: Int }
 
 // What a step or its undo did, or what stopped it.
 pub type Outcome = lost_nothing | kept | carried_back | restored | set_aside | misfit | would_lose
 
 // Returns the outcome for each step. A command that's stopped at any step changes nothing.
 pub fn Folder.live_through(edit self, event: Event, steps: [List<Plain>]) -> List<Outcome> {
+  @left_out = []
   var next = copy self, outcomes = List<Outcome>()
   match event {
     :write(write) => write.apply(edit next.files)
@@ -73,20 +78,27 @@ fn Folder.advance(edit self, step: [Plain]) -> Outcome {
 
 fn Folder.retreat(edit self, step: [Plain], may_set_aside: Bool) -> Outcome {
   newer = copy @files
+  var left_out = List<(File, Int)>()
   @version -= 1
   if @kept.swap_remove(@version) is some(kept) {
     @files.retain((file, _) => not step.any(change => change.names(file)))
     for file, rows in kept.before { @files[file] = rows }
     if named_by(step, newer) == kept.after { return :restored }
   } else {
-    @files = model.undone(step, newer) else fail Outcome.misfit
+    if model.undone(step, newer) is none and not may_set_aside { fail Outcome.misfit }
+    (@files, left_out) = model.salvaged(step, newer)
     if model.applied(step, @files) == newer { return :carried_back }
   }
 
   if not may_set_aside { fail Outcome.would_lose }
   stem = "version-{@version + 1}."
   number = @set_aside.count((label, _) => label.starts_with(stem)) + 1
-  @set_aside["{stem}{number}"] = named_by(step, newer)
+  label = "{stem}{number}"
+  @set_aside[label] = named_by(step, newer)
+  for (file, position) in left_out {
+    @left_out.push(LeftOut { version: @version, label, file, position })
+  }
+
   :set_aside
 }
 
@@ -153,14 +165,16 @@ fn draw_event(edit rng: Rng, version: Int, latest: Int) -> Event {
   (file, position) = (one_of(edit rng, File.all), u8(rng.below(6)))
   cells: Cells = (maybe_sample(edit rng), maybe_sample(edit rng), maybe_sample(edit rng))
   is_dry_run = rng.chance(0.1)
-  match rng.below(24) {
+  match rng.below(27) {
     0 => :write(:append(file, cells))
     1 | 2 => :write(:set(file, position, one_of(edit rng, Name.all), cells.0))
     3 => :write(:delete(file, position))
     4 => :write(if rng.chance(0.5) { Write.swap(file) } else { Write.remove(file) })
     5 => :respell(file)
     6 => :note("note {rng.below(1000)}")
-    7..=16 if version < latest => :upgrade(rng.between(version + 1, latest), is_dry_run)
+    7 => :write(:tear(file, position))
+    8 | 9 => :write(:repeat(file, position))
+    10..=19 if version < latest => :upgrade(rng.between(version + 1, latest), is_dry_run)
     _ if version == 1 => :upgrade(latest, is_dry_run)
     else => :rollback(rng.between(1, version - 1), is_dry_run, rng.chance(0.4))
   }
@@ -185,10 +199,11 @@ test "the fixed lives often reach each outcome, and the cases that take a long l
         seen.increment("set aside again")
       }
 
+      if not folder.left_out.is_empty() { seen.increment("left out") }
       was_written = event is :write(_)
     }
   }
 
-  expect seen.size == Outcome.all.size + 4
+  expect seen.size == Outcome.all.size + 5
   expect seen.filter((_, count) => count < 20).is_empty()
 }

@@ -940,10 +940,10 @@ fn act(event: Event, after: Folder, outcomes: [lives.Outcome]) {
     :write(write) => save_rows(write.file(), after.files, model.text_of)
     :respell(file) => save_rows(file, after.files, respelled)
     :note(text) => on_disk(() => io.save("d/current/note", text))
-    :upgrade(to, is_dry_run) => expect_command("upgrade d s --to {to}", is_dry_run, outcomes)
+    :upgrade(to, is_dry_run) => expect_command("upgrade d s --to {to}", is_dry_run, outcomes, after)
     :rollback(to, is_dry_run, may_set_aside) => {
       option = if may_set_aside { " --set-aside" } else { "" }
-      expect_command("rollback d s --to {to}{option}", is_dry_run, outcomes)
+      expect_command("rollback d s --to {to}{option}", is_dry_run, outcomes, after)
     }
   }
 }
@@ -966,7 +966,7 @@ fn respelled(rows: [Row]) -> Text {
   model.text_of(reversed).replace(":1", ":1.0").replace(":", " : ").replace("\n", "\r\n\n")
 }
 
-fn expect_command(command: Str, is_dry_run: Bool, outcomes: [lives.Outcome]) {
+fn expect_command(command: Str, is_dry_run: Bool, outcomes: [lives.Outcome], after: Folder) {
   line = if is_dry_run { "{command} --dry-run" } else { copy command }
   match outcomes {
     [:misfit] => expect_refusal(line, 1, "doesn't fit")
@@ -976,7 +976,26 @@ fn expect_command(command: Str, is_dry_run: Bool, outcomes: [lives.Outcome]) {
       outcome = run_command(line)
       expect outcome.exit_code == 0 and outcome.stdout.count("committed") == outcomes.size
       if is_dry_run { expect tree("d") == before }
+      expect_left_out(outcome.stdout, after)
     }
+  }
+}
+
+// Expects each commit to come just after the numbers that its left-out rows have in their copies.
+fn expect_left_out(stdout: Str, after: Folder) {
+  expect stdout.count("left out: ") == after.left_out.size
+  for version, rows in after.left_out.group_by(row => row.version) {
+    lines = rows.map(row => {
+      path: Path = "d/versions/{after.version}/set-aside/{row.label}/{row.file.name}"
+      var numbers = List<Int>()
+      for index, line in (contents(path) else "").lines() {
+        if not line.is_blank() { numbers.push(index + 1) }
+      }
+
+      "left out: {row.file} line {numbers[row.position]}\n"
+    })
+
+    expect stdout.contains(lines.join("") + "committed version {version} ")
   }
 }
 

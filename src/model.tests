@@ -32,6 +32,11 @@ pub type Row = Map<Text, Text>         // Each value is JSON.
 pub type Model = Map<File, List<Row>>  // The files that exist.
 pub data Refused {}
 
+// A line that isn't JSON. Its row has that as the name of a field.
+const torn = `{"torn`
+
+fn torn_row() -> Row { Map.of_pairs([(copy torn, "")]) }
+
 fn File.other(self) -> File {
   if self == :a { :b } else { :a }
 }
@@ -79,6 +84,7 @@ pub fn Plain.names(self, named: File) -> Bool {
 
 fn for_each_row(edit model: Model, file: File, change: fn(edit Row) fails Refused) {
   edit rows = model.get(file) else return
+  if rows.any(row => row.has(torn)) { fail Refused {} }
   for edit row in rows { change(edit row) }
 }
 
@@ -110,7 +116,7 @@ fn Plain.undo(self, edit model: Model) {
     :default(file, field, value) => for_each_row(edit model, file, row => {
       if row.get(field.name) == value.json { row.swap_remove(field.name) }
     })
-    :drop(_, _) => {}
+    :drop(file, _) => for_each_row(edit model, file, _ => {})
     :move(file, first, second, keys) => move_back(edit model, file, names_of([first, second]), keys)
   }
 }
@@ -157,6 +163,7 @@ fn has_any(row: Row, fields: [Text]) -> Bool { fields.any(field => row.has(field
 
 // Refuses unless it's clear whose fields they are, and that they overwrite nothing.
 fn check_move(sources: [Row], key: Name, targets: [Row], to_key: Name, fields: [Text]) {
+  if (sources + targets).any(row => row.has(torn)) { fail Refused {} }
   if targets.any(row => has_any(row, fields)) { fail Refused {} }
   ids: List<Text> =
     sources.filter(row => has_any(row, fields)).map(row => copy row.get(key.name) else "null")
@@ -199,7 +206,7 @@ fn move_back(edit model: Model, file: File, fields: [Text], keys: Keys) {
 
     var rest = copy row
     rest.retain((name, _) => not fields.has(name))
-    if rest.size > 1 { left.push(rest) }
+    if rest.count((name, _) => name != tag) > 1 { left.push(rest) }
   }
 
   if moved.is_empty() { return }
@@ -226,17 +233,54 @@ pub fn undone(step: [Plain], after: Model) -> Model? {
   model
 }
 
+const tag = "#"  // A field that no step names, which holds the position that its row began at.
+
+// Undoes a step without the rows that don't fit. Also returns their files and positions, in order.
+pub fn salvaged(step: [Plain], after: Model) -> (Model, List<(File, Int)>) {
+  var model = copy after, left_out = List<(File, Int)>()
+  for _, edit rows in model {
+    for position, edit row in rows { row[tag] = "{position}" }
+  }
+
+  for change in reverse step {
+    // Each row stays if the change can be undone on it and those that stayed before it. A move is
+    // undone from the file that it moved to.
+    var fitting = copy model
+    for _, edit rows in fitting { rows.clear() }
+    first: File = if change is :move(file, _, _, _) { file.other() } else { :a }
+    for file in [first, first.other()] {
+      for row in model.get(file) else [] {
+        fitting[file].push(row)
+        if undone([change], fitting) is not none { continue }
+        _ = fitting[file].pop()
+        left_out.push((file, row[tag].to_int() else panic("it was tagged")))
+      }
+    }
+
+    model = undone([change], fitting) else panic("each row fits")
+  }
+
+  for _, edit rows in model {
+    for edit row in rows { row.swap_remove(tag) }
+  }
+
+  (model, left_out.sorted_by(((file, position)) => (Int(file), position)))
+}
+
 // A row's position counts around its file, so any number names one.
 pub type Write =
   | append(File, Cells)
   | set(File, position: u8, Name, Sample?)
   | delete(File, position: u8)
+  | tear(File, position: u8)    // puts a torn line there
+  | repeat(File, position: u8)  // adds a copy of that row at the end
   | swap(File)
   | remove(File)
 
 pub fn Write.file(self) -> File {
   match self {
     :append(file, _) | :set(file, _, _, _) | :delete(file, _) | :swap(file) | :remove(file) => file
+    :tear(file, _) | :repeat(file, _) => file
   }
 }
 
@@ -245,6 +289,7 @@ pub fn Write.apply(self, edit model: Model) {
     :append(file, cells) => model.get_or_insert(file, []).push(row_of(cells))
     :set(file, position, field, value) => if edit model.get(file) is some(rows) and rows.size > 0 {
       edit row = rows[Int(position) % rows.size]
+      if row.has(torn) { return }
       if value is some(sample) {
         row[field.name] = sample.json
       } else {
@@ -253,6 +298,13 @@ pub fn Write.apply(self, edit model: Model) {
     }
     :delete(file, position) => if edit model.get(file) is some(rows) and rows.size > 0 {
       rows.remove(Int(position) % rows.size)
+    }
+    :tear(file, position) => {
+      edit rows = model.get_or_insert(file, [])
+      rows.insert(Int(position) % (rows.size + 1), torn_row())
+    }
+    :repeat(file, position) => if edit model.get(file) is some(rows) and rows.size > 0 {
+      rows.push(copy rows[Int(position) % rows.size])
     }
     :swap(file) => if edit model.get(file) is some(rows) { rows.reverse() }
     :remove(file) => { model.swap_remove(file) }
@@ -270,12 +322,16 @@ pub fn row_of(cells: Cells) -> Row {
   )
 }
 
-pub fn text_of(rows: [Row]) -> Text {
-  rows.map(row => "\{{row.map((name, value) => "\"{name}\":{value}").join(",")}}\n").join("")
+pub fn text_of(rows: [Row]) -> Text { rows.map(row => "{line_of(row)}\n").join("") }
+
+fn line_of(row: Row) -> Text {
+  if row.has(torn) { return torn }
+  "\{{row.map((name, value) => "\"{name}\":{value}").join(",")}}"
 }
 
 pub fn rows_in(text: Str) -> List<Row> {
   text.lines().filter(line => not line.is_blank()).map(line => {
+    if line == torn { return torn_row() }
     Map.of_pairs(json.parse(line)
       .root()
       .entries()
