@@ -8,8 +8,8 @@
 - The spec doesn't say what counts as information. Here it is every field and value, the order of
   the records, and whether a file exists. Spacing, escapes, the order of an object's fields and the
   spelling of a number aren't, so a rollback may give back 1.1 where the application has written 1.10.
-- Should `--set-aside` get past a record that can't be undone, such as a torn last line? Today that
-  stops the rollback until the user mends it. The alternative is to leave the record out.
+- Should `left out:` also list a moved value that has no record to go back to, as when that record's
+  line was torn? Today it doesn't, since its own line can be read and undone. It's set aside all the same.
 - Should a `move` into a file that more people may read be refused? Today it goes ahead.
 - Should a step that names a missing file say so? Today it's applied to no records, as a new user's
   folder needs, so a misspelled name goes unnoticed.
@@ -27,6 +27,7 @@
 6. Looking changes nothing: not a status, not a dry run, and not a run that my records don't fit.
 7. What a step doesn't name stays as it was: other fields, other files, and who may read them.
 8. Killing the runner never costs me a write that an uninterrupted run would have saved.
+9. Every line that a rollback leaves out is in a set-aside file, and I'm told where.
 
 ## Other rules
 - `init` takes a folder's files to be version 1, and moves them all behind `current`. For a new user
@@ -40,7 +41,9 @@
 - A record file that doesn't exist has no records, and a record without the field is left alone by a
   `rename`, `split`, `drop` or `move`.
 - A step names only top-level fields, and only regular files that are directly in `current`.
-- A line that isn't one JSON object, or that repeats a field's name, stops the run.
+- A line that isn't one JSON object, or that repeats a field's name, can't be read.
+- `left out:` lines are printed just before the marker moves, so a run that's killed then may have
+  printed them without committing. A dry run prints none, and nor does a step that restores kept files.
 - A file that a step names is rewritten as compact JSON with LF endings. Numbers keep their spelling.
   Any other hard link to it keeps the old records.
 - A `split` gives a null to its first field, and refuses anything else that isn't a string, or has

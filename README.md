@@ -17,7 +17,10 @@ them one by one. Each step is also undone on a copy. If that doesn't give the re
 keeps the previous files. After an interruption, run the same command again.
 
 `rollback` undoes each step, or restores the files that it kept. If that would lose something written
-since the upgrade, it refuses. With `--set-aside` it goes back anyway, and keeps the newer files.
+since the upgrade, it refuses. With `--set-aside` it goes back anyway, and keeps the newer files,
+byte for byte. A change then leaves out each line that it can't read or undo, which would stop any other
+run. Of the records that repeat a `move`'s key, the first stays. Each line is listed before its step is
+committed, as `left out: FILE line N`, by its number in the set-aside copy.
 
 | Exit code | Meaning |
 |-|-|

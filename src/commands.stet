@@ -4,10 +4,10 @@ import ./adoption
 import ./data_folder { DataFolder, Successor }
 import ./history { History, Receipt }
 import ./marker
-import ./record_files { BadRecord, Difference, Files, RecordFile, hold_the_same }
+import ./record_files { BadLines, BadRecord, Difference, Files, RecordFile, hold_the_same }
 import ./refusals { Refusal }
 import ./steps { Step, Version }
-import ./trials
+import ./trials { Loss }
 
 pub fn init(path: Path, wait: Duration) {
   // A folder that already has a marker isn't adopted again, and one past version 1 isn't changed.
@@ -123,37 +123,37 @@ fn commit_step(edit folder: DataFolder, step: Step) {
   require step.version - 1 == folder.version  // So no step is skipped, or applied twice.
 
   // The previous files are kept, unless the step has just been undone on these records.
-  claim before DataFolder.commit(_, next) { next.keeps_replaced or trials.advance returned none }
+  claim before DataFolder.commit(_, next, _) { next.keeps_replaced or trials.advance returned none }
 
   // What's committed is the step's result. It can be undone, or else all that it replaces is kept.
-  claim before DataFolder.commit(_, next) {
+  claim before DataFolder.commit(_, next, _) {
     next.version == step.version and next.replaced == step.file_names()
   }
 
   claim before DataFolder.read(_, names) { names == step.file_names() }
-  claim before DataFolder.commit(_, next) {
+  claim before DataFolder.commit(_, next, _) {
     last DataFolder.read returned before
       and trials.applied(step, before) returns after
       and identical(next.files, after)
   }
 
-  claim before DataFolder.commit(_, next) {
+  claim before DataFolder.commit(_, next, _) {
     next.keeps_replaced
       or (last DataFolder.read returned before
         and next.history.receipts.last() is some(receipt)
         and trials.undone(step, next.files, receipt.matching()) returns back
-        and hold_the_same(before, back))
+        and hold_the_same(before, back.files))
   }
 
   // The history gains one receipt, which lists the files if and only if they're kept.
-  claim before DataFolder.commit(_, next) {
+  claim before DataFolder.commit(_, next, _) {
     next.history.receipts.last() is some(receipt)
       and next.history.receipts == (old folder).history.receipts + [receipt]
       and (receipt.kept is not none) == next.keeps_replaced
       and if receipt.kept is some(list) { list.map(kept => kept.name) == next.replaced }
   }
 
-  claim before DataFolder.commit(_, next) {
+  claim before DataFolder.commit(_, next, _) {
     if next.history.receipts.last() is some(receipt) and receipt.kept is some(list) {
       last DataFolder.read returned before and every kept in list {
         kept.before == before.get(kept.name)?.digest()
@@ -169,14 +169,16 @@ fn commit_step(edit folder: DataFolder, step: Step) {
   kept = if is_lossy { some(history.kept_files(step, before, files)) } else { none }
   receipts =
     folder.history.receipts + [Receipt { fingerprint: step.fingerprint, kept, tried: :by_value }]
-  folder.commit(Successor {
+  newer = Successor {
     version: step.version,
     history: History { receipts },
     replaced: step.file_names(),
     files,
     keeps_replaced: is_lossy,
     survey,
-  })
+  }
+
+  folder.commit(newer, () => {})
 }
 
 fn try_step(step: Step, edit files: Files) -> Difference? {
@@ -221,7 +223,7 @@ pub fn rollback(request: Request, target: Version, may_set_aside: Bool) {
 fn rehearse_rollback(folder: DataFolder, route: [Step], may_set_aside: Bool) {
   var files = folder.read(steps.file_names(route))
   for step in route {
-    outcome = match try_undo(folder, step, edit files) {
+    outcome = match try_undo(folder, step, edit files, may_set_aside) {
       none => "loses nothing"
       some(loss) if may_set_aside =>
         "can't carry {loss.place()} back, so it sets the newer files aside"
@@ -236,40 +238,47 @@ fn commit_undo(edit folder: DataFolder, step: Step, may_set_aside: Bool) {
   require step.version == folder.version
 
   // Newer files are only replaced if that loses nothing, or if the user has them set aside.
-  claim before DataFolder.commit(_, next) {
+  claim before DataFolder.commit(_, next, _) {
     try_undo returned none or (may_set_aside and next.keeps_replaced)
   }
 
   // That's judged on the step's files as they are now, and what's committed is the undo's result.
   claim before DataFolder.read(_, names) { names == step.file_names() }
-  claim before try_undo(_, undone, files) {
+  claim before try_undo(_, undone, files, _) {
     identical(undone, step) and last DataFolder.read returned newer and identical(files, newer)
   }
 
-  claim before DataFolder.commit(_, next) {
+  claim before DataFolder.commit(_, next, _) {
     next.version == step.version - 1
       and next.replaced == step.file_names()
       and next.history.receipts == (old folder).history.receipts[..step.version - 2]
-      and any try_undo(_, _, files) returned _ { identical(next.files, files) }
+      and any try_undo(_, _, files, _) returned _ { identical(next.files, files) }
   }
 
   survey = folder.survey()
   var files = folder.read(step.file_names())
-  loss = try_undo(folder, step, edit files)
-  if loss is some(place) and not may_set_aside { fail would_lose(step, place) }
-  folder.commit(Successor {
+  loss = try_undo(folder, step, edit files, may_set_aside)
+  if loss is some(lost) and not may_set_aside { fail would_lose(step, lost) }
+  older = Successor {
     version: step.version - 1,
     history: History { receipts: copy folder.history.receipts[..step.version - 2] },
     replaced: step.file_names(),
     files,
     keeps_replaced: loss is not none,
     survey,
+  }
+
+  folder.commit(older, () => if loss is some(:left_out(lines)) {
+    for line in lines { say("left out: {line.place()}") }
   })
 }
 
-// Takes the files back to before the step. Returns the first place where that loses something which
-// was written since.
-fn try_undo(folder: DataFolder, step: Step, edit files: Files) -> Difference? {
+fn bad_lines(may_set_aside: Bool) -> BadLines {
+  if may_set_aside { :leave_out } else { :refuse }
+}
+
+// Takes the files back to before the step. Returns what that loses of what was written since.
+fn try_undo(folder: DataFolder, step: Step, edit files: Files, may_set_aside: Bool) -> Loss? {
   spec receipt = folder.history.receipts[step.version - 2]
 
   // Restoring kept files loses nothing only if every one is still as the step left it.
@@ -292,9 +301,12 @@ fn try_undo(folder: DataFolder, step: Step, edit files: Files) -> Difference? {
     }
   }
 
-  // Otherwise the step is undone in the way that the upgrade tried.
+  // Otherwise the step is undone in the way that the upgrade tried, and what's left out is a loss.
   claim if succeeds and receipt.kept is none {
-    trials.undone(step, old files, receipt.matching()) returns back and identical(files, back)
+    trials.undone(step, old files, receipt.matching(), bad_lines(may_set_aside)) returns back
+      and identical(files, back.files)
+      and (back.left_out.is_empty()
+        or (result is some(:left_out(lines)) and is_permutation(lines, back.left_out)))
   }
 
   // It then takes applying the step again to give the newer files back.
@@ -304,7 +316,12 @@ fn try_undo(folder: DataFolder, step: Step, edit files: Files) -> Difference? {
 
   applied = folder.history.receipts[step.version - 2]
   kept_files = applied.kept else {
-    return trials.retreat(step, edit files, applied.matching()) catch bad {
+    return trials.retreat(
+      step,
+      edit files,
+      applied.matching(),
+      bad_lines(may_set_aside),
+    ) catch bad {
       fail misfit("undoing {title(step)}", bad)
     }
   }
@@ -316,10 +333,10 @@ fn try_undo(folder: DataFolder, step: Step, edit files: Files) -> Difference? {
     files[kept.name] = RecordFile { ..older, origin: newer?.origin else older.origin }
   }
 
-  changed.map(kept => Difference { file: kept.name })
+  changed.map(kept => Loss.differs(Difference { file: kept.name }))
 }
 
-fn would_lose(step: Step, loss: Difference) -> Refusal {
+fn would_lose(step: Step, loss: Loss) -> Refusal {
   problem = "undoing {title(step)} would lose what was written since, in {loss.place()}"
   Refusal(:records, "{problem}. To go back anyway and keep the newer files, add --set-aside")
 }
@@ -329,7 +346,7 @@ fn list_set_aside(folder: DataFolder) {
 }
 
 fn misfit(action: Str, bad: BadRecord) -> Refusal {
-  Refusal(:records, "{action} doesn't fit {bad.file} line {bad.line}: {bad.reason}")
+  Refusal(:records, "{action} doesn't fit {bad.place()}: {bad.reason}")
 }
 
 // Prints at once, so that the output of a run that's killed shows how far it got.

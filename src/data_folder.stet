@@ -184,7 +184,9 @@ fn Successor.inherits(self, path: Str) -> Bool {
   path != history_file and not @replaces(path)
 }
 
-pub fn DataFolder.commit(edit self, take next: Successor) {
+// `warn` is called just before the marker moves, to say what the user has to hear even after a
+// kill.
+pub fn DataFolder.commit(edit self, take next: Successor, warn: fn()) {
   // The marker only moves to a version that's complete and on the disk.
   claim before marker.switch(_) { DataFolder.build returned _ and Draft.finish returned _ }
   claim before DataFolder.build(_, built) { identical(built, old next) }
@@ -214,6 +216,7 @@ pub fn DataFolder.commit(edit self, take next: Successor) {
     fail e
   }
 
+  warn()
   marker.switch(@top)
 
   // A write may have come between that look and the switch.

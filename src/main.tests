@@ -1251,3 +1251,18 @@ test "--set-aside leaves out a torn line, which stops anything else" with scenar
     expect_refusal("upgrade d s", 1, "doesn't fit people line 3")
   })
 }
+
+test "whatever fails, a line is only left out once it's set aside and the user is told"
+    with scenarios {
+  set_time_limit(120s)
+  with_folder(() => {
+    expect run_command("upgrade d s --to 2").exit_code == 0
+    add_record("d/current/people", "torn")
+    newer = contents("d/current/people")
+    first = simulate(() => run_command("rollback d s --to 1 --set-aside"))
+    second = run_command("rollback d s --to 1 --set-aside")
+    expect (first.stdout + second.stdout).contains("left out: people line 3\n")
+    expect second.stdout.ends_with("set aside: d/versions/1/set-aside/version-2.1\n")
+    expect whole_version() == 1 and contents("d/versions/1/set-aside/version-2.1/people") == newer
+  })
+}

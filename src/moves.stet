@@ -1,6 +1,6 @@
 // Moves fields from the records of one file to the records of another that have the same key.
 import ./edits { Misfit }
-import ./record_files { Fate, Files, RecordFile }
+import ./record_files { Fate, Files, RecordFile, Sieve }
 import ./records { Record, Value }
 
 // A file, and the field that identifies its records.
@@ -16,13 +16,13 @@ type Parcel = waiting(Text) | delivered
 type Parcels = Map<Text, Parcel>
 
 // Fields that no record is waiting for get a new one, at the end of the file.
-pub fn Move.apply(self, edit files: Files) {
+pub fn Move.apply(self, edit files: Files, edit sieve: Sieve) {
   claim every name: Text {
     name == @from.file or name == @to.file or files.get(name) == (old files).get(name)
   }
 
-  var parcels = @collect(edit files, @from, @to, emptied: :keep)
-  @deliver(edit files, @to, edit parcels)
+  var parcels = @collect(edit files, edit sieve, @from, @to, emptied: :keep)
+  @deliver(edit files, edit sieve, @to, edit parcels)
   var added = ""
   for _, parcel in parcels {
     if parcel is :waiting(line) { added.add("{line}\n") }
@@ -36,21 +36,28 @@ pub fn Move.apply(self, edit files: Files) {
 
 // Also removes the records and the file that `apply` would have had to make. Fields that have no
 // record to go back to are dropped, which the caller finds out by applying the move again.
-pub fn Move.undo(self, edit files: Files) {
+pub fn Move.undo(self, edit files: Files, edit sieve: Sieve) {
   claim every name: Text {
     name == @from.file or name == @to.file or files.get(name) == (old files).get(name)
   }
 
-  var parcels = @collect(edit files, @to, @from, emptied: :remove)
-  @deliver(edit files, @from, edit parcels)
+  var parcels = @collect(edit files, edit sieve, @to, @from, emptied: :remove)
+  @deliver(edit files, edit sieve, @from, edit parcels)
   if not parcels.is_empty() and files[@to.file].record_count() == 0 { files.swap_remove(@to.file) }
 }
 
 // Takes the fields out of the records of `source`. `emptied` is what becomes of a record that is
 // then left with just its key.
-fn Move.collect(self, edit files: Files, source: Side, target: Side, emptied: Fate) -> Parcels {
+fn Move.collect(
+  self,
+  edit files: Files,
+  edit sieve: Sieve,
+  source: Side,
+  target: Side,
+  emptied: Fate,
+) -> Parcels {
   var parcels = Parcels()
-  record_files.rewrite(edit files, source.file, record => {
+  sieve.rewrite(edit files, source.file, record => {
     if not @fields.any(field => record.has(field)) { return :keep }
     key = key_of(record, source) else fail Misfit.no_key(source.key)
     if parcels.has(key) { fail Misfit.repeated_key(source.key) }
@@ -69,8 +76,8 @@ fn Move.collect(self, edit files: Files, source: Side, target: Side, emptied: Fa
   parcels
 }
 
-fn Move.deliver(self, edit files: Files, target: Side, edit parcels: Parcels) {
-  record_files.rewrite(edit files, target.file, record => {
+fn Move.deliver(self, edit files: Files, edit sieve: Sieve, target: Side, edit parcels: Parcels) {
+  sieve.rewrite(edit files, target.file, record => {
     if @fields.first_where(field => record.has(field)) is some(field) { fail Misfit.taken(field) }
     key = key_of(record, target) else return :keep
     edit parcel = parcels.get(key) else return :keep

@@ -17,14 +17,14 @@ fn shown(files: Files) -> Text {
 }
 
 fn moved(start: [(Str, Str)]) -> Text {
-  var files = files_of(start)
-  move_email().apply(edit files)
+  var files = files_of(start), sieve = Sieve()
+  move_email().apply(edit files, edit sieve)
   shown(files)
 }
 
 fn moved_back(start: [(Str, Str)]) -> Text {
-  var files = files_of(start)
-  move_email().undo(edit files)
+  var files = files_of(start), sieve = Sieve()
+  move_email().undo(edit files, edit sieve)
   shown(files)
 }
 
@@ -37,22 +37,22 @@ test "fields join the record with the same key, or get a new one" {
 
 test "the file is only made if a record goes into it, and has its source's permissions" {
   expect moved([("a", `{"id":1}`)]) == `a: {"id":1}` and moved([]) == ""
-  var files = files_of([("a", `{"id":1,"email":"x"}`)])
-  move_email().apply(edit files)
+  var files = files_of([("a", `{"id":1,"email":"x"}`)]), sieve = Sieve()
+  move_email().apply(edit files, edit sieve)
   expect shown(files) == `a: {"id":1}; b: {"of":1,"email":"x"}` and files["b"].origin == "a"
 }
 
 const json_space = ascii_set(" \t\r\n")
 
 test "whatever byte the other file holds, a move refuses it or adds a whole line of JSON" {
-  var files = files_of([("a", `{"id":1,"email":"x"}`)])
+  var files = files_of([("a", `{"id":1,"email":"x"}`)]), sieve = Sieve()
   byte = u8(each(0..256))
   files["b"] = RecordFile([byte], "b")
   if [byte].trim().is_empty() {
-    move_email().apply(edit files)
+    move_email().apply(edit files, edit sieve)
     expect files["b"].contents.utf8_lossy().trim_chars(json_space) == `{"of":1,"email":"x"}`
   } else {
-    expect move_email().apply(edit files) fails BadRecord { file: "b", line: 1, .. }
+    expect move_email().apply(edit files, edit sieve) fails BadRecord { file: "b", line: 1, .. }
   }
 }
 

@@ -16,15 +16,34 @@ pub type Files = Map<Text, RecordFile>
 // A line that a change can't be applied to.
 pub data BadRecord { file: Text, line: Int, reason: Text }
 
+pub fn BadRecord.place(self) -> Text { "{@file} line {@line}" }
+
 pub type Fate = keep | remove
 
 pub fn RecordFile.new(take contents: List<u8>, origin: Str) -> RecordFile {
   RecordFile { contents: Frozen.of(contents), origin }
 }
 
-// Passes each record of a file to `change`. Blank lines stay, so that a later change's messages
-// have the line numbers of the file on the disk.
-pub fn rewrite(edit files: Files, name: Str, change: fn(edit Record) -> Fate fails Misfit) {
+// What a step does about a line that one of its changes can't read, or doesn't fit.
+pub type BadLines = refuse | leave_out
+
+// Follows the lines that go missing as one step's changes are made, so that each of the others
+// keeps the number that it has on the disk.
+pub type Sieve {
+  bad_lines: BadLines,
+  gone: Map<Text, Set<Int>> = Map(),
+  pub readonly left_out: List<BadRecord> = [],
+}
+
+pub fn Sieve.new(bad_lines: BadLines = :refuse) -> Sieve { Sieve { bad_lines } }
+
+// Passes each record of a file to `change`. Blank lines stay.
+pub fn Sieve.rewrite(
+  edit self,
+  edit files: Files,
+  name: Str,
+  change: fn(edit Record) -> Fate fails Misfit,
+) {
   claim every other: Text { other == name or files.get(other) == (old files).get(other) }
 
   edit file = files.get(name) else return
@@ -33,26 +52,35 @@ pub fn rewrite(edit files: Files, name: Str, change: fn(edit Record) -> Fate fai
     return
   }
 
+  edit gone = @gone.get_or_insert(name, Set())
   var out = "", line = 0
   for bytes in file.contents.trim_end().split('\n') {
     line += 1
-    if not bytes.trim().is_empty() {
-      var record = records.parse(bytes) catch e {
-        fail BadRecord { file: name, line, reason: e.reason }
-      }
-
-      fate = change(edit record) catch e {
-        fail BadRecord { file: name, line, reason: e.message() }
-      }
-
-      if fate == :remove { continue }
-      records.write(record, edit out)
+    while gone.has(line) { line += 1 }
+    fate = rewrite_line(bytes, edit out, change) catch e {
+      bad = BadRecord { file: name, line, reason: e.reason }
+      if @bad_lines == :refuse { fail bad }
+      @left_out.push(bad)
+      Fate.remove
     }
 
-    out.push('\n')
+    if fate == :remove { gone.add(line) }
   }
 
   file.contents = Frozen.of(out.into_bytes())
+}
+
+// Adds to `out` only if the line is kept.
+fn rewrite_line(bytes: [u8], edit out: Text, change: fn(edit Record) -> Fate fails Misfit) -> Fate {
+  if not bytes.trim().is_empty() {
+    var record = records.parse(bytes)
+    fate = change(edit record) catch e { fail NotARecord { reason: e.message() } }
+    if fate == :remove { return :remove }
+    records.write(record, edit out)
+  }
+
+  out.push('\n')
+  :keep
 }
 
 data Line { number: Int, bytes: [u8] }

@@ -3,8 +3,8 @@ import ./helpers { files_of }
 fn file_of(text: [u8]) -> Files { Map.of_pairs([("a", RecordFile(copy text, "a"))]) }
 
 fn marked(text: [u8]) -> Text {
-  var files = file_of(text)
-  rewrite(edit files, "a", record => {
+  var files = file_of(text), sieve = Sieve()
+  sieve.rewrite(edit files, "a", record => {
     edits.Edit.add("z", :other("0")).apply(edit record)
     if record.has("gone") { :remove } else { :keep }
   })

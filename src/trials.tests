@@ -110,6 +110,7 @@ test "a step and its undo do what the model does, and each says whether it lost 
     for write in writes {
       write.apply(edit expected)
       expect_retreat(changes, expected, spelling)
+      expect_salvage(changes, expected, spelling)
     }
   }
 }
@@ -124,4 +125,29 @@ fn expect_retreat(changes: [Plain], newer: Model, spelling: Spelling) {
   loss = retreat(step_from(changes), edit files)
   expect model_from(files) == older
   expect (loss is none) == (model.applied(changes, older) == newer)
+}
+
+fn places_left_out(step: Step, edit files: Files) -> List<Text> {
+  some(:left_out(lines)) = retreat(step, edit files, bad_lines: :leave_out) else return []
+  lines.map(line => line.place())
+}
+
+fn expect_salvage(changes: [Plain], newer: Model, spelling: Spelling) {
+  var files = files_from(newer, spelling)
+  (older, left_out) = model.salvaged(changes, newer)
+  expect places_left_out(step_from(changes), edit files)
+    == left_out.map(((file, position)) => "{file} line {position + 1}")
+  expect model_from(files) == older
+}
+
+test "lines keep their numbers, whatever an earlier change removed or left out" {
+  split_b = split.replace(`"a"`, `"b"`).replace(`"x"`, `"w"`)
+  step = step_of([split.replace(`"x"`, `"w"`), split_b, move].join(","))
+  var files = files_of([
+    ("a", `{"id":1} torn {"id":1.0} {"y":7} {"id":2}`),
+    ("b", `{"id":1,"x":5} {"id":1,"x":6} {"y":7} [] {"y":"p"}`),
+  ])
+  expect places_left_out(step, edit files).join(", ")
+    == "a line 2, a line 3, a line 4, b line 2, b line 3, b line 4"
+  expect files == files_of([("a", `{"id":1,"x":5} {"id":2}`), ("b", `{"w":"p"}`)])
 }
