@@ -27,7 +27,7 @@ def migrate(*arguments, code=0, words="", umask=0o022):
     command = [*UNPRIVILEGED, os.environ["PROGRAM"], *arguments]
     result = subprocess.run(command, capture_output=True, text=True, umask=umask)
     assert result.returncode == code and words in result.stderr, result
-    assert code != 0 or result.stderr == "", result
+    assert len(result.stderr.splitlines()) == (0 if code == 0 else 1), result
 
 
 def shell(folder, commands):
@@ -69,14 +69,15 @@ def expect_round_trip(folder, umask=0o022):
     assert describe(f"{folder}/current/") == before, folder
 
 
-def expect_denial(folder, commands, name):
-    """Expects an upgrade to be refused, with nothing changed, after these shell commands."""
+def expect_denial(folder, commands, name, cause=""):
+    """Expects an upgrade and its dry run to be refused, and change nothing, after these commands."""
     create(folder)
     migrate("init", folder)
     shell(f"{folder}/current", commands)
     before = describe(folder)
-    migrate("upgrade", folder, STEPS, code=5, words=f"{name}: access is denied")
-    assert describe(folder) == before, folder
+    for options in [[], ["--dry-run"]]:
+        migrate("upgrade", folder, STEPS, *options, code=5, words=f"{name}: access is denied{cause}")
+        assert describe(folder) == before, folder
 
 
 def with_own_files():
@@ -127,6 +128,14 @@ def with_own_files():
 
 
 def with_other_users_files():
+    # Only the last step rewrites this file.
+    contacts = f"touch contacts.jsonl; chgrp {STRANGER} contacts.jsonl; chmod 640 contacts.jsonl"
+    expect_denial("last-step", contacts, "contacts.jsonl", ", because you aren't in its group")
+
+    # As this user's own, the folder would have no rights for them.
+    team = f"mkdir team; echo text > team/note; chown {STRANGER} team; chmod 070 team"
+    expect_denial("locked-out", team, "team", ", because its copy would be yours")
+
     expect_denial("other-group", f"mkdir team; chgrp {STRANGER} team; chmod 750 team", "team")
 
     # The rewritten file couldn't keep its group, whose members could then no longer read it.
