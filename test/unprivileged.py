@@ -4,9 +4,13 @@
 Under root it stays the same user, and gives up every capability. That's also the only way to set
 up the cases with another user's files, so anyone else runs just the first part.
 """
+import errno
 import os
+import random
+import re
 import shutil
 import stat
+import struct
 import subprocess
 
 EXAMPLE = os.path.join(os.path.dirname(os.path.abspath(__file__)), "../example")
@@ -23,9 +27,13 @@ def are_permissions_enforced():
     return subprocess.run([*UNPRIVILEGED, "test", "!", "-r", "closed"]).returncode == 0
 
 
-def migrate(*arguments, code=0, words="", umask=0o022):
+def run(*arguments, umask=0o022):
     command = [*UNPRIVILEGED, os.environ["PROGRAM"], *arguments]
-    result = subprocess.run(command, capture_output=True, text=True, umask=umask)
+    return subprocess.run(command, capture_output=True, text=True, umask=umask)
+
+
+def migrate(*arguments, code=0, words="", umask=0o022):
+    result = run(*arguments, umask=umask)
     assert result.returncode == code and words in result.stderr, result
     assert len(result.stderr.splitlines()) == (0 if code == 0 else 1), result
 
@@ -166,6 +174,91 @@ def with_other_users_files():
             assert describe(f"{parent}/{name}")[1:3] == (STRANGER, STRANGER), (parent, name)
 
 
+def paths_in(folder):
+    below = [f"{at}/{name}" for at, folders, files in os.walk(folder) for name in folders + files]
+    return [folder, *sorted(below)]
+
+
+def draw_folder(rng, folder):
+    """Makes a folder, which an interrupted run may have left, and returns a command for it."""
+    create(folder, "mkdir -p album/2020 empty; echo photo > album/2020/1.png; ln -s album latest")
+    if rng.random() < 0.5:
+        shell(folder, "touch contacts.jsonl; chmod 600 contacts.jsonl")
+    version, target = rng.randint(0, 4), rng.randint(1, 4)
+    if version == 0:
+        return ["init", folder]
+
+    migrate("init", folder)
+    migrate("upgrade", folder, STEPS, "--to", str(version))
+    if rng.random() < 0.3:
+        shell(folder, f"cp -al versions/{version} versions/5; ln -s versions/5/files current.next")
+    if version == 1 and rng.random() < 0.3:
+        shell(folder, "cp -al current/* .")
+    if target >= version:
+        return ["upgrade", folder, STEPS, "--to", str(target)]
+    if rng.random() < 0.5:
+        shell(folder, "echo torn >> current/people.jsonl")
+    return ["rollback", folder, STEPS, "--to", str(target), "--set-aside"]
+
+
+def draw_permissions(rng, path):
+    os.lchown(path, rng.choice([0, STRANGER]), rng.choice([os.getegid(), os.getegid(), STRANGER]))
+    if os.path.islink(path):
+        return
+    is_folder = os.path.isdir(path)
+    rights = [7, 7, 7, 7, 7, 7, 5, 5, 6, 3, 0] if is_folder else [6, 6, 6, 7, 4, 4, 2, 0]
+    owner, group, other, named = rng.choices(rights, k=4)
+    os.chmod(path, rng.choice([0, 0, 0, 1, 1, 2, 4]) << 9 | owner << 6 | group << 3 | other)
+    if rng.random() < 0.15:
+        entries = [(1, owner, -1), (2, named, 0), (4, group, -1), (0x10, 7, -1), (0x20, other, -1)]
+        acl = struct.pack("<I", 2) + b"".join(struct.pack("<HHi", *entry) for entry in entries)
+        kind = rng.choice(["access", "default"]) if is_folder else "access"
+        try:
+            os.setxattr(path, f"system.posix_acl_{kind}", acl)
+        except OSError as error:
+            assert error.errno == errno.EOPNOTSUPP, error
+
+
+def change_times(folder):
+    return {path: os.lstat(path).st_ctime_ns for path in paths_in(folder)}
+
+
+def readable_files(folder):
+    home = f"{folder}/current" if os.path.islink(f"{folder}/current") else folder
+    return {
+        name
+        for name in ["people.jsonl", "album/2020/1.png"]
+        if subprocess.run([*UNPRIVILEGED, "test", "-r", f"{home}/{name}"]).returncode == 0
+    }
+
+
+def expect_all_or_nothing(seed):
+    """Whatever the permissions, a run finishes or touches nothing, and its dry run says which."""
+    rng, folder = random.Random(seed), f"drawn-{seed}"
+    command = draw_folder(rng, folder)
+    for path in rng.sample(paths_in(folder), rng.randint(1, 3)):
+        draw_permissions(rng, path)
+
+    before, readable = change_times(folder), readable_files(folder)
+    dry_run = run(*command, "--dry-run") if command[0] != "init" else None
+    assert change_times(folder) == before, dry_run
+    result = run(*command)
+    assert dry_run is None or dry_run.returncode == result.returncode, (dry_run, result)
+    if result.returncode == 0:
+        expect_version(folder, command[4] if dry_run else 1)
+        assert readable_files(folder) >= readable, result
+        migrate("status", folder, STEPS)
+    else:
+        assert result.returncode == 5 and change_times(folder) == before, result
+        assert re.fullmatch(f"migrate: {folder}.*: access is denied.*\n", result.stderr), result
+    return result.returncode
+
+
+def with_drawn_permissions():
+    codes = [expect_all_or_nothing(seed) for seed in range(300)]
+    assert min(codes.count(0), codes.count(5)) >= 75, codes
+
+
 if not are_permissions_enforced():
     with open(os.environ["SKIP_FILE"], "w") as skip:
         skip.write("root's capabilities can't be given up here")
@@ -175,5 +268,6 @@ try:
     with_own_files()
     if IS_ROOT:
         with_other_users_files()
+        with_drawn_permissions()
 finally:
     shell(".", "chmod -R u+rwX .")  # so that the folder can be removed
