@@ -28,6 +28,7 @@
 7. What a step doesn't name stays as it was: other fields, other files, and who may read them.
 8. Killing the runner never costs me a write that an uninterrupted run would have saved.
 9. Every line that a rollback leaves out is in a set-aside file, and I'm told where.
+10. A run that's refused for my folder's existing permissions changes nothing.
 
 ## Other rules
 - `init` takes a folder's files to be version 1, and moves them all behind `current`. For a new user
@@ -55,9 +56,11 @@
 - A file that a `move` makes gets the permissions of the file that it moves from. One that exists keeps
   its own. Folders keep their owner, mode and ACLs, but not their times or other extended attributes.
 - Only root can give files away, so for anyone else each folder, and each file that's rewritten, kept
-  or set aside, becomes their own. A run is refused, before it commits, if that user can't keep a group
-  that has rights of its own, can't link another user's file, or couldn't empty another user's folder
-  afterward.
+  or set aside, becomes their own. A run, `init` included, is refused if that user can't keep a group
+  that has rights of its own, couldn't read or enter their own copy, can't link another user's file, or
+  couldn't remove the old version or an interrupted run's leftovers.
+- In a sticky folder that everyone may write to, a record file is refused if it has a second hard link,
+  or belongs to neither the user nor the folder's owner.
 - A step's changes can't be edited once a folder has had them, though its `about` can.
 - Restoring kept files takes back all the files that the step names, so a write to any of them since
   needs `--set-aside`. Other files keep their newer contents. A kept file that was changed or removed

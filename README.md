@@ -22,6 +22,12 @@ byte for byte. A change then leaves out each line that it can't read or undo, wh
 run. Of the records that repeat a `move`'s key, the first stays. Each line is listed before its step is
 committed, as `left out: FILE line N`, by its number in the set-aside copy.
 
+Before either changes anything, it works out whether the folder's owners and permissions allow the
+whole run. If they don't, it exits with 5, and names the file and the cause. So does its dry run, even on
+a read-only copy. To know the user's rights, the program reads /proc/self/status and
+/proc/sys/fs/protected_hardlinks. Without them, it assumes that only root is privileged, and that hard
+links are protected.
+
 | Exit code | Meaning |
 |-|-|
 | 1 | A record doesn't fit a step, or a rollback would lose something |

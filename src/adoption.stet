@@ -2,6 +2,7 @@
 // first, and only lose their old names once the marker selects it.
 import io
 import ./drafts { Draft }
+import ./forecasts { Forecast }
 import ./links
 import ./marker
 import ./refusals { Refusal }
@@ -9,6 +10,7 @@ import ./refusals { Refusal }
 // The caller holds the lock, and has seen that there's no marker.
 pub fn adopt(top: io.Folder, path: Path) {
   claim before marker.switch(_) { Draft.finish returned _ and last still_has returned true }
+  claim before marker.announce(_, _) { foresee returned _ }
 
   marker.refuse_files_of_a_version(path)
   was_interrupted = marker.read(top, marker.pending) == 1
@@ -21,6 +23,7 @@ pub fn adopt(top: io.Folder, path: Path) {
     if entry.stat.kind == :link { links.refuse_if_it_would_break(top, path, entry.name) }
   }
 
+  foresee(top, path, entries)
   if not was_interrupted { marker.announce(top, 1) }
   top.make_folders(marker.versions)
   drafts.copy_permissions(top, "", marker.versions)
@@ -35,6 +38,14 @@ pub fn adopt(top: io.Folder, path: Path) {
   }
 
   marker.switch(top)
+}
+
+fn foresee(top: io.Folder, path: Path, entries: [io.Entry]) {
+  forecast = Forecast(top, path)
+  forecast.check_workplace("")
+  forecast.check_copy("", needs: 0o700)  // as `versions`
+  for entry in entries { forecast.check_carry(entry.name) }
+  forecast.check_removal(entries.map(entry => copy entry.name))
 }
 
 // A write in place doesn't count, since version 1 shares the file.
@@ -74,13 +85,10 @@ pub fn remove_originals(top: io.Folder) {
   claim io.Folder.remove_tree never called
 
   for entry in top.list(marker.versions) {
-    if "{marker.versions}/{entry.name}" == parked_path(entry.stat) {
-      top.remove(parked_path(entry.stat))
-    }
+    if is_parked(entry) { top.remove(parked_path(entry.stat)) }
   }
 
-  entries = top.walk("", path => not is_ours(path) and top.exists(adopted_path(path)))
-  originals = entries.filter(entry => not is_ours(entry.name) and is_adopted(top, entry))
+  originals = adopted_originals(top)
   for entry in originals {
     if entry.stat.kind == :folder { drafts.allow_removal_from(top, entry.name) }
   }
@@ -95,6 +103,17 @@ pub fn remove_originals(top: io.Folder) {
 
   top.sync()
   top.sync(marker.versions)
+}
+
+// Returns the paths that `remove_originals` would remove.
+pub fn leftovers(top: io.Folder) -> List<Text> {
+  top.list(marker.versions).filter(is_parked).map(entry => parked_path(entry.stat))
+    + adopted_originals(top).map(entry => copy entry.name)
+}
+
+fn adopted_originals(top: io.Folder) -> List<io.Entry> {
+  entries = top.walk("", path => not is_ours(path) and top.exists(adopted_path(path)))
+  entries.filter(entry => not is_ours(entry.name) and is_adopted(top, entry))
 }
 
 // The application may save another file to this name at any moment. So the file is first parked out
@@ -114,6 +133,10 @@ fn remove_original_file(top: io.Folder, entry: io.Entry) {
 
 // The name says which file it's meant for, so that the run after a kill can tell too.
 fn parked_path(original: io.Stat) -> Text { "{marker.versions}/original-{original.inode}" }
+
+fn is_parked(entry: io.Entry) -> Bool {
+  "{marker.versions}/{entry.name}" == parked_path(entry.stat)
+}
 
 fn adopted_path(path: Str) -> Text { "{marker.files_of(1)}/{path}" }
 

@@ -1,7 +1,7 @@
 // What each command does, and what it prints.
 import io
 import ./adoption
-import ./data_folder { DataFolder, Successor }
+import ./data_folder { DataFolder, Outline, Successor }
 import ./history { History, Receipt }
 import ./marker
 import ./record_files { BadLines, BadRecord, Difference, Files, RecordFile, hold_the_same }
@@ -83,6 +83,11 @@ pub fn upgrade(request: Request, to: Version?) {
     DataFolder.sweep,
   ]
 
+  // Nothing is built or removed until the folder's permissions have been found to allow the run.
+  claim before DataFolder.commit(_, _, _) { DataFolder.foresee returned _ }
+  claim before DataFolder.sweep(_) { DataFolder.foresee returned _ }
+  claim before DataFolder.foresee(_, _) { DataFolder.commit never called }
+
   var folder = request.open()
   latest = steps.latest(request.known)
   target = to else latest
@@ -95,11 +100,12 @@ pub fn upgrade(request: Request, to: Version?) {
   // Trying every step first keeps a folder from being stranded between two releases. A single step
   // is tried as it's committed.
   route = request.known[folder.version - 1..target - 1]
-  if request.is_dry_run or route.size > 1 { rehearse_upgrade(folder, route) }
+  is_rehearsed = request.is_dry_run or route.size != 1
+  if is_rehearsed { rehearse_upgrade(folder, route) }
   if request.is_dry_run { return }
 
   for step in route {
-    commit_step(edit folder, step)
+    commit_step(edit folder, step, is_rehearsed)
     say("committed {position(folder.version, request.known)}")
   }
 
@@ -107,8 +113,9 @@ pub fn upgrade(request: Request, to: Version?) {
 }
 
 fn rehearse_upgrade(folder: DataFolder, route: [Step]) {
-  var files = folder.read(steps.file_names(route))
+  var files = folder.read(steps.file_names(route)), commits = List<Outline>()
   for step in route {
+    commits.push(outline_step(step, files))
     count = step.file_names().sum(name => files.get(name)?.record_count() else 0)
     outcome = match try_step(step, edit files) {
       none => "loses nothing"
@@ -117,9 +124,11 @@ fn rehearse_upgrade(folder: DataFolder, route: [Step]) {
 
     say("tried {title(step)} on {count.with_noun("record", "records")}: {outcome}")
   }
+
+  folder.foresee(commits)
 }
 
-fn commit_step(edit folder: DataFolder, step: Step) {
+fn commit_step(edit folder: DataFolder, step: Step, is_rehearsed: Bool) {
   require step.version - 1 == folder.version  // So no step is skipped, or applied twice.
 
   // The previous files are kept, unless the step has just been undone on these records.
@@ -166,6 +175,7 @@ fn commit_step(edit folder: DataFolder, step: Step) {
   before = folder.read(step.file_names())
   var files = copy before
   is_lossy = try_step(step, edit files) is not none
+  if not is_rehearsed { folder.foresee([outline_step(step, before)]) }
   kept = if is_lossy { some(history.kept_files(step, before, files)) } else { none }
   receipts =
     folder.history.receipts + [Receipt { fingerprint: step.fingerprint, kept, tried: :by_value }]
@@ -179,6 +189,15 @@ fn commit_step(edit folder: DataFolder, step: Step) {
   }
 
   folder.commit(newer, () => {})
+}
+
+fn origins(step: Step, files: Files) -> List<Text> {
+  step.file_names().filter_map(name => copy files.get(name)?.origin)
+}
+
+// A step rewrites each of its files, and one that it makes has the permissions of one of those.
+fn outline_step(step: Step, before: Files) -> Outline {
+  Outline { version: step.version, replaced: step.file_names(), models: origins(step, before) }
 }
 
 fn try_step(step: Step, edit files: Files) -> Difference? {
@@ -200,6 +219,11 @@ pub fn rollback(request: Request, target: Version, may_set_aside: Bool) {
     DataFolder.sweep,
   ]
 
+  // Nothing is built or removed until the folder's permissions have been found to allow the run.
+  claim before DataFolder.commit(_, _, _) { DataFolder.foresee returned _ }
+  claim before DataFolder.sweep(_) { DataFolder.foresee returned _ }
+  claim before DataFolder.foresee(_, _) { DataFolder.commit never called }
+
   var folder = request.open()
   if target > folder.version {
     fail Refusal(:request, "--to has to be from 1 to {folder.version}")
@@ -208,11 +232,12 @@ pub fn rollback(request: Request, target: Version, may_set_aside: Bool) {
   if not request.is_dry_run { folder.finish_last_look() }
 
   route = request.known[target - 1..folder.version - 1].reversed()
-  if request.is_dry_run or route.size > 1 { rehearse_rollback(folder, route, may_set_aside) }
+  is_rehearsed = request.is_dry_run or route.size != 1
+  if is_rehearsed { rehearse_rollback(folder, route, may_set_aside) }
   if request.is_dry_run { return }
 
   for step in route {
-    commit_undo(edit folder, step, may_set_aside)
+    commit_undo(edit folder, step, may_set_aside, is_rehearsed)
     say("committed {position(folder.version, request.known)}")
   }
 
@@ -221,20 +246,25 @@ pub fn rollback(request: Request, target: Version, may_set_aside: Bool) {
 }
 
 fn rehearse_rollback(folder: DataFolder, route: [Step], may_set_aside: Bool) {
-  var files = folder.read(steps.file_names(route))
+  var files = folder.read(steps.file_names(route)), commits = List<Outline>()
   for step in route {
-    outcome = match try_undo(folder, step, edit files, may_set_aside) {
+    newer = origins(step, files)
+    loss = try_undo(folder, step, edit files, may_set_aside)
+    commits.push(outline_undo(step, newer, files, loss))
+    outcome = match loss {
       none => "loses nothing"
-      some(loss) if may_set_aside =>
-        "can't carry {loss.place()} back, so it sets the newer files aside"
-      some(loss) => fail would_lose(step, loss)
+      some(lost) if may_set_aside =>
+        "can't carry {lost.place()} back, so it sets the newer files aside"
+      some(lost) => fail would_lose(step, lost)
     }
 
     say("tried undoing {title(step)}: {outcome}")
   }
+
+  folder.foresee(commits)
 }
 
-fn commit_undo(edit folder: DataFolder, step: Step, may_set_aside: Bool) {
+fn commit_undo(edit folder: DataFolder, step: Step, may_set_aside: Bool, is_rehearsed: Bool) {
   require step.version == folder.version
 
   // Newer files are only replaced if that loses nothing, or if the user has them set aside.
@@ -245,7 +275,7 @@ fn commit_undo(edit folder: DataFolder, step: Step, may_set_aside: Bool) {
   // That's judged on the step's files as they are now, and what's committed is the undo's result.
   claim before DataFolder.read(_, names) { names == step.file_names() }
   claim before try_undo(_, undone, files, _) {
-    identical(undone, step) and last DataFolder.read returned newer and identical(files, newer)
+    identical(undone, step) and last DataFolder.read returned found and identical(files, found)
   }
 
   claim before DataFolder.commit(_, next, _) {
@@ -257,8 +287,10 @@ fn commit_undo(edit folder: DataFolder, step: Step, may_set_aside: Bool) {
 
   survey = folder.survey()
   var files = folder.read(step.file_names())
+  newer = origins(step, files)
   loss = try_undo(folder, step, edit files, may_set_aside)
   if loss is some(lost) and not may_set_aside { fail would_lose(step, lost) }
+  if not is_rehearsed { folder.foresee([outline_undo(step, newer, files, loss)]) }
   older = Successor {
     version: step.version - 1,
     history: History { receipts: copy folder.history.receipts[..step.version - 2] },
@@ -271,6 +303,13 @@ fn commit_undo(edit folder: DataFolder, step: Step, may_set_aside: Bool) {
   folder.commit(older, () => if loss is some(:left_out(lines)) {
     for line in lines { say("left out: {line.place()}") }
   })
+}
+
+// `newer` has the origins of the files from before the undo, which a loss sets aside.
+fn outline_undo(step: Step, newer: [Text], older: Files, loss: Loss?) -> Outline {
+  var models = origins(step, older)
+  if loss is not none { models.extend(newer) }
+  Outline { version: step.version - 1, replaced: step.file_names(), models }
 }
 
 fn bad_lines(may_set_aside: Bool) -> BadLines {

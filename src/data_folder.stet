@@ -6,6 +6,7 @@ import io
 import json
 import ./adoption
 import ./drafts { Draft }
+import ./forecasts { Forecast }
 import ./history { History, KeptFile }
 import ./late_writes { Sighting }
 import ./marker
@@ -20,6 +21,7 @@ const kept_shelf = "kept"        // The files from before each step that lost so
 const aside_shelf = "set-aside"  // The files from before each rollback that lost something.
 
 pub type DataFolder {
+  path: Path,
   top: io.Folder,
   _lock: io.Lock,
   pub readonly version: Version,
@@ -86,7 +88,7 @@ pub fn open(path: Path, known: [Step], access: Access, wait: Duration) -> DataFo
     }
   }
 
-  DataFolder { top, _lock: held, version, history: applied }
+  DataFolder { path, top, _lock: held, version, history: applied }
 }
 
 // Returns where a version has the files that were kept from an earlier one.
@@ -113,8 +115,21 @@ fn read_history(top: io.Folder, version: Version) -> History {
 // Returns the path in the data folder of a path in the selected version.
 fn DataFolder.locate(self, path: Str) -> Text { "{marker.root_of(@version)}/{path}" }
 
+fn unreadable(error: io.Error) -> Refusal {
+  if error.reason == :denied { return refusals.denial(error.path, "you may not read it") }
+  Refusal(:folder, error.unquoted())
+}
+
+fn DataFolder.walk(self, version: Version) -> List<io.Entry> {
+  @top.walk(marker.root_of(version), _ => true) catch e { fail unreadable(e) }
+}
+
 fn DataFolder.read_file(self, path: Str) -> RecordFile? {
-  contents = @top.read(@locate(path)) catch io.Error { reason: :missing, .. } { return none }
+  contents = @top.read(@locate(path)) catch e {
+    if e.reason == :missing { return none }
+    fail unreadable(e)
+  }
+
   RecordFile(contents, origin: path)
 }
 
@@ -148,9 +163,7 @@ pub fn DataFolder.read_kept(self, version: Version, kept: KeptFile) -> RecordFil
 // All that the selected version held at one moment.
 pub type Survey { entries: List<io.Entry> }
 
-pub fn DataFolder.survey(self) -> Survey {
-  Survey { entries: @top.walk(marker.root_of(@version), _ => true) }
-}
+pub fn DataFolder.survey(self) -> Survey { Survey { entries: @walk(@version) } }
 
 // The next version to select. It differs from this one only in the files that are `replaced`, of
 // which `files` has those that still exist.
@@ -163,25 +176,61 @@ pub data Successor {
   survey: Survey,  // from before the replaced files were read
 }
 
-fn Successor.replaces(self, path: Str) -> Bool {
-  path.strip_prefix("files/") is some(name) and @replaced.has(name)
-}
-
-// Returns whether it shares what the selected version has at this path.
-fn Successor.inherits(self, path: Str) -> Bool {
+// Returns whether the next version, in which these files are replaced, shares what the selected one
+// has at this path.
+fn inherits(next: Version, replaced: [Text], path: Str) -> Bool {
   // Of the application's files, only those that are replaced are left behind.
-  claim if path.starts_with("files/") { result == not @replaced.has(path[6..]) }
+  claim if path.starts_with("files/") { result == not replaced.has(path[6..]) }
 
   // Kept files stay until the rollback to their own version, and those set aside always do.
   claim every version: Version {
-    if path.starts_with("kept/{version}/") { result == (version != @version) }
+    if path.starts_with("kept/{version}/") { result == (version != next) }
   }
 
   claim if path.starts_with("set-aside/") or path is "files" | "kept" | "set-aside" { result }
 
-  restored = "{kept_shelf}/{@version}"  // Only a rollback finds this.
-  if path == restored or path.starts_with("{restored}/") { return false }
-  path != history_file and not @replaces(path)
+  if path.strip_prefix("files/") is some(name) { return not replaced.has(name) }
+  restored = "{kept_shelf}/{next}"  // Only a rollback finds this.
+  path != history_file and path != restored and not path.starts_with("{restored}/")
+}
+
+// What one commit will do, as far as permissions go. `models` are the origins of the record files
+// that it writes, keeps or sets aside.
+pub data Outline { version: Version, replaced: List<Text>, models: List<Text> }
+
+// Refuses a run that would make these commits and then sweep, if owners and permissions would stop
+// it at any point.
+pub fn DataFolder.foresee(self, commits: [Outline]) {
+  var forecast = Forecast(@top, @path)
+  leftovers = @leftovers()
+  forecast.check_removal(leftovers)
+
+  // Some are parked there.
+  if not leftovers.is_empty() { forecast.check_writable(marker.versions) }
+
+  // After the first commit, each folder is this run's own copy, and each file is one that it has
+  // written or linked. So only the files that later commits rewrite can stop them.
+  first = commits.first() else return
+  forecast.build_in(marker.versions)
+  forecast.check_workplace(marker.versions)
+  if first.version > 1 {
+    forecast.check_copy("", needs: 0o400, mask: drafts.own_file_mask)
+  }
+
+  (root, entries) = (marker.root_of(@version), @survey().entries)
+  forecast.check_removal(
+    [copy marker.current, copy root][..] + entries.map(entry => @locate(entry.name))
+  )
+  forecast.check_carry(root)
+  for entry in entries {
+    if inherits(first.version, first.replaced, entry.name) {
+      forecast.check_carry(@locate(entry.name))
+    }
+  }
+
+  for commit in commits {
+    for model in commit.models { forecast.check_rewrite(@locate(model), leftovers) }
+  }
 }
 
 // `warn` is called just before the marker moves, to say what the user has to hear even after a
@@ -230,7 +279,9 @@ fn DataFolder.build(self, next: Successor) {
   // All that it inherits is linked under the same path, and each new file is written.
   claim if succeeds {
     every entry in next.survey.entries {
-      if next.inherits(entry.name) { Draft.carry(_, entry.name, @locate(entry.name)) returned _ }
+      if inherits(next.version, next.replaced, entry.name) {
+        Draft.carry(_, entry.name, @locate(entry.name)) returned _
+      }
     }
   }
 
@@ -256,7 +307,9 @@ fn DataFolder.build(self, next: Successor) {
   marker.announce(@top, next.version)
   var draft = Draft(@top, next.version, model: marker.root_of(@version))
   for entry in next.survey.entries {
-    if next.inherits(entry.name) { draft.carry(entry.name, @locate(entry.name), entry.stat) }
+    if inherits(next.version, next.replaced, entry.name) {
+      draft.carry(entry.name, @locate(entry.name), entry.stat)
+    }
   }
 
   for name, file in next.files {
@@ -330,6 +383,20 @@ pub fn DataFolder.sweep(self) {
   for version in @unselected_versions() { drafts.remove(@top, version) }
   @top.remove(marker.pending)
   if @version == 1 { adoption.remove_originals(@top) }
+}
+
+// Returns the paths of all that a sweep would remove.
+fn DataFolder.leftovers(self) -> List<Text> {
+  var paths = late_writes.sighting_paths(@top)
+  for version in @unselected_versions() {
+    root = marker.root_of(version)
+    paths.push(root)
+    for entry in @walk(version) { paths.push("{root}/{entry.name}") }
+  }
+
+  if @top.exists(marker.pending) { paths.push(marker.pending) }
+  if @version == 1 { paths.append(adoption.leftovers(@top)) }
+  paths
 }
 
 fn DataFolder.unselected_versions(self) -> List<Version> {

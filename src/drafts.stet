@@ -1,7 +1,9 @@
 // A version that's being built. Nothing selects it yet, so a kill at any point harms nothing.
+// forecasts.stet has to know each right that's needed here.
 import file_details
 import io
-import unix { FileControl, FileInfo }
+import unix { FileControl }
+import ./acls
 import ./marker
 import ./steps { Version }
 
@@ -53,10 +55,12 @@ pub fn Draft.add_copy(self, path: Str, from: Str, stat: io.Stat) {
   file_details.set_metadata(@top, "{@root}/{path}", modified: stat.modified)
 }
 
+pub const own_file_mask = 0o644
+
 // Adds a file of the runner's own, to be read by whoever may read the data folder.
 pub fn Draft.add_own_file(self, path: Str, contents: [u8]) {
   file = @top.create_new("{@root}/{path}", replacing: none, mode: 0o600)
-  if not file_details.copy_permissions(@top, file, mask: 0o644) { fail file.error(:denied) }
+  if not file_details.copy_permissions(@top, file, mask: own_file_mask) { fail file.error(:denied) }
   write_all(file, contents)
 }
 
@@ -79,25 +83,14 @@ pub fn copy_permissions(top: io.Folder, from: Str, to: Str) {
   if from.is_empty() { imitate(top, folder) } else { imitate(top.subfolder(from), folder) }
 }
 
-const default_acl = "system.posix_acl_default"
-
-// The default ACL decides who may read the files that the application makes later.
+// The default ACL decides who may read the files that the application makes later. Setting an empty
+// one removes the one that the new folder inherited.
 fn copy_default_acl(model: io.Folder, folder: io.Folder) {
-  if not has_default_acl(model) and not has_default_acl(folder) { return }
-  acl = match FileInfo.get_attribute(model.handle, default_acl) {
-    :ok(bytes) => bytes
-    :failed(:missing) => []  // This removes the one that the new folder inherited.
-    :failed(reason) => fail model.error("", reason)
-  }
-
-  if FileControl.set_attribute(folder.handle, default_acl, acl) is :failed(reason) {
+  acl = acls.read(model.handle, model.name, :default)
+  if acl == acls.read(folder.handle, folder.name, :default) { return }
+  if FileControl.set_attribute(folder.handle, acls.Kind.default.attribute, acl) is :failed(reason) {
     fail folder.error("", reason)
   }
-}
-
-fn has_default_acl(folder: io.Folder) -> Bool {
-  names = file_details.attributes(folder) catch io.Error { reason: :unsupported, .. } { [] }
-  names.any(name => name == default_acl.bytes)
 }
 
 fn imitate(model: io.Folder, folder: io.Folder) {
@@ -107,24 +100,6 @@ fn imitate(model: io.Folder, folder: io.Folder) {
   // That leaves out the set-group-ID and sticky bits.
   details = file_details.metadata_of(model)
   if details.mode > 0o777 { file_details.set_metadata(folder, mode: details.mode) }
-
-  // The owners differ if the model is another user's. A version that couldn't be removed afterward
-  // would stop every later run.
-  user = file_details.metadata_of(folder).user
-  if user != details.user and not can_empty(model, details.mode, user) {
-    fail model.error("", :denied)
-  }
-}
-
-const sticky_bit = 0o1000
-
-// Returns whether `user`, who runs this program, may remove all that's in another user's folder.
-fn can_empty(folder: io.Folder, mode: Int, user: Int) -> Bool {
-  names = folder.list_names()
-  if names.is_empty() { return true }
-  if FileControl.check_write_access_in(folder.handle, "", false) is :failed(_) { return false }
-  (mode & sticky_bit) == 0
-    or names.all(name => file_details.metadata_in(folder, name)?.user == user)
 }
 
 // Removes a version that isn't selected. Its files live on under their other hard links.
@@ -142,9 +117,11 @@ pub fn remove(top: io.Folder, version: Version) {
   }
 }
 
-// Nothing can be removed from a read-only folder.
+// Nothing can be removed from a read-only folder. Another user's can't be changed, and its owner's
+// rights don't count for this one.
 pub fn allow_removal_from(top: io.Folder, path: Str) {
   folder = top.subfolder(path)
   mode = file_details.metadata_of(folder).mode
-  if (mode & 0o200) == 0 { file_details.set_metadata(folder, mode: mode | 0o200) }
+  if (mode & 0o200) != 0 { return }
+  file_details.set_metadata(folder, mode: mode | 0o200) catch io.Error { reason: :denied, .. } {}
 }

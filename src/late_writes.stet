@@ -125,8 +125,10 @@ fn rescue(top: io.Folder, version: Version) -> (Text, Text)? {
 
 // This has to come before a version is removed, or half of one would pass for a late write.
 pub fn forget_sightings(top: io.Folder) {
-  for version in sighted_versions(top) { top.remove(sighting_path(version)) }
+  for path in sighting_paths(top) { top.remove(path) }
 }
+
+pub fn sighting_paths(top: io.Folder) -> List<Text> { sighted_versions(top).map(sighting_path) }
 
 // Returns the path of each versions/N-written-late.K, ordered by name.
 pub fn rescued_paths(top: io.Folder) -> List<Text> {

@@ -13,6 +13,10 @@ pub data Refusal { reason: Reason, message: Text }
 
 pub fn Refusal.new(reason: Reason, take message: Text) -> Refusal { Refusal { reason, message } }
 
+pub fn denial(path: Str, cause: Str) -> Refusal {
+  Refusal(:folder, "{path}: access is denied, because {cause}")
+}
+
 // A refusal whose message has already been printed.
 pub data Reported { reason: Reason }
 

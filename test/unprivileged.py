@@ -120,19 +120,25 @@ def with_own_files():
     shell("sealed", "chmod -R a-w versions/1")
     expect_round_trip("sealed")
 
-    # Looking needs no right to write.
+    # A status needs no right to write, but a dry run says that the upgrade would.
     create("backup")
     migrate("init", "backup")
     shell("backup", "chmod -R a-w .")
     before = describe("backup")
     migrate("status", "backup", STEPS)
-    migrate("upgrade", "backup", STEPS, "--dry-run")
+    migrate("upgrade", "backup", STEPS, "--dry-run", code=5, words="access is denied")
     migrate("upgrade", "backup", STEPS, code=5, words="access is denied")
     assert describe("backup") == before
 
     # What can't be read isn't taken to be missing.
-    expect_denial("closed-records", "chmod 0 people.jsonl", "people.jsonl")
+    expect_denial("closed-records", "chmod 0 people.jsonl", "people.jsonl", ", because you may not")
     expect_denial("closed-folder", "mkdir mine; echo text > mine/note; chmod 0 mine", "mine")
+
+    # What a killed init left is removed by way of versions, even by a run with no step to commit.
+    create("parked")
+    migrate("init", "parked")
+    shell("parked", "ln current/people.jsonl .; chmod 555 versions")
+    migrate("upgrade", "parked", STEPS, "--to", "1", "--dry-run", code=5, words="versions: access")
 
 
 def with_other_users_files():
@@ -164,6 +170,13 @@ def with_other_users_files():
     migrate("init", "teamwork")
     migrate("upgrade", "teamwork", STEPS)
     assert describe("teamwork/current/people.jsonl")[:3] == ("-rw-rw----", 0, os.getegid())
+
+    # A set-group-ID folder hands its group down, so this user needn't be in it.
+    create("inherited")
+    migrate("init", "inherited")
+    shell("inherited", f"chgrp -R {STRANGER} .; chmod -R o= .; chmod g+s versions")
+    migrate("upgrade", "inherited", STEPS)
+    assert describe("inherited/current/contacts.jsonl")[2] == STRANGER
 
     # If root does use its rights on a user's folder, all that it makes belongs to that user.
     create("sudo", f"chown -R {STRANGER}:{STRANGER} .")
