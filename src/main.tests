@@ -1266,3 +1266,20 @@ test "whatever fails, a line is only left out once it's set aside and the user i
     expect whole_version() == 1 and contents("d/versions/1/set-aside/version-2.1/people") == newer
   })
 }
+
+// Makes the file people private, and adds an empty file contacts that everyone may read.
+fn open_contacts() {
+  on_disk(() => {
+    io.save("d/current/contacts", "")
+    file_details.chmod("d/current/contacts", 0o644)
+    file_details.chmod("d/current/people", 0o600)
+  })
+}
+
+test "a move from a private file to a public one is refused" with scenarios {
+  with_folder(() => {
+    expect run_command("upgrade d s --to {each(1, 3)}").exit_code == 0
+    open_contacts()
+    expect_refusal("upgrade d s {each("", "--dry-run")}", 1, "from people to contacts")
+  })
+}
