@@ -30,7 +30,7 @@ links are protected.
 
 | Exit code | Meaning |
 |-|-|
-| 1 | A record doesn't fit a step, or a rollback would lose something |
+| 1 | A record doesn't fit a step, a move might give a value new readers, or a rollback would lose something |
 | 2 | The command line or the steps file is wrong |
 | 3 | The folder is newer than any step |
 | 4 | Another program is using the folder |
@@ -74,6 +74,14 @@ Each change has an `op`, the name of a `file`, and these:
 
 Nothing is overwritten: a record that already has a field which a `rename`, `split`, `add` or `move`
 would create stops the run.
+
+An upgrade whose `move` would carry a value is refused, with exit code 1, unless everyone who may read
+`to_file` is sure to be able to read `file`. That goes by the two files' owners, groups, modes and ACLs,
+and has to hold whoever is in which group. So 644 to 640 is fine, and so is 640 to 640 with the same
+owner and group. 600 to 640 is refused, and so are 604 to 644, and 640 to 640 in another group or with
+one more reader in its ACL. An owner always counts as a reader, and so does whoever runs the upgrade.
+The owner of `to_file` is the one that it will have afterward, which is that user unless they're root.
+A rollback makes no such check.
 
 The files that the steps name are held in memory, at about five times their size. A million records
 (110 MB) take about 20 seconds to go through the example's three steps.

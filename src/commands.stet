@@ -117,7 +117,7 @@ fn rehearse_upgrade(folder: DataFolder, route: [Step]) {
   for step in route {
     commits.push(outline_step(step, files))
     count = step.file_names().sum(name => files.get(name)?.record_count() else 0)
-    outcome = match try_step(step, edit files) {
+    outcome = match try_step(folder, step, edit files) {
       none => "loses nothing"
       some(loss) => "can't be undone at {loss.place()}, so it keeps the previous files"
     }
@@ -174,7 +174,7 @@ fn commit_step(edit folder: DataFolder, step: Step, is_rehearsed: Bool) {
   survey = folder.survey()
   before = folder.read(step.file_names())
   var files = copy before
-  is_lossy = try_step(step, edit files) is not none
+  is_lossy = try_step(folder, step, edit files) is not none
   if not is_rehearsed { folder.foresee([outline_step(step, before)]) }
   kept = if is_lossy { some(history.kept_files(step, before, files)) } else { none }
   receipts =
@@ -200,8 +200,29 @@ fn outline_step(step: Step, before: Files) -> Outline {
   Outline { version: step.version, replaced: step.file_names(), models: origins(step, before) }
 }
 
-fn try_step(step: Step, edit files: Files) -> Difference? {
-  trials.advance(step, edit files) catch bad { fail misfit(title(step), bad) }
+fn try_step(folder: DataFolder, step: Step, edit files: Files) -> Difference? {
+  // Each move that carried a value has been found to give it no new reader.
+  claim if succeeds {
+    every _, file in files {
+      every source in file.sources {
+        files.get(source) is some(from) and DataFolder.stays_as_private(_, from, file) returned true
+      }
+    }
+  }
+
+  loss = trials.advance(step, edit files) catch bad { fail misfit(title(step), bad) }
+  for name, file in files {
+    for source in file.sources {
+      if not folder.stays_as_private(files[source], file) { fail would_expose(step, source, name) }
+    }
+  }
+
+  loss
+}
+
+fn would_expose(step: Step, from: Str, to: Str) -> Refusal {
+  problem = "{title(step)} would move values from {from} to {to}, where others might read them"
+  Refusal(:records, "{problem}. Give {to} the owner, group, mode and ACL of {from} first")
 }
 
 pub fn rollback(request: Request, target: Version, may_set_aside: Bool) {

@@ -4,15 +4,19 @@
 import file_details
 import io
 import json
+import unix { Metadata }
+import ./acls
 import ./adoption
 import ./drafts { Draft }
 import ./forecasts { Forecast }
 import ./history { History, KeptFile }
 import ./late_writes { Sighting }
 import ./marker
+import ./readers { Readers }
 import ./record_files { Files, RecordFile }
 import ./refusals { Refusal }
 import ./steps { Step, Version }
+import ./users
 
 pub type Access = look | change
 
@@ -158,6 +162,21 @@ pub fn DataFolder.read_kept(self, version: Version, kept: KeptFile) -> RecordFil
   }
 
   file
+}
+
+// Returns whether a value gains no reader by going from one of these files to the other.
+pub fn DataFolder.stays_as_private(self, from: RecordFile, to: RecordFile) -> Bool {
+  user = users.current()
+  var known = @readers_of(from, owner => owner)
+  known.users[user.id] = true  // They've just read it.
+  known.includes(@readers_of(to, owner => user.owner_of_copy(owner)))
+}
+
+fn DataFolder.readers_of(self, file: RecordFile, next_owner: fn(Int) -> Int) -> Readers {
+  model = @top.open(@locate(file.origin))
+  details = file_details.metadata_of(model)
+  acl = acls.entries(acls.read(model.handle, model.name, :access))
+  Readers.of(Metadata { ..details, user: next_owner(details.user) }, acl)
 }
 
 // All that the selected version held at one moment.

@@ -1283,3 +1283,25 @@ test "a move from a private file to a public one is refused" with scenarios {
     expect_refusal("upgrade d s {each("", "--dry-run")}", 1, "from people to contacts")
   })
 }
+
+test "a move that carries nothing goes ahead, and so does a rollback" with scenarios {
+  with_upgraded_folder(() => {
+    on_disk(() => file_details.chmod("d/current/{each("people", "contacts")}", 0o600))
+    expect run_command("rollback d s --to 3").exit_code == 0 and whole_version() == 3
+    on_disk(() => io.save("d/current/people", `{"id":1}`))
+    open_contacts()
+    expect run_command("upgrade d s").exit_code == 0
+  })
+}
+
+test "a value is followed through a file that the run makes, and into a record that's there"
+    with scenarios {
+  with_folder(() => {
+    open_contacts()
+    add_record("d/current/contacts", `{"id":1}`)
+    hop = `{"op":"move","file":"people","fields":["mail"],"key":"id","to_file":"between"}`
+    onward = changes[2].replace("people", "between")
+    write_file("s", each(steps_text([hop, onward]), steps_text(["{hop},{onward}"])))
+    expect_refusal("upgrade d s", 1, "from between to contacts")
+  })
+}

@@ -28,10 +28,13 @@ pub fn Move.apply(self, edit files: Files, edit sieve: Sieve) {
     if parcel is :waiting(line) { added.add("{line}\n") }
   }
 
-  if added.is_empty() { return }
+  if parcels.is_empty() { return }
   origin = copy files[@from.file].origin
   edit file = files.get_or_insert(@to.file, RecordFile([], origin))
-  file.contents = Frozen.of(concat([file.contents[..], added]))
+  file.sources.push_unique(@from.file)
+  if not added.is_empty() {
+    file.contents = Frozen.of(concat([file.contents[..], added]))
+  }
 }
 
 // Also removes the records and the file that `apply` would have had to make. Fields that have no

@@ -7,8 +7,8 @@ import ./edits { Misfit }
 import ./records { NotARecord, Record }
 
 // `origin` names the file whose permissions this one is to have. For a new file, that's the one
-// that its records came from.
-pub data RecordFile { contents: Frozen<List<u8>>, origin: Text }
+// that its records came from. `sources` names each file that a move has brought a value from.
+pub data RecordFile { contents: Frozen<List<u8>>, origin: Text, sources: List<Text> = [] }
 
 // The files that exist, by name. One that doesn't exist has no records.
 pub type Files = Map<Text, RecordFile>

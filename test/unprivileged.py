@@ -165,6 +165,7 @@ def with_other_users_files():
     # A user can't give a file away, so one that's rewritten becomes theirs, with the same mode.
     create("teamwork", f"""
         chown {STRANGER} people.jsonl; chmod 660 people.jsonl
+        touch contacts.jsonl; chown {STRANGER + 1} contacts.jsonl; chmod 660 contacts.jsonl
         {theirs}; chmod 1777 theirs; mkdir empty; chown {STRANGER} empty
     """)
     migrate("init", "teamwork")
