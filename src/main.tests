@@ -1305,3 +1305,13 @@ test "a value is followed through a file that the run makes, and into a record t
     expect_refusal("upgrade d s", 1, "from between to contacts")
   })
 }
+
+test "a step that names a missing file warns once, and goes ahead" with scenarios {
+  with_folder(() => {
+    typos = changes.map(list => list.replace("people", "poeple"))
+    write_file("s", steps_text([[typos[0], changes[1], typos[1]].join(","), ""]))
+    outcome = run_command("upgrade d s {each("", "--to 2", "--dry-run")}")
+    expect outcome.exit_code == 0
+    expect outcome.stderr == "migrate: step 2 (step 2) names poeple, which doesn't exist\n"
+  })
+}
