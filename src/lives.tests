@@ -23,6 +23,7 @@ pub data Folder {
   kept: Map<Int, Kept> = Map(),         // by the version that the files are from
   set_aside: Map<Text, Model> = Map(),  // by the name of their folder
   left_out: List<LeftOut> = [],         // by the latest event
+  missing: List<(Int, File)> = [],      // each step and file that the latest event warned of
 }
 
 // A row that a rollback to `version` left out, by its position in a file that was set aside.
@@ -33,7 +34,7 @@ pub type Outcome = lost_nothing | kept | carried_back | restored | set_aside | m
 
 // Returns the outcome for each step. A command that's stopped at any step changes nothing.
 pub fn Folder.live_through(edit self, event: Event, steps: [List<Plain>]) -> List<Outcome> {
-  @left_out = []
+  (@left_out, @missing) = ([], [])
   var next = copy self, outcomes = List<Outcome>()
   match event {
     :write(write) => write.apply(edit next.files)
@@ -44,6 +45,7 @@ pub fn Folder.live_through(edit self, event: Event, steps: [List<Plain>]) -> Lis
         outcomes.push(next.advance(steps[next.version - 1]) catch stop { return [stop] })
       }
 
+      @missing = next.missing
       if is_dry_run { return [] }
     }
     :rollback(to, is_dry_run, may_set_aside) => {
@@ -71,6 +73,10 @@ fn Folder.advance(edit self, step: [Plain]) -> Outcome {
   before = copy @files
   @files = model.applied(step, before) else fail Outcome.misfit
   @version += 1
+  for file in step.map(change => change.file()) {
+    if not before.has(file) and not @files.has(file) { @missing.push_unique((@version, file)) }
+  }
+
   if model.undone(step, @files) == before { return :lost_nothing }
   @kept[@version - 1] = Kept { before: named_by(step, before), after: named_by(step, @files) }
   :kept
@@ -200,10 +206,11 @@ test "the fixed lives often reach each outcome, and the cases that take a long l
       }
 
       if not folder.left_out.is_empty() { seen.increment("left out") }
+      if not folder.missing.is_empty() { seen.increment("missing") }
       was_written = event is :write(_)
     }
   }
 
-  expect seen.size == Outcome.all.size + 5
+  expect seen.size == Outcome.all.size + 6
   expect seen.filter((_, count) => count < 20).is_empty()
 }

@@ -977,6 +977,11 @@ fn expect_command(command: Str, is_dry_run: Bool, outcomes: [lives.Outcome], aft
       expect outcome.exit_code == 0 and outcome.stdout.count("committed") == outcomes.size
       if is_dry_run { expect tree("d") == before }
       expect_left_out(outcome.stdout, after)
+      warnings = after.missing.map(((step, file)) => {
+        "migrate: step {step} (step {step}) names {file}, which doesn't exist\n"
+      })
+
+      expect outcome.stderr == warnings.join("")
     }
   }
 }

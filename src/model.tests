@@ -74,13 +74,15 @@ pub fn Plain.is_allowed(self) -> Bool {
   }
 }
 
-pub fn Plain.names(self, named: File) -> Bool {
+// The change's `file`.
+pub fn Plain.file(self) -> File {
   match self {
-    :rename(file, _, _) | :split(file, _, _, _, _) | :drop(file, _) => file == named
-    :add(file, _, _) | :default(file, _, _) => file == named
-    :move(_, _, _, _) => true
+    :rename(file, _, _) | :split(file, _, _, _, _) | :drop(file, _) => file
+    :add(file, _, _) | :default(file, _, _) | :move(file, _, _, _) => file
   }
 }
+
+pub fn Plain.names(self, named: File) -> Bool { @file() == named or self is :move(_, _, _, _) }
 
 fn for_each_row(edit model: Model, file: File, change: fn(edit Row) fails Refused) {
   edit rows = model.get(file) else return
