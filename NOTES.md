@@ -10,8 +10,6 @@
   spelling of a number aren't, so a rollback may give back 1.1 where the application has written 1.10.
 - Should `left out:` also list a moved value that has no record to go back to, as when that record's
   line was torn? Today it doesn't, since its own line can be read and undone. It's set aside all the same.
-- Should a step that names a missing file say so? Today it's applied to no records, as a new user's
-  folder needs, so a misspelled name goes unnoticed.
 - May the program read links outside the data folder? Today it may not, so `init` accepts, and breaks,
   an absolute link that comes back in through one, unless that's the name it was given for the folder.
 

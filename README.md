@@ -73,7 +73,8 @@ Each change has an `op`, the name of a `file`, and these:
 | `move` | `fields`, `key`, `to_file`, and `to_key` if it differs | Moves the fields to the record of `to_file` with the same key, which is made if there's none | if it's clear which records were made, and where the fields came from |
 
 Nothing is overwritten: a record that already has a field which a `rename`, `split`, `add` or `move`
-would create stops the run.
+would create stops the run. If a change's `file` exists neither before nor after its step, `upgrade` and
+its dry run warn of that on standard error, and go ahead.
 
 An upgrade whose `move` would carry a value is refused, with exit code 1, unless everyone who may read
 `to_file` is sure to be able to read `file`. That goes by the two files' owners, groups, modes and ACLs,

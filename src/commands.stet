@@ -122,6 +122,7 @@ fn rehearse_upgrade(folder: DataFolder, route: [Step]) {
       some(loss) => "can't be undone at {loss.place()}, so it keeps the previous files"
     }
 
+    warn_of_missing_files(step, files)
     say("tried {title(step)} on {count.with_noun("record", "records")}: {outcome}")
   }
 
@@ -175,7 +176,11 @@ fn commit_step(edit folder: DataFolder, step: Step, is_rehearsed: Bool) {
   before = folder.read(step.file_names())
   var files = copy before
   is_lossy = try_step(folder, step, edit files) is not none
-  if not is_rehearsed { folder.foresee([outline_step(step, before)]) }
+  if not is_rehearsed {
+    warn_of_missing_files(step, files)
+    folder.foresee([outline_step(step, before)])
+  }
+
   kept = if is_lossy { some(history.kept_files(step, before, files)) } else { none }
   receipts =
     folder.history.receipts + [Receipt { fingerprint: step.fingerprint, kept, tried: :by_value }]
@@ -218,6 +223,15 @@ fn try_step(folder: DataFolder, step: Step, edit files: Files) -> Difference? {
   }
 
   loss
+}
+
+// A step removes no file, so one that's missing after it was missing before it too.
+fn warn_of_missing_files(step: Step, after: Files) {
+  for name in Set.of(step.changes.map(change => change.file())) {
+    if not after.has(name) {
+      refusals.tell("{title(step)} names {name}, which doesn't exist")
+    }
+  }
 }
 
 fn would_expose(step: Step, from: Str, to: Str) -> Refusal {

@@ -28,6 +28,14 @@ pub fn Step.outlook(self) -> Outlook {
   outlooks.max_by(outlook => Int(outlook)) else :reversible
 }
 
+// What the steps file gives as its `file`.
+pub fn Change.file(self) -> Text {
+  match self {
+    :edits(file, _) => file
+    :move(move) => move.from.file
+  }
+}
+
 pub spec fn Change.names(self, name: Text) -> Bool {
   match self {
     :edits(file, _) => name == file
