@@ -172,6 +172,13 @@ def with_other_users_files():
     migrate("upgrade", "teamwork", STEPS)
     assert describe("teamwork/current/people.jsonl")[:3] == ("-rw-rw----", 0, os.getegid())
 
+    # A run needs no rights to what another user wrote late.
+    create("late")
+    migrate("init", "late")
+    shell("late/versions", "mkdir 1-written-late.1")
+    shell("late/versions/1-written-late.1", f"touch note; chmod 600 note; chown {STRANGER} note")
+    migrate("upgrade", "late", STEPS)
+
     # A set-group-ID folder hands its group down, so this user needn't be in it.
     create("inherited")
     migrate("init", "inherited")
@@ -206,6 +213,8 @@ def draw_folder(rng, folder):
     migrate("upgrade", folder, STEPS, "--to", str(version))
     if rng.random() < 0.3:
         shell(folder, f"cp -al versions/{version} versions/5; ln -s versions/5/files current.next")
+    if rng.random() < 0.2:
+        shell(folder, f"cp -a versions/{version} versions/1-written-late.1")
     if version == 1 and rng.random() < 0.3:
         shell(folder, "cp -al current/* .")
     if target >= version:
@@ -259,6 +268,7 @@ def expect_all_or_nothing(seed):
     result = run(*command)
     assert dry_run is None or dry_run.returncode == result.returncode, (dry_run, result)
     if result.returncode == 0:
+        shutil.rmtree(f"{folder}/versions/1-written-late.1", ignore_errors=True)
         expect_version(folder, command[4] if dry_run else 1)
         assert readable_files(folder) >= readable, result
         migrate("status", folder, STEPS)
