@@ -71,10 +71,14 @@ fn write_all(file: io.File, contents: [u8]) {
 
 // Makes the whole version durable.
 pub fn Draft.finish(take self) {
-  claim if succeeds { io.Folder.sync_tree(path: marker.versions) returned _ }
+  claim if succeeds {
+    io.Folder.sync_tree(path: (old self).root) returned _
+      and io.Folder.sync(path: marker.versions) returned _
+  }
 
   for folder in reverse @folders { copy_permissions(@top, folder.model, folder.path) }
-  @top.sync_tree(marker.versions)
+  @top.sync_tree(@root)
+  @top.sync(marker.versions)
 }
 
 // An empty `from` is the data folder itself.
