@@ -1320,3 +1320,102 @@ test "a step that names a missing file warns once, and goes ahead" with scenario
     expect outcome.stderr == "migrate: step 2 (step 2) names poeple, which doesn't exist\n"
   })
 }
+
+const example_people: [u8] = embed "../example/data/people.jsonl"
+const example_steps: [u8] = embed "../example/steps.json"
+
+fn expect_output(command: Str, lines: [Str], exit_code: Int = 0, stderr: Str = "") {
+  stdout = lines.map(line => "{line}\n").join("")
+  expect run_command(command) == CommandResult { exit_code, stdout, stderr }
+}
+
+test "the example goes through a crash, a late write and a misspelled step" with scenarios {
+  files: [(Str, [u8])] = [("d/people.jsonl", example_people), ("steps.json", example_steps)]
+  scenarios.run(main, autostart: false, files: files, () => {
+    expect_output("init d", ["at version 1"])
+    expect_output("upgrade d steps.json", [
+      "at version 1 of 4, 3 steps remain",
+      "tried step 2 (split names) on 3 records: loses nothing",
+      "tried step 3 (forget fax numbers) on 3 records: can't be undone at people.jsonl line 1, so it keeps the previous files",
+      "tried step 4 (keep contacts apart) on 3 records: loses nothing",
+      "committed version 2 of 4, 2 steps remain",
+      "committed version 3 of 4, 1 step remains",
+      "committed version 4 of 4, up to date",
+    ])
+
+    write_file(
+      "d/versions/4/files/people.jsonl",
+      [
+        `{"id":1,"given":"Ada","family":"Lovelace","language":"en"}`,
+        `{"id":2,"language":"fr","given":"Émilie","family":"du Châtelet"}`,
+        `{"id":3,"given":"Hypatia","language":"en"}`,
+        `{"id":4,"giv`,
+      ].join("\n"),
+    )
+    expect_output(
+      "rollback d steps.json --to 1",
+      ["at version 4 of 4, up to date"],
+      exit_code: 1,
+      stderr: "migrate: undoing step 4 (keep contacts apart) doesn't fit people.jsonl line 4: must be JSON, but ends too soon\n",
+    )
+    expect_output("rollback d steps.json --to 1 --set-aside", [
+      "at version 4 of 4, up to date",
+      "tried undoing step 4 (keep contacts apart): can't carry people.jsonl line 4 back, so it sets the newer files aside",
+      "tried undoing step 3 (forget fax numbers): loses nothing",
+      "tried undoing step 2 (split names): loses nothing",
+      "left out: people.jsonl line 4",
+      "committed version 3 of 4, 1 step remains",
+      "committed version 2 of 4, 2 steps remain",
+      "committed version 1 of 4, 3 steps remain",
+      "set aside: d/versions/1/set-aside/version-4.1",
+    ])
+
+    write_file("d/versions/2-written-late.1/files/people.jsonl", `{"id":9,"given":"Late"}`)
+    expect_output("status d steps.json", [
+      "at version 1 of 4, 3 steps remain",
+      "remains: step 2 (split names): reversible",
+      "remains: step 3 (forget fax numbers): discards information",
+      "remains: step 4 (keep contacts apart): reversible if the records allow",
+      "set aside: d/versions/1/set-aside/version-4.1",
+      "written late: d/versions/2-written-late.1",
+    ])
+
+    write_file(
+      "typo.json",
+      `{"steps":[{"version":2,"about":"rename mail","changes":[{"op":"rename","file":"poeple.jsonl","field":"mail","to":"email"}]}]}`,
+    )
+    expect_output(
+      "upgrade d typo.json --dry-run",
+      [
+        "at version 1 of 2, 1 step remains",
+        "tried step 2 (rename mail) on 0 records: loses nothing",
+      ],
+      stderr: "migrate: step 2 (rename mail) names poeple.jsonl, which doesn't exist\n",
+    )
+    expect_output("upgrade d steps.json --to 2", [
+      "at version 1 of 4, 3 steps remain",
+      "committed version 2 of 4, 2 steps remain",
+    ])
+
+    write_file(
+      "d/versions/2/files/people.jsonl",
+      [
+        `{"id":1,"fax":"555 0101","email":"ada@example.org","given":"Ada","family":"Lovelace"}`,
+        `{"id":4,"given":"A","name":"B"}`,
+        "",
+        `{"id":2,"language":"fr","email":"emilie@example.org","given":"Émilie","family":"du Châtelet"}`,
+        `{"id":5,"given":7}`,
+        `{"id":3,"given":"Hypatia"}`,
+        "",
+      ].join("\n"),
+    )
+    expect_output("rollback d steps.json --to 1 --set-aside", [
+      "at version 2 of 4, 2 steps remain",
+      "left out: people.jsonl line 2",
+      "left out: people.jsonl line 5",
+      "committed version 1 of 4, 3 steps remain",
+      "set aside: d/versions/1/set-aside/version-2.1",
+      "set aside: d/versions/1/set-aside/version-4.1",
+    ])
+  })
+}
