@@ -5,13 +5,10 @@
 - The spec doesn't say what a rollback does with records that were written after the upgrade. They
   are carried back where that loses nothing. Otherwise the rollback is refused, unless the user asks
   for the newer files to be set aside.
-- The spec doesn't say what counts as information. Here it is every field and value, the order of
-  the records, and whether a file exists. Spacing, escapes, the order of an object's fields and the
-  spelling of a number aren't, so a rollback may give back 1.1 where the application has written 1.10.
 - Should `left out:` also list a moved value that has no record to go back to, as when that record's
-  line was torn? Today it doesn't, since its own line can be read and undone. It's set aside all the same.
-- May the program read links outside the data folder? Today it may not, so `init` accepts, and breaks,
-  an absolute link that comes back in through one, unless that's the name it was given for the folder.
+  line was torn? Today it doesn't, since its own line can be read and undone. It's still set aside.
+- Should a dry run or a status say that an interrupted commit missed a late write? Today they exit 0,
+  though the next real run will exit 4.
 
 ## Rules that must always hold
 1. The version that my folder says it has is the version of the files that I open, whenever the
@@ -28,6 +25,8 @@
 10. A run that's refused for my folder's existing permissions changes nothing.
 
 ## Other rules
+- Information is every field and value, the order of the records, and whether a file exists. Spacing,
+  escapes and the order of an object's fields aren't.
 - `init` takes a folder's files to be version 1, and moves them all behind `current`. For a new user
   it makes an empty folder, which `upgrade` then takes to the latest version.
 - `init` refuses a folder that already has something else named `current`, `current.next` or
@@ -35,13 +34,15 @@
   an absolute one that enters it.
 - A folder with no marker whose real path ends in `versions/N/files` is refused, with exit code 2.
 - Each numbered folder in `versions` that the marker doesn't select is removed by the next upgrade or
-  rollback. Kept files are removed by the rollback that restores them. Set-aside files never are.
+  rollback, unless it was written late. Kept files are removed by the rollback that restores them.
+  Set-aside files and written-late folders never are.
 - A record file that doesn't exist has no records, and a record without the field is left alone by a
   `rename`, `split`, `drop` or `move`.
 - A step names only top-level fields, and only regular files that are directly in `current`.
 - A line that isn't one JSON object, or that repeats a field's name, can't be read.
 - `left out:` lines are printed just before the marker moves, so a run that's killed then may have
   printed them without committing. A dry run prints none, and nor does a step that restores kept files.
+  A rollback that stops early prints no `set aside:` lines, but `status` and the next rollback do.
 - A file that a step names is rewritten as compact JSON with LF endings. Numbers keep their spelling.
   Any other hard link to it keeps the old records.
 - A `split` gives a null to its first field, and refuses anything else that isn't a string, or has

@@ -55,8 +55,7 @@ The application should hold a shared `flock` on the folder while it runs, as wit
 A commit also looks for an application that ignores the lock, before and after the marker moves. If the
 last look finds a write, the old version is kept as `versions/N-written-late.K`, and the run names it
 and exits with 4. If the run is killed or fails first, the next upgrade or rollback does that, and the
-one after carries on. `status` lists those folders as `written late:` until you remove them. Only the
-lock protects a write that comes after a commit's last look.
+one after carries on. `status` lists those folders as `written late:` until you remove them.
 
 ## The steps file
 
@@ -85,7 +84,15 @@ The owner of `to_file` is the one that it will have afterward, which is that use
 A rollback makes no such check.
 
 The files that the steps name are held in memory, at about five times their size. A million records
-(110 MB) take about 20 seconds to go through the example's three steps.
+(110 MB) take 20 to 40 seconds to go through the example's three steps.
+
+## Limits
+
+- A number's spelling isn't information, so a rollback may give back 1.1 where the application has
+  written 1.10.
+- The program reads no links outside the folder. So `init` accepts, and breaks, an absolute link that
+  comes back in through one, unless that's the name that it was given for the folder.
+- Only the lock protects a write that comes after a commit's last look.
 
 ## What's proved
 
@@ -102,7 +109,15 @@ The files that the steps name are held in memory, at about five times their size
 - **A rollback** only commits if it loses nothing, or if the user has the newer files set aside. Losing
   nothing means that applying the step again gives the newer records back or, if the step kept files,
   that every one listed still has the digest that the step left. Each file that's restored has the
-  digest that it was kept with. That the digest changes whenever the records do is only tested.
+  digest that it was kept with. That the digest changes whenever the records do is only tested. An
+  undo that reports a left-out line always has its files set aside. Which lines it leaves out, their
+  numbers, and that they're printed are only tested.
+- **Readers.** The comparison of two files' readers only passes if nobody gains the right to read,
+  whoever is in which group, and trying a step only succeeds if the check passed for each move that
+  says it carried a value. That a move says so, reading modes and ACLs, and that no safe move is
+  refused are only tested.
+- **Permissions.** An upgrade or a rollback builds and removes no version until its check of
+  permissions has passed. That the check foresees each denial is only tested.
 - **The history** is only accepted if it has one receipt for each applied step, with that step's
   fingerprint, and each either lists all of the step's files or has no folder of kept files. Saving
   and reading it are only tested.
@@ -112,7 +127,9 @@ The files that the steps name are held in memory, at about five times their size
   read, link and write files. What those do on the disk, permissions included, is only tested, and so
   is which files `init` adopts.
 - **The marker** is only made or moved once the new version has been synced, and the cleanup of an
-  upgrade or a rollback never picks the selected version. Surviving kills and power cuts is only
+  upgrade or a rollback never picks the selected version. Before either moves the marker, it has
+  synced a file for what it saw of the old version, and it removes no version without first looking for
+  late writes. What that file holds, that the look finds them, and surviving kills and power cuts are only
   tested.
 - **Looking.** A folder that's newer than the steps can't be opened, and opening only reads and locks
   it. A status or a dry run does nothing more than read. `init` neither adopts nor removes
@@ -132,11 +149,15 @@ lock, before and after the marker moves. Each step is checked to be the next one
 - The comparison and the digest, on values that are easily confused. The hashes in a saved history are
   pinned, so that a later release can still read it.
 - Whole lives of a folder, through the real commands on a simulated disk: up to five steps, the
-  application's writes, dry runs, and rollbacks with and without `--set-aside`. After each, the
-  current, kept and set-aside records have to be those of a plain model.
+  application's writes, torn lines, dry runs, and rollbacks with and without `--set-aside`. After
+  each, the current, kept and set-aside records, the left-out lines and the warnings have to be those
+  of a plain model.
 - `init`, `upgrade` and `rollback` on a simulated disk, with kills, power cuts and disk faults at their
-  file operations, two commands at once, and an application that ignores the lock.
+  file operations, two commands at once, and an application that ignores the lock. A commit also
+  meets each fault together with a late write.
 - The built program, with real locks, ACLs, SIGKILL at random moments, and 200,000 records.
 - Which symbolic links `init` refuses, against where the kernel says that they lead.
 - The built program with an ordinary user's rights, on read-only and unreadable files. Under root, the
-  script gives up every capability instead of changing user, and also tries another user's files.
+  script gives up every capability instead of changing user, and also tries another user's files, and
+  drawn owners, modes and ACLs. Each run has to finish or touch nothing, and its dry run has to agree.
+- Which moves are refused, on drawn permissions, against a model that tries every user and group.

@@ -224,7 +224,7 @@ pub fn DataFolder.foresee(self, commits: [Outline]) {
   leftovers = @leftovers()
   forecast.check_removal(leftovers)
 
-  // Some are parked there.
+  // Even those that `init` left beside the marker are removed by way of this folder.
   if not leftovers.is_empty() { forecast.check_writable(marker.versions) }
 
   // After the first commit, each folder is this run's own copy, and each file is one that it has
