@@ -5,10 +5,9 @@
 - The spec doesn't say what a rollback does with records that were written after the upgrade. They
   are carried back where that loses nothing. Otherwise the rollback is refused, unless the user asks
   for the newer files to be set aside.
-- Should `left out:` also list a moved value that has no record to go back to, as when that record's
-  line was torn? Today it doesn't, since its own line can be read and undone. It's still set aside.
-- Should a dry run or a status say that an interrupted commit missed a late write? Today they exit 0,
-  though the next real run will exit 4.
+- If a step moves a field and then drops it, and the `move`'s key now leads to another record than
+  `keys` does, undoing it change by change would give the kept value to the wrong record. Rule 12 wins,
+  so that field has no record to go back to, and the line's other fields go back as usual. Is that right?
 
 ## Rules that must always hold
 1. The version that my folder says it has is the version of the files that I open, whenever the
@@ -23,6 +22,10 @@
 8. Killing the runner never costs me a write that an uninterrupted run would have saved.
 9. Every line that a rollback leaves out is in a set-aside file, and I'm told where.
 10. A run that's refused for my folder's existing permissions changes nothing.
+11. After a merge, upgrading again gives exactly the records that I had, or else my newer files are set
+    aside.
+12. A kept value only goes back to the record that matches the one it came from.
+13. A merge never destroys a kept value, even when it's killed.
 
 ## Other rules
 - Information is every field and value, the order of the records, and whether a file exists. Spacing,
@@ -34,15 +37,19 @@
   an absolute one that enters it.
 - A folder with no marker whose real path ends in `versions/N/files` is refused, with exit code 2.
 - Each numbered folder in `versions` that the marker doesn't select is removed by the next upgrade or
-  rollback, unless it was written late. Kept files are removed by the rollback that restores them.
-  Set-aside files and written-late folders never are.
+  rollback, unless it was written late. Kept files are removed by the rollback that restores them, and
+  set aside by one that merges. Set-aside files and written-late folders are never removed.
 - A record file that doesn't exist has no records, and a record without the field is left alone by a
   `rename`, `split`, `drop` or `move`.
 - A step names only top-level fields, and only regular files that are directly in `current`.
 - A line that isn't one JSON object, or that repeats a field's name, can't be read.
-- `left out:` lines are printed just before the marker moves, so a run that's killed then may have
-  printed them without committing. A dry run prints none, and nor does a step that restores kept files.
+- `merged:` and `left out:` lines are printed just before the marker moves, so a run that's killed then
+  may have printed them without committing. A dry run prints no `left out:` lines, and nor does a step
+  that restores kept files.
   A rollback that stops early prints no `set aside:` lines, but `status` and the next rollback do.
+- A line whose moved value has no record to go back to is listed once, and only if its step sets the
+  newer files aside. It isn't listed if the value did go back, to a line that another change then left out.
+  `tried undoing` names the first line that's left out whole, or else the first difference.
 - A file that a step names is rewritten as compact JSON with LF endings. Numbers keep their spelling.
   Any other hard link to it keeps the old records.
 - A `split` gives a null to its first field, and refuses anything else that isn't a string, or has
@@ -59,10 +66,17 @@
   couldn't remove the old version or an interrupted run's leftovers.
 - In a sticky folder that everyone may write to, a record file is refused if it has a second hard link,
   or belongs to neither the user nor the folder's owner.
-- A step's changes can't be edited once a folder has had them, though its `about` can.
+- A step's changes can't be edited once a folder has had them, though its `about` and `keys` can.
 - Restoring kept files takes back all the files that the step names, so a write to any of them since
-  needs `--set-aside`. Other files keep their newer contents. A kept file that was changed or removed
-  stops the rollback.
+  needs `--merge` or `--set-aside`. Other files keep their newer contents. A kept file that was changed
+  or removed stops the rollback, even a merge.
+- For a merge, a file has changed if it was made or removed, or if its records or their order differ. A
+  file that was removed stays removed, and its records count as deleted.
+- A merge judges whether a record has a field, had it or existed at the change that it's undoing. So if
+  a step drops a field and then adds it anew, the old value comes back.
+- A merged file has the permissions of today's. `set-aside/kept-N.K` and its files have those of `kept/N`
+  and its files.
+- `--merge --set-aside` only sets the newer files aside if the merge would otherwise be refused.
 - If an application that ignores the lock changes files during a commit, or has a record file open for
   writing, the commit is refused. If that's only seen after the marker has moved, the old version stays
   as `versions/N-written-late.K`, with the first free K, and the run exits with 4.
