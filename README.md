@@ -20,7 +20,8 @@ keeps the previous files. After an interruption, run the same command again.
 since the upgrade, it refuses. With `--set-aside` it goes back anyway, and keeps the newer files,
 byte for byte. A change then leaves out each line that it can't read or undo, which would stop any other
 run. Of the records that repeat a `move`'s key, the first stays. Each line is listed before its step is
-committed, as `left out: FILE line N`, by its number in the set-aside copy.
+committed, as `left out: FILE line N`, by its number in the set-aside copy. So is a line whose moved value
+has no record to go back to, though its other fields stay.
 
 Before either changes anything, it works out whether the folder's owners and permissions allow the
 whole run. If they don't, it exits with 5, and names the file and the cause. So does its dry run, even on

@@ -335,8 +335,8 @@ fn commit_undo(edit folder: DataFolder, step: Step, may_set_aside: Bool, is_rehe
     survey,
   }
 
-  folder.commit(older, () => if loss is some(:left_out(lines)) {
-    for line in lines { say("left out: {line.place()}") }
+  folder.commit(older, () => if loss is some(lost) {
+    for line in lost.left_out { say("left out: {line.place()}") }
   })
 }
 
@@ -379,8 +379,7 @@ fn try_undo(folder: DataFolder, step: Step, edit files: Files, may_set_aside: Bo
   claim if succeeds and receipt.kept is none {
     trials.undone(step, old files, receipt.matching(), bad_lines(may_set_aside)) returns back
       and identical(files, back.files)
-      and (back.left_out.is_empty()
-        or (result is some(:left_out(lines)) and is_permutation(lines, back.left_out)))
+      and if result is some(loss) { back.is_reported_in(loss) } else { back.left_out.is_empty() }
   }
 
   // It then takes applying the step again to give the newer files back.
@@ -407,7 +406,7 @@ fn try_undo(folder: DataFolder, step: Step, edit files: Files, may_set_aside: Bo
     files[kept.name] = RecordFile { ..older, origin: newer?.origin else older.origin }
   }
 
-  changed.map(kept => Loss.differs(Difference { file: kept.name }))
+  changed.map(kept => Loss { first: Difference { file: kept.name } })
 }
 
 fn would_lose(step: Step, loss: Loss) -> Refusal {

@@ -237,7 +237,8 @@ pub fn undone(step: [Plain], after: Model) -> Model? {
 
 const tag = "#"  // A field that no step names, which holds the position that its row began at.
 
-// Undoes a step without the rows that don't fit. Also returns their files and positions, in order.
+// Undoes a step without the rows that don't fit. If that loses anything, it also returns their
+// files and positions in order, with those of the rows whose moved values had nowhere to go.
 pub fn salvaged(step: [Plain], after: Model) -> (Model, List<(File, Int)>) {
   var model = copy after, left_out = List<(File, Int)>()
   for _, edit rows in model {
@@ -255,9 +256,11 @@ pub fn salvaged(step: [Plain], after: Model) -> (Model, List<(File, Int)>) {
         fitting[file].push(row)
         if undone([change], fitting) is not none { continue }
         _ = fitting[file].pop()
-        left_out.push((file, row[tag].to_int() else panic("it was tagged")))
+        left_out.push_unique((file, position_of(row)))
       }
     }
+
+    for row in stranded(change, fitting) { left_out.push_unique((first, position_of(row))) }
 
     model = undone([change], fitting) else panic("each row fits")
   }
@@ -266,7 +269,20 @@ pub fn salvaged(step: [Plain], after: Model) -> (Model, List<(File, Int)>) {
     for edit row in rows { row.swap_remove(tag) }
   }
 
+  if applied(step, model) == after { return (model, []) }
   (model, left_out.sorted_by(((file, position)) => (Int(file), position)))
+}
+
+fn position_of(row: Row) -> Int { row[tag].to_int() else panic("it was tagged") }
+
+fn stranded(change: Plain, model: Model) -> List<Row> {
+  :move(file, first, second, keys) = change else return []
+  (model.get(file.other()) else []).filter(row => {
+    has_any(row, names_of([first, second]))
+      and not (model.get(file) else []).any(
+        owner => owner.get(keys.key.name) == row[keys.to_key.name]
+      )
+  })
 }
 
 // A row's position counts around its file, so any number names one.

@@ -10,7 +10,7 @@ pub data Move { fields: List<Text>, from: Side, to: Side }
 
 // The fields that were taken from one record, after its key. They're kept as a line of JSON, which
 // is far smaller than a Record.
-type Parcel = waiting(Text) | delivered
+type Parcel = waiting(from_line: Int, json: Text) | delivered
 
 // By the canonical JSON of their keys, in the order of the records that they came from.
 type Parcels = Map<Text, Parcel>
@@ -25,7 +25,7 @@ pub fn Move.apply(self, edit files: Files, edit sieve: Sieve) {
   @deliver(edit files, edit sieve, @to, edit parcels)
   var added = ""
   for _, parcel in parcels {
-    if parcel is :waiting(line) { added.add("{line}\n") }
+    if parcel is :waiting(_, json) { added.add("{json}\n") }
   }
 
   if parcels.is_empty() { return }
@@ -38,7 +38,7 @@ pub fn Move.apply(self, edit files: Files, edit sieve: Sieve) {
 }
 
 // Also removes the records and the file that `apply` would have had to make. Fields that have no
-// record to go back to are dropped, which the caller finds out by applying the move again.
+// record to go back to are dropped, and the sieve is told whose they were.
 pub fn Move.undo(self, edit files: Files, edit sieve: Sieve) {
   claim every name: Text {
     name == @from.file or name == @to.file or files.get(name) == (old files).get(name)
@@ -46,6 +46,10 @@ pub fn Move.undo(self, edit files: Files, edit sieve: Sieve) {
 
   var parcels = @collect(edit files, edit sieve, @to, @from, emptied: :remove)
   @deliver(edit files, edit sieve, @from, edit parcels)
+  for _, parcel in parcels {
+    if parcel is :waiting(line, _) { sieve.strand(@to.file, line) }
+  }
+
   if not parcels.is_empty() and files[@to.file].record_count() == 0 { files.swap_remove(@to.file) }
 }
 
@@ -60,19 +64,19 @@ fn Move.collect(
   emptied: Fate,
 ) -> Parcels {
   var parcels = Parcels()
-  sieve.rewrite(edit files, source.file, record => {
+  sieve.rewrite(edit files, source.file, (record, line) => {
     if not @fields.any(field => record.has(field)) { return :keep }
     key = key_of(record, source) else fail Misfit.no_key(source.key)
     if parcels.has(key) { fail Misfit.repeated_key(source.key) }
 
-    var taken = Map.of_pairs([(target.key, record[source.key])]), line = ""
+    var taken = Map.of_pairs([(target.key, record[source.key])]), json = ""
     for field in @fields {
       taken[field] = record.get(field) else continue
       edits.remove(edit record, field)
     }
 
-    records.write(taken, edit line)
-    parcels[key] = :waiting(line)
+    records.write(taken, edit json)
+    parcels[key] = :waiting(line, json)
     if record.size == 1 { emptied } else { :keep }
   })
 
@@ -80,12 +84,12 @@ fn Move.collect(
 }
 
 fn Move.deliver(self, edit files: Files, edit sieve: Sieve, target: Side, edit parcels: Parcels) {
-  sieve.rewrite(edit files, target.file, record => {
+  sieve.rewrite(edit files, target.file, (record, _) => {
     if @fields.first_where(field => record.has(field)) is some(field) { fail Misfit.taken(field) }
     key = key_of(record, target) else return :keep
     edit parcel = parcels.get(key) else return :keep
-    :waiting(line) = replace(edit parcel, :delivered) else fail Misfit.repeated_key(target.key)
-    taken = records.parse(line) catch _ { panic("`collect` wrote this record") }
+    :waiting(_, json) = replace(edit parcel, :delivered) else fail Misfit.repeated_key(target.key)
+    taken = records.parse(json) catch _ { panic("`collect` wrote this record") }
     for field in @fields { record[field] = taken.get(field) else continue }
     :keep
   })

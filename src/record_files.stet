@@ -18,6 +18,13 @@ pub data BadRecord { file: Text, line: Int, reason: Text }
 
 pub fn BadRecord.place(self) -> Text { "{@file} line {@line}" }
 
+// A line of a file, by the number that it has on the disk.
+pub data LineId { file: Text, line: Int }
+
+pub LineId is Ordered
+
+pub fn LineId.place(self) -> Text { "{@file} line {@line}" }
+
 pub type Fate = keep | remove
 
 pub fn RecordFile.new(take contents: List<u8>, origin: Str) -> RecordFile {
@@ -32,17 +39,20 @@ pub type BadLines = refuse | leave_out
 pub type Sieve {
   bad_lines: BadLines,
   gone: Map<Text, Set<Int>> = Map(),
-  pub readonly left_out: List<BadRecord> = [],
+  pub readonly left_out: List<LineId> = [],
+  pub readonly stranded: List<LineId> = [],  // those with a moved value that no record took back
 }
 
 pub fn Sieve.new(bad_lines: BadLines = :refuse) -> Sieve { Sieve { bad_lines } }
 
-// Passes each record of a file to `change`. Blank lines stay.
+pub fn Sieve.strand(edit self, file: Str, line: Int) { @stranded.push(LineId { file, line }) }
+
+// Passes each record of a file to `change`, with its line's number. Blank lines stay.
 pub fn Sieve.rewrite(
   edit self,
   edit files: Files,
   name: Str,
-  change: fn(edit Record) -> Fate fails Misfit,
+  change: fn(edit Record, Int) -> Fate fails Misfit,
 ) {
   claim every other: Text { other == name or files.get(other) == (old files).get(other) }
 
@@ -57,10 +67,9 @@ pub fn Sieve.rewrite(
   for bytes in file.contents.trim_end().split('\n') {
     line += 1
     while gone.has(line) { line += 1 }
-    fate = rewrite_line(bytes, edit out, change) catch e {
-      bad = BadRecord { file: name, line, reason: e.reason }
-      if @bad_lines == :refuse { fail bad }
-      @left_out.push(bad)
+    fate = rewrite_line(bytes, edit out, record => change(edit record, line)) catch e {
+      if @bad_lines == :refuse { fail BadRecord { file: name, line, reason: e.reason } }
+      @left_out.push(LineId { file: name, line })
       Fate.remove
     }
 

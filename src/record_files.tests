@@ -4,7 +4,7 @@ fn file_of(text: [u8]) -> Files { Map.of_pairs([("a", RecordFile(copy text, "a")
 
 fn marked(text: [u8]) -> Text {
   var files = file_of(text), sieve = Sieve()
-  sieve.rewrite(edit files, "a", record => {
+  sieve.rewrite(edit files, "a", (record, _) => {
     edits.Edit.add("z", :other("0")).apply(edit record)
     if record.has("gone") { :remove } else { :keep }
   })

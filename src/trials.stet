@@ -2,7 +2,7 @@
 // carrying a copy of them back.
 import ./edits { Matching }
 import ./record_files {
-  BadLines, BadRecord, Difference, Files, Sieve, first_difference, hold_the_same,
+  BadLines, BadRecord, Difference, Files, LineId, Sieve, first_difference, hold_the_same,
 }
 import ./steps { Step }
 
@@ -23,19 +23,12 @@ pub fn advance(step: Step, edit files: Files) -> Difference? {
 }
 
 // What undoing a step loses.
-pub type Loss =
-  | left_out(LeftOut)
-  | differs(Difference)  // the first place that applying the step again wouldn't restore
-
-// Ordered by file, and then by line.
-pub type LeftOut = List<BadRecord> where it.size > 0
-
-pub fn Loss.place(self) -> Text {
-  match self {
-    :left_out(lines) => lines[0].place()
-    :differs(difference) => difference.place()
-  }
+pub data Loss {
+  first: Difference,
+  left_out: List<LineId> = [],  // whole or in part, ordered by file and then by line
 }
+
+pub fn Loss.place(self) -> Text { @first.place() }
 
 // Undoes a step.
 pub fn retreat(
@@ -45,28 +38,39 @@ pub fn retreat(
   bad_lines: BadLines = :refuse,
 ) -> Loss? {
   claim if succeeds {
-    undone(step, old files, matching, bad_lines) returns before and identical(files, before.files)
+    undone(step, old files, matching, bad_lines) returns back
+      and identical(files, back.files)
+      and identical(result, back.loss(step, old files))
   }
 
-  // Each line that was left out is reported. With none, the loss is judged by applying the step.
-  claim if succeeds {
-    undone(step, old files, matching, bad_lines) returns before
-      and if before.left_out.is_empty() {
-        (result is none) == (applied(step, files) returns again and hold_the_same(old files, again))
-      } else {
-        result is some(:left_out(lines)) and is_permutation(lines, before.left_out)
-      }
+  back = undone(step, files, matching, bad_lines)
+  loss = back.loss(step, files)
+  files = back.files
+  loss
+}
+
+// Returns what was lost of the `newer` files in undoing the step.
+pub fn Undone.loss(self, step: Step, newer: Files) -> Loss? {
+  claim (result is none)
+    == (@left_out.is_empty()
+      and applied(step, @files) returns again
+      and hold_the_same(newer, again))
+
+  claim if result is some(loss) { @is_reported_in(loss) }
+
+  first = match @left_out.min() {
+    some(bad) => Difference { file: bad.file, line: bad.line }
+    none => try (first_difference(newer, applied(step, @files)) catch e { some(unreadable(e)) })
   }
 
-  after = copy files
-  Undone { files: older, left_out } = undone(step, after, matching, bad_lines)
-  files = older
-  if not left_out.is_empty() {
-    return :left_out(left_out.sorted_by(bad => (bad.file[..], bad.line)))
-  }
+  Loss { first, left_out: Set.of(@left_out + @stranded).keys().sorted() }
+}
 
-  returned = applied(step, files) catch e { return :differs(unreadable(e)) }
-  :differs(try first_difference(after, returned))
+// The loss lists just the lines that were left out, and those whose moved values were.
+pub spec fn Undone.is_reported_in(self, loss: Loss) -> Bool {
+  every line: LineId {
+    loss.left_out.has(line) == (@left_out.has(line) or @stranded.has(line))
+  }
 }
 
 // If the way back refuses a record, there's no way back.
@@ -83,7 +87,7 @@ pub fn applied(step: Step, take files: Files) -> Files {
   var sieve = Sieve()
   for change in step.changes {
     match change {
-      :edits(file, list) => sieve.rewrite(edit files, file, record => {
+      :edits(file, list) => sieve.rewrite(edit files, file, (record, _) => {
         for each in list { each.apply(edit record) }
         :keep
       })
@@ -94,7 +98,7 @@ pub fn applied(step: Step, take files: Files) -> Files {
   files
 }
 
-pub data Undone { files: Files, left_out: List<BadRecord> }
+pub data Undone { files: Files, left_out: List<LineId>, stranded: List<LineId> }
 
 pub fn undone(
   step: Step,
@@ -111,7 +115,7 @@ pub fn undone(
   var sieve = Sieve(bad_lines)
   for change in reverse step.changes {
     match change {
-      :edits(file, list) => sieve.rewrite(edit files, file, record => {
+      :edits(file, list) => sieve.rewrite(edit files, file, (record, _) => {
         for each in reverse list { each.undo(edit record, matching) }
         :keep
       })
@@ -119,5 +123,5 @@ pub fn undone(
     }
   }
 
-  Undone { files, left_out: sieve.left_out }
+  Undone { files, left_out: sieve.left_out, stranded: sieve.stranded }
 }

@@ -128,8 +128,8 @@ fn expect_retreat(changes: [Plain], newer: Model, spelling: Spelling) {
 }
 
 fn places_left_out(step: Step, edit files: Files) -> List<Text> {
-  some(:left_out(lines)) = retreat(step, edit files, bad_lines: :leave_out) else return []
-  lines.map(line => line.place())
+  loss = retreat(step, edit files, bad_lines: :leave_out) else return []
+  loss.left_out.map(line => line.place())
 }
 
 fn expect_salvage(changes: [Plain], newer: Model, spelling: Spelling) {
@@ -150,4 +150,20 @@ test "lines keep their numbers, whatever an earlier change removed or left out" 
   expect places_left_out(step, edit files).join(", ")
     == "a line 2, a line 3, a line 4, b line 2, b line 3, b line 4"
   expect files == files_of([("a", `{"id":1,"x":5} {"id":2}`), ("b", `{"w":"p"}`)])
+}
+
+test "a line whose moved value has no record to go back to is listed, and the rest of it stays" {
+  var files = files_of([
+    ("a", `{"id":1} torn`),
+    ("b", `{"id":1,"x":5} {"id":2,"x":6} {"id":3,"x":7,"y":8,"z":9}`),
+  ])
+  step = step_of([move, move.replace(`"x"`, `"y"`)].join(","))
+  expect places_left_out(step, edit files) == ["a line 2", "b line 2", "b line 3"]
+  expect files == files_of([("a", `{"id":1,"x":5}`), ("b", `{"id":3,"z":9}`)])
+}
+
+test "a loss is named after a torn line, and not after the value that it strands" {
+  var files = files_of([("c", "torn"), ("b", `{"id":1,"x":5}`)])
+  loss = retreat(step_of(move.replace(`"a"`, `"c"`)), edit files, bad_lines: :leave_out)
+  expect loss?.place() == "c line 1"
 }
