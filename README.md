@@ -61,6 +61,8 @@ one after carries on. `status` lists those folders as `written late:` until you 
 ## The steps file
 
 See example/steps.json. Steps are numbered from 2, and each has an `about` and a list of `changes`.
+It may have `"keys": {"people.jsonl": "id"}`, which gives the field that identifies the records of a file
+that it names, as that field is named after the step.
 Each change has an `op`, the name of a `file`, and these:
 
 | op | Members | What it does to each record | Reversible |

@@ -11,6 +11,7 @@
     {
       "version": 3,
       "about": "forget fax numbers",
+      "keys": {"people.jsonl": "id"},
       "changes": [
         {"op": "drop", "file": "people.jsonl", "field": "fax"},
         {"op": "default", "file": "people.jsonl", "field": "language", "value": "en"}

@@ -16,3 +16,9 @@ pub fn steps_text(changes: [Str]) -> Text {
 
   "\{\"steps\":[{steps.join(",")}]}"
 }
+
+// Gives one step of such a file these `keys`.
+pub fn with_keys(steps: Str, version: Int, keys: Str) -> Text {
+  start = "\"version\":{version},"
+  steps.replace(start, "{start}\"keys\":{keys},")
+}

@@ -17,6 +17,7 @@ pub data Step {
   about: Text,
   changes: List<Change>,
   fingerprint: Text,  // a hash of the changes, to notice if they're edited after they were applied
+  keys: Map<Text, Text> = Map(),  // by file, the field that identifies its records after the step
 }
 
 pub fn Step.outlook(self) -> Outlook {
@@ -83,7 +84,7 @@ pub fn parse(source: [u8]) -> List<Step> {
 }
 
 fn parse_step(node: Node, version: Version) -> Step {
-  node.deny_unknown_names(["version", "about", "changes"])
+  node.deny_unknown_names(["version", "about", "changes", "keys"])
   if node.at("version").int() != version {
     fail node.at("version").error("must be {version}, since steps are numbered in order from 2")
   }
@@ -100,12 +101,25 @@ fn parse_step(node: Node, version: Version) -> Step {
     }
   }
 
-  Step {
+  var step = Step {
     version,
     about: node.at("about").text(),
     changes,
     fingerprint: codec.hex(sha256.sha256(json.normalize(node.at("changes").json()))),
   }
+
+  if node.get("keys") is some(keys) { step.keys = parse_keys(keys, step.file_names()) }
+  step
+}
+
+fn parse_keys(node: Node, files: [Text]) -> Map<Text, Text> {
+  var keys = Map<Text, Text>()
+  for member in node.entries() {
+    if not files.has(member.name) { fail member.value.error("isn't a file that the step names") }
+    keys[member.name] = member.value.text()
+  }
+
+  keys
 }
 
 table Operation | members: List<Text> {

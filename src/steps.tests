@@ -1,4 +1,4 @@
-import ./helpers { steps_text }
+import ./helpers { steps_text, with_keys }
 
 const rename = `{"op":"rename","file":"a","field":"x","to":"y"}`
 const default = `{"op":"default","file":"a","field":"x","value":null}`
@@ -59,6 +59,26 @@ test "a mistake in a change is named" {
     (`{"op":"move","file":"a","fields":["x"],"key":"id","to_file":"b","to_key":"x"}`, "fields"),
   )
   expect path_of_error(steps_text([change])) == "steps[0].changes[0].{member}"
+}
+
+test "keys may name any of a step's files, and aren't part of its fingerprint" {
+  step = parse(with_keys(steps_text(["{move},{drop}"]), 2, `{"a":"id","c":"of"}`))[0]
+  expect step.keys == Map.of_pairs([("a", "id"), ("c", "of")])
+  expect step.fingerprint == step_of([move, drop]).fingerprint
+}
+
+test "a mistake in the keys is named" {
+  (keys, path) = each(
+    ("null", "keys"),
+    (`"id"`, "keys"),
+    (`["a"]`, "keys"),
+    (`{"a":1}`, "keys.a"),
+    (`{"a":null}`, "keys.a"),
+    (`{"a":["id"]}`, "keys.a"),
+    (`{"a":"id","b":"id"}`, "keys.b"),
+  )
+  expect path_of_error(with_keys(steps_text([move, drop]), 2, keys)) == "steps[0].{path}"
+  expect parse(with_keys(steps_text([move]), 2, `{"a":"id","a":"y"}`)) fails _
 }
 
 test "a damaged steps file is read or refused" (position: u16, new_byte: u8) {
