@@ -4,7 +4,7 @@ import ./adoption
 import ./data_folder { DataFolder, Outline, Successor }
 import ./history { History, Receipt }
 import ./marker
-import ./record_files { BadLines, BadRecord, Difference, Files, RecordFile, hold_the_same }
+import ./record_files { BadLines, BadRecord, Difference, Files, RecordFile, Sieve, hold_the_same }
 import ./refusals { Refusal }
 import ./steps { Step, Version }
 import ./trials { Loss }
@@ -377,7 +377,7 @@ fn try_undo(folder: DataFolder, step: Step, edit files: Files, may_set_aside: Bo
 
   // Otherwise the step is undone in the way that the upgrade tried, and what's left out is a loss.
   claim if succeeds and receipt.kept is none {
-    trials.undone(step, old files, receipt.matching(), bad_lines(may_set_aside)) returns back
+    trials.undone(step, old files, receipt.matching(), Sieve(bad_lines(may_set_aside))) returns back
       and identical(files, back.files)
       and if result is some(loss) { back.is_reported_in(loss) } else { back.left_out.is_empty() }
   }

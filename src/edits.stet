@@ -85,20 +85,37 @@ fn Matching.matches(self, found: Value, default: Value) -> Bool {
   found == default or (self == :by_value and found.canonical() == default.canonical())
 }
 
+// Returns the value that a record has before the edit, where an undo can't work that out.
+pub fn Edit.former(self, record: Record) -> Value? {
+  match self {
+    :default(field, _) | :drop(field) => record.get(field)
+    :rename(_, _) | :split(_) | :add(_, _) => none
+  }
+}
+
 // Puts a record in the layout from before the edit. That may lose something, which the caller finds
-// out by applying the edit again.
-pub fn Edit.undo(self, edit record: Record, matching: Matching = :by_value) {
+// out by applying the edit again. Only a merge knows the `former` value.
+pub fn Edit.undo(self, edit record: Record, matching: Matching = :by_value, former: Value? = none) {
   claim every name: Text { @names(name) or record.get(name) == (old record).get(name) }
+
+  // A dropped value comes back, but never over a newer one.
+  claim if self is :drop(field) {
+    succeeds and record.get(field) == ((old record).get(field) else former)
+  }
+
+  // A field that a default didn't fill in stays.
+  claim if self is :default(_, _) and former is not none { succeeds and record == old record }
 
   match self {
     :rename(field, to) => rename(edit record, to, field)
     :split(split) => split.undo(edit record)
     :add(field, _) => remove(edit record, field)
-    :default(field, value) => if record.get(field) is some(found)
+    :default(field, value) => if former is none
+        and record.get(field) is some(found)
         and matching.matches(found, value) {
       remove(edit record, field)
     }
-    :drop(_) => {}
+    :drop(field) => if former is some(value) and not record.has(field) { record[field] = value }
   }
 }
 
@@ -110,6 +127,16 @@ pub fn is_undone_if_reversible(change: Edit, record: Record) -> Bool {
   change.apply(edit changed) catch _ { return true }
   change.undo(edit changed) catch _ { return change.outlook() != :reversible }
   change.outlook() != :reversible or changed == record
+}
+
+// With its former value, so can every edit.
+pub fn is_undone_with_former(change: Edit, record: Record, matching: Matching) -> Bool {
+  claim result
+
+  var changed = copy record
+  change.apply(edit changed) catch _ { return true }
+  change.undo(edit changed, matching, change.former(record)) catch _ { return false }
+  changed == record
 }
 
 pub fn remove(edit record: Record, field: Str) { record.retain((name, _) => name != field) }

@@ -8,6 +8,12 @@ pub data Side { file: Text, key: Text }
 
 pub data Move { fields: List<Text>, from: Side, to: Side }
 
+// What a merge knows of the file that a move went to, by today's lines.
+pub data Precedent {
+  had_file: Bool = false,       // whether it existed before the move
+  had_lines: Set<Int> = Set(),  // the records that did
+}
+
 // The fields that were taken from one record, after its key. They're kept as a line of JSON, which
 // is far smaller than a Record.
 type Parcel = waiting(from_line: Int, json: Text) | delivered
@@ -21,7 +27,7 @@ pub fn Move.apply(self, edit files: Files, edit sieve: Sieve) {
     name == @from.file or name == @to.file or files.get(name) == (old files).get(name)
   }
 
-  var parcels = @collect(edit files, edit sieve, @from, @to, emptied: :keep)
+  var parcels = @collect(edit files, edit sieve, @from, @to, emptied: _ => :keep)
   @deliver(edit files, edit sieve, @to, edit parcels)
   var added = ""
   for _, parcel in parcels {
@@ -39,29 +45,33 @@ pub fn Move.apply(self, edit files: Files, edit sieve: Sieve) {
 
 // Also removes the records and the file that `apply` would have had to make. Fields that have no
 // record to go back to are dropped, and the sieve is told whose they were.
-pub fn Move.undo(self, edit files: Files, edit sieve: Sieve) {
+pub fn Move.undo(self, edit files: Files, edit sieve: Sieve, precedent: Precedent = Precedent {}) {
   claim every name: Text {
     name == @from.file or name == @to.file or files.get(name) == (old files).get(name)
   }
 
-  var parcels = @collect(edit files, edit sieve, @to, @from, emptied: :remove)
+  var parcels = @collect(edit files, edit sieve, @to, @from, emptied: line => {
+    if precedent.had_lines.has(line) { :keep } else { :remove }
+  })
+
   @deliver(edit files, edit sieve, @from, edit parcels)
   for _, parcel in parcels {
     if parcel is :waiting(line, _) { sieve.strand(@to.file, line) }
   }
 
+  if precedent.had_file { return }
   if not parcels.is_empty() and files[@to.file].record_count() == 0 { files.swap_remove(@to.file) }
 }
 
-// Takes the fields out of the records of `source`. `emptied` is what becomes of a record that is
-// then left with just its key.
+// Takes the fields out of the records of `source`. `emptied` says, by its line, what becomes of a
+// record that is then left with just its key.
 fn Move.collect(
   self,
   edit files: Files,
   edit sieve: Sieve,
   source: Side,
   target: Side,
-  emptied: Fate,
+  emptied: fn(Int) -> Fate,
 ) -> Parcels {
   var parcels = Parcels()
   sieve.rewrite(edit files, source.file, (record, line) => {
@@ -77,7 +87,7 @@ fn Move.collect(
 
     records.write(taken, edit json)
     parcels[key] = :waiting(line, json)
-    if record.size == 1 { emptied } else { :keep }
+    if record.size == 1 { emptied(line) } else { :keep }
   })
 
   parcels

@@ -92,9 +92,9 @@ fn rewrite_line(bytes: [u8], edit out: Text, change: fn(edit Record) -> Fate fai
   :keep
 }
 
-data Line { number: Int, bytes: [u8] }
+pub data Line { number: Int, bytes: [u8] }
 
-fn RecordFile.record_lines(self) -> List<Line> {
+pub fn RecordFile.record_lines(self) -> List<Line> {
   claim result.map(line => line.bytes) == written_records(self)
 
   var lines = List<Line>(), number = 0

@@ -1,6 +1,7 @@
 // Carries records through a step, in either direction, and finds out whether that lost anything by
 // carrying a copy of them back.
 import ./edits { Matching }
+import ./memories { Memory }
 import ./record_files {
   BadLines, BadRecord, Difference, Files, LineId, Sieve, first_difference, hold_the_same,
 }
@@ -38,12 +39,12 @@ pub fn retreat(
   bad_lines: BadLines = :refuse,
 ) -> Loss? {
   claim if succeeds {
-    undone(step, old files, matching, bad_lines) returns back
+    undone(step, old files, matching, Sieve(bad_lines)) returns back
       and identical(files, back.files)
       and identical(result, back.loss(step, old files))
   }
 
-  back = undone(step, files, matching, bad_lines)
+  back = undone(step, files, matching, Sieve(bad_lines))
   loss = back.loss(step, files)
   files = back.files
   loss
@@ -104,7 +105,8 @@ pub fn undone(
   step: Step,
   take files: Files,
   matching: Matching = :by_value,
-  bad_lines: BadLines = :refuse,
+  take sieve: Sieve = Sieve(),
+  memory: Memory = Memory(),
 ) -> Undone {
   claim if succeeds {
     every name: Text {
@@ -112,14 +114,16 @@ pub fn undone(
     }
   }
 
-  var sieve = Sieve(bad_lines)
-  for change in reverse step.changes {
+  for index, change in reverse step.changes {
     match change {
-      :edits(file, list) => sieve.rewrite(edit files, file, (record, _) => {
-        for each in reverse list { each.undo(edit record, matching) }
+      :edits(file, list) => sieve.rewrite(edit files, file, (record, line) => {
+        for position, each in reverse list {
+          each.undo(edit record, matching, memory.former(index, position, line))
+        }
+
         :keep
       })
-      :move(move) => move.undo(edit files, edit sieve)
+      :move(move) => move.undo(edit files, edit sieve, memory.precedent(index))
     }
   }
 

@@ -102,6 +102,10 @@ test "a step and its undo do what the model does, and each says whether it lost 
     expect model_from(files) == expected
     expect (loss is none) == (model.undone(changes, expected) == start)
     expect loss is none or step.outlook() != :reversible
+    if model.undone(changes, expected) is not none {
+      expect model_from(undone_from_memory(step, files_from(start, spelling))) == start
+    }
+
     if loss is none {
       expect retreat(step, edit files) is none
       expect model_from(files) == start
@@ -113,6 +117,25 @@ test "a step and its undo do what the model does, and each says whether it lost 
       expect_salvage(changes, expected, spelling)
     }
   }
+}
+
+// Applies a step, and undoes it with every record matched to itself.
+fn undone_from_memory(step: Step, before: Files) -> Files {
+  same = Map.of(List.filled_by(20, line => line), line => (line, line))
+  memory = memories.recall(step, before, Map.of(step.file_names(), name => (copy name, copy same)))
+  undone(step, applied(step, before), memory: memory).files
+}
+
+test "a memory restores what a step lost" {
+  (changes, b) = each(
+    (drop, ""),
+    ("{drop},{add}", ""),
+    ("{default},{drop},{default}", ""),
+    (move, ""),
+    (move, `{"id":2}`),
+  )
+  before = files_of([("a", `{"id":1,"x":0} {"id":2,"x":5} {"id":3}`), ("b", b)])
+  expect first_difference(before, undone_from_memory(step_of(changes), before)) is none
 }
 
 fn expect_retreat(changes: [Plain], newer: Model, spelling: Spelling) {
