@@ -76,7 +76,7 @@ fn Move.collect(
   var parcels = Parcels()
   sieve.rewrite(edit files, source.file, (record, line) => {
     if not @fields.any(field => record.has(field)) { return :keep }
-    key = key_of(record, source) else fail Misfit.no_key(source.key)
+    key = source.key_of(record) else fail Misfit.no_key(source.key)
     if parcels.has(key) { fail Misfit.repeated_key(source.key) }
 
     var taken = Map.of_pairs([(target.key, record[source.key])]), json = ""
@@ -96,7 +96,7 @@ fn Move.collect(
 fn Move.deliver(self, edit files: Files, edit sieve: Sieve, target: Side, edit parcels: Parcels) {
   sieve.rewrite(edit files, target.file, (record, _) => {
     if @fields.first_where(field => record.has(field)) is some(field) { fail Misfit.taken(field) }
-    key = key_of(record, target) else return :keep
+    key = target.key_of(record) else return :keep
     edit parcel = parcels.get(key) else return :keep
     :waiting(_, json) = replace(edit parcel, :delivered) else fail Misfit.repeated_key(target.key)
     taken = records.parse(json) catch _ { panic("`collect` wrote this record") }
@@ -106,8 +106,8 @@ fn Move.deliver(self, edit files: Files, edit sieve: Sieve, target: Side, edit p
 }
 
 // Returns none if the key is missing or null.
-fn key_of(record: Record, side: Side) -> Text? {
-  value = try record.get(side.key)
+pub fn Side.key_of(self, record: Record) -> Text? {
+  value = try record.get(@key)
   if value.is_null() { return none }
   value.canonical()
 }

@@ -114,6 +114,10 @@ fn canonical(line: [u8]) -> List<u8> {
   (json.normalize(line) catch _ { return copy line }).into_bytes()
 }
 
+pub fn Line.is_same_as(self, other: Line) -> Bool {
+  @bytes == other.bytes or canonical(@bytes) == canonical(other.bytes)
+}
+
 // A hash of the records, which ignores their spacing and the order of their fields.
 pub fn RecordFile.digest(self) -> Text {
   var hash = Sha256.new()
@@ -176,8 +180,7 @@ fn compare(name: Str, expected: RecordFile, actual: RecordFile) -> Difference? {
   if expected.contents == actual.contents { return none }
   (ours, theirs) = (expected.record_lines(), actual.record_lines())
   for index, line in ours {
-    is_same = theirs.get(index) is some(their)
-      and (line.bytes == their.bytes or canonical(line.bytes) == canonical(their.bytes))
+    is_same = theirs.get(index) is some(their) and line.is_same_as(their)
     if not is_same { return Difference { file: name, line: line.number } }
   }
 
