@@ -23,7 +23,7 @@ run. Of the records that repeat a `move`'s key, the first stays. Each line is li
 committed, as `left out: FILE line N`, by its number in the set-aside copy. So is a line whose moved value
 has no record to go back to, though its other fields stay.
 
-Before either changes anything, it works out whether the folder's owners and permissions allow the
+Before an upgrade or a rollback changes anything, it works out whether the folder's owners and permissions allow the
 whole run. If they don't, it exits with 5, and names the file and the cause. So does its dry run, even on
 a read-only copy. To know the user's rights, the program reads /proc/self/status and
 /proc/sys/fs/protected_hardlinks. Without them, it assumes that only root is privileged, and that hard
@@ -32,12 +32,36 @@ links are protected.
 | Exit code | Meaning |
 |-|-|
 | 1 | A record doesn't fit a step, a move might give a value new readers, or a rollback would lose something |
-| 2 | The command line or the steps file is wrong |
+| 2 | The command line or the steps file is wrong, or a merge has no key for a file |
 | 3 | The folder is newer than any step |
 | 4 | Another program is using the folder |
 | 5 | The folder is damaged, or can't be read or written |
 | 101 | The output couldn't be written, or the program has a bug. `status` says how far it got |
 | 141 | The output was a pipe that closed. That interrupts the run, as a kill does |
+
+## Merging
+
+`rollback --merge` carries newer records back through a step that kept files, and restores what the step
+discarded. It only affects such a step if one of its files has changed since.
+
+Today's records, as carried back through any later steps, are matched with the step's original result. A
+changed file is matched by the field that the step's `keys` give, which can be added or edited at any
+time. Keys compare as a `move`'s do. An unchanged file needs no key, and matches record for record. The
+records then go back in today's order, change by change, as for a step that lost nothing, except that:
+
+- A `drop` gives a matched record its old value, unless it has that field today.
+- A `default` leaves the field in a matched record that had it before.
+- A `move` doesn't remove a matched record, or a file, that existed before it.
+
+So deleted records stay deleted, and new ones get nothing from the kept files. Those are then set aside,
+byte for byte, as `set-aside/kept-N.K`. Each changed file gets a line such as
+`merged: people.jsonl: 1 added, 1 changed, 1 deleted`, in a dry run too. The counts ignore order,
+unreadable lines and lines that are left out for their key.
+
+A merge is refused, with exit code 1, if a line can't be read or undone, if its key is missing, null or
+repeated, or if applying the step again wouldn't give today's records. With `--set-aside` too, it leaves
+out and lists such lines, keeping the first of a repeated key, merges the rest, and sets the newer files
+aside as well. A key that's missing, null or repeated in the step's original result is always refused.
 
 ## The folder
 
@@ -45,7 +69,7 @@ links are protected.
     versions/4/files/             the record files, and whatever else the application has
     versions/4/history.json       the steps that were applied
     versions/4/kept/2/            version 2's files, if step 3 lost something
-    versions/4/set-aside/         newer files that a rollback couldn't carry back
+    versions/4/set-aside/         newer files that a rollback couldn't carry back, and merged kept files
     versions/3-seen.json          what a commit saw of version 3, until it has had its last look
     versions/3-written-late.1/    version 3, if an application wrote to it as it was replaced
 
@@ -91,6 +115,8 @@ The files that the steps name are held in memory, at about five times their size
 
 ## Limits
 
+- A merge knows a record only by its key. A changed key counts as a deletion and an addition, so that
+  record gets no old values. A reused key counts as the same record, which gets the old one's values.
 - A number's spelling isn't information, so a rollback may give back 1.1 where the application has
   written 1.10.
 - The program reads no links outside the folder. So `init` accepts, and breaks, an absolute link that

@@ -2,8 +2,10 @@
 import io
 import ./adoption
 import ./data_folder { DataFolder, Outline, Successor }
-import ./history { History, Receipt }
+import ./history { History, KeptFile, Receipt }
 import ./marker
+import ./merges { BadKey, Original, Tally }
+import ./moves { Side }
 import ./record_files { BadLines, BadRecord, Difference, Files, RecordFile, Sieve, hold_the_same }
 import ./refusals { Refusal }
 import ./steps { Step, Version }
@@ -239,7 +241,23 @@ fn would_expose(step: Step, from: Str, to: Str) -> Refusal {
   Refusal(:records, "{problem}. Give {to} the owner, group, mode and ACL of {from} first")
 }
 
-pub fn rollback(request: Request, target: Version, may_set_aside: Bool) {
+// What a rollback may do about records that were written since the upgrade.
+pub data Ways { may_merge: Bool, may_set_aside: Bool }
+
+fn Ways.bad_lines(self) -> BadLines {
+  if @may_set_aside { :leave_out } else { :refuse }
+}
+
+// How undoing a step went. `loss` is what it lost of what was written since.
+data Undo { loss: Loss?, merged: List<Tally> = [] }
+
+fn Undo.is_merge(self) -> Bool { not @merged.is_empty() }
+
+fn Undo.list_merged(self) {
+  for tally in @merged { say("merged: {tally.text()}") }
+}
+
+pub fn rollback(request: Request, target: Version, ways: Ways) {
   claim if request.is_dry_run {
     DataFolder.commit never called
       and DataFolder.sweep never called
@@ -268,11 +286,11 @@ pub fn rollback(request: Request, target: Version, may_set_aside: Bool) {
 
   route = request.known[target - 1..folder.version - 1].reversed()
   is_rehearsed = request.is_dry_run or route.size != 1
-  if is_rehearsed { rehearse_rollback(folder, route, may_set_aside) }
+  if is_rehearsed { rehearse_rollback(folder, route, ways, request.is_dry_run) }
   if request.is_dry_run { return }
 
   for step in route {
-    commit_undo(edit folder, step, may_set_aside, is_rehearsed)
+    commit_undo(edit folder, step, ways, is_rehearsed)
     say("committed {position(folder.version, request.known)}")
   }
 
@@ -280,31 +298,38 @@ pub fn rollback(request: Request, target: Version, may_set_aside: Bool) {
   list_set_aside(folder)
 }
 
-fn rehearse_rollback(folder: DataFolder, route: [Step], may_set_aside: Bool) {
+fn rehearse_rollback(folder: DataFolder, route: [Step], ways: Ways, is_dry_run: Bool) {
   var files = folder.read(steps.file_names(route)), commits = List<Outline>()
   for step in route {
     newer = origins(step, files)
-    loss = try_undo(folder, step, edit files, may_set_aside)
-    commits.push(outline_undo(step, newer, files, loss))
-    outcome = match loss {
+    undo = try_undo(folder, step, edit files, ways)
+    commits.push(outline_undo(step, newer, files, undo))
+    outcome = match undo.loss {
       none => "loses nothing"
-      some(lost) if may_set_aside =>
+      some(lost) if ways.may_set_aside =>
         "can't carry {lost.place()} back, so it sets the newer files aside"
       some(lost) => fail would_lose(step, lost)
     }
 
     say("tried undoing {title(step)}: {outcome}")
+    if is_dry_run { undo.list_merged() }
   }
 
   folder.foresee(commits)
 }
 
-fn commit_undo(edit folder: DataFolder, step: Step, may_set_aside: Bool, is_rehearsed: Bool) {
+fn commit_undo(edit folder: DataFolder, step: Step, ways: Ways, is_rehearsed: Bool) {
   require step.version == folder.version
 
   // Newer files are only replaced if that loses nothing, or if the user has them set aside.
   claim before DataFolder.commit(_, next, _) {
-    try_undo returned none or (may_set_aside and next.keeps_replaced)
+    last try_undo returned undo
+      and (undo.loss is none or (ways.may_set_aside and next.keeps_replaced))
+  }
+
+  // Kept files that are merged, and so not restored whole, are set aside.
+  claim before DataFolder.commit(_, next, _) {
+    last try_undo returned undo and next.is_merge == undo.is_merge()
   }
 
   // That's judged on the step's files as they are now, and what's committed is the undo's result.
@@ -323,51 +348,63 @@ fn commit_undo(edit folder: DataFolder, step: Step, may_set_aside: Bool, is_rehe
   survey = folder.survey()
   var files = folder.read(step.file_names())
   newer = origins(step, files)
-  loss = try_undo(folder, step, edit files, may_set_aside)
-  if loss is some(lost) and not may_set_aside { fail would_lose(step, lost) }
-  if not is_rehearsed { folder.foresee([outline_undo(step, newer, files, loss)]) }
+  undo = try_undo(folder, step, edit files, ways)
+  if undo.loss is some(lost) and not ways.may_set_aside { fail would_lose(step, lost) }
+  if not is_rehearsed { folder.foresee([outline_undo(step, newer, files, undo)]) }
   older = Successor {
     version: step.version - 1,
     history: History { receipts: copy folder.history.receipts[..step.version - 2] },
     replaced: step.file_names(),
     files,
-    keeps_replaced: loss is not none,
+    keeps_replaced: undo.loss is not none,
+    is_merge: undo.is_merge(),
     survey,
   }
 
-  folder.commit(older, () => if loss is some(lost) {
-    for line in lost.left_out { say("left out: {line.place()}") }
+  folder.commit(older, () => {
+    undo.list_merged()
+    for line in undo.loss?.left_out else [] { say("left out: {line.place()}") }
   })
 }
 
 // `newer` has the origins of the files from before the undo, which a loss sets aside.
-fn outline_undo(step: Step, newer: [Text], older: Files, loss: Loss?) -> Outline {
+fn outline_undo(step: Step, newer: [Text], older: Files, undo: Undo) -> Outline {
   var models = origins(step, older)
-  if loss is not none { models.extend(newer) }
-  Outline { version: step.version - 1, replaced: step.file_names(), models }
+  if undo.loss is not none { models.extend(newer) }
+  Outline {
+    version: step.version - 1,
+    replaced: step.file_names(),
+    models,
+    is_merge: undo.is_merge(),
+  }
 }
 
-fn bad_lines(may_set_aside: Bool) -> BadLines {
-  if may_set_aside { :leave_out } else { :refuse }
-}
-
-// Takes the files back to before the step. Returns what that loses of what was written since.
-fn try_undo(folder: DataFolder, step: Step, edit files: Files, may_set_aside: Bool) -> Loss? {
+// Takes the files back to before the step.
+fn try_undo(folder: DataFolder, step: Step, edit files: Files, ways: Ways) -> Undo {
   spec receipt = folder.history.receipts[step.version - 2]
 
-  // Restoring kept files loses nothing only if every one is still as the step left it.
-  claim if succeeds and receipt.kept is some(list) {
-    (result is none) == every kept in list { (old files).get(kept.name)?.digest() == kept.after }
+  // A step is merged just if the user asked, and it kept files, any of which has changed.
+  claim if succeeds {
+    result.is_merge()
+      == (ways.may_merge
+        and receipt.kept is some(list)
+        and any kept in list { (old files).get(kept.name)?.digest() != kept.after })
   }
 
-  claim if succeeds and receipt.kept is some(list) {
+  // Restoring kept files loses nothing only if every one is still as the step left it.
+  claim if succeeds and not result.is_merge() and receipt.kept is some(list) {
+    (result.loss is none)
+      == every kept in list { (old files).get(kept.name)?.digest() == kept.after }
+  }
+
+  claim if succeeds and not result.is_merge() and receipt.kept is some(list) {
     every name: Text {
       list.any(kept => kept.name == name) or files.get(name) == (old files).get(name)
     }
   }
 
   // Each gets back the records that it had, or is removed if it didn't exist.
-  claim if succeeds and receipt.kept is some(list) {
+  claim if succeeds and not result.is_merge() and receipt.kept is some(list) {
     every kept in list {
       any same in list {
         same.name == kept.name and files.get(kept.name)?.digest() == same.before
@@ -375,38 +412,97 @@ fn try_undo(folder: DataFolder, step: Step, edit files: Files, may_set_aside: Bo
     }
   }
 
-  // Otherwise the step is undone in the way that the upgrade tried, and what's left out is a loss.
-  claim if succeeds and receipt.kept is none {
-    trials.undone(step, old files, receipt.matching(), Sieve(bad_lines(may_set_aside))) returns back
-      and identical(files, back.files)
-      and if result is some(loss) { back.is_reported_in(loss) } else { back.left_out.is_empty() }
+  claim if succeeds and result.is_merge() {
+    every name: Text { step.names(name) or files.get(name) == (old files).get(name) }
   }
 
-  // It then takes applying the step again to give the newer files back.
-  claim if succeeds and receipt.kept is none and result is none {
+  // A step that kept nothing is undone in the way that was tried, and what's left out is a loss.
+  claim if succeeds and receipt.kept is none {
+    trials.undone(step, old files, receipt.matching(), Sieve(ways.bad_lines())) returns back
+      and identical(files, back.files)
+      and if result.loss is some(loss) {
+        back.is_reported_in(loss)
+      } else {
+        back.left_out.is_empty()
+      }
+  }
+
+  // That or a merge only loses nothing if applying the step again gives the newer files back.
+  claim if succeeds and (receipt.kept is none or result.is_merge()) and result.loss is none {
     trials.applied(step, files) returns again and hold_the_same(old files, again)
   }
 
   applied = folder.history.receipts[step.version - 2]
   kept_files = applied.kept else {
-    return trials.retreat(
-      step,
-      edit files,
-      applied.matching(),
-      bad_lines(may_set_aside),
-    ) catch bad {
+    loss = trials.retreat(step, edit files, applied.matching(), ways.bad_lines()) catch bad {
       fail misfit("undoing {title(step)}", bad)
     }
+
+    return Undo { loss }
   }
 
-  changed = kept_files.first_where(kept => history.digest_of(files, kept.name) != kept.after)
+  changed = kept_files.filter(kept => history.digest_of(files, kept.name) != kept.after)
+  if ways.may_merge and not changed.is_empty() {
+    keys = keys_of(step, changed)
+    original = read_original(folder, step, kept_files)
+    merge = merges.merge(
+      step,
+      original,
+      keys,
+      edit files,
+      applied.matching(),
+      ways.bad_lines(),
+    ) catch e {
+      fail match e {
+        BadRecord(bad) => misfit("undoing {title(step)}", bad)
+        BadKey(key) => would_mismatch(step, key.record)
+      }
+    }
+
+    return Undo { loss: merge.loss, merged: merge.tallies }
+  }
+
   for kept in kept_files {
     newer = files.swap_remove(kept.name)
     older = folder.read_kept(step.version - 1, kept) else continue
     files[kept.name] = RecordFile { ..older, origin: newer?.origin else older.origin }
   }
 
-  changed.map(kept => Loss { first: Difference { file: kept.name } })
+  Undo { loss: changed.first().map(kept => Loss { first: Difference { file: kept.name } }) }
+}
+
+// Returns the key of each of these files, in order of name.
+fn keys_of(step: Step, changed: [KeptFile]) -> List<Side> {
+  names: List<Text> = changed.map(kept => copy kept.name).sorted()
+  keyless = names.filter(name => not step.keys.has(name))
+  if not keyless.is_empty() {
+    problem = "{title(step)} can't be merged without a key for {keyless.join(", ")}"
+    fail Refusal(:request, "{problem}. Give one in its \"keys\"")
+  }
+
+  names.map(file => Side { file, key: step.keys[file] })
+}
+
+fn read_original(folder: DataFolder, step: Step, kept_files: [KeptFile]) -> Original {
+  // Today's records are matched with just what the upgrade committed.
+  claim if succeeds {
+    every kept in kept_files { result.after.get(kept.name)?.digest() == kept.after }
+  }
+
+  var before = Files()
+  for kept in kept_files {
+    before[kept.name] = folder.read_kept(step.version - 1, kept) else continue
+  }
+
+  damage = Refusal(:folder, "{title(step)} doesn't make of its kept files what the history says")
+  after = trials.applied(step, before) catch _ { fail damage }
+  if kept_files.any(kept => history.digest_of(after, kept.name) != kept.after) { fail damage }
+  Original { before, after }
+}
+
+fn would_mismatch(step: Step, bad: BadRecord) -> Refusal {
+  problem = "{title(step)} can't be merged by its key for {bad.file}"
+  Refusal(:records, "{problem}. At line {bad.line} of its original result, {bad.reason}")
 }
 
 fn would_lose(step: Step, loss: Loss) -> Refusal {

@@ -22,7 +22,7 @@ pub type Access = look | change
 
 const history_file = "history.json"
 const kept_shelf = "kept"        // The files from before each step that lost something.
-const aside_shelf = "set-aside"  // The files from before each rollback that lost something.
+const aside_shelf = "set-aside"  // What a rollback couldn't carry back, and what it merged with.
 
 pub type DataFolder {
   path: Path,
@@ -192,7 +192,8 @@ pub data Successor {
   replaced: List<Text>,
   files: Files,
   keeps_replaced: Bool,
-  survey: Survey,  // from before the replaced files were read
+  is_merge: Bool = false,  // if so, the files that were kept from it are set aside
+  survey: Survey,          // from before the replaced files were read
 }
 
 // Returns whether the next version, in which these files are replaced, shares what the selected one
@@ -214,8 +215,13 @@ fn inherits(next: Version, replaced: [Text], path: Str) -> Bool {
 }
 
 // What one commit will do, as far as permissions go. `models` are the origins of the record files
-// that it writes, keeps or sets aside.
-pub data Outline { version: Version, replaced: List<Text>, models: List<Text> }
+// that it writes, keeps or sets aside, apart from a merge's kept files.
+pub data Outline {
+  version: Version,
+  replaced: List<Text>,
+  models: List<Text>,
+  is_merge: Bool = false,
+}
 
 // Refuses a run that would make these commits and then sweep, if owners and permissions would stop
 // it at any point.
@@ -249,6 +255,12 @@ pub fn DataFolder.foresee(self, commits: [Outline]) {
 
   for commit in commits {
     for model in commit.models { forecast.check_rewrite(@locate(model), leftovers) }
+    if not commit.is_merge { continue }
+    kept = kept_folder(@version, commit.version)
+    forecast.check_carry(kept)
+    for name in commit.replaced {
+      if @top.exists("{kept}/{name}") { forecast.check_rewrite("{kept}/{name}", leftovers) }
+    }
   }
 }
 
@@ -313,13 +325,23 @@ fn DataFolder.build(self, next: Successor) {
 
   // An upgrade keeps the replaced files where a rollback looks, and a rollback sets them aside.
   claim if succeeds and next.keeps_replaced {
-    any DataFolder.shelve(_, _, shelf, label, names) returned _ {
-      names == next.replaced
+    any DataFolder.shelve(_, _, from, shelf, label, names) returned _ {
+      from == @locate("files")
+        and names == next.replaced
         and if next.version > @version {
           shelf == "kept" and label == "{@version}"
         } else {
           shelf == "set-aside"
         }
+    }
+  }
+
+  // A merge sets aside the kept files, which this version doesn't inherit.
+  claim if succeeds and next.is_merge {
+    any DataFolder.shelve(_, _, from, shelf, _, names) returned _ {
+      from == kept_folder(@version, next.version)
+        and shelf == "set-aside"
+        and names == next.replaced
     }
   }
 
@@ -335,12 +357,19 @@ fn DataFolder.build(self, next: Successor) {
     draft.add_file("files/{name}", file.contents, @locate(file.origin))
   }
 
-  if next.keeps_replaced and next.version > @version {
-    @shelve(edit draft, kept_shelf, "{@version}", next.replaced)
-  } else if next.keeps_replaced {
-    // The same version can be rolled back many times, so each gets a folder of its own.
-    label = marker.unused_name(@top, @locate(aside_shelf), "version-{@version}")
-    @shelve(edit draft, aside_shelf, label, next.replaced)
+  shelf = if next.version > @version { kept_shelf } else { aside_shelf }
+  if (next.keeps_replaced or next.is_merge) and not @top.exists(@locate(shelf)) {
+    draft.add_folder(shelf, @locate("files"))
+  }
+
+  if next.keeps_replaced {
+    label = if next.version > @version { "{@version}" } else { @aside_label("version-{@version}") }
+    @shelve(edit draft, @locate("files"), shelf, label, next.replaced)
+  }
+
+  if next.is_merge {
+    (kept, label) = (kept_folder(@version, next.version), @aside_label("kept-{next.version}"))
+    @shelve(edit draft, kept, aside_shelf, label, next.replaced)
   }
 
   if next.version > 1 {
@@ -348,6 +377,11 @@ fn DataFolder.build(self, next: Successor) {
   }
 
   draft.finish()
+}
+
+// The same version can be rolled back many times, so each gets a folder of its own.
+fn DataFolder.aside_label(self, stem: Str) -> Text {
+  marker.unused_name(@top, @locate(aside_shelf), stem)
 }
 
 // Returns the paths of the folders that rollbacks have set files aside in.
@@ -361,23 +395,21 @@ pub fn DataFolder.written_late_folders(self) -> List<Text> {
   late_writes.rescued_paths(@top).map(path => @top.name_of(path))
 }
 
-// Copies this version's files into the draft, in the new folder `shelf`/`label`.
-fn DataFolder.shelve(self, edit draft: Draft, shelf: Str, label: Str, names: [Text]) {
+// Copies files of the folder `from` into the draft, in the new folder `shelf`/`label`.
+fn DataFolder.shelve(self, edit draft: Draft, from: Str, shelf: Str, label: Str, names: [Text]) {
   claim if succeeds {
     every name in names {
-      Draft.add_copy(_, "{shelf}/{label}/{name}", @locate("files/{name}")) returned _
-        or io.Folder.stat(_, @locate("files/{name}")) returned none
+      Draft.add_copy(_, "{shelf}/{label}/{name}", "{from}/{name}") returned _
+        or io.Folder.stat(_, "{from}/{name}") returned none
     }
   }
 
   // Whoever can still write to the original, by another name or an open file, can't change these.
   claim file_details.make_hard_link_in never called
 
-  model = @locate("files")
-  if not @top.exists(@locate(shelf)) { draft.add_folder(shelf, model) }
-  draft.add_folder("{shelf}/{label}", model)
+  draft.add_folder("{shelf}/{label}", from)
   for name in names {
-    path = @locate("files/{name}")
+    path = "{from}/{name}"
     draft.add_copy("{shelf}/{label}/{name}", path, @top.stat(path) else continue)
   }
 }

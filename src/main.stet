@@ -1,7 +1,7 @@
 // The command line, and the exit codes.
 import cli
 import io
-import ./commands { Request }
+import ./commands { Request, Ways }
 import ./refusals { Reason, Refusal, Reported }
 import ./steps { Step, Version }
 
@@ -28,6 +28,7 @@ data Upgrade {
 data Rollback {
   to: Version,      // the version to go back to
   dry_run: Bool,    // only try undoing the steps on the records
+  merge: Bool,      // carry newer records back through a step that kept files
   set_aside: Bool,  // go back even if newer records can't, and keep their files
 }
 
@@ -51,11 +52,10 @@ fn run(options: Options) {
       commands.upgrade(options.request(folder, file, upgrade.dry_run), upgrade.to)
     }
     :rollback(folder, file, rollback) => {
-      commands.rollback(
-        options.request(folder, file, rollback.dry_run),
-        rollback.to,
-        rollback.set_aside,
-      )
+      commands.rollback(options.request(folder, file, rollback.dry_run), rollback.to, Ways {
+        may_merge: rollback.merge,
+        may_set_aside: rollback.set_aside,
+      })
     }
   }
 }

@@ -1419,3 +1419,102 @@ test "the example goes through a crash, a late write and a misspelled step" with
     ])
   })
 }
+
+test "the example's newer records are merged with its fax numbers" with scenarios {
+  keyless = example_steps.replace(`"keys": {"people.jsonl": "id"},`, "")
+  files: [(Str, [u8])] = [
+    ("d/people.jsonl", example_people),
+    ("steps.json", keyless),
+    ("keyed.json", example_steps),
+  ]
+  scenarios.run(main, autostart: false, files: files, () => {
+    expect_output("init d", ["at version 1"])
+    expect run_command("upgrade d steps.json").exit_code == 0
+    kept = contents("d/versions/4/kept/2/people.jsonl")
+    write_file(
+      "d/versions/4/files/people.jsonl",
+      [
+        `{"id":3,"given":"Hypatia","language":"en"}`,
+        `{"id":1,"given":"Ada","family":"King","language":"en"}`,
+        `{"id":4,"given":"Grace","family":"Hopper","language":"en"}`,
+        "",
+      ].join("\n"),
+    )
+    write_file(
+      "d/versions/4/files/contacts.jsonl",
+      [
+        `{"person":1,"email":"ada@example.org","verified":false}`,
+        `{"person":4,"email":"grace@example.org","verified":false}`,
+        "",
+      ].join("\n"),
+    )
+
+    tried = [
+      "at version 4 of 4, up to date",
+      "tried undoing step 4 (keep contacts apart): loses nothing",
+      "tried undoing step 3 (forget fax numbers): loses nothing",
+      "tried undoing step 2 (split names): loses nothing",
+    ]
+    merged = "merged: people.jsonl: 1 added, 1 changed, 1 deleted"
+    expect_output(
+      "rollback d steps.json --to 1 --merge",
+      tried[..2],
+      exit_code: 2,
+      stderr: "migrate: step 3 (forget fax numbers) can't be merged without a key for people.jsonl. Give one in its \"keys\"\n",
+    )
+    expect_output("rollback d keyed.json --to 1 --merge --dry-run", tried[..3] + [merged, tried[3]])
+    expect_output(
+      "rollback d keyed.json --to 1 --merge",
+      tried[..] + [
+        "committed version 3 of 4, 1 step remains",
+        merged,
+        "committed version 2 of 4, 2 steps remain",
+        "committed version 1 of 4, 3 steps remain",
+        "set aside: d/versions/1/set-aside/kept-2.1",
+      ],
+    )
+    expect names_in("d/current") == "people.jsonl"
+    expect contents("d/versions/1/set-aside/kept-2.1/people.jsonl") == kept
+    expect contents("d/current/people.jsonl")
+      == [
+        `{"id":3,"name":"Hypatia"}`,
+        `{"id":1,"name":"Ada King","mail":"ada@example.org","fax":"555 0101"}`,
+        `{"id":4,"name":"Grace Hopper","mail":"grace@example.org"}`,
+        "",
+      ].join("\n")
+
+    expect_output("upgrade d keyed.json --to 3", [
+      "at version 1 of 4, 3 steps remain",
+      "tried step 2 (split names) on 3 records: loses nothing",
+      "tried step 3 (forget fax numbers) on 3 records: can't be undone at people.jsonl line 2, so it keeps the previous files",
+      "committed version 2 of 4, 2 steps remain",
+      "committed version 3 of 4, 1 step remains",
+    ])
+    write_file(
+      "d/versions/3/files/people.jsonl",
+      [
+        `{"id":3,"given":"Hypatia","language":"el"}`,
+        `{"id":1,"given":"Ada","family":"King","language":"en","email":"ada@example.org"}`,
+        `{"id":1,"given":"Twin","language":"en"}`,
+        `{"id":4,"given":"Grace","family":"Hopper","language":"en","email":"grace@example.org"}`,
+        `{"id":5,"giv`,
+      ].join("\n"),
+    )
+    expect_output(
+      "rollback d keyed.json --to 2 --merge",
+      ["at version 3 of 4, 1 step remains"],
+      exit_code: 1,
+      stderr: "migrate: undoing step 3 (forget fax numbers) doesn't fit people.jsonl line 3: an earlier record has the same \"id\"\n",
+    )
+    expect_output("rollback d keyed.json --to 2 --merge --set-aside", [
+      "at version 3 of 4, 1 step remains",
+      "merged: people.jsonl: 0 added, 1 changed, 0 deleted",
+      "left out: people.jsonl line 3",
+      "left out: people.jsonl line 5",
+      "committed version 2 of 4, 2 steps remain",
+      "set aside: d/versions/2/set-aside/kept-2.1",
+      "set aside: d/versions/2/set-aside/kept-2.2",
+      "set aside: d/versions/2/set-aside/version-3.1",
+    ])
+  })
+}

@@ -35,10 +35,16 @@ pub fn merge(
     trials.applied(step, files) returns again and hold_the_same(old files, again)
   }
 
+  claim if succeeds {
+    every name: Text { step.names(name) or files.get(name) == (old files).get(name) }
+  }
+
+  claim if succeeds { result.tallies.size == changed.size }
+
   var matches = Map<Text, Matches>(), tallies = List<Tally>()
   var keyed = copy files, sieve = Sieve(bad_lines)
   for side in changed {
-    then = index_original(side, original.after)
+    then = index_original(side, copy original.after)
     now = index_by_key(side, edit keyed, edit sieve)
     matches[side.file] = match_by_key(then, now)
     tallies.push(tally(side.file, original.after, then, keyed, now))
@@ -48,7 +54,7 @@ pub fn merge(
     if not matches.has(name) { matches[name] = match_in_order(name, original.after, files) }
   }
 
-  memory = memories.recall(step, original.before, matches)
+  memory = memories.recall(step, copy original.before, matches)
   back = trials.undone(step, keyed, matching, sieve, memory)
   loss = back.loss(step, files)
   files = back.files
