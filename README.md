@@ -58,6 +58,9 @@ byte for byte, as `set-aside/kept-N.K`. Each changed file gets a line such as
 `merged: people.jsonl: 1 added, 1 changed, 1 deleted`, in a dry run too. The counts ignore order,
 unreadable lines and lines that are left out for their key.
 
+If the step moved a field and then dropped it, or a part of it, that field only goes back to the match of
+the record that it was moved from. If the move's own key now leads to another, it has no record to go back to.
+
 A merge is refused, with exit code 1, if a line can't be read or undone, if its key is missing, null or
 repeated, or if applying the step again wouldn't give today's records. With `--set-aside` too, it leaves
 out and lists such lines, keeping the first of a repeated key, merges the rest, and sets the newer files

@@ -111,3 +111,15 @@ test "a key that doesn't identify the original records is always refused" {
     bad_lines: each(BadLines.all),
   ) fails BadKey { .. }
 }
+
+test "a value that was moved and then dropped goes back only to its own record" {
+  changes = [
+    move.replace(`["x"]`, `["x","y"]`),
+    `{"op":"rename","file":"b","field":"x","to":"z"}`,
+    `{"op":"drop","file":"b","field":"z"}`,
+  ]
+  before = [("a", `{"id":1,"x":5,"y":7} {"id":2,"x":6,"y":8} {"id":3}`)]
+  today = [("a", `{"id":1} {"id":2} {"id":3}`), ("b", `{"id":1,"y":7} {"id":3,"y":8}`)]
+  expect merged(changes.map(change => change[..]), before, today, "b.y")
+    == [`{"id":1,"x":5,"y":7} {"id":2} {"id":3,"y":8}`, "b: 0 added, 1 changed, 0 deleted"]
+}

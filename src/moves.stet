@@ -12,26 +12,44 @@ pub data Move { fields: List<Text>, from: Side, to: Side }
 pub data Precedent {
   had_file: Bool = false,       // whether it existed before the move
   had_lines: Set<Int> = Set(),  // the records that did
+
+  // For each line and field that holds a kept value, the line that it came from, if that's there.
+  owners: Map<(Int, Text), Int?> = Map(),
+}
+
+// The lines that one record's fields left, and arrived at.
+pub data Trip { from: Int, to: Int }
+
+fn Precedent.allows(self, trip: Trip, field: Text) -> Bool {
+  owner = @owners.get((trip.from, copy field)) else return true
+  owner == trip.to
 }
 
 // The fields that were taken from one record, after its key. They're kept as a line of JSON, which
 // is far smaller than a Record.
-type Parcel = waiting(from_line: Int, json: Text) | delivered
+type Parcel = waiting(from_line: Int, json: Text) | delivered(Trip, is_whole: Bool)
 
 // By the canonical JSON of their keys, in the order of the records that they came from.
 type Parcels = Map<Text, Parcel>
 
 // Fields that no record is waiting for get a new one, at the end of the file.
-pub fn Move.apply(self, edit files: Files, edit sieve: Sieve) {
+pub fn Move.apply(self, edit files: Files, edit sieve: Sieve, note: fn(Trip)) {
   claim every name: Text {
     name == @from.file or name == @to.file or files.get(name) == (old files).get(name)
   }
 
   var parcels = @collect(edit files, edit sieve, @from, @to, emptied: _ => :keep)
-  @deliver(edit files, edit sieve, @to, edit parcels)
-  var added = ""
+  @deliver(edit files, edit sieve, @to, edit parcels, allows: (_, _) => true)
+  var added = "", last_line = files.get(@to.file)?.contents.count(byte => byte == '\n') else 0
   for _, parcel in parcels {
-    if parcel is :waiting(_, json) { added.add("{json}\n") }
+    match parcel {
+      :delivered(trip, _) => note(trip)
+      :waiting(line, json) => {
+        added.add("{json}\n")
+        last_line += 1
+        note(Trip { from: line, to: last_line })
+      }
+    }
   }
 
   if parcels.is_empty() { return }
@@ -54,9 +72,15 @@ pub fn Move.undo(self, edit files: Files, edit sieve: Sieve, precedent: Preceden
     if precedent.had_lines.has(line) { :keep } else { :remove }
   })
 
-  @deliver(edit files, edit sieve, @from, edit parcels)
+  @deliver(edit files, edit sieve, @from, edit parcels, allows: (trip, field) => {
+    precedent.allows(trip, field)
+  })
+
   for _, parcel in parcels {
-    if parcel is :waiting(line, _) { sieve.strand(@to.file, line) }
+    match parcel {
+      :waiting(line, _) => sieve.strand(@to.file, line)
+      :delivered(trip, is_whole) => if not is_whole { sieve.strand(@to.file, trip.from) }
+    }
   }
 
   if precedent.had_file { return }
@@ -93,14 +117,28 @@ fn Move.collect(
   parcels
 }
 
-fn Move.deliver(self, edit files: Files, edit sieve: Sieve, target: Side, edit parcels: Parcels) {
-  sieve.rewrite(edit files, target.file, (record, _) => {
+fn Move.deliver(
+  self,
+  edit files: Files,
+  edit sieve: Sieve,
+  target: Side,
+  edit parcels: Parcels,
+  allows: fn(Trip, Text) -> Bool,
+) {
+  sieve.rewrite(edit files, target.file, (record, line) => {
     if @fields.first_where(field => record.has(field)) is some(field) { fail Misfit.taken(field) }
     key = target.key_of(record) else return :keep
     edit parcel = parcels.get(key) else return :keep
-    :waiting(_, json) = replace(edit parcel, :delivered) else fail Misfit.repeated_key(target.key)
+    :waiting(from, json) = parcel else fail Misfit.repeated_key(target.key)
     taken = records.parse(json) catch _ { panic("`collect` wrote this record") }
-    for field in @fields { record[field] = taken.get(field) else continue }
+    trip = Trip { from, to: line }
+    var is_whole = true
+    for field in @fields {
+      value = taken.get(field) else continue
+      if allows(trip, field) { record[field] = value } else { is_whole = false }
+    }
+
+    parcel = :delivered(trip, is_whole)
     :keep
   })
 }

@@ -18,7 +18,7 @@ fn shown(files: Files) -> Text {
 
 fn moved(start: [(Str, Str)]) -> Text {
   var files = files_of(start), sieve = Sieve()
-  move_email().apply(edit files, edit sieve)
+  move_email().apply(edit files, edit sieve, _ => {})
   shown(files)
 }
 
@@ -38,7 +38,7 @@ test "fields join the record with the same key, or get a new one" {
 test "the file is only made if a record goes into it, and has its source's permissions" {
   expect moved([("a", `{"id":1}`)]) == `a: {"id":1}` and moved([]) == ""
   var files = files_of([("a", `{"id":1,"email":"x"}`)]), sieve = Sieve()
-  move_email().apply(edit files, edit sieve)
+  move_email().apply(edit files, edit sieve, _ => {})
   expect shown(files) == `a: {"id":1}; b: {"of":1,"email":"x"}` and files["b"].origin == "a"
 }
 
@@ -49,10 +49,14 @@ test "whatever byte the other file holds, a move refuses it or adds a whole line
   byte = u8(each(0..256))
   files["b"] = RecordFile([byte], "b")
   if [byte].trim().is_empty() {
-    move_email().apply(edit files, edit sieve)
+    move_email().apply(edit files, edit sieve, _ => {})
     expect files["b"].contents.utf8_lossy().trim_chars(json_space) == `{"of":1,"email":"x"}`
   } else {
-    expect move_email().apply(edit files, edit sieve) fails BadRecord { file: "b", line: 1, .. }
+    expect move_email().apply(edit files, edit sieve, _ => {}) fails BadRecord {
+      file: "b",
+      line: 1,
+      ..,
+    }
   }
 }
 

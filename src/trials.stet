@@ -92,7 +92,7 @@ pub fn applied(step: Step, take files: Files) -> Files {
         for each in list { each.apply(edit record) }
         :keep
       })
-      :move(move) => move.apply(edit files, edit sieve)
+      :move(move) => move.apply(edit files, edit sieve, _ => {})
     }
   }
 
