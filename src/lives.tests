@@ -1,6 +1,7 @@
 // Draws a folder's whole life: its steps, its first records, and then upgrades, rollbacks and the
 // application's writes. A plain model of the folder says what each of those should leave.
 import random { Rng }
+import ./merge_model { StepKeys }
 import ./model { Cells, File, Keys, Model, Name, Plain, Sample, Write }
 
 pub type Event =
@@ -8,33 +9,54 @@ pub type Event =
   | respell(File)  // the same records, with other spacing, spelling and order of fields
   | note(Text)     // a write to a file that no step names
   | upgrade(to: Int, is_dry_run: Bool)
-  | rollback(to: Int, is_dry_run: Bool, may_set_aside: Bool)
+  | rollback(to: Int, is_dry_run: Bool, may_set_aside: Bool, may_merge: Bool)
 
 // The step at index i leads to version i + 2.
-pub data Life { steps: List<List<Plain>>, start: Model, events: List<Event> }
+pub data Life {
+  steps: List<List<Plain>>,
+  start: Model,
+  events: List<Event>,
+  keys: List<StepKeys> = [],
+}
 
 // The files that a step names, from just before and just after it.
 pub data Kept { before: Model, after: Model }
 
 pub data Folder {
   files: Model,
+  keys: List<StepKeys> = [],  // for each step, if any rollback merges
   note: Text = "",
   version: Int = 1,
-  kept: Map<Int, Kept> = Map(),         // by the version that the files are from
-  set_aside: Map<Text, Model> = Map(),  // by the name of their folder
-  left_out: List<LeftOut> = [],         // by the latest event
-  missing: List<(Int, File)> = [],      // each step and file that the latest event warned of
+  kept: Map<Int, Kept> = Map(),          // by the version that the files are from
+  set_aside: Map<Text, Model> = Map(),   // by the name of their folder
+  left_out: List<LeftOut> = [],          // by the latest event
+  missing: List<(Int, File)> = [],       // each step and file that the latest event warned of
+  merged: Map<Int, List<Text>> = Map(),  // what the latest event printed, by the version it led to
 }
 
 // A row that a rollback to `version` left out, by its position in a file that was set aside.
 pub data LeftOut { version: Int, label: Text, file: File, position: Int }
 
 // What a step or its undo did, or what stopped it.
-pub type Outcome = lost_nothing | kept | carried_back | restored | set_aside | misfit | would_lose
+pub type Outcome =
+  | lost_nothing
+  | kept
+  | carried_back
+  | restored
+  | set_aside
+  | misfit
+  | would_lose
+  | merged
+  | merged_the_rest
+  | unmerged
+  | no_key
+  | bad_key
+
+const merge_outcomes: List<Outcome> = [:merged, :merged_the_rest, :unmerged, :no_key, :bad_key]
 
 // Returns the outcome for each step. A command that's stopped at any step changes nothing.
 pub fn Folder.live_through(edit self, event: Event, steps: [List<Plain>]) -> List<Outcome> {
-  (@left_out, @missing) = ([], [])
+  (@left_out, @missing, @merged) = ([], [], Map())
   var next = copy self, outcomes = List<Outcome>()
   match event {
     :write(write) => write.apply(edit next.files)
@@ -48,13 +70,14 @@ pub fn Folder.live_through(edit self, event: Event, steps: [List<Plain>]) -> Lis
       @missing = next.missing
       if is_dry_run { return [] }
     }
-    :rollback(to, is_dry_run, may_set_aside) => {
+    :rollback(to, is_dry_run, may_set_aside, may_merge) => {
       while next.version > to {
-        outcomes.push(next.retreat(steps[next.version - 2], may_set_aside) catch stop {
+        outcomes.push(next.retreat(steps[next.version - 2], may_set_aside, may_merge) catch stop {
           return [stop]
         })
       }
 
+      @merged = next.merged
       if is_dry_run { return [] }
     }
   }
@@ -82,7 +105,7 @@ fn Folder.advance(edit self, step: [Plain]) -> Outcome {
   :kept
 }
 
-fn Folder.retreat(edit self, step: [Plain], may_set_aside: Bool) -> Outcome {
+fn Folder.retreat(edit self, step: [Plain], may_set_aside: Bool, may_merge: Bool) -> Outcome {
   newer = copy @files
   var left_out = List<(File, Int)>()
   @version -= 1
@@ -90,6 +113,17 @@ fn Folder.retreat(edit self, step: [Plain], may_set_aside: Bool) -> Outcome {
     @files.retain((file, _) => not step.any(change => change.names(file)))
     for file, rows in kept.before { @files[file] = rows }
     if named_by(step, newer) == kept.after { return :restored }
+    if may_merge {
+      merge = merge_model.merged(step, @keys[@version - 1], kept.before, newer) catch e {
+        fail if e == :no_key { Outcome.no_key } else { Outcome.bad_key }
+      }
+
+      (@files, left_out) = (merge.files, merge.left_out)
+      @merged[@version] = merge.tallies
+      _ = @put_aside("kept-{@version}.", kept.before)
+      if left_out.is_empty() and model.applied(step, @files) == newer { return :merged }
+      if not may_set_aside { fail Outcome.unmerged }
+    }
   } else {
     if model.undone(step, newer) is none and not may_set_aside { fail Outcome.misfit }
     (@files, left_out) = model.salvaged(step, newer)
@@ -97,15 +131,18 @@ fn Folder.retreat(edit self, step: [Plain], may_set_aside: Bool) -> Outcome {
   }
 
   if not may_set_aside { fail Outcome.would_lose }
-  stem = "version-{@version + 1}."
-  number = @set_aside.count((label, _) => label.starts_with(stem)) + 1
-  label = "{stem}{number}"
-  @set_aside[label] = named_by(step, newer)
+  label = @put_aside("version-{@version + 1}.", named_by(step, newer))
   for (file, position) in left_out {
     @left_out.push(LeftOut { version: @version, label, file, position })
   }
 
-  :set_aside
+  if @merged.has(@version) { :merged_the_rest } else { :set_aside }
+}
+
+fn Folder.put_aside(edit self, stem: Str, take files: Model) -> Text {
+  label = "{stem}{@set_aside.count((label, _) => label.starts_with(stem)) + 1}"
+  @set_aside[label] = files
+  label
 }
 
 // Stet's own generated steps seldom fit the records, so a life is drawn from a seed, with retries.
@@ -128,7 +165,58 @@ pub fn draw(seed: u64) -> Life {
   }
 
   // Whatever is still kept gets its turn too.
-  Life { steps, start, events: events + [Event.rollback(1, false, true)] }
+  Life { steps, start, events: events + [Event.rollback(1, false, true, false)] }
+}
+
+// The same, with steps that mostly end by dropping a field, keys, and rollbacks that mostly merge.
+pub fn draw_merging(seed: u64) -> Life {
+  start = draw(seed).start
+  var rng = random.new(seed), files = copy start
+  var steps = List<List<Plain>>(), keys = List<StepKeys>()
+  for _ in 0..rng.between(2, 4) {
+    var step = draw_step(edit rng, edit files)
+    if rng.chance(0.8) {
+      drop = Plain.drop(one_of(edit rng, files.keys()), one_of(edit rng, Name.all[1..]))
+      files = model.applied([drop], files) else panic("a drop fits any record")
+      step.push(drop)
+    }
+
+    keys.push(draw_keys(edit rng, step, files))
+    steps.push(step)
+  }
+
+  var folder = Folder { files: start, keys }, events = List<Event>()
+  while events.size < 20 {
+    var event = draw_event(edit rng, folder.version, steps.size + 1)
+    if event is :write(_) and folder.version == 1 { continue }
+    if event is :rollback(to, is_dry_run, may_set_aside, _) {
+      if rng.chance(0.5) { continue }
+      target = rng.between(1, to)  // A longer way back is likelier to merge several steps.
+      event = :rollback(target, is_dry_run, may_set_aside, rng.chance(0.9))
+    }
+
+    _ = folder.live_through(event, steps)
+    events.push(event)
+  }
+
+  Life { steps, start, events, keys }
+}
+
+// Most keys identify these records.
+fn draw_keys(edit rng: Rng, step: [Plain], after: Model) -> StepKeys {
+  var keys = StepKeys()
+  for file in File.all {
+    if not step.any(change => change.names(file)) or rng.chance(0.1) { continue }
+    rows = after.get(file) else []
+    good = Name.all.filter(name => {
+      Set.of(rows.filter_map(row => copy row.get(name.name)).filter(id => id != "null")).size
+        == rows.size
+    })
+
+    keys[file] = one_of(edit rng, if good.is_empty() { Name.all[..] } else { good[..] })
+  }
+
+  keys
 }
 
 fn one_of<T: Copy>(edit rng: Rng, items: [T]) -> T { items[rng.below(items.size)] }
@@ -182,7 +270,7 @@ fn draw_event(edit rng: Rng, version: Int, latest: Int) -> Event {
     8 | 9 => :write(:repeat(file, position))
     10..=19 if version < latest => :upgrade(rng.between(version + 1, latest), is_dry_run)
     _ if version == 1 => :upgrade(latest, is_dry_run)
-    else => :rollback(rng.between(1, version - 1), is_dry_run, rng.chance(0.4))
+    else => :rollback(rng.between(1, version - 1), is_dry_run, rng.chance(0.4), false)
   }
 }
 
@@ -211,6 +299,25 @@ test "the fixed lives often reach each outcome, and the cases that take a long l
     }
   }
 
-  expect seen.size == Outcome.all.size + 6
+  expect seen.size == Outcome.all.size - merge_outcomes.size + 6
+  expect seen.filter((_, count) => count < 20).is_empty()
+}
+
+test "the fixed lives with merges often reach each of a merge's outcomes" {
+  var seen = Map<Text, Int>()
+  for seed in 0..fixed_lives {
+    life = draw_merging(u64(seed))
+    var folder = Folder { files: life.start, keys: life.keys }
+    for event in life.events {
+      for outcome in folder.live_through(event, life.steps) {
+        if merge_outcomes.has(outcome) { seen.increment(outcome.name) }
+      }
+
+      if folder.merged.size > 1 { seen.increment("two steps") }
+      if folder.merged.any((_, lines) => lines.size > 1) { seen.increment("two files") }
+    }
+  }
+
+  expect seen.size == merge_outcomes.size + 2
   expect seen.filter((_, count) => count < 20).is_empty()
 }

@@ -6,8 +6,8 @@ import sim
 import server/scenarios {
   CommandResult, check_all_or_nothing, check_concurrent, main_host, run_command, write_file,
 }
-import ./helpers { lines_of, steps_text }
-import ./lives { Event, Folder }
+import ./helpers { lines_of, steps_text, with_keys }
+import ./lives { Event, Folder, Life }
 import ./model { Model, Row }
 
 const people = `{"id":1,"name":"Ada-King","mail":"a@x","fax":7} {"id":2,"name":"Cher"}`
@@ -917,16 +917,20 @@ test "a restored file has the permissions of the one that it replaces, or else i
 }
 
 // Takes a real folder through a drawn life, and compares it with the model's after each event.
-fn expect_life(seed: u64) {
-  life = lives.draw(seed)
+fn expect_life(life: Life) {
   lists = life.steps.map(step => step.map(change => change.text()).join(","))
-  known = steps_text(lists.map(list => list[..]))
+  var known = steps_text(lists.map(list => list[..]))
+  for index, keys in life.keys {
+    members = keys.map((file, key) => "\"{file}\":\"{key}\"")
+    known = with_keys(known, index + 2, "\{{members.join(",")}}")
+  }
+
   files: [(Str, [u8])] = [("d/note", ""), ("s", known)]
   scenarios.run(main, autostart: false, files: files, () => {
     for file, rows in life.start { write_file("d/{file}", model.text_of(rows)) }
     expect run_command("init d").exit_code == 0
 
-    var expected = Folder { files: life.start }
+    var expected = Folder { files: life.start, keys: life.keys }
     for event in life.events {
       outcomes = expected.live_through(event, life.steps)
       act(event, expected, outcomes)
@@ -941,9 +945,11 @@ fn act(event: Event, after: Folder, outcomes: [lives.Outcome]) {
     :respell(file) => save_rows(file, after.files, respelled)
     :note(text) => on_disk(() => io.save("d/current/note", text))
     :upgrade(to, is_dry_run) => expect_command("upgrade d s --to {to}", is_dry_run, outcomes, after)
-    :rollback(to, is_dry_run, may_set_aside) => {
-      option = if may_set_aside { " --set-aside" } else { "" }
-      expect_command("rollback d s --to {to}{option}", is_dry_run, outcomes, after)
+    :rollback(to, is_dry_run, may_set_aside, may_merge) => {
+      var command = "rollback d s --to {to}"
+      if may_set_aside { command.add(" --set-aside") }
+      if may_merge { command.add(" --merge") }
+      expect_command(command, is_dry_run, outcomes, after)
     }
   }
 }
@@ -971,18 +977,38 @@ fn expect_command(command: Str, is_dry_run: Bool, outcomes: [lives.Outcome], aft
   match outcomes {
     [:misfit] => expect_refusal(line, 1, "doesn't fit")
     [:would_lose] => expect_refusal(line, 1, "would lose what was written since")
+    [:unmerged] => expect_refusal(line, 1, "migrate: undoing step")
+    [:no_key] => expect_refusal(line, 2, "without a key")
+    [:bad_key] => expect_refusal(line, 1, "of its original result")
     else => {
       before = tree("d")
       outcome = run_command(line)
       expect outcome.exit_code == 0 and outcome.stdout.count("committed") == outcomes.size
       if is_dry_run { expect tree("d") == before }
       expect_left_out(outcome.stdout, after)
+      expect_merged(outcome.stdout, is_dry_run, after)
       warnings = after.missing.map(((step, file)) => {
         "migrate: step {step} (step {step}) names {file}, which doesn't exist\n"
       })
 
       expect outcome.stderr == warnings.join("")
     }
+  }
+}
+
+fn expect_merged(stdout: Str, is_dry_run: Bool, after: Folder) {
+  expect stdout.count("merged: ") == after.merged.values().sum(tallies => tallies.size)
+  lines = stdout.lines().filter(line => not line.starts_with("left out: "))
+  for version, tallies in after.merged {
+    landmark = if is_dry_run {
+      "tried undoing step {version + 1} "
+    } else {
+      "committed version {version} "
+    }
+
+    at = lines.find_where(line => line.starts_with(landmark)) else panic("no line says {landmark}")
+    start = if is_dry_run { at + 1 } else { at - tallies.size }
+    expect lines[start..start + tallies.size].join("\n") == tallies.join("\n")
   }
 }
 
@@ -1034,12 +1060,23 @@ fn records_below(root: Path) -> Map<Text, List<Row>> {
 test "each fixed life leaves the files that the model says" with scenarios {
   set_time_limit(120s)
   run_as_written()  // The next test is also run with damaged files.
-  expect_life(u64(each(0..lives.fixed_lives)))
+  expect_life(lives.draw(u64(each(0..lives.fixed_lives))))
 }
 
 test "so does any other life" (seed: u64) with scenarios {
   set_time_limit(120s)
-  expect_life(seed)
+  expect_life(lives.draw(seed))
+}
+
+test "so does each fixed life with merges" with scenarios {
+  set_time_limit(120s)
+  run_as_written()
+  expect_life(lives.draw_merging(u64(each(0..lives.fixed_lives))))
+}
+
+test "so does any other life with merges" (seed: u64) with scenarios {
+  set_time_limit(120s)
+  expect_life(lives.draw_merging(seed))
 }
 
 test "whatever fails, an ordinary user's read-only folders are carried and cleared away"

@@ -41,10 +41,13 @@ pub fn merge(
 
   claim if succeeds { result.tallies.size == changed.size }
 
+  // A key that won't do is refused first, since nothing that's done about today's lines can help.
+  originals = changed.map(side => index_original(side, copy original.after))
+
   var matches = Map<Text, Matches>(), tallies = List<Tally>()
   var keyed = copy files, sieve = Sieve(bad_lines)
-  for side in changed {
-    then = index_original(side, copy original.after)
+  for position, side in changed {
+    then = originals[position]
     now = index_by_key(side, edit keyed, edit sieve)
     matches[side.file] = match_by_key(then, now)
     tallies.push(tally(side.file, original.after, then, keyed, now))

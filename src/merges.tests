@@ -112,6 +112,11 @@ test "a key that doesn't identify the original records is always refused" {
   ) fails BadKey { .. }
 }
 
+test "such a key is refused before any of today's lines" {
+  before = [("a", `{"id":1,"x":5}`), ("b", `{}`)]
+  expect merged([move], before, [("a", "torn"), ("b", "")], "a.id b.id") fails BadKey { .. }
+}
+
 test "a value that was moved and then dropped goes back only to its own record" {
   changes = [
     move.replace(`["x"]`, `["x","y"]`),

@@ -37,11 +37,11 @@ const torn = `{"torn`
 
 fn torn_row() -> Row { Map.of_pairs([(copy torn, "")]) }
 
-fn File.other(self) -> File {
+pub fn File.other(self) -> File {
   if self == :a { :b } else { :a }
 }
 
-fn names_of(names: [Name?]) -> List<Text> { names.filter_map(name => name.map(it => "{it}")) }
+pub fn names_of(names: [Name?]) -> List<Text> { names.filter_map(name => name.map(it => "{it}")) }
 
 pub fn Plain.text(self) -> Text {
   (op, file, rest) = match self {
@@ -240,12 +240,24 @@ const tag = "#"  // A field that no step names, which holds the position that it
 // Undoes a step without the rows that don't fit. If that loses anything, it also returns their
 // files and positions in order, with those of the rows whose moved values had nowhere to go.
 pub fn salvaged(step: [Plain], after: Model) -> (Model, List<(File, Int)>) {
-  var model = copy after, left_out = List<(File, Int)>()
-  for _, edit rows in model {
+  salvaged_with(step, after, [], (_, _, _) => [])
+}
+
+// The same, with some rows left out from the start. `amend` gets each change's index, and the files
+// before and after its undo. It returns any more rows whose moved values it has left out.
+pub fn salvaged_with(
+  step: [Plain],
+  after: Model,
+  take left_out: List<(File, Int)>,
+  amend: fn(Int, Model, edit Model) -> List<Row>,
+) -> (Model, List<(File, Int)>) {
+  var model = copy after
+  for file, edit rows in model {
     for position, edit row in rows { row[tag] = "{position}" }
+    rows.retain(row => not left_out.has((file, position_of(row))))
   }
 
-  for change in reverse step {
+  for index, change in reverse step {
     // Each row stays if the change can be undone on it and those that stayed before it. A move is
     // undone from the file that it moved to.
     var fitting = copy model
@@ -260,9 +272,10 @@ pub fn salvaged(step: [Plain], after: Model) -> (Model, List<(File, Int)>) {
       }
     }
 
-    for row in stranded(change, fitting) { left_out.push_unique((first, position_of(row))) }
-
     model = undone([change], fitting) else panic("each row fits")
+    for row in stranded(change, fitting) + amend(index, fitting, edit model) {
+      left_out.push_unique((first, position_of(row)))
+    }
   }
 
   for _, edit rows in model {
@@ -273,7 +286,7 @@ pub fn salvaged(step: [Plain], after: Model) -> (Model, List<(File, Int)>) {
   (model, left_out.sorted_by(((file, position)) => (Int(file), position)))
 }
 
-fn position_of(row: Row) -> Int { row[tag].to_int() else panic("it was tagged") }
+pub fn position_of(row: Row) -> Int { row[tag].to_int() else panic("it was tagged") }
 
 fn stranded(change: Plain, model: Model) -> List<Row> {
   :move(file, first, second, keys) = change else return []
