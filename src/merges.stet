@@ -31,6 +31,8 @@ pub fn merge(
   matching: Matching,
   bad_lines: BadLines,
 ) -> Merge {
+  require changed.all(side => step.file_names().has(side.file))
+
   claim if succeeds and result.loss is none {
     trials.applied(step, files) returns again and hold_the_same(old files, again)
   }
@@ -47,6 +49,8 @@ pub fn merge(
   var matches = Map<Text, Matches>(), tallies = List<Tally>()
   var keyed = copy files, sieve = Sieve(bad_lines)
   for position, side in changed {
+    invariant every name: Text { step.names(name) or keyed.get(name) == files.get(name) }
+
     then = originals[position]
     now = index_by_key(side, edit keyed, edit sieve)
     matches[side.file] = match_by_key(then, now)
@@ -71,6 +75,10 @@ type Index = Map<Text, Entry>
 
 // Leaves only the records that are in the index.
 fn index_by_key(side: Side, edit files: Files, edit sieve: Sieve) -> Index {
+  claim every name: Text {
+    name == side.file or files.get(name) == (old files).get(name)
+  }
+
   var index = Index()
   sieve.rewrite(edit files, side.file, (record, line) => {
     key = side.key_of(record) else fail Misfit.no_key(side.key)
