@@ -1555,3 +1555,127 @@ test "the example's newer records are merged with its fax numbers" with scenario
     ])
   })
 }
+
+// What the application has written at version 3, and what a merge makes of it.
+const newer_people = `{"id":3,"given":"Bo"} {"id":1,"given":"Ava"}`
+const merged_people = `{"id":3,"given":"Bo"} {"id":1,"given":"Ava","fax":7}`
+
+// The same as `with_folder`, at version 3. That step has a key, and people has these records.
+fn with_newer_records(records: Str, scene: fn()) {
+  with_folder(() => {
+    expect run_command("upgrade d s --to 3").exit_code == 0
+    known = with_keys(steps_text(changes.map(list => list[..])), 3, `{"people":"id"}`)
+    on_disk(() => {
+      io.save("s", known)
+      io.save("d/current/people", lines_of(records))
+    })
+
+    scene()
+  })
+}
+
+// Expects the merge to be done or not begun, with the kept file safe either way.
+fn expect_whole_merge(newer: Str) {
+  version = selected_version()
+  (people_now, shelf) = match version {
+    3 => (newer, "kept/2")
+    else => (merged_people, "set-aside/kept-2.1")
+  }
+
+  expect contents("d/current/people") == lines_of(people_now)
+  expect contents(below("d/versions", "{version}/{shelf}/people")) == lines_of(records_at(2).0)
+}
+
+test "whatever fails during a merge, the kept file is safe, and a second run finishes"
+    with scenarios {
+  set_time_limit(120s)
+  is_torn = each(false, true)
+  newer = if is_torn { "{newer_people} torn" } else { newer_people }
+  with_newer_records(newer, () => {
+    command = "rollback d s --to 2 --merge --set-aside"
+    first = simulate(() => run_command(command))
+    expect_whole_merge(newer)
+
+    second = run_command(command)
+    scenarios.power_loss()
+    expect second.exit_code == 0 and selected_version() == 2
+    expect_whole_merge(newer)
+    expect_no_leftovers(2)
+
+    output = first.stdout + second.stdout
+    expect output.contains("merged: people: 1 added, 1 changed, 1 deleted\n")
+    expect output.contains("left out: people line 3\n") == is_torn
+    expect names_in("d/versions/2/set-aside")
+      == if is_torn { "kept-2.1 version-3.1" } else { "kept-2.1" }
+    if is_torn {
+      expect contents("d/versions/2/set-aside/version-3.1/people") == lines_of(newer)
+    }
+  })
+}
+
+test "a merge and another command at once act as if one ran after the other" with scenarios {
+  set_time_limit(120s)
+  merge = "rollback d s --to 2 --merge"
+  other = each(merge, "upgrade d s", "status d s")
+  with_newer_records(newer_people, () => check_concurrent(merge, other, busy: ["has locked"]))
+}
+
+test "a write that ignores the lock is never lost by a merge" with scenarios {
+  set_time_limit(120s)
+  operation = each(1..=400)
+  with_newer_records(newer_people, () => {
+    (outcome, written) = sim.pause_at_file_operation(
+      operation,
+      1m,
+      () => run_command("rollback d s --to 2 --merge"),
+      _ => intrude(:append, "d/current/people"),
+    )
+
+    if operation == 400 { expect written is none }  // So no operation was left out.
+    if written is none { return }
+    expect outcome.exit_code == if outcome.stderr.contains("another program") { 4 } else { 0 }
+    was_rescued = outcome.stderr.contains("See d/versions/3-written-late.1")
+    home: Path = if was_rescued { "d/versions/3-written-late.1/files" } else { "d/current" }
+    expect contents("{home}/people")?.contains("late") == true
+  })
+}
+
+test "kept files that were changed or removed aren't merged" with scenarios {
+  with_newer_records(newer_people, () => {
+    kept: Path = "d/versions/3/kept/2/people"
+    if each(true, false) { add_record(kept, "\{}") } else { on_disk(() => io.remove(kept)) }
+    command = "rollback d s --to 2 --merge" + each("", " --set-aside")
+    expect_refusal(command, 5, "kept/2/people has been changed or removed")
+  })
+}
+
+test "a merged file has today's permissions, and the kept one its own" with scenarios {
+  with_newer_records(newer_people, () => {
+    on_disk(() => {
+      file_details.chmod("d/current/people", 0o640)
+      file_details.chmod("d/versions/3/kept/2", 0o700)
+      file_details.chmod("d/versions/3/kept/2/people", 0o600)
+    })
+
+    expect run_command("rollback d s --to 2 --merge").exit_code == 0
+    expect tree("d/current/").starts_with("people 640 0 ")
+    expect tree("d/versions/2/set-aside")
+      == "kept-2.1 700 0 \nkept-2.1/people 600 0 {lines_of(records_at(2).0)}"
+  })
+}
+
+test "a folder that the first release upgraded can be merged" with scenarios {
+  known = steps_text([`{"op":"drop","file":"a","field":"x"},{"op":"drop","file":"b","field":"x"}`])
+  files: [(Str, [u8])] = [
+    ("d/versions/2/history.json", first_history),
+    ("d/versions/2/files/a", `{"id":1,"y":3}`),
+    ("d/versions/2/kept/1/a", `{"x": 2, "id": 1}`),
+    ("s", with_keys(known, 2, `{"a":"id"}`)),
+  ]
+  scenarios.run(main, autostart: false, files: files, () => {
+    point_marker_at("versions/2/files")
+    expect run_command("rollback d s --to 1 --merge").exit_code == 0
+    expect contents("d/current/a") == lines_of(`{"id":1,"y":3,"x":2}`)
+    expect contents("d/versions/1/set-aside/kept-1.1/a") == `{"x": 2, "id": 1}`
+  })
+}
