@@ -224,6 +224,19 @@ def draw_folder(rng, folder):
     return ["rollback", folder, STEPS, "--to", str(target), "--set-aside"]
 
 
+def draw_merge(rng, folder):
+    """Makes a folder that has kept files and newer records, and returns a merge for it."""
+    create(folder)
+    migrate("init", folder)
+    for _ in range(rng.randint(0, 1)):  # so that it may have set-aside files already
+        migrate("upgrade", folder, STEPS)
+        shell(folder, "echo '{\"id\":4,\"language\":\"en\"}' >> current/people.jsonl")
+        migrate("rollback", folder, STEPS, "--to", "2", "--merge")
+    migrate("upgrade", folder, STEPS, "--to", str(rng.randint(3, 4)))
+    shell(folder, rng.choice(["sed -i 3d", "echo torn >>"]) + " current/people.jsonl")
+    return ["rollback", folder, STEPS, "--to", str(rng.randint(1, 2)), "--merge", "--set-aside"]
+
+
 def draw_permissions(rng, path):
     os.lchown(path, rng.choice([0, STRANGER]), rng.choice([os.getegid(), os.getegid(), STRANGER]))
     if os.path.islink(path):
@@ -255,10 +268,10 @@ def readable_files(folder):
     }
 
 
-def expect_all_or_nothing(seed):
+def expect_all_or_nothing(draw, seed):
     """Whatever the permissions, a run finishes or touches nothing, and its dry run says which."""
-    rng, folder = random.Random(seed), f"drawn-{seed}"
-    command = draw_folder(rng, folder)
+    rng, folder = random.Random(seed), f"{draw.__name__}-{seed}"
+    command = draw(rng, folder)
     for path in rng.sample(paths_in(folder), rng.randint(1, 3)):
         draw_permissions(rng, path)
 
@@ -279,8 +292,9 @@ def expect_all_or_nothing(seed):
 
 
 def with_drawn_permissions():
-    codes = [expect_all_or_nothing(seed) for seed in range(300)]
-    assert min(codes.count(0), codes.count(5)) >= 75, codes
+    for draw, count in [(draw_folder, 300), (draw_merge, 200)]:
+        codes = [expect_all_or_nothing(draw, seed) for seed in range(count)]
+        assert min(codes.count(0), codes.count(5)) >= count / 4, codes
 
 
 if not are_permissions_enforced():
