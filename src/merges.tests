@@ -1,4 +1,5 @@
 import ./helpers { files_of, steps_text }
+import ./records
 
 const drop = `{"op":"drop","file":"a","field":"x"}`
 const default = `{"op":"default","file":"a","field":"x","value":0}`
@@ -127,4 +128,25 @@ test "a value that was moved and then dropped goes back only to its own record" 
   today = [("a", `{"id":1} {"id":2} {"id":3}`), ("b", `{"id":1,"y":7} {"id":3,"y":8}`)]
   expect merged(changes.map(change => change[..]), before, today, "b.y")
     == [`{"id":1,"x":5,"y":7} {"id":2} {"id":3,"y":8}`, "b: 0 added, 1 changed, 0 deleted"]
+}
+
+type Id = Int where 0 <= it <= 4
+
+// Each kept value says whose it is, so this needs no model of how a merge finds that out.
+test "whatever was written since, nobody is given another's kept value" (
+  people: List<Id>,
+  contacts: List<(Id, Id)>,
+) {
+  kept = List.filled_by(4, id => "\{\"id\":{id},\"x\":\"of-{id}\",\"y\":{id}}").join(" ")
+  a = people.map(id => "\{\"id\":{id}}").join(" ")
+  b = contacts.map(((id, y)) => "\{\"id\":{id},\"y\":{y}}").join(" ")
+  move_both = move.replace(`["x"]`, `["x","y"]`)
+  changes = each("{drop},{move_both}", "{move_both},{drop.replace(`"a"`, `"b"`)}")
+
+  keys = each("a.id b.id", "a.id b.y")
+  shown = merged([changes], [("a", kept)], [("a", a), ("b", b)], keys, :leave_out)
+  for line in shown[0].words() {
+    record = records.parse(line)
+    if record.get("x") is some(value) { expect value == :text("of-{record["id"].canonical()}") }
+  }
 }
