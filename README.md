@@ -114,7 +114,8 @@ The owner of `to_file` is the one that it will have afterward, which is that use
 A rollback makes no such check.
 
 The files that the steps name are held in memory, at about five times their size. A million records
-(110 MB) take 20 to 40 seconds to go through the example's three steps.
+(110 MB) take 20 to 40 seconds to go through the example's three steps. Going back with a merge takes
+about twice as long, and seven times their size.
 
 ## Limits
 
@@ -130,20 +131,27 @@ The files that the steps name are held in memory, at about five times their size
 
 - **Records.** A rename, split or add can be undone on every record that it accepts. A change to one
   record leaves alone each field that it doesn't name, a default never replaces a value, and a rename
-  never overwrites one. These are about one parsed record. Reading and writing JSON, and what a move
-  does to records, are only tested.
-- **Files.** A step, or its undo, changes no record file that it doesn't name.
+  never overwrites one. Given a record's old value, a drop or a default can be undone too, and a drop's
+  undo never replaces a newer value. These are about one parsed record. Reading and writing JSON, and
+  what a move does to records, are only tested.
+- **Files.** A step, its undo or its merge changes no record file that it doesn't name.
 - **The comparison** finds no difference exactly when the same files exist, with the same records in
   the same order. That two lines count as the same record only if they have the same JSON value is
   only tested.
 - **An upgrade** commits the step's result on the files that it read. Unless undoing that result gives
   them back, it keeps each file that the step names, and lists them all in the history.
 - **A rollback** only commits if it loses nothing, or if the user has the newer files set aside. Losing
-  nothing means that applying the step again gives the newer records back or, if the step kept files,
-  that every one listed still has the digest that the step left. Each file that's restored has the
-  digest that it was kept with. That the digest changes whenever the records do is only tested. An
-  undo that reports a left-out line always has its files set aside. Which lines it leaves out, their
-  numbers, and that they're printed are only tested.
+  nothing means that applying the step again gives the newer records back or, if kept files are
+  restored whole, that every one listed still has the digest that the step left. Each file that's
+  restored has the digest that it was kept with. That the digest changes whenever the records do is only
+  tested. An undo that reports a left-out line always has its files set aside. Which lines it leaves out,
+  their numbers, and that they're printed are only tested.
+- **A merge** is only made if the user asked, and the step kept files, one of which no longer has the
+  digest that the step left. It's a rollback, so unless the newer files are set aside, applying the step
+  again gives their records. The kept files are copied to `set-aside` before the marker moves. The
+  original result that it works out has the digests that the upgrade saved, and two lines of a changed
+  file only match if they were indexed under the same key. Reading the keys, that each old value goes to
+  its own record's match, and the counts are only tested.
 - **Readers.** The comparison of two files' readers only passes if nobody gains the right to read,
   whoever is in which group, and trying a step only succeeds if the check passed for each move that
   says it carried a value. That a move says so, reading modes and ACLs, and that no safe move is
@@ -154,10 +162,10 @@ The files that the steps name are held in memory, at about five times their size
   fingerprint, and each either lists all of the step's files or has no folder of kept files. Saving
   and reading it are only tested.
 - **A new version** is given each of the application's files that the step doesn't name, each
-  set-aside file, and each kept file except those that a rollback to this version restores. A file
-  that's newly kept or set aside is a copy, and never a link. The proof stops at the calls that list,
-  read, link and write files. What those do on the disk, permissions included, is only tested, and so
-  is which files `init` adopts.
+  set-aside file, and each kept file except those that a rollback to this version restores or merges.
+  A file that's newly kept or set aside is a copy, and never a link. The proof stops at the calls that
+  list, read, link and write files. What those do on the disk, permissions included, is only tested, and
+  so is which files `init` adopts.
 - **The marker** is only made or moved once the new version has been synced, and the cleanup of an
   upgrade or a rollback never picks the selected version. Before either moves the marker, it has
   synced a file for what it saw of the old version, and it removes no version without first looking for
@@ -170,10 +178,11 @@ The files that the steps name are held in memory, at about five times their size
 
 ## What's checked on every run
 
-Whether a step or its undo loses anything is decided by carrying the actual records there and back,
-or by the digests of the files that it kept. The proofs say that this check is made and obeyed, and
-not that it passes. Each commit, including `init`'s, also looks for an application that ignores the
-lock, before and after the marker moves. Each step is checked to be the next one in order.
+Whether a step, its undo or its merge loses anything is decided by carrying the actual records there and
+back, or by the digests of the files that it kept. A merge also checks the kept files, and what the step
+makes of them, against the history. The proofs say that these checks are made and obeyed, and not that
+they pass. Each commit, including `init`'s, also looks for an application that ignores the lock, before
+and after the marker moves. Each step is checked to be the next one in order.
 
 ## What's tested
 
@@ -181,13 +190,15 @@ lock, before and after the marker moves. Each step is checked to be the next one
 - The comparison and the digest, on values that are easily confused. The hashes in a saved history are
   pinned, so that a later release can still read it.
 - Whole lives of a folder, through the real commands on a simulated disk: up to five steps, the
-  application's writes, torn lines, dry runs, and rollbacks with and without `--set-aside`. After
-  each, the current, kept and set-aside records, the left-out lines and the warnings have to be those
-  of a plain model.
-- `init`, `upgrade` and `rollback` on a simulated disk, with kills, power cuts and disk faults at their
-  file operations, two commands at once, and an application that ignores the lock. A commit also
+  application's writes, torn lines, dry runs, and rollbacks with and without `--set-aside` and
+  `--merge`. After each, the current, kept and set-aside records, the left-out lines, a merge's counts and
+  the warnings have to be those of a plain model.
+- That a merge gives no record another's kept value, on generated later writes.
+- `init`, `upgrade`, `rollback` and a merge on a simulated disk, with kills, power cuts and disk faults at
+  their file operations, two commands at once, and an application that ignores the lock. A commit also
   meets each fault together with a late write.
-- The built program, with real locks, ACLs, SIGKILL at random moments, and 200,000 records.
+- The built program, with real locks, ACLs, SIGKILL at random moments, and 200,000 records, or 100,000 for
+  a merge.
 - Which symbolic links `init` refuses, against where the kernel says that they lead.
 - The built program with an ordinary user's rights, on read-only and unreadable files. Under root, the
   script gives up every capability instead of changing user, and also tries another user's files, and
