@@ -5,9 +5,9 @@
 - The spec doesn't say what a rollback does with records that were written after the upgrade. They
   are carried back where that loses nothing. Otherwise the rollback is refused, unless the user asks
   for the newer files to be set aside.
-- If a step moves a field and then drops it, and the `move`'s key now leads to another record than
-  `keys` does, undoing it change by change would give the kept value to the wrong record. Rule 12 wins,
-  so that field has no record to go back to, and the line's other fields go back as usual. Is that right?
+- `upgrade --init` is to leave what `init` and then `upgrade` would, but those two adopt a folder even if
+  the upgrade is a dry run, or is refused for its records or permissions. Rules 6 and 10 win, so such a
+  run leaves the folder as it was, with no marker. Is that right?
 
 ## Rules that must always hold
 1. The version that my folder says it has is the version of the files that I open, whenever the
@@ -26,6 +26,9 @@
     aside.
 12. A kept value only goes back to the record that matches the one it came from.
 13. A merge never destroys a kept value, even when it's killed.
+14. A folder that `upgrade --init` brings up to date has the same files, history and permissions as `init`
+    and then `upgrade` would have given it.
+15. A folder that already has a version is never adopted again.
 
 ## Other rules
 - Information is every field and value, the order of the records, and whether a file exists. Spacing,
@@ -35,6 +38,9 @@
 - `init` refuses a folder that already has something else named `current`, `current.next` or
   `versions`, or a link that would lead elsewhere afterward: a relative one that leaves the folder, or
   an absolute one that enters it.
+- `upgrade --init` tries the steps before it adopts a folder, and prints nothing until it has adopted it
+  or been refused. So a refusal names a file where it still is, and not in `versions/1/files`. A wrong
+  steps file or `--to` leaves the folder unadopted too, and the steps file is checked first.
 - A folder with no marker whose real path ends in `versions/N/files` is refused, with exit code 2.
 - Each numbered folder in `versions` that the marker doesn't select is removed by the next upgrade or
   rollback, unless it was written late. Kept files are removed by the rollback that restores them, and
@@ -74,6 +80,8 @@
   file that was removed stays removed, and its records count as deleted.
 - A merge judges whether a record has a field, had it or existed at the change that it's undoing. So if
   a step drops a field and then adds it anew, the old value comes back.
+- A value that one step moved and then dropped goes back only to its own record. Otherwise it stays in
+  the set-aside files, and the line's other fields go back as usual.
 - A merged file has the permissions of today's. `set-aside/kept-N.K` and its files have those of `kept/N`
   and its files.
 - `--merge --set-aside` only sets the newer files aside if the merge would otherwise be refused.
@@ -87,3 +95,4 @@
 - `init` exits with 4 if a file is saved or made while it runs. If the marker hadn't been made yet, the
   next `init` adopts that file. Otherwise it stays beside `current`, or as `versions/original-N` if
   `init` is killed just then. Nothing reports a file that's saved beside `current` after a kill.
+  All of that goes for `upgrade --init` too, which then applies no step.
