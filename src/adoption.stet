@@ -6,15 +6,30 @@ import ./forecasts { Forecast }
 import ./links
 import ./marker
 import ./refusals { Refusal }
+import ./steps { Version }
 
-// The caller holds the lock, and has seen that there's no marker.
-pub fn adopt(top: io.Folder, path: Path) {
-  claim before marker.switch(_) { Draft.finish returned _ and last still_has returned true }
-  claim before marker.announce(_, _) { foresee returned _ }
+// Adopts the folder unless it has a marker, and returns its version. The caller holds the lock.
+pub fn ensure_marker(top: io.Folder, path: Path) -> Version {
+  is_plain = not top.exists(marker.current)
+  if is_plain { adopt(top, path) }
+  version = marker.read(top, marker.current) else fail top.error(marker.current, :missing)
+  _ = top.subfolder(marker.files_of(version))  // This fails if the marker leads nowhere.
+  if version == 1 {
+    top.sync()  // A run that was killed may have left the marker unsynced.
+    remove_originals(top)
+  }
+
+  if is_plain { refuse_late_files(top) }
+  version
+}
+
+// Refuses a folder with no marker that can't be adopted, by only reading. Returns all that's in it.
+pub fn inspect(top: io.Folder, path: Path) -> List<io.Entry> {
+  claim if succeeds { foresee returned _ }
 
   marker.refuse_files_of_a_version(path)
-  was_interrupted = marker.read(top, marker.pending) == 1
-  if top.exists(marker.versions) and not (was_interrupted and has_only_version_1(top)) {
+  has_begun = was_interrupted(top)
+  if top.exists(marker.versions) and not (has_begun and has_only_version_1(top)) {
     fail Refusal(:folder, "{top.name_of(marker.versions)} is in the way, and has no marker")
   }
 
@@ -24,7 +39,17 @@ pub fn adopt(top: io.Folder, path: Path) {
   }
 
   foresee(top, path, entries)
-  if not was_interrupted { marker.announce(top, 1) }
+  entries
+}
+
+fn was_interrupted(top: io.Folder) -> Bool { marker.read(top, marker.pending) == 1 }
+
+fn adopt(top: io.Folder, path: Path) {
+  claim before marker.switch(_) { Draft.finish returned _ and last still_has returned true }
+  claim before marker.announce(_, _) { foresee returned _ }
+
+  entries = inspect(top, path)
+  if not was_interrupted(top) { marker.announce(top, 1) }
   top.make_folders(marker.versions)
   drafts.copy_permissions(top, "", marker.versions)
   drafts.remove(top, 1)
@@ -57,7 +82,7 @@ fn still_has(top: io.Folder, earlier: [io.Entry]) -> Bool {
 }
 
 // Anything that's left once the originals have gone was saved too late to be adopted.
-pub fn refuse_late_files(top: io.Folder) {
+fn refuse_late_files(top: io.Folder) {
   names = top.list_names()
   name = names.first_where(found => not is_ours(found)) else return
   fail Refusal(

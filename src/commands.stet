@@ -26,16 +26,7 @@ pub fn init(path: Path, wait: Duration) {
 
   top = io.Folder.open_or_create(path)
   _lock = data_folder.lock(top, :change, wait)
-  is_plain = not top.exists(marker.current)
-  if is_plain { adoption.adopt(top, path) }
-  version = marker.read(top, marker.current) else fail top.error(marker.current, :missing)
-  _ = top.subfolder(marker.files_of(version))  // This fails if the marker leads nowhere.
-  if version == 1 {
-    top.sync()  // A run that was killed may have left the marker unsynced.
-    adoption.remove_originals(top)
-  }
-
-  if is_plain { adoption.refuse_late_files(top) }
+  version = adoption.ensure_marker(top, path)
   Console.print("at version {version}")
 }
 
