@@ -73,6 +73,20 @@ fn foresee(top: io.Folder, path: Path, entries: [io.Entry]) {
   forecast.check_removal(entries.map(entry => copy entry.name))
 }
 
+// Refuses a folder that could be adopted, if an upgrade then couldn't rewrite these files. All else
+// that an upgrade needs, it does to the folders and links that the adoption has shown it can make.
+pub fn foresee_rewrites(top: io.Folder, path: Path, names: [Text]) {
+  forecast = Forecast(top, path)
+  leftovers = unfinished_paths(top)
+  for name in names { forecast.check_rewrite(name, leftovers) }
+}
+
+// Returns all that an interrupted adoption had put in version 1, which the next one removes.
+fn unfinished_paths(top: io.Folder) -> List<Text> {
+  if not top.exists(marker.versions) { return [] }
+  top.walk(marker.versions, _ => true).map(entry => "{marker.versions}/{entry.name}")
+}
+
 // A write in place doesn't count, since version 1 shares the file.
 fn still_has(top: io.Folder, earlier: [io.Entry]) -> Bool {
   now = list_originals(top)
@@ -95,7 +109,7 @@ fn has_only_version_1(top: io.Folder) -> Bool {
   top.list_names(marker.versions).all(name => name == "1")
 }
 
-fn is_ours(path: Str) -> Bool {
+pub fn is_ours(path: Str) -> Bool {
   path == marker.versions or path == marker.pending or path == marker.current
 }
 

@@ -6,6 +6,7 @@ import ./history { History, KeptFile, Receipt }
 import ./marker
 import ./merges { BadKey, Original, Tally }
 import ./moves { Side }
+import ./prefaces { Preface, say }
 import ./record_files { BadLines, BadRecord, Difference, Files, RecordFile, Sieve, hold_the_same }
 import ./refusals { Refusal }
 import ./steps { Step, Version }
@@ -55,22 +56,24 @@ pub fn status(path: Path, known: [Step], wait: Duration) {
 
 pub data Request { path: Path, known: List<Step>, wait: Duration, is_dry_run: Bool }
 
-fn Request.open(self) -> DataFolder {
-  folder = data_folder.open(@path, @known, if @is_dry_run { :look } else { :change }, @wait)
-  say("at {position(folder.version, @known)}")
-  folder
+fn Request.open(self, may_be_plain: Bool = false) -> DataFolder {
+  data_folder.open(@path, @known, if @is_dry_run { :look } else { :change }, @wait, may_be_plain)
 }
 
-pub fn upgrade(request: Request, to: Version?) {
+pub fn upgrade(request: Request, to: Version?, may_adopt: Bool) {
   claim if request.is_dry_run {
     DataFolder.commit never called
       and DataFolder.sweep never called
       and DataFolder.finish_last_look never called
+      and DataFolder.adopt never called
+      and io.Folder.open_or_create never called
   }
 
   claim never uses files except [
     files.read,
+    io.Folder.open_or_create,
     data_folder.open,
+    DataFolder.adopt,
     DataFolder.finish_last_look,
     DataFolder.commit,
     DataFolder.sweep,
@@ -81,45 +84,71 @@ pub fn upgrade(request: Request, to: Version?) {
   claim before DataFolder.sweep(_) { DataFolder.foresee returned _ }
   claim before DataFolder.foresee(_, _) { DataFolder.commit never called }
 
-  var folder = request.open()
-  latest = steps.latest(request.known)
-  target = to else latest
-  if not folder.version <= target <= latest {
-    fail Refusal(:request, "--to has to be from {folder.version} to {latest}")
+  if may_adopt and not request.is_dry_run { _ = io.Folder.open_or_create(request.path) }
+  var folder = request.open(may_be_plain: may_adopt)
+  var preface = Preface(is_held: folder.is_plain)
+  plan = plan_upgrade(folder, request, to, edit preface) catch e {
+    preface.release()
+    fail e
   }
 
-  if not request.is_dry_run { folder.finish_last_look() }
-
-  // Trying every step first keeps a folder from being stranded between two releases. A single step
-  // is tried as it's committed.
-  route = request.known[folder.version - 1..target - 1]
-  is_rehearsed = request.is_dry_run or route.size != 1
-  if is_rehearsed { rehearse_upgrade(folder, route) }
+  if folder.is_plain and not request.is_dry_run { folder.adopt() }
+  preface.release()
   if request.is_dry_run { return }
 
-  for step in route {
-    commit_step(edit folder, step, is_rehearsed)
+  for step in plan.route {
+    commit_step(edit folder, step, plan.is_rehearsed)
     say("committed {position(folder.version, request.known)}")
   }
 
   folder.sweep()
 }
 
-fn rehearse_upgrade(folder: DataFolder, route: [Step]) {
+data Plan { route: List<Step>, is_rehearsed: Bool }
+
+fn plan_upgrade(folder: DataFolder, request: Request, to: Version?, edit preface: Preface) -> Plan {
+  preface.say("at {position(folder.version, request.known)}")
+  route = route_up(request.known, folder.version, to)
+  if not request.is_dry_run and not folder.is_plain { folder.finish_last_look() }
+
+  // Trying every step first keeps a folder from being stranded between two releases. A single step
+  // is tried as it's committed, and so gets no line. That would be too late to stop an adoption.
+  is_listed = request.is_dry_run or route.size != 1
+  is_rehearsed = is_listed or folder.is_plain
+  if is_rehearsed { rehearse_upgrade(folder, route, is_listed, edit preface) }
+  Plan { route, is_rehearsed }
+}
+
+fn route_up(known: [Step], version: Version, to: Version?) -> List<Step> {
+  latest = steps.latest(known)
+  target = to else latest
+  if not version <= target <= latest {
+    fail Refusal(:request, "--to has to be from {version} to {latest}")
+  }
+
+  copy known[version - 1..target - 1]
+}
+
+fn rehearse_upgrade(folder: DataFolder, route: [Step], is_listed: Bool, edit preface: Preface) {
   var files = folder.read(steps.file_names(route)), commits = List<Outline>()
   for step in route {
     commits.push(outline_step(step, files))
     count = step.file_names().sum(name => files.get(name)?.record_count() else 0)
-    outcome = match try_step(folder, step, edit files) {
-      none => "loses nothing"
-      some(loss) => "can't be undone at {loss.place()}, so it keeps the previous files"
-    }
-
-    warn_of_missing_files(step, files)
-    say("tried {title(step)} on {count.with_noun("record", "records")}: {outcome}")
+    loss = try_step(folder, step, edit files)
+    for warning in missing_file_warnings(step, files) { preface.warn(warning) }
+    if is_listed { preface.say(trial_line(step, count, loss)) }
   }
 
   folder.foresee(commits)
+}
+
+fn trial_line(step: Step, count: Int, loss: Difference?) -> Text {
+  outcome = match loss {
+    none => "loses nothing"
+    some(lost) => "can't be undone at {lost.place()}, so it keeps the previous files"
+  }
+
+  "tried {title(step)} on {count.with_noun("record", "records")}: {outcome}"
 }
 
 fn commit_step(edit folder: DataFolder, step: Step, is_rehearsed: Bool) {
@@ -170,7 +199,7 @@ fn commit_step(edit folder: DataFolder, step: Step, is_rehearsed: Bool) {
   var files = copy before
   is_lossy = try_step(folder, step, edit files) is not none
   if not is_rehearsed {
-    warn_of_missing_files(step, files)
+    for warning in missing_file_warnings(step, files) { refusals.tell(warning) }
     folder.foresee([outline_step(step, before)])
   }
 
@@ -219,12 +248,9 @@ fn try_step(folder: DataFolder, step: Step, edit files: Files) -> Difference? {
 }
 
 // A step removes no file, so one that's missing after it was missing before it too.
-fn warn_of_missing_files(step: Step, after: Files) {
-  for name in Set.of(step.changes.map(change => change.file())) {
-    if not after.has(name) {
-      refusals.tell("{title(step)} names {name}, which doesn't exist")
-    }
-  }
+fn missing_file_warnings(step: Step, after: Files) -> List<Text> {
+  missing = Set.of(step.changes.map(change => change.file())).filter(name => not after.has(name))
+  missing.map(name => "{title(step)} names {name}, which doesn't exist")
 }
 
 fn would_expose(step: Step, from: Str, to: Str) -> Refusal {
@@ -269,6 +295,7 @@ pub fn rollback(request: Request, target: Version, ways: Ways) {
   claim before DataFolder.foresee(_, _) { DataFolder.commit never called }
 
   var folder = request.open()
+  say("at {position(folder.version, request.known)}")
   if target > folder.version {
     fail Refusal(:request, "--to has to be from 1 to {folder.version}")
   }
@@ -507,12 +534,6 @@ fn list_set_aside(folder: DataFolder) {
 
 fn misfit(action: Str, bad: BadRecord) -> Refusal {
   Refusal(:records, "{action} doesn't fit {bad.place()}: {bad.reason}")
-}
-
-// Prints at once, so that the output of a run that's killed shows how far it got.
-fn say(line: Str) {
-  Console.print(line)
-  _ = Stdout.flush()
 }
 
 fn title(step: Step) -> Text { "step {step.version} ({step.about})" }

@@ -1,6 +1,6 @@
-// A data folder that has a marker, and is locked for as long as it's open. Beside the
-// application's files, each version has its history and the files that were kept for a rollback, so
-// the one rename of the marker commits them all.
+// A data folder, which is locked for as long as it's open. Beside the application's files, each
+// version has its history and the files that were kept for a rollback, so the one rename of the
+// marker commits them all.
 import file_details
 import io
 import json
@@ -30,6 +30,9 @@ pub type DataFolder {
   _lock: io.Lock,
   pub readonly version: Version,
   pub readonly history: History,
+
+  // It has no marker yet. It reads as the version 1 that `adopt` would make of it.
+  pub readonly is_plain: Bool = false,
 }
 
 // The kernel releases the lock however the program ends, so it's never left stale.
@@ -39,10 +42,20 @@ pub fn lock(top: io.Folder, access: Access, wait: Duration) -> io.Lock {
   }
 }
 
-pub fn open(path: Path, known: [Step], access: Access, wait: Duration) -> DataFolder {
+pub fn open(
+  path: Path,
+  known: [Step],
+  access: Access,
+  wait: Duration,
+  may_be_plain: Bool = false,
+) -> DataFolder {
   // A folder that's newer than every known step can't be opened, and trying doesn't change it.
   claim if succeeds {
-    marker.read(link: marker.current) returned some(result.version)
+    if result.is_plain {
+      may_be_plain and result.version == 1 and marker.read(link: marker.current) returned none
+    } else {
+      marker.read(link: marker.current) returned some(result.version)
+    }
   }
 
   claim if succeeds { result.version <= known.size + 1 }
@@ -63,8 +76,14 @@ pub fn open(path: Path, known: [Step], access: Access, wait: Duration) -> DataFo
   top = if access == :look { io.Folder.open_to_read(path) } else { io.Folder.open_to_edit(path) }
   held = lock(top, access, wait)
   version = marker.read(top, marker.current) else {
+    if may_be_plain {
+      _ = adoption.inspect(top, path)
+      return DataFolder { path, top, _lock: held, version: 1, history: History {}, is_plain: true }
+    }
+
     marker.refuse_files_of_a_version(path)
-    fail Refusal(:folder, "{top.name} has no version marker, so run init on it first")
+    advice = "run init on it first, or upgrade it with --init"
+    fail Refusal(:folder, "{top.name} has no version marker, so {advice}")
   }
 
   latest = steps.latest(known)
@@ -95,6 +114,17 @@ pub fn open(path: Path, known: [Step], access: Access, wait: Duration) -> DataFo
   DataFolder { path, top, _lock: held, version, history: applied }
 }
 
+// Does what `init` does, without letting go of the lock.
+pub fn DataFolder.adopt(edit self) {
+  require @is_plain
+
+  if adoption.ensure_marker(@top, @path) != 1 {
+    fail Refusal(:busy, "another program changed the files meanwhile")
+  }
+
+  @is_plain = false
+}
+
 // Returns where a version has the files that were kept from an earlier one.
 fn kept_folder(version: Version, earlier: Int) -> Text {
   "{marker.root_of(version)}/{kept_shelf}/{earlier}"
@@ -119,6 +149,11 @@ fn read_history(top: io.Folder, version: Version) -> History {
 // Returns the path in the data folder of a path in the selected version.
 fn DataFolder.locate(self, path: Str) -> Text { "{marker.root_of(@version)}/{path}" }
 
+// The same for a file that's only looked at, which a plain folder still has at its top.
+fn DataFolder.source(self, path: Str) -> Text {
+  if @is_plain { path.trim_prefix("files/") } else { @locate(path) }
+}
+
 fn unreadable(error: io.Error) -> Refusal {
   if error.reason == :denied { return refusals.denial(error.path, "you may not read it") }
   Refusal(:folder, error.unquoted())
@@ -129,7 +164,8 @@ fn DataFolder.walk(self, version: Version) -> List<io.Entry> {
 }
 
 fn DataFolder.read_file(self, path: Str) -> RecordFile? {
-  contents = @top.read(@locate(path)) catch e {
+  if @is_plain and adoption.is_ours(@source(path)) { return none }
+  contents = @top.read(@source(path)) catch e {
     if e.reason == :missing { return none }
     fail unreadable(e)
   }
@@ -173,7 +209,7 @@ pub fn DataFolder.stays_as_private(self, from: RecordFile, to: RecordFile) -> Bo
 }
 
 fn DataFolder.readers_of(self, file: RecordFile, next_owner: fn(Int) -> Int) -> Readers {
-  model = @top.open(@locate(file.origin))
+  model = @top.open(@source(file.origin))
   details = file_details.metadata_of(model)
   acl = acls.entries(acls.read(model.handle, model.name, :access))
   Readers.of(Metadata { ..details, user: next_owner(details.user) }, acl)
@@ -226,6 +262,11 @@ pub data Outline {
 // Refuses a run that would make these commits and then sweep, if owners and permissions would stop
 // it at any point.
 pub fn DataFolder.foresee(self, commits: [Outline]) {
+  if @is_plain {
+    models = commits.flat_map(commit => commit.models.map(model => @source(model)))
+    return adoption.foresee_rewrites(@top, @path, models)
+  }
+
   var forecast = Forecast(@top, @path)
   leftovers = @leftovers()
   forecast.check_removal(leftovers)
@@ -419,6 +460,8 @@ pub fn DataFolder.finish_last_look(self) { late_writes.look_back(@top, @version)
 
 // Removes what the marker doesn't select: the previous version, or one that was never finished.
 pub fn DataFolder.sweep(self) {
+  require not @is_plain  // Without a marker, version 1 may be unfinished.
+
   // The selected version is never removed, and nor is one that a power cut could select again.
   claim before drafts.remove(_, version) { version != @version and io.Folder.sync returned _ }
 

@@ -22,6 +22,7 @@ type Command =
 data Upgrade {
   to: Version?,   // stop at this version
   dry_run: Bool,  // only try the steps on the records
+  init: Bool,     // first adopt or make the folder, as init does, if it has no version
 }
 
 // `to` is required, so that repeating an interrupted command can't go back a version too far.
@@ -49,7 +50,7 @@ fn run(options: Options) {
     :init(folder) => commands.init(folder.path(), options.wait)
     :status(folder, file) => commands.status(folder.path(), read_steps(file), options.wait)
     :upgrade(folder, file, upgrade) => {
-      commands.upgrade(options.request(folder, file, upgrade.dry_run), upgrade.to)
+      commands.upgrade(options.request(folder, file, upgrade.dry_run), upgrade.to, upgrade.init)
     }
     :rollback(folder, file, rollback) => {
       commands.rollback(options.request(folder, file, rollback.dry_run), rollback.to, Ways {

@@ -186,6 +186,8 @@ const commands_with_steps: List<Text> = [
   "status d s",
   "upgrade d s",
   "upgrade d s --dry-run",
+  "upgrade d s --init",
+  "upgrade d s --init --dry-run",
   "rollback d s --to 1",
 ]
 
@@ -226,7 +228,8 @@ test "a marker that's missing or leads nowhere is refused" with scenarios {
     point_marker_at("versions/1")
     expect_refusal(command, 5, "isn't a link to versions/N/files")
     on_disk(() => io.remove("d/current"))
-    expect_refusal(command, 5, "has no version marker")
+    is_adopting = command.contains("--init")
+    expect_refusal(command, 5, if is_adopting { "is in the way" } else { "has no version marker" })
   })
 }
 
@@ -1370,15 +1373,7 @@ test "the example goes through a crash, a late write and a misspelled step" with
   files: [(Str, [u8])] = [("d/people.jsonl", example_people), ("steps.json", example_steps)]
   scenarios.run(main, autostart: false, files: files, () => {
     expect_output("init d", ["at version 1"])
-    expect_output("upgrade d steps.json", [
-      "at version 1 of 4, 3 steps remain",
-      "tried step 2 (split names) on 3 records: loses nothing",
-      "tried step 3 (forget fax numbers) on 3 records: can't be undone at people.jsonl line 1, so it keeps the previous files",
-      "tried step 4 (keep contacts apart) on 3 records: loses nothing",
-      "committed version 2 of 4, 2 steps remain",
-      "committed version 3 of 4, 1 step remains",
-      "committed version 4 of 4, up to date",
-    ])
+    expect_output("upgrade d steps.json", example_upgrade.map(line => line[..]))
 
     write_file(
       "d/versions/4/files/people.jsonl",
@@ -1677,5 +1672,136 @@ test "a folder that the first release upgraded can be merged" with scenarios {
     expect run_command("rollback d s --to 1 --merge").exit_code == 0
     expect contents("d/current/a") == lines_of(`{"id":1,"y":3,"x":2}`)
     expect contents("d/versions/1/set-aside/kept-1.1/a") == `{"x": 2, "id": 1}`
+  })
+}
+
+const example_upgrade: List<Text> = [
+  "at version 1 of 4, 3 steps remain",
+  "tried step 2 (split names) on 3 records: loses nothing",
+  "tried step 3 (forget fax numbers) on 3 records: can't be undone at people.jsonl line 1, so it keeps the previous files",
+  "tried step 4 (keep contacts apart) on 3 records: loses nothing",
+  "committed version 2 of 4, 2 steps remain",
+  "committed version 3 of 4, 1 step remains",
+  "committed version 4 of 4, up to date",
+]
+
+test "--init brings the example up to date, and then leaves it alone" with scenarios {
+  files: [(Str, [u8])] = [
+    ("d/people.jsonl", example_people),
+    ("d/notes.txt", "not a record file\n"),
+    ("steps.json", example_steps),
+  ]
+  scenarios.run(main, autostart: false, files: files, () => {
+    expect_output("upgrade d steps.json --init", example_upgrade.map(line => line[..]))
+    expect_no_leftovers(4)
+    expect names_in("d/current") == "contacts.jsonl notes.txt people.jsonl"
+    expect contents("d/current/notes.txt") == "not a record file\n"
+
+    before = tree("d")
+    expect_output("upgrade d steps.json --init", ["at version 4 of 4, up to date"])
+    expect tree("d") == before
+    expect_output("rollback d steps.json --to 1", [
+      "at version 4 of 4, up to date",
+      "tried undoing step 4 (keep contacts apart): loses nothing",
+      "tried undoing step 3 (forget fax numbers): loses nothing",
+      "tried undoing step 2 (split names): loses nothing",
+      "committed version 3 of 4, 1 step remains",
+      "committed version 2 of 4, 2 steps remain",
+      "committed version 1 of 4, 3 steps remain",
+    ])
+  })
+}
+
+test "a plain folder needs --init, which with --to 1 only adopts it" with scenarios {
+  records = `{"id":7,"name":"Mary Somerville","mail":"mary@example.org","language":"gd"}`
+    + "\n"
+    + `{"id":8,"name":"Sophie Germain"}`
+    + "\n"
+  files: [(Str, [u8])] = [("d/people.jsonl", records), ("steps.json", example_steps)]
+  scenarios.run(main, autostart: false, files: files, () => {
+    expect_output(
+      "upgrade d steps.json",
+      [],
+      exit_code: 5,
+      stderr: "migrate: d has no version marker, so run init on it first, or upgrade it with --init\n",
+    )
+    expect_refusal(
+      each("status d steps.json", "rollback d steps.json --to 1") + " --init",
+      2,
+      "--init",
+    )
+    expect_output("upgrade d steps.json --init --to 1", ["at version 1 of 4, 3 steps remain"])
+    expect_no_leftovers(1)
+    expect_output("upgrade d steps.json --to 3", [
+      "at version 1 of 4, 3 steps remain",
+      "tried step 2 (split names) on 2 records: loses nothing",
+      "tried step 3 (forget fax numbers) on 2 records: loses nothing",
+      "committed version 2 of 4, 2 steps remain",
+      "committed version 3 of 4, 1 step remains",
+    ])
+  })
+}
+
+test "--init makes a missing folder, and warns of the files that it lacks" with scenarios {
+  files: [(Str, [u8])] = [("steps.json", example_steps)]
+  scenarios.run(main, autostart: false, files: files, () => {
+    expect_output(
+      "upgrade new steps.json --init",
+      [
+        "at version 1 of 4, 3 steps remain",
+        "tried step 2 (split names) on 0 records: loses nothing",
+        "tried step 3 (forget fax numbers) on 0 records: loses nothing",
+        "tried step 4 (keep contacts apart) on 0 records: loses nothing",
+        "committed version 2 of 4, 2 steps remain",
+        "committed version 3 of 4, 1 step remains",
+        "committed version 4 of 4, up to date",
+      ],
+      stderr: "migrate: step 2 (split names) names people.jsonl, which doesn't exist\n"
+        + "migrate: step 3 (forget fax numbers) names people.jsonl, which doesn't exist\n"
+        + "migrate: step 4 (keep contacts apart) names people.jsonl, which doesn't exist\n"
+        + "migrate: step 4 (keep contacts apart) names contacts.jsonl, which doesn't exist\n",
+    )
+    expect names_in("new") == "current versions" and names_in("new/current") == ""
+  })
+}
+
+test "--init refuses what init refuses, in the same words" with scenarios {
+  with_plain_folder(() => {
+    match each(0..5) {
+      0 => write_file("d/versions/draft.txt", "the application's own\n")
+      1 => write_file("d/current", "mine")
+      2 => write_file("d/current.next", "mine")
+      3 => on_disk(() => file_details.make_symlink("../../shared", "d/photos/more"))
+      else => {
+        expect run_command("upgrade d s --init --to {each(1, 4)}").exit_code == 0
+        on_disk(() => io.remove("d/current"))
+      }
+    }
+
+    before = tree("d")
+    refusal = run_command("init d")
+    expect refusal.exit_code == 5 and refusal.stdout == ""
+    expect run_command("upgrade d s --init {each("", "--dry-run", "--to 9")}") == refusal
+    expect tree("d") == before
+  })
+}
+
+test "a folder isn't adopted by a run that its records don't fit, or a wrong request"
+    with scenarios {
+  with_plain_folder(() => {
+    expect_refusal("upgrade d s --init --to 5", 2, "--to has to be from 1 to 4")
+    expect_refusal("upgrade d lost --init", 2, "lost: no such file or folder")
+    write_file("d/people", lines_of(`{"id":1} {"mail":"b@x"}`))
+    expect_refusal("upgrade d s --init", 1, "step 4 (step 4) doesn't fit people line 2")
+    write_file("d/people", "torn")
+    expect_refusal("upgrade d s --init --to 2", 1, "step 2 (step 2) doesn't fit people line 1")
+  })
+}
+
+test "a dry run with --init adopts nothing" with scenarios {
+  with_plain_folder(() => {
+    before = tree("d")
+    expect run_command("upgrade d s --init --dry-run") == CommandResult { stdout: trial_lines }
+    expect tree("d") == before
   })
 }
