@@ -84,7 +84,12 @@ pub fn upgrade(request: Request, to: Version?, may_adopt: Bool) {
   claim before DataFolder.sweep(_) { DataFolder.foresee returned _ }
   claim before DataFolder.foresee(_, _) { DataFolder.commit never called }
 
-  if may_adopt and not request.is_dry_run { _ = io.Folder.open_or_create(request.path) }
+  if may_adopt and not request.is_dry_run {
+    _ = io.Folder.open_or_create(request.path)
+  } else if may_adopt and is_missing(request.path) {
+    return rehearse_new_folder(request.known, to)
+  }
+
   var folder = request.open(may_be_plain: may_adopt)
   var preface = Preface(is_held: folder.is_plain)
   plan = plan_upgrade(folder, request, to, edit preface) catch e {
@@ -102,6 +107,24 @@ pub fn upgrade(request: Request, to: Version?, may_adopt: Bool) {
   }
 
   folder.sweep()
+}
+
+// A link that leads nowhere isn't missing, since no folder could be made in its place.
+fn is_missing(path: Path) -> Bool {
+  _ = io.Folder.open_to_read(path) catch io.Error { reason: :missing, .. } {
+    return not io.exists(path)
+  }
+
+  false
+}
+
+// A dry run can't make the folder. It would have no files, and a step makes none from nothing.
+fn rehearse_new_folder(known: [Step], to: Version?) {
+  say("at {position(1, known)}")
+  for step in route_up(known, 1, to) {
+    for warning in missing_file_warnings(step, Files()) { refusals.tell(warning) }
+    say(trial_line(step, 0, none))
+  }
 }
 
 data Plan { route: List<Step>, is_rehearsed: Bool }

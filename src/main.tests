@@ -919,8 +919,7 @@ test "a restored file has the permissions of the one that it replaces, or else i
   })
 }
 
-// Takes a real folder through a drawn life, and compares it with the model's after each event.
-fn expect_life(life: Life) {
+fn steps_of(life: Life) -> Text {
   lists = life.steps.map(step => step.map(change => change.text()).join(","))
   var known = steps_text(lists.map(list => list[..]))
   for index, keys in life.keys {
@@ -928,6 +927,12 @@ fn expect_life(life: Life) {
     known = with_keys(known, index + 2, "\{{members.join(",")}}")
   }
 
+  known
+}
+
+// Takes a real folder through a drawn life, and compares it with the model's after each event.
+fn expect_life(life: Life) {
+  known = steps_of(life)
   files: [(Str, [u8])] = [("d/note", ""), ("s", known)]
   scenarios.run(main, autostart: false, files: files, () => {
     for file, rows in life.start { write_file("d/{file}", model.text_of(rows)) }
@@ -1803,5 +1808,172 @@ test "a dry run with --init adopts nothing" with scenarios {
     before = tree("d")
     expect run_command("upgrade d s --init --dry-run") == CommandResult { stdout: trial_lines }
     expect tree("d") == before
+  })
+}
+
+test "nor does it make a missing folder, though it prints what it would for an empty one"
+    with scenarios {
+  with_plain_folder(() => {
+    options = "--dry-run " + each("", "--to 1", "--to 2", "--to 5")
+    before = names_in(".")
+    outcome = run_command("upgrade e/f s --init {options}")
+    expect names_in(".") == before
+    expect run_command("init e/f").exit_code == 0
+    expect outcome == run_command("upgrade e/f s {options}")
+  })
+}
+
+test "--init doesn't take a file or a broken link for a missing folder" with scenarios {
+  with_plain_folder(() => {
+    on_disk(() => file_details.make_symlink("nowhere", "broken"))
+    folder = each("broken", "d/people", "d/people/below")
+    refusal = run_command("init {folder}")
+    expect refusal.exit_code == 5
+    expect run_command("upgrade {folder} s --init {each("", "--dry-run")}") == refusal
+  })
+}
+
+// Expects `upgrade d s --init` to act as `init` and then `upgrade` do on e, which has the same
+// files. If that upgrade changes nothing, nor does this. Returns the exit code.
+fn expect_like_two_commands(options: Str) -> Int {
+  before = tree("d")
+  expect run_command("init e").exit_code == 0
+  expected = run_command("upgrade e s {options}")
+  expect run_command("upgrade d s --init {options}") == expected
+
+  is_done = expected.exit_code == 0 and not options.contains("--dry-run")
+  expect tree("d") == if is_done { tree("e") } else { before }
+  expected.exit_code
+}
+
+test "--init acts as init and then upgrade do, on drawn steps and records" (
+  seed: u64,
+  writes: List<model.Write>,
+  is_dry_run: Bool,
+  stop: u8,
+) with scenarios {
+  set_time_limit(120s)
+  life = lives.draw(seed)
+  var start = copy life.start
+  for write in writes { write.apply(edit start) }
+
+  known = steps_of(life)
+  files: [(Str, [u8])] = [("d/note", ""), ("e/note", ""), ("s", known)]
+  scenarios.run(main, autostart: false, files: files, () => {
+    for file, rows in start {
+      for folder in ["d", "e"] { write_file("{folder}/{file}", model.text_of(rows)) }
+    }
+
+    target = life.steps.size + 1 - Int(stop) % (life.steps.size + 1)
+    _ = expect_like_two_commands("--to {target} {if is_dry_run { "--dry-run" } else { "" }}")
+  })
+}
+
+test "and on files with their own permissions, whether or not a move may go ahead" with scenarios {
+  (mode, exit_code) = each((0o600, 0), (0o644, 1))
+  with_plain_folder(() => {
+    write_file("e/people", lines_of(people))
+    write_file("e/photos/1.png", "picture")
+    folders: List<Path> = ["d", "e"]
+    for folder in folders {
+      on_disk(() => {
+        io.save("{folder}/contacts", "")
+        file_details.chmod("{folder}/contacts", mode)
+        file_details.chmod("{folder}/people", 0o640)
+        file_details.chown("{folder}/photos", 1000, 1000)
+        file_details.chmod("{folder}/photos", 0o2550)
+        file_details.chmod(folder, 0o750)
+      })
+    }
+
+    expect expect_like_two_commands(each("", "--dry-run")) == exit_code
+  })
+}
+
+test "what an interrupted adoption left is no record file, and no second link to one"
+    with scenarios {
+  with_plain_folder(() => {
+    drops = ["people", "versions", "current.next"].map(name => changes[1].replace("people", name))
+    write_file("s", steps_text([drops.join(",")]))
+    write_file("e/people", lines_of(people))
+    write_file("e/photos/1.png", "picture")
+    folders: List<Path> = ["d", "e"]
+    for folder in folders {
+      on_disk(() => {
+        io.make_folders("{folder}/versions/1/files")
+        file_details.make_hard_link("{folder}/people", "{folder}/versions/1/files/people")
+        file_details.make_symlink("versions/1/files", "{folder}/current.next")
+        file_details.chmod(folder, 0o1777)
+      })
+    }
+
+    expect expect_like_two_commands(each("", "--dry-run")) == 0
+  })
+}
+
+test "whatever fails during --init, one whole copy is there, and the same command finishes"
+    with scenarios {
+  set_time_limit(120s)
+  with_plain_folder(() => {
+    first = simulate(() => run_command("upgrade d s --init --to 2"))
+    if contents("d/current/people") is none {
+      expect contents("d/people") == lines_of(people) and contents("d/photos/1.png") == "picture"
+      expect first.exit_code != 0
+    } else {
+      expect whole_version() == 2 or first.exit_code != 0
+    }
+
+    expect run_command("upgrade d s --init --to 2").exit_code == 0
+    scenarios.power_loss()
+    expect whole_version() == 2
+    expect_no_leftovers(2)
+  })
+}
+
+test "whatever fails while --init makes a folder, the same command finishes" with scenarios {
+  set_time_limit(120s)
+  with_plain_folder(() => {
+    simulate(() => { _ = run_command("upgrade new s --init --to 2") })
+    expect run_command("upgrade new s --init --to 2").exit_code == 0
+    scenarios.power_loss()
+    expect names_in("new") == "current versions" and names_in("new/versions") == "2"
+    expect names_in("new/current") == ""
+  })
+}
+
+test "--init and another command at once act as if one ran after the other" with scenarios {
+  set_time_limit(120s)
+  launch = "upgrade {each("d", "new")} s --init --to 2"
+  other = each(launch, "{launch} --dry-run", "init d", "upgrade d s")
+  with_plain_folder(() => check_concurrent(launch, other, busy: ["has locked"]))
+}
+
+test "--init never loses a write that ignores the lock, and is silent if that stops the adoption"
+    with scenarios {
+  set_time_limit(120s)
+  (intrusion, operation) = (each(Intrusion.all), each(1..=600))
+  with_plain_folder(() => {
+    (original, adopted) = (below("d", intrusion.file), below("d/current", intrusion.file))
+    (outcome, written) = sim.pause_at_file_operation(
+      operation,
+      1m,
+      () => run_command("upgrade d s --init --to 2"),
+      _ => {
+        // The application has no files left.
+        if contents("d/photos/1.png") is none { return false }
+        intrude(intrusion, original)
+        true
+      },
+    )
+
+    if operation == 600 { expect written is none }  // So no operation was left out.
+    if written != true { return }
+    if outcome.exit_code == 0 {
+      expect selected_version() == 2 and contents(adopted)?.contains("late") == true
+      expect_no_leftovers(2)
+    } else {
+      expect outcome.exit_code == 4 and outcome.stdout == ""
+      expect contents(original)?.contains("late") == true
+    }
   })
 }
