@@ -69,7 +69,8 @@
 - Only root can give files away, so for anyone else each folder, and each file that's rewritten, kept
   or set aside, becomes their own. A run, `init` included, is refused if that user can't keep a group
   that has rights of its own, couldn't read or enter their own copy, can't link another user's file, or
-  couldn't remove the old version or an interrupted run's leftovers.
+  couldn't remove the old version or an interrupted run's leftovers, or build in the `versions` that an
+  interrupted `init` left.
 - In a sticky folder that everyone may write to, a record file is refused if it has a second hard link,
   or belongs to neither the user nor the folder's owner.
 - A step's changes can't be edited once a folder has had them, though its `about` and `keys` can.

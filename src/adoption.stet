@@ -71,20 +71,27 @@ fn foresee(top: io.Folder, path: Path, entries: [io.Entry]) {
   forecast.check_copy("", needs: 0o700)  // as `versions`
   for entry in entries { forecast.check_carry(entry.name) }
   forecast.check_removal(entries.map(entry => copy entry.name))
+  if top.exists(marker.versions) { forecast.check_imitation(marker.versions) }
+  forecast.check_removal(unfinished_paths(top))
 }
 
 // Refuses a folder that could be adopted, if an upgrade then couldn't rewrite these files. All else
 // that an upgrade needs, it does to the folders and links that the adoption has shown it can make.
 pub fn foresee_rewrites(top: io.Folder, path: Path, names: [Text]) {
-  forecast = Forecast(top, path)
+  var forecast = Forecast(top, path)
+  forecast.build_in_adopted()
   leftovers = unfinished_paths(top)
   for name in names { forecast.check_rewrite(name, leftovers) }
 }
 
 // Returns all that an interrupted adoption had put in version 1, which the next one removes.
 fn unfinished_paths(top: io.Folder) -> List<Text> {
-  if not top.exists(marker.versions) { return [] }
-  top.walk(marker.versions, _ => true).map(entry => "{marker.versions}/{entry.name}")
+  root = marker.root_of(1)
+
+  // If `versions` can't be entered, there's no telling until it has its permissions again.
+  stat = top.stat(root) catch io.Error { reason: :denied | :missing, .. } { none }
+  if stat?.kind != :folder { return [] }
+  top.walk(root, _ => true).map(entry => "{root}/{entry.name}")
 }
 
 // A write in place doesn't count, since version 1 shares the file.

@@ -29,6 +29,13 @@ pub fn Forecast.build_in(edit self, folder: Str) {
   if has_bits(details, set_group_bit) { @user.groups.push(details.group) }
 }
 
+// The same for `versions`, once an adoption has made it. Setting its mode takes the set-group-ID
+// bit away, unless this user is in its group or is privileged.
+pub fn Forecast.build_in_adopted(edit self) {
+  if not @user.can(:set_any_group) { return }
+  @build_in(if @top.exists(marker.versions) { marker.versions } else { "" })
+}
+
 fn Forecast.denial(self, path: Str, cause: Str) -> Refusal {
   refusals.denial(@top.name_of(path), cause)
 }
@@ -63,6 +70,21 @@ pub fn Forecast.check_workplace(self, folder: Str) {
   if acls.entries(@acl(folder, :default))
       .any(entry => entry.tag == :owner and entry.rights != 0o7) {
     fail @denial(folder, "its default ACL would keep you from filling a new folder")
+  }
+}
+
+// This folder, which is there already, is to get the data folder's permissions.
+pub fn Forecast.check_imitation(self, folder: Str) {
+  (own, model) = (@details(folder), @details(""))
+  if @user.acts_as(own.user) { return }
+  @check_writable(folder)
+
+  // Nothing has to be set if they're alike, except that the bits above 777 always are.
+  is_alike = own.mode == model.mode
+    and own.mode <= 0o777
+    and acls.Kind.all.all(kind => @acl(folder, kind) == @acl("", kind))
+  if not is_alike {
+    fail @denial(folder, "another user owns it, so you may not set its permissions")
   }
 }
 
@@ -110,7 +132,10 @@ pub fn Forecast.check_rewrite(self, model: Str, leftovers: [Text]) {
   // In a folder like /tmp, Stet won't take permissions from a file that anyone could have planted.
   (file, folder) = (@details(model), @details(parent_of(model)))
   if not has_bits(folder, sticky_bit | 0o002) { return }
-  if file.user != @user.id and file.user != folder.user {
+
+  // A file at the top is still to be adopted, and so will be in this user's copy of the folder.
+  keeper = if parent_of(model).is_empty() { @user.owner_of_copy(folder.user) } else { folder.user }
+  if file.user != @user.id and file.user != keeper {
     fail @denial(model, "another user owns it, in a sticky folder that everyone may write to")
   }
 

@@ -7,6 +7,7 @@ pub table Capability | bit: Int {
   give_away          | 0  // CAP_CHOWN
   ignore_modes       | 1  // CAP_DAC_OVERRIDE
   act_as_owner       | 3  // CAP_FOWNER
+  set_any_group      | 4  // CAP_FSETID
 }
 
 pub data User { id: Int, groups: List<Int>, capabilities: List<Capability> }

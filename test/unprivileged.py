@@ -27,8 +27,8 @@ def are_permissions_enforced():
     return subprocess.run([*UNPRIVILEGED, "test", "!", "-r", "closed"]).returncode == 0
 
 
-def run(*arguments, umask=0o022):
-    command = [*UNPRIVILEGED, os.environ["PROGRAM"], *arguments]
+def run(*arguments, umask=0o022, rights=UNPRIVILEGED):
+    command = [*rights, os.environ["PROGRAM"], *arguments]
     return subprocess.run(command, capture_output=True, text=True, umask=umask)
 
 
@@ -134,6 +134,19 @@ def with_own_files():
     expect_denial("closed-records", "chmod 0 people.jsonl", "people.jsonl", ", because you may not")
     expect_denial("closed-folder", "mkdir mine; echo text > mine/note; chmod 0 mine", "mine")
 
+    # init could adopt this folder, but --init doesn't, since it couldn't then be upgraded.
+    create("closed-plain", "chmod 0 people.jsonl")
+    before = change_times("closed-plain")
+    migrate("upgrade", "closed-plain", STEPS, "--init", code=5, words="plain/people.jsonl: access")
+    assert change_times("closed-plain") == before
+
+    # --init needs no more rights to the folder above than an upgrade does.
+    os.mkdir("above")
+    create("above/data")
+    migrate("init", "above/data")
+    os.chmod("above", 0o100)
+    migrate("upgrade", "above/data", STEPS, "--init")
+
     # What a killed init left is removed by way of versions, even by a run with no step to commit.
     create("parked")
     migrate("init", "parked")
@@ -178,6 +191,16 @@ def with_other_users_files():
     shell("late/versions", "mkdir 1-written-late.1")
     shell("late/versions/1-written-late.1", f"touch note; chmod 600 note; chown {STRANGER} note")
     migrate("upgrade", "late", STEPS)
+
+    # Another user's init was killed, and this user couldn't build in what it left.
+    for mode in ["755", "1777"]:
+        folder = f"half-adopted-{mode}"
+        create(folder, f"""
+            mkdir -p versions/1; ln -s versions/1/files current.next
+            chown {STRANGER} versions; chmod {mode} . versions
+        """)
+        for options in [[], ["--dry-run"]]:
+            migrate("upgrade", folder, STEPS, "--init", *options, code=5, words="versions: access")
 
     # A set-group-ID folder hands its group down, so this user needn't be in it.
     create("inherited")
@@ -291,7 +314,78 @@ def expect_all_or_nothing(draw, seed):
     return result.returncode
 
 
+def draw_plain_folder(seed, folder):
+    """Makes a folder with no marker, and returns a version for it and the rights to run with."""
+    rng = random.Random(seed)
+    create(folder, "mkdir -p album/2020 empty; echo photo > album/2020/1.png; ln -s album latest")
+    if rng.random() < 0.5:
+        shell(folder, "touch contacts.jsonl; chmod 600 contacts.jsonl")
+    if rng.random() < 0.2:
+        shell(folder, "ln people.jsonl album/twin")
+    if rng.random() < 0.3:
+        shell(folder, "chmod 1777 .")
+    if rng.random() < 0.2:  # as a killed init leaves it
+        shell(folder, "mkdir -p versions/1/files; ln people.jsonl versions/1/files")
+        shell(folder, "ln -s versions/1/files current.next")
+
+    paths = rng.sample(paths_in(folder), rng.randint(0, 2))
+    for path in paths + rng.sample([folder, f"{folder}/people.jsonl"], rng.randint(0, 2)):
+        draw_permissions(rng, path)
+    cannot_give_away = ["setpriv", "--bounding-set=-chown", "--inh-caps=-all"]
+    return str(rng.randint(1, 4)), rng.choice([UNPRIVILEGED] * 4 + [[], cannot_give_away])
+
+
+def full_description(folder):
+    """Returns all that `describe` does, for any mode, with the extended attributes."""
+    found = {}
+    for path in paths_in(folder):
+        info = os.lstat(path)
+        names = os.listxattr(path, follow_symlinks=False)
+        attributes = {name: os.getxattr(path, name) for name in names}
+        contents = os.readlink(path) if os.path.islink(path) else None
+        if stat.S_ISREG(info.st_mode):
+            with open(path, "rb") as file:
+                contents = file.read()
+        details = (info.st_mode, info.st_uid, info.st_gid, info.st_nlink, attributes, contents)
+        found[path.removeprefix(folder)] = details
+    return found
+
+
+def expect_like_two_commands(seed):
+    """--init leaves what init and then upgrade do, or touches nothing if either is refused."""
+    one, two = f"one-{seed}", f"two-{seed}"
+    target, rights = draw_plain_folder(seed, one)
+    draw_plain_folder(seed, two)
+    adoption = run("init", two, rights=rights)
+    upgrade = ["upgrade", two, STEPS, "--to", target]
+    expected = adoption if adoption.returncode else run(*upgrade, rights=rights)
+
+    before = change_times(one)
+    command = ["upgrade", one, STEPS, "--to", target, "--init"]
+    dry_run = run(*command, "--dry-run", rights=rights)
+    assert change_times(one) == before, dry_run
+    result = run(*command, rights=rights)
+    assert dry_run.returncode == result.returncode == expected.returncode, (dry_run, expected)
+    assert result.stdout == expected.stdout, (result, expected)
+
+    # A refused upgrade names a file where it is.
+    message = expected.stderr.replace(two, one)
+    if adoption.returncode == 0:
+        message = message.replace("/versions/1/files", "")
+    assert result.stderr == message, (result, expected)
+    if result.returncode == 0:
+        assert full_description(one) == full_description(two), result
+        return "done"
+    assert change_times(one) == before, result
+    return "init refused" if adoption.returncode else "upgrade refused"
+
+
 def with_drawn_permissions():
+    rare = [508, 1666, 1713, 1799, 2014, 2131, 2455]  # Each once showed a wrong forecast.
+    outcomes = [expect_like_two_commands(seed) for seed in [*range(400), *rare]]
+    counts = [outcomes.count(it) for it in ["done", "init refused", "upgrade refused"]]
+    assert min(counts) >= 25, counts
+
     for draw, count in [(draw_folder, 300), (draw_merge, 200)]:
         codes = [expect_all_or_nothing(draw, seed) for seed in range(count)]
         assert min(codes.count(0), codes.count(5)) >= count / 4, codes
