@@ -1,0 +1,75 @@
+#!/usr/bin/env python3
+"""Runs a launcher's `upgrade --init` for real: killed, several at once, and on a large folder.
+
+Each time, it has to end with what `init` and then `upgrade` make of the same files.
+"""
+import json
+import os
+import random
+import subprocess
+import time
+
+PROGRAM = os.environ["PROGRAM"]
+STEPS = os.path.join(os.path.dirname(os.path.abspath(__file__)), "../example/steps.json")
+
+
+def create(folder, count):
+    os.makedirs(f"{folder}/photos")
+    for n in range(20):
+        with open(f"{folder}/photos/{n}.png", "w") as photo:
+            photo.write(f"picture {n}")
+    with open(f"{folder}/people.jsonl", "w") as file:
+        for n in range(count):
+            person = {"id": n, "name": f"Given{n} Family", "mail": f"{n}@example.org", "fax": n}
+            file.write(json.dumps(person) + "\n")
+
+
+def create_reference(folder, count):
+    create(folder, count)
+    for arguments in [["init", folder], ["upgrade", folder, STEPS]]:
+        subprocess.run([PROGRAM, *arguments], check=True, stdout=subprocess.DEVNULL)
+
+
+def launch(folder):
+    command = [PROGRAM, "upgrade", folder, STEPS, "--init", "--wait", "1m"]
+    return subprocess.Popen(command, stdout=subprocess.PIPE, text=True)
+
+
+def finish(process):
+    output, _ = process.communicate()
+    assert process.returncode == 0, output
+    return output
+
+
+def expect_same(folder, reference):
+    subprocess.run(["diff", "-rq", "--no-dereference", folder, reference], check=True)
+
+
+SMALL, LARGE = 200, 100_000
+create_reference("small", SMALL)
+create("timed", SMALL)
+began = time.monotonic()
+finish(launch("timed"))
+duration = time.monotonic() - began
+
+rng = random.Random(1)
+for attempt in range(30):
+    folder = f"killed-{attempt}"
+    create(folder, SMALL)
+    process = launch(folder)
+    time.sleep(rng.uniform(0, duration))
+    process.kill()
+    process.communicate()
+    finish(launch(folder))
+    expect_same(folder, "small")
+
+# Whichever launcher gets the lock first does all the work.
+create("crowded", SMALL)
+outputs = [finish(process) for process in [launch("crowded") for _ in range(5)]]
+assert outputs.count("at version 4 of 4, up to date\n") == 4, outputs
+expect_same("crowded", "small")
+
+create_reference("large", LARGE)
+create("launched", LARGE)
+finish(launch("launched"))
+expect_same("launched", "large")
