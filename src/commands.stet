@@ -84,6 +84,16 @@ pub fn upgrade(request: Request, to: Version?, may_adopt: Bool) {
   claim before DataFolder.sweep(_) { DataFolder.foresee returned _ }
   claim before DataFolder.foresee(_, _) { DataFolder.commit never called }
 
+  // A folder is only adopted if the user asked, once it's been found to have no marker, and its
+  // records and permissions to allow the run.
+  claim if not may_adopt { DataFolder.adopt never called and io.Folder.open_or_create never called }
+  claim before adoption.adopt(_, _) { last io.Folder.exists(_, marker.current) returned false }
+  claim before DataFolder.adopt(_) { rehearse_upgrade returned _ and DataFolder.foresee returned _ }
+
+  // One that has no marker is never taken for a version, to be built on or cleared away.
+  claim before DataFolder.commit(folder, _, _) { not folder.is_plain }
+  claim before DataFolder.sweep(folder) { not folder.is_plain }
+
   if may_adopt and not request.is_dry_run {
     _ = io.Folder.open_or_create(request.path)
   } else if may_adopt and is_missing(request.path) {
