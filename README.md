@@ -16,6 +16,16 @@ and back again. Record files are JSON Lines. It runs on Linux, on a disk with ha
 them one by one. Each step is also undone on a copy. If that doesn't give the records back, the step
 keeps the previous files. After an interruption, run the same command again.
 
+An application's launcher needs just one command, whether the folder is new, has no version yet, or has one:
+
+    tmp/main upgrade FOLDER STEPS --init
+
+With `--init`, a missing folder is made, and one with no version marker is adopted as `init` adopts it, and
+upgraded under the same lock. The run prints what `upgrade` would after `init`, and refuses what `init`
+refuses. `--to 1` only adopts the folder. The steps are tried first, so a dry run, or a run that's refused
+for the records or permissions, leaves the folder unadopted. Keep the steps file outside the folder, or it
+moves behind `current` with the rest.
+
 `rollback` undoes each step, or restores the files that it kept. If that would lose something written
 since the upgrade, it refuses. With `--set-aside` it goes back anyway, and keeps the newer files,
 byte for byte. A change then leaves out each line that it can't read or undo, which would stop any other
@@ -125,6 +135,7 @@ about twice as long, and seven times their size.
   written 1.10.
 - The program reads no links outside the folder. So `init` accepts, and breaks, an absolute link that
   comes back in through one, unless that's the name that it was given for the folder.
+- Nor does it look at the folder above, so a dry run with `--init` assumes that a missing folder could be made.
 - Only the lock protects a write that comes after a commit's last look.
 
 ## What's proved
@@ -158,6 +169,9 @@ about twice as long, and seven times their size.
   refused are only tested.
 - **Permissions.** An upgrade or a rollback builds and removes no version until its check of
   permissions has passed. That the check foresees each denial is only tested.
+- **Adoption.** `init` and `upgrade --init` only adopt a folder if their latest look found no marker in it.
+  An upgrade only makes or adopts one if it was given `--init`, and only adopts once trying its steps and
+  checking permissions have succeeded. That the result is that of `init` and then `upgrade` is only tested.
 - **The history** is only accepted if it has one receipt for each applied step, with that step's
   fingerprint, and each either lists all of the step's files or has no folder of kept files. Saving
   and reading it are only tested.
@@ -197,6 +211,10 @@ and after the marker moves. Each step is checked to be the next one in order.
 - `init`, `upgrade`, `rollback` and a merge on a simulated disk, with kills, power cuts and disk faults at
   their file operations, two commands at once, and an application that ignores the lock. A commit also
   meets each fault together with a late write.
+- `upgrade --init` against `init` and then `upgrade`: the same output, files and permissions, on drawn steps
+  and records, and on a real disk with drawn owners, modes and ACLs. Where those are refused, it has to
+  change nothing. It also meets the faults, second commands and writers above, real kills, and five
+  launchers at once.
 - The built program, with real locks, ACLs, SIGKILL at random moments, and 200,000 records, or 100,000 for
   a merge.
 - Which symbolic links `init` refuses, against where the kernel says that they lead.
