@@ -96,4 +96,4 @@
 - `init` exits with 4 if a file is saved or made while it runs. If the marker hadn't been made yet, the
   next `init` adopts that file. Otherwise it stays beside `current`, or as `versions/original-N` if
   `init` is killed just then. Nothing reports a file that's saved beside `current` after a kill.
-  All of that goes for `upgrade --init` too, which then applies no step.
+  `upgrade --init` adopts a folder in the same way, and applies no step if that ends with 4.
