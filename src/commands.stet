@@ -86,9 +86,14 @@ pub fn upgrade(request: Request, to: Version?, may_adopt: Bool) {
 
   // A folder is only adopted if the user asked, once it's been found to have no marker, and its
   // records and permissions to allow the run.
-  claim if not may_adopt { DataFolder.adopt never called and io.Folder.open_or_create never called }
+  claim if not may_adopt {
+    DataFolder.adopt never called and io.Folder.open_or_create never called
+  }
+
   claim before adoption.adopt(_, _) { last io.Folder.exists(_, marker.current) returned false }
-  claim before DataFolder.adopt(_) { rehearse_upgrade returned _ and DataFolder.foresee returned _ }
+  claim before DataFolder.adopt(_) {
+    rehearse_upgrade returned _ and DataFolder.foresee returned _
+  }
 
   // One that has no marker is never taken for a version, to be built on or cleared away.
   claim before DataFolder.commit(folder, _, _) { not folder.is_plain }
