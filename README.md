@@ -140,63 +140,65 @@ about twice as long, and seven times their size.
 
 ## What's proved
 
-- **Records.** A rename, split or add can be undone on every record that it accepts. A change to one
-  record leaves alone each field that it doesn't name, a default never replaces a value, and a rename
-  never overwrites one. Given a record's old value, a drop or a default can be undone too, and a drop's
-  undo never replaces a newer value. These are about one parsed record. Reading and writing JSON, and
-  what a move does to records, are only tested.
+The proofs cover what the program decides, and the order in which it acts. They stop at the calls that list,
+read, link and write files. So what happens on the disk, including permissions and surviving kills and power
+cuts, is only tested. So is reading the command line, the steps file, the history and the JSON of each record.
+Nothing proves that a run finishes, and REVIEWS.md has a merge that stops with exit code 101.
+
+- **Records.** A rename, split or add can be undone on every record that it accepts. So can a drop or a
+  default, given the record's old value. None of these touches a field that it doesn't name. A default, a
+  rename and a drop's undo never overwrite a value. What a move does to records is only tested.
 - **Files.** A step, its undo or its merge changes no record file that it doesn't name.
-- **The comparison** finds no difference exactly when the same files exist, with the same records in
-  the same order. That two lines count as the same record only if they have the same JSON value is
-  only tested.
-- **An upgrade** commits the step's result on the files that it read. Unless undoing that result gives
-  them back, it keeps each file that the step names, and lists them all in the history.
-- **A rollback** only commits if it loses nothing, or if the user has the newer files set aside. Losing
-  nothing means that applying the step again gives the newer records back or, if kept files are
-  restored whole, that every one listed still has the digest that the step left. Each file that's
-  restored has the digest that it was kept with. That the digest changes whenever the records do is only
-  tested. An undo that reports a left-out line always has its files set aside. Which lines it leaves out,
-  their numbers, and that they're printed are only tested.
-- **A merge** is only made if the user asked, and the step kept files, one of which no longer has the
-  digest that the step left. It's a rollback, so unless the newer files are set aside, applying the step
-  again gives their records. The kept files are copied to `set-aside` before the marker moves. The
-  original result that it works out has the digests that the upgrade saved, and two lines of a changed
-  file only match if they were indexed under the same key. Reading the keys, that each old value goes to
-  its own record's match, and the counts are only tested.
-- **Readers.** The comparison of two files' readers only passes if nobody gains the right to read,
-  whoever is in which group, and trying a step only succeeds if the check passed for each move that
-  says it carried a value. That a move says so, reading modes and ACLs, and that no safe move is
-  refused are only tested.
-- **Permissions.** An upgrade or a rollback builds and removes no version until its check of
-  permissions has passed. That the check foresees each denial is only tested.
-- **Adoption.** `init` and `upgrade --init` only adopt a folder if their latest look found no marker in it.
-  An upgrade only makes or adopts one if it was given `--init`, and only adopts once trying its steps and
-  checking permissions have succeeded. That the result is that of `init` and then `upgrade` is only tested.
-- **The history** is only accepted if it has one receipt for each applied step, with that step's
-  fingerprint, and each either lists all of the step's files or has no folder of kept files. Saving
-  and reading it are only tested.
-- **A new version** is given each of the application's files that the step doesn't name, each
-  set-aside file, and each kept file except those that a rollback to this version restores or merges.
-  A file that's newly kept or set aside is a copy, and never a link. The proof stops at the calls that
-  list, read, link and write files. What those do on the disk, permissions included, is only tested, and
-  so is which files `init` adopts.
-- **The marker** is only made or moved once the new version has been synced, and the cleanup of an
-  upgrade or a rollback never picks the selected version. Before either moves the marker, it has
-  synced a file for what it saw of the old version, and it removes no version without first looking for
-  late writes. What that file holds, that the look finds them, and surviving kills and power cuts are only
-  tested.
-- **Looking.** A folder that's newer than the steps can't be opened, and opening only reads and locks
-  it. A status or a dry run does nothing more than read. `init` neither adopts nor removes
-  anything in a folder that's past version 1. That a run which the records don't fit changes
-  nothing is only tested.
+- **Losing nothing** means that the same files exist, with the same records in the same order. The
+  comparison passes exactly then. Telling whether two lines are the same record is only tested. So is that a
+  file's digest, the hash that the history saves for it, changes whenever its records do.
+- **An upgrade** commits the step's result on the files that it read. Unless undoing the step gives those
+  files back, it keeps each file that the step names, and lists them all in the history.
+- **A rollback** only commits if it loses nothing, or if you have the newer files set aside. Either applying
+  the step again gives your newer records, or the step kept files, and today's still have the digests that
+  it left. Each restored file has the digest that it was kept with. If an undo reports a left-out line, the
+  newer files are set aside. Which lines are left out, their numbers, and printing them are only tested.
+- **A merge** is only made if you asked for it, the step kept files, and one of today's has another digest
+  than the step left. The rule for a rollback holds for it too, and the kept files are copied to `set-aside`
+  before the marker moves. It matches today's records against files with the digests that the upgrade saved,
+  and in a changed file it only pairs lines with the same key. Reading those keys, giving each old value to
+  the right record, and the counts are only tested.
+- **Readers.** Two sets of permissions only pass the comparison if nobody gains the right to read, whoever
+  is in which group. A step's trial only succeeds if each move that reports carrying a value has passed a
+  check. The rest is only tested: that a move reports it, that the check compares the right owners, modes
+  and ACLs, that each commit has had this trial, and that no safe move is refused. A rollback makes no
+  such check.
+- **Permissions.** An upgrade or a rollback builds and removes no version until its check of permissions
+  has passed. That the check foresees each denial is only tested, and REVIEWS.md has cases that it gets wrong.
+- **Adoption.** `init` and `upgrade --init` only adopt a folder if their latest look found no marker
+  directly in it. That doesn't protect the folders inside a data folder, so never give them `versions` or
+  `versions/N`. An upgrade only makes or adopts a folder if you gave `--init`, and only adopts it once the
+  steps and permissions have been tried. That the result is that of `init` and then `upgrade` is only tested.
+- **The history** is only accepted if it has one entry for each applied step, with the hash of that step's
+  changes. Each entry either lists all of the step's files as kept, or has no folder of kept files.
+- **A new version** gets each file that was listed in the old one: the application's, the set-aside ones
+  and the kept ones. The exceptions are the files that the step rewrites or removes, and the kept files that
+  a rollback restores or merges. A file that's newly kept or set aside is a copy, and never a link. That
+  the list is complete, and which files `init` adopts, are only tested.
+- **The marker** is only made or moved once the new version has been synced. The cleanup after an upgrade or
+  a rollback never picks the version that the marker selects.
+- **Late writes.** An upgrade or a rollback syncs a note about the old version before it moves the marker, and
+  looks for late writes before it removes any version. What the note holds, and that the look finds a write,
+  are only tested.
+- **Looking.** A status or a dry run only reads. A folder that's newer than the steps is only read and
+  locked, and then refused. `init` neither adopts nor removes anything in a folder that's past version 1. That a
+  run which the records don't fit changes nothing is only tested.
 
 ## What's checked on every run
 
 Whether a step, its undo or its merge loses anything is decided by carrying the actual records there and
 back, or by the digests of the files that it kept. A merge also checks the kept files, and what the step
 makes of them, against the history. The proofs say that these checks are made and obeyed, and not that
-they pass. Each commit, including `init`'s, also looks for an application that ignores the lock, before
-and after the marker moves. Each step is checked to be the next one in order.
+they pass. Each step is checked to be the next one in order.
+
+Each commit, including `init`'s, also looks for an application that ignores the lock, before and after the
+marker moves. An ordinary user's run can't see that a record file is open for writing if another user owns
+it. What's written to that open file afterward is lost, so in a shared folder, rely on the lock.
 
 ## What's tested
 
