@@ -104,3 +104,90 @@ These look deliberate, and README.md or NOTES.md gives most of them. I saw each,
    warn of absolute links that it can't follow?
 8. **A dry run with `--init` passes for a missing folder that can't be made.** Below a read-only folder it
    exits 0, and the real run exits 5. May the program look at the folder above?
+
+## 2027-01-07, again, of 20559c5
+
+Three more bugs, each seen in the built program. None loses a record. The code hasn't changed since the review
+above, so I didn't try its findings again. STEPS, `d` and an "ordinary user" are as they are there.
+
+### What I tried
+
+- About 14,000 runs of `upgrade --init` and of a merge, by an ordinary user on tmpfs, each with SIGKILL or EIO
+  at one file system call (`strace -e inject`). The folders were plain, read-only, sticky, shared or
+  set-group-ID, though the last had no merge. Then 2,500 more, with SIGTERM or SIGINT. Each time the dry run
+  passed, and the same command left the files, owners and modes of an uninterrupted run.
+- 20,000 drawn histories of up to three steps, with each value tagged by its record. Records were added or
+  deleted, or their `move` keys swapped, and then merged back. 1,600 were refused with exit code 1. In the rest,
+  an addition never kept an original record from coming back, and the dry run's counts agreed. In those of one
+  step whose `keys` weren't the ones swapped, no kept value went to another record.
+- Names that aren't UTF-8 or have a newline, a socket and a pipe among the files, looping links, and links in
+  place of `versions` and its folders. Extended attributes, times from 1902 to 2440, and the largest user id.
+- Running from inside the folder, closed or full output, limits on open files and file size, odd umasks, and a
+  program that keeps opening a record file for writing.
+- Size: a step with 4,000 files took 5 s, and its merge 6 s. A record with 300,000 fields took 7 s.
+
+### Bugs, worst first
+
+**1. If the folder is replaced while a run waits for the lock, the run succeeds on the folder that's gone.**
+
+    migrate init d; cp -a d backup; migrate upgrade d STEPS
+    flock --shared d sh -c 'sleep 1; mv d d.old; mv backup d' &    # a restore, under the advised lock
+    sleep 0.3; migrate upgrade d STEPS --init
+
+- Right: upgrade the folder that's named `d` once the lock is free, or else exit 4. A launcher takes exit
+  code 0 to mean that `d/current` has the latest layout.
+- Seen: it prints `at version 4 of 4, up to date` and exits 0. But `d` is at version 1, so the launcher starts
+  the new release on records that still have `name` and `mail`. If the replaced folder wasn't up to date, the run
+  commits its steps in `d.old`, which the user had just put aside, and exits 0 with `d` still at version 1.
+
+**2. An append-only or immutable record file strands the folder between releases, though the dry run passed.**
+
+    migrate init d; chattr +a d/current/people.jsonl    # as for an audit log; +i does the same
+    migrate upgrade d STEPS --dry-run
+    migrate upgrade d STEPS
+
+- Right: finish, or else refuse before changing anything, naming the file and the cause, with a dry run that
+  agrees (rule 10). The flag was there before the run, and NOTES.md has a run refused if it couldn't remove the
+  old version.
+- Seen: the dry run exits 0. The real run commits version 2, and exits 5 with `d/versions/1: access is denied`.
+  So does every later upgrade, and `rollback --to 1`, so the folder can go neither forward nor back. No message
+  names the file, and `status` says that the next run will remove the leftovers. It takes
+  `chattr -a d/versions/1/files/people.jsonl` to go on.
+- In a plain folder, with the flag on any file, the dry run of `upgrade --init` exits 0 too. The real run exits 5
+  with `the disk or system doesn't support that`, and leaves `current.next` and `versions` behind.
+
+**3. With `umask 177`, an ordinary user can't adopt, upgrade or roll back, though the dry run passes.**
+
+    (umask 177; migrate upgrade d STEPS --init --dry-run; migrate upgrade d STEPS --init)
+
+A launcher might set that so that the application's files get mode 600.
+
+- Right: finish, as with `umask 077`, since each new folder takes its mode from an old one. Or else refuse before
+  changing anything, with a dry run that agrees.
+- Seen: the dry run exits 0. The real run exits 5 with `d/versions/1/files: access is denied`, and leaves
+  `current.next` and `versions` behind. A folder that has a version fails in the same way, and stays as it was.
+
+### For the owner to decide
+
+These look deliberate, or follow from a rule in README.md or NOTES.md. I saw each, and each could hurt a user.
+
+1. **Copying an old backup over the folder gets the newer records deleted.** `cp -aT backup d`, with a backup of
+   version 1, moves the marker back and leaves `versions/4` whole. `status` calls that an interrupted run. The next
+   `upgrade --init` removes it, with all that was written since the backup, and exits 0. Should it keep a version
+   that no run was building or replacing?
+2. **Undoing a `move` can remove a record, and a file, that were there before it.** people.jsonl has only Hypatia,
+   who has no address, and contacts.jsonl is `{"person":3}`, with mode 600. Step 4 loses nothing, and the
+   application then gives that contact an address. `rollback --to 3` exits 0, even with `--merge`, and the record
+   and its file are gone. Does rule 3 allow that?
+3. **A file that's open for writing stops an upgrade halfway.** With contacts.jsonl open before the run starts,
+   versions 2 and 3 are committed under the running application, and only then does step 4 exit 4. Should the run
+   look at all its steps' files first?
+4. **An upgrade breaks a link to a file's real path.** A link in `current` to `$(realpath d/current/people.jsonl)`
+   names `versions/N`, and leads nowhere after the next commit. `init` refuses links that it would break. Should
+   an upgrade warn of them?
+5. **Upgrading a folder cancels the lock on a data folder inside it.** With the lock on `d/current/inner` held,
+   `upgrade d/current/inner` exits 4. After `upgrade d` it goes ahead, though that lock is still held. Should
+   README.md say that the application has to lock the outer folder too?
+6. **A merge can take far more memory than README.md's seven times.** For 200,000 records of ten short fields
+   (16 MB), through a step that moves all ten and drops eight, it took 381 MB, and the upgrade 104 MB. Should
+   README.md say that it depends on how many values were dropped?
