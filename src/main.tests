@@ -1977,3 +1977,38 @@ test "--init never loses a write that ignores the lock, and is silent if that st
     }
   })
 }
+
+test "a step that moves a field, moves another by it, and then drops it can be merged"
+    with scenarios {
+  step = [
+    `{"op":"move","file":"people.jsonl","fields":["email"],"key":"id","to_file":"contacts.jsonl"}`,
+    `{"op":"move","file":"phones.jsonl","fields":["phone"],"key":"email","to_file":"contacts.jsonl"}`,
+    `{"op":"drop","file":"contacts.jsonl","field":"email"}`,
+  ]
+  known = with_keys(steps_text([step.join(",")]), 2, `{"people.jsonl":"id"}`)
+  (ada, phones) = (lines_of(`{"id":1,"email":"a@x"}`), lines_of(`{"email":"b@x","phone":"555"}`))
+  files: [(Str, [u8])] = [("d/people.jsonl", ada), ("d/phones.jsonl", phones), ("s", known)]
+  scenarios.run(main, autostart: false, files: files, () => {
+    expect_output("upgrade d s --init", [
+      "at version 1 of 2, 1 step remains",
+      "committed version 2 of 2, up to date",
+    ])
+    add_record("d/current/people.jsonl", `{"id":2}`)
+
+    merged = "merged: people.jsonl: 1 added, 0 changed, 0 deleted"
+    expect_output("rollback d s --to 1 --merge --dry-run", [
+      "at version 2 of 2, up to date",
+      "tried undoing step 2 (step 2): loses nothing",
+      merged,
+    ])
+    expect_output("rollback d s --to 1 --merge", [
+      "at version 2 of 2, up to date",
+      merged,
+      "committed version 1 of 2, 1 step remains",
+      "set aside: d/versions/1/set-aside/kept-1.1",
+    ])
+    expect names_in("d/current") == "people.jsonl phones.jsonl"
+    expect contents("d/current/people.jsonl") == ada + lines_of(`{"id":2}`)
+    expect contents("d/current/phones.jsonl") == phones
+  })
+}
