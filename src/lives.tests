@@ -202,6 +202,35 @@ pub fn draw_merging(seed: u64) -> Life {
   Life { steps, start, events, keys }
 }
 
+// One step of several moves into b, so that one's field is often another's key, with other changes
+// between them and a drop at the end. The application then writes, and that's merged back.
+pub fn draw_entangled(seed: u64) -> Life {
+  var rng = random.new(seed), start = draw(seed).start
+  if rng.chance(0.7) { start.swap_remove(:b) }
+
+  var step = List<Plain>(), files = copy start
+  for _ in 0..rng.between(3, 12) {
+    move = Plain.move(:a, one_of(edit rng, Name.all), none, one_of(edit rng, Keys.all))
+    change = if rng.chance(0.7) { move } else { draw_change(edit rng) }
+    if not change.is_allowed() { continue }
+    files = model.applied([change], files) else continue
+    step.push(change)
+  }
+
+  step.push(:drop(:b, one_of(edit rng, Name.all)))
+  files = model.applied(step, start) else panic("a drop fits any record")
+  keys = draw_keys(edit rng, step, files)
+
+  var events: List<Event> = [:upgrade(2, false)]
+  for _ in 0..rng.between(1, 2) {
+    (file, name) = (one_of(edit rng, File.all), one_of(edit rng, Name.all))
+    events.push(:write(:set(file, u8(rng.below(6)), name, maybe_sample(edit rng))))
+  }
+
+  events.extend([:rollback(1, false, false, true), :rollback(1, false, true, true)])
+  Life { steps: [step], start, events, keys: [keys] }
+}
+
 // Most keys identify these records.
 fn draw_keys(edit rng: Rng, step: [Plain], after: Model) -> StepKeys {
   var keys = StepKeys()

@@ -1087,6 +1087,17 @@ test "so does any other life with merges" (seed: u64) with scenarios {
   expect_life(lives.draw_merging(seed))
 }
 
+test "so does each fixed life whose moves use each other's fields" with scenarios {
+  set_time_limit(120s)
+  run_as_written()
+  expect_life(lives.draw_entangled(u64(each(0..3 * lives.fixed_lives))))
+}
+
+test "so does any other such life" (seed: u64) with scenarios {
+  set_time_limit(120s)
+  expect_life(lives.draw_entangled(seed))
+}
+
 test "whatever fails, an ordinary user's read-only folders are carried and cleared away"
     with scenarios {
   set_time_limit(120s)

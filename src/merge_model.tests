@@ -1,6 +1,6 @@
 // A plain model of what README.md says that a merge does. It keeps the files from between each two
 // of a step's changes, in which a row never changes its position.
-import ./model { File, Model, Name, Plain, Row, names_of, position_of }
+import ./model { File, Keys, Model, Name, Plain, Row, names_of, position_of }
 
 pub type StepKeys = Map<File, Name>
 pub type Unmergeable = no_key | bad_key
@@ -95,13 +95,11 @@ fn Replay.amend(self, index: Int, newer: Model, edit older: Model) -> List<Row> 
         position = @match_of(other, row) else continue
         for field in fields {
           if not row.has(field) or not @is_dropped(index + 1, other, position, field) { continue }
-          old_id = @states[index + 1][other][position][keys.to_key.name]
-          source =
-            @states[index][file].find_where(it => it.has(field) and it[keys.key.name] == old_id)
+          source = @source_of(index, file, position, field, keys)
           edit owners = older.get(file) else continue
           edit owner =
             owners.first_where(it => it.get(keys.key.name) == row[keys.to_key.name]) else continue
-          if @match_of(file, owner) != source {
+          if source is none or @match_of(file, owner) != source {
             owner.swap_remove(field)
             withheld.push(row)
           }
@@ -116,17 +114,25 @@ fn Replay.amend(self, index: Int, newer: Model, edit older: Model) -> List<Row> 
   withheld
 }
 
-// Returns whether the changes from `index` on drop any part of this value.
+// Returns the position of the row of `file` whose field this move took to that position, if any.
+fn Replay.source_of(self, index: Int, file: File, position: Int, field: Str, keys: Keys) -> Int? {
+  id = (try (try @states[index + 1].get(file.other())).get(position))[keys.to_key.name]
+  @states[index][file].find_where(it => it.has(field) and it[keys.key.name] == id)
+}
+
+// Returns whether the changes from `index` on drop any part of this value. If a later move makes
+// the row, the value is the key that it's made with.
 fn Replay.is_dropped(self, index: Int, file: File, position: Int, field: Str) -> Bool {
-  row = @states[index].get(file)?.get(position) else return false
-  if index == @step.size or not row.has(field) { return false }
+  found = @states[index].get(file)?.get(position)
+  if index == @step.size or found?.has(field) == false { return false }
   if @step[index].file() != file { return @is_dropped(index + 1, file, position, field) }
   match @step[index] {
-    :drop(_, name) if name.name == field => true
+    :drop(_, name) if name.name == field and found is not none => true
     :rename(_, name, to) if name.name == field => @is_dropped(index + 1, file, position, to.name)
     :split(_, name, first, second, third) if name.name == field =>
       names_of([first, second, third]).any(part => @is_dropped(index + 1, file, position, part))
     :move(_, first, second, keys) if names_of([first, second]).has(field) => {
+      row = found else return false
       targets = @states[index + 1][file.other()]
       target = targets.find_where(it => it.get(keys.to_key.name) == row[keys.key.name])
       @is_dropped(index + 1, file.other(), target else panic("it was moved"), field)

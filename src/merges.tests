@@ -150,3 +150,13 @@ test "whatever was written since, nobody is given another's kept value" (
     if record.get("x") is some(value) { expect value == :text("of-{record["id"].canonical()}") }
   }
 }
+
+test "nor the dropped key of a record that a later move made" {
+  by_x = `{"op":"move","file":"c","fields":["y"],"key":"x","to_file":"b"}`
+  between = each("", default.replace(`"a"`, `"b"`) + ",")
+  changes = "{move},{between}{by_x},{drop.replace(`"a"`, `"b"`)}"
+  (a, c) = (`{"id":1}`, `{"x":"of-c","y":7}`)
+  today = [("a", a), ("c", `{"x":"of-c"}`), ("b", `{"y":7,"id":1}`)]
+  shown = merged([changes], [("a", a), ("c", c)], today, "b.y")
+  expect shown[..2].join(" ") == "{a} {c}" and shown.last() == "b line 1"
+}
