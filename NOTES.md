@@ -82,7 +82,8 @@
 - A merge judges whether a record has a field, had it or existed at the change that it's undoing. So if
   a step drops a field and then adds it anew, the old value comes back.
 - A value that one step moved and then dropped goes back only to its own record. Otherwise it stays in
-  the set-aside files, and the line's other fields go back as usual.
+  the set-aside files, and the line's other fields go back as usual. The dropped key of a record that a
+  move made goes back to that record, and undoing an earlier move gives it to no other.
 - A merged file has the permissions of today's. `set-aside/kept-N.K` and its files have those of `kept/N`
   and its files.
 - `--merge --set-aside` only sets the newer files aside if the merge would otherwise be refused.

@@ -143,7 +143,7 @@ about twice as long, and seven times their size.
 The proofs cover what the program decides, and the order in which it acts. They stop at the calls that list,
 read, link and write files. So what happens on the disk, including permissions and surviving kills and power
 cuts, is only tested. So is reading the command line, the steps file, the history and the JSON of each record.
-Nothing proves that a run finishes, and REVIEWS.md has a merge that stops with exit code 101.
+Nothing proves that a run finishes.
 
 - **Records.** A rename, split or add can be undone on every record that it accepts. So can a drop or a
   default, given the record's old value. None of these touches a field that it doesn't name. A default, a
@@ -208,7 +208,7 @@ it. What's written to that open file afterward is lost, so in a shared folder, r
 - Whole lives of a folder, through the real commands on a simulated disk: up to five steps, the
   application's writes, torn lines, dry runs, and rollbacks with and without `--set-aside` and
   `--merge`. After each, the current, kept and set-aside records, the left-out lines, a merge's counts and
-  the warnings have to be those of a plain model.
+  the warnings have to be those of a plain model. So do merges of long steps whose moves use each other's fields.
 - That a merge gives no record another's kept value, on generated later writes.
 - `init`, `upgrade`, `rollback` and a merge on a simulated disk, with kills, power cuts and disk faults at
   their file operations, two commands at once, and an application that ignores the lock. A commit also

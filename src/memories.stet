@@ -81,29 +81,48 @@ fn Memory.note_owners(
   sources: Sources,
   matches: Map<Text, Matches>,
 ) {
+  // Once this is false, the value is the key that a move made the record with. An earlier move
+  // never carried it, so undoing one mustn't give it to any record.
+  var existed = true
   for index, change in reverse changes {
     today = matches[cell.file].get(cell.line) else return
     match change {
       :edits(file, list) => if file == cell.file {
-        cell.field = @name_before(index, list, today, cell.field) else return
+        cell.field = @name_before(index, list, today, cell.field, existed) else return
       }
-      :move(move) => if move.to.file == cell.file and move.fields.has(cell.field) {
-        (cell.file, cell.line) = (copy move.from.file, sources[(index, cell.line)])
-        @precedents[index].owners[(today, copy cell.field)] = matches[cell.file].get(cell.line)
+      :move(move) => if move.to.file == cell.file {
+        edit precedent = @precedents[index]
+        if not move.fields.has(cell.field) {
+          existed = precedent.had_lines.has(today)
+        } else if existed {
+          (cell.file, cell.line) = (copy move.from.file, sources[(index, cell.line)])
+          precedent.owners[(today, copy cell.field)] = matches[cell.file].get(cell.line)
+        } else {
+          precedent.owners[(today, copy cell.field)] = none
+        }
       }
     }
   }
 }
 
-// Returns the field that a value came from before these edits, or none if one of them made it.
-fn Memory.name_before(self, change: Int, list: [Edit], line: Int, name_after: Str) -> Text? {
+// Returns the field that a value came from before these edits, or none if one of them made it. They
+// made nothing in a record that hadn't `existed` yet.
+fn Memory.name_before(
+  self,
+  change: Int,
+  list: [Edit],
+  line: Int,
+  name_after: Str,
+  existed: Bool = true,
+) -> Text? {
   var name = name_after
   for position, each in reverse list {
     match each {
       :rename(field, to) if name == to => name = field
       :split(split) if name == split.first or name == split.rest => name = split.field
-      :add(field, _) if name == field => return none
-      :default(field, _) if name == field and @former(change, position, line) is none => return none
+      :add(field, _) | :default(field, _) if existed and name == field => {
+        if @former(change, position, line) is none { return none }
+      }
       else => {}
     }
   }
