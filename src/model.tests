@@ -251,7 +251,7 @@ pub fn salvaged_with(
   take left_out: List<(File, Int)>,
   amend: fn(Int, Model, edit Model) -> List<Row>,
 ) -> (Model, List<(File, Int)>) {
-  var model = copy after
+  var model = copy after, cut_short = List<(File, Int)>()
   for file, edit rows in model {
     for position, edit row in rows { row[tag] = "{position}" }
     rows.retain(row => not left_out.has((file, position_of(row))))
@@ -274,7 +274,7 @@ pub fn salvaged_with(
 
     model = undone([change], fitting) else panic("each row fits")
     for row in stranded(change, fitting) + amend(index, fitting, edit model) {
-      left_out.push_unique((first, position_of(row)))
+      cut_short.push((first, position_of(row)))
     }
   }
 
@@ -282,7 +282,9 @@ pub fn salvaged_with(
     for edit row in rows { row.swap_remove(tag) }
   }
 
-  if applied(step, model) == after { return (model, []) }
+  // A row that's left out whole is a loss, even if the step would make one just like it.
+  if left_out.is_empty() and applied(step, model) == after { return (model, []) }
+  for place in cut_short { left_out.push_unique(place) }
   (model, left_out.sorted_by(((file, position)) => (Int(file), position)))
 }
 
