@@ -125,7 +125,11 @@ fn Replay.source_of(self, index: Int, file: File, position: Int, field: Str, key
 fn Replay.is_dropped(self, index: Int, file: File, position: Int, field: Str) -> Bool {
   found = @states[index].get(file)?.get(position)
   if index == @step.size or found?.has(field) == false { return false }
-  if @step[index].file() != file { return @is_dropped(index + 1, file, position, field) }
+  if @step[index].file() != file {
+    is_brought = @step[index] is :move(_, first, second, _) and names_of([first, second]).has(field)
+    return not is_brought and @is_dropped(index + 1, file, position, field)
+  }
+
   match @step[index] {
     :drop(_, name) if name.name == field and found is not none => true
     :rename(_, name, to) if name.name == field => @is_dropped(index + 1, file, position, to.name)
