@@ -219,6 +219,19 @@ test "a version's files aren't taken for a plain folder, by any command or name"
   })
 }
 
+test "adopting a data folder's versions, or a version, is refused" with scenarios {
+  with_upgraded_folder(() => {
+    command = each(
+      "upgrade d/current/.. s --init",
+      "upgrade d/versions s --init",
+      "init d/versions",
+      "init d/versions/4",
+    )
+    expect_refusal(command, 2, "name the folder that has current in it")
+    expect whole_version() == 4
+  })
+}
+
 test "a marker that's missing or leads nowhere is refused" with scenarios {
   with_folder(() => {
     command = each(commands_with_steps)
