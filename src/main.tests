@@ -232,6 +232,101 @@ test "adopting a data folder's versions, or a version, is refused" with scenario
   })
 }
 
+// The same as `with_folder`, at version 3, with each kind of folder that `versions` can have. The
+// application has a data folder of its own, inner, and folders that only have such names.
+fn with_crowded_folder(scene: fn()) {
+  with_plain_folder(() => {
+    for name in ["mine/versions/4/a", "mine/current", "inner/versions/1/files/photos/a"] {
+      write_file("d/{name}", "")
+    }
+
+    on_disk(() => file_details.make_symlink("versions/1/files", "d/inner/current"))
+    expect run_command("upgrade d s --init").exit_code == 0
+    add_record("d/current/people", "torn")
+    expect run_command("rollback d s --to 3 --set-aside").exit_code == 0
+    for name in ["2", "3-written-late.1"] { write_file("d/versions/{name}/files/photos/a", "") }
+    scene()
+  })
+}
+
+// The folders below its `current` that are the application's.
+const own_folders: List<Text> = [
+  "inner", "inner/versions/1/files/photos", "mine", "mine/versions", "mine/versions/4", "photos",
+]
+
+const adopting_commands: List<Text> = [
+  "init @",
+  "upgrade @ s --init",
+  "upgrade @ s --init --dry-run",
+]
+
+// Returns one of the ways to name this folder.
+fn spelled(folder: Str, way: Int) -> Text {
+  on_disk(() => {
+    io.remove("link")
+    file_details.make_symlink_below(io.Folder.open_to_edit("."), "link", folder)
+  })
+
+  last = folder.cut_last('/').1 else folder
+  [
+    "@",
+    "./@/.",
+    "/here/@/",
+    "link",
+    "link/../{last}",
+    "d/current/../../../../@",
+    "lost/../@",
+  ][way].replace("@", folder)
+}
+
+test "no folder of a data folder's own is adopted, or has one made in it, by any name"
+    with scenarios {
+  set_time_limit(120s)
+  (command, way) = (each(adopting_commands), each(0..7))
+  with_crowded_folder(() => {
+    var folders = main_host().run_function(() => {
+      entries = io.walk("d", _ => true) catch e { panic("{e}") }
+      entries.filter(entry => entry.stat.kind == :folder).map(entry => "d/{entry.name}")
+    })
+
+    folders.retain(folder => not own_folders.any(own => folder == "d/versions/3/files/{own}"))
+    expect folders.size == 16
+    before = tree("d")
+    for folder in folders {
+      name = spelled(folder, way)
+      is_selected = folder.ends_with("/3/files") or folder.ends_with("/inner/versions/1/files")
+      for path in if is_selected { [name][..] } else { [copy name, "{name}/9/files/new"][..] } {
+        outcome = run_command(command.replace("@", path))
+        expect outcome.exit_code == 2 and outcome.stdout == "" and tree("d") == before
+      }
+    }
+
+    expect names_in(".") == "d link s"
+  })
+}
+
+test "nor are the versions of a folder whose adoption was interrupted" with scenarios {
+  with_plain_folder(() => {
+    write_file("d/versions/1/files/people", "")
+    on_disk(() => file_details.make_symlink("versions/1/files", "d/current.next"))
+    command = each(adopting_commands).replace("@", each("d/versions", "d/versions/1"))
+    expect_refusal(command, 2, "name the folder")
+  })
+}
+
+test "the application's folders can be adopted, and so can those that only have such names"
+    with scenarios {
+  (command, way) = (each(adopting_commands), each(0..6))
+  folder = each("photos", "mine/versions", "mine/versions/4", "inner/versions/1/files/photos", "")
+  with_crowded_folder(() => {
+    name = spelled("d/versions/3/files/{folder}".trim_suffix("/"), way)
+    path = if folder.is_empty() { "{name}/new/versions" } else { name }
+    outcome = run_command(command.replace("@", path))
+    expect outcome.exit_code == 0 and outcome.stdout.starts_with("at version 1")
+    expect run_command("status d s").exit_code == 0
+  })
+}
+
 test "a marker that's missing or leads nowhere is refused" with scenarios {
   with_folder(() => {
     command = each(commands_with_steps)
