@@ -29,6 +29,7 @@
 14. A folder that `upgrade --init` brings up to date has the same files, history and permissions as `init`
     and then `upgrade` would have given it.
 15. A folder that already has a version is never adopted again.
+16. A data folder's own versions and kept files are never adopted.
 
 ## Other rules
 - Information is every field and value, the order of the records, and whether a file exists. Spacing,
@@ -42,6 +43,8 @@
   or been refused. So a refusal names a file where it still is, and not in `versions/1/files`. A wrong
   steps file or `--to` leaves the folder unadopted too, and the steps file is checked first.
 - A folder with no marker whose real path ends in `versions/N/files` is refused, with exit code 2.
+- For `init` and `--init`, a folder counts as a data folder if its `current` or `current.next` is a link to
+  `versions/N/files`. They also refuse a path inside its `versions` that's missing, or has a marker of its own.
 - Each numbered folder in `versions` that the marker doesn't select is removed by the next upgrade or
   rollback, unless it was written late. Kept files are removed by the rollback that restores them, and
   set aside by one that merges. Set-aside files and written-late folders are never removed.

@@ -26,6 +26,9 @@ refuses. `--to 1` only adopts the folder. The steps are tried first, so a dry ru
 for the records or permissions, leaves the folder unadopted. Keep the steps file outside the folder, or it
 moves behind `current` with the rest.
 
+`init` and `--init` refuse a data folder's `versions` and every folder inside it, with exit code 2, except
+the application's own folders below `current`. To tell, they look for a marker in the folders above.
+
 `rollback` undoes each step, or restores the files that it kept. If that would lose something written
 since the upgrade, it refuses. With `--set-aside` it goes back anyway, and keeps the newer files,
 byte for byte. A change then leaves out each line that it can't read or undo, which would stop any other
@@ -133,9 +136,10 @@ about twice as long, and seven times their size.
   record gets no old values. A reused key counts as the same record, which gets the old one's values.
 - A number's spelling isn't information, so a rollback may give back 1.1 where the application has
   written 1.10.
-- The program reads no links outside the folder. So `init` accepts, and breaks, an absolute link that
-  comes back in through one, unless that's the name that it was given for the folder.
-- Nor does it look at the folder above, so a dry run with `--init` assumes that a missing folder could be made.
+- `init` doesn't follow a folder's links outside it. So it accepts, and breaks, an absolute link that
+  comes back in through another, unless that's the name that it was given for the folder.
+- A dry run with `--init` assumes that a missing folder could be made.
+- A data folder's `versions` is recognized by its real path, and so not where it's mounted a second time.
 - Only the lock protects a write that comes after a commit's last look.
 
 ## What's proved
@@ -171,9 +175,10 @@ Nothing proves that a run finishes.
 - **Permissions.** An upgrade or a rollback builds and removes no version until its check of permissions
   has passed. That the check foresees each denial is only tested, and REVIEWS.md has cases that it gets wrong.
 - **Adoption.** `init` and `upgrade --init` only adopt a folder if their latest look found no marker
-  directly in it. That doesn't protect the folders inside a data folder, so never give them `versions` or
-  `versions/N`. An upgrade only makes or adopts a folder if you gave `--init`, and only adopts it once the
-  steps and permissions have been tried. That the result is that of `init` and then `upgrade` is only tested.
+  directly in it. They only make or adopt one once it has passed the check for being part of a data folder.
+  Which folders pass is only tested. An upgrade only makes or adopts a folder if you gave `--init`, and only
+  adopts it once the steps and permissions have been tried. That the result is that of `init` and then
+  `upgrade` is only tested.
 - **The history** is only accepted if it has one entry for each applied step, with the hash of that step's
   changes. Each entry either lists all of the step's files as kept, or has no folder of kept files.
 - **A new version** gets each file that was listed in the old one: the application's, the set-aside ones
@@ -219,6 +224,7 @@ it. What's written to that open file afterward is lost, so in a shared folder, r
   launchers at once.
 - The built program, with real locks, ACLs, SIGKILL at random moments, and 200,000 records, or 100,000 for
   a merge.
+- Adopting each kind of folder that a data folder has, by seven spellings of its path.
 - Which symbolic links `init` refuses, against where the kernel says that they lead.
 - The built program with an ordinary user's rights, on read-only and unreadable files. Under root, the
   script gives up every capability instead of changing user, and also tries another user's files, and

@@ -3,6 +3,7 @@ import io
 import ./adoption
 import ./data_folder { DataFolder, Outline, Successor }
 import ./history { History, KeptFile, Receipt }
+import ./insides
 import ./marker
 import ./merges { BadKey, Original, Tally }
 import ./moves { Side }
@@ -16,6 +17,9 @@ pub fn init(path: Path, wait: Duration) {
   // A folder that already has a marker isn't adopted again, and one past version 1 isn't changed.
   claim before adoption.adopt(_, _) { last io.Folder.exists(_, marker.current) returned false }
   claim before adoption.remove_originals(_) { last marker.read(_, marker.current) returned some(1) }
+
+  // Nothing is made or changed until the folder has been found to be no part of a data folder.
+  claim before io.Folder.open_or_create(_) { insides.refuse(path) returned _ }
   claim never uses files except [
     files.read,
     io.Folder.open_or_create,
@@ -25,6 +29,7 @@ pub fn init(path: Path, wait: Duration) {
     adoption.remove_originals,
   ]
 
+  insides.refuse(path)
   top = io.Folder.open_or_create(path)
   _lock = data_folder.lock(top, :change, wait)
   version = adoption.ensure_marker(top, path)
@@ -95,10 +100,15 @@ pub fn upgrade(request: Request, to: Version?, may_adopt: Bool) {
     rehearse_upgrade returned _ and DataFolder.foresee returned _
   }
 
+  // Nor is one made or adopted if it's part of a data folder.
+  claim before io.Folder.open_or_create(_) { insides.refuse(request.path) returned _ }
+  claim before DataFolder.adopt(_) { insides.refuse(request.path) returned _ }
+
   // One that has no marker is never taken for a version, to be built on or cleared away.
   claim before DataFolder.commit(folder, _, _) { not folder.is_plain }
   claim before DataFolder.sweep(folder) { not folder.is_plain }
 
+  if may_adopt { insides.refuse(request.path) }
   if may_adopt and not request.is_dry_run {
     _ = io.Folder.open_or_create(request.path)
   } else if may_adopt and is_missing(request.path) {

@@ -40,12 +40,12 @@ pub fn refuse_if_it_would_break(top: io.Folder, path: Path, link: Str) {
   }
 }
 
-fn names_in(path: Str) -> List<Text> {
+pub fn names_in(path: Str) -> List<Text> {
   path.split('/').filter(name => name is not "" | ".").map(name => copy name)
 }
 
 // Returns whether the absolute path with these names ends at `folder`, or goes below it at any
-// point. The program may read nothing outside the data folder, so this can only go by spelling.
+// point. This follows no link outside the data folder, and so goes by spelling.
 fn enters(folder: Str, names: [Text]) -> Bool {
   home = names_in(folder)
   var place = List<Text>()

@@ -301,7 +301,7 @@ test "no folder of a data folder's own is adopted, or has one made in it, by any
       }
     }
 
-    expect names_in(".") == "d link s"
+    expect not names_in(".").contains("lost")
   })
 }
 

@@ -25,7 +25,7 @@ pub fn unused_name(top: io.Folder, folder: Str, stem: Str) -> Text {
   "{stem}.{number}"
 }
 
-fn version_of(target: [u8]) -> Version? {
+pub fn version_of(target: [u8]) -> Version? {
   claim if result is some(version) { files_of(version).bytes == target }
 
   version = try Version.of(try (try target.split('/').get(1)).to_int())

@@ -62,6 +62,13 @@ expect 4 'has contacts.jsonl open for writing' "$PROGRAM" rollback data "$steps"
 exec 3>&-
 [ "$(ls data/versions)" = 4 ]
 
+# A data folder's versions aren't adopted, even from inside them, or by a name that isn't UTF-8.
+odd=$(printf 'not\377utf8')
+cp -a data "$odd"
+expect 2 'is part of a data folder' "$PROGRAM" upgrade "$odd/current/.." "$steps" --init
+(cd "$odd/versions/4" && expect 2 'is part of a data folder' "$PROGRAM" init kept/new)
+[ "$(ls "$odd/versions/4/kept")" = 2 ]
+
 # An absolute link to one of the folder's own files would lead nowhere once init had moved them.
 mkdir linked
 echo text > linked/note
