@@ -2131,3 +2131,35 @@ test "a step that moves a field, moves another by it, and then drops it can be m
     expect contents("d/current/phones.jsonl") == phones
   })
 }
+
+test "the example's newer version is spared when an older backup is copied over it" with scenarios {
+  files: [(Str, [u8])] = [("d/people.jsonl", example_people), ("steps.json", example_steps)]
+  scenarios.run(main, autostart: false, files: files, () => {
+    expect run_command("upgrade d steps.json --init").exit_code == 0
+    add_record("d/current/people.jsonl", `{"id":9,"given":"Newer","language":"en"}`)
+    newer = tree("d/versions/4")
+    write_file("d/versions/1/files/people.jsonl", example_people)
+    point_marker_at("versions/1/files")
+
+    expect_output("status d steps.json", [
+      "at version 1 of 4, 3 steps remain",
+      "remains: step 2 (split names): reversible",
+      "remains: step 3 (forget fax numbers): discards information",
+      "remains: step 4 (keep contacts apart): reversible if the records allow",
+      "spared: d/versions/4",
+    ])
+    expect_output(
+      "upgrade d steps.json --init",
+      example_upgrade.map(line => line[..]),
+      stderr: "migrate: no run was building or replacing version 4, so it's spared as d/versions/4-spared.1\n",
+    )
+    expect_output("status d steps.json", [
+      "at version 4 of 4, up to date",
+      "applied: step 2 (split names): lost nothing",
+      "applied: step 3 (forget fax numbers): the previous files are kept",
+      "applied: step 4 (keep contacts apart): lost nothing",
+      "spared: d/versions/4-spared.1",
+    ])
+    expect tree("d/versions/4-spared.1") == newer
+  })
+}
