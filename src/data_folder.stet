@@ -465,6 +465,12 @@ pub fn DataFolder.sweep(self) {
   // The selected version is never removed, and nor is one that a power cut could select again.
   claim before drafts.remove(_, version) { version != @version and io.Folder.sync returned _ }
 
+  // A version is only removed if a run was building it or replacing it.
+  claim before drafts.remove(_, version) {
+    marker.read(_, marker.pending) returned some(version)
+      or any late_writes.sighted_versions(_) returned replaced { replaced.has(version) }
+  }
+
   // Nor is one whose last look is still to be made.
   claim before drafts.remove(_, _) { late_writes.look_back(_, @version) returned _ }
 

@@ -2163,3 +2163,126 @@ test "the example's newer version is spared when an older backup is copied over 
     expect tree("d/versions/4-spared.1") == newer
   })
 }
+
+// Does what `cp -aT from to` does.
+fn copy_over(from: Path, to: Path) {
+  on_disk(() => {
+    (source, target) = (io.Folder.open_to_read(from), io.Folder.open_or_create(to))
+    for entry in source.walk("", _ => true) {
+      match entry.stat.kind {
+        :folder => target.make_folders(entry.name)
+        :link => {
+          target.remove(entry.name)
+          link = file_details.link_target_in(source, entry.name).utf8_lossy()
+          file_details.make_symlink_below(target, entry.name, link)
+        }
+        else => target.save(entry.name, source.read(entry.name))
+      }
+    }
+  })
+}
+
+const newest = `{"id":9,"note":"newest"}`
+
+// The same as `with_folder`, but a backup of one version has been copied over another, which has
+// the newest record. The scene gets a description of that one.
+fn with_restored_backup(backup: Int, newer: Int, scene: fn(Text)) {
+  with_folder(() => {
+    expect run_command("upgrade d s --to {backup}").exit_code == 0
+    copy_over("d", "backup")
+    command = if newer > backup { "upgrade" } else { "rollback" }
+    expect run_command("{command} d s --to {newer}").exit_code == 0
+    add_record("d/current/people", newest)
+    copy_over("backup", "d")
+    scene(tree("d/versions/{newer}"))
+  })
+}
+
+test "whichever backup is restored over whichever version, no command removes that version"
+    with scenarios {
+  set_time_limit(120s)
+  (backup, newer, target) = (each(1..=4), each(1..=4), each(1..=4))
+  if backup == newer { return }
+  with_restored_backup(backup, newer, version => {
+    command = "{if target >= backup { "upgrade" } else { "rollback" }} d s --to {target}"
+    before = tree("d")
+    for look in ["status d s", "init d", "{command} --dry-run"] {
+      outcome = run_command(look)
+      expect outcome.exit_code == 0 and outcome.stderr == "" and tree("d") == before
+    }
+
+    spared = "{newer}-spared.1"
+    outcome = run_command(command)
+    expect outcome.exit_code == 0 and outcome.stderr.ends_with(" d/versions/{spared}\n")
+    expect whole_version() == target
+    for later in ["upgrade d s", "rollback d s --to 1"] { expect run_command(later).stderr == "" }
+
+    expect names_in("d/versions") == "1 {spared}" and tree("d/versions/{spared}") == version
+  })
+}
+
+test "whatever fails after a restore, the newer version is spared just once, and the user is told"
+    with scenarios {
+  set_time_limit(120s)
+  crossing = each(Crossing.all)
+  with_restored_backup(crossing.from, crossing.to, version => {
+    first = simulate(() => run_command(crossing.command))
+    expect run_command("status d s").stdout.count("spared: ") == 1
+    second = run_command(crossing.command)
+    scenarios.power_loss()
+
+    spared = "{crossing.to}-spared.1"
+    expect second.exit_code == 0 and (first.stderr + second.stderr).contains("d/versions/{spared}")
+    expect whole_version() == crossing.to and names_in("d/versions") == "{crossing.to} {spared}"
+    expect tree("d/versions/{spared}") == version
+  })
+}
+
+test "wherever a run was killed before the restore, the newest record is spared" with scenarios {
+  set_time_limit(120s)
+  (command, operation) = (each("upgrade d s --to 4", "rollback d s --to 2"), each(1..=400))
+  with_folder(() => {
+    copy_over("d", "backup")
+    expect run_command("upgrade d s --to 3").exit_code == 0
+    on_disk(() => io.save("d/current/notes", newest))
+    (_, killed) = sim.pause_at_file_operation(
+      operation,
+      1m,
+      () => run_command(command),
+      runner => sim.kill(runner),
+    )
+
+    if operation == 400 { expect killed is none }  // So no operation was left out.
+    if killed is none { return }
+    expect not run_command("status d s").stdout.contains("spared")
+    version = selected_version()
+    copy_over("backup", "d")
+    expect run_command("upgrade d s --to 1").exit_code == 0
+    expect names_in("d/versions") == "1 {version}-spared.1"
+    expect contents("d/versions/{version}-spared.1/files/notes") == newest
+  })
+}
+
+test "a version is spared under the first free name, and status lists them all by name"
+    with scenarios {
+  with_upgraded_folder(() => {
+    names = ["10", "2-spared.1", "2-spared.3", "3-written-late.1", "2-spared.bak", "my-spared.1"]
+    for name in names[..] + ["2"] { write_file("d/versions/{name}/files/a", name) }
+    write_file("d/versions/3-spared.1", "not a folder")
+
+    last_lines = "written late: d/versions/3-written-late.1\n"
+      + ["10", "2", "2-spared.1", "2-spared.3"].map(name => "spared: d/versions/{name}\n").join("")
+    expect run_command("status d s").stdout.ends_with(last_lines)
+    expect run_command(each("upgrade d s", "rollback d s --to 4")).stderr.lines().size == 2
+    expect names_in("d/versions")
+      == "10-spared.1 2-spared.1 2-spared.2 2-spared.3 2-spared.bak 3-spared.1 3-written-late.1 4 my-spared.1"
+    expect contents("d/versions/2-spared.2/files/a") == "2"
+  })
+}
+
+test "a run that's refused spares nothing yet" with scenarios {
+  with_restored_backup(1, 4, _ => {
+    add_record("d/current/people", "torn")
+    expect_refusal("upgrade d s {each("", "--to 2")}", 1, "doesn't fit people line 3")
+  })
+}
