@@ -30,6 +30,7 @@
     and then `upgrade` would have given it.
 15. A folder that already has a version is never adopted again.
 16. A data folder's own versions and kept files are never adopted.
+17. A version is only removed if a run was building or replacing it.
 
 ## Other rules
 - Information is every field and value, the order of the records, and whether a file exists. Spacing,
@@ -45,9 +46,12 @@
 - A folder with no marker whose real path ends in `versions/N/files` is refused, with exit code 2.
 - For `init` and `--init`, a folder counts as a data folder if its `current` or `current.next` is a link to
   `versions/N/files`. They also refuse a path inside its `versions` that's missing, or has a marker of its own.
-- Each numbered folder in `versions` that the marker doesn't select is removed by the next upgrade or
-  rollback, unless it was written late. Kept files are removed by the rollback that restores them, and
-  set aside by one that merges. Set-aside files and written-late folders are never removed.
+- A run was building the version that `current.next` leads to. It was replacing one that has an
+  `N-seen.json`, if `current.next` has gone. What an earlier release left with neither is spared.
+- A spared folder's path is printed just before it's renamed, so a run that's killed then has printed it,
+  and the next does again. A dry run doesn't mention it.
+- Kept files are removed by the rollback that restores them, and set aside by one that merges. Set-aside
+  files and written-late folders are never removed.
 - A record file that doesn't exist has no records, and a record without the field is left alone by a
   `rename`, `split`, `drop` or `move`.
 - A step names only top-level fields, and only regular files that are directly in `current`.
@@ -95,7 +99,7 @@
   as `versions/N-written-late.K`, with the first free K, and the run exits with 4.
 - An interrupted commit's last look is made by the next upgrade or rollback, before it tries any step,
   and not by a status or a dry run. A folder that was copied in between has other inodes, and so counts
-  as written late. What an earlier release left has no `N-seen.json`, and is removed without a look.
+  as written late.
 - A failed run keeps the versions that it had committed, and has printed what remains after each.
 - `init` exits with 4 if a file is saved or made while it runs. If the marker hadn't been made yet, the
   next `init` adopts that file. Otherwise it stays beside `current`, or as `versions/original-N` if

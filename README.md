@@ -87,7 +87,9 @@ aside as well. A key that's missing, null or repeated in the step's original res
     versions/4/kept/2/            version 2's files, if step 3 lost something
     versions/4/set-aside/         newer files that a rollback couldn't carry back, and merged kept files
     versions/3-seen.json          what a commit saw of version 3, until it has had its last look
+    versions/3-discarded/         version 3, from its last look until it's been removed
     versions/3-written-late.1/    version 3, if an application wrote to it as it was replaced
+    versions/3-spared.1/          version 3, if it may have records that no other has
 
 A version is built and synced beside the current one, and then one rename of the marker commits it.
 The application should hold a shared `flock` on the folder while it runs, as with
@@ -97,6 +99,11 @@ A commit also looks for an application that ignores the lock, before and after t
 last look finds a write, the old version is kept as `versions/N-written-late.K`, and the run names it
 and exits with 4. If the run is killed or fails first, the next upgrade or rollback does that, and the
 one after carries on. `status` lists those folders as `written late:` until you remove them.
+
+A version is only removed if a run was building or replacing it. Any other that the marker doesn't select is
+spared, such as the newer one that's left when you copy a backup over the folder. The next upgrade or
+rollback renames it `versions/N-spared.K`, says so on standard error, and carries on. The program never
+removes that folder. `status` lists each as `spared:`, whether or not it's been renamed yet.
 
 ## The steps file
 
@@ -140,6 +147,8 @@ about twice as long, and seven times their size.
   comes back in through another, unless that's the name that it was given for the folder.
 - A dry run with `--init` assumes that a missing folder could be made.
 - A data folder's `versions` is recognized by its real path, and so not where it's mounted a second time.
+- A backup that was made after an interrupted run brings back its `current.next`. The version that this
+  leads to then counts as unfinished, and is removed. So finish the run before you make a backup.
 - Only the lock protects a write that comes after a commit's last look.
 
 ## What's proved
@@ -186,7 +195,10 @@ Nothing proves that a run finishes.
   a rollback restores or merges. A file that's newly kept or set aside is a copy, and never a link. That
   the list is complete, and which files `init` adopts, are only tested.
 - **The marker** is only made or moved once the new version has been synced. The cleanup after an upgrade or
-  a rollback never picks the version that the marker selects.
+  a rollback never removes or spares the version that the marker selects.
+- **Removing.** That cleanup only removes the version that `current.next` leads to, and folders named
+  `N-discarded`. It only gives a version that name if it's listed as replaced. Making that list, and that
+  the other versions are spared, are only tested.
 - **Late writes.** An upgrade or a rollback syncs a note about the old version before it moves the marker, and
   looks for late writes before it removes any version. What the note holds, and that the look finds a write,
   are only tested.
@@ -224,6 +236,8 @@ it. What's written to that open file afterward is lost, so in a shared folder, r
   launchers at once.
 - The built program, with real locks, ACLs, SIGKILL at random moments, and 200,000 records, or 100,000 for
   a merge.
+- Restoring a backup of each version over each other one, also with faults, and after a kill at each file
+  operation.
 - Adopting each kind of folder that a data folder has, by seven spellings of its path.
 - Which symbolic links `init` refuses, against where the kernel says that they lead.
 - The built program with an ordinary user's rights, on read-only and unreadable files. Under root, the

@@ -52,6 +52,7 @@ pub fn status(path: Path, known: [Step], wait: Duration) {
 
   list_set_aside(folder)
   for late in folder.written_late_folders() { Console.print("written late: {late}") }
+  for spared in folder.spared_folders() { Console.print("spared: {spared}") }
   if folder.was_interrupted() {
     Console.print(
       "an interrupted run left files behind, which the next upgrade or rollback removes"

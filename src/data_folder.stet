@@ -15,6 +15,7 @@ import ./marker
 import ./readers { Readers }
 import ./record_files { Files, RecordFile }
 import ./refusals { Refusal }
+import ./spares
 import ./steps { Step, Version }
 import ./users
 
@@ -159,8 +160,8 @@ fn unreadable(error: io.Error) -> Refusal {
   Refusal(:folder, error.unquoted())
 }
 
-fn DataFolder.walk(self, version: Version) -> List<io.Entry> {
-  @top.walk(marker.root_of(version), _ => true) catch e { fail unreadable(e) }
+fn DataFolder.walk(self, root: Str) -> List<io.Entry> {
+  @top.walk(root, _ => true) catch e { fail unreadable(e) }
 }
 
 fn DataFolder.read_file(self, path: Str) -> RecordFile? {
@@ -218,7 +219,7 @@ fn DataFolder.readers_of(self, file: RecordFile, next_owner: fn(Int) -> Int) -> 
 // All that the selected version held at one moment.
 pub type Survey { entries: List<io.Entry> }
 
-pub fn DataFolder.survey(self) -> Survey { Survey { entries: @walk(@version) } }
+pub fn DataFolder.survey(self) -> Survey { Survey { entries: @walk(marker.root_of(@version)) } }
 
 // The next version to select. It differs from this one only in the files that are `replaced`, of
 // which `files` has those that still exist.
@@ -322,7 +323,12 @@ pub fn DataFolder.commit(edit self, take next: Successor, warn: fn()) {
     }
   }
 
-  // Afterward, the version that a sweep spares is the one that the marker was given.
+  // The old version has its last look before it's discarded.
+  claim before drafts.discard(_, _) {
+    if marker.switch called { late_writes.look_back(_, (old next).version) returned _ }
+  }
+
+  // Afterward, the version that a sweep leaves is the one that the marker was given.
   claim before marker.announce(_, version) { version == (old next).version }
   claim if succeeds { marker.switch returned _ and @version == (old next).version }
   claim if succeeds { @history == (old next).history }
@@ -339,12 +345,12 @@ pub fn DataFolder.commit(edit self, take next: Successor, warn: fn()) {
 
   warn()
   marker.switch(@top)
-
-  // A write may have come between that look and the switch.
-  late_writes.look_back(@top, next.version)
-  late_writes.forget_sightings(@top)
   @version = next.version
   @history = next.history
+
+  // A write may have come between that look and the switch.
+  @finish_last_look()
+  @retire_replaced()
 }
 
 fn DataFolder.build(self, next: Successor) {
@@ -436,6 +442,10 @@ pub fn DataFolder.written_late_folders(self) -> List<Text> {
   late_writes.rescued_paths(@top).map(path => @top.name_of(path))
 }
 
+pub fn DataFolder.spared_folders(self) -> List<Text> {
+  spares.paths(@top, @version).map(path => @top.name_of(path))
+}
+
 // Copies files of the folder `from` into the draft, in the new folder `shelf`/`label`.
 fn DataFolder.shelve(self, edit draft: Draft, from: Str, shelf: Str, label: Str, names: [Text]) {
   claim if succeeds {
@@ -458,40 +468,63 @@ fn DataFolder.shelve(self, edit draft: Draft, from: Str, shelf: Str, label: Str,
 // Fails if the commit that selected this version was interrupted, and so missed a late write.
 pub fn DataFolder.finish_last_look(self) { late_writes.look_back(@top, @version) }
 
-// Removes what the marker doesn't select: the previous version, or one that was never finished.
+// Clears away what the marker doesn't select. That's removed if it's the previous version, or one
+// that was never finished, and any other is spared.
 pub fn DataFolder.sweep(self) {
   require not @is_plain  // Without a marker, version 1 may be unfinished.
 
   // The selected version is never removed, and nor is one that a power cut could select again.
   claim before drafts.remove(_, version) { version != @version and io.Folder.sync returned _ }
-
-  // A version is only removed if a run was building it or replacing it.
-  claim before drafts.remove(_, version) {
-    marker.read(_, marker.pending) returned some(version)
-      or any late_writes.sighted_versions(_) returned replaced { replaced.has(version) }
-  }
+  claim before drafts.discard(_, version) { version != @version and io.Folder.sync returned _ }
+  claim before spares.spare(_, version, _) { version != @version and io.Folder.sync returned _ }
 
   // Nor is one whose last look is still to be made.
   claim before drafts.remove(_, _) { late_writes.look_back(_, @version) returned _ }
+  claim before drafts.discard(_, _) { late_writes.look_back(_, @version) returned _ }
+
+  // A version is only removed if a run was building it, or has discarded it.
+  claim before drafts.remove(_, version) { marker.read(_, marker.pending) returned some(version) }
+  claim never uses io.Folder.remove_tree except [drafts.remove, drafts.remove_discarded]
 
   @finish_last_look()
 
   // A run that was killed may have moved the marker or removed a version, without syncing.
   @top.sync()
-  late_writes.forget_sightings(@top)
   @top.sync(marker.versions)
-  for version in @unselected_versions() { drafts.remove(@top, version) }
+  for version in spares.strays(@top, @version) {
+    spares.spare(@top, version, "no run was building or replacing version {version}")
+  }
+
+  @retire_replaced()
+  for version in marker.discarded(@top) { drafts.remove_discarded(@top, version) }
+  if marker.announced(@top) is some(version) and version != @version {
+    drafts.remove(@top, version)
+  }
+
   @top.remove(marker.pending)
   if @version == 1 { adoption.remove_originals(@top) }
 }
 
-// Returns the paths of all that a sweep would remove.
+// Ends the commit that selected this version, once it has had its last look.
+fn DataFolder.retire_replaced(self) {
+  // A version is only discarded if a run was replacing it.
+  claim before drafts.discard(_, version) {
+    last late_writes.replaced_versions(_, @version) returned replaced and replaced.has(version)
+  }
+
+  for version in late_writes.replaced_versions(@top, @version) {
+    if @top.exists(marker.root_of(version)) { drafts.discard(@top, version) }
+  }
+
+  late_writes.forget_sightings(@top)
+}
+
+// Returns the paths of all that a sweep would remove or rename.
 fn DataFolder.leftovers(self) -> List<Text> {
-  var paths = late_writes.sighting_paths(@top)
-  for version in @unselected_versions() {
-    root = marker.root_of(version)
+  var paths = late_writes.sighting_paths(@top) + spares.strays(@top, @version).map(marker.root_of)
+  for root in @leftover_roots() {
     paths.push(root)
-    for entry in @walk(version) { paths.push("{root}/{entry.name}") }
+    for entry in @walk(root) { paths.push("{root}/{entry.name}") }
   }
 
   if @top.exists(marker.pending) { paths.push(marker.pending) }
@@ -499,12 +532,13 @@ fn DataFolder.leftovers(self) -> List<Text> {
   paths
 }
 
-fn DataFolder.unselected_versions(self) -> List<Version> {
-  @top.list_names(marker.versions)
-    .filter_map(name => marker.version_named(name))
-    .filter(version => version != @version)
+// Returns the paths of the versions that a run was building, replacing or removing.
+fn DataFolder.leftover_roots(self) -> List<Text> {
+  strays = spares.strays(@top, @version)
+  others = marker.numbered(@top).filter(version => version != @version and not strays.has(version))
+  others.map(marker.root_of) + marker.discarded(@top).map(marker.discarded_root_of)
 }
 
 pub fn DataFolder.was_interrupted(self) -> Bool {
-  @top.exists(marker.pending) or not @unselected_versions().is_empty()
+  @top.exists(marker.pending) or not @leftover_roots().is_empty()
 }

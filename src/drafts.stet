@@ -106,11 +106,27 @@ fn imitate(model: io.Folder, folder: io.Folder) {
   if details.mode > 0o777 { file_details.set_metadata(folder, mode: details.mode) }
 }
 
-// Removes a version that isn't selected. Its files live on under their other hard links.
+// Removes a version that was never finished.
 pub fn remove(top: io.Folder, version: Version) {
   claim before io.Folder.remove_tree(_, path, _) { path == "versions/{version}" }
 
-  root = marker.root_of(version)
+  remove_root(top, marker.root_of(version))
+}
+
+// Gives a version that has been replaced the name that it's removed under.
+pub fn discard(top: io.Folder, version: Version) {
+  remove_discarded(top, version)  // A backup may have brought one back.
+  top.rename_new(marker.root_of(version), marker.discarded_root_of(version))
+}
+
+pub fn remove_discarded(top: io.Folder, version: Version) {
+  claim before io.Folder.remove_tree(_, path, _) { path == "versions/{version}-discarded" }
+
+  remove_root(top, marker.discarded_root_of(version))
+}
+
+// A version's files live on under their other hard links.
+fn remove_root(top: io.Folder, root: Str) {
   top.remove_tree(root) catch io.Error { reason: :denied, .. } {
     allow_removal_from(top, root)
     for entry in top.walk(root, _ => true) {

@@ -73,9 +73,13 @@ pub fn Sighting.find_other_writer(self, top: io.Folder, version: Version) -> Tex
   if now == @digest { none } else { "another program changed the files meanwhile" }
 }
 
-fn sighted_versions(top: io.Folder) -> List<Version> {
-  top.list_names(marker.versions)
-    .filter_map(name => { marker.version_named(try name.strip_suffix(sighting_suffix)) })
+// Returns the versions that a commit has replaced, and not yet dealt with.
+pub fn replaced_versions(top: io.Folder, selected: Version) -> List<Version> {
+  claim if succeeds { not result.has(selected) }
+
+  // Such a commit never moved the marker. If that's moved since, a restore did it.
+  if marker.announced(top) is not none { return [] }
+  marker.numbered(top, sighting_suffix).filter(version => version != selected)
 }
 
 // Makes the last look of the commit that selected this version, if that's still to be made. After a
@@ -84,8 +88,7 @@ pub fn look_back(top: io.Folder, selected: Version) {
   // The selected version is never renamed, and nor is one that a power cut could select again.
   claim before rescue(_, version) { version != selected and io.Folder.sync(_, "") returned _ }
 
-  for version in sighted_versions(top) {
-    if version == selected { continue }
+  for version in replaced_versions(top, selected) {
     top.sync()
     (sign, path) = rescue(top, version) else continue
     top.sync(marker.versions)
@@ -118,24 +121,18 @@ fn rescue(top: io.Folder, version: Version) -> (Text, Text)? {
     none => "what was seen of version {version} is damaged, so a late write can't be ruled out"
   }
 
-  path = "{marker.versions}/" + marker.unused_name(top, marker.versions, "{version}{rescue_suffix}")
+  path = marker.unused_root(top, version, rescue_suffix)
   top.rename_new(root, path)
   (sign, path)
 }
 
-// This has to come before a version is removed, or half of one would pass for a late write.
+// This has to come after a replaced version is renamed, or nothing would show that it was replaced.
 pub fn forget_sightings(top: io.Folder) {
   for path in sighting_paths(top) { top.remove(path) }
 }
 
-pub fn sighting_paths(top: io.Folder) -> List<Text> { sighted_versions(top).map(sighting_path) }
-
-// Returns the path of each versions/N-written-late.K, ordered by name.
-pub fn rescued_paths(top: io.Folder) -> List<Text> {
-  top.list(marker.versions).filter_map(entry => {
-    (version, number) = entry.name.cut_text("{rescue_suffix}.")
-    _ = try marker.version_named(version)
-    _ = try (try number).to_u64()
-    if entry.stat.kind == :folder { "{marker.versions}/{entry.name}" } else { none }
-  })
+pub fn sighting_paths(top: io.Folder) -> List<Text> {
+  marker.numbered(top, sighting_suffix).map(sighting_path)
 }
+
+pub fn rescued_paths(top: io.Folder) -> List<Text> { marker.renamed_roots(top, rescue_suffix) }

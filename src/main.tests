@@ -588,9 +588,15 @@ test "a step is all or nothing, even if the run that recovers fails too" with sc
 
 test "status says that a run was interrupted" with scenarios {
   with_folder(() => {
-    write_file("d/versions/2/files/people", `{"torn`)
+    name = each("2", "2-discarded")
+    write_file("d/versions/{name}/files/people", `{"torn`)
+    if name == "2" {
+      on_disk(() => file_details.make_symlink("versions/2/files", "d/current.next"))
+    }
+
     expect run_command("status d s").stdout.contains("an interrupted run left files behind")
     expect run_command("upgrade d s").exit_code == 0 and whole_version() == 4
+    expect_no_leftovers(4)
     expect not run_command("status d s").stdout.contains("interrupted")
   })
 }
@@ -1741,7 +1747,7 @@ test "a merge and another command at once act as if one ran after the other" wit
 
 test "a write that ignores the lock is never lost by a merge" with scenarios {
   set_time_limit(120s)
-  operation = each(1..=400)
+  operation = each(1..=500)
   with_newer_records(newer_people, () => {
     (outcome, written) = sim.pause_at_file_operation(
       operation,
@@ -1750,7 +1756,7 @@ test "a write that ignores the lock is never lost by a merge" with scenarios {
       _ => intrude(:append, "d/current/people"),
     )
 
-    if operation == 400 { expect written is none }  // So no operation was left out.
+    if operation == 500 { expect written is none }  // So no operation was left out.
     if written is none { return }
     expect outcome.exit_code == if outcome.stderr.contains("another program") { 4 } else { 0 }
     was_rescued = outcome.stderr.contains("See d/versions/3-written-late.1")
@@ -2240,7 +2246,7 @@ test "whatever fails after a restore, the newer version is spared just once, and
 
 test "wherever a run was killed before the restore, the newest record is spared" with scenarios {
   set_time_limit(120s)
-  (command, operation) = (each("upgrade d s --to 4", "rollback d s --to 2"), each(1..=400))
+  (command, operation) = (each("upgrade d s --to 4", "rollback d s --to 2"), each(1..=600))
   with_folder(() => {
     copy_over("d", "backup")
     expect run_command("upgrade d s --to 3").exit_code == 0
@@ -2252,7 +2258,7 @@ test "wherever a run was killed before the restore, the newest record is spared"
       runner => sim.kill(runner),
     )
 
-    if operation == 400 { expect killed is none }  // So no operation was left out.
+    if operation == 600 { expect killed is none }  // So no operation was left out.
     if killed is none { return }
     expect not run_command("status d s").stdout.contains("spared")
     version = selected_version()

@@ -12,10 +12,22 @@ pub const versions = "versions"
 pub fn root_of(version: Version) -> Text { "{versions}/{version}" }
 pub fn files_of(version: Version) -> Text { "{root_of(version)}/files" }
 
+// The name that a replaced version has from its last look until it's gone. Under its number, what a
+// kill left of it would pass for a version that no run was replacing.
+const discard_suffix = "-discarded"
+
+pub fn discarded_root_of(version: Version) -> Text { "{versions}/{version}{discard_suffix}" }
+pub fn discarded(top: io.Folder) -> List<Version> { numbered(top, discard_suffix) }
+
 // Returns the version whose folder has this name.
-pub fn version_named(name: Str) -> Version? {
+fn version_named(name: Str) -> Version? {
   version = try Version.of(try name.to_int())
   if name == "{version}" { version } else { none }
+}
+
+// Returns each N for which `versions` has something named N and then this suffix.
+pub fn numbered(top: io.Folder, suffix: Str = "") -> List<Version> {
+  top.list_names(versions).filter_map(name => { version_named(try name.strip_suffix(suffix)) })
 }
 
 // Returns the first of `stem`.1, `stem`.2 and so on that is free in `folder`.
@@ -23,6 +35,21 @@ pub fn unused_name(top: io.Folder, folder: Str, stem: Str) -> Text {
   var number = 1
   while top.exists("{folder}/{stem}.{number}") { number += 1 }
   "{stem}.{number}"
+}
+
+// Returns versions/N`suffix`.K, with the first free K.
+pub fn unused_root(top: io.Folder, version: Version, suffix: Str) -> Text {
+  "{versions}/" + unused_name(top, versions, "{version}{suffix}")
+}
+
+// Returns the path of each folder that has such a name, ordered by name.
+pub fn renamed_roots(top: io.Folder, suffix: Str) -> List<Text> {
+  top.list(versions).filter_map(entry => {
+    (version, number) = entry.name.cut_text("{suffix}.")
+    _ = try version_named(version)
+    _ = try (try number).to_u64()
+    if entry.stat.kind == :folder { "{versions}/{entry.name}" } else { none }
+  })
 }
 
 pub fn version_of(target: [u8]) -> Version? {
@@ -60,6 +87,11 @@ pub fn announce(top: io.Folder, version: Version) {
 
   file_details.make_symlink_below(top, pending, files_of(version))
   top.sync()
+}
+
+// Returns the version that a run was building, if its pending marker is still there.
+pub fn announced(top: io.Folder) -> Version? {
+  read(top, pending) catch Refusal(_) { none }
 }
 
 // Selects the version that was announced.

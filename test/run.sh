@@ -69,6 +69,17 @@ expect 2 'is part of a data folder' "$PROGRAM" upgrade "$odd/current/.." "$steps
 (cd "$odd/versions/4" && expect 2 'is part of a data folder' "$PROGRAM" init kept/new)
 [ "$(ls "$odd/versions/4/kept")" = 2 ]
 
+# Copying a backup over the folder moves the marker back, and the newer version is spared.
+cp -R "$example/data" restored
+chmod -R u+w restored
+expect 0 'at version 1' "$PROGRAM" init restored
+cp -a restored backup
+expect 0 'up to date' "$PROGRAM" upgrade restored "$steps"
+echo '{"id":9}' >> restored/current/people.jsonl
+cp -aT backup restored
+expect 0 'restored/versions/4-spared.1' "$PROGRAM" upgrade restored "$steps"
+grep -qF '{"id":9}' restored/versions/4-spared.1/files/people.jsonl
+
 # An absolute link to one of the folder's own files would lead nowhere once init had moved them.
 mkdir linked
 echo text > linked/note

@@ -192,6 +192,16 @@ def with_other_users_files():
     shell("late/versions/1-written-late.1", f"touch note; chmod 600 note; chown {STRANGER} note")
     migrate("upgrade", "late", STEPS)
 
+    # Nor to what's in a version that it spares, though it does to rename it.
+    create("restored")
+    migrate("init", "restored")
+    shell("restored/versions", f"mkdir 4; touch 4/note; chmod 700 4; chown {STRANGER} 4; chmod 555 .")
+    for options in [[], ["--dry-run"]]:
+        migrate("upgrade", "restored", STEPS, "--to", "1", *options, code=5, words="versions: access")
+    os.chmod("restored/versions", 0o755)
+    assert run("upgrade", "restored", STEPS).returncode == 0
+    assert os.listdir("restored/versions/4-spared.1") == ["note"]
+
     # Another user's init was killed, and this user couldn't build in what it left.
     for mode in ["755", "1777"]:
         folder = f"half-adopted-{mode}"
