@@ -228,6 +228,16 @@ def with_other_users_files():
             assert describe(f"{parent}/{name}")[1:3] == (STRANGER, STRANGER), (parent, name)
 
 
+def with_other_users_open_files():
+    """The kernel doesn't say whether they're open, so a later write has to be spared."""
+    create("open", f"chown {STRANGER} people.jsonl; chmod 664 people.jsonl")
+    with open("open/people.jsonl", "a") as file:
+        result = run("upgrade", "open", STEPS, "--init")
+        file.write('{"id":9,"name":"Late"}\n')
+    assert result.returncode == 0 and "open/versions/1-spared.1" in result.stderr, result
+    assert b"Late" in describe("open/versions/1-spared.1/files/people.jsonl")[4]
+
+
 def paths_in(folder):
     below = [f"{at}/{name}" for at, folders, files in os.walk(folder) for name in folders + files]
     return [folder, *sorted(below)]
@@ -410,6 +420,7 @@ try:
     with_own_files()
     if IS_ROOT:
         with_other_users_files()
+        with_other_users_open_files()
         with_drawn_permissions()
 finally:
     shell(".", "chmod -R u+rwX .")  # so that the folder can be removed
