@@ -486,6 +486,13 @@ pub fn DataFolder.sweep(self) {
   claim before drafts.remove(_, version) { marker.read(_, marker.pending) returned some(version) }
   claim never uses io.Folder.remove_tree except [drafts.remove, drafts.remove_discarded]
 
+  // Nor is one discarded until each file that was replaced is known not to be open for writing.
+  claim before drafts.discard(_, version) {
+    last late_writes.read_sighting(_, version) returned some(seen) and every name in seen.replaced {
+      io.Folder.is_open_for_writing(_, "{marker.files_of(version)}/{name}") returned some(false)
+    }
+  }
+
   @finish_last_look()
 
   // A run that was killed may have moved the marker or removed a version, without syncing.

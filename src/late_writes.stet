@@ -100,10 +100,15 @@ pub fn look_back(top: io.Folder, selected: Version) {
   }
 }
 
+// Returns none if it's damaged.
+fn read_sighting(top: io.Folder, version: Version) -> Sighting? {
+  saved = top.read(sighting_path(version))
+  some(json.decode_saved<Sighting>(saved)) catch _ { none }
+}
+
 // Returns the sign of a late write to this version, and the path that the version now has.
 fn rescue(top: io.Folder, version: Version) -> (Text, Text)? {
-  saved = top.read(sighting_path(version))
-  sighting = some(json.decode_saved<Sighting>(saved)) catch _ { none }
+  sighting = read_sighting(top, version)
   root = marker.root_of(version)
   if not top.exists(root) {
     // A run renamed it, and was killed before it could say so.

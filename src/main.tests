@@ -2292,3 +2292,78 @@ test "a run that's refused spares nothing yet" with scenarios {
     expect_refusal("upgrade d s {each("", "--to 2")}", 1, "doesn't fit people line 3")
   })
 }
+
+// The same as `with_folder`, at this version, for an ordinary user who owns all but these files.
+fn with_shared_folder(version: Int, theirs: [Str], scene: fn()) {
+  with_plain_folder(() => {
+    on_disk(() => {
+      io.save("d/contacts", "")
+      for name in ["d", "d/people", "d/contacts", "d/photos", "d/photos/1.png"] {
+        file_details.chown(below(".", name), 1000, 1000)
+      }
+    })
+
+    main_host().edit_disk(disk => { (disk.user, disk.group) = (1000, 1000) })
+    expect run_command("upgrade d s --init --to {version}").exit_code == 0
+    main_host().edit_disk(disk => { disk.user = 0 })
+    for name in theirs {
+      on_disk(() => file_details.chown(below("d/current", name), 54321, 1000))
+    }
+
+    main_host().edit_disk(disk => { disk.user = 1000 })
+    scene()
+  })
+}
+
+fn inode_of(file: Path) -> Int? {
+  main_host().run_function(() => io.stat(file)?.inode catch e { panic("{e}") })
+}
+
+test "whichever files are another user's, a write to one that's still open has somewhere to land"
+    with scenarios {
+  set_time_limit(120s)
+  (from, to) = (each(1..=4), each(1..=4))
+  theirs = each("", "people", "contacts", "people contacts", "photos/1.png").words().list()
+  with_shared_folder(from, theirs, () => {
+    inodes = theirs.map(name => inode_of(below("d/current", name)))
+    outcome = run_command("{if to >= from { "upgrade" } else { "rollback" }} d s --to {to}")
+    expect outcome.exit_code == 0 and selected_version() == to
+
+    // Each step replaces people, and the last contacts too. What it writes is this user's own.
+    var expected = Set.of(["{to}"])
+    for index, name in theirs {
+      home = match name {
+        "people" if from != to => "{from}-spared.1"
+        "contacts" if from < to == 4 => "3-spared.1"
+        "contacts" if to < from == 4 => "4-spared.1"
+        else => "{to}"
+      }
+
+      expect inode_of(below("d/versions", "{home}/files/{name}")) == inodes[index]
+      expect outcome.stderr.contains("d/versions/{home}\n") == home.contains("spared")
+      expected.add(home)
+    }
+
+    expect names_in("d/versions") == expected.keys().sorted().join(" ")
+    expect outcome.stderr.lines().size == expected.size - 1
+  })
+}
+
+test "whatever fails, that file's version is spared, and the user is told why" with scenarios {
+  set_time_limit(120s)
+  crossing = each(Crossing.all)
+  with_shared_folder(crossing.from, ["people"], () => {
+    inode = inode_of("d/current/people")
+    first = simulate(() => run_command(crossing.command))
+    second = run_command(crossing.command)
+    scenarios.power_loss()
+
+    spared = "{crossing.from}-spared.1"
+    expect second.exit_code == 0 and selected_version() == crossing.to
+    expect (first.stderr + second.stderr).contains(
+      "can't tell whether people is open for writing, so it's spared as d/versions/{spared}"
+    )
+    expect inode_of(below("d/versions", "{spared}/files/people")) == inode
+    expect names_in("d/versions").words().count() == 2
+  })
+}
