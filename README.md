@@ -105,6 +105,9 @@ spared, such as the newer one that's left when you copy a backup over the folder
 rollback renames it `versions/N-spared.K`, says so on standard error, and carries on. The program never
 removes that folder. `status` lists each as `spared:`, whether or not it's been renamed yet.
 
+A commit also spares the old version if it can't tell whether a record file that it replaces is open for
+writing. It says why, and still exits with 0.
+
 ## The steps file
 
 See example/steps.json. Steps are numbered from 2, and each has an `about` and a list of `changes`.
@@ -149,7 +152,11 @@ about twice as long, and seven times their size.
 - A data folder's `versions` is recognized by its real path, and so not where it's mounted a second time.
 - A backup that was made after an interrupted run brings back its `current.next`. The version that this
   leads to then counts as unfinished, and is removed. So finish the run before you make a backup.
-- Only the lock protects a write that comes after a commit's last look.
+- Linux only says whether a file is open for writing to its owner, or to root with CAP_LEASE, and only on a
+  local disk. Otherwise an application that ignores the lock doesn't stop a commit. What it writes to its open
+  file afterward lands in `versions/N-spared.K` and not in `current`, and nothing reports that write. Each
+  such commit leaves one of those folders, until you remove it.
+- Apart from that, only the lock protects a write that comes after a commit's last look.
 
 ## What's proved
 
@@ -197,8 +204,9 @@ Nothing proves that a run finishes.
 - **The marker** is only made or moved once the new version has been synced. The cleanup after an upgrade or
   a rollback never removes or spares the version that the marker selects.
 - **Removing.** That cleanup only removes the version that `current.next` leads to, and folders named
-  `N-discarded`. It only gives a version that name if it's listed as replaced. Making that list, and that
-  the other versions are spared, are only tested.
+  `N-discarded`. It only gives a version that name if it's listed as replaced, and the system has said that
+  none of the files that its note lists as replaced is open for writing. Making that list, and that the
+  other versions are spared, are only tested.
 - **Late writes.** An upgrade or a rollback syncs a note about the old version before it moves the marker, and
   looks for late writes before it removes any version. What the note holds, and that the look finds a write,
   are only tested.
@@ -214,8 +222,7 @@ makes of them, against the history. The proofs say that these checks are made an
 they pass. Each step is checked to be the next one in order.
 
 Each commit, including `init`'s, also looks for an application that ignores the lock, before and after the
-marker moves. An ordinary user's run can't see that a record file is open for writing if another user owns
-it. What's written to that open file afterward is lost, so in a shared folder, rely on the lock.
+marker moves. Where it can't tell, it spares the old version.
 
 ## What's tested
 
@@ -238,6 +245,7 @@ it. What's written to that open file afterward is lost, so in a shared folder, r
   a merge.
 - Restoring a backup of each version over each other one, also with faults, and after a kill at each file
   operation.
+- That another user's open record file is still there after each upgrade and rollback, also with faults.
 - Adopting each kind of folder that a data folder has, by seven spellings of its path.
 - Which symbolic links `init` refuses, against where the kernel says that they lead.
 - The built program with an ordinary user's rights, on read-only and unreadable files. Under root, the

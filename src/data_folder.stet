@@ -486,13 +486,6 @@ pub fn DataFolder.sweep(self) {
   claim before drafts.remove(_, version) { marker.read(_, marker.pending) returned some(version) }
   claim never uses io.Folder.remove_tree except [drafts.remove, drafts.remove_discarded]
 
-  // Nor is one discarded until each file that was replaced is known not to be open for writing.
-  claim before drafts.discard(_, version) {
-    last late_writes.read_sighting(_, version) returned some(seen) and every name in seen.replaced {
-      io.Folder.is_open_for_writing(_, "{marker.files_of(version)}/{name}") returned some(false)
-    }
-  }
-
   @finish_last_look()
 
   // A run that was killed may have moved the marker or removed a version, without syncing.
@@ -519,8 +512,19 @@ fn DataFolder.retire_replaced(self) {
     last late_writes.replaced_versions(_, @version) returned replaced and replaced.has(version)
   }
 
+  // And only once each file that was replaced is known not to be open for writing.
+  claim before drafts.discard(_, version) {
+    last late_writes.read_sighting(_, version) returned some(seen) and every name in seen.replaced {
+      io.Folder.is_open_for_writing(_, "{marker.files_of(version)}/{name}") returned some(false)
+    }
+  }
+
   for version in late_writes.replaced_versions(@top, @version) {
-    if @top.exists(marker.root_of(version)) { drafts.discard(@top, version) }
+    if not @top.exists(marker.root_of(version)) { continue }
+    match late_writes.find_doubt(@top, version) {
+      some(doubt) => spares.spare(@top, version, doubt)
+      none => drafts.discard(@top, version)
+    }
   }
 
   late_writes.forget_sightings(@top)

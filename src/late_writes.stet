@@ -106,6 +106,23 @@ fn read_sighting(top: io.Folder, version: Version) -> Sighting? {
   some(json.decode_saved<Sighting>(saved)) catch _ { none }
 }
 
+fn damage(version: Version) -> Text {
+  "what was seen of version {version} is damaged, so a late write can't be ruled out"
+}
+
+// Says why a write could still come to a version whose last look found none. The kernel won't tell
+// an ordinary user whether another's file is open.
+pub fn find_doubt(top: io.Folder, version: Version) -> Text? {
+  sighting = read_sighting(top, version) else return damage(version)
+  for name in sighting.replaced {
+    if top.is_open_for_writing("{marker.files_of(version)}/{name}") != false {
+      return "version {version} is replaced, but this run can't tell whether {name} is open for writing"
+    }
+  }
+
+  none
+}
+
 // Returns the sign of a late write to this version, and the path that the version now has.
 fn rescue(top: io.Folder, version: Version) -> (Text, Text)? {
   sighting = read_sighting(top, version)
@@ -123,7 +140,7 @@ fn rescue(top: io.Folder, version: Version) -> (Text, Text)? {
 
   sign = match sighting {
     some(seen) => try seen.find_other_writer(top, version)
-    none => "what was seen of version {version} is damaged, so a late write can't be ruled out"
+    none => damage(version)
   }
 
   path = marker.unused_root(top, version, rescue_suffix)

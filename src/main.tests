@@ -2310,6 +2310,7 @@ fn with_shared_folder(version: Int, theirs: [Str], scene: fn()) {
       on_disk(() => file_details.chown(below("d/current", name), 54321, 1000))
     }
 
+    on_disk(() => io.sync_tree("d"))  // or a power cut would give them back
     main_host().edit_disk(disk => { disk.user = 1000 })
     scene()
   })

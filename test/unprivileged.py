@@ -182,7 +182,8 @@ def with_other_users_files():
         {theirs}; chmod 1777 theirs; mkdir empty; chown {STRANGER} empty
     """)
     migrate("init", "teamwork")
-    migrate("upgrade", "teamwork", STEPS)
+    assert run("upgrade", "teamwork", STEPS).returncode == 0
+    assert sorted(os.listdir("teamwork/versions")) == ["1-spared.1", "3-spared.1", "4"]
     assert describe("teamwork/current/people.jsonl")[:3] == ("-rw-rw----", 0, os.getegid())
 
     # A run needs no rights to what another user wrote late.
@@ -236,6 +237,13 @@ def with_other_users_open_files():
         file.write('{"id":9,"name":"Late"}\n')
     assert result.returncode == 0 and "open/versions/1-spared.1" in result.stderr, result
     assert b"Late" in describe("open/versions/1-spared.1/files/people.jsonl")[4]
+
+    shell("open/current", f"chown {STRANGER} contacts.jsonl")
+    with open("open/current/contacts.jsonl", "a") as file:
+        result = run("rollback", "open", STEPS, "--to", "1")
+        file.write('{"person":9,"email":"Late"}\n')
+    assert result.returncode == 0 and "open/versions/4-spared.1" in result.stderr, result
+    assert b"Late" in describe("open/versions/4-spared.1/files/contacts.jsonl")[4]
 
 
 def paths_in(folder):
@@ -311,6 +319,20 @@ def readable_files(folder):
     }
 
 
+def open_other_users_records(folder):
+    paths = [f"{folder}/current/{name}" for name in ["people.jsonl", "contacts.jsonl"]]
+    return [open(it, "a") for it in paths if os.path.exists(it) and os.stat(it).st_uid == STRANGER]
+
+
+def expect_to_be_spared(theirs, result):
+    """Expects these open files to be there still, and removes the folders that were spared for them."""
+    assert all(os.fstat(file.fileno()).st_nlink > 0 for file in theirs), result
+    for name, spared in re.findall(r"whether (\S+) is open .* spared as (\S+)", result.stderr):
+        info = os.stat(f"{spared}/files/{name}")
+        assert any(os.path.samestat(info, os.fstat(file.fileno())) for file in theirs), result
+        shutil.rmtree(spared)
+
+
 def expect_all_or_nothing(draw, seed):
     """Whatever the permissions, a run finishes or touches nothing, and its dry run says which."""
     rng, folder = random.Random(seed), f"{draw.__name__}-{seed}"
@@ -319,18 +341,22 @@ def expect_all_or_nothing(draw, seed):
         draw_permissions(rng, path)
 
     before, readable = change_times(folder), readable_files(folder)
+    theirs = open_other_users_records(folder)
     dry_run = run(*command, "--dry-run") if command[0] != "init" else None
     assert change_times(folder) == before, dry_run
     result = run(*command)
     assert dry_run is None or dry_run.returncode == result.returncode, (dry_run, result)
     if result.returncode == 0:
         shutil.rmtree(f"{folder}/versions/1-written-late.1", ignore_errors=True)
+        expect_to_be_spared(theirs, result)
         expect_version(folder, command[4] if dry_run else 1)
         assert readable_files(folder) >= readable, result
         migrate("status", folder, STEPS)
     else:
         assert result.returncode == 5 and change_times(folder) == before, result
         assert re.fullmatch(f"migrate: {folder}.*: access is denied.*\n", result.stderr), result
+    for file in theirs:
+        file.close()
     return result.returncode
 
 
