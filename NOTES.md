@@ -79,7 +79,8 @@
   couldn't remove the old version or an interrupted run's leftovers, or build in the `versions` that an
   interrupted `init` left.
 - In a sticky folder that everyone may write to, a record file is refused if it has a second hard link,
-  or belongs to neither the user nor the folder's owner.
+  or belongs to neither the user nor the folder's owner. A spared version's link doesn't count, but such a
+  file is rewritten with no extended attributes except its ACL.
 - A step's changes can't be edited once a folder has had them, though its `about` and `keys` can.
 - Restoring kept files takes back all the files that the step names, so a write to any of them since
   needs `--merge` or `--set-aside`. Other files keep their newer contents. A kept file that was changed

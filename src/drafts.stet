@@ -4,7 +4,9 @@ import file_details
 import io
 import unix { FileControl }
 import ./acls
+import ./forecasts
 import ./marker
+import ./spares
 import ./steps { Version }
 
 // `model` is the folder whose permissions it's to have.
@@ -37,11 +39,21 @@ pub fn Draft.carry(edit self, path: Str, from: Str, stat: io.Stat) {
 
 // The file gets the owner, mode and ACL of the file `model`.
 pub fn Draft.add_file(self, path: Str, contents: [u8], model: Str) {
-  file = @top.create_new("{@root}/{path}", replacing: model)
+  replacing = if @seems_planted(model) { none } else { some(model) }
+  file = @top.create_new("{@root}/{path}", replacing, mode: 0o600)
 
   // If this user can't keep the group, that has shut its members out instead of failing.
   if not file_details.copy_permissions(@top.open(model), file) { fail @top.error(model, :denied) }
   write_all(file, contents)
+}
+
+// Returns whether Stet would refuse this model just for the links that spared versions have to it.
+fn Draft.seems_planted(self, model: Str) -> Bool {
+  links = file_details.metadata_in(@top, model)?.links else return false
+  links > 1
+    and file_details.metadata_in(@top, forecasts.parent_of(model)) is some(folder)
+    and forecasts.is_public(folder)
+    and links == 1 + spares.links_to(@top, model).size
 }
 
 // Unlike a link, a copy can't be changed through the original's other names.

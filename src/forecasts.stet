@@ -6,6 +6,7 @@ import unix { Access, FileInfo, Metadata }
 import ./acls
 import ./marker
 import ./refusals { Refusal }
+import ./spares
 import ./users { User }
 
 const set_user_bit = 0o4000
@@ -13,6 +14,9 @@ const set_group_bit = 0o2000
 const sticky_bit = 0o1000
 
 fn has_bits(details: Metadata, bits: Int) -> Bool { (details.mode & bits) == bits }
+
+// In a folder like /tmp, Stet won't take permissions from a file that anyone could have planted.
+pub fn is_public(folder: Metadata) -> Bool { has_bits(folder, sticky_bit | 0o002) }
 
 // `top` is the open folder at `home`.
 pub type Forecast { top: read io.Folder, home: Path, user: User, are_links_protected: Bool }
@@ -107,7 +111,7 @@ pub fn Forecast.check_removal(self, paths: [Text]) {
   }
 }
 
-fn parent_of(path: Str) -> Text { path[..path.find_last('/') else 0] }
+pub fn parent_of(path: Str) -> Text { path[..path.find_last('/') else 0] }
 
 // A draft is to get a copy of this folder, or a hard link to anything else.
 pub fn Forecast.check_carry(self, path: Str) {
@@ -129,9 +133,8 @@ pub fn Forecast.check_carry(self, path: Str) {
 pub fn Forecast.check_rewrite(self, model: Str, leftovers: [Text]) {
   @check_copy(model, needs: 0o400)
 
-  // In a folder like /tmp, Stet won't take permissions from a file that anyone could have planted.
   (file, folder) = (@details(model), @details(parent_of(model)))
-  if not has_bits(folder, sticky_bit | 0o002) { return }
+  if not is_public(folder) { return }
 
   // A file at the top is still to be adopted, and so will be in this user's copy of the folder.
   keeper = if parent_of(model).is_empty() { @user.owner_of_copy(folder.user) } else { folder.user }
@@ -139,7 +142,8 @@ pub fn Forecast.check_rewrite(self, model: Str, leftovers: [Text]) {
     fail @denial(model, "another user owns it, in a sticky folder that everyone may write to")
   }
 
-  if file.links > 1 + leftovers.count(path => @details(path).is_same_file(file)) {
+  ours = Set.of(leftovers + spares.links_to(@top, model))
+  if file.links > 1 + ours.count(path => @details(path).is_same_file(file)) {
     fail @denial(model, "it has a second hard link, in a sticky folder that everyone may write to")
   }
 }

@@ -34,3 +34,21 @@ pub fn spare(top: io.Folder, version: Version, why: Str) {
 pub fn paths(top: io.Folder, selected: Version) -> List<Text> {
   (marker.renamed_roots(top, suffix) + strays(top, selected).map(marker.root_of)).sorted()
 }
+
+// Returns the other paths that a file of one version has in those that are spared, or may yet be.
+pub fn links_to(top: io.Folder, path: Str) -> List<Text> {
+  below = path.strip_prefix("{marker.versions}/") else return []
+  inside = below.cut('/').1 else return []
+  file = top.stat(path) else return []
+  roots = marker.renamed_roots(top, suffix) + marker.numbered(top).map(marker.root_of)
+  roots.map(root => "{root}/{inside}").filter(other => other != path and is_at(top, file, other))
+}
+
+// A spared version may be anyone's, and have anything in it.
+fn is_at(top: io.Folder, file: io.Stat, path: Str) -> Bool {
+  stat = top.stat(path) catch io.Error { reason: :denied | :missing | :not_folder | :link, .. } {
+    none
+  }
+
+  stat?.is_same_file(file) == true
+}

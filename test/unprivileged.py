@@ -245,6 +245,18 @@ def with_other_users_open_files():
     assert result.returncode == 0 and "open/versions/4-spared.1" in result.stderr, result
     assert b"Late" in describe("open/versions/4-spared.1/files/contacts.jsonl")[4]
 
+    # Root in a container can't tell either. In a folder like /tmp, the spared versions' links to a
+    # file don't keep a later step or run from rewriting it, though any other link does.
+    cannot_tell = ["setpriv", "--bounding-set=-lease", "--inh-caps=-all"]
+    create("public", f"touch contacts.jsonl; chown -R {STRANGER} .; chmod 1777 .")
+    for arguments in [["upgrade", "--init"], ["rollback", "--to", "1"], ["upgrade", "--to", "3"]]:
+        result = run(arguments[0], "public", STEPS, *arguments[1:], rights=cannot_tell)
+        assert result.returncode == 0, result
+    assert describe("public/current/contacts.jsonl")[:2] == describe("public/current/people.jsonl")[:2]
+    os.link("public/current/contacts.jsonl", "planted")
+    result = run("upgrade", "public", STEPS, rights=cannot_tell)
+    assert result.returncode == 5 and "it has a second hard link" in result.stderr, result
+
 
 def paths_in(folder):
     below = [f"{at}/{name}" for at, folders, files in os.walk(folder) for name in folders + files]
