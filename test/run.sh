@@ -32,6 +32,9 @@ expect 4 'has locked' flock --shared data "$PROGRAM" upgrade data "$steps" --wai
 expect 0 'committed version 4 of 4, up to date' "$PROGRAM" upgrade data "$steps"
 [ "$(readlink data/current)" = versions/4/files ]
 [ -p data/current/pipe ]
+
+# Once there's nothing to do, a second window's launcher isn't kept out by the first.
+expect 0 'at version 4 of 4, up to date' flock --shared data "$PROGRAM" upgrade data "$steps" --init
 diff - data/current/people.jsonl <<'END'
 {"id":1,"given":"Ada","family":"Lovelace","language":"en"}
 {"id":2,"given":"Émilie","language":"fr","family":"du Châtelet"}
