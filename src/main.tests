@@ -2368,3 +2368,72 @@ test "whatever fails, that file's version is spared, and the user is told why" w
     expect names_in("d/versions").words().count() == 2
   })
 }
+
+// Runs a command while the application holds its shared lock.
+fn run_beside_application(command: Str) -> CommandResult {
+  main_host().run_function(() => {
+    _lock = io.lock("d/", shared: true) catch e { panic("{e}") }
+    run_command(command)
+  })
+}
+
+// Expects the application's lock to stop this upgrade just if it has something to change.
+fn expect_to_wait_only_for_work(command: Str) {
+  before = tree("d")
+  beside = run_beside_application("{command} --wait 5ms")
+  expect tree("d") == before
+
+  alone = run_command(command)
+  if tree("d") == before {
+    expect beside == alone
+  } else {
+    expect beside
+      == CommandResult { exit_code: 4, stderr: "migrate: another program has locked d\n" }
+  }
+}
+
+test "wherever a run was killed, an upgrade waits for the application just if it has work to do"
+    with scenarios {
+  set_time_limit(120s)
+  (target, operation) = (each(1, 2), each(1..=700))
+  with_plain_folder(() => {
+    command = "upgrade d s --init --to {target}"
+    (_, killed) = sim.pause_at_file_operation(
+      operation,
+      1m,
+      () => run_command(command),
+      runner => sim.kill(runner),
+    )
+
+    if operation == 700 { expect killed is none }  // So no operation was left out.
+    if killed is not none { expect_to_wait_only_for_work(command) }
+  })
+}
+
+test "and whatever else is in the folder" with scenarios {
+  version = each(1, 4)
+  name = each(
+    "readme",
+    "people",
+    "photos/2.png",
+    "current.next",
+    "versions/2/files/a",
+    "versions/2-seen.json",
+    "versions/2-discarded/files/a",
+    "versions/2-spared.1/files/a",
+    "versions/2-written-late.1/files/a",
+  )
+  with_folder(() => {
+    expect run_command("upgrade d s --to {version}").exit_code == 0
+    write_file("d/{name}", "")
+    expect_to_wait_only_for_work("upgrade d s --to {each(1, 4)} {each("", "--init")}")
+  })
+}
+
+test "a rollback waits for the application" with scenarios {
+  with_upgraded_folder(() => {
+    before = tree("d")
+    expect run_beside_application("rollback d s --to 3 --wait 5ms").exit_code == 4
+    expect tree("d") == before
+  })
+}

@@ -3,9 +3,11 @@
 
 Each time, it has to end with what `init` and then `upgrade` make of the same files.
 """
+import fcntl
 import json
 import os
 import random
+import signal
 import subprocess
 import time
 
@@ -30,8 +32,8 @@ def create_reference(folder, count):
         subprocess.run([PROGRAM, *arguments], check=True, stdout=subprocess.DEVNULL)
 
 
-def launch(folder):
-    command = [PROGRAM, "upgrade", folder, STEPS, "--init", "--wait", "1m"]
+def launch(folder, wait="1m"):
+    command = [PROGRAM, "upgrade", folder, STEPS, "--init", "--wait", wait]
     return subprocess.Popen(command, stdout=subprocess.PIPE, text=True)
 
 
@@ -39,6 +41,13 @@ def finish(process):
     output, _ = process.communicate()
     assert process.returncode == 0, output
     return output
+
+
+def open_window(folder):
+    """Takes the application's shared lock, which lasts until the result is closed."""
+    window = os.open(folder, os.O_RDONLY)
+    fcntl.flock(window, fcntl.LOCK_SH)
+    return window
 
 
 def expect_same(folder, reference):
@@ -68,6 +77,26 @@ create("crowded", SMALL)
 outputs = [finish(process) for process in [launch("crowded") for _ in range(5)]]
 assert outputs.count("at version 4 of 4, up to date\n") == 4, outputs
 expect_same("crowded", "small")
+
+# Each launcher opens a window once it's done, which doesn't keep out those that are still waiting.
+create("windows", SMALL)
+first = open_window("windows")
+waiting = [launch("windows") for _ in range(5)]
+time.sleep(0.5)
+assert all(process.poll() is None for process in waiting) and not os.path.lexists("windows/current")
+for process in waiting:
+    process.send_signal(signal.SIGSTOP)
+    os.waitpid(process.pid, os.WUNTRACED)
+try:
+    os.close(first)
+    finish(launch("windows"))
+    open_window("windows")
+finally:
+    for process in waiting:
+        process.send_signal(signal.SIGCONT)
+for process in waiting + [launch("windows", wait="0s") for _ in range(5)]:
+    assert finish(process) == "at version 4 of 4, up to date\n"
+expect_same("windows", "small")
 
 create_reference("large", LARGE)
 create("launched", LARGE)
