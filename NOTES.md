@@ -31,6 +31,7 @@
 15. A folder that already has a version is never adopted again.
 16. A data folder's own versions and kept files are never adopted.
 17. A version is only removed if a run was building or replacing it.
+18. No version is committed, removed or spared while my application holds the folder's lock.
 
 ## Other rules
 - Information is every field and value, the order of the records, and whether a file exists. Spacing,
@@ -103,6 +104,8 @@
 - An interrupted commit's last look is made by the next upgrade or rollback, before it tries any step,
   and not by a status or a dry run. A folder that was copied in between has other inodes, and so counts
   as written late.
+- An upgrade of a folder that's past its target, with nothing to clear away, is refused without waiting for
+  shared locks. A rollback and `init` always wait for them, and so does an upgrade of a folder with no marker.
 - A failed run keeps the versions that it had committed, and has printed what remains after each.
 - `init` exits with 4 if a file is saved or made while it runs. If the marker hadn't been made yet, the
   next `init` adopts that file. Otherwise it stays beside `current`, or as `versions/original-N` if

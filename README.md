@@ -94,6 +94,8 @@ aside as well. A key that's missing, null or repeated in the step's original res
 A version is built and synced beside the current one, and then one rename of the marker commits it.
 The application should hold a shared `flock` on the folder while it runs, as with
 `flock --shared FOLDER app`. The runner waits 10 seconds for that to end, or as long as `--wait` says.
+An upgrade that has no step to apply, and nothing to clear away or spare, doesn't wait for shared locks, so a
+second window can start. It also stops waiting if another run does all its work.
 
 A commit also looks for an application that ignores the lock, before and after the marker moves. If the
 last look finds a write, the old version is kept as `versions/N-written-late.K`, and the run names it
@@ -207,6 +209,9 @@ Nothing proves that a run finishes.
   `N-discarded`. It only gives a version that name if it's listed as replaced, and the system has said that
   none of the files that its note lists as replaced is open for writing. Making that list, and that the
   other versions are spared, are only tested.
+- **The lock.** An upgrade or a rollback only adopts a folder, or commits, removes or spares a version, once it
+  has taken the exclusive lock. That it keeps the lock until it ends, and that an upgrade with nothing to do
+  doesn't wait, are only tested.
 - **Late writes.** An upgrade or a rollback syncs a note about the old version before it moves the marker, and
   looks for late writes before it removes any version. What the note holds, and that the look finds a write,
   are only tested.
@@ -246,6 +251,8 @@ marker moves. Where it can't tell, it spares the old version.
 - Restoring a backup of each version over each other one, also with faults, and after a kill at each file
   operation.
 - That another user's open record file is still there after each upgrade and rollback, also with faults.
+- That the application's lock stops an upgrade just if that would change something, after a kill at each
+  file operation, and with real locks and launchers that wait for another.
 - Adopting each kind of folder that a data folder has, by seven spellings of its path.
 - Which symbolic links `init` refuses, against where the kernel says that they lead.
 - The built program with an ordinary user's rights, on read-only and unreadable files. Under root, the

@@ -157,6 +157,11 @@ pub fn leftovers(top: io.Folder) -> List<Text> {
     + adopted_originals(top).map(entry => copy entry.name)
 }
 
+// Returns whether it would remove any. A folder stays if it has anything else in it.
+pub fn has_leftovers(top: io.Folder) -> Bool {
+  leftovers(top).any(path => top.stat(path)?.kind != :folder or top.list_names(path).is_empty())
+}
+
 fn adopted_originals(top: io.Folder) -> List<io.Entry> {
   entries = top.walk("", path => not is_ours(path) and top.exists(adopted_path(path)))
   entries.filter(entry => not is_ours(entry.name) and is_adopted(top, entry))

@@ -1,7 +1,7 @@
 // What each command does, and what it prints.
 import io
 import ./adoption
-import ./data_folder { DataFolder, Outline, Successor }
+import ./data_folder { Access, DataFolder, Outline, Successor }
 import ./history { History, KeptFile, Receipt }
 import ./insides
 import ./marker
@@ -62,8 +62,8 @@ pub fn status(path: Path, known: [Step], wait: Duration) {
 
 pub data Request { path: Path, known: List<Step>, wait: Duration, is_dry_run: Bool }
 
-fn Request.open(self, may_be_plain: Bool = false) -> DataFolder {
-  data_folder.open(@path, @known, if @is_dry_run { :look } else { :change }, @wait, may_be_plain)
+fn Request.open(self, access: Access, may_be_plain: Bool = false) -> DataFolder {
+  data_folder.open(@path, @known, if @is_dry_run { :look } else { access }, @wait, may_be_plain)
 }
 
 pub fn upgrade(request: Request, to: Version?, may_adopt: Bool) {
@@ -72,6 +72,7 @@ pub fn upgrade(request: Request, to: Version?, may_adopt: Bool) {
       and DataFolder.sweep never called
       and DataFolder.finish_last_look never called
       and DataFolder.adopt never called
+      and DataFolder.sync never called
       and io.Folder.open_or_create never called
   }
 
@@ -83,6 +84,7 @@ pub fn upgrade(request: Request, to: Version?, may_adopt: Bool) {
     DataFolder.finish_last_look,
     DataFolder.commit,
     DataFolder.sweep,
+    DataFolder.sync,
   ]
 
   // Nothing is built or removed until the folder's permissions have been found to allow the run.
@@ -116,7 +118,7 @@ pub fn upgrade(request: Request, to: Version?, may_adopt: Bool) {
     return rehearse_new_folder(request.known, to)
   }
 
-  var folder = request.open(may_be_plain: may_adopt)
+  var folder = request.open(:reach(to else steps.latest(request.known)), may_be_plain: may_adopt)
   var preface = Preface(is_held: folder.is_plain)
   plan = plan_upgrade(folder, request, to, edit preface) catch e {
     preface.release()
@@ -126,6 +128,7 @@ pub fn upgrade(request: Request, to: Version?, may_adopt: Bool) {
   if folder.is_plain and not request.is_dry_run { folder.adopt() }
   preface.release()
   if request.is_dry_run { return }
+  if not folder.is_exclusive { return folder.sync() }  // There was nothing to do.
 
   for step in plan.route {
     commit_step(edit folder, step, plan.is_rehearsed)
@@ -158,7 +161,7 @@ data Plan { route: List<Step>, is_rehearsed: Bool }
 fn plan_upgrade(folder: DataFolder, request: Request, to: Version?, edit preface: Preface) -> Plan {
   preface.say("at {position(folder.version, request.known)}")
   route = route_up(request.known, folder.version, to)
-  if not request.is_dry_run and not folder.is_plain { folder.finish_last_look() }
+  if folder.is_exclusive and not folder.is_plain { folder.finish_last_look() }
 
   // Trying every step first keeps a folder from being stranded between two releases. A single step
   // is tried as it's committed, and so gets no line. That would be too late to stop an adoption.
@@ -202,6 +205,7 @@ fn trial_line(step: Step, count: Int, loss: Difference?) -> Text {
 
 fn commit_step(edit folder: DataFolder, step: Step, is_rehearsed: Bool) {
   require step.version - 1 == folder.version  // So no step is skipped, or applied twice.
+  proved require folder.is_exclusive
 
   // The previous files are kept, unless the step has just been undone on these records.
   claim before DataFolder.commit(_, next, _) { next.keeps_replaced or trials.advance returned none }
@@ -343,7 +347,7 @@ pub fn rollback(request: Request, target: Version, ways: Ways) {
   claim before DataFolder.sweep(_) { DataFolder.foresee returned _ }
   claim before DataFolder.foresee(_, _) { DataFolder.commit never called }
 
-  var folder = request.open()
+  var folder = request.open(:change)
   say("at {position(folder.version, request.known)}")
   if target > folder.version {
     fail Refusal(:request, "--to has to be from 1 to {folder.version}")
@@ -387,6 +391,7 @@ fn rehearse_rollback(folder: DataFolder, route: [Step], ways: Ways, is_dry_run: 
 
 fn commit_undo(edit folder: DataFolder, step: Step, ways: Ways, is_rehearsed: Bool) {
   require step.version == folder.version
+  proved require folder.is_exclusive
 
   // Newer files are only replaced if that loses nothing, or if the user has them set aside.
   claim before DataFolder.commit(_, next, _) {

@@ -19,7 +19,8 @@ import ./spares
 import ./steps { Step, Version }
 import ./users
 
-pub type Access = look | change
+// To `reach` a version is to change the folder, unless there turns out to be nothing to do.
+pub type Access = look | change | reach(Version)
 
 const history_file = "history.json"
 const kept_shelf = "kept"        // The files from before each step that lost something.
@@ -29,6 +30,7 @@ pub type DataFolder {
   path: Path,
   top: io.Folder,
   _lock: io.Lock,
+  pub readonly is_exclusive: Bool,  // if not, the application may be running
   pub readonly version: Version,
   pub readonly history: History,
 
@@ -38,8 +40,47 @@ pub type DataFolder {
 
 // The kernel releases the lock however the program ends, so it's never left stale.
 pub fn lock(top: io.Folder, access: Access, wait: Duration) -> io.Lock {
-  top.lock(wait, shared: access == :look) catch io.Error { reason: :busy, .. } {
-    fail Refusal(:busy, "another program has locked {top.name}")
+  top.lock(wait, shared: access == :look) catch io.Error { reason: :busy, .. } { fail locked(top) }
+}
+
+fn locked(top: io.Folder) -> Refusal { Refusal(:busy, "another program has locked {top.name}") }
+
+const recheck_interval = 100ms
+
+// Waits for the exclusive lock, or takes a shared one as soon as there's nothing to do, since
+// another run may do the work meanwhile. Also returns whether the lock is exclusive.
+fn lock_to_reach(top: io.Folder, target: Version, wait: Duration) -> (io.Lock, Bool) {
+  deadline = Clock.monotonic() + wait
+  var is_late = false
+  loop {
+    left = max(deadline - Clock.monotonic(), 0s)
+
+    // The first look takes no lock, which could get in the way of a run that has work to do.
+    if is_settled(top, target) {
+      shared = lock(top, :look, left)
+      if is_settled(top, target) { return (shared, false) }
+    }
+
+    if is_late { fail locked(top) }
+    is_late = left <= recheck_interval
+    held = top.lock(min(left, recheck_interval)) catch io.Error { reason: :busy, .. } { continue }
+    return (held, true)
+  }
+}
+
+// Returns whether an upgrade is known to have no step to apply, and nothing to sweep. If the folder
+// can't be read, it may be being changed, so that's only reported under the exclusive lock.
+fn is_settled(top: io.Folder, target: Version) -> Bool {
+  {
+    version = marker.read(top, marker.current) else return false
+    version >= target
+      and not top.exists(marker.pending)
+      and marker.numbered(top) == [version]
+      and marker.discarded(top).is_empty()
+      and late_writes.sighting_paths(top).is_empty()
+      and not (version == 1 and adoption.has_leftovers(top))
+  } catch _ {
+    false
   }
 }
 
@@ -62,6 +103,17 @@ pub fn open(
   claim if succeeds { result.version <= known.size + 1 }
   claim never uses files except [files.read, io.Folder.open_to_edit, io.Folder.lock]
 
+  // It only counts as exclusive if it has the lock that keeps the application out. Otherwise it's
+  // only to be looked at, or has no step to go through.
+  claim if succeeds and result.is_exclusive { io.Folder.lock(shared: false) returned _ }
+  claim if succeeds {
+    match access {
+      :look => not result.is_exclusive
+      :change => result.is_exclusive
+      :reach(target) => result.is_exclusive or (result.version >= target and not result.is_plain)
+    }
+  }
+
   // A rollback trusts the history. So each applied step has its own receipt, which lists all the
   // step's files, or else there are none on its shelf.
   claim if succeeds {
@@ -75,11 +127,28 @@ pub fn open(
   }
 
   top = if access == :look { io.Folder.open_to_read(path) } else { io.Folder.open_to_edit(path) }
-  held = lock(top, access, wait)
-  version = marker.read(top, marker.current) else {
+  (held, is_exclusive) = match access {
+    :reach(target) => lock_to_reach(top, target, wait)
+    else => (lock(top, access, wait), access == :change)
+  }
+
+  found = marker.read(top, marker.current)
+  if access is :reach(target) and not is_exclusive and (found else 0) < target {
+    fail Refusal(:busy, "another program changed the files meanwhile")
+  }
+
+  version = found else {
     if may_be_plain {
       _ = adoption.inspect(top, path)
-      return DataFolder { path, top, _lock: held, version: 1, history: History {}, is_plain: true }
+      return DataFolder {
+        path,
+        top,
+        _lock: held,
+        is_exclusive,
+        version: 1,
+        history: History {},
+        is_plain: true,
+      }
     }
 
     marker.refuse_files_of_a_version(path)
@@ -112,12 +181,13 @@ pub fn open(
     }
   }
 
-  DataFolder { path, top, _lock: held, version, history: applied }
+  DataFolder { path, top, _lock: held, is_exclusive, version, history: applied }
 }
 
 // Does what `init` does, without letting go of the lock.
 pub fn DataFolder.adopt(edit self) {
   require @is_plain
+  proved require @is_exclusive
 
   if adoption.ensure_marker(@top, @path) != 1 {
     fail Refusal(:busy, "another program changed the files meanwhile")
@@ -309,6 +379,8 @@ pub fn DataFolder.foresee(self, commits: [Outline]) {
 // `warn` is called just before the marker moves, to say what the user has to hear even after a
 // kill.
 pub fn DataFolder.commit(edit self, take next: Successor, warn: fn()) {
+  proved require @is_exclusive
+
   // The marker only moves to a version that's complete and on the disk.
   claim before marker.switch(_) { DataFolder.build returned _ and Draft.finish returned _ }
   claim before DataFolder.build(_, built) { identical(built, old next) }
@@ -466,12 +538,23 @@ fn DataFolder.shelve(self, edit draft: Draft, from: Str, shelf: Str, label: Str,
 }
 
 // Fails if the commit that selected this version was interrupted, and so missed a late write.
-pub fn DataFolder.finish_last_look(self) { late_writes.look_back(@top, @version) }
+pub fn DataFolder.finish_last_look(self) {
+  proved require @is_exclusive
+
+  late_writes.look_back(@top, @version)
+}
+
+// A run that was killed may have moved the marker or removed a version, without syncing.
+pub fn DataFolder.sync(self) {
+  @top.sync()
+  @top.sync(marker.versions)
+}
 
 // Clears away what the marker doesn't select. That's removed if it's the previous version, or one
-// that was never finished, and any other is spared.
+// that was never finished, and any other is spared. `is_settled` has to know of all that this does.
 pub fn DataFolder.sweep(self) {
   require not @is_plain  // Without a marker, version 1 may be unfinished.
+  proved require @is_exclusive
 
   // The selected version is never removed, and nor is one that a power cut could select again.
   claim before drafts.remove(_, version) { version != @version and io.Folder.sync returned _ }
@@ -487,10 +570,7 @@ pub fn DataFolder.sweep(self) {
   claim never uses io.Folder.remove_tree except [drafts.remove, drafts.remove_discarded]
 
   @finish_last_look()
-
-  // A run that was killed may have moved the marker or removed a version, without syncing.
-  @top.sync()
-  @top.sync(marker.versions)
+  @sync()
   for version in spares.strays(@top, @version) {
     spares.spare(@top, version, "no run was building or replacing version {version}")
   }
@@ -507,6 +587,8 @@ pub fn DataFolder.sweep(self) {
 
 // Ends the commit that selected this version, once it has had its last look.
 fn DataFolder.retire_replaced(self) {
+  proved require @is_exclusive
+
   // A version is only discarded if a run was replacing it.
   claim before drafts.discard(_, version) {
     last late_writes.replaced_versions(_, @version) returned replaced and replaced.has(version)

@@ -2426,7 +2426,15 @@ test "and whatever else is in the folder" with scenarios {
   with_folder(() => {
     expect run_command("upgrade d s --to {version}").exit_code == 0
     write_file("d/{name}", "")
-    expect_to_wait_only_for_work("upgrade d s --to {each(1, 4)} {each("", "--init")}")
+    expect_to_wait_only_for_work("upgrade d s --to {each(version, 4)} {each("", "--init")}")
+  })
+}
+
+test "nor does it wait to be refused for a folder that's gone past its target" with scenarios {
+  with_upgraded_folder(() => {
+    expect_to_wait_only_for_work("upgrade d s --to 3")
+    write_file("s", steps_text([]))
+    expect_to_wait_only_for_work("upgrade d s")
   })
 }
 
