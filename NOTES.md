@@ -5,9 +5,6 @@
 - The spec doesn't say what a rollback does with records that were written after the upgrade. They
   are carried back where that loses nothing. Otherwise the rollback is refused, unless the user asks
   for the newer files to be set aside.
-- `upgrade --init` is to leave what `init` and then `upgrade` would, but those two adopt a folder even if
-  the upgrade is a dry run, or is refused for its records or permissions. Rules 6 and 10 win, so such a
-  run leaves the folder as it was, with no marker. Is that right?
 
 ## Rules that must always hold
 1. The version that my folder says it has is the version of the files that I open, whenever the
