@@ -93,9 +93,9 @@
 - A merged file has the permissions of today's. `set-aside/kept-N.K` and its files have those of `kept/N`
   and its files.
 - `--merge --set-aside` only sets the newer files aside if the merge would otherwise be refused.
-- If an application that ignores the lock changes files during a commit, or has a record file open for
-  writing, the commit is refused. If that's only seen after the marker has moved, the old version stays
-  as `versions/N-written-late.K`, with the first free K, and the run exits with 4.
+- If an application that ignores the lock changes files during a commit, or is seen to have a record file
+  open for writing, the commit is refused. If that's only seen after the marker has moved, the old version
+  stays as `versions/N-written-late.K`, with the first free K, and the run exits with 4.
 - If a commit that can't tell whether a file is open is interrupted, the next upgrade or rollback asks
   again, with its own user's rights. Until then, `status` calls the old version an interrupted run's.
 - An interrupted commit's last look is made by the next upgrade or rollback, before it tries any step,

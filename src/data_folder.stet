@@ -396,6 +396,7 @@ pub fn DataFolder.commit(edit self, take next: Successor, warn: fn()) {
   }
 
   // The old version has its last look before it's discarded.
+  claim never uses drafts.discard except [DataFolder.retire_replaced]
   claim before drafts.discard(_, _) {
     if marker.switch called { late_writes.look_back(_, (old next).version) returned _ }
   }
@@ -568,6 +569,7 @@ pub fn DataFolder.sweep(self) {
   // A version is only removed if a run was building it, or has discarded it.
   claim before drafts.remove(_, version) { marker.read(_, marker.pending) returned some(version) }
   claim never uses io.Folder.remove_tree except [drafts.remove, drafts.remove_discarded]
+  claim never uses drafts.discard except [DataFolder.retire_replaced]
 
   @finish_last_look()
   @sync()
@@ -588,6 +590,9 @@ pub fn DataFolder.sweep(self) {
 // Ends the commit that selected this version, once it has had its last look.
 fn DataFolder.retire_replaced(self) {
   proved require @is_exclusive
+
+  claim before drafts.discard(_, version) { version != @version }
+  claim before spares.spare(_, version, _) { version != @version }
 
   // A version is only discarded if a run was replacing it.
   claim before drafts.discard(_, version) {
