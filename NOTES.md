@@ -1,34 +1,26 @@
 # Notes
 
-## Open questions
-- The spec names no record format. Record files are taken to be JSON Lines: one object on each line.
-- The spec doesn't say what a rollback does with records that were written after the upgrade. They
-  are carried back where that loses nothing. Otherwise the rollback is refused, unless the user asks
-  for the newer files to be set aside.
-
 ## Rules that must always hold
 1. The version that my folder says it has is the version of the files that I open, whenever the
    runner is killed or the power fails.
-2. An upgrade never costs me anything: either its step can be undone on my records, or my previous
+2. After an interruption, the same command finishes the job. No step is applied twice, and I lose no
+   write that an uninterrupted run would have saved.
+3. An upgrade never costs me anything: either its step can be undone on my records, or my previous
    files are kept.
-3. A rollback gives me back the records that I had, and never throws away what I wrote since.
-4. After an interruption, the same command finishes the job, and no step is applied twice.
-5. A folder from a newer release is left exactly as it is.
-6. Looking changes nothing: not a status, not a dry run, and not a run that my records don't fit.
+4. A rollback gives me back the records that I had, and never throws away what I wrote since. After it,
+   merge or not, upgrading again gives exactly my newer records, or else my newer files are set aside.
+   Every line that it leaves out is in a set-aside file, and I'm told where.
+5. A merge never destroys a kept value, even when it's killed, and only gives one back to the record that
+   matches the one it came from.
+6. My folder is left exactly as it is by a status, by a dry run, and by a run that's refused because the
+   folder is from a newer release, because my records don't fit, or for its existing permissions.
 7. What a step doesn't name stays as it was: other fields, other files, and who may read them.
-8. Killing the runner never costs me a write that an uninterrupted run would have saved.
-9. Every line that a rollback leaves out is in a set-aside file, and I'm told where.
-10. A run that's refused for my folder's existing permissions changes nothing.
-11. After a merge, upgrading again gives exactly the records that I had, or else my newer files are set
-    aside.
-12. A kept value only goes back to the record that matches the one it came from.
-13. A merge never destroys a kept value, even when it's killed.
-14. A folder that `upgrade --init` brings up to date has the same files, history and permissions as `init`
-    and then `upgrade` would have given it.
-15. A folder that already has a version is never adopted again.
-16. A data folder's own versions and kept files are never adopted.
-17. A version is only removed if a run was building or replacing it.
-18. No version is committed, removed or spared while my application holds the folder's lock.
+8. A folder that `upgrade --init` brings up to date has the same files, history and permissions as `init`
+   and then `upgrade` would have given it.
+9. What already has a version is never adopted again: not a data folder, and not its own versions or
+   kept files.
+10. A version is only removed if a run was building or replacing it.
+11. No version is committed, removed or spared while my application holds the folder's lock.
 
 ## Other rules
 - Information is every field and value, the order of the records, and whether a file exists. Spacing,
