@@ -2445,3 +2445,86 @@ test "a rollback waits for the application" with scenarios {
     expect tree("d") == before
   })
 }
+
+const site_steps = `{"steps": [{"version": 2, "about": "split places", "changes": [`
+  + `{"op": "split", "file": "sites.jsonl", "field": "place", "separator": ", ", `
+  + `"into": ["street", "town", "country"]}]}`
+  + `, {"version": 3, "about": "count visits", "changes": [`
+  + `{"op": "add", "file": "sites.jsonl", "field": "visits", "value": 0}, `
+  + `{"op": "default", "file": "sites.jsonl", "field": "floors", "value": 1}]}]}`
+
+// Returns a file of four sites, of which this is the last.
+fn sites_ending_with(last: Str) -> Text {
+  lines = [
+    `{"id":1,"place":"1 High St, Leeds, England, UK"}`,
+    `{"id":2,"place":"Mill Lane","floors":2}`,
+    `{"id":3,"place":null}`,
+    last,
+  ]
+
+  lines.join("\n") + "\n"
+}
+
+// The same as `expect_refusal`, for a command that also has to print just these lines.
+fn expect_refusal_after(lines: [Str], command: Str, exit_code: Int, words: Str) {
+  before = tree("d")
+  outcome = run_command(command)
+  expect outcome.exit_code == exit_code and outcome.stderr.contains(words)
+  expect outcome.stdout == lines.map(line => "{line}\n").join("") and tree("d") == before
+}
+
+test "a folder of sites is only changed by the one upgrade that fits it" with scenarios {
+  misfit = sites_ending_with(`{"id":4,"visits":7}`)
+  files: [(Str, [u8])] = [("d/sites.jsonl", misfit), ("steps.json", site_steps)]
+  scenarios.run(main, autostart: false, files: files, () => {
+    tried = [
+      "at version 1 of 3, 2 steps remain",
+      "tried step 2 (split places) on 4 records: loses nothing",
+      "tried step 3 (count visits) on 4 records: can't be undone at sites.jsonl line 4, so it keeps the previous files",
+    ]
+    expect_refusal_after(tried[..2], "upgrade d steps.json --init", 1, "sites.jsonl line 4")
+
+    write_file("d/sites.jsonl", sites_ending_with(`{"id":4,"floors":1.0}`))
+    before = tree("d")
+    expect_output("upgrade d steps.json --init --dry-run", tried)
+    expect tree("d") == before
+    expect_refusal_after([], "status d steps.json", 5, "marker")
+
+    expect_output(
+      "upgrade d steps.json --init",
+      tried[..]
+        + ["committed version 2 of 3, 1 step remains", "committed version 3 of 3, up to date"],
+    )
+    first =
+      `{"id":1,"street":"1 High St","town":"Leeds","country":"England, UK","visits":0,"floors":1}`
+    expect sorted_fields(contents("d/current/sites.jsonl") else "")[..1] == sorted_fields(first)
+
+    write_file("older.json", site_steps.cut_text(`, {"version": 3`).0 + "]}")
+    expect_refusal_after([], "upgrade d older.json --init", 3, "version 3")
+    write_file("edited.json", site_steps.replace(`"separator": ", "`, `"separator": ","`))
+    expect_refusal_after([], "rollback d edited.json --to 1", 2, "step 2")
+    write_file("d/versions/3/kept/2/sites.jsonl", lines_of(`{"id":1}`))
+    expect_refusal_after(
+      ["at version 3 of 3, up to date"],
+      "rollback d steps.json --to 1 --merge",
+      5,
+      "kept/2/sites.jsonl",
+    )
+  })
+}
+
+test "a dry run warns that a missing folder has no sites, and doesn't make it" with scenarios {
+  files: [(Str, [u8])] = [("steps.json", site_steps)]
+  scenarios.run(main, autostart: false, files: files, () => {
+    before = names_in(".")
+    expect_output(
+      "upgrade new steps.json --init --dry-run --to 2",
+      [
+        "at version 1 of 3, 2 steps remain",
+        "tried step 2 (split places) on 0 records: loses nothing",
+      ],
+      stderr: "migrate: step 2 (split places) names sites.jsonl, which doesn't exist\n",
+    )
+    expect names_in(".") == before
+  })
+}
