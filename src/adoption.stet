@@ -6,6 +6,7 @@ import ./forecasts { Forecast }
 import ./links
 import ./marker
 import ./refusals { Refusal }
+import ./removals
 import ./steps { Version }
 
 // Adopts the folder unless it has a marker, and returns its version. The caller holds the lock.
@@ -136,7 +137,7 @@ pub fn remove_originals(top: io.Folder) {
 
   originals = adopted_originals(top)
   for entry in originals {
-    if entry.stat.kind == :folder { drafts.allow_removal_from(top, entry.name) }
+    if entry.stat.kind == :folder { removals.allow_removal_from(top, entry.name) }
   }
 
   for entry in reverse originals {

@@ -12,10 +12,10 @@ import ./forecasts { Forecast }
 import ./history { History, KeptFile }
 import ./late_writes { Sighting }
 import ./marker
+import ./old_versions
 import ./readers { Readers }
 import ./record_files { Files, RecordFile }
 import ./refusals { Refusal }
-import ./spares
 import ./steps { Step, Version }
 import ./users
 
@@ -76,8 +76,8 @@ fn is_settled(top: io.Folder, target: Version) -> Bool {
     version >= target
       and not top.exists(marker.pending)
       and marker.numbered(top) == [version]
-      and marker.discarded(top).is_empty()
-      and late_writes.sighting_paths(top).is_empty()
+      and old_versions.discarded(top).is_empty()
+      and late_writes.sighted(top).is_empty()
       and not (version == 1 and adoption.has_leftovers(top))
   } catch _ {
     false
@@ -396,9 +396,9 @@ pub fn DataFolder.commit(edit self, take next: Successor, warn: fn()) {
   }
 
   // The old version has its last look before it's discarded.
-  claim never uses drafts.discard except [DataFolder.retire_replaced]
-  claim before drafts.discard(_, _) {
-    if marker.switch called { late_writes.look_back(_, (old next).version) returned _ }
+  claim never uses old_versions.discard except [old_versions.retire_replaced]
+  claim before old_versions.discard(_, _) {
+    if marker.switch called { old_versions.look_back(_, (old next).version) returned _ }
   }
 
   // Afterward, the version that a sweep leaves is the one that the marker was given.
@@ -423,7 +423,7 @@ pub fn DataFolder.commit(edit self, take next: Successor, warn: fn()) {
 
   // A write may have come between that look and the switch.
   @finish_last_look()
-  @retire_replaced()
+  old_versions.retire_replaced(@top, @version)
 }
 
 fn DataFolder.build(self, next: Successor) {
@@ -512,11 +512,13 @@ pub fn DataFolder.set_aside_folders(self) -> List<Text> {
 }
 
 pub fn DataFolder.written_late_folders(self) -> List<Text> {
-  late_writes.rescued_paths(@top).map(path => @top.name_of(path))
+  old_versions.written_late_roots(@top).map(path => @top.name_of(path))
 }
 
+// Returns the path of each version that's been spared, or is still to be, ordered by name.
 pub fn DataFolder.spared_folders(self) -> List<Text> {
-  spares.paths(@top, @version).map(path => @top.name_of(path))
+  roots = old_versions.spared_roots(@top) + old_versions.strays(@top, @version).map(marker.root_of)
+  roots.sorted().map(root => @top.name_of(root))
 }
 
 // Copies files of the folder `from` into the draft, in the new folder `shelf`/`label`.
@@ -542,7 +544,7 @@ fn DataFolder.shelve(self, edit draft: Draft, from: Str, shelf: Str, label: Str,
 pub fn DataFolder.finish_last_look(self) {
   proved require @is_exclusive
 
-  late_writes.look_back(@top, @version)
+  old_versions.look_back(@top, @version)
 }
 
 // A run that was killed may have moved the marker or removed a version, without syncing.
@@ -559,26 +561,31 @@ pub fn DataFolder.sweep(self) {
 
   // The selected version is never removed, and nor is one that a power cut could select again.
   claim before drafts.remove(_, version) { version != @version and io.Folder.sync returned _ }
-  claim before drafts.discard(_, version) { version != @version and io.Folder.sync returned _ }
-  claim before spares.spare(_, version, _) { version != @version and io.Folder.sync returned _ }
+  claim before old_versions.discard(_, version) {
+    version != @version and io.Folder.sync returned _
+  }
+
+  claim before old_versions.spare(_, version, _) {
+    version != @version and io.Folder.sync returned _
+  }
 
   // Nor is one whose last look is still to be made.
-  claim before drafts.remove(_, _) { late_writes.look_back(_, @version) returned _ }
-  claim before drafts.discard(_, _) { late_writes.look_back(_, @version) returned _ }
+  claim before drafts.remove(_, _) { old_versions.look_back(_, @version) returned _ }
+  claim before old_versions.discard(_, _) { old_versions.look_back(_, @version) returned _ }
 
   // A version is only removed if a run was building it, or has discarded it.
   claim before drafts.remove(_, version) { marker.read(_, marker.pending) returned some(version) }
-  claim never uses io.Folder.remove_tree except [drafts.remove, drafts.remove_discarded]
-  claim never uses drafts.discard except [DataFolder.retire_replaced]
+  claim never uses io.Folder.remove_tree except [drafts.remove, old_versions.remove_discarded]
+  claim never uses old_versions.discard except [old_versions.retire_replaced]
 
   @finish_last_look()
   @sync()
-  for version in spares.strays(@top, @version) {
-    spares.spare(@top, version, "no run was building or replacing version {version}")
+  for version in old_versions.strays(@top, @version) {
+    old_versions.spare(@top, version, "no run was building or replacing version {version}")
   }
 
-  @retire_replaced()
-  for version in marker.discarded(@top) { drafts.remove_discarded(@top, version) }
+  old_versions.retire_replaced(@top, @version)
+  for version in old_versions.discarded(@top) { old_versions.remove_discarded(@top, version) }
   if marker.announced(@top) is some(version) and version != @version {
     drafts.remove(@top, version)
   }
@@ -587,39 +594,10 @@ pub fn DataFolder.sweep(self) {
   if @version == 1 { adoption.remove_originals(@top) }
 }
 
-// Ends the commit that selected this version, once it has had its last look.
-fn DataFolder.retire_replaced(self) {
-  proved require @is_exclusive
-
-  claim before drafts.discard(_, version) { version != @version }
-  claim before spares.spare(_, version, _) { version != @version }
-
-  // A version is only discarded if a run was replacing it.
-  claim before drafts.discard(_, version) {
-    last late_writes.replaced_versions(_, @version) returned replaced and replaced.has(version)
-  }
-
-  // And only once each file that was replaced is known not to be open for writing.
-  claim before drafts.discard(_, version) {
-    last late_writes.read_sighting(_, version) returned some(seen) and every name in seen.replaced {
-      io.Folder.is_open_for_writing(_, "{marker.files_of(version)}/{name}") returned some(false)
-    }
-  }
-
-  for version in late_writes.replaced_versions(@top, @version) {
-    if not @top.exists(marker.root_of(version)) { continue }
-    match late_writes.find_doubt(@top, version) {
-      some(doubt) => spares.spare(@top, version, doubt)
-      none => drafts.discard(@top, version)
-    }
-  }
-
-  late_writes.forget_sightings(@top)
-}
-
 // Returns the paths of all that a sweep would remove or rename.
 fn DataFolder.leftovers(self) -> List<Text> {
-  var paths = late_writes.sighting_paths(@top) + spares.strays(@top, @version).map(marker.root_of)
+  var paths = late_writes.sighted(@top).map(late_writes.sighting_path)
+    + old_versions.strays(@top, @version).map(marker.root_of)
   for root in @leftover_roots() {
     paths.push(root)
     for entry in @walk(root) { paths.push("{root}/{entry.name}") }
@@ -632,9 +610,9 @@ fn DataFolder.leftovers(self) -> List<Text> {
 
 // Returns the paths of the versions that a run was building, replacing or removing.
 fn DataFolder.leftover_roots(self) -> List<Text> {
-  strays = spares.strays(@top, @version)
+  strays = old_versions.strays(@top, @version)
   others = marker.numbered(@top).filter(version => version != @version and not strays.has(version))
-  others.map(marker.root_of) + marker.discarded(@top).map(marker.discarded_root_of)
+  others.map(marker.root_of) + old_versions.discarded(@top).map(old_versions.discarded_root_of)
 }
 
 pub fn DataFolder.was_interrupted(self) -> Bool {

@@ -6,7 +6,8 @@ import unix { FileControl }
 import ./acls
 import ./forecasts
 import ./marker
-import ./spares
+import ./old_versions
+import ./removals
 import ./steps { Version }
 
 // `model` is the folder whose permissions it's to have.
@@ -53,7 +54,7 @@ fn Draft.seems_planted(self, model: Str) -> Bool {
   links > 1
     and file_details.metadata_in(@top, forecasts.parent_of(model)) is some(folder)
     and forecasts.is_public(folder)
-    and links == 1 + spares.links_to(@top, model).size
+    and links == 1 + old_versions.links_to(@top, model).size
 }
 
 // Unlike a link, a copy can't be changed through the original's other names.
@@ -122,38 +123,5 @@ fn imitate(model: io.Folder, folder: io.Folder) {
 pub fn remove(top: io.Folder, version: Version) {
   claim before io.Folder.remove_tree(_, path, _) { path == "versions/{version}" }
 
-  remove_root(top, marker.root_of(version))
-}
-
-// Gives a version that has been replaced the name that it's removed under.
-pub fn discard(top: io.Folder, version: Version) {
-  remove_discarded(top, version)  // A backup may have brought one back.
-  top.rename_new(marker.root_of(version), marker.discarded_root_of(version))
-}
-
-pub fn remove_discarded(top: io.Folder, version: Version) {
-  claim before io.Folder.remove_tree(_, path, _) { path == "versions/{version}-discarded" }
-
-  remove_root(top, marker.discarded_root_of(version))
-}
-
-// A version's files live on under their other hard links.
-fn remove_root(top: io.Folder, root: Str) {
-  top.remove_tree(root) catch io.Error { reason: :denied, .. } {
-    allow_removal_from(top, root)
-    for entry in top.walk(root, _ => true) {
-      if entry.stat.kind == :folder { allow_removal_from(top, "{root}/{entry.name}") }
-    }
-
-    top.remove_tree(root)
-  }
-}
-
-// Nothing can be removed from a read-only folder. Another user's can't be changed, and its owner's
-// rights don't count for this one.
-pub fn allow_removal_from(top: io.Folder, path: Str) {
-  folder = top.subfolder(path)
-  mode = file_details.metadata_of(folder).mode
-  if (mode & 0o200) != 0 { return }
-  file_details.set_metadata(folder, mode: mode | 0o200) catch io.Error { reason: :denied, .. } {}
+  removals.remove_tree(top, marker.root_of(version))
 }

@@ -1,12 +1,13 @@
-// Works out from owners and permissions, by only reading, what drafts.stet would be denied. That
-// lets a run be refused before it changes anything. Each path is one in the data folder.
+// Works out from owners and permissions, by only reading, what drafts.stet and removals.stet would
+// be denied. That lets a run be refused before it changes anything. Each path is one in the data
+// folder.
 import file_details
 import io
 import unix { Access, FileInfo, Metadata }
 import ./acls
 import ./marker
+import ./old_versions
 import ./refusals { Refusal }
-import ./spares
 import ./users { User }
 
 const set_user_bit = 0o4000
@@ -142,7 +143,7 @@ pub fn Forecast.check_rewrite(self, model: Str, leftovers: [Text]) {
     fail @denial(model, "another user owns it, in a sticky folder that everyone may write to")
   }
 
-  ours = Set.of(leftovers + spares.links_to(@top, model))
+  ours = Set.of(leftovers + old_versions.links_to(@top, model))
   if file.links > 1 + ours.count(path => @details(path).is_same_file(file)) {
     fail @denial(model, "it has a second hard link, in a sticky folder that everyone may write to")
   }

@@ -1,13 +1,12 @@
 // Looks for what an application that ignores the lock writes to a version that's being replaced.
 // What the commit saw is on the disk until its last look, so the run after a kill can make that
-// look.
+// look. old_versions.stet acts on what's found.
 import codec
 import file_details
 import io
 import json { Json }
 import sha256 { Sha256 }
 import ./marker
-import ./refusals { Reported }
 import ./steps { Version }
 
 // What a commit saw of the version that it replaces.
@@ -20,9 +19,8 @@ pub data Sighting {
 Sighting is Json { is_saved = true }
 
 const sighting_suffix = "-seen.json"
-const rescue_suffix = "-written-late"
 
-fn sighting_path(version: Version) -> Text { marker.root_of(version) + sighting_suffix }
+pub fn sighting_path(version: Version) -> Text { marker.root_of(version) + sighting_suffix }
 
 // A write in place to a file that isn't replaced doesn't count, since both versions share it. Nor
 // does a device's number, which can change when the machine restarts.
@@ -73,40 +71,13 @@ pub fn Sighting.find_other_writer(self, top: io.Folder, version: Version) -> Tex
   if now == @digest { none } else { "another program changed the files meanwhile" }
 }
 
-// Returns the versions that a commit has replaced, and not yet dealt with.
-pub fn replaced_versions(top: io.Folder, selected: Version) -> List<Version> {
-  claim if succeeds { not result.has(selected) }
-
-  // Such a commit never moved the marker. If that's moved since, a restore did it.
-  if marker.announced(top) is not none { return [] }
-  marker.numbered(top, sighting_suffix).filter(version => version != selected)
-}
-
-// Makes the last look of the commit that selected this version, if that's still to be made. After a
-// late write, the old version gets a name that no sweep removes, and this fails to say so.
-pub fn look_back(top: io.Folder, selected: Version) {
-  // The selected version is never renamed, and nor is one that a power cut could select again.
-  claim before rescue(_, version) { version != selected and io.Folder.sync(_, "") returned _ }
-
-  for version in replaced_versions(top, selected) {
-    top.sync()
-    (sign, path) = rescue(top, version) else continue
-    top.sync(marker.versions)
-
-    // A kill between these two makes the next run say it again. The other way around, none would.
-    refusals.tell("version {selected} is committed, but {sign}. See {top.name_of(path)}")
-    forget_sightings(top)
-    fail Reported { reason: :busy }
-  }
-}
-
 // Returns none if it's damaged.
-fn read_sighting(top: io.Folder, version: Version) -> Sighting? {
+pub fn read_sighting(top: io.Folder, version: Version) -> Sighting? {
   saved = top.read(sighting_path(version))
   some(json.decode_saved<Sighting>(saved)) catch _ { none }
 }
 
-fn damage(version: Version) -> Text {
+pub fn damage(version: Version) -> Text {
   "what was seen of version {version} is damaged, so a late write can't be ruled out"
 }
 
@@ -123,38 +94,10 @@ pub fn find_doubt(top: io.Folder, version: Version) -> Text? {
   none
 }
 
-// Returns the sign of a late write to this version, and the path that the version now has.
-fn rescue(top: io.Folder, version: Version) -> (Text, Text)? {
-  sighting = read_sighting(top, version)
-  root = marker.root_of(version)
-  if not top.exists(root) {
-    // A run renamed it, and was killed before it could say so.
-    for path in rescued_paths(top) {
-      if top.stat(path)?.inode == sighting?.inode {
-        return ("another program was using the files", copy path)
-      }
-    }
-
-    return none
-  }
-
-  sign = match sighting {
-    some(seen) => try seen.find_other_writer(top, version)
-    none => damage(version)
-  }
-
-  path = marker.unused_root(top, version, rescue_suffix)
-  top.rename_new(root, path)
-  (sign, path)
-}
-
 // This has to come after a replaced version is renamed, or nothing would show that it was replaced.
 pub fn forget_sightings(top: io.Folder) {
-  for path in sighting_paths(top) { top.remove(path) }
+  for version in sighted(top) { top.remove(sighting_path(version)) }
 }
 
-pub fn sighting_paths(top: io.Folder) -> List<Text> {
-  marker.numbered(top, sighting_suffix).map(sighting_path)
-}
-
-pub fn rescued_paths(top: io.Folder) -> List<Text> { marker.renamed_roots(top, rescue_suffix) }
+// Returns each version that has a sighting.
+pub fn sighted(top: io.Folder) -> List<Version> { marker.numbered(top, sighting_suffix) }

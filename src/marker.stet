@@ -12,15 +12,8 @@ pub const versions = "versions"
 pub fn root_of(version: Version) -> Text { "{versions}/{version}" }
 pub fn files_of(version: Version) -> Text { "{root_of(version)}/files" }
 
-// The name that a replaced version has from its last look until it's gone. Under its number, what a
-// kill left of it would pass for a version that no run was replacing.
-const discard_suffix = "-discarded"
-
-pub fn discarded_root_of(version: Version) -> Text { "{versions}/{version}{discard_suffix}" }
-pub fn discarded(top: io.Folder) -> List<Version> { numbered(top, discard_suffix) }
-
 // Returns the version whose folder has this name.
-fn version_named(name: Str) -> Version? {
+pub fn version_named(name: Str) -> Version? {
   version = try Version.of(try name.to_int())
   if name == "{version}" { version } else { none }
 }
@@ -35,21 +28,6 @@ pub fn unused_name(top: io.Folder, folder: Str, stem: Str) -> Text {
   var number = 1
   while top.exists("{folder}/{stem}.{number}") { number += 1 }
   "{stem}.{number}"
-}
-
-// Returns versions/N`suffix`.K, with the first free K.
-pub fn unused_root(top: io.Folder, version: Version, suffix: Str) -> Text {
-  "{versions}/" + unused_name(top, versions, "{version}{suffix}")
-}
-
-// Returns the path of each folder that has such a name, ordered by name.
-pub fn renamed_roots(top: io.Folder, suffix: Str) -> List<Text> {
-  top.list(versions).filter_map(entry => {
-    (version, number) = entry.name.cut_text("{suffix}.")
-    _ = try version_named(version)
-    _ = try (try number).to_u64()
-    if entry.stat.kind == :folder { "{versions}/{entry.name}" } else { none }
-  })
 }
 
 pub fn version_of(target: [u8]) -> Version? {
