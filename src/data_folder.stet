@@ -11,6 +11,7 @@ import ./drafts { Draft }
 import ./forecasts { Forecast }
 import ./history { History, KeptFile }
 import ./late_writes { Sighting }
+import ./leftovers
 import ./marker
 import ./old_versions
 import ./readers { Readers }
@@ -74,11 +75,8 @@ fn is_settled(top: io.Folder, target: Version) -> Bool {
   {
     version = marker.read(top, marker.current) else return false
     version >= target
-      and not top.exists(marker.pending)
-      and marker.numbered(top) == [version]
-      and old_versions.discarded(top).is_empty()
-      and late_writes.sighted(top).is_empty()
-      and not (version == 1 and adoption.has_leftovers(top))
+      and marker.numbered(marker.names_in_versions(top)).has(version)
+      and leftovers.is_clear(top, version)
   } catch _ {
     false
   }
@@ -225,20 +223,11 @@ fn DataFolder.source(self, path: Str) -> Text {
   if @is_plain { path.trim_prefix("files/") } else { @locate(path) }
 }
 
-fn unreadable(error: io.Error) -> Refusal {
-  if error.reason == :denied { return refusals.denial(error.path, "you may not read it") }
-  Refusal(:folder, error.unquoted())
-}
-
-fn DataFolder.walk(self, root: Str) -> List<io.Entry> {
-  @top.walk(root, _ => true) catch e { fail unreadable(e) }
-}
-
 fn DataFolder.read_file(self, path: Str) -> RecordFile? {
   if @is_plain and adoption.is_ours(@source(path)) { return none }
   contents = @top.read(@source(path)) catch e {
     if e.reason == :missing { return none }
-    fail unreadable(e)
+    fail refusals.unreadable(e)
   }
 
   RecordFile(contents, origin: path)
@@ -289,7 +278,10 @@ fn DataFolder.readers_of(self, file: RecordFile, next_owner: fn(Int) -> Int) -> 
 // All that the selected version held at one moment.
 pub type Survey { entries: List<io.Entry> }
 
-pub fn DataFolder.survey(self) -> Survey { Survey { entries: @walk(marker.root_of(@version)) } }
+pub fn DataFolder.survey(self) -> Survey {
+  entries = @top.walk(marker.root_of(@version), _ => true) catch e { fail refusals.unreadable(e) }
+  Survey { entries }
+}
 
 // The next version to select. It differs from this one only in the files that are `replaced`, of
 // which `files` has those that still exist.
@@ -339,11 +331,11 @@ pub fn DataFolder.foresee(self, commits: [Outline]) {
   }
 
   var forecast = Forecast(@top, @path)
-  leftovers = @leftovers()
-  forecast.check_removal(leftovers)
+  swept = leftovers.paths(@top, @version)
+  forecast.check_removal(swept)
 
   // Even those that `init` left beside the marker are removed by way of this folder.
-  if not leftovers.is_empty() { forecast.check_writable(marker.versions) }
+  if not swept.is_empty() { forecast.check_writable(marker.versions) }
 
   // After the first commit, each folder is this run's own copy, and each file is one that it has
   // written or linked. So only the files that later commits rewrite can stop them.
@@ -366,12 +358,12 @@ pub fn DataFolder.foresee(self, commits: [Outline]) {
   }
 
   for commit in commits {
-    for model in commit.models { forecast.check_rewrite(@locate(model), leftovers) }
+    for model in commit.models { forecast.check_rewrite(@locate(model), swept) }
     if not commit.is_merge { continue }
     kept = kept_folder(@version, commit.version)
     forecast.check_carry(kept)
     for name in commit.replaced {
-      if @top.exists("{kept}/{name}") { forecast.check_rewrite("{kept}/{name}", leftovers) }
+      if @top.exists("{kept}/{name}") { forecast.check_rewrite("{kept}/{name}", swept) }
     }
   }
 }
@@ -396,7 +388,9 @@ pub fn DataFolder.commit(edit self, take next: Successor, warn: fn()) {
   }
 
   // The old version has its last look before it's discarded.
-  claim never uses old_versions.discard except [old_versions.retire_replaced]
+  claim never uses old_versions.discard except [old_versions.retire]
+  claim never uses old_versions.retire except [DataFolder.sweep, old_versions.end_commit]
+  claim before old_versions.end_commit(_, selected) { selected == (old next).version }
   claim before old_versions.discard(_, _) {
     if marker.switch called { old_versions.look_back(_, (old next).version) returned _ }
   }
@@ -422,8 +416,7 @@ pub fn DataFolder.commit(edit self, take next: Successor, warn: fn()) {
   @history = next.history
 
   // A write may have come between that look and the switch.
-  @finish_last_look()
-  old_versions.retire_replaced(@top, @version)
+  old_versions.end_commit(@top, @version)
 }
 
 fn DataFolder.build(self, next: Successor) {
@@ -515,10 +508,8 @@ pub fn DataFolder.written_late_folders(self) -> List<Text> {
   old_versions.written_late_roots(@top).map(path => @top.name_of(path))
 }
 
-// Returns the path of each version that's been spared, or is still to be, ordered by name.
 pub fn DataFolder.spared_folders(self) -> List<Text> {
-  roots = old_versions.spared_roots(@top) + old_versions.strays(@top, @version).map(marker.root_of)
-  roots.sorted().map(root => @top.name_of(root))
+  leftovers.spared_roots(@top, @version).map(path => @top.name_of(path))
 }
 
 // Copies files of the folder `from` into the draft, in the new folder `shelf`/`label`.
@@ -547,74 +538,17 @@ pub fn DataFolder.finish_last_look(self) {
   old_versions.look_back(@top, @version)
 }
 
-// A run that was killed may have moved the marker or removed a version, without syncing.
-pub fn DataFolder.sync(self) {
-  @top.sync()
-  @top.sync(marker.versions)
-}
+pub fn DataFolder.sync(self) { marker.sync(@top) }
 
-// Clears away what the marker doesn't select. That's removed if it's the previous version, or one
-// that was never finished, and any other is spared. `is_settled` has to know of all that this does.
 pub fn DataFolder.sweep(self) {
   require not @is_plain  // Without a marker, version 1 may be unfinished.
   proved require @is_exclusive
 
-  // The selected version is never removed, and nor is one that a power cut could select again.
-  claim before drafts.remove(_, version) { version != @version and io.Folder.sync returned _ }
-  claim before old_versions.discard(_, version) {
-    version != @version and io.Folder.sync returned _
-  }
+  // What's cleared away is what this version leaves over, and so never the version itself.
+  claim before leftovers.sweep(_, selected) { selected == @version }
+  claim never uses files except [leftovers.sweep]
 
-  claim before old_versions.spare(_, version, _) {
-    version != @version and io.Folder.sync returned _
-  }
-
-  // Nor is one whose last look is still to be made.
-  claim before drafts.remove(_, _) { old_versions.look_back(_, @version) returned _ }
-  claim before old_versions.discard(_, _) { old_versions.look_back(_, @version) returned _ }
-
-  // A version is only removed if a run was building it, or has discarded it.
-  claim before drafts.remove(_, version) { marker.read(_, marker.pending) returned some(version) }
-  claim never uses io.Folder.remove_tree except [drafts.remove, old_versions.remove_discarded]
-  claim never uses old_versions.discard except [old_versions.retire_replaced]
-
-  @finish_last_look()
-  @sync()
-  for version in old_versions.strays(@top, @version) {
-    old_versions.spare(@top, version, "no run was building or replacing version {version}")
-  }
-
-  old_versions.retire_replaced(@top, @version)
-  for version in old_versions.discarded(@top) { old_versions.remove_discarded(@top, version) }
-  if marker.announced(@top) is some(version) and version != @version {
-    drafts.remove(@top, version)
-  }
-
-  @top.remove(marker.pending)
-  if @version == 1 { adoption.remove_originals(@top) }
+  leftovers.sweep(@top, @version)
 }
 
-// Returns the paths of all that a sweep would remove or rename.
-fn DataFolder.leftovers(self) -> List<Text> {
-  var paths = late_writes.sighted(@top).map(late_writes.sighting_path)
-    + old_versions.strays(@top, @version).map(marker.root_of)
-  for root in @leftover_roots() {
-    paths.push(root)
-    for entry in @walk(root) { paths.push("{root}/{entry.name}") }
-  }
-
-  if @top.exists(marker.pending) { paths.push(marker.pending) }
-  if @version == 1 { paths.append(adoption.leftovers(@top)) }
-  paths
-}
-
-// Returns the paths of the versions that a run was building, replacing or removing.
-fn DataFolder.leftover_roots(self) -> List<Text> {
-  strays = old_versions.strays(@top, @version)
-  others = marker.numbered(@top).filter(version => version != @version and not strays.has(version))
-  others.map(marker.root_of) + old_versions.discarded(@top).map(old_versions.discarded_root_of)
-}
-
-pub fn DataFolder.was_interrupted(self) -> Bool {
-  @top.exists(marker.pending) or not @leftover_roots().is_empty()
-}
+pub fn DataFolder.was_interrupted(self) -> Bool { leftovers.show_interruption(@top, @version) }

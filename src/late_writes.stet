@@ -94,10 +94,10 @@ pub fn find_doubt(top: io.Folder, version: Version) -> Text? {
   none
 }
 
+// Returns each version that has a sighting among these names.
+pub fn sighted(names: [Text]) -> List<Version> { marker.numbered(names, sighting_suffix) }
+
 // This has to come after a replaced version is renamed, or nothing would show that it was replaced.
 pub fn forget_sightings(top: io.Folder) {
-  for version in sighted(top) { top.remove(sighting_path(version)) }
+  for version in sighted(marker.names_in_versions(top)) { top.remove(sighting_path(version)) }
 }
-
-// Returns each version that has a sighting.
-pub fn sighted(top: io.Folder) -> List<Version> { marker.numbered(top, sighting_suffix) }

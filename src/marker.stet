@@ -12,15 +12,17 @@ pub const versions = "versions"
 pub fn root_of(version: Version) -> Text { "{versions}/{version}" }
 pub fn files_of(version: Version) -> Text { "{root_of(version)}/files" }
 
+pub fn names_in_versions(top: io.Folder) -> List<Text> { top.list_names(versions) }
+
 // Returns the version whose folder has this name.
 pub fn version_named(name: Str) -> Version? {
   version = try Version.of(try name.to_int())
   if name == "{version}" { version } else { none }
 }
 
-// Returns each N for which `versions` has something named N and then this suffix.
-pub fn numbered(top: io.Folder, suffix: Str = "") -> List<Version> {
-  top.list_names(versions).filter_map(name => { version_named(try name.strip_suffix(suffix)) })
+// Returns each N for which one of these names is N and then this suffix.
+pub fn numbered(names: [Text], suffix: Str = "") -> List<Version> {
+  names.filter_map(name => { version_named(try name.strip_suffix(suffix)) })
 }
 
 // Returns the first of `stem`.1, `stem`.2 and so on that is free in `folder`.
@@ -74,6 +76,12 @@ pub fn announced(top: io.Folder) -> Version? {
 
 // Selects the version that was announced.
 pub fn switch(top: io.Folder) { top.rename(pending, current) }
+
+// A run that was killed may have moved the marker or removed a version, without syncing.
+pub fn sync(top: io.Folder) {
+  top.sync()
+  top.sync(versions)
+}
 
 expect version_of("versions/12/files") == 12
 

@@ -23,21 +23,7 @@ pub fn replaced_versions(top: io.Folder, selected: Version) -> List<Version> {
 
   // Such a commit never moved the marker. If that's moved since, a restore did it.
   if marker.announced(top) is not none { return [] }
-  late_writes.sighted(top).filter(version => version != selected)
-}
-
-// Returns the versions that the marker doesn't select, and that no run was building or replacing.
-// Copying an older backup over the folder leaves one.
-pub fn strays(top: io.Folder, selected: Version) -> List<Version> {
-  claim if succeeds { not result.has(selected) }
-
-  (announced, replaced) = (marker.announced(top), replaced_versions(top, selected))
-  marker.numbered(top).filter(version => {
-    version != selected
-      and version != announced
-      and not replaced.has(version)
-      and top.stat(marker.root_of(version))?.kind == :folder
-  })
+  late_writes.sighted(marker.names_in_versions(top)).filter(version => version != selected)
 }
 
 // Makes the last look of the commit that selected this version, if that's still to be made. After a
@@ -83,8 +69,8 @@ fn rescue(top: io.Folder, version: Version) -> (Text, Text)? {
   (sign, path)
 }
 
-// Ends the commit that selected this version, once it has had its last look.
-pub fn retire_replaced(top: io.Folder, selected: Version) {
+// Ends the commit that has just selected this version. After a kill, a sweep does that instead.
+pub fn end_commit(top: io.Folder, selected: Version) {
   claim before discard(_, version) { version != selected }
   claim before spare(_, version, _) { version != selected }
 
@@ -93,22 +79,27 @@ pub fn retire_replaced(top: io.Folder, selected: Version) {
     last replaced_versions(_, selected) returned replaced and replaced.has(version)
   }
 
-  // And only once each file that was replaced is known not to be open for writing.
-  claim before discard(_, version) {
-    last late_writes.read_sighting(_, version) returned some(seen) and every name in seen.replaced {
-      io.Folder.is_open_for_writing(_, "{marker.files_of(version)}/{name}") returned some(false)
-    }
-  }
-
-  for version in replaced_versions(top, selected) {
-    if not top.exists(marker.root_of(version)) { continue }
-    match late_writes.find_doubt(top, version) {
-      some(doubt) => spare(top, version, doubt)
-      none => discard(top, version)
-    }
-  }
-
+  look_back(top, selected)
+  for version in replaced_versions(top, selected) { retire(top, version) }
   late_writes.forget_sightings(top)
+}
+
+// Spares or discards a replaced version whose last look found no write.
+pub fn retire(top: io.Folder, version: Version) {
+  // It's only discarded once each file that was replaced is known not to be open for writing.
+  claim before discard(_, given) {
+    given == version
+      and last late_writes.read_sighting(_, version) returned some(seen)
+      and every name in seen.replaced {
+        io.Folder.is_open_for_writing(_, "{marker.files_of(version)}/{name}") returned some(false)
+      }
+  }
+
+  if not top.exists(marker.root_of(version)) { return }
+  match late_writes.find_doubt(top, version) {
+    some(doubt) => spare(top, version, doubt)
+    none => discard(top, version)
+  }
 }
 
 pub fn spare(top: io.Folder, version: Version, why: Str) {
@@ -131,7 +122,7 @@ pub fn remove_discarded(top: io.Folder, version: Version) {
 }
 
 pub fn discarded_root_of(version: Version) -> Text { marker.root_of(version) + discarded_suffix }
-pub fn discarded(top: io.Folder) -> List<Version> { marker.numbered(top, discarded_suffix) }
+pub fn discarded(names: [Text]) -> List<Version> { marker.numbered(names, discarded_suffix) }
 pub fn written_late_roots(top: io.Folder) -> List<Text> { renamed_roots(top, written_late_suffix) }
 pub fn spared_roots(top: io.Folder) -> List<Text> { renamed_roots(top, spared_suffix) }
 
@@ -155,7 +146,8 @@ pub fn links_to(top: io.Folder, path: Str) -> List<Text> {
   below = path.strip_prefix("{marker.versions}/") else return []
   inside = below.cut('/').1 else return []
   file = top.stat(path) else return []
-  roots = spared_roots(top) + marker.numbered(top).map(marker.root_of)
+  numbered = marker.numbered(marker.names_in_versions(top))
+  roots = spared_roots(top) + numbered.map(marker.root_of)
   roots.map(root => "{root}/{inside}").filter(other => other != path and is_at(top, file, other))
 }
 

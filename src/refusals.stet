@@ -1,4 +1,5 @@
 // The ways that a command can stop without doing its job.
+import io
 import system
 
 pub table Reason | exit_code: u8 {
@@ -15,6 +16,11 @@ pub fn Refusal.new(reason: Reason, take message: Text) -> Refusal { Refusal { re
 
 pub fn denial(path: Str, cause: Str) -> Refusal {
   Refusal(:folder, "{path}: access is denied, because {cause}")
+}
+
+pub fn unreadable(error: io.Error) -> Refusal {
+  if error.reason == :denied { return denial(error.path, "you may not read it") }
+  Refusal(:folder, error.unquoted())
 }
 
 // A refusal whose message has already been printed.
