@@ -1,9 +1,10 @@
 // What each command does, and what it prints.
 import io
 import ./adoption
-import ./data_folder { Access, DataFolder, Outline, Successor }
+import ./data_folder { DataFolder, Outline, Successor }
 import ./history { History, KeptFile, Receipt }
 import ./insides
+import ./locks { Access }
 import ./marker
 import ./merges { BadKey, Original, Tally }
 import ./moves { Side }
@@ -31,7 +32,7 @@ pub fn init(path: Path, wait: Duration) {
 
   insides.refuse(path)
   top = io.Folder.open_or_create(path)
-  _lock = data_folder.lock(top, :change, wait)
+  _lock = locks.lock(top, :change, wait)
   version = adoption.ensure_marker(top, path)
   Console.print("at version {version}")
 }
