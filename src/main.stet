@@ -1,7 +1,12 @@
 // The command line, and the exit codes.
 import cli
 import io
-import ./commands { Request, Ways }
+import ./commands/init
+import ./commands/rollback { Ways }
+import ./commands/runs { Request }
+import ./commands/status
+import ./commands/upgrade
+import ./output
 import ./refusals { Reason, Refusal, Reported }
 import ./steps { Step, Version }
 
@@ -47,22 +52,20 @@ fn Options.request(self, folder: cli.File, file: cli.File, is_dry_run: Bool) -> 
 
 fn run(options: Options) {
   match options.command {
-    :init(folder) => commands.init(folder.path(), options.wait)
-    :status(folder, file) => commands.status(folder.path(), read_steps(file), options.wait)
-    :upgrade(folder, file, upgrade) => {
-      commands.upgrade(options.request(folder, file, upgrade.dry_run), upgrade.to, upgrade.init)
+    :init(folder) => init.run(folder.path(), options.wait)
+    :status(folder, file) => status.run(folder.path(), read_steps(file), options.wait)
+    :upgrade(folder, file, flags) => {
+      upgrade.run(options.request(folder, file, flags.dry_run), flags.to, may_adopt: flags.init)
     }
-    :rollback(folder, file, rollback) => {
-      commands.rollback(options.request(folder, file, rollback.dry_run), rollback.to, Ways {
-        may_merge: rollback.merge,
-        may_set_aside: rollback.set_aside,
-      })
+    :rollback(folder, file, flags) => {
+      ways = Ways { may_merge: flags.merge, may_set_aside: flags.set_aside }
+      rollback.run(options.request(folder, file, flags.dry_run), flags.to, ways)
     }
   }
 }
 
 fn report(reason: Reason, message: Str) -> u8 {
-  refusals.tell(message)
+  output.tell(message)
   reason.exit_code
 }
 

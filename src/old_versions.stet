@@ -9,6 +9,7 @@
 import io
 import ./late_writes
 import ./marker
+import ./output
 import ./refusals { Reported }
 import ./removals
 import ./steps { Version }
@@ -38,7 +39,7 @@ pub fn look_back(top: io.Folder, selected: Version) {
     top.sync(marker.versions)
 
     // A kill between these two makes the next run say it again. The other way around, none would.
-    refusals.tell("version {selected} is committed, but {sign}. See {top.name_of(path)}")
+    output.tell("version {selected} is committed, but {sign}. See {top.name_of(path)}")
     late_writes.forget_sightings(top)
     fail Reported { reason: :busy }
   }
@@ -106,7 +107,7 @@ pub fn spare(top: io.Folder, version: Version, why: Str) {
   path = unused_root(top, version, spared_suffix)
 
   // A kill between these two makes the next run say it again. The other way around, none would.
-  refusals.tell("{why}, so it's spared as {top.name_of(path)}")
+  output.tell("{why}, so it's spared as {top.name_of(path)}")
   top.rename_new(marker.root_of(version), path)
 }
 

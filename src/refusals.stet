@@ -1,6 +1,5 @@
 // The ways that a command can stop without doing its job.
 import io
-import system
 
 pub table Reason | exit_code: u8 {
   records        | 1  // The records don't allow it.
@@ -25,6 +24,3 @@ pub fn unreadable(error: io.Error) -> Refusal {
 
 // A refusal whose message has already been printed.
 pub data Reported { reason: Reason }
-
-// Prints one line on standard error.
-pub fn tell(message: Str) { Log.line("migrate: {system.unquoted_line(message)}") }

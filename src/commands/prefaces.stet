@@ -1,6 +1,6 @@
 // What an upgrade prints before its first commit. For a folder that's still to be adopted it's held
 // back, since a folder that `init` refuses gets nothing on standard output.
-import ./refusals
+import /src/output
 
 type Line = output(Text) | warning(Text)
 
@@ -20,16 +20,10 @@ fn Preface.add(edit self, take line: Line) {
 pub fn Preface.release(edit self) {
   for line in @lines {
     match line {
-      :output(text) => say(text)
-      :warning(text) => refusals.tell(text)
+      :output(text) => output.say(text)
+      :warning(text) => output.tell(text)
     }
   }
 
   @lines.clear()
-}
-
-// Prints at once, so that the output of a run that's killed shows how far it got.
-pub fn say(line: Str) {
-  Console.print(line)
-  _ = Stdout.flush()
 }
