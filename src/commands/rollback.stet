@@ -11,7 +11,7 @@ import /src/refusals { Refusal }
 import /src/steps { Step, Version }
 import /src/trials { Loss }
 import ./messages { list_set_aside, misfit, position, title }
-import ./runs { Request, origins }
+import ./runs { FirstTrial, Request, origins }
 
 // What a rollback may do about records that were written since the upgrade.
 pub data Ways { may_merge: Bool, may_set_aside: Bool }
@@ -58,12 +58,12 @@ pub fn run(request: Request, target: Version, ways: Ways) {
   if not request.is_dry_run { folder.finish_last_look() }
 
   route = request.known[target - 1..folder.version - 1].reversed()
-  is_rehearsed = request.is_dry_run or route.size != 1
-  if is_rehearsed { rehearse_rollback(folder, route, ways, request.is_dry_run) }
+  first_trial = request.first_trial(route.size)
+  if first_trial != :at_commit { rehearse(folder, route, ways, request.is_dry_run) }
   if request.is_dry_run { return }
 
   for step in route {
-    commit_undo(edit folder, step, ways, is_rehearsed)
+    commit_undo(edit folder, step, ways, first_trial)
     say("committed {position(folder.version, request.known)}")
   }
 
@@ -71,7 +71,7 @@ pub fn run(request: Request, target: Version, ways: Ways) {
   list_set_aside(folder)
 }
 
-fn rehearse_rollback(folder: DataFolder, route: [Step], ways: Ways, is_dry_run: Bool) {
+fn rehearse(folder: DataFolder, route: [Step], ways: Ways, is_dry_run: Bool) {
   var files = folder.read(steps.file_names(route)), commits = List<Outline>()
   for step in route {
     newer = origins(step, files)
@@ -91,7 +91,7 @@ fn rehearse_rollback(folder: DataFolder, route: [Step], ways: Ways, is_dry_run: 
   folder.foresee(commits)
 }
 
-fn commit_undo(edit folder: DataFolder, step: Step, ways: Ways, is_rehearsed: Bool) {
+fn commit_undo(edit folder: DataFolder, step: Step, ways: Ways, first_trial: FirstTrial) {
   require step.version == folder.version
   proved require folder.is_exclusive
 
@@ -124,7 +124,7 @@ fn commit_undo(edit folder: DataFolder, step: Step, ways: Ways, is_rehearsed: Bo
   newer = origins(step, files)
   undo = try_undo(folder, step, edit files, ways)
   if undo.loss is some(lost) and not ways.may_set_aside { fail would_lose(step, lost) }
-  if not is_rehearsed { folder.foresee([outline_undo(step, newer, files, undo)]) }
+  if first_trial == :at_commit { folder.foresee([outline_undo(step, newer, files, undo)]) }
   older = Successor {
     version: step.version - 1,
     history: History { receipts: copy folder.history.receipts[..step.version - 2] },

@@ -1,18 +1,18 @@
 // The `upgrade` command.
 import io
 import /src/adoption
-import /src/data_folder { DataFolder, Outline, Successor }
+import /src/data_folder { DataFolder, Successor }
 import /src/history { History, Receipt }
 import /src/insides
 import /src/marker
 import /src/output { say }
-import /src/record_files { Difference, Files, hold_the_same }
+import /src/record_files { hold_the_same }
 import /src/refusals { Refusal }
 import /src/steps { Step, Version }
 import /src/trials
-import ./messages { misfit, position, title }
-import ./prefaces { Preface }
-import ./runs { Request, origins }
+import ./messages { position }
+import ./rehearsals { Rehearsal }
+import ./runs { Request }
 
 pub fn run(request: Request, to: Version?, may_adopt: Bool) {
   claim if request.is_dry_run {
@@ -48,7 +48,7 @@ pub fn run(request: Request, to: Version?, may_adopt: Bool) {
 
   claim before adoption.adopt(_, _) { last io.Folder.exists(_, marker.current) returned false }
   claim before DataFolder.adopt(_) {
-    rehearse_upgrade returned _ and DataFolder.foresee returned _
+    Rehearsal.try_route returned _ and DataFolder.foresee returned _
   }
 
   // Nor is one made or adopted if it's part of a data folder.
@@ -59,27 +59,24 @@ pub fn run(request: Request, to: Version?, may_adopt: Bool) {
   claim before DataFolder.commit(folder, _, _) { not folder.is_plain }
   claim before DataFolder.sweep(folder) { not folder.is_plain }
 
+  target = to else steps.latest(request.known)
   if may_adopt { insides.refuse(request.path) }
   if may_adopt and not request.is_dry_run {
     _ = io.Folder.open_or_create(request.path)
   } else if may_adopt and is_missing(request.path) {
-    return rehearse_new_folder(request.known, to)
+    _ = begin(none, request, target)
+    return
   }
 
-  var folder = request.open(:reach(to else steps.latest(request.known)), may_be_plain: may_adopt)
-  var preface = Preface(is_held: folder.is_plain)
-  plan = plan_upgrade(folder, request, to, edit preface) catch e {
-    preface.release()
-    fail e
-  }
-
+  var folder = request.open(:reach(target), may_be_plain: may_adopt)
+  var rehearsal = begin(folder, request, target)
   if folder.is_plain and not request.is_dry_run { folder.adopt() }
-  preface.release()
+  rehearsal.release()
   if request.is_dry_run { return }
   if not folder.is_exclusive { return folder.sync() }  // There was nothing to do.
 
-  for step in plan.route {
-    commit_step(edit folder, step, plan.is_rehearsed)
+  for step in route_up(request.known, folder.version, target) {
+    commit_step(edit folder, step, edit rehearsal)
     say("committed {position(folder.version, request.known)}")
   }
 
@@ -95,63 +92,34 @@ fn is_missing(path: Path) -> Bool {
   false
 }
 
-// A dry run can't make the folder. It would have no files, and a step makes none from nothing.
-fn rehearse_new_folder(known: [Step], to: Version?) {
-  say("at {position(1, known)}")
-  for step in route_up(known, 1, to) {
-    for warning in missing_file_warnings(step, Files()) { output.tell(warning) }
-    say(trial_line(step, 0, none))
+// Says where the folder is, and has the rehearsal unless that's left to the commit. `folder` is
+// none if it's missing, and so would be an empty version 1.
+fn begin(folder: read DataFolder?, request: Request, target: Version) -> Rehearsal {
+  (version, is_plain) = (folder?.version else 1, folder?.is_plain == true)
+  var rehearsal = Rehearsal(request.first_trial(target - version, is_plain), is_held: is_plain)
+  {
+    rehearsal.say("at {position(version, request.known)}")
+    route = route_up(request.known, version, target)
+    if folder is some(open) and open.is_exclusive and not is_plain { open.finish_last_look() }
+    if rehearsal.timing != :at_commit { rehearsal.try_route(folder, route) }
+  } catch e {
+    rehearsal.release()
+    fail e
   }
+
+  rehearsal
 }
 
-data Plan { route: List<Step>, is_rehearsed: Bool }
-
-fn plan_upgrade(folder: DataFolder, request: Request, to: Version?, edit preface: Preface) -> Plan {
-  preface.say("at {position(folder.version, request.known)}")
-  route = route_up(request.known, folder.version, to)
-  if folder.is_exclusive and not folder.is_plain { folder.finish_last_look() }
-
-  // Trying every step first keeps a folder from being stranded between two releases. A single step
-  // is tried as it's committed, and so gets no line. That would be too late to stop an adoption.
-  is_listed = request.is_dry_run or route.size != 1
-  is_rehearsed = is_listed or folder.is_plain
-  if is_rehearsed { rehearse_upgrade(folder, route, is_listed, edit preface) }
-  Plan { route, is_rehearsed }
-}
-
-fn route_up(known: [Step], version: Version, to: Version?) -> List<Step> {
+fn route_up(known: [Step], version: Version, target: Version) -> [Step] {
   latest = steps.latest(known)
-  target = to else latest
   if not version <= target <= latest {
     fail Refusal(:request, "--to has to be from {version} to {latest}")
   }
 
-  copy known[version - 1..target - 1]
+  known[version - 1..target - 1]
 }
 
-fn rehearse_upgrade(folder: DataFolder, route: [Step], is_listed: Bool, edit preface: Preface) {
-  var files = folder.read(steps.file_names(route)), commits = List<Outline>()
-  for step in route {
-    commits.push(outline_step(step, files))
-    count = step.file_names().sum(name => files.get(name)?.record_count() else 0)
-    loss = try_step(folder, step, edit files)
-    for warning in missing_file_warnings(step, files) { preface.warn(warning) }
-    if is_listed { preface.say(trial_line(step, count, loss)) }
-  }
-
-  folder.foresee(commits)
-}
-
-fn trial_line(step: Step, count: Int, loss: Difference?) -> Text {
-  outcome = match loss {
-    none => "loses nothing"
-    some(lost) => "can't be undone at {lost.place()}, so it keeps the previous files"
-  }
-
-  "tried {title(step)} on {count.with_noun("record", "records")}: {outcome}"
-}
-
-fn commit_step(edit folder: DataFolder, step: Step, is_rehearsed: Bool) {
+fn commit_step(edit folder: DataFolder, step: Step, edit rehearsal: Rehearsal) {
   require step.version - 1 == folder.version  // So no step is skipped, or applied twice.
   proved require folder.is_exclusive
 
@@ -198,12 +166,13 @@ fn commit_step(edit folder: DataFolder, step: Step, is_rehearsed: Bool) {
   survey = folder.survey()
   before = folder.read(step.file_names())
   var files = copy before
-  is_lossy = try_step(folder, step, edit files) is not none
-  if not is_rehearsed {
-    for warning in missing_file_warnings(step, files) { output.tell(warning) }
-    folder.foresee([outline_step(step, before)])
+  loss = if rehearsal.timing == :at_commit {
+    rehearsal.try_only_step(folder, step, edit files)
+  } else {
+    rehearsals.try_step(folder, step, edit files)
   }
 
+  is_lossy = loss is not none
   kept = if is_lossy { some(history.kept_files(step, before, files)) } else { none }
   receipts =
     folder.history.receipts + [Receipt { fingerprint: step.fingerprint, kept, tried: :by_value }]
@@ -217,40 +186,4 @@ fn commit_step(edit folder: DataFolder, step: Step, is_rehearsed: Bool) {
   }
 
   folder.commit(newer, () => {})
-}
-
-// A step rewrites each of its files, and one that it makes has the permissions of one of those.
-fn outline_step(step: Step, before: Files) -> Outline {
-  Outline { version: step.version, replaced: step.file_names(), models: origins(step, before) }
-}
-
-fn try_step(folder: DataFolder, step: Step, edit files: Files) -> Difference? {
-  // Each move that carried a value has been found to give it no new reader.
-  claim if succeeds {
-    every _, file in files {
-      every source in file.sources {
-        files.get(source) is some(from) and DataFolder.stays_as_private(_, from, file) returned true
-      }
-    }
-  }
-
-  loss = trials.advance(step, edit files) catch bad { fail misfit(title(step), bad) }
-  for name, file in files {
-    for source in file.sources {
-      if not folder.stays_as_private(files[source], file) { fail would_expose(step, source, name) }
-    }
-  }
-
-  loss
-}
-
-// A step removes no file, so one that's missing after it was missing before it too.
-fn missing_file_warnings(step: Step, after: Files) -> List<Text> {
-  missing = Set.of(step.changes.map(change => change.file())).filter(name => not after.has(name))
-  missing.map(name => "{title(step)} names {name}, which doesn't exist")
-}
-
-fn would_expose(step: Step, from: Str, to: Str) -> Refusal {
-  problem = "{title(step)} would move values from {from} to {to}, where others might read them"
-  Refusal(:records, "{problem}. Give {to} the owner, group, mode and ACL of {from} first")
 }
