@@ -2,9 +2,10 @@
 import cli
 import io
 import ./commands/init
-import ./commands/rollback { Ways }
+import ./commands/rollback
 import ./commands/runs { Request }
 import ./commands/status
+import ./commands/undos { Ways }
 import ./commands/upgrade
 import ./output
 import ./refusals { Reason, Refusal, Reported }
