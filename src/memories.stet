@@ -81,51 +81,59 @@ fn Memory.note_owners(
   sources: Sources,
   matches: Map<Text, Matches>,
 ) {
-  // Once this is false, the value is the key that a move made the record with. An earlier move
-  // never carried it, so undoing one mustn't give it to any record.
-  var existed = true
   for index, change in reverse changes {
     today = matches[cell.file].get(cell.line) else return
     match change {
       :edits(file, list) => if file == cell.file {
-        cell.field = @name_before(index, list, today, cell.field, existed) else return
+        cell.field = @name_before(index, list, today, cell.field) else return
       }
       :move(move) => if move.to.file == cell.file {
         edit precedent = @precedents[index]
-        if not move.fields.has(cell.field) {
-          existed = precedent.had_lines.has(today)
-        } else if existed {
+        if move.fields.has(cell.field) {
           (cell.file, cell.line) = (copy move.from.file, sources[(index, cell.line)])
           precedent.owners[(today, copy cell.field)] = matches[cell.file].get(cell.line)
-        } else {
-          precedent.owners[(today, copy cell.field)] = none
+        } else if not precedent.had_lines.has(today) {
+          // This move made the record, and the value is the key that it made it with.
+          return @note_no_owner(changes[..index], cell.file, today, cell.field)
         }
       }
     }
   }
 }
 
-// Returns the field that a value came from before these edits, or none if one of them made it. They
-// made nothing in a record that hadn't `existed` yet.
-fn Memory.name_before(
-  self,
-  change: Int,
-  list: [Edit],
-  line: Int,
-  name_after: Str,
-  existed: Bool = true,
-) -> Text? {
-  var name = name_after
-  for position, each in reverse list {
-    match each {
-      :rename(field, to) if name == to => name = field
-      :split(split) if name == split.first or name == split.rest => name = split.field
-      :add(field, _) | :default(field, _) if existed and name == field => {
-        if @former(change, position, line) is none { return none }
+// These changes came before the record at this line was made, so none of them brought or made its
+// key. Undoing them renames that field all the same, and it may then have the name of one that a
+// move carried. Undoing that move mustn't give it to any record.
+fn Memory.note_no_owner(edit self, changes: [Change], file: Str, line: Int, take key: Text) {
+  for index, change in reverse changes {
+    match change {
+      :edits(edited, list) => if edited == file {
+        for each in reverse list { key = earlier_name(each, key) }
       }
-      else => {}
+      :move(move) => if move.to.file == file and move.fields.has(key) {
+        @precedents[index].owners[(line, copy key)] = none
+      }
     }
+  }
+}
+
+// Returns the field that a value came from before these edits, or none if one of them made it.
+fn Memory.name_before(self, change: Int, list: [Edit], line: Int, name_after: Str) -> Text? {
+  var name: Text = name_after
+  for position, each in reverse list {
+    is_filled = each is :add(field, _) | :default(field, _) and field == name
+    if is_filled and @former(change, position, line) is none { return none }
+    name = earlier_name(each, name)
   }
 
   name
+}
+
+// Returns the field that undoing this edit puts a field's value in.
+fn earlier_name(change: Edit, name: Str) -> Text {
+  match change {
+    :rename(field, to) if name == to => field
+    :split(split) if name == split.first or name == split.rest => split.field
+    else => name
+  }
 }
