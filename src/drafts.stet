@@ -40,7 +40,7 @@ pub fn Draft.carry(edit self, path: Str, from: Str, stat: io.Stat) {
 
 // The file gets the owner, mode and ACL of the file `model`.
 pub fn Draft.add_file(self, path: Str, contents: [u8], model: Str) {
-  replacing = if @seems_planted(model) { none } else { some(model) }
+  replacing = if @is_refused_for_spared_links(model) { none } else { some(model) }
   file = @top.create_new("{@root}/{path}", replacing, mode: 0o600)
 
   // If this user can't keep the group, that has shut its members out instead of failing.
@@ -48,8 +48,9 @@ pub fn Draft.add_file(self, path: Str, contents: [u8], model: Str) {
   write_all(file, contents)
 }
 
-// Returns whether Stet would refuse this model just for the links that spared versions have to it.
-fn Draft.seems_planted(self, model: Str) -> Bool {
+// In a public folder, Stet refuses a model that has a second link, which anyone could have planted.
+// Returns whether this is such a model, though all its other links are in spared versions.
+fn Draft.is_refused_for_spared_links(self, model: Str) -> Bool {
   links = file_details.metadata_in(@top, model)?.links else return false
   links > 1
     and file_details.metadata_in(@top, forecasts.parent_of(model)) is some(folder)

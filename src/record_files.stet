@@ -68,7 +68,12 @@ pub fn Sieve.rewrite(
     line += 1
     while gone.has(line) { line += 1 }
     fate = rewrite_line(bytes, edit out, record => change(edit record, line)) catch e {
-      if @bad_lines == :refuse { fail BadRecord { file: name, line, reason: e.reason } }
+      reason = match e {
+        NotARecord(unread) => unread.reason
+        Misfit(misfit) => misfit.message()
+      }
+
+      if @bad_lines == :refuse { fail BadRecord { file: name, line, reason } }
       @left_out.push(LineId { file: name, line })
       Fate.remove
     }
@@ -83,8 +88,7 @@ pub fn Sieve.rewrite(
 fn rewrite_line(bytes: [u8], edit out: Text, change: fn(edit Record) -> Fate fails Misfit) -> Fate {
   if not bytes.trim().is_empty() {
     var record = records.parse(bytes)
-    fate = change(edit record) catch e { fail NotARecord { reason: e.message() } }
-    if fate == :remove { return :remove }
+    if change(edit record) == :remove { return :remove }
     records.write(record, edit out)
   }
 

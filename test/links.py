@@ -71,7 +71,7 @@ others = ["/dev/null", *dead_ends, *(f"{ROOT}/{it}" for it in dead_ends)]
 
 codes = []
 for target in working + others:
-    # The program may read nothing outside the folder, so it can't see where these two links lead.
+    # init follows no link outside the folder, so it doesn't see where alias and inward lead.
     names = target.removeprefix(f"{ROOT}/").split("/")
     is_hidden = (target.startswith("/") or names[0] == "away") and first_way_in(names) != "data"
     codes.append(0 if is_hidden or survives_the_move(target) else 5)

@@ -39,9 +39,9 @@ fn inherits(next: Version, replaced: [Text], path: Str) -> Bool {
   path != history_file and path != restored and not path.starts_with("{restored}/")
 }
 
-// `warn` is called just before the marker moves, to say what the user has to hear even after a
+// `report` is called just before the marker moves, to say what the user has to hear even after a
 // kill.
-pub fn DataFolder.commit(edit self, take next: Successor, warn: fn()) {
+pub fn DataFolder.commit(edit self, take next: Successor, report: fn()) {
   proved require @is_exclusive
 
   // The marker only moves to a version that's complete and on the disk.
@@ -81,7 +81,7 @@ pub fn DataFolder.commit(edit self, take next: Successor, warn: fn()) {
     fail e
   }
 
-  warn()
+  report()
   marker.switch(@top)
   @version = next.version
   @history = next.history
