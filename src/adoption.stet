@@ -3,6 +3,7 @@
 import io
 import ./drafts { Draft }
 import ./forecasts { Forecast }
+import ./insides
 import ./links
 import ./marker
 import ./refusals { Refusal }
@@ -28,7 +29,7 @@ pub fn ensure_marker(top: io.Folder, path: Path) -> Version {
 pub fn inspect(top: io.Folder, path: Path) -> List<io.Entry> {
   claim if succeeds { foresee returned _ }
 
-  marker.refuse_files_of_a_version(path)
+  insides.refuse_files_of_a_version(path)
   has_begun = was_interrupted(top)
   if top.exists(marker.versions) and not (has_begun and has_only_version_1(top)) {
     fail Refusal(:folder, "{top.name_of(marker.versions)} is in the way, and has no marker")
@@ -59,9 +60,7 @@ fn adopt(top: io.Folder, path: Path) {
   draft.add_folder("files", model: "")
   for entry in entries { draft.carry("files/{entry.name}", entry.name, entry.stat) }
   draft.finish()
-  if not still_has(top, entries) {
-    fail Refusal(:busy, "another program changed the files meanwhile")
-  }
+  if not still_has(top, entries) { fail refusals.interference() }
 
   marker.switch(top)
 }

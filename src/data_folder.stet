@@ -12,6 +12,7 @@ import ./adoption
 import ./drafts { Draft }
 import ./forecasts { Forecast }
 import ./history { History, KeptFile }
+import ./insides
 import ./late_writes { Sighting }
 import ./leftovers
 import ./locks { Access }
@@ -89,7 +90,7 @@ pub fn open(
 
   found = marker.read(top, marker.current)
   if access is :reach(target) and not is_exclusive and (found else 0) < target {
-    fail Refusal(:busy, "another program changed the files meanwhile")
+    fail refusals.interference()
   }
 
   version = found else {
@@ -106,7 +107,7 @@ pub fn open(
       }
     }
 
-    marker.refuse_files_of_a_version(path)
+    insides.refuse_files_of_a_version(path)
     advice = "run init on it first, or upgrade it with --init"
     fail Refusal(:folder, "{top.name} has no version marker, so {advice}")
   }
@@ -144,9 +145,7 @@ pub fn DataFolder.adopt(edit self) {
   require @is_plain
   proved require @is_exclusive
 
-  if adoption.ensure_marker(@top, @path) != 1 {
-    fail Refusal(:busy, "another program changed the files meanwhile")
-  }
+  if adoption.ensure_marker(@top, @path) != 1 { fail refusals.interference() }
 
   @is_plain = false
 }

@@ -47,8 +47,7 @@ fn Forecast.denial(self, path: Str, cause: Str) -> Refusal {
 
 fn Forecast.details(self, path: Str) -> Metadata {
   if path.is_empty() { return file_details.metadata_of(@top) }
-  file_details.metadata_in(@top, path)
-    else fail Refusal(:busy, "another program changed the files meanwhile")
+  file_details.metadata_in(@top, path) else fail refusals.interference()
 }
 
 fn Forecast.acl(self, path: Str, kind: acls.Kind) -> List<u8> {

@@ -1,5 +1,10 @@
 // Tells a data folder's own folders from those that may be adopted. It's the only code that looks
 // above the folder that it's given.
+//
+// There are two checks, and neither covers the other. `refuse` guards an adoption, and goes by the
+// markers above the folder. `refuse_files_of_a_version` is for any command that finds no marker,
+// and goes by the folder's name alone, so it also knows a version whose data folder has lost its
+// marker.
 import file_details
 import io
 import system
@@ -21,10 +26,19 @@ pub fn refuse(path: Path) {
     if selected is none and version_at("{home}/{marker.pending}") is none { continue }
     inside = names[index..].join("/")
     if selected is some(version) and inside.starts_with("{marker.files_of(version)}/") { continue }
-
-    advice = "name the folder that has {marker.current} in it"
-    fail Refusal(:request, "{home}/{inside} is part of a data folder, so {advice}")
+    fail misnamed("{home}/{inside} is part of a data folder")
   }
+}
+
+// What a marker leads to has no marker of its own, so it would pass for a plain folder.
+pub fn refuse_files_of_a_version(path: Path) {
+  real = io.real_path(path)
+  version = marker.version_of(real.split('/').list().last_items(3).join("/")) else return
+  fail misnamed("{real} is version {version} of a data folder")
+}
+
+fn misnamed(problem: Str) -> Refusal {
+  Refusal(:request, "{problem}, so name the folder that has {marker.current} in it")
 }
 
 // Returns the names in the absolute path, with no links, that the folder has or would be made at.

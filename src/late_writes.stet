@@ -7,6 +7,7 @@ import io
 import json { Json }
 import sha256 { Sha256 }
 import ./marker
+import ./refusals
 import ./steps { Version }
 
 // What a commit saw of the version that it replaces.
@@ -68,7 +69,7 @@ pub fn Sighting.find_other_writer(self, top: io.Folder, version: Version) -> Tex
   }
 
   now = digest_of(top.walk(marker.root_of(version), _ => true), @replaced)
-  if now == @digest { none } else { "another program changed the files meanwhile" }
+  if now == @digest { none } else { refusals.changed_meanwhile }
 }
 
 // Returns none if it's damaged.

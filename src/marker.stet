@@ -49,16 +49,6 @@ pub fn read(top: io.Folder, link: Str) -> Version? {
   fail Refusal(:folder, "{top.name_of(link)} isn't a link to {versions}/N/files")
 }
 
-// What a marker leads to has no marker of its own, so it would pass for a plain folder.
-pub fn refuse_files_of_a_version(path: Path) {
-  real = io.real_path(path)
-  version = version_of(real.split('/').list().last_items(3).join("/")) else return
-  fail Refusal(
-    :request,
-    "{real} is version {version} of a data folder, so name the folder that has {current} in it",
-  )
-}
-
 // Makes the pending marker, which also shows a later run that this version was never finished.
 pub fn announce(top: io.Folder, version: Version) {
   claim if succeeds {

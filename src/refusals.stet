@@ -13,6 +13,10 @@ pub data Refusal { reason: Reason, message: Text }
 
 pub fn Refusal.new(reason: Reason, take message: Text) -> Refusal { Refusal { reason, message } }
 
+pub const changed_meanwhile = "another program changed the files meanwhile"
+
+pub fn interference() -> Refusal { Refusal(:busy, changed_meanwhile) }
+
 pub fn denial(path: Str, cause: Str) -> Refusal {
   Refusal(:folder, "{path}: access is denied, because {cause}")
 }
