@@ -1,4 +1,5 @@
 import ./helpers { files_of, steps_text }
+import ./record_files { LineId }
 import ./records
 
 const drop = `{"op":"drop","file":"a","field":"x"}`
@@ -80,7 +81,11 @@ test "a line with no key of its own is refused, or else left out and not counted
   before = [("a", `{"id":1,"x":5} {"id":2,"x":6}`)]
   today =
     `{"id":1} BAD {"id":2}`.replace("BAD", each("torn", `{}`, `{"id":null}`, `{"id":1.0,"n":0}`))
-  expect merged([drop], before, [("a", today)]) fails BadRecord { file: "a", line: 2, .. }
+  expect merged([drop], before, [("a", today)]) fails BadRecord {
+    at: LineId { file: "a", line: 2 },
+    ..,
+  }
+
   expect merged([drop], before, [("a", today)], bad_lines: :leave_out)
     == [before[0].1, "a: 0 added, 0 changed, 0 deleted", "loses a line 2", "a line 2"]
 }

@@ -1,5 +1,5 @@
 import ./helpers { files_of }
-import ./record_files { BadRecord }
+import ./record_files { BadRecord, LineId }
 
 fn move_email() -> Move {
   Move {
@@ -53,8 +53,7 @@ test "whatever byte the other file holds, a move refuses it or adds a whole line
     expect files["b"].contents.utf8_lossy().trim_chars(json_space) == `{"of":1,"email":"x"}`
   } else {
     expect move_email().apply(edit files, edit sieve, _ => {}) fails BadRecord {
-      file: "b",
-      line: 1,
+      at: LineId { file: "b", line: 1 },
       ..,
     }
   }
@@ -68,7 +67,7 @@ test "a move refuses to guess whose value it is, or to overwrite one" {
     (`{"id":1,"email":"x"}`, `{"of":1} {"of":1}`, "b", 2),
     (`{"id":1,"email":"x"}`, `{"of":1,"email":"y"}`, "b", 1),
   )
-  outcome = moved([("a", source), ("b", target)]) catch bad { "{bad.file} line {bad.line}" }
+  outcome = moved([("a", source), ("b", target)]) catch bad { "{bad.at.file} line {bad.at.line}" }
   expect outcome == "{file} line {line}"
 }
 

@@ -13,17 +13,15 @@ pub data RecordFile { contents: Frozen<List<u8>>, origin: Text, sources: List<Te
 // The files that exist, by name. One that doesn't exist has no records.
 pub type Files = Map<Text, RecordFile>
 
-// A line that a change can't be applied to.
-pub data BadRecord { file: Text, line: Int, reason: Text }
-
-pub fn BadRecord.place(self) -> Text { "{@file} line {@line}" }
-
 // A line of a file, by the number that it has on the disk.
 pub data LineId { file: Text, line: Int }
 
 pub LineId is Ordered
 
 pub fn LineId.place(self) -> Text { "{@file} line {@line}" }
+
+// A line that a change can't be applied to.
+pub data BadRecord { at: LineId, reason: Text }
 
 pub type Fate = keep | remove
 
@@ -73,8 +71,9 @@ pub fn Sieve.rewrite(
         Misfit(misfit) => misfit.message()
       }
 
-      if @bad_lines == :refuse { fail BadRecord { file: name, line, reason } }
-      @left_out.push(LineId { file: name, line })
+      at = LineId { file: name, line }
+      if @bad_lines == :refuse { fail BadRecord { at, reason } }
+      @left_out.push(at)
       Fate.remove
     }
 
@@ -133,11 +132,15 @@ pub fn RecordFile.digest(self) -> Text {
   codec.hex(hash.digest())
 }
 
-// `line` is none if it's the file itself that came or went, or if records were added at its end.
-pub data Difference { file: Text, line: Int? = none }
+pub type Difference =
+  | line(LineId)
+  | file(Text)  // The file itself came or went, or records were added at its end.
 
 pub fn Difference.place(self) -> Text {
-  if @line is some(number) { "{@file} line {number}" } else { @file }
+  match self {
+    :line(line) => line.place()
+    :file(name) => name
+  }
 }
 
 // Each line that isn't blank is a record.
@@ -167,12 +170,12 @@ pub fn first_difference(expected: Files, actual: Files) -> Difference? {
   claim (result is none) == hold_the_same(expected, actual)
 
   for name, file in expected {
-    other = actual.get(name) else return Difference { file: name }
+    other = actual.get(name) else return :file(name)
     if compare(name, file, other) is some(difference) { return difference }
   }
 
   for name, _ in actual {
-    if not expected.has(name) { return Difference { file: name } }
+    if not expected.has(name) { return :file(name) }
   }
 
   none
@@ -185,8 +188,8 @@ fn compare(name: Str, expected: RecordFile, actual: RecordFile) -> Difference? {
   (ours, theirs) = (expected.record_lines(), actual.record_lines())
   for index, line in ours {
     is_same = theirs.get(index) is some(their) and line.is_same_as(their)
-    if not is_same { return Difference { file: name, line: line.number } }
+    if not is_same { return :line(LineId { file: name, line: line.number }) }
   }
 
-  if theirs.size > ours.size { Difference { file: name } } else { none }
+  if theirs.size > ours.size { :file(name) } else { none }
 }

@@ -19,9 +19,12 @@ test "each record is rewritten, whatever its line ending" {
 }
 
 test "a line that doesn't fit is named" {
-  expect marked("\{}\n\n\{\"z\":1}\n") fails BadRecord { file: "a", line: 3, .. }
-  expect marked("\{}\n\{\"torn\":") fails BadRecord { file: "a", line: 2, .. }
-  expect marked(concat([`{"a":"`, [0xff], `"}`])) fails BadRecord { file: "a", line: 1, .. }
+  expect marked("\{}\n\n\{\"z\":1}\n") fails BadRecord { at: LineId { file: "a", line: 3 }, .. }
+  expect marked("\{}\n\{\"torn\":") fails BadRecord { at: LineId { file: "a", line: 2 }, .. }
+  expect marked(concat([`{"a":"`, [0xff], `"}`])) fails BadRecord {
+    at: LineId { file: "a", line: 1 },
+    ..,
+  }
 }
 
 test "spacing and the order of fields make no difference" {
@@ -40,10 +43,15 @@ test "a value, a record, their order or a file makes a difference" {
     (`{"n":1} {"n":2} {}`, none),
   )
   theirs = files_of([("a", text)])
-  expect first_difference(ours, theirs) == Difference { file: "a", line }
+  expected: Difference = match line {
+    some(number) => :line(LineId { file: "a", line: number })
+    none => :file("a")
+  }
+
+  expect first_difference(ours, theirs) == expected
   expect ours["a"].digest() != theirs["a"].digest()
-  expect first_difference(file_of(""), Files()) == Difference { file: "a" }
-  expect first_difference(Files(), file_of("")) == Difference { file: "a" }
+  expect first_difference(file_of(""), Files()) == Difference.file("a")
+  expect first_difference(Files(), file_of("")) == Difference.file("a")
 }
 
 // Each row is one value, in two spellings. A careless comparison would confuse it with a neighbor.

@@ -60,7 +60,7 @@ pub fn Undone.loss(self, step: Step, newer: Files) -> Loss? {
   claim if result is some(loss) { @is_reported_in(loss) }
 
   first = match @left_out.min() {
-    some(bad) => Difference { file: bad.file, line: bad.line }
+    some(bad) => Difference.line(bad)
     none => try (first_difference(newer, applied(step, @files)) catch e { some(unreadable(e)) })
   }
 
@@ -75,7 +75,7 @@ pub spec fn Undone.is_reported_in(self, loss: Loss) -> Bool {
 }
 
 // If the way back refuses a record, there's no way back.
-fn unreadable(bad: BadRecord) -> Difference { Difference { file: bad.file, line: bad.line } }
+fn unreadable(bad: BadRecord) -> Difference { :line(bad.at) }
 
 pub fn applied(step: Step, take files: Files) -> Files {
   // Only the files that a step names are kept, so it must change no other.

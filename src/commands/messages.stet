@@ -6,7 +6,7 @@ import /src/refusals { Refusal }
 import /src/steps { Step, Version }
 
 pub fn misfit(action: Str, bad: BadRecord) -> Refusal {
-  Refusal(:records, "{action} doesn't fit {bad.place()}: {bad.reason}")
+  Refusal(:records, "{action} doesn't fit {bad.at.place()}: {bad.reason}")
 }
 
 pub fn title(step: Step) -> Text { "step {step.version} ({step.about})" }

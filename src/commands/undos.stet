@@ -5,9 +5,7 @@ import /src/edits { Matching }
 import /src/history { KeptFile }
 import /src/merges { BadKey, Original, Tally }
 import /src/moves { Side }
-import /src/record_files {
-  BadLines, BadRecord, Difference, Files, RecordFile, Sieve, hold_the_same,
-}
+import /src/record_files { BadLines, BadRecord, Files, RecordFile, Sieve, hold_the_same }
 import /src/refusals { Refusal }
 import /src/steps { Step }
 import /src/trials { Loss }
@@ -56,7 +54,7 @@ pub fn try_undo(folder: DataFolder, step: Step, edit files: Files, ways: Ways) -
   }
 
   restore(folder, step, kept_files, edit files)
-  Undo { loss: changed.first().map(kept => Loss { first: Difference { file: kept.name } }) }
+  Undo { loss: changed.first().map(kept => Loss { first: :file(kept.name) }) }
 }
 
 // Applying the step again gives the newer files back.
@@ -180,6 +178,6 @@ fn read_original(folder: DataFolder, step: Step, kept_files: [KeptFile]) -> Orig
 }
 
 fn would_mismatch(step: Step, bad: BadRecord) -> Refusal {
-  problem = "{title(step)} can't be merged by its key for {bad.file}"
-  Refusal(:records, "{problem}. At line {bad.line} of its original result, {bad.reason}")
+  problem = "{title(step)} can't be merged by its key for {bad.at.file}"
+  Refusal(:records, "{problem}. At line {bad.at.line} of its original result, {bad.reason}")
 }
