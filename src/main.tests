@@ -791,6 +791,40 @@ test "whatever fails, a damaged file is either still selected or set aside" with
   })
 }
 
+// Pauses a command just before one of its file operations, for `meanwhile`, which can kill the
+// runner that it's given. Its result is none if the command had ended by then.
+fn pause_at<T>(
+  operation: Int,
+  command: Str,
+  meanwhile: concurrent fn(Int) -> T,
+) -> (CommandResult, T?) {
+  sim.pause_at_file_operation(
+    operation,
+    1m,
+    () => run_command(command),
+    runner => meanwhile(runner),
+  )
+}
+
+// The same, in one run of the test for each of the command's file operations, and one with no
+// pause.
+fn pause_at_each_operation<T>(
+  command: Str,
+  meanwhile: concurrent fn(Int) -> T,
+) -> (CommandResult, T?) {
+  counted = sim.in_own_run(() => {
+    earlier = sim.file_operations()
+    _ = run_command(command)
+    "{sim.file_operations() - earlier}".into_bytes()
+  })
+
+  count = counted.to_int() else panic("it's a number")
+  operation = each(1..=count + 1)
+  (outcome, result) = pause_at(operation, command, runner => meanwhile(runner))
+  expect (result is none) == (operation > count)  // So no operation was left out.
+  (outcome, result)
+}
+
 table Intrusion | file: Str {
   append        | "people"
   replace       | "photos/1.png"
@@ -813,17 +847,11 @@ fn below(folder: Path, name: Str) -> Path {
 
 test "a write that ignores the lock is never lost, whenever it comes" with scenarios {
   set_time_limit(120s)
-  (intrusion, operation) = (each(Intrusion.all), each(1..=400))
+  intrusion = each(Intrusion.all)
   with_folder(() => {
     file = below("d/current", intrusion.file)
-    (outcome, written) = sim.pause_at_file_operation(
-      operation,
-      1m,
-      () => run_command("upgrade d s --to 2"),
-      _ => intrude(intrusion, file),
-    )
-
-    if operation == 400 { expect written is none }  // So no operation was left out.
+    (outcome, written) =
+      pause_at_each_operation("upgrade d s --to 2", _ => intrude(intrusion, file))
     if written is none { return }
     expect outcome.exit_code == if outcome.stderr.contains("another program") { 4 } else { 0 }
     expect run_command("upgrade d s --to 2").exit_code == 0
@@ -837,22 +865,16 @@ test "a write that ignores the lock is never lost, whenever it comes" with scena
 test "init neither loses a write that ignores the lock, nor quietly leaves it behind"
     with scenarios {
   set_time_limit(120s)
-  (intrusion, operation) = (each(Intrusion.all), each(1..=400))
+  intrusion = each(Intrusion.all)
   with_plain_folder(() => {
     (original, adopted) = (below("d", intrusion.file), below("d/current", intrusion.file))
-    (outcome, written) = sim.pause_at_file_operation(
-      operation,
-      1m,
-      () => run_command("init d"),
-      _ => {
-        // The application has no files left.
-        if contents("d/photos/1.png") is none { return false }
-        intrude(intrusion, original)
-        true
-      },
-    )
+    (outcome, written) = pause_at_each_operation("init d", _ => {
+      // The application has no files left.
+      if contents("d/photos/1.png") is none { return false }
+      intrude(intrusion, original)
+      true
+    })
 
-    if operation == 400 { expect written is none }  // So no operation was left out.
     if written != true { return }
     if contents(adopted)?.contains("late") == true {
       expect outcome.exit_code == 0 and names_in("d") == "current versions"
@@ -869,17 +891,9 @@ test "init neither loses a write that ignores the lock, nor quietly leaves it be
 
 test "a write that ignores the lock never closes the way back, whenever it comes" with scenarios {
   set_time_limit(120s)
-  operation = each(1..=400)
   with_folder(() => {
     write_file("s", steps_text([changes[1]]))
-    (_, written) = sim.pause_at_file_operation(
-      operation,
-      1m,
-      () => run_command("upgrade d s"),
-      _ => add_record("d/current/people", `{"id":"late"}`),
-    )
-
-    if operation == 400 { expect written is none }  // So no operation was left out.
+    _ = pause_at_each_operation("upgrade d s", _ => add_record("d/current/people", `{"id":"late"}`))
     expect run_command("rollback d s --to 1 --set-aside").exit_code == 0
     expect contents("d/current/people")?.starts_with(lines_of(people)) == true
   })
@@ -887,16 +901,12 @@ test "a write that ignores the lock never closes the way back, whenever it comes
 
 test "a write that ignores the lock is never lost by a rollback either" with scenarios {
   set_time_limit(120s)
-  (name, operation) = (each("a", "b"), each(1..=400))
+  name = each("a", "b")
   with_lossy_steps(1, () => {
-    (outcome, written) = sim.pause_at_file_operation(
-      operation,
-      1m,
-      () => run_command("rollback d s --to 1"),
+    (outcome, written) = pause_at_each_operation(
+      "rollback d s --to 1",
       _ => add_record(below("d/current", name), `{"id":"late"}`),
     )
-
-    if operation == 400 { expect written is none }  // So no operation was left out.
     if written is none { return }
     expected = if outcome.stderr.contains("would lose") {
       1
@@ -915,18 +925,10 @@ test "a write that ignores the lock is never lost by a rollback either" with sce
 
 test "a private folder's files are never exposed while a version is built" with scenarios {
   set_time_limit(120s)
-  operation = each(1..=400)
   with_folder(() => {
     on_disk(() => file_details.chmod("d/current/photos", 0o700))
-    (outcome, listing) = sim.pause_at_file_operation(
-      operation,
-      1m,
-      () => run_command("upgrade d s --to 2"),
-      _ => tree("d/versions"),
-    )
-
+    (outcome, listing) = pause_at_each_operation("upgrade d s --to 2", _ => tree("d/versions"))
     expect outcome.exit_code == 0
-    if operation == 400 { expect listing is none }  // So no operation was left out.
     for line in (listing else "").lines() {
       if line.contains("/photos ") { expect line.contains("/photos 700 ") }
     }
@@ -1239,15 +1241,10 @@ test "a record that's appended as the marker moves outlives a kill" with scenari
     while selected_version() == 1 {
       operation += 1
       expect run_command("upgrade d s --to 1").exit_code == 0  // This clears the last try away.
-      _ = sim.pause_at_file_operation(
-        operation,
-        1m,
-        () => run_command("upgrade d s"),
-        runner => {
-          if selected_version() == 2 { add_record("d/versions/1/files/people", `{"id":"late"}`) }
-          sim.kill(runner)
-        },
-      )
+      _ = pause_at(operation, "upgrade d s", runner => {
+        if selected_version() == 2 { add_record("d/versions/1/files/people", `{"id":"late"}`) }
+        sim.kill(runner)
+      })
     }
 
     resumed = run_command("upgrade d s")
@@ -1277,12 +1274,7 @@ fn Crossing.switch_operation(self) -> Int {
       while selected_version() == @from {
         operation += 1
         @prepare()
-        _ = sim.pause_at_file_operation(
-          operation,
-          1m,
-          () => run_command(@command),
-          runner => sim.kill(runner),
-        )
+        _ = pause_at(operation, @command, runner => sim.kill(runner))
       }
     })
 
@@ -1311,18 +1303,13 @@ test "whatever fails, a write just before the marker moves is saved, and reporte
   operation = crossing.switch_operation()
   with_folder(() => {
     crossing.prepare()
-    (first, written) = simulate(
-      () => sim.pause_at_file_operation(
-        operation,
-        1m,
-        () => run_command(crossing.command),
-        _ => main_host().run_function(() => {
-          // The fault may be in the application's own write, which it then knows to have failed.
-          intrusion.write(below("d/current", intrusion.file)) catch _ { return false }
-          true
-        }),
-      )
-    )
+    (first, written) = simulate(() => pause_at(operation, crossing.command, _ => {
+      // The fault may be in the application's own write, which it then knows to have failed.
+      main_host().run_function(() => {
+        intrusion.write(below("d/current", intrusion.file)) catch _ { return false }
+        true
+      })
+    }))
 
     if written == true { crossing.expect_write_to_be_saved(intrusion, first) }
   })
@@ -1331,12 +1318,7 @@ test "whatever fails, a write just before the marker moves is saved, and reporte
 // Kills the command just after it has moved the marker, which takes this file operation.
 fn Crossing.interrupt(self, operation: Int) {
   @prepare()
-  _ = sim.pause_at_file_operation(
-    operation + 1,
-    1m,
-    () => run_command(@command),
-    runner => sim.kill(runner),
-  )
+  _ = pause_at(operation + 1, @command, runner => sim.kill(runner))
   expect selected_version() == @to
 }
 
@@ -1747,16 +1729,11 @@ test "a merge and another command at once act as if one ran after the other" wit
 
 test "a write that ignores the lock is never lost by a merge" with scenarios {
   set_time_limit(120s)
-  operation = each(1..=500)
   with_newer_records(newer_people, () => {
-    (outcome, written) = sim.pause_at_file_operation(
-      operation,
-      1m,
-      () => run_command("rollback d s --to 2 --merge"),
+    (outcome, written) = pause_at_each_operation(
+      "rollback d s --to 2 --merge",
       _ => intrude(:append, "d/current/people"),
     )
-
-    if operation == 500 { expect written is none }  // So no operation was left out.
     if written is none { return }
     expect outcome.exit_code == if outcome.stderr.contains("another program") { 4 } else { 0 }
     was_rescued = outcome.stderr.contains("See d/versions/3-written-late.1")
@@ -2076,22 +2053,16 @@ test "--init and another command at once act as if one ran after the other" with
 test "--init never loses a write that ignores the lock, and is silent if that stops the adoption"
     with scenarios {
   set_time_limit(120s)
-  (intrusion, operation) = (each(Intrusion.all), each(1..=600))
+  intrusion = each(Intrusion.all)
   with_plain_folder(() => {
     (original, adopted) = (below("d", intrusion.file), below("d/current", intrusion.file))
-    (outcome, written) = sim.pause_at_file_operation(
-      operation,
-      1m,
-      () => run_command("upgrade d s --init --to 2"),
-      _ => {
-        // The application has no files left.
-        if contents("d/photos/1.png") is none { return false }
-        intrude(intrusion, original)
-        true
-      },
-    )
+    (outcome, written) = pause_at_each_operation("upgrade d s --init --to 2", _ => {
+      // The application has no files left.
+      if contents("d/photos/1.png") is none { return false }
+      intrude(intrusion, original)
+      true
+    })
 
-    if operation == 600 { expect written is none }  // So no operation was left out.
     if written != true { return }
     if outcome.exit_code == 0 {
       expect selected_version() == 2 and contents(adopted)?.contains("late") == true
@@ -2246,19 +2217,12 @@ test "whatever fails after a restore, the newer version is spared just once, and
 
 test "wherever a run was killed before the restore, the newest record is spared" with scenarios {
   set_time_limit(120s)
-  (command, operation) = (each("upgrade d s --to 4", "rollback d s --to 2"), each(1..=600))
+  command = each("upgrade d s --to 4", "rollback d s --to 2")
   with_folder(() => {
     copy_over("d", "backup")
     expect run_command("upgrade d s --to 3").exit_code == 0
     on_disk(() => io.save("d/current/notes", newest))
-    (_, killed) = sim.pause_at_file_operation(
-      operation,
-      1m,
-      () => run_command(command),
-      runner => sim.kill(runner),
-    )
-
-    if operation == 600 { expect killed is none }  // So no operation was left out.
+    (_, killed) = pause_at_each_operation(command, runner => sim.kill(runner))
     if killed is none { return }
     expect not run_command("status d s").stdout.contains("spared")
     version = selected_version()
@@ -2395,17 +2359,10 @@ fn expect_to_wait_only_for_work(command: Str) {
 test "wherever a run was killed, an upgrade waits for the application just if it has work to do"
     with scenarios {
   set_time_limit(120s)
-  (target, operation) = (each(1, 2), each(1..=700))
+  target = each(1, 2)
   with_plain_folder(() => {
     command = "upgrade d s --init --to {target}"
-    (_, killed) = sim.pause_at_file_operation(
-      operation,
-      1m,
-      () => run_command(command),
-      runner => sim.kill(runner),
-    )
-
-    if operation == 700 { expect killed is none }  // So no operation was left out.
+    (_, killed) = pause_at_each_operation(command, runner => sim.kill(runner))
     if killed is not none { expect_to_wait_only_for_work(command) }
   })
 }
