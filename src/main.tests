@@ -20,17 +20,31 @@ const changes: List<Text> = [
     + `{"op":"add","file":"contacts","field":"ok","value":false}`,
 ]
 
+fn known_steps() -> Text { steps_text(changes.map(list => list[..])) }
+
+// Runs a test's commands on a machine that has these files.
+fn with_files(files: [(Str, [u8])], scene: fn()) {
+  scenarios.run(main, autostart: false, files: files, scene)
+}
+
 // Runs a test's commands on a machine that has a plain folder, d, and the steps file s.
 fn with_plain_folder(scene: fn()) {
-  (lines, known) = (lines_of(people), steps_text(changes.map(list => list[..])))
-  files: [(Str, [u8])] = [("d/people", lines), ("d/photos/1.png", "picture"), ("s", known)]
-  scenarios.run(main, autostart: false, files: files, scene)
+  (lines, known) = (lines_of(people), known_steps())
+  with_files([("d/people", lines), ("d/photos/1.png", "picture"), ("s", known)], scene)
 }
 
 // The same, after `init`.
 fn with_folder(scene: fn()) {
   with_plain_folder(() => {
     expect run_command("init d").exit_code == 0
+    scene()
+  })
+}
+
+// The same, after an upgrade to this version.
+fn with_folder_at(version: Int, scene: fn()) {
+  with_folder(() => {
+    expect run_command("upgrade d s --to {version}").exit_code == 0
     scene()
   })
 }
@@ -205,7 +219,7 @@ test "a newer folder is refused, and even its leftovers stay" with scenarios {
 }
 
 test "a version's files aren't taken for a plain folder, by any command or name" with scenarios {
-  with_upgraded_folder(() => {
+  with_folder_at(4, () => {
     on_disk(() => file_details.make_symlink("d/current", "shortcut"))
     folder =
       each("d/current", "d/current/", "d/versions/4/files", "d/current/photos/..", "shortcut")
@@ -220,7 +234,7 @@ test "a version's files aren't taken for a plain folder, by any command or name"
 }
 
 test "adopting a data folder's versions, or a version, is refused" with scenarios {
-  with_upgraded_folder(() => {
+  with_folder_at(4, () => {
     command = each(
       "upgrade d/current/.. s --init",
       "upgrade d/versions s --init",
@@ -439,10 +453,9 @@ test "records that don't fit the last step stop the first" with scenarios {
 }
 
 test "a step that was edited after it was applied is refused" with scenarios {
-  with_folder(() => {
-    expect run_command("upgrade d s --to {each(3, 4)}").exit_code == 0
+  with_folder_at(each(3, 4), () => {
     (version, field) = each((2, "given"), (3, "fax"))
-    write_file("s", steps_text(changes.map(list => list[..])).replace(field, "pager"))
+    write_file("s", known_steps().replace(field, "pager"))
     expect_refusal(
       each(commands_with_steps),
       2,
@@ -452,15 +465,14 @@ test "a step that was edited after it was applied is refused" with scenarios {
 }
 
 test "a step's description can be edited at any time" with scenarios {
-  with_upgraded_folder(() => {
-    write_file("s", steps_text(changes.map(list => list[..])).replace("step 3", "no faxes"))
+  with_folder_at(4, () => {
+    write_file("s", known_steps().replace("step 3", "no faxes"))
     expect run_command("rollback d s --to 1").exit_code == 0 and whole_version() == 1
   })
 }
 
 test "a history that's damaged, or is another version's, is refused" with scenarios {
-  with_folder(() => {
-    expect run_command("upgrade d s --to 2").exit_code == 0
+  with_folder_at(2, () => {
     earlier = contents("d/versions/2/history.json") else panic("version 2 has a history")
     expect run_command("upgrade d s --to 3").exit_code == 0
     on_disk(() => io.save("d/versions/3/history.json", each(earlier[..], earlier[..20], "")))
@@ -490,18 +502,29 @@ const first_history = """
       \{"name": "b", "before": null, "after": null}]}]}
   """
 
-test "a folder that the first release upgraded can be rolled back" with scenarios {
-  known = steps_text([`{"op":"drop","file":"a","field":"x"},{"op":"drop","file":"b","field":"x"}`])
+const first_changes = `{"op":"drop","file":"a","field":"x"},{"op":"drop","file":"b","field":"x"}`
+const first_kept = `{"x": 2, "id": 1}`
+
+// Runs a test's commands on a folder that the first release took through one step, with this
+// history. Its file a has these records.
+fn with_first_release_folder(history: Str, step: Str, records: Str, scene: fn()) {
+  known = steps_text([step])
   files: [(Str, [u8])] = [
-    ("d/versions/2/history.json", first_history),
-    ("d/versions/2/files/a", `{"id":1}`),
-    ("d/versions/2/kept/1/a", `{"x": 2, "id": 1}`),
+    ("d/versions/2/history.json", history),
+    ("d/versions/2/files/a", records),
     ("s", known),
   ]
-  scenarios.run(main, autostart: false, files: files, () => {
+  with_files(files, () => {
     point_marker_at("versions/2/files")
+    scene()
+  })
+}
+
+test "a folder that the first release upgraded can be rolled back" with scenarios {
+  with_first_release_folder(first_history, first_changes, `{"id":1}`, () => {
+    write_file("d/versions/2/kept/1/a", first_kept)
     expect run_command("rollback d s --to 1").exit_code == 0
-    expect names_in("d/current") == "a" and contents("d/current/a") == `{"x": 2, "id": 1}`
+    expect names_in("d/current") == "a" and contents("d/current/a") == first_kept
   })
 }
 
@@ -580,8 +603,7 @@ test "whatever fails during an upgrade, a whole version is selected, and a secon
 
 test "a step is all or nothing, even if the run that recovers fails too" with scenarios {
   set_time_limit(120s)
-  with_folder(() => {
-    expect run_command("upgrade d s --to 2").exit_code == 0
+  with_folder_at(2, () => {
     check_all_or_nothing("upgrade d s --to 3", reads: ["upgrade d s --dry-run"])
   })
 }
@@ -620,24 +642,15 @@ table Concurrent | arguments: Str {
 test "two commands at once act as if one ran after the other" with scenarios {
   set_time_limit(120s)
   (first, second) = (each(Concurrent.all), each(Concurrent.all))
-  with_folder(() => {
-    expect run_command("upgrade d s --to 3").exit_code == 0
+  with_folder_at(3, () => {
     check_concurrent(first.arguments, second.arguments, busy: ["has locked"])
-  })
-}
-
-// The same as `with_folder`, at version 4.
-fn with_upgraded_folder(scene: fn()) {
-  with_folder(() => {
-    expect run_command("upgrade d s").exit_code == 0
-    scene()
   })
 }
 
 fn add_record(file: Path, line: Str) { on_disk(() => io.append_lines(file, "{line}\n")) }
 
 test "a rollback gives back each earlier version, which can be upgraded again" with scenarios {
-  with_upgraded_folder(() => {
+  with_folder_at(4, () => {
     target = each(1..=4)
     expect run_command("rollback d s --to {target}").exit_code == 0 and whole_version() == target
     expect_no_leftovers(target)
@@ -647,7 +660,7 @@ test "a rollback gives back each earlier version, which can be upgraded again" w
 }
 
 test "a rollback's dry run changes nothing" with scenarios {
-  with_upgraded_folder(() => {
+  with_folder_at(4, () => {
     before = tree("d")
     expect run_command("rollback d s --to 2 --dry-run") == CommandResult {
       stdout: "at version 4 of 4, up to date\n"
@@ -660,7 +673,7 @@ test "a rollback's dry run changes nothing" with scenarios {
 }
 
 test "what was written since is carried back through a step that lost nothing" with scenarios {
-  with_upgraded_folder(() => {
+  with_folder_at(4, () => {
     add_record("d/current/contacts", `{"id":2,"mail":"c@x","ok":false}`)
     expect run_command("rollback d s --to 3").exit_code == 0
     expect contents("d/current/people")?.ends_with(`{"id":2,"given":"Cher","mail":"c@x"}` + "\n")
@@ -687,21 +700,14 @@ test "a default is undone alike, however the application has spelled it since" w
 test "a default that the first release filled in is still undone by its spelling" with scenarios {
   fingerprint = "9432d883a7fbd33a7e9d3f6ff862886cec65124020c549172d7d0a5ee50139ed"
   saved = `{"receipts":[{"fingerprint":"HASH"}]}`.replace("HASH", fingerprint)
-  (known, lines) = (steps_text([default_of_one]), lines_of(`{"x":1.0} {"x":1}`))
-  files: [(Str, [u8])] = [
-    ("d/versions/2/history.json", saved),
-    ("d/versions/2/files/a", lines),
-    ("s", known),
-  ]
-  scenarios.run(main, autostart: false, files: files, () => {
-    point_marker_at("versions/2/files")
+  with_first_release_folder(saved, default_of_one, lines_of(`{"x":1.0} {"x":1}`), () => {
     expect run_command("rollback d s --to 1").exit_code == 0
     expect contents("d/current/a") == lines_of(`{"x":1.0} {}`)
   })
 }
 
 test "files that a step doesn't name keep what was written since" with scenarios {
-  with_upgraded_folder(() => {
+  with_folder_at(4, () => {
     on_disk(() => io.save("d/current/photos/1.png", "retouched"))
     expect run_command("rollback d s --to 1").exit_code == 0
     expect contents("d/current/photos/1.png") == "retouched"
@@ -709,7 +715,7 @@ test "files that a step doesn't name keep what was written since" with scenarios
 }
 
 test "a rollback that would lose what was written since is refused" with scenarios {
-  with_upgraded_folder(() => {
+  with_folder_at(4, () => {
     add_record("d/current/people", `{"id":3,"given":"Bo"}`)
     expect_refusal(
       "rollback d s --to 1",
@@ -726,7 +732,7 @@ test "a rollback that would lose what was written since is refused" with scenari
 }
 
 test "kept files that were changed or removed aren't restored" with scenarios {
-  with_upgraded_folder(() => {
+  with_folder_at(4, () => {
     kept: Path = "d/versions/4/kept/2/people"
     if each(true, false) { add_record(kept, "\{}") } else { on_disk(() => io.remove(kept)) }
     expect_refusal("rollback d s --to 1", 5, "kept/2/people has been changed or removed")
@@ -736,22 +742,21 @@ test "kept files that were changed or removed aren't restored" with scenarios {
 test "whatever fails during a rollback, a whole version is selected, and a second run finishes"
     with scenarios {
   set_time_limit(120s)
-  with_upgraded_folder(() => expect_to_survive_faults("rollback d s --to 1", 1))
+  with_folder_at(4, () => expect_to_survive_faults("rollback d s --to 1", 1))
 }
 
 // That rollback has more faults than a simulation tries, so each of its steps gets one of its own.
 test "undoing any one step survives every fault" with scenarios {
   set_time_limit(120s)
   target = each(1..=3)
-  with_folder(() => {
-    expect run_command("upgrade d s --to {target + 1}").exit_code == 0
+  with_folder_at(target + 1, () => {
     expect_to_survive_faults("rollback d s --to {target}", target)
   })
 }
 
 test "--set-aside goes back anyway, and keeps the newer files through every later run"
     with scenarios {
-  with_upgraded_folder(() => {
+  with_folder_at(4, () => {
     var newer = List<Text?>()
     for line in [`{"id":3,"given":"Bo"}`, `{"id":4,"given":"Di"}`] {
       add_record("d/current/people", line)
@@ -769,7 +774,7 @@ test "--set-aside goes back anyway, and keeps the newer files through every late
 }
 
 test "--set-aside carries back what it can through a step that lost nothing" with scenarios {
-  with_upgraded_folder(() => {
+  with_folder_at(4, () => {
     add_record("d/current/contacts", `{"id":2,"mail":"c@x","ok":true}`)
     newer = contents("d/current/contacts")
     expect run_command("rollback d s --to 3 --set-aside").stdout
@@ -781,8 +786,7 @@ test "--set-aside carries back what it can through a step that lost nothing" wit
 
 test "whatever fails, a damaged file is either still selected or set aside" with scenarios {
   set_time_limit(120s)
-  with_folder(() => {
-    expect run_command("upgrade d s --to 3").exit_code == 0
+  with_folder_at(3, () => {
     on_disk(() => io.save("d/current/people", "damaged"))
     simulate(() => { _ = run_command("rollback d s --to 2 --set-aside") })
     expect run_command("rollback d s --to 2 --set-aside").exit_code == 0 and whole_version() == 2
@@ -945,8 +949,7 @@ fn with_lossy_steps(count: Int, scene: fn()) {
 
   known = steps_text(drops.map(list => list[..]))
   (a, b) = (undropped("a", 1, count), undropped("b", 1, count))
-  files: [(Str, [u8])] = [("d/a", a), ("d/b", b), ("s", known)]
-  scenarios.run(main, autostart: false, files: files, () => {
+  with_files([("d/a", a), ("d/b", b), ("s", known)], () => {
     expect run_command("init d").exit_code == 0 and run_command("upgrade d s").exit_code == 0
     scene()
   })
@@ -987,8 +990,7 @@ test "a write to any file that a step kept stops its rollback, or is set aside" 
 
 test "a write through a record file's other name changes nothing that's kept or set aside"
     with scenarios {
-  with_folder(() => {
-    expect run_command("upgrade d s --to 2").exit_code == 0
+  with_folder_at(2, () => {
     on_disk(() => file_details.make_hard_link("d/current/people", "d/current/older"))
     expect run_command("upgrade d s --to 3").exit_code == 0
     add_record("d/current/older", `{"id":3}`)
@@ -1049,8 +1051,7 @@ fn steps_of(life: Life) -> Text {
 // Takes a real folder through a drawn life, and compares it with the model's after each event.
 fn expect_life(life: Life) {
   known = steps_of(life)
-  files: [(Str, [u8])] = [("d/note", ""), ("s", known)]
-  scenarios.run(main, autostart: false, files: files, () => {
+  with_files([("d/note", ""), ("s", known)], () => {
     for file, rows in life.start { write_file("d/{file}", model.text_of(rows)) }
     expect run_command("init d").exit_code == 0
 
@@ -1385,7 +1386,7 @@ test "status lists the versions that were written late, by name" with scenarios 
 }
 
 test "--set-aside leaves out a torn line, which stops anything else" with scenarios {
-  with_upgraded_folder(() => {
+  with_folder_at(4, () => {
     torn = (contents("d/current/people") else "") + `{"id":4,"giv`
     on_disk(() => io.save("d/current/people", torn))
     expect_refusal("rollback d s --to 2", 1, "doesn't fit people line 3")
@@ -1412,8 +1413,7 @@ test "--set-aside leaves out a torn line, which stops anything else" with scenar
 test "whatever fails, a line is only left out once it's set aside and the user is told"
     with scenarios {
   set_time_limit(120s)
-  with_folder(() => {
-    expect run_command("upgrade d s --to 2").exit_code == 0
+  with_folder_at(2, () => {
     add_record("d/current/people", "torn")
     newer = contents("d/current/people")
     first = simulate(() => run_command("rollback d s --to 1 --set-aside"))
@@ -1434,15 +1434,14 @@ fn open_contacts() {
 }
 
 test "a move from a private file to a public one is refused" with scenarios {
-  with_folder(() => {
-    expect run_command("upgrade d s --to {each(1, 3)}").exit_code == 0
+  with_folder_at(each(1, 3), () => {
     open_contacts()
     expect_refusal("upgrade d s {each("", "--dry-run")}", 1, "from people to contacts")
   })
 }
 
 test "a move that carries nothing goes ahead, and so does a rollback" with scenarios {
-  with_upgraded_folder(() => {
+  with_folder_at(4, () => {
     on_disk(() => file_details.chmod("d/current/{each("people", "contacts")}", 0o600))
     expect run_command("rollback d s --to 3").exit_code == 0 and whole_version() == 3
     on_disk(() => io.save("d/current/people", `{"id":1}`))
@@ -1476,16 +1475,20 @@ test "a step that names a missing file warns once, and goes ahead" with scenario
 const example_people: [u8] = embed "../example/data/people.jsonl"
 const example_steps: [u8] = embed "../example/steps.json"
 
+// Runs a test's commands on the example's plain folder, d, and its steps.json.
+fn with_example(scene: fn()) {
+  with_files([("d/people.jsonl", example_people), ("steps.json", example_steps)], scene)
+}
+
 fn expect_output(command: Str, lines: [Str], exit_code: Int = 0, stderr: Str = "") {
   stdout = lines.map(line => "{line}\n").join("")
   expect run_command(command) == CommandResult { exit_code, stdout, stderr }
 }
 
 test "the example goes through a crash, a late write and a misspelled step" with scenarios {
-  files: [(Str, [u8])] = [("d/people.jsonl", example_people), ("steps.json", example_steps)]
-  scenarios.run(main, autostart: false, files: files, () => {
+  with_example(() => {
     expect_output("init d", ["at version 1"])
-    expect_output("upgrade d steps.json", example_upgrade.map(line => line[..]))
+    expect_output("upgrade d steps.json", example_upgrade)
 
     write_file(
       "d/versions/4/files/people.jsonl",
@@ -1565,15 +1568,10 @@ test "the example goes through a crash, a late write and a misspelled step" with
 }
 
 test "the example's newer records are merged with its fax numbers" with scenarios {
-  keyless = example_steps.replace(`"keys": {"people.jsonl": "id"},`, "")
-  files: [(Str, [u8])] = [
-    ("d/people.jsonl", example_people),
-    ("steps.json", keyless),
-    ("keyed.json", example_steps),
-  ]
-  scenarios.run(main, autostart: false, files: files, () => {
+  with_example(() => {
+    write_file("keyless.json", example_steps.replace(`"keys": {"people.jsonl": "id"},`, ""))
     expect_output("init d", ["at version 1"])
-    expect run_command("upgrade d steps.json").exit_code == 0
+    expect run_command("upgrade d keyless.json").exit_code == 0
     kept = contents("d/versions/4/kept/2/people.jsonl")
     write_file(
       "d/versions/4/files/people.jsonl",
@@ -1601,14 +1599,14 @@ test "the example's newer records are merged with its fax numbers" with scenario
     ]
     merged = "merged: people.jsonl: 1 added, 1 changed, 1 deleted"
     expect_output(
-      "rollback d steps.json --to 1 --merge",
+      "rollback d keyless.json --to 1 --merge",
       tried[..2],
       exit_code: 2,
       stderr: "migrate: step 3 (forget fax numbers) can't be merged without a key for people.jsonl. Give one in its \"keys\"\n",
     )
-    expect_output("rollback d keyed.json --to 1 --merge --dry-run", tried[..3] + [merged, tried[3]])
+    expect_output("rollback d steps.json --to 1 --merge --dry-run", tried[..3] + [merged, tried[3]])
     expect_output(
-      "rollback d keyed.json --to 1 --merge",
+      "rollback d steps.json --to 1 --merge",
       tried[..] + [
         "committed version 3 of 4, 1 step remains",
         merged,
@@ -1627,7 +1625,7 @@ test "the example's newer records are merged with its fax numbers" with scenario
         "",
       ].join("\n")
 
-    expect_output("upgrade d keyed.json --to 3", [
+    expect_output("upgrade d steps.json --to 3", [
       "at version 1 of 4, 3 steps remain",
       "tried step 2 (split names) on 3 records: loses nothing",
       "tried step 3 (forget fax numbers) on 3 records: can't be undone at people.jsonl line 2, so it keeps the previous files",
@@ -1645,12 +1643,12 @@ test "the example's newer records are merged with its fax numbers" with scenario
       ].join("\n"),
     )
     expect_output(
-      "rollback d keyed.json --to 2 --merge",
+      "rollback d steps.json --to 2 --merge",
       ["at version 3 of 4, 1 step remains"],
       exit_code: 1,
       stderr: "migrate: undoing step 3 (forget fax numbers) doesn't fit people.jsonl line 3: an earlier record has the same \"id\"\n",
     )
-    expect_output("rollback d keyed.json --to 2 --merge --set-aside", [
+    expect_output("rollback d steps.json --to 2 --merge --set-aside", [
       "at version 3 of 4, 1 step remains",
       "merged: people.jsonl: 0 added, 1 changed, 0 deleted",
       "left out: people.jsonl line 3",
@@ -1669,9 +1667,8 @@ const merged_people = `{"id":3,"given":"Bo"} {"id":1,"given":"Ava","fax":7}`
 
 // The same as `with_folder`, at version 3. That step has a key, and people has these records.
 fn with_newer_records(records: Str, scene: fn()) {
-  with_folder(() => {
-    expect run_command("upgrade d s --to 3").exit_code == 0
-    known = with_keys(steps_text(changes.map(list => list[..])), 3, `{"people":"id"}`)
+  with_folder_at(3, () => {
+    known = with_keys(known_steps(), 3, `{"people":"id"}`)
     on_disk(() => {
       io.save("s", known)
       io.save("d/current/people", lines_of(records))
@@ -1767,22 +1764,16 @@ test "a merged file has today's permissions, and the kept one its own" with scen
 }
 
 test "a folder that the first release upgraded can be merged" with scenarios {
-  known = steps_text([`{"op":"drop","file":"a","field":"x"},{"op":"drop","file":"b","field":"x"}`])
-  files: [(Str, [u8])] = [
-    ("d/versions/2/history.json", first_history),
-    ("d/versions/2/files/a", `{"id":1,"y":3}`),
-    ("d/versions/2/kept/1/a", `{"x": 2, "id": 1}`),
-    ("s", with_keys(known, 2, `{"a":"id"}`)),
-  ]
-  scenarios.run(main, autostart: false, files: files, () => {
-    point_marker_at("versions/2/files")
+  with_first_release_folder(first_history, first_changes, `{"id":1,"y":3}`, () => {
+    write_file("d/versions/2/kept/1/a", first_kept)
+    write_file("s", with_keys(steps_text([first_changes]), 2, `{"a":"id"}`))
     expect run_command("rollback d s --to 1 --merge").exit_code == 0
     expect contents("d/current/a") == lines_of(`{"id":1,"y":3,"x":2}`)
-    expect contents("d/versions/1/set-aside/kept-1.1/a") == `{"x": 2, "id": 1}`
+    expect contents("d/versions/1/set-aside/kept-1.1/a") == first_kept
   })
 }
 
-const example_upgrade: List<Text> = [
+const example_upgrade: [Str] = [
   "at version 1 of 4, 3 steps remain",
   "tried step 2 (split names) on 3 records: loses nothing",
   "tried step 3 (forget fax numbers) on 3 records: can't be undone at people.jsonl line 1, so it keeps the previous files",
@@ -1793,13 +1784,9 @@ const example_upgrade: List<Text> = [
 ]
 
 test "--init brings the example up to date, and then leaves it alone" with scenarios {
-  files: [(Str, [u8])] = [
-    ("d/people.jsonl", example_people),
-    ("d/notes.txt", "not a record file\n"),
-    ("steps.json", example_steps),
-  ]
-  scenarios.run(main, autostart: false, files: files, () => {
-    expect_output("upgrade d steps.json --init", example_upgrade.map(line => line[..]))
+  with_example(() => {
+    write_file("d/notes.txt", "not a record file\n")
+    expect_output("upgrade d steps.json --init", example_upgrade)
     expect_no_leftovers(4)
     expect names_in("d/current") == "contacts.jsonl notes.txt people.jsonl"
     expect contents("d/current/notes.txt") == "not a record file\n"
@@ -1824,8 +1811,8 @@ test "a plain folder needs --init, which with --to 1 only adopts it" with scenar
     + "\n"
     + `{"id":8,"name":"Sophie Germain"}`
     + "\n"
-  files: [(Str, [u8])] = [("d/people.jsonl", records), ("steps.json", example_steps)]
-  scenarios.run(main, autostart: false, files: files, () => {
+  with_example(() => {
+    write_file("d/people.jsonl", records)
     expect_output(
       "upgrade d steps.json",
       [],
@@ -1850,8 +1837,7 @@ test "a plain folder needs --init, which with --to 1 only adopts it" with scenar
 }
 
 test "--init makes a missing folder, and warns of the files that it lacks" with scenarios {
-  files: [(Str, [u8])] = [("steps.json", example_steps)]
-  scenarios.run(main, autostart: false, files: files, () => {
+  with_example(() => {
     expect_output(
       "upgrade new steps.json --init",
       [
@@ -1935,6 +1921,14 @@ test "--init doesn't take a file or a broken link for a missing folder" with sce
   })
 }
 
+// Makes e a second plain folder like d, and then changes both alike.
+fn set_up_twins(change: fn(Path) fails io.Error) {
+  write_file("e/people", lines_of(people))
+  write_file("e/photos/1.png", "picture")
+  folders: List<Path> = ["d", "e"]
+  for folder in folders { on_disk(() => change(folder)) }
+}
+
 // Expects `upgrade d s --init` to act as `init` and then `upgrade` do on e, which has the same
 // files. If that upgrade changes nothing, nor does this. Returns the exit code.
 fn expect_like_two_commands(options: Str) -> Int {
@@ -1960,8 +1954,7 @@ test "--init acts as init and then upgrade do, on drawn steps and records" (
   for write in writes { write.apply(edit start) }
 
   known = steps_of(life)
-  files: [(Str, [u8])] = [("d/note", ""), ("e/note", ""), ("s", known)]
-  scenarios.run(main, autostart: false, files: files, () => {
+  with_files([("d/note", ""), ("e/note", ""), ("s", known)], () => {
     for file, rows in start {
       for folder in ["d", "e"] { write_file("{folder}/{file}", model.text_of(rows)) }
     }
@@ -1974,19 +1967,14 @@ test "--init acts as init and then upgrade do, on drawn steps and records" (
 test "and on files with their own permissions, whether or not a move may go ahead" with scenarios {
   (mode, exit_code) = each((0o600, 0), (0o644, 1))
   with_plain_folder(() => {
-    write_file("e/people", lines_of(people))
-    write_file("e/photos/1.png", "picture")
-    folders: List<Path> = ["d", "e"]
-    for folder in folders {
-      on_disk(() => {
-        io.save("{folder}/contacts", "")
-        file_details.chmod("{folder}/contacts", mode)
-        file_details.chmod("{folder}/people", 0o640)
-        file_details.chown("{folder}/photos", 1000, 1000)
-        file_details.chmod("{folder}/photos", 0o2550)
-        file_details.chmod(folder, 0o750)
-      })
-    }
+    set_up_twins(folder => {
+      io.save("{folder}/contacts", "")
+      file_details.chmod("{folder}/contacts", mode)
+      file_details.chmod("{folder}/people", 0o640)
+      file_details.chown("{folder}/photos", 1000, 1000)
+      file_details.chmod("{folder}/photos", 0o2550)
+      file_details.chmod(folder, 0o750)
+    })
 
     expect expect_like_two_commands(each("", "--dry-run")) == exit_code
   })
@@ -1997,17 +1985,12 @@ test "what an interrupted adoption left is no record file, and no second link to
   with_plain_folder(() => {
     drops = ["people", "versions", "current.next"].map(name => changes[1].replace("people", name))
     write_file("s", steps_text([drops.join(",")]))
-    write_file("e/people", lines_of(people))
-    write_file("e/photos/1.png", "picture")
-    folders: List<Path> = ["d", "e"]
-    for folder in folders {
-      on_disk(() => {
-        io.make_folders("{folder}/versions/1/files")
-        file_details.make_hard_link("{folder}/people", "{folder}/versions/1/files/people")
-        file_details.make_symlink("versions/1/files", "{folder}/current.next")
-        file_details.chmod(folder, 0o1777)
-      })
-    }
+    set_up_twins(folder => {
+      io.make_folders("{folder}/versions/1/files")
+      file_details.make_hard_link("{folder}/people", "{folder}/versions/1/files/people")
+      file_details.make_symlink("versions/1/files", "{folder}/current.next")
+      file_details.chmod(folder, 0o1777)
+    })
 
     expect expect_like_two_commands(each("", "--dry-run")) == 0
   })
@@ -2083,8 +2066,7 @@ test "a step that moves a field, moves another by it, and then drops it can be m
   ]
   known = with_keys(steps_text([step.join(",")]), 2, `{"people.jsonl":"id"}`)
   (ada, phones) = (lines_of(`{"id":1,"email":"a@x"}`), lines_of(`{"email":"b@x","phone":"555"}`))
-  files: [(Str, [u8])] = [("d/people.jsonl", ada), ("d/phones.jsonl", phones), ("s", known)]
-  scenarios.run(main, autostart: false, files: files, () => {
+  with_files([("d/people.jsonl", ada), ("d/phones.jsonl", phones), ("s", known)], () => {
     expect_output("upgrade d s --init", [
       "at version 1 of 2, 1 step remains",
       "committed version 2 of 2, up to date",
@@ -2110,8 +2092,7 @@ test "a step that moves a field, moves another by it, and then drops it can be m
 }
 
 test "the example's newer version is spared when an older backup is copied over it" with scenarios {
-  files: [(Str, [u8])] = [("d/people.jsonl", example_people), ("steps.json", example_steps)]
-  scenarios.run(main, autostart: false, files: files, () => {
+  with_example(() => {
     expect run_command("upgrade d steps.json --init").exit_code == 0
     add_record("d/current/people.jsonl", `{"id":9,"given":"Newer","language":"en"}`)
     newer = tree("d/versions/4")
@@ -2127,7 +2108,7 @@ test "the example's newer version is spared when an older backup is copied over 
     ])
     expect_output(
       "upgrade d steps.json --init",
-      example_upgrade.map(line => line[..]),
+      example_upgrade,
       stderr: "migrate: no run was building or replacing version 4, so it's spared as d/versions/4-spared.1\n",
     )
     expect_output("status d steps.json", [
@@ -2164,8 +2145,7 @@ const newest = `{"id":9,"note":"newest"}`
 // The same as `with_folder`, but a backup of one version has been copied over another, which has
 // the newest record. The scene gets a description of that one.
 fn with_restored_backup(backup: Int, newer: Int, scene: fn(Text)) {
-  with_folder(() => {
-    expect run_command("upgrade d s --to {backup}").exit_code == 0
+  with_folder_at(backup, () => {
     copy_over("d", "backup")
     command = if newer > backup { "upgrade" } else { "rollback" }
     expect run_command("{command} d s --to {newer}").exit_code == 0
@@ -2235,7 +2215,7 @@ test "wherever a run was killed before the restore, the newest record is spared"
 
 test "a version is spared under the first free name, and status lists them all by name"
     with scenarios {
-  with_upgraded_folder(() => {
+  with_folder_at(4, () => {
     names = ["10", "2-spared.1", "2-spared.3", "3-written-late.1", "2-spared.bak", "my-spared.1"]
     for name in names[..] + ["2"] { write_file("d/versions/{name}/files/a", name) }
     write_file("d/versions/3-spared.1", "not a folder")
@@ -2380,15 +2360,14 @@ test "and whatever else is in the folder" with scenarios {
     "versions/2-spared.1/files/a",
     "versions/2-written-late.1/files/a",
   )
-  with_folder(() => {
-    expect run_command("upgrade d s --to {version}").exit_code == 0
+  with_folder_at(version, () => {
     write_file("d/{name}", "")
     expect_to_wait_only_for_work("upgrade d s --to {each(version, 4)} {each("", "--init")}")
   })
 }
 
 test "nor does it wait to be refused for a folder that's gone past its target" with scenarios {
-  with_upgraded_folder(() => {
+  with_folder_at(4, () => {
     expect_to_wait_only_for_work("upgrade d s --to 3")
     write_file("s", steps_text([]))
     expect_to_wait_only_for_work("upgrade d s")
@@ -2396,7 +2375,7 @@ test "nor does it wait to be refused for a folder that's gone past its target" w
 }
 
 test "a rollback waits for the application" with scenarios {
-  with_upgraded_folder(() => {
+  with_folder_at(4, () => {
     before = tree("d")
     expect run_beside_application("rollback d s --to 3 --wait 5ms").exit_code == 4
     expect tree("d") == before
@@ -2432,8 +2411,7 @@ fn expect_refusal_after(lines: [Str], command: Str, exit_code: Int, words: Str) 
 
 test "a folder of sites is only changed by the one upgrade that fits it" with scenarios {
   misfit = sites_ending_with(`{"id":4,"visits":7}`)
-  files: [(Str, [u8])] = [("d/sites.jsonl", misfit), ("steps.json", site_steps)]
-  scenarios.run(main, autostart: false, files: files, () => {
+  with_files([("d/sites.jsonl", misfit), ("steps.json", site_steps)], () => {
     tried = [
       "at version 1 of 3, 2 steps remain",
       "tried step 2 (split places) on 4 records: loses nothing",
@@ -2471,8 +2449,7 @@ test "a folder of sites is only changed by the one upgrade that fits it" with sc
 }
 
 test "a dry run warns that a missing folder has no sites, and doesn't make it" with scenarios {
-  files: [(Str, [u8])] = [("steps.json", site_steps)]
-  scenarios.run(main, autostart: false, files: files, () => {
+  with_files([("steps.json", site_steps)], () => {
     before = names_in(".")
     expect_output(
       "upgrade new steps.json --init --dry-run --to 2",
