@@ -319,7 +319,7 @@ test "no folder of a data folder's own is adopted, or has one made in it, by any
   })
 }
 
-test "nor are the versions of a folder whose adoption was interrupted" with scenarios {
+test "the versions of a folder whose adoption was interrupted aren't adopted" with scenarios {
   with_plain_folder(() => {
     write_file("d/versions/1/files/people", "")
     on_disk(() => file_details.make_symlink("versions/1/files", "d/current.next"))
@@ -433,7 +433,7 @@ test "an upgrade stops where it's told to" with scenarios {
   })
 }
 
-test "a dry run changes nothing" with scenarios {
+test "an upgrade's dry run changes nothing" with scenarios {
   with_folder(() => {
     before = tree("d")
     expect run_command("upgrade d s --dry-run") == CommandResult { stdout: trial_lines }
@@ -849,7 +849,7 @@ fn below(folder: Path, name: Str) -> Path {
   folder.inside(name) else panic("{name} is a plain path")
 }
 
-test "a write that ignores the lock is never lost, whenever it comes" with scenarios {
+test "a write that ignores the lock is never lost by an upgrade" with scenarios {
   set_time_limit(120s)
   intrusion = each(Intrusion.all)
   with_folder(() => {
@@ -903,7 +903,7 @@ test "a write that ignores the lock never closes the way back, whenever it comes
   })
 }
 
-test "a write that ignores the lock is never lost by a rollback either" with scenarios {
+test "a write that ignores the lock is never lost by a rollback" with scenarios {
   set_time_limit(120s)
   name = each("a", "b")
   with_lossy_steps(1, () => {
@@ -1188,29 +1188,32 @@ test "each fixed life leaves the files that the model says" with scenarios {
   expect_life(lives.draw(u64(each(0..lives.fixed_lives))))
 }
 
-test "so does any other life" (seed: u64) with scenarios {
+test "any drawn life leaves the files that the model says" (seed: u64) with scenarios {
   set_time_limit(120s)
   expect_life(lives.draw(seed))
 }
 
-test "so does each fixed life with merges" with scenarios {
+test "each fixed life with merges leaves the files that the model says" with scenarios {
   set_time_limit(120s)
   run_as_written()
   expect_life(lives.draw_merging(u64(each(0..lives.fixed_lives))))
 }
 
-test "so does any other life with merges" (seed: u64) with scenarios {
+test "any drawn life with merges leaves the files that the model says" (seed: u64) with scenarios {
   set_time_limit(120s)
   expect_life(lives.draw_merging(seed))
 }
 
-test "so does each fixed life whose moves use each other's fields" with scenarios {
+test "each fixed life whose moves use each other's fields leaves the files that the model says"
+    with scenarios {
   set_time_limit(120s)
   run_as_written()
   expect_life(lives.draw_entangled(u64(each(0..3 * lives.fixed_lives))))
 }
 
-test "so does any other such life" (seed: u64) with scenarios {
+test "any drawn life whose moves use each other's fields leaves the files that the model says" (
+  seed: u64,
+) with scenarios {
   set_time_limit(120s)
   expect_life(lives.draw_entangled(seed))
 }
@@ -1899,7 +1902,7 @@ test "a dry run with --init adopts nothing" with scenarios {
   })
 }
 
-test "nor does it make a missing folder, though it prints what it would for an empty one"
+test "a dry run with --init makes no missing folder, and prints what it would for an empty one"
     with scenarios {
   with_plain_folder(() => {
     options = "--dry-run " + each("", "--to 1", "--to 2", "--to 5")
@@ -1964,7 +1967,8 @@ test "--init acts as init and then upgrade do, on drawn steps and records" (
   })
 }
 
-test "and on files with their own permissions, whether or not a move may go ahead" with scenarios {
+test "--init acts as init and then upgrade do, whether or not permissions let a move go ahead"
+    with scenarios {
   (mode, exit_code) = each((0o600, 0), (0o644, 1))
   with_plain_folder(() => {
     set_up_twins(folder => {
@@ -2195,7 +2199,8 @@ test "whatever fails after a restore, the newer version is spared just once, and
   })
 }
 
-test "wherever a run was killed before the restore, the newest record is spared" with scenarios {
+test "wherever a run was killed before a backup is restored, the newest record is spared"
+    with scenarios {
   set_time_limit(120s)
   command = each("upgrade d s --to 4", "rollback d s --to 2")
   with_folder(() => {
@@ -2294,7 +2299,8 @@ test "whichever files are another user's, a write to one that's still open has s
   })
 }
 
-test "whatever fails, that file's version is spared, and the user is told why" with scenarios {
+test "whatever fails, a version with another user's record file is spared, and the user is told why"
+    with scenarios {
   set_time_limit(120s)
   crossing = each(Crossing.all)
   with_shared_folder(crossing.from, ["people"], () => {
@@ -2347,7 +2353,8 @@ test "wherever a run was killed, an upgrade waits for the application just if it
   })
 }
 
-test "and whatever else is in the folder" with scenarios {
+test "whatever else is in the folder, an upgrade waits for the application just if it has work to do"
+    with scenarios {
   version = each(1, 4)
   name = each(
     "readme",
@@ -2366,7 +2373,8 @@ test "and whatever else is in the folder" with scenarios {
   })
 }
 
-test "nor does it wait to be refused for a folder that's gone past its target" with scenarios {
+test "an upgrade doesn't wait for the application to refuse a folder that's past its target"
+    with scenarios {
   with_folder_at(4, () => {
     expect_to_wait_only_for_work("upgrade d s --to 3")
     write_file("s", steps_text([]))

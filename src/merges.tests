@@ -118,7 +118,7 @@ test "a key that doesn't identify the original records is always refused" {
   ) fails BadKey { .. }
 }
 
-test "such a key is refused before any of today's lines" {
+test "a key that doesn't identify the original records is refused before any of today's lines" {
   before = [("a", `{"id":1,"x":5}`), ("b", `{}`)]
   expect merged([move], before, [("a", "torn"), ("b", "")], "a.id b.id") fails BadKey { .. }
 }
@@ -156,7 +156,7 @@ test "whatever was written since, nobody is given another's kept value" (
   }
 }
 
-test "nor the dropped key of a record that a later move made" {
+test "nobody is given the dropped key of a record that a later move made" {
   by_x = `{"op":"move","file":"c","fields":["y"],"key":"x","to_file":"b"}`
   between = each("", default.replace(`"a"`, `"b"`) + ",")
   changes = "{move},{between}{by_x},{drop.replace(`"a"`, `"b"`)}"
