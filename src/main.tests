@@ -1,4 +1,4 @@
-// These tests run the real main on a simulated machine.
+// These tests, and those in scenarios/, run the real main on a simulated machine.
 import file_details
 import io
 import json
@@ -9,89 +9,21 @@ import server/scenarios {
 import ./helpers { lines_of, steps_text, with_keys }
 import ./lives { Event, Folder, Life }
 import ./model { Model, Row }
-
-const people = `{"id":1,"name":"Ada-King","mail":"a@x","fax":7} {"id":2,"name":"Cher"}`
-
-// Step 3 discards a fax number, and the others lose nothing.
-const changes: List<Text> = [
-  `{"op":"split","file":"people","field":"name","separator":"-","into":["given","family"]}`,
-  `{"op":"drop","file":"people","field":"fax"}`,
-  `{"op":"move","file":"people","fields":["mail"],"key":"id","to_file":"contacts"},`
-    + `{"op":"add","file":"contacts","field":"ok","value":false}`,
-]
-
-fn known_steps() -> Text { steps_text(changes.map(list => list[..])) }
+import ./scenarios/fixtures {
+  Crossing, changes, commands_with_steps, default_of_one, example_people, example_steps,
+  example_upgrade, expect_to_survive_faults, known_steps, newer_people, people, records_at,
+  steps_of, trial_lines, undropped, whole_version, with_example, with_folder, with_folder_at,
+  with_lossy_steps, with_newer_records, with_plain_folder,
+}
+import ./scenarios/machine {
+  add_record, below, contents, expect_no_leftovers, expect_output, expect_refusal,
+  expect_refusal_after, names_in, on_disk, pause_at, pause_at_each_operation, point_marker_at,
+  selected_version, sorted_fields, tree,
+}
 
 // Runs a test's commands on a machine that has these files.
-fn with_files(files: [(Str, [u8])], scene: fn()) {
+pub fn with_files(files: [(Str, [u8])], scene: fn()) {
   scenarios.run(main, autostart: false, files: files, scene)
-}
-
-// Runs a test's commands on a machine that has a plain folder, d, and the steps file s.
-fn with_plain_folder(scene: fn()) {
-  (lines, known) = (lines_of(people), known_steps())
-  with_files([("d/people", lines), ("d/photos/1.png", "picture"), ("s", known)], scene)
-}
-
-// The same, after `init`.
-fn with_folder(scene: fn()) {
-  with_plain_folder(() => {
-    expect run_command("init d").exit_code == 0
-    scene()
-  })
-}
-
-// The same, after an upgrade to this version.
-fn with_folder_at(version: Int, scene: fn()) {
-  with_folder(() => {
-    expect run_command("upgrade d s --to {version}").exit_code == 0
-    scene()
-  })
-}
-
-// Describes all that's below a folder: names, modes, owners, contents and where links lead.
-fn tree(folder: Path) -> Text {
-  main_host().run_function(() => describe_tree(folder) catch e { "{e}" })
-}
-
-fn describe_tree(path: Path) -> Text {
-  folder = io.Folder.open_to_read(path)
-  lines = folder.walk("", _ => true).map(entry => {
-    details = file_details.metadata_in(folder, entry.name) else panic("it was just listed")
-    contents = match entry.stat.kind {
-      :file => folder.read(entry.name)
-      :link => file_details.link_target_in(folder, entry.name)
-      else => []
-    }
-
-    "{entry.name} {details.mode.to_radix(8, 3)} {details.user} {contents.utf8_lossy()}"
-  })
-
-  lines.join("\n")
-}
-
-fn on_disk(f: fn() fails io.Error) {
-  main_host().run_function(() => f() catch e { panic("the test's own change failed: {e}") })
-}
-
-// Reads a file as the application would, following the marker.
-fn contents(file: Path) -> Text? {
-  main_host().run_function(() => some(io.read_text(file)) catch e {
-    expect e.reason == :missing
-    none
-  })
-}
-
-fn names_in(folder: Path) -> Text {
-  main_host().run_function(() => io.list_names(folder).join(" ") catch e { "{e}" })
-}
-
-// Expects a command to exit with this code and these words, and to leave the folder as it was.
-fn expect_refusal(command: Str, exit_code: Int, words: Str) {
-  before = tree("d")
-  outcome = run_command(command)
-  expect outcome.exit_code == exit_code and outcome.stderr.contains(words)
-  expect tree("d") == before
 }
 
 test "init makes a folder's files version 1, and can be repeated" with scenarios {
@@ -187,23 +119,6 @@ test "status lists the steps that remain" with scenarios {
     }
   })
 }
-
-fn point_marker_at(target: Path) {
-  on_disk(() => {
-    io.remove("d/current")
-    file_details.make_symlink(target, "d/current")
-  })
-}
-
-// The commands that need a steps file.
-const commands_with_steps: List<Text> = [
-  "status d s",
-  "upgrade d s",
-  "upgrade d s --dry-run",
-  "upgrade d s --init",
-  "upgrade d s --init --dry-run",
-  "rollback d s --to 1",
-]
 
 test "a newer folder is refused, and even its leftovers stay" with scenarios {
   with_folder(() => {
@@ -364,47 +279,6 @@ test "a steps file that's wrong or missing is refused" with scenarios {
     expect_refusal(command, 2, "s: no such file or folder")
   })
 }
-
-// The files `people` and `contacts` at each version.
-table records_at(version: Int) -> (Str, Str?) {
-  1    => (people, none)
-  2    => (`{"id":1,"given":"Ada","mail":"a@x","fax":7,"family":"King"} {"id":2,"given":"Cher"}`, none)
-  3    => (`{"id":1,"given":"Ada","mail":"a@x","family":"King"} {"id":2,"given":"Cher"}`, none)
-  else => (`{"id":1,"given":"Ada","family":"King"} {"id":2,"given":"Cher"}`, some(`{"id":1,"mail":"a@x","ok":false}`))
-}
-
-// A field that's moved back goes at the end of its record.
-fn sorted_fields(text: Str) -> List<Text> {
-  text.lines().map(line => json.normalize(line) catch e { panic("{line} isn't JSON: {e}") })
-}
-
-fn selected_version() -> Int {
-  target = main_host().run_function(() => file_details.link_target("d/current") catch _ { [] })
-  target.split('/').get(1)?.to_int() else panic("there's no marker")
-}
-
-// Expects the files to be those of the version that the marker names, and returns that version.
-fn whole_version() -> Int {
-  version = selected_version()
-  (expected_people, expected_contacts) = records_at(version)
-  expect sorted_fields(contents("d/current/people") else "")
-    == sorted_fields(lines_of(expected_people))
-  expect contents("d/current/contacts") == expected_contacts.map(words => lines_of(words))
-  expect contents("d/current/photos/1.png") == "picture"
-
-  kept = contents("d/versions/{version}/kept/2/people")
-  expect kept == if version >= 3 { some(lines_of(records_at(2).0)) } else { none }
-  version
-}
-
-fn expect_no_leftovers(version: Int) {
-  expect names_in("d") == "current versions" and names_in("d/versions") == "{version}"
-}
-
-const trial_lines = "at version 1 of 4, 3 steps remain\n"
-  + "tried step 2 (step 2) on 2 records: loses nothing\n"
-  + "tried step 3 (step 3) on 2 records: can't be undone at people line 1, so it keeps the previous files\n"
-  + "tried step 4 (step 4) on 2 records: loses nothing\n"
 
 test "an upgrade tries every step, and then commits each" with scenarios {
   with_folder(() => {
@@ -574,27 +448,6 @@ test "whoever may read the folder may read its history, and only its owner may c
   })
 }
 
-// Runs a command that ends at `target`, with a kill, a power cut or a disk fault at each of its
-// file operations in turn.
-fn expect_to_survive_faults(command: Str, target: Int) {
-  first = simulate(() => run_command(command))
-  version = whole_version()
-  if first.exit_code == 0 { expect version == target }
-  status = run_command("status d s")
-  expect status.exit_code == 0 and status.stdout.starts_with("at version {version} of 4")
-  expect status.stdout.count("remains: ") == 4 - version
-
-  // The simulation may cut the power here too. That undoes a switch of the marker if the run was
-  // killed before it could sync or report it, and so selects the previous whole version again.
-  resumed = whole_version()
-  expect resumed == version or not first.stdout.contains("committed version {version}")
-  second = run_command(command)
-  expect second.exit_code == 0 and second.stdout.starts_with("at version {resumed} of 4")
-  scenarios.power_loss()
-  expect whole_version() == target
-  expect_no_leftovers(target)
-}
-
 test "whatever fails during an upgrade, a whole version is selected, and a second run finishes"
     with scenarios {
   set_time_limit(120s)
@@ -647,8 +500,6 @@ test "two commands at once act as if one ran after the other" with scenarios {
   })
 }
 
-fn add_record(file: Path, line: Str) { on_disk(() => io.append_lines(file, "{line}\n")) }
-
 test "a rollback gives back each earlier version, which can be upgraded again" with scenarios {
   with_folder_at(4, () => {
     target = each(1..=4)
@@ -680,8 +531,6 @@ test "what was written since is carried back through a step that lost nothing" w
       == true
   })
 }
-
-const default_of_one = `{"op":"default","file":"a","field":"x","value":1}`
 
 test "a default is undone alike, however the application has spelled it since" with scenarios {
   with_folder(() => {
@@ -795,40 +644,6 @@ test "whatever fails, a damaged file is either still selected or set aside" with
   })
 }
 
-// Pauses a command just before one of its file operations, for `meanwhile`, which can kill the
-// runner that it's given. Its result is none if the command had ended by then.
-fn pause_at<T>(
-  operation: Int,
-  command: Str,
-  meanwhile: concurrent fn(Int) -> T,
-) -> (CommandResult, T?) {
-  sim.pause_at_file_operation(
-    operation,
-    1m,
-    () => run_command(command),
-    runner => meanwhile(runner),
-  )
-}
-
-// The same, in one run of the test for each of the command's file operations, and one with no
-// pause.
-fn pause_at_each_operation<T>(
-  command: Str,
-  meanwhile: concurrent fn(Int) -> T,
-) -> (CommandResult, T?) {
-  counted = sim.in_own_run(() => {
-    earlier = sim.file_operations()
-    _ = run_command(command)
-    "{sim.file_operations() - earlier}".into_bytes()
-  })
-
-  count = counted.to_int() else panic("it's a number")
-  operation = each(1..=count + 1)
-  (outcome, result) = pause_at(operation, command, runner => meanwhile(runner))
-  expect (result is none) == (operation > count)  // So no operation was left out.
-  (outcome, result)
-}
-
 table Intrusion | file: Str {
   append        | "people"
   replace       | "photos/1.png"
@@ -844,10 +659,6 @@ fn Intrusion.write(self, file: Path) {
 }
 
 fn intrude(intrusion: Intrusion, file: Path) { on_disk(() => intrusion.write(file)) }
-
-fn below(folder: Path, name: Str) -> Path {
-  folder.inside(name) else panic("{name} is a plain path")
-}
 
 test "a write that ignores the lock is never lost by an upgrade" with scenarios {
   set_time_limit(120s)
@@ -939,29 +750,6 @@ test "a private folder's files are never exposed while a version is built" with 
   })
 }
 
-// Runs a test's commands on a folder with the files a and b, after `count` steps that each drop a
-// field from both. So every step keeps two files.
-fn with_lossy_steps(count: Int, scene: fn()) {
-  drops = List.filled_by(count, index => {
-    drop = `{"op":"drop","file":"FILE","field":"f` + "{index + 2}\"}"
-    drop.replace("FILE", "a") + "," + drop.replace("FILE", "b")
-  })
-
-  known = steps_text(drops.map(list => list[..]))
-  (a, b) = (undropped("a", 1, count), undropped("b", 1, count))
-  with_files([("d/a", a), ("d/b", b), ("s", known)], () => {
-    expect run_command("init d").exit_code == 0 and run_command("upgrade d s").exit_code == 0
-    scene()
-  })
-}
-
-// What one of those two files holds at a version.
-fn undropped(file: Str, version: Int, count: Int) -> Text {
-  var line = "\{\"in\":\"{file}\""
-  for later in version + 1..=count + 1 { line.add(",\"f{later}\":{later}") }
-  line + "}\n"
-}
-
 // Expects the files of `version`, and the kept files of just the versions before it.
 fn expect_undropped(version: Int, count: Int) {
   for file in ["a", "b"] {
@@ -1035,17 +823,6 @@ test "a restored file has the permissions of the one that it replaces, or else i
     expect run_command("rollback d s --to 1 --set-aside").exit_code == 0
     expect tree("d/current/") == "a 600 0 {undropped("a", 1, 1)}\nb 640 0 {undropped("b", 1, 1)}"
   })
-}
-
-fn steps_of(life: Life) -> Text {
-  lists = life.steps.map(step => step.map(change => change.text()).join(","))
-  var known = steps_text(lists.map(list => list[..]))
-  for index, keys in life.keys {
-    members = keys.map((file, key) => "\"{file}\":\"{key}\"")
-    known = with_keys(known, index + 2, "\{{members.join(",")}}")
-  }
-
-  known
 }
 
 // Takes a real folder through a drawn life, and compares it with the model's after each event.
@@ -1259,16 +1036,6 @@ test "a record that's appended as the marker moves outlives a kill" with scenari
   })
 }
 
-// One commit in each direction.
-table Crossing | command: Str          | from: Int | to: Int {
-  up           | "upgrade d s --to 2"  | 1         | 2
-  down         | "rollback d s --to 1" | 2         | 1
-}
-
-fn Crossing.prepare(self) {
-  expect run_command("upgrade d s --to {@from}").exit_code == 0
-}
-
 // Returns the number of the file operation that moves the marker.
 fn Crossing.switch_operation(self) -> Int {
   found = sim.cached("the switch {self}", () => {
@@ -1475,19 +1242,6 @@ test "a step that names a missing file warns once, and goes ahead" with scenario
   })
 }
 
-const example_people: [u8] = embed "../example/data/people.jsonl"
-const example_steps: [u8] = embed "../example/steps.json"
-
-// Runs a test's commands on the example's plain folder, d, and its steps.json.
-fn with_example(scene: fn()) {
-  with_files([("d/people.jsonl", example_people), ("steps.json", example_steps)], scene)
-}
-
-fn expect_output(command: Str, lines: [Str], exit_code: Int = 0, stderr: Str = "") {
-  stdout = lines.map(line => "{line}\n").join("")
-  expect run_command(command) == CommandResult { exit_code, stdout, stderr }
-}
-
 test "the example goes through a crash, a late write and a misspelled step" with scenarios {
   with_example(() => {
     expect_output("init d", ["at version 1"])
@@ -1664,22 +1418,7 @@ test "the example's newer records are merged with its fax numbers" with scenario
   })
 }
 
-// What the application has written at version 3, and what a merge makes of it.
-const newer_people = `{"id":3,"given":"Bo"} {"id":1,"given":"Ava"}`
 const merged_people = `{"id":3,"given":"Bo"} {"id":1,"given":"Ava","fax":7}`
-
-// The same as `with_folder`, at version 3. That step has a key, and people has these records.
-fn with_newer_records(records: Str, scene: fn()) {
-  with_folder_at(3, () => {
-    known = with_keys(known_steps(), 3, `{"people":"id"}`)
-    on_disk(() => {
-      io.save("s", known)
-      io.save("d/current/people", lines_of(records))
-    })
-
-    scene()
-  })
-}
 
 // Expects the merge to be done or not begun, with the kept file safe either way.
 fn expect_whole_merge(newer: Str) {
@@ -1775,16 +1514,6 @@ test "a folder that the first release upgraded can be merged" with scenarios {
     expect contents("d/versions/1/set-aside/kept-1.1/a") == first_kept
   })
 }
-
-const example_upgrade: [Str] = [
-  "at version 1 of 4, 3 steps remain",
-  "tried step 2 (split names) on 3 records: loses nothing",
-  "tried step 3 (forget fax numbers) on 3 records: can't be undone at people.jsonl line 1, so it keeps the previous files",
-  "tried step 4 (keep contacts apart) on 3 records: loses nothing",
-  "committed version 2 of 4, 2 steps remain",
-  "committed version 3 of 4, 1 step remains",
-  "committed version 4 of 4, up to date",
-]
 
 test "--init brings the example up to date, and then leaves it alone" with scenarios {
   with_example(() => {
@@ -2407,14 +2136,6 @@ fn sites_ending_with(last: Str) -> Text {
   ]
 
   lines.join("\n") + "\n"
-}
-
-// The same as `expect_refusal`, for a command that also has to print just these lines.
-fn expect_refusal_after(lines: [Str], command: Str, exit_code: Int, words: Str) {
-  before = tree("d")
-  outcome = run_command(command)
-  expect outcome.exit_code == exit_code and outcome.stderr.contains(words)
-  expect outcome.stdout == lines.map(line => "{line}\n").join("") and tree("d") == before
 }
 
 test "a folder of sites is only changed by the one upgrade that fits it" with scenarios {
