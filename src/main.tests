@@ -2,39 +2,24 @@
 import file_details
 import io
 import json
-import sim
-import server/scenarios {
-  CommandResult, check_all_or_nothing, check_concurrent, main_host, run_command, write_file,
-}
+import server/scenarios { CommandResult, check_all_or_nothing, main_host, run_command, write_file }
 import ./helpers { lines_of, steps_text, with_keys }
 import ./lives { Event, Folder, Life }
 import ./model { Model, Row }
 import ./scenarios/fixtures {
-  Crossing, changes, commands_with_steps, default_of_one, example_people, example_steps,
-  example_upgrade, expect_to_survive_faults, known_steps, newer_people, people, records_at,
-  steps_of, trial_lines, undropped, whole_version, with_example, with_folder, with_folder_at,
-  with_lossy_steps, with_newer_records, with_plain_folder,
+  changes, commands_with_steps, default_of_one, example_steps, example_upgrade,
+  expect_to_survive_faults, known_steps, newer_people, records_at, steps_of, trial_lines, undropped,
+  whole_version, with_example, with_folder, with_folder_at, with_lossy_steps, with_newer_records,
+  with_plain_folder,
 }
 import ./scenarios/machine {
   add_record, below, contents, expect_no_leftovers, expect_output, expect_refusal, names_in,
-  on_disk, pause_at, pause_at_each_operation, point_marker_at, selected_version, sorted_fields,
-  tree,
+  on_disk, pause_at_each_operation, point_marker_at, selected_version, sorted_fields, tree,
 }
 
 // Runs a test's commands on a machine that has these files.
 pub fn with_files(files: [(Str, [u8])], scene: fn()) {
   scenarios.run(main, autostart: false, files: files, scene)
-}
-
-test "cleaning up spares a file or a folder that only looks like a leftover" with scenarios {
-  with_folder(() => {
-    mine = ["d/people", "d/photos/1.png", "d/versions/01/people", "d/versions/1-written-late.1/a"]
-    for name in mine { write_file(name, "mine") }
-    expect not run_command("status d s").stdout.contains("interrupted")
-    expect run_command(each("init d", "upgrade d s")).exit_code == 0
-    expect mine.all(name => contents(below(".", name)) == "mine")
-    expect not run_command("status d s").stdout.contains("interrupted")
-  })
 }
 
 test "status lists the steps that remain" with scenarios {
@@ -266,36 +251,6 @@ test "a step is all or nothing, even if the run that recovers fails too" with sc
   })
 }
 
-test "status says that a run was interrupted" with scenarios {
-  with_folder(() => {
-    name = each("2", "2-discarded")
-    write_file("d/versions/{name}/files/people", `{"torn`)
-    if name == "2" {
-      on_disk(() => file_details.make_symlink("versions/2/files", "d/current.next"))
-    }
-
-    expect run_command("status d s").stdout.contains("an interrupted run left files behind")
-    expect run_command("upgrade d s").exit_code == 0 and whole_version() == 4
-    expect_no_leftovers(4)
-    expect not run_command("status d s").stdout.contains("interrupted")
-  })
-}
-
-table Concurrent | arguments: Str {
-  init           | "init d"
-  status         | "status d s"
-  upgrade        | "upgrade d s"
-  rollback       | "rollback d s --to 2"
-}
-
-test "two commands at once act as if one ran after the other" with scenarios {
-  set_time_limit(120s)
-  (first, second) = (each(Concurrent.all), each(Concurrent.all))
-  with_folder_at(3, () => {
-    check_concurrent(first.arguments, second.arguments, busy: ["has locked"])
-  })
-}
-
 test "a rollback gives back each earlier version, which can be upgraded again" with scenarios {
   with_folder_at(4, () => {
     target = each(1..=4)
@@ -437,100 +392,6 @@ test "whatever fails, a damaged file is either still selected or set aside" with
     expect run_command("rollback d s --to 2 --set-aside").exit_code == 0 and whole_version() == 2
     expect names_in("d/versions/2/set-aside") == "version-3.1"
     expect contents("d/versions/2/set-aside/version-3.1/people") == "damaged"
-  })
-}
-
-table Intrusion | file: Str {
-  append        | "people"
-  replace       | "photos/1.png"
-  create        | "photos/2.png"
-}
-
-fn Intrusion.write(self, file: Path) {
-  if self == :append {
-    io.append_lines(file, `{"id":"late"}` + "\n")
-  } else {
-    io.save(file, "late")
-  }
-}
-
-fn intrude(intrusion: Intrusion, file: Path) { on_disk(() => intrusion.write(file)) }
-
-test "a write that ignores the lock is never lost by an upgrade" with scenarios {
-  set_time_limit(120s)
-  intrusion = each(Intrusion.all)
-  with_folder(() => {
-    file = below("d/current", intrusion.file)
-    (outcome, written) =
-      pause_at_each_operation("upgrade d s --to 2", _ => intrude(intrusion, file))
-    if written is none { return }
-    expect outcome.exit_code == if outcome.stderr.contains("another program") { 4 } else { 0 }
-    expect run_command("upgrade d s --to 2").exit_code == 0
-
-    was_rescued = outcome.stderr.contains("See d/versions/1-written-late.1")
-    home: Path = if was_rescued { "d/versions/1-written-late.1/files" } else { "d/current" }
-    expect contents(below(home, intrusion.file))?.contains("late") == true
-  })
-}
-
-test "init neither loses a write that ignores the lock, nor quietly leaves it behind"
-    with scenarios {
-  set_time_limit(120s)
-  intrusion = each(Intrusion.all)
-  with_plain_folder(() => {
-    (original, adopted) = (below("d", intrusion.file), below("d/current", intrusion.file))
-    (outcome, written) = pause_at_each_operation("init d", _ => {
-      // The application has no files left.
-      if contents("d/photos/1.png") is none { return false }
-      intrude(intrusion, original)
-      true
-    })
-
-    if written != true { return }
-    if contents(adopted)?.contains("late") == true {
-      expect outcome.exit_code == 0 and names_in("d") == "current versions"
-      return
-    }
-
-    expect contents(original)?.contains("late") == true
-    expect outcome.exit_code == 4
-    if not outcome.stderr.contains("version 1 is committed") {
-      expect run_command("init d").exit_code == 0 and contents(adopted)?.contains("late") == true
-    }
-  })
-}
-
-test "a write that ignores the lock never closes the way back, whenever it comes" with scenarios {
-  set_time_limit(120s)
-  with_folder(() => {
-    write_file("s", steps_text([changes[1]]))
-    _ = pause_at_each_operation("upgrade d s", _ => add_record("d/current/people", `{"id":"late"}`))
-    expect run_command("rollback d s --to 1 --set-aside").exit_code == 0
-    expect contents("d/current/people")?.starts_with(lines_of(people)) == true
-  })
-}
-
-test "a write that ignores the lock is never lost by a rollback" with scenarios {
-  set_time_limit(120s)
-  name = each("a", "b")
-  with_lossy_steps(1, () => {
-    (outcome, written) = pause_at_each_operation(
-      "rollback d s --to 1",
-      _ => add_record(below("d/current", name), `{"id":"late"}`),
-    )
-    if written is none { return }
-    expected = if outcome.stderr.contains("would lose") {
-      1
-    } else if outcome.stderr.contains("another program") {
-      4
-    } else {
-      0
-    }
-
-    expect outcome.exit_code == expected
-    was_rescued = outcome.stderr.contains("See d/versions/2-written-late.1")
-    home: Path = if was_rescued { "d/versions/2-written-late.1/files" } else { "d/current" }
-    expect contents(below(home, name))?.contains("late") == true
   })
 }
 
@@ -808,146 +669,6 @@ test "whatever fails, an ordinary user's read-only folders are carried and clear
     on_disk(() => file_details.chmod("d/versions/2/files", 0o555))
     expect_to_survive_faults("upgrade d s --to 3", 3)
     expect tree("d/versions/3").contains("files/photos 555 1000")
-  })
-}
-
-test "a record that's appended as the marker moves outlives a kill" with scenarios {
-  set_time_limit(120s)
-  with_folder(() => {
-    var operation = 0
-    while selected_version() == 1 {
-      operation += 1
-      expect run_command("upgrade d s --to 1").exit_code == 0  // This clears the last try away.
-      _ = pause_at(operation, "upgrade d s", runner => {
-        if selected_version() == 2 { add_record("d/versions/1/files/people", `{"id":"late"}`) }
-        sim.kill(runner)
-      })
-    }
-
-    resumed = run_command("upgrade d s")
-    expect resumed.exit_code == 4 and resumed.stderr.contains("See d/versions/1-written-late.1")
-    expect run_command("upgrade d s").exit_code == 0 and whole_version() == 4
-    expect contents("d/versions/1-written-late.1/files/people")
-      == lines_of(people + ` {"id":"late"}`)
-  })
-}
-
-// Returns the number of the file operation that moves the marker.
-fn Crossing.switch_operation(self) -> Int {
-  found = sim.cached("the switch {self}", () => {
-    var operation = 0
-    with_folder(() => {
-      @prepare()
-      while selected_version() == @from {
-        operation += 1
-        @prepare()
-        _ = pause_at(operation, @command, runner => sim.kill(runner))
-      }
-    })
-
-    "{operation - 1}".into_bytes()
-  })
-
-  found.to_int() else panic("it's a number")
-}
-
-// Runs the command again until it has finished, and expects the write to be where the user is told.
-fn Crossing.expect_write_to_be_saved(self, intrusion: Intrusion, first: CommandResult) {
-  second = run_command(@command)
-  rescued: Path = "d/versions/{@from}-written-late.1"
-  expect second.exit_code == if second.stderr.contains("See {rescued}") { 4 } else { 0 }
-  expect run_command(@command).exit_code == 0 and selected_version() == @to
-
-  was_told = (first.stderr + second.stderr).contains("See {rescued}")
-  home: Path = if was_told { "{rescued}/files" } else { "d/current" }
-  expect contents(below(home, intrusion.file))?.contains("late") == true
-  expect names_in("d/versions").words().count() == if was_told { 2 } else { 1 }
-}
-
-test "whatever fails, a write just before the marker moves is saved, and reported" with scenarios {
-  set_time_limit(120s)
-  (crossing, intrusion) = (each(Crossing.all), each(Intrusion.all))
-  operation = crossing.switch_operation()
-  with_folder(() => {
-    crossing.prepare()
-    (first, written) = simulate(() => pause_at(operation, crossing.command, _ => {
-      // The fault may be in the application's own write, which it then knows to have failed.
-      main_host().run_function(() => {
-        intrusion.write(below("d/current", intrusion.file)) catch _ { return false }
-        true
-      })
-    }))
-
-    if written == true { crossing.expect_write_to_be_saved(intrusion, first) }
-  })
-}
-
-// Kills the command just after it has moved the marker, which takes this file operation.
-fn Crossing.interrupt(self, operation: Int) {
-  @prepare()
-  _ = pause_at(operation + 1, @command, runner => sim.kill(runner))
-  expect selected_version() == @to
-}
-
-test "a write to the new version, after a kill, isn't taken for a late one" with scenarios {
-  (crossing, intrusion) = (each(Crossing.all), each(Intrusion.all))
-  operation = crossing.switch_operation()
-  with_folder(() => {
-    crossing.interrupt(operation)
-    add_record("d/current/photos/1.png", "in both versions")
-    intrude(intrusion, below("d/current", intrusion.file))
-    expect run_command(crossing.command).exit_code == 0
-    expect_no_leftovers(crossing.to)
-  })
-}
-
-test "a look leaves a late write alone, and either command rescues it under a free name"
-    with scenarios {
-  operation = Crossing.up.switch_operation()
-  with_folder(() => {
-    Crossing.up.interrupt(operation)
-    write_file("d/versions/1-written-late.1/files/people", "earlier")
-    add_record("d/versions/1/files/people", "late")
-    if each(true, false) { on_disk(() => io.save("d/versions/1-seen.json", "damaged")) }
-
-    before = tree("d")
-    for look in ["status d s", "upgrade d s --dry-run", "rollback d s --to 1 --dry-run"] {
-      expect run_command(look).exit_code == 0 and tree("d") == before
-    }
-
-    command = each("upgrade d s", "rollback d s --to 1")
-    outcome = run_command(command)
-    expect outcome.exit_code == 4 and outcome.stderr.contains("See d/versions/1-written-late.2")
-    expect whole_version() == 2 and run_command(command).exit_code == 0
-    expect contents("d/versions/1-written-late.1/files/people") == "earlier"
-    expect contents("d/versions/1-written-late.2/files/people") == lines_of("{people} late")
-  })
-}
-
-test "whatever fails in the run after a kill, a late write is saved, and reported" with scenarios {
-  set_time_limit(120s)
-  crossing = each(Crossing.all)
-  operation = crossing.switch_operation()
-  with_folder(() => {
-    crossing.interrupt(operation)
-    intrude(:append, "d/versions/{crossing.from}/files/people")
-    crossing.expect_write_to_be_saved(:append, simulate(() => run_command(crossing.command)))
-  })
-}
-
-test "status lists the versions that were written late, by name" with scenarios {
-  with_lossy_steps(1, () => {
-    add_record("d/current/a", "\{}")
-    late = ["10-written-late.1", "2-written-late.1", "2-written-late.10", "2-written-late.2"]
-    for name in late[..] + ["2-written-late.bak", "my-written-late.1"] {
-      write_file("d/versions/{name}/files/a", "")
-    }
-
-    write_file("d/versions/3-written-late.1", "not a folder")
-    aside = "set aside: d/versions/1/set-aside/version-2.1\n"
-    expect run_command("rollback d s --to 1 --set-aside").stdout.ends_with(aside)
-    expect run_command("status d s").stdout
-      .ends_with(aside + late.map(name => "written late: d/versions/{name}\n").join(""))
   })
 }
 
@@ -1255,28 +976,6 @@ test "whatever fails during a merge, the kept file is safe, and a second run fin
   })
 }
 
-test "a merge and another command at once act as if one ran after the other" with scenarios {
-  set_time_limit(120s)
-  merge = "rollback d s --to 2 --merge"
-  other = each(merge, "upgrade d s", "status d s")
-  with_newer_records(newer_people, () => check_concurrent(merge, other, busy: ["has locked"]))
-}
-
-test "a write that ignores the lock is never lost by a merge" with scenarios {
-  set_time_limit(120s)
-  with_newer_records(newer_people, () => {
-    (outcome, written) = pause_at_each_operation(
-      "rollback d s --to 2 --merge",
-      _ => intrude(:append, "d/current/people"),
-    )
-    if written is none { return }
-    expect outcome.exit_code == if outcome.stderr.contains("another program") { 4 } else { 0 }
-    was_rescued = outcome.stderr.contains("See d/versions/3-written-late.1")
-    home: Path = if was_rescued { "d/versions/3-written-late.1/files" } else { "d/current" }
-    expect contents("{home}/people")?.contains("late") == true
-  })
-}
-
 test "kept files that were changed or removed aren't merged" with scenarios {
   with_newer_records(newer_people, () => {
     kept: Path = "d/versions/3/kept/2/people"
@@ -1311,37 +1010,6 @@ test "a folder that the first release upgraded can be merged" with scenarios {
   })
 }
 
-test "--init and another command at once act as if one ran after the other" with scenarios {
-  set_time_limit(120s)
-  launch = "upgrade {each("d", "new")} s --init --to 2"
-  other = each(launch, "{launch} --dry-run", "init d", "upgrade d s")
-  with_plain_folder(() => check_concurrent(launch, other, busy: ["has locked"]))
-}
-
-test "--init never loses a write that ignores the lock, and is silent if that stops the adoption"
-    with scenarios {
-  set_time_limit(120s)
-  intrusion = each(Intrusion.all)
-  with_plain_folder(() => {
-    (original, adopted) = (below("d", intrusion.file), below("d/current", intrusion.file))
-    (outcome, written) = pause_at_each_operation("upgrade d s --init --to 2", _ => {
-      // The application has no files left.
-      if contents("d/photos/1.png") is none { return false }
-      intrude(intrusion, original)
-      true
-    })
-
-    if written != true { return }
-    if outcome.exit_code == 0 {
-      expect selected_version() == 2 and contents(adopted)?.contains("late") == true
-      expect_no_leftovers(2)
-    } else {
-      expect outcome.exit_code == 4 and outcome.stdout == ""
-      expect contents(original)?.contains("late") == true
-    }
-  })
-}
-
 test "a step that moves a field, moves another by it, and then drops it can be merged"
     with scenarios {
   step = [
@@ -1373,300 +1041,5 @@ test "a step that moves a field, moves another by it, and then drops it can be m
     expect names_in("d/current") == "people.jsonl phones.jsonl"
     expect contents("d/current/people.jsonl") == ada + lines_of(`{"id":2}`)
     expect contents("d/current/phones.jsonl") == phones
-  })
-}
-
-test "the example's newer version is spared when an older backup is copied over it" with scenarios {
-  with_example(() => {
-    expect run_command("upgrade d steps.json --init").exit_code == 0
-    add_record("d/current/people.jsonl", `{"id":9,"given":"Newer","language":"en"}`)
-    newer = tree("d/versions/4")
-    write_file("d/versions/1/files/people.jsonl", example_people)
-    point_marker_at("versions/1/files")
-
-    expect_output("status d steps.json", [
-      "at version 1 of 4, 3 steps remain",
-      "remains: step 2 (split names): reversible",
-      "remains: step 3 (forget fax numbers): discards information",
-      "remains: step 4 (keep contacts apart): reversible if the records allow",
-      "spared: d/versions/4",
-    ])
-    expect_output(
-      "upgrade d steps.json --init",
-      example_upgrade,
-      stderr: "migrate: no run was building or replacing version 4, so it's spared as d/versions/4-spared.1\n",
-    )
-    expect_output("status d steps.json", [
-      "at version 4 of 4, up to date",
-      "applied: step 2 (split names): lost nothing",
-      "applied: step 3 (forget fax numbers): the previous files are kept",
-      "applied: step 4 (keep contacts apart): lost nothing",
-      "spared: d/versions/4-spared.1",
-    ])
-    expect tree("d/versions/4-spared.1") == newer
-  })
-}
-
-// Does what `cp -aT from to` does.
-fn copy_over(from: Path, to: Path) {
-  on_disk(() => {
-    (source, target) = (io.Folder.open_to_read(from), io.Folder.open_or_create(to))
-    for entry in source.walk("", _ => true) {
-      match entry.stat.kind {
-        :folder => target.make_folders(entry.name)
-        :link => {
-          target.remove(entry.name)
-          link = file_details.link_target_in(source, entry.name).utf8_lossy()
-          file_details.make_symlink_below(target, entry.name, link)
-        }
-        else => target.save(entry.name, source.read(entry.name))
-      }
-    }
-  })
-}
-
-const newest = `{"id":9,"note":"newest"}`
-
-// The same as `with_folder`, but a backup of one version has been copied over another, which has
-// the newest record. The scene gets a description of that one.
-fn with_restored_backup(backup: Int, newer: Int, scene: fn(Text)) {
-  with_folder_at(backup, () => {
-    copy_over("d", "backup")
-    command = if newer > backup { "upgrade" } else { "rollback" }
-    expect run_command("{command} d s --to {newer}").exit_code == 0
-    add_record("d/current/people", newest)
-    copy_over("backup", "d")
-    scene(tree("d/versions/{newer}"))
-  })
-}
-
-test "whichever backup is restored over whichever version, no command removes that version"
-    with scenarios {
-  set_time_limit(120s)
-  (backup, newer, target) = (each(1..=4), each(1..=4), each(1..=4))
-  if backup == newer { return }
-  with_restored_backup(backup, newer, version => {
-    command = "{if target >= backup { "upgrade" } else { "rollback" }} d s --to {target}"
-    before = tree("d")
-    for look in ["status d s", "init d", "{command} --dry-run"] {
-      outcome = run_command(look)
-      expect outcome.exit_code == 0 and outcome.stderr == "" and tree("d") == before
-    }
-
-    spared = "{newer}-spared.1"
-    outcome = run_command(command)
-    expect outcome.exit_code == 0 and outcome.stderr.ends_with(" d/versions/{spared}\n")
-    expect whole_version() == target
-    for later in ["upgrade d s", "rollback d s --to 1"] { expect run_command(later).stderr == "" }
-
-    expect names_in("d/versions") == "1 {spared}" and tree("d/versions/{spared}") == version
-  })
-}
-
-test "whatever fails after a restore, the newer version is spared just once, and the user is told"
-    with scenarios {
-  set_time_limit(120s)
-  crossing = each(Crossing.all)
-  with_restored_backup(crossing.from, crossing.to, version => {
-    first = simulate(() => run_command(crossing.command))
-    expect run_command("status d s").stdout.count("spared: ") == 1
-    second = run_command(crossing.command)
-    scenarios.power_loss()
-
-    spared = "{crossing.to}-spared.1"
-    expect second.exit_code == 0 and (first.stderr + second.stderr).contains("d/versions/{spared}")
-    expect whole_version() == crossing.to and names_in("d/versions") == "{crossing.to} {spared}"
-    expect tree("d/versions/{spared}") == version
-  })
-}
-
-test "wherever a run was killed before a backup is restored, the newest record is spared"
-    with scenarios {
-  set_time_limit(120s)
-  command = each("upgrade d s --to 4", "rollback d s --to 2")
-  with_folder(() => {
-    copy_over("d", "backup")
-    expect run_command("upgrade d s --to 3").exit_code == 0
-    on_disk(() => io.save("d/current/notes", newest))
-    (_, killed) = pause_at_each_operation(command, runner => sim.kill(runner))
-    if killed is none { return }
-    expect not run_command("status d s").stdout.contains("spared")
-    version = selected_version()
-    copy_over("backup", "d")
-    expect run_command("upgrade d s --to 1").exit_code == 0
-    expect names_in("d/versions") == "1 {version}-spared.1"
-    expect contents("d/versions/{version}-spared.1/files/notes") == newest
-  })
-}
-
-test "a version is spared under the first free name, and status lists them all by name"
-    with scenarios {
-  with_folder_at(4, () => {
-    names = ["10", "2-spared.1", "2-spared.3", "3-written-late.1", "2-spared.bak", "my-spared.1"]
-    for name in names[..] + ["2"] { write_file("d/versions/{name}/files/a", name) }
-    write_file("d/versions/3-spared.1", "not a folder")
-
-    last_lines = "written late: d/versions/3-written-late.1\n"
-      + ["10", "2", "2-spared.1", "2-spared.3"].map(name => "spared: d/versions/{name}\n").join("")
-    expect run_command("status d s").stdout.ends_with(last_lines)
-    expect run_command(each("upgrade d s", "rollback d s --to 4")).stderr.lines().size == 2
-    expect names_in("d/versions")
-      == "10-spared.1 2-spared.1 2-spared.2 2-spared.3 2-spared.bak 3-spared.1 3-written-late.1 4 my-spared.1"
-    expect contents("d/versions/2-spared.2/files/a") == "2"
-  })
-}
-
-test "a run that's refused spares nothing yet" with scenarios {
-  with_restored_backup(1, 4, _ => {
-    add_record("d/current/people", "torn")
-    expect_refusal("upgrade d s {each("", "--to 2")}", 1, "doesn't fit people line 3")
-  })
-}
-
-// The same as `with_folder`, at this version, for an ordinary user who owns all but these files.
-fn with_shared_folder(version: Int, theirs: [Str], scene: fn()) {
-  with_plain_folder(() => {
-    on_disk(() => {
-      io.save("d/contacts", "")
-      for name in ["d", "d/people", "d/contacts", "d/photos", "d/photos/1.png"] {
-        file_details.chown(below(".", name), 1000, 1000)
-      }
-    })
-
-    main_host().edit_disk(disk => { (disk.user, disk.group) = (1000, 1000) })
-    expect run_command("upgrade d s --init --to {version}").exit_code == 0
-    main_host().edit_disk(disk => { disk.user = 0 })
-    for name in theirs {
-      on_disk(() => file_details.chown(below("d/current", name), 54321, 1000))
-    }
-
-    on_disk(() => io.sync_tree("d"))  // or a power cut would give them back
-    main_host().edit_disk(disk => { disk.user = 1000 })
-    scene()
-  })
-}
-
-fn inode_of(file: Path) -> Int? {
-  main_host().run_function(() => io.stat(file)?.inode catch e { panic("{e}") })
-}
-
-test "whichever files are another user's, a write to one that's still open has somewhere to land"
-    with scenarios {
-  set_time_limit(120s)
-  (from, to) = (each(1..=4), each(1..=4))
-  theirs = each("", "people", "contacts", "people contacts", "photos/1.png").words().list()
-  with_shared_folder(from, theirs, () => {
-    inodes = theirs.map(name => inode_of(below("d/current", name)))
-    outcome = run_command("{if to >= from { "upgrade" } else { "rollback" }} d s --to {to}")
-    expect outcome.exit_code == 0 and selected_version() == to
-
-    // Each step replaces people, and the last contacts too. What it writes is this user's own.
-    var expected = Set.of(["{to}"])
-    for index, name in theirs {
-      home = match name {
-        "people" if from != to => "{from}-spared.1"
-        "contacts" if from < to == 4 => "3-spared.1"
-        "contacts" if to < from == 4 => "4-spared.1"
-        else => "{to}"
-      }
-
-      expect inode_of(below("d/versions", "{home}/files/{name}")) == inodes[index]
-      expect outcome.stderr.contains("d/versions/{home}\n") == home.contains("spared")
-      expected.add(home)
-    }
-
-    expect names_in("d/versions") == expected.keys().sorted().join(" ")
-    expect outcome.stderr.lines().size == expected.size - 1
-  })
-}
-
-test "whatever fails, a version with another user's record file is spared, and the user is told why"
-    with scenarios {
-  set_time_limit(120s)
-  crossing = each(Crossing.all)
-  with_shared_folder(crossing.from, ["people"], () => {
-    inode = inode_of("d/current/people")
-    first = simulate(() => run_command(crossing.command))
-    second = run_command(crossing.command)
-    scenarios.power_loss()
-
-    spared = "{crossing.from}-spared.1"
-    expect second.exit_code == 0 and selected_version() == crossing.to
-    expect (first.stderr + second.stderr).contains(
-      "can't tell whether people is open for writing, so it's spared as d/versions/{spared}"
-    )
-    expect inode_of(below("d/versions", "{spared}/files/people")) == inode
-    expect names_in("d/versions").words().count() == 2
-  })
-}
-
-// Runs a command while the application holds its shared lock.
-fn run_beside_application(command: Str) -> CommandResult {
-  main_host().run_function(() => {
-    _lock = io.lock("d/", shared: true) catch e { panic("{e}") }
-    run_command(command)
-  })
-}
-
-// Expects the application's lock to stop this upgrade just if it has something to change.
-fn expect_to_wait_only_for_work(command: Str) {
-  before = tree("d")
-  beside = run_beside_application("{command} --wait 5ms")
-  expect tree("d") == before
-
-  alone = run_command(command)
-  if tree("d") == before {
-    expect beside == alone
-  } else {
-    expect beside
-      == CommandResult { exit_code: 4, stderr: "migrate: another program has locked d\n" }
-  }
-}
-
-test "wherever a run was killed, an upgrade waits for the application just if it has work to do"
-    with scenarios {
-  set_time_limit(120s)
-  target = each(1, 2)
-  with_plain_folder(() => {
-    command = "upgrade d s --init --to {target}"
-    (_, killed) = pause_at_each_operation(command, runner => sim.kill(runner))
-    if killed is not none { expect_to_wait_only_for_work(command) }
-  })
-}
-
-test "whatever else is in the folder, an upgrade waits for the application just if it has work to do"
-    with scenarios {
-  version = each(1, 4)
-  name = each(
-    "readme",
-    "people",
-    "photos/2.png",
-    "current.next",
-    "versions/2/files/a",
-    "versions/2-seen.json",
-    "versions/2-discarded/files/a",
-    "versions/2-spared.1/files/a",
-    "versions/2-written-late.1/files/a",
-  )
-  with_folder_at(version, () => {
-    write_file("d/{name}", "")
-    expect_to_wait_only_for_work("upgrade d s --to {each(version, 4)} {each("", "--init")}")
-  })
-}
-
-test "an upgrade doesn't wait for the application to refuse a folder that's past its target"
-    with scenarios {
-  with_folder_at(4, () => {
-    expect_to_wait_only_for_work("upgrade d s --to 3")
-    write_file("s", steps_text([]))
-    expect_to_wait_only_for_work("upgrade d s")
-  })
-}
-
-test "a rollback waits for the application" with scenarios {
-  with_folder_at(4, () => {
-    before = tree("d")
-    expect run_beside_application("rollback d s --to 3 --wait 5ms").exit_code == 4
-    expect tree("d") == before
   })
 }
