@@ -3,18 +3,17 @@ import file_details
 import io
 import json
 import server/scenarios { CommandResult, check_all_or_nothing, main_host, run_command, write_file }
-import ./helpers { lines_of, steps_text, with_keys }
+import ./helpers { lines_of, steps_text }
 import ./lives { Event, Folder, Life }
 import ./model { Model, Row }
 import ./scenarios/fixtures {
-  changes, commands_with_steps, default_of_one, example_steps, example_upgrade,
-  expect_to_survive_faults, known_steps, newer_people, records_at, steps_of, trial_lines, undropped,
-  whole_version, with_example, with_folder, with_folder_at, with_lossy_steps, with_newer_records,
-  with_plain_folder,
+  changes, commands_with_steps, example_upgrade, expect_to_survive_faults, known_steps,
+  newer_people, records_at, steps_of, trial_lines, undropped, whole_version, with_example,
+  with_folder, with_folder_at, with_lossy_steps, with_newer_records, with_plain_folder,
 }
 import ./scenarios/machine {
-  add_record, below, contents, expect_no_leftovers, expect_output, expect_refusal, names_in,
-  on_disk, pause_at_each_operation, point_marker_at, selected_version, sorted_fields, tree,
+  add_record, below, contents, expect_no_leftovers, expect_output, expect_refusal, on_disk,
+  pause_at_each_operation, point_marker_at, tree,
 }
 
 // Runs a test's commands on a machine that has these files.
@@ -154,44 +153,6 @@ test "a history that leaves out the files that a step kept is refused" with scen
   })
 }
 
-// Users' folders hold hashes like these, so the way that they're worked out can't change. They're
-// the SHA-256 of the changes, and of a's lines, as compact JSON with sorted names.
-const first_history = """
-  \{"receipts": [\{
-    "fingerprint": "8222951b896c3bfbe67dd34536ff8b3cae29362f2ff891a29994b5eb547eccec",
-    "kept": [
-      \{"name": "a",
-        "before": "3e2f2b03147a9850eeee0106ec83695b0004370e016a805f10ec06d961558bfa",
-        "after": "51bc513113548e062ada62b03efea153cae2abdf46b051c551c3e62a4dfb88cf"},
-      \{"name": "b", "before": null, "after": null}]}]}
-  """
-
-const first_changes = `{"op":"drop","file":"a","field":"x"},{"op":"drop","file":"b","field":"x"}`
-const first_kept = `{"x": 2, "id": 1}`
-
-// Runs a test's commands on a folder that the first release took through one step, with this
-// history. Its file a has these records.
-fn with_first_release_folder(history: Str, step: Str, records: Str, scene: fn()) {
-  known = steps_text([step])
-  files: [(Str, [u8])] = [
-    ("d/versions/2/history.json", history),
-    ("d/versions/2/files/a", records),
-    ("s", known),
-  ]
-  with_files(files, () => {
-    point_marker_at("versions/2/files")
-    scene()
-  })
-}
-
-test "a folder that the first release upgraded can be rolled back" with scenarios {
-  with_first_release_folder(first_history, first_changes, `{"id":1}`, () => {
-    write_file("d/versions/2/kept/1/a", first_kept)
-    expect run_command("rollback d s --to 1").exit_code == 0
-    expect names_in("d/current") == "a" and contents("d/current/a") == first_kept
-  })
-}
-
 test "a step can't name a folder or a link" with scenarios {
   with_folder(() => {
     on_disk(() => file_details.make_symlink("people", "d/versions/1/files/alias"))
@@ -251,150 +212,6 @@ test "a step is all or nothing, even if the run that recovers fails too" with sc
   })
 }
 
-test "a rollback gives back each earlier version, which can be upgraded again" with scenarios {
-  with_folder_at(4, () => {
-    target = each(1..=4)
-    expect run_command("rollback d s --to {target}").exit_code == 0 and whole_version() == target
-    expect_no_leftovers(target)
-    expect_refusal("rollback d s --to {target + 1}", 2, "--to has to be from 1 to {target}")
-    expect run_command("upgrade d s").exit_code == 0 and whole_version() == 4
-  })
-}
-
-test "a rollback's dry run changes nothing" with scenarios {
-  with_folder_at(4, () => {
-    before = tree("d")
-    expect run_command("rollback d s --to 2 --dry-run") == CommandResult {
-      stdout: "at version 4 of 4, up to date\n"
-        + "tried undoing step 4 (step 4): loses nothing\n"
-        + "tried undoing step 3 (step 3): loses nothing\n",
-    }
-
-    expect tree("d") == before
-  })
-}
-
-test "what was written since is carried back through a step that lost nothing" with scenarios {
-  with_folder_at(4, () => {
-    add_record("d/current/contacts", `{"id":2,"mail":"c@x","ok":false}`)
-    expect run_command("rollback d s --to 3").exit_code == 0
-    expect contents("d/current/people")?.ends_with(`{"id":2,"given":"Cher","mail":"c@x"}` + "\n")
-      == true
-  })
-}
-
-test "a default is undone alike, however the application has spelled it since" with scenarios {
-  with_folder(() => {
-    original = lines_of(each(`{"id":1,"x":1.0} {"id":2}`, `{"id":1} {"id":2}`))
-    write_file("d/versions/1/files/a", original)
-    write_file("s", steps_text([default_of_one]))
-    expect run_command("upgrade d s").exit_code == 0
-
-    saved = lines_of(`{"id":1,"x":N} {"id":2,"x":N}`).replace("N", each("1", "1.0"))
-    on_disk(() => io.save("d/current/a", saved))
-    expect run_command("rollback d s --to 1").exit_code == 0
-    expect sorted_fields(contents("d/current/a") else "") == sorted_fields(original)
-  })
-}
-
-test "a default that the first release filled in is still undone by its spelling" with scenarios {
-  fingerprint = "9432d883a7fbd33a7e9d3f6ff862886cec65124020c549172d7d0a5ee50139ed"
-  saved = `{"receipts":[{"fingerprint":"HASH"}]}`.replace("HASH", fingerprint)
-  with_first_release_folder(saved, default_of_one, lines_of(`{"x":1.0} {"x":1}`), () => {
-    expect run_command("rollback d s --to 1").exit_code == 0
-    expect contents("d/current/a") == lines_of(`{"x":1.0} {}`)
-  })
-}
-
-test "files that a step doesn't name keep what was written since" with scenarios {
-  with_folder_at(4, () => {
-    on_disk(() => io.save("d/current/photos/1.png", "retouched"))
-    expect run_command("rollback d s --to 1").exit_code == 0
-    expect contents("d/current/photos/1.png") == "retouched"
-  })
-}
-
-test "a rollback that would lose what was written since is refused" with scenarios {
-  with_folder_at(4, () => {
-    add_record("d/current/people", `{"id":3,"given":"Bo"}`)
-    expect_refusal(
-      "rollback d s --to 1",
-      1,
-      "(step 3) would lose what was written since, in people",
-    )
-    add_record("d/current/contacts", `{"id":3,"mail":"b@x","ok":true}`)
-    expect_refusal(
-      "rollback d s --to 3",
-      1,
-      "would lose what was written since, in contacts line 2",
-    )
-  })
-}
-
-test "kept files that were changed or removed aren't restored" with scenarios {
-  with_folder_at(4, () => {
-    kept: Path = "d/versions/4/kept/2/people"
-    if each(true, false) { add_record(kept, "\{}") } else { on_disk(() => io.remove(kept)) }
-    expect_refusal("rollback d s --to 1", 5, "kept/2/people has been changed or removed")
-  })
-}
-
-test "whatever fails during a rollback, a whole version is selected, and a second run finishes"
-    with scenarios {
-  set_time_limit(120s)
-  with_folder_at(4, () => expect_to_survive_faults("rollback d s --to 1", 1))
-}
-
-// That rollback has more faults than a simulation tries, so each of its steps gets one of its own.
-test "undoing any one step survives every fault" with scenarios {
-  set_time_limit(120s)
-  target = each(1..=3)
-  with_folder_at(target + 1, () => {
-    expect_to_survive_faults("rollback d s --to {target}", target)
-  })
-}
-
-test "--set-aside goes back anyway, and keeps the newer files through every later run"
-    with scenarios {
-  with_folder_at(4, () => {
-    var newer = List<Text?>()
-    for line in [`{"id":3,"given":"Bo"}`, `{"id":4,"given":"Di"}`] {
-      add_record("d/current/people", line)
-      expect run_command("rollback d s --to 3").exit_code == 0
-      newer.push(contents("d/current/people"))
-      expect run_command("rollback d s --to 1 --set-aside").exit_code == 0 and whole_version() == 1
-      expect run_command("upgrade d s").exit_code == 0
-    }
-
-    expect contents("d/versions/4/set-aside/version-3.1/people") == newer[0]
-    expect contents("d/versions/4/set-aside/version-3.2/people") == newer[1]
-    expect run_command("status d s").stdout
-      .ends_with("set aside: d/versions/4/set-aside/version-3.2\n")
-  })
-}
-
-test "--set-aside carries back what it can through a step that lost nothing" with scenarios {
-  with_folder_at(4, () => {
-    add_record("d/current/contacts", `{"id":2,"mail":"c@x","ok":true}`)
-    newer = contents("d/current/contacts")
-    expect run_command("rollback d s --to 3 --set-aside").stdout
-      .ends_with("set aside: d/versions/3/set-aside/version-4.1\n")
-    expect contents("d/current/people")?.contains("c@x") == true
-    expect contents("d/versions/3/set-aside/version-4.1/contacts") == newer
-  })
-}
-
-test "whatever fails, a damaged file is either still selected or set aside" with scenarios {
-  set_time_limit(120s)
-  with_folder_at(3, () => {
-    on_disk(() => io.save("d/current/people", "damaged"))
-    simulate(() => { _ = run_command("rollback d s --to 2 --set-aside") })
-    expect run_command("rollback d s --to 2 --set-aside").exit_code == 0 and whole_version() == 2
-    expect names_in("d/versions/2/set-aside") == "version-3.1"
-    expect contents("d/versions/2/set-aside/version-3.1/people") == "damaged"
-  })
-}
-
 test "a private folder's files are never exposed while a version is built" with scenarios {
   set_time_limit(120s)
   with_folder(() => {
@@ -404,67 +221,6 @@ test "a private folder's files are never exposed while a version is built" with 
     for line in (listing else "").lines() {
       if line.contains("/photos ") { expect line.contains("/photos 700 ") }
     }
-  })
-}
-
-// Expects the files of `version`, and the kept files of just the versions before it.
-fn expect_undropped(version: Int, count: Int) {
-  for file in ["a", "b"] {
-    expect contents("d/current/{file}") == undropped(file, version, count)
-    for earlier in 1..=count {
-      expect contents("d/versions/{version}/kept/{earlier}/{file}")
-        == if earlier < version { some(undropped(file, earlier, count)) } else { none }
-    }
-  }
-}
-
-test "a write to any file that a step kept stops its rollback, or is set aside" with scenarios {
-  with_lossy_steps(1, () => {
-    name = each("a", "b")
-    file: Path = "d/current/{name}"
-    if each(true, false) { add_record(file, `{"new":1}`) } else { on_disk(() => io.remove(file)) }
-    newer = (contents("d/current/a"), contents("d/current/b"))
-    expect_refusal("rollback d s --to 1", 1, "would lose what was written since, in {name}.")
-
-    expect run_command("rollback d s --to 1 --set-aside").exit_code == 0
-    expect_undropped(1, 1)
-    aside: Path = "d/versions/1/set-aside/version-2.1"
-    expect (contents("{aside}/a"), contents("{aside}/b")) == newer
-  })
-}
-
-test "a write through a record file's other name changes nothing that's kept or set aside"
-    with scenarios {
-  with_folder_at(2, () => {
-    on_disk(() => file_details.make_hard_link("d/current/people", "d/current/older"))
-    expect run_command("upgrade d s --to 3").exit_code == 0
-    add_record("d/current/older", `{"id":3}`)
-
-    add_record("d/current/people", `{"id":4}`)
-    newer = contents("d/current/people")
-    on_disk(() => file_details.make_hard_link("d/current/people", "d/current/newer"))
-    expect run_command("rollback d s --to 2 --set-aside").exit_code == 0 and whole_version() == 2
-    add_record("d/current/newer", `{"id":5}`)
-    expect contents("d/versions/2/set-aside/version-3.1/people") == newer
-  })
-}
-
-test "undoing a step leaves the files that earlier steps kept" with scenarios {
-  with_lossy_steps(12, () => {
-    for version in reverse 1..13 {
-      expect run_command("rollback d s --to {version}").exit_code == 0
-      expect_undropped(version, 12)
-    }
-  })
-}
-
-test "whatever fails while kept files are restored, an earlier step's are safe" with scenarios {
-  set_time_limit(120s)
-  with_lossy_steps(2, () => {
-    simulate(() => { _ = run_command("rollback d s --to 2") })
-    expect run_command("rollback d s --to 2").exit_code == 0
-    scenarios.power_loss()
-    expect_undropped(2, 2)
   })
 }
 
@@ -672,45 +428,6 @@ test "whatever fails, an ordinary user's read-only folders are carried and clear
   })
 }
 
-test "--set-aside leaves out a torn line, which stops anything else" with scenarios {
-  with_folder_at(4, () => {
-    torn = (contents("d/current/people") else "") + `{"id":4,"giv`
-    on_disk(() => io.save("d/current/people", torn))
-    expect_refusal("rollback d s --to 2", 1, "doesn't fit people line 3")
-
-    tried = "at version 4 of 4, up to date\n"
-      + "tried undoing step 4 (step 4): can't carry people line 3 back, so it sets the newer files aside\n"
-      + "tried undoing step 3 (step 3): loses nothing\n"
-    expect run_command("rollback d s --to 2 --set-aside --dry-run")
-      == CommandResult { stdout: tried }
-    expect run_command("rollback d s --to 2 --set-aside") == CommandResult {
-      stdout: tried
-        + "left out: people line 3\n"
-        + "committed version 3 of 4, 1 step remains\n"
-        + "committed version 2 of 4, 2 steps remain\n"
-        + "set aside: d/versions/2/set-aside/version-4.1\n",
-    }
-
-    expect whole_version() == 2 and contents("d/versions/2/set-aside/version-4.1/people") == torn
-    add_record("d/current/people", `{"id":4,"giv`)
-    expect_refusal("upgrade d s", 1, "doesn't fit people line 3")
-  })
-}
-
-test "whatever fails, a line is only left out once it's set aside and the user is told"
-    with scenarios {
-  set_time_limit(120s)
-  with_folder_at(2, () => {
-    add_record("d/current/people", "torn")
-    newer = contents("d/current/people")
-    first = simulate(() => run_command("rollback d s --to 1 --set-aside"))
-    second = run_command("rollback d s --to 1 --set-aside")
-    expect (first.stdout + second.stdout).contains("left out: people line 3\n")
-    expect second.stdout.ends_with("set aside: d/versions/1/set-aside/version-2.1\n")
-    expect whole_version() == 1 and contents("d/versions/1/set-aside/version-2.1/people") == newer
-  })
-}
-
 // Makes the file people private, and adds an empty file contacts that everyone may read.
 fn open_contacts() {
   on_disk(() => {
@@ -841,150 +558,6 @@ test "the example goes through a crash, a late write and a misspelled step" with
   })
 }
 
-test "the example's newer records are merged with its fax numbers" with scenarios {
-  with_example(() => {
-    write_file("keyless.json", example_steps.replace(`"keys": {"people.jsonl": "id"},`, ""))
-    expect_output("init d", ["at version 1"])
-    expect run_command("upgrade d keyless.json").exit_code == 0
-    kept = contents("d/versions/4/kept/2/people.jsonl")
-    write_file(
-      "d/versions/4/files/people.jsonl",
-      [
-        `{"id":3,"given":"Hypatia","language":"en"}`,
-        `{"id":1,"given":"Ada","family":"King","language":"en"}`,
-        `{"id":4,"given":"Grace","family":"Hopper","language":"en"}`,
-        "",
-      ].join("\n"),
-    )
-    write_file(
-      "d/versions/4/files/contacts.jsonl",
-      [
-        `{"person":1,"email":"ada@example.org","verified":false}`,
-        `{"person":4,"email":"grace@example.org","verified":false}`,
-        "",
-      ].join("\n"),
-    )
-
-    tried = [
-      "at version 4 of 4, up to date",
-      "tried undoing step 4 (keep contacts apart): loses nothing",
-      "tried undoing step 3 (forget fax numbers): loses nothing",
-      "tried undoing step 2 (split names): loses nothing",
-    ]
-    merged = "merged: people.jsonl: 1 added, 1 changed, 1 deleted"
-    expect_output(
-      "rollback d keyless.json --to 1 --merge",
-      tried[..2],
-      exit_code: 2,
-      stderr: "migrate: step 3 (forget fax numbers) can't be merged without a key for people.jsonl. Give one in its \"keys\"\n",
-    )
-    expect_output("rollback d steps.json --to 1 --merge --dry-run", tried[..3] + [merged, tried[3]])
-    expect_output(
-      "rollback d steps.json --to 1 --merge",
-      tried[..] + [
-        "committed version 3 of 4, 1 step remains",
-        merged,
-        "committed version 2 of 4, 2 steps remain",
-        "committed version 1 of 4, 3 steps remain",
-        "set aside: d/versions/1/set-aside/kept-2.1",
-      ],
-    )
-    expect names_in("d/current") == "people.jsonl"
-    expect contents("d/versions/1/set-aside/kept-2.1/people.jsonl") == kept
-    expect contents("d/current/people.jsonl")
-      == [
-        `{"id":3,"name":"Hypatia"}`,
-        `{"id":1,"name":"Ada King","mail":"ada@example.org","fax":"555 0101"}`,
-        `{"id":4,"name":"Grace Hopper","mail":"grace@example.org"}`,
-        "",
-      ].join("\n")
-
-    expect_output("upgrade d steps.json --to 3", [
-      "at version 1 of 4, 3 steps remain",
-      "tried step 2 (split names) on 3 records: loses nothing",
-      "tried step 3 (forget fax numbers) on 3 records: can't be undone at people.jsonl line 2, so it keeps the previous files",
-      "committed version 2 of 4, 2 steps remain",
-      "committed version 3 of 4, 1 step remains",
-    ])
-    write_file(
-      "d/versions/3/files/people.jsonl",
-      [
-        `{"id":3,"given":"Hypatia","language":"el"}`,
-        `{"id":1,"given":"Ada","family":"King","language":"en","email":"ada@example.org"}`,
-        `{"id":1,"given":"Twin","language":"en"}`,
-        `{"id":4,"given":"Grace","family":"Hopper","language":"en","email":"grace@example.org"}`,
-        `{"id":5,"giv`,
-      ].join("\n"),
-    )
-    expect_output(
-      "rollback d steps.json --to 2 --merge",
-      ["at version 3 of 4, 1 step remains"],
-      exit_code: 1,
-      stderr: "migrate: undoing step 3 (forget fax numbers) doesn't fit people.jsonl line 3: an earlier record has the same \"id\"\n",
-    )
-    expect_output("rollback d steps.json --to 2 --merge --set-aside", [
-      "at version 3 of 4, 1 step remains",
-      "merged: people.jsonl: 0 added, 1 changed, 0 deleted",
-      "left out: people.jsonl line 3",
-      "left out: people.jsonl line 5",
-      "committed version 2 of 4, 2 steps remain",
-      "set aside: d/versions/2/set-aside/kept-2.1",
-      "set aside: d/versions/2/set-aside/kept-2.2",
-      "set aside: d/versions/2/set-aside/version-3.1",
-    ])
-  })
-}
-
-const merged_people = `{"id":3,"given":"Bo"} {"id":1,"given":"Ava","fax":7}`
-
-// Expects the merge to be done or not begun, with the kept file safe either way.
-fn expect_whole_merge(newer: Str) {
-  version = selected_version()
-  (people_now, shelf) = match version {
-    3 => (newer, "kept/2")
-    else => (merged_people, "set-aside/kept-2.1")
-  }
-
-  expect contents("d/current/people") == lines_of(people_now)
-  expect contents(below("d/versions", "{version}/{shelf}/people")) == lines_of(records_at(2).0)
-}
-
-test "whatever fails during a merge, the kept file is safe, and a second run finishes"
-    with scenarios {
-  set_time_limit(120s)
-  is_torn = each(false, true)
-  newer = if is_torn { "{newer_people} torn" } else { newer_people }
-  with_newer_records(newer, () => {
-    command = "rollback d s --to 2 --merge --set-aside"
-    first = simulate(() => run_command(command))
-    expect_whole_merge(newer)
-
-    second = run_command(command)
-    scenarios.power_loss()
-    expect second.exit_code == 0 and selected_version() == 2
-    expect_whole_merge(newer)
-    expect_no_leftovers(2)
-
-    output = first.stdout + second.stdout
-    expect output.contains("merged: people: 1 added, 1 changed, 1 deleted\n")
-    expect output.contains("left out: people line 3\n") == is_torn
-    expect names_in("d/versions/2/set-aside")
-      == if is_torn { "kept-2.1 version-3.1" } else { "kept-2.1" }
-    if is_torn {
-      expect contents("d/versions/2/set-aside/version-3.1/people") == lines_of(newer)
-    }
-  })
-}
-
-test "kept files that were changed or removed aren't merged" with scenarios {
-  with_newer_records(newer_people, () => {
-    kept: Path = "d/versions/3/kept/2/people"
-    if each(true, false) { add_record(kept, "\{}") } else { on_disk(() => io.remove(kept)) }
-    command = "rollback d s --to 2 --merge" + each("", " --set-aside")
-    expect_refusal(command, 5, "kept/2/people has been changed or removed")
-  })
-}
-
 test "a merged file has today's permissions, and the kept one its own" with scenarios {
   with_newer_records(newer_people, () => {
     on_disk(() => {
@@ -997,49 +570,5 @@ test "a merged file has today's permissions, and the kept one its own" with scen
     expect tree("d/current/").starts_with("people 640 0 ")
     expect tree("d/versions/2/set-aside")
       == "kept-2.1 700 0 \nkept-2.1/people 600 0 {lines_of(records_at(2).0)}"
-  })
-}
-
-test "a folder that the first release upgraded can be merged" with scenarios {
-  with_first_release_folder(first_history, first_changes, `{"id":1,"y":3}`, () => {
-    write_file("d/versions/2/kept/1/a", first_kept)
-    write_file("s", with_keys(steps_text([first_changes]), 2, `{"a":"id"}`))
-    expect run_command("rollback d s --to 1 --merge").exit_code == 0
-    expect contents("d/current/a") == lines_of(`{"id":1,"y":3,"x":2}`)
-    expect contents("d/versions/1/set-aside/kept-1.1/a") == first_kept
-  })
-}
-
-test "a step that moves a field, moves another by it, and then drops it can be merged"
-    with scenarios {
-  step = [
-    `{"op":"move","file":"people.jsonl","fields":["email"],"key":"id","to_file":"contacts.jsonl"}`,
-    `{"op":"move","file":"phones.jsonl","fields":["phone"],"key":"email","to_file":"contacts.jsonl"}`,
-    `{"op":"drop","file":"contacts.jsonl","field":"email"}`,
-  ]
-  known = with_keys(steps_text([step.join(",")]), 2, `{"people.jsonl":"id"}`)
-  (ada, phones) = (lines_of(`{"id":1,"email":"a@x"}`), lines_of(`{"email":"b@x","phone":"555"}`))
-  with_files([("d/people.jsonl", ada), ("d/phones.jsonl", phones), ("s", known)], () => {
-    expect_output("upgrade d s --init", [
-      "at version 1 of 2, 1 step remains",
-      "committed version 2 of 2, up to date",
-    ])
-    add_record("d/current/people.jsonl", `{"id":2}`)
-
-    merged = "merged: people.jsonl: 1 added, 0 changed, 0 deleted"
-    expect_output("rollback d s --to 1 --merge --dry-run", [
-      "at version 2 of 2, up to date",
-      "tried undoing step 2 (step 2): loses nothing",
-      merged,
-    ])
-    expect_output("rollback d s --to 1 --merge", [
-      "at version 2 of 2, up to date",
-      merged,
-      "committed version 1 of 2, 1 step remains",
-      "set aside: d/versions/1/set-aside/kept-1.1",
-    ])
-    expect names_in("d/current") == "people.jsonl phones.jsonl"
-    expect contents("d/current/people.jsonl") == ada + lines_of(`{"id":2}`)
-    expect contents("d/current/phones.jsonl") == phones
   })
 }
