@@ -1,4 +1,4 @@
-// The folders that the scenario tests start from.
+// The folders that the scenario tests start from, and what they should hold later.
 import io
 import server/scenarios { run_command }
 import /src/helpers { lines_of, steps_text, with_keys }
@@ -108,7 +108,7 @@ pub fn expect_to_survive_faults(command: Str, target: Int) {
   expect_no_leftovers(target)
 }
 
-// What the application has written at version 3, and what a merge makes of it.
+// What the application has written at version 3.
 pub const newer_people = `{"id":3,"given":"Bo"} {"id":1,"given":"Ava"}`
 
 // The same as `with_folder`, at version 3. That step has a key, and people has these records.
@@ -124,7 +124,7 @@ pub fn with_newer_records(records: Str, scene: fn()) {
   })
 }
 
-// What one of those two files holds at a version.
+// What the file a or b holds at a version, of `count` steps that each drop one of its fields.
 pub fn undropped(file: Str, version: Int, count: Int) -> Text {
   var line = "\{\"in\":\"{file}\""
   for later in version + 1..=count + 1 { line.add(",\"f{later}\":{later}") }
@@ -167,6 +167,7 @@ pub fn with_example(scene: fn()) {
   with_files([("d/people.jsonl", example_people), ("steps.json", example_steps)], scene)
 }
 
+// Returns the steps file of a drawn life.
 pub fn steps_of(life: Life) -> Text {
   lists = life.steps.map(step => step.map(change => change.text()).join(","))
   var known = steps_text(lists.map(list => list[..]))

@@ -48,7 +48,8 @@ pub fn names_in(folder: Path) -> Text {
 
 pub fn add_record(file: Path, line: Str) { on_disk(() => io.append_lines(file, "{line}\n")) }
 
-// A field that's moved back goes at the end of its record.
+// Returns each record with its fields sorted, since one that's moved back goes at the end of its
+// record.
 pub fn sorted_fields(text: Str) -> List<Text> {
   text.lines().map(line => json.normalize(line) catch e { panic("{line} isn't JSON: {e}") })
 }

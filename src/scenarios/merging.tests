@@ -146,6 +146,7 @@ test "kept files that were changed or removed aren't merged" with scenarios {
   })
 }
 
+// What a merge makes of `newer_people`.
 const merged_people = `{"id":3,"given":"Bo"} {"id":1,"given":"Ava","fax":7}`
 
 // Expects the merge to be done or not begun, with the kept file safe either way.

@@ -96,7 +96,7 @@ test "whatever fails during a rollback, a whole version is selected, and a secon
   with_folder_at(4, () => expect_to_survive_faults("rollback d s --to 1", 1))
 }
 
-// That rollback has more faults than a simulation tries, so each of its steps gets one of its own.
+// A rollback of three steps has more faults than a simulation tries, so each step gets its own.
 test "undoing any one step survives every fault" with scenarios {
   set_time_limit(120s)
   target = each(1..=3)
