@@ -1,17 +1,16 @@
 #!/usr/bin/env python3
 """Checks that each folder keeps its own ACLs, and gains none, through init and an upgrade."""
 import os
-import struct
 import subprocess
+
+from helpers import PROGRAM, set_acl, skip
 
 ACCESS, DEFAULT = "system.posix_acl_access", "system.posix_acl_default"
 
 
-def acl_for(user):
-    """Returns an ACL, as the kernel stores it, that lets in the owner and one other user."""
-    nobody = 0xFFFFFFFF
-    entries = [(1, 7, nobody), (2, 5, user), (4, 0, nobody), (0x10, 5, nobody), (0x20, 0, nobody)]
-    return struct.pack("<I", 2) + b"".join(struct.pack("<HHI", *entry) for entry in entries)
+def let_in(user, path, kind):
+    """Gives a path an ACL that lets in the owner and one other user."""
+    set_acl(path, kind, owner=7, users={user: 5}, group=0, mask=5, others=0)
 
 
 def acls_below(top):
@@ -31,16 +30,14 @@ with open("steps", "w") as steps:
     steps.write('{"steps":[{"version":2,"about":"","changes":[{"op":"drop","file":"notes","field":"a"}]}]}')
 
 try:
-    os.setxattr("data", DEFAULT, acl_for(1001))
-    os.setxattr("data/shared", DEFAULT, acl_for(1002))
-    os.setxattr("data/shared", ACCESS, acl_for(1003))
-    os.setxattr("data/notes", ACCESS, acl_for(1004))
+    let_in(1001, "data", "default")
+    let_in(1002, "data/shared", "default")
+    let_in(1003, "data/shared", "access")
+    let_in(1004, "data/notes", "access")
 except OSError as error:
-    with open(os.environ["SKIP_FILE"], "w") as skip:
-        skip.write(f"this disk has no ACLs: {error}")
-    raise SystemExit(0)
+    skip(f"this disk has no ACLs: {error}")
 
 before = acls_below("data")
 for arguments in [["init", "data"], ["upgrade", "data", "steps"]]:
-    subprocess.run([os.environ["PROGRAM"], *arguments], check=True)
+    subprocess.run([PROGRAM, *arguments], check=True)
     assert acls_below("data/current") == before, arguments

@@ -4,10 +4,8 @@ import json
 import os
 import random
 import subprocess
-import time
 
-PROGRAM = os.environ["PROGRAM"]
-STEPS = os.path.join(os.path.dirname(os.path.abspath(__file__)), "../example/steps.json")
+from helpers import PROGRAM, STEPS, Killer, selected_version
 
 
 def files_at(version, count):
@@ -36,7 +34,7 @@ def create(folder, count):
 
 def whole_version(folder, count):
     """Checks that the files are those of the marker's version, and returns that version."""
-    version = int(os.readlink(f"{folder}/current").split("/")[1])
+    version = selected_version(folder)
     found = {}
     for name in os.listdir(f"{folder}/current"):
         with open(f"{folder}/current/{name}") as file:
@@ -59,16 +57,9 @@ def finish(folder, count, target):
 
 SMALL, LARGE = 1_000, 200_000
 create("small", SMALL)
-began = time.monotonic()
-finish("small", SMALL, 4)
-duration = time.monotonic() - began
-
-rng = random.Random(1)
+killer = Killer(random.Random(1), lambda: finish("small", SMALL, 4))
 for target in [1, 4] * 20:
-    process = start("small", target)
-    time.sleep(rng.uniform(0, duration))
-    process.kill()
-    process.wait()
+    killer.kill(start("small", target))
     version = whole_version("small", SMALL)
     status = subprocess.run([PROGRAM, "status", "small", STEPS], check=True, capture_output=True)
     assert status.stdout.startswith(f"at version {version} of 4".encode())

@@ -11,8 +11,7 @@ import signal
 import subprocess
 import time
 
-PROGRAM = os.environ["PROGRAM"]
-STEPS = os.path.join(os.path.dirname(os.path.abspath(__file__)), "../example/steps.json")
+from helpers import PROGRAM, STEPS, Killer
 
 
 def create(folder, count):
@@ -57,18 +56,11 @@ def expect_same(folder, reference):
 SMALL, LARGE = 200, 100_000
 create_reference("small", SMALL)
 create("timed", SMALL)
-began = time.monotonic()
-finish(launch("timed"))
-duration = time.monotonic() - began
-
-rng = random.Random(1)
+killer = Killer(random.Random(1), lambda: finish(launch("timed")))
 for attempt in range(30):
     folder = f"killed-{attempt}"
     create(folder, SMALL)
-    process = launch(folder)
-    time.sleep(rng.uniform(0, duration))
-    process.kill()
-    process.communicate()
+    killer.kill(launch(folder))
     finish(launch(folder))
     expect_same(folder, "small")
 

@@ -8,6 +8,8 @@ import os
 import shutil
 import subprocess
 
+from helpers import PROGRAM
+
 ROOT = os.path.abspath("case")
 NAMES = ["..", "data", "alias", "inward", "note", "sub", "up", "away"]
 
@@ -52,7 +54,7 @@ def first_way_in(names):
 def expect_init(folder, target, code):
     create()
     os.symlink(target, f"{ROOT}/data/link")
-    result = subprocess.run([os.environ["PROGRAM"], "init", folder], capture_output=True)
+    result = subprocess.run([PROGRAM, "init", folder], capture_output=True)
     assert result.returncode == code and (result.stderr == b"") == (code == 0), (target, result)
     assert os.path.exists(f"{ROOT}/data/versions") == (code == 0), target
 

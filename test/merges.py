@@ -5,10 +5,8 @@ import os
 import random
 import shutil
 import subprocess
-import time
 
-PROGRAM = os.environ["PROGRAM"]
-STEPS = os.path.join(os.path.dirname(os.path.abspath(__file__)), "../example/steps.json")
+from helpers import PROGRAM, STEPS, Killer, selected_version
 
 
 def person(n):
@@ -74,7 +72,7 @@ def merge(folder):
 
 
 def expect_kept(folder, kept):
-    version = int(os.readlink(f"{folder}/current").split("/")[1])
+    version = selected_version(folder)
     shelf = "kept/2" if version > 2 else "set-aside/kept-2.1"
     assert lines_of(f"{folder}/versions/{version}/{shelf}/people.jsonl") == kept
 
@@ -83,16 +81,10 @@ rng = random.Random(1)
 people = create("small", 1_000, 50)
 kept = lines_of("small/versions/4/kept/2/people.jsonl")
 shutil.copytree("small", "timed", symlinks=True)
-began = time.monotonic()
-migrate(*merge("timed"))
-duration = time.monotonic() - began
-
+killer = Killer(rng, lambda: migrate(*merge("timed")))
 for attempt in range(30):
     folder = shutil.copytree("small", f"killed-{attempt}", symlinks=True)
-    process = subprocess.Popen([PROGRAM, *merge(folder)], stdout=subprocess.DEVNULL)
-    time.sleep(rng.uniform(0, duration))
-    process.kill()
-    process.wait()
+    killer.kill(subprocess.Popen([PROGRAM, *merge(folder)], stdout=subprocess.DEVNULL))
     expect_kept(folder, kept)
     migrate(*merge(folder))
     expect_kept(folder, kept)

@@ -7,11 +7,11 @@ import errno
 import itertools
 import os
 import random
-import struct
 import subprocess
 
+from helpers import IS_ROOT, PROGRAM, set_acl, skip
+
 USERS, GROUPS = [1001, 1002], [2001, 2002]
-IS_ROOT = os.geteuid() == 0
 
 
 def draw(rng):
@@ -32,16 +32,16 @@ def give(path, file):
     os.chown(path, file["owner"], file["group"])
     os.chmod(path, 0o600 | 0o40 * file["members"] | 0o4 * file["others"])
     if file["users"] or file["groups"]:
-        entries = [
-            (0x01, 6, -1),
-            *((0x02, 4 * reads, user) for user, reads in file["users"].items()),
-            (0x04, 4 * file["members"], -1),
-            *((0x08, 4 * reads, group) for group, reads in file["groups"].items()),
-            (0x10, file["mask"], -1),
-            (0x20, 4 * file["others"], -1),
-        ]
-        acl = struct.pack("<I", 2) + b"".join(struct.pack("<HHi", *entry) for entry in entries)
-        os.setxattr(path, "system.posix_acl_access", acl)
+        set_acl(
+            path,
+            "access",
+            owner=6,
+            users={user: 4 * reads for user, reads in file["users"].items()},
+            group=4 * file["members"],
+            groups={group: 4 * reads for group, reads in file["groups"].items()},
+            mask=file["mask"],
+            others=4 * file["others"],
+        )
 
 
 def may_read(file, user, groups):
@@ -80,7 +80,7 @@ def expect_verdict(seed):
 
     code = 1 if gains_a_reader(source, target) else 0
     for options in [["--dry-run"], []]:
-        command = [os.environ["PROGRAM"], "upgrade", folder, "steps", *options]
+        command = [PROGRAM, "upgrade", folder, "steps", *options]
         result = subprocess.run(command, capture_output=True, text=True)
         assert result.returncode == code, (source, target, result)
         assert ("from source to target" in result.stderr) == (code == 1), result
@@ -97,8 +97,6 @@ try:
 except OSError as error:
     if error.errno != errno.EOPNOTSUPP:
         raise
-    with open(os.environ["SKIP_FILE"], "w") as skip:
-        skip.write(f"this disk has no ACLs: {error}")
-    raise SystemExit(0)
+    skip(f"this disk has no ACLs: {error}")
 
 assert min(codes.count(0), codes.count(1)) >= 150

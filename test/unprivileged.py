@@ -10,12 +10,10 @@ import random
 import re
 import shutil
 import stat
-import struct
 import subprocess
 
-EXAMPLE = os.path.join(os.path.dirname(os.path.abspath(__file__)), "../example")
-STEPS = f"{EXAMPLE}/steps.json"
-IS_ROOT = os.geteuid() == 0
+from helpers import EXAMPLE, IS_ROOT, PROGRAM, STEPS, set_acl, skip
+
 UNPRIVILEGED = ["setpriv", "--bounding-set=-all", "--inh-caps=-all"] if IS_ROOT else []
 STRANGER = 54321  # a user and a group that only own files
 
@@ -28,7 +26,7 @@ def are_permissions_enforced():
 
 
 def run(*arguments, umask=0o022, rights=UNPRIVILEGED):
-    command = [*rights, os.environ["PROGRAM"], *arguments]
+    command = [*rights, PROGRAM, *arguments]
     return subprocess.run(command, capture_output=True, text=True, umask=umask)
 
 
@@ -223,7 +221,7 @@ def with_other_users_files():
     # If root does use its rights on a user's folder, all that it makes belongs to that user.
     create("sudo", f"chown -R {STRANGER}:{STRANGER} .")
     for arguments in [["init", "sudo"], ["upgrade", "sudo", STEPS]]:
-        subprocess.run([os.environ["PROGRAM"], *arguments], check=True, stdout=subprocess.DEVNULL)
+        subprocess.run([PROGRAM, *arguments], check=True, stdout=subprocess.DEVNULL)
     for parent, folders, files in os.walk("sudo/versions"):
         for name in [".", *folders, *files]:
             assert describe(f"{parent}/{name}")[1:3] == (STRANGER, STRANGER), (parent, name)
@@ -309,11 +307,9 @@ def draw_permissions(rng, path):
     owner, group, other, named = rng.choices(rights, k=4)
     os.chmod(path, rng.choice([0, 0, 0, 1, 1, 2, 4]) << 9 | owner << 6 | group << 3 | other)
     if rng.random() < 0.15:
-        entries = [(1, owner, -1), (2, named, 0), (4, group, -1), (0x10, 7, -1), (0x20, other, -1)]
-        acl = struct.pack("<I", 2) + b"".join(struct.pack("<HHi", *entry) for entry in entries)
         kind = rng.choice(["access", "default"]) if is_folder else "access"
         try:
-            os.setxattr(path, f"system.posix_acl_{kind}", acl)
+            set_acl(path, kind, owner=owner, users={0: named}, group=group, mask=7, others=other)
         except OSError as error:
             assert error.errno == errno.EOPNOTSUPP, error
 
@@ -450,9 +446,7 @@ def with_drawn_permissions():
 
 
 if not are_permissions_enforced():
-    with open(os.environ["SKIP_FILE"], "w") as skip:
-        skip.write("root's capabilities can't be given up here")
-    raise SystemExit(0)
+    skip("root's capabilities can't be given up here")
 
 try:
     with_own_files()
