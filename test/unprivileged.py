@@ -1,69 +1,35 @@
 #!/usr/bin/env python3
-"""Runs the built program with an ordinary user's rights, so that the kernel enforces permissions.
+"""Runs the built program as an ordinary user, on folders whose permissions could get in its way.
 
-Under root it stays the same user, and gives up every capability. That's also the only way to set
-up the cases with another user's files, so anyone else runs just the first part.
+Only root can set up the cases with another user's files, so anyone else runs just the first part.
 """
-import errno
 import os
-import random
-import re
-import shutil
-import stat
-import subprocess
 
-from helpers import EXAMPLE, IS_ROOT, PROGRAM, STEPS, set_acl, skip
+from helpers import IS_ROOT, STEPS
+from ordinary_user import (
+    STRANGER,
+    change_times,
+    create,
+    describe,
+    enforced_permissions,
+    entry_at,
+    expect_version,
+    migrate,
+    run,
+    shell,
+)
 
-UNPRIVILEGED = ["setpriv", "--bounding-set=-all", "--inh-caps=-all"] if IS_ROOT else []
-STRANGER = 54321  # a user and a group that only own files
-
-
-def are_permissions_enforced():
-    os.close(os.open("closed", os.O_CREAT, 0))
-    if IS_ROOT and not shutil.which("setpriv"):
-        return False
-    return subprocess.run([*UNPRIVILEGED, "test", "!", "-r", "closed"]).returncode == 0
-
-
-def run(*arguments, umask=0o022, rights=UNPRIVILEGED):
-    command = [*rights, PROGRAM, *arguments]
-    return subprocess.run(command, capture_output=True, text=True, umask=umask)
+CASES = []
+THEIR_FOLDER = f"mkdir theirs; echo text > theirs/note; chown {STRANGER} theirs"
 
 
-def migrate(*arguments, code=0, words="", umask=0o022):
-    result = run(*arguments, umask=umask)
-    assert result.returncode == code and words in result.stderr, result
-    assert len(result.stderr.splitlines()) == (0 if code == 0 else 1), result
+def case(function):
+    CASES.append(function)
 
 
-def shell(folder, commands):
-    subprocess.run(["sh", "-ec", commands], cwd=folder, check=True)
-
-
-def create(folder, commands=""):
-    os.mkdir(folder)
-    shutil.copyfile(f"{EXAMPLE}/data/people.jsonl", f"{folder}/people.jsonl")
-    shell(folder, commands)
-
-
-def describe(path):
-    """Returns the permissions and contents of a file, or of a folder and all that's in it."""
-    info = os.lstat(path)
-    contents = None
-    if stat.S_ISLNK(info.st_mode):
-        contents = os.readlink(path)
-    elif stat.S_ISDIR(info.st_mode) and info.st_mode & 0o400:
-        contents = {name: describe(f"{path}/{name}") for name in os.listdir(path)}
-    elif stat.S_ISREG(info.st_mode) and info.st_mode & 0o400:
-        with open(path, "rb") as file:
-            contents = file.read()
-    return (stat.filemode(info.st_mode), info.st_uid, info.st_gid, info.st_size > 0, contents)
-
-
-def expect_version(folder, version):
-    assert os.readlink(f"{folder}/current") == f"versions/{version}/files"
-    assert sorted(os.listdir(folder)) == ["current", "versions"]
-    assert os.listdir(f"{folder}/versions") == [str(version)]
+def case_for_root(function):
+    if IS_ROOT:
+        CASES.append(function)
 
 
 def expect_round_trip(folder, umask=0o022):
@@ -86,7 +52,8 @@ def expect_denial(folder, commands, name, cause=""):
         assert describe(folder) == before, folder
 
 
-def with_own_files():
+@case
+def awkward_files_are_carried_under_any_umask():
     for umask in [0o000, 0o077]:
         folder = f"awkward-{umask}"
         create(folder, r"""
@@ -100,7 +67,9 @@ def with_own_files():
         assert describe(f"{folder}/current/") == before
         expect_round_trip(folder, umask)
 
-    # Kept and set-aside files go in folders that are as read-only as the one that they came from.
+
+@case
+def files_are_kept_and_set_aside_in_folders_as_read_only_as_their_own():
     create("frozen")
     migrate("init", "frozen")
     os.chmod("frozen/current", 0o555)
@@ -112,13 +81,17 @@ def with_own_files():
     expect_round_trip("frozen")
     assert describe("frozen/versions/1/set-aside/version-3.1") == newer
 
-    # A version that's read-only all the way up can still be cleared away.
+
+@case
+def a_version_that_is_read_only_all_the_way_up_is_cleared_away():
     create("sealed")
     migrate("init", "sealed")
     shell("sealed", "chmod -R a-w versions/1")
     expect_round_trip("sealed")
 
-    # A status needs no right to write, but a dry run says that the upgrade would.
+
+@case
+def a_status_needs_no_right_to_write_but_a_dry_run_says_that_the_upgrade_would():
     create("backup")
     migrate("init", "backup")
     shell("backup", "chmod -R a-w .")
@@ -128,70 +101,89 @@ def with_own_files():
     migrate("upgrade", "backup", STEPS, code=5, words="access is denied")
     assert describe("backup") == before
 
-    # What can't be read isn't taken to be missing.
+
+@case
+def what_cannot_be_read_is_not_taken_to_be_missing():
     expect_denial("closed-records", "chmod 0 people.jsonl", "people.jsonl", ", because you may not")
     expect_denial("closed-folder", "mkdir mine; echo text > mine/note; chmod 0 mine", "mine")
 
-    # init could adopt this folder, but --init doesn't, since it couldn't then be upgraded.
+
+@case
+def a_launcher_does_not_adopt_a_folder_that_it_could_not_then_upgrade():
     create("closed-plain", "chmod 0 people.jsonl")
     before = change_times("closed-plain")
     migrate("upgrade", "closed-plain", STEPS, "--init", code=5, words="plain/people.jsonl: access")
     assert change_times("closed-plain") == before
 
-    # --init needs no more rights to the folder above than an upgrade does.
+
+@case
+def a_launcher_needs_no_more_rights_to_the_folder_above_than_an_upgrade():
     os.mkdir("above")
     create("above/data")
     migrate("init", "above/data")
     os.chmod("above", 0o100)
     migrate("upgrade", "above/data", STEPS, "--init")
 
-    # What a killed init left is removed by way of versions, even by a run with no step to commit.
+
+@case
+def removing_what_a_killed_init_left_needs_versions_even_with_no_step_to_commit():
     create("parked")
     migrate("init", "parked")
     shell("parked", "ln current/people.jsonl .; chmod 555 versions")
     migrate("upgrade", "parked", STEPS, "--to", "1", "--dry-run", code=5, words="versions: access")
 
 
-def with_other_users_files():
-    # Only the last step rewrites this file.
+@case_for_root
+def a_file_that_only_the_last_step_rewrites_stops_the_first():
     contacts = f"touch contacts.jsonl; chgrp {STRANGER} contacts.jsonl; chmod 640 contacts.jsonl"
     expect_denial("last-step", contacts, "contacts.jsonl", ", because you aren't in its group")
 
-    # As this user's own, the folder would have no rights for them.
+
+@case_for_root
+def a_folder_whose_copy_would_shut_this_user_out_is_refused():
     team = f"mkdir team; echo text > team/note; chown {STRANGER} team; chmod 070 team"
     expect_denial("locked-out", team, "team", ", because its copy would be yours")
 
-    expect_denial("other-group", f"mkdir team; chgrp {STRANGER} team; chmod 750 team", "team")
 
-    # The rewritten file couldn't keep its group, whose members could then no longer read it.
+@case_for_root
+def a_folder_or_a_file_that_could_not_keep_its_group_is_refused():
+    expect_denial("other-group", f"mkdir team; chgrp {STRANGER} team; chmod 750 team", "team")
     readers = f"chgrp {STRANGER} people.jsonl; chmod 640 people.jsonl"
     expect_denial("lost-readers", readers, "people.jsonl")
 
-    # The old version couldn't be removed afterward, and that would stop every later run.
-    theirs = f"mkdir theirs; echo text > theirs/note; chown {STRANGER} theirs"
-    expect_denial("their-folder", f"{theirs}; chmod 755 theirs", "theirs")
-    sticky = f"chown {STRANGER} theirs/note; chmod 666 theirs/note; chmod 1777 theirs"
-    expect_denial("their-sticky-folder", f"{theirs}; {sticky}", "theirs")
 
-    # A user can't give a file away, so one that's rewritten becomes theirs, with the same mode.
+@case_for_root
+def a_version_that_could_not_be_removed_afterward_is_refused():
+    expect_denial("their-folder", f"{THEIR_FOLDER}; chmod 755 theirs", "theirs")
+    sticky = f"chown {STRANGER} theirs/note; chmod 666 theirs/note; chmod 1777 theirs"
+    expect_denial("their-sticky-folder", f"{THEIR_FOLDER}; {sticky}", "theirs")
+
+
+@case_for_root
+def a_rewritten_file_becomes_this_users_with_the_same_mode():
     create("teamwork", f"""
         chown {STRANGER} people.jsonl; chmod 660 people.jsonl
         touch contacts.jsonl; chown {STRANGER + 1} contacts.jsonl; chmod 660 contacts.jsonl
-        {theirs}; chmod 1777 theirs; mkdir empty; chown {STRANGER} empty
+        {THEIR_FOLDER}; chmod 1777 theirs; mkdir empty; chown {STRANGER} empty
     """)
     migrate("init", "teamwork")
     assert run("upgrade", "teamwork", STEPS).returncode == 0
     assert sorted(os.listdir("teamwork/versions")) == ["1-spared.1", "3-spared.1", "4"]
-    assert describe("teamwork/current/people.jsonl")[:3] == ("-rw-rw----", 0, os.getegid())
+    people = entry_at("teamwork/current/people.jsonl")
+    assert (people.mode, people.owner, people.group) == ("-rw-rw----", 0, os.getegid())
 
-    # A run needs no rights to what another user wrote late.
+
+@case_for_root
+def a_run_needs_no_rights_to_what_another_user_wrote_late():
     create("late")
     migrate("init", "late")
     shell("late/versions", "mkdir 1-written-late.1")
     shell("late/versions/1-written-late.1", f"touch note; chmod 600 note; chown {STRANGER} note")
     migrate("upgrade", "late", STEPS)
 
-    # Nor to what's in a version that it spares, though it does to rename it.
+
+@case_for_root
+def sparing_a_version_needs_the_right_to_rename_it_and_none_to_what_is_in_it():
     create("restored")
     migrate("init", "restored")
     shell("restored/versions", f"mkdir 4; touch 4/note; chmod 700 4; chown {STRANGER} 4; chmod 555 .")
@@ -201,7 +193,9 @@ def with_other_users_files():
     assert run("upgrade", "restored", STEPS).returncode == 0
     assert os.listdir("restored/versions/4-spared.1") == ["note"]
 
-    # Another user's init was killed, and this user couldn't build in what it left.
+
+@case_for_root
+def what_another_users_killed_init_left_is_refused_if_it_cannot_be_built_in():
     for mode in ["755", "1777"]:
         folder = f"half-adopted-{mode}"
         create(folder, f"""
@@ -211,248 +205,59 @@ def with_other_users_files():
         for options in [[], ["--dry-run"]]:
             migrate("upgrade", folder, STEPS, "--init", *options, code=5, words="versions: access")
 
-    # A set-group-ID folder hands its group down, so this user needn't be in it.
+
+@case_for_root
+def a_set_group_id_folder_hands_down_a_group_that_this_user_is_not_in():
     create("inherited")
     migrate("init", "inherited")
     shell("inherited", f"chgrp -R {STRANGER} .; chmod -R o= .; chmod g+s versions")
     migrate("upgrade", "inherited", STEPS)
-    assert describe("inherited/current/contacts.jsonl")[2] == STRANGER
+    assert entry_at("inherited/current/contacts.jsonl").group == STRANGER
 
-    # If root does use its rights on a user's folder, all that it makes belongs to that user.
+
+@case_for_root
+def all_that_root_makes_in_a_users_folder_belongs_to_that_user():
     create("sudo", f"chown -R {STRANGER}:{STRANGER} .")
     for arguments in [["init", "sudo"], ["upgrade", "sudo", STEPS]]:
-        subprocess.run([PROGRAM, *arguments], check=True, stdout=subprocess.DEVNULL)
-    for parent, folders, files in os.walk("sudo/versions"):
-        for name in [".", *folders, *files]:
-            assert describe(f"{parent}/{name}")[1:3] == (STRANGER, STRANGER), (parent, name)
+        result = run(*arguments, rights=[])
+        assert result.returncode == 0, result
+    for path, entry in describe("sudo/versions").items():
+        assert (entry.owner, entry.group) == (STRANGER, STRANGER), path
 
 
-def with_other_users_open_files():
-    """The kernel doesn't say whether they're open, so a later write has to be spared."""
+@case_for_root
+def a_later_write_to_another_users_open_file_is_spared():
+    """The kernel doesn't tell this user whether it's open."""
     create("open", f"chown {STRANGER} people.jsonl; chmod 664 people.jsonl")
     with open("open/people.jsonl", "a") as file:
         result = run("upgrade", "open", STEPS, "--init")
         file.write('{"id":9,"name":"Late"}\n')
     assert result.returncode == 0 and "open/versions/1-spared.1" in result.stderr, result
-    assert b"Late" in describe("open/versions/1-spared.1/files/people.jsonl")[4]
+    assert b"Late" in entry_at("open/versions/1-spared.1/files/people.jsonl").contents
 
     shell("open/current", f"chown {STRANGER} contacts.jsonl")
     with open("open/current/contacts.jsonl", "a") as file:
         result = run("rollback", "open", STEPS, "--to", "1")
         file.write('{"person":9,"email":"Late"}\n')
     assert result.returncode == 0 and "open/versions/4-spared.1" in result.stderr, result
-    assert b"Late" in describe("open/versions/4-spared.1/files/contacts.jsonl")[4]
+    assert b"Late" in entry_at("open/versions/4-spared.1/files/contacts.jsonl").contents
 
-    # Root in a container can't tell either. In a folder like /tmp, the spared versions' links to a
-    # file don't keep a later step or run from rewriting it, though any other link does.
+
+@case_for_root
+def only_a_spared_versions_links_let_a_file_in_a_public_folder_be_rewritten():
+    """Root in a container can't tell whether a file is open either, and so spares each version."""
     cannot_tell = ["setpriv", "--bounding-set=-lease", "--inh-caps=-all"]
     create("public", f"touch contacts.jsonl; chown -R {STRANGER} .; chmod 1777 .")
-    for arguments in [["upgrade", "--init"], ["rollback", "--to", "1"], ["upgrade", "--to", "3"]]:
-        result = run(arguments[0], "public", STEPS, *arguments[1:], rights=cannot_tell)
+    for command, *options in [["upgrade", "--init"], ["rollback", "--to", "1"], ["upgrade", "--to", "3"]]:
+        result = run(command, "public", STEPS, *options, rights=cannot_tell)
         assert result.returncode == 0, result
-    assert describe("public/current/contacts.jsonl")[:2] == describe("public/current/people.jsonl")[:2]
+    contacts, people = (entry_at(f"public/current/{name}.jsonl") for name in ["contacts", "people"])
+    assert (contacts.mode, contacts.owner) == (people.mode, people.owner)
     os.link("public/current/contacts.jsonl", "planted")
     result = run("upgrade", "public", STEPS, rights=cannot_tell)
     assert result.returncode == 5 and "it has a second hard link" in result.stderr, result
 
 
-def paths_in(folder):
-    below = [f"{at}/{name}" for at, folders, files in os.walk(folder) for name in folders + files]
-    return [folder, *sorted(below)]
-
-
-def draw_folder(rng, folder):
-    """Makes a folder, which an interrupted run may have left, and returns a command for it."""
-    create(folder, "mkdir -p album/2020 empty; echo photo > album/2020/1.png; ln -s album latest")
-    if rng.random() < 0.5:
-        shell(folder, "touch contacts.jsonl; chmod 600 contacts.jsonl")
-    version, target = rng.randint(0, 4), rng.randint(1, 4)
-    if version == 0:
-        return ["init", folder]
-
-    migrate("init", folder)
-    migrate("upgrade", folder, STEPS, "--to", str(version))
-    if rng.random() < 0.3:
-        shell(folder, f"cp -al versions/{version} versions/5; ln -s versions/5/files current.next")
-    if rng.random() < 0.2:
-        shell(folder, f"cp -a versions/{version} versions/1-written-late.1")
-    if version == 1 and rng.random() < 0.3:
-        shell(folder, "cp -al current/* .")
-    if target >= version:
-        return ["upgrade", folder, STEPS, "--to", str(target)]
-    if rng.random() < 0.5:
-        shell(folder, "echo torn >> current/people.jsonl")
-    return ["rollback", folder, STEPS, "--to", str(target), "--set-aside"]
-
-
-def draw_merge(rng, folder):
-    """Makes a folder that has kept files and newer records, and returns a merge for it."""
-    create(folder)
-    migrate("init", folder)
-    for _ in range(rng.randint(0, 1)):  # so that it may have set-aside files already
-        migrate("upgrade", folder, STEPS)
-        shell(folder, "echo '{\"id\":4,\"language\":\"en\"}' >> current/people.jsonl")
-        migrate("rollback", folder, STEPS, "--to", "2", "--merge")
-    migrate("upgrade", folder, STEPS, "--to", str(rng.randint(3, 4)))
-    shell(folder, rng.choice(["sed -i 3d", "echo torn >>"]) + " current/people.jsonl")
-    return ["rollback", folder, STEPS, "--to", str(rng.randint(1, 2)), "--merge", "--set-aside"]
-
-
-def draw_permissions(rng, path):
-    os.lchown(path, rng.choice([0, STRANGER]), rng.choice([os.getegid(), os.getegid(), STRANGER]))
-    if os.path.islink(path):
-        return
-    is_folder = os.path.isdir(path)
-    rights = [7, 7, 7, 7, 7, 7, 5, 5, 6, 3, 0] if is_folder else [6, 6, 6, 7, 4, 4, 2, 0]
-    owner, group, other, named = rng.choices(rights, k=4)
-    os.chmod(path, rng.choice([0, 0, 0, 1, 1, 2, 4]) << 9 | owner << 6 | group << 3 | other)
-    if rng.random() < 0.15:
-        kind = rng.choice(["access", "default"]) if is_folder else "access"
-        try:
-            set_acl(path, kind, owner=owner, users={0: named}, group=group, mask=7, others=other)
-        except OSError as error:
-            assert error.errno == errno.EOPNOTSUPP, error
-
-
-def change_times(folder):
-    return {path: os.lstat(path).st_ctime_ns for path in paths_in(folder)}
-
-
-def readable_files(folder):
-    home = f"{folder}/current" if os.path.islink(f"{folder}/current") else folder
-    return {
-        name
-        for name in ["people.jsonl", "album/2020/1.png"]
-        if subprocess.run([*UNPRIVILEGED, "test", "-r", f"{home}/{name}"]).returncode == 0
-    }
-
-
-def open_other_users_records(folder):
-    paths = [f"{folder}/current/{name}" for name in ["people.jsonl", "contacts.jsonl"]]
-    return [open(it, "a") for it in paths if os.path.exists(it) and os.stat(it).st_uid == STRANGER]
-
-
-def expect_to_be_spared(theirs, result):
-    """Expects these open files to be there still, and removes the folders that were spared for them."""
-    assert all(os.fstat(file.fileno()).st_nlink > 0 for file in theirs), result
-    for name, spared in re.findall(r"whether (\S+) is open .* spared as (\S+)", result.stderr):
-        info = os.stat(f"{spared}/files/{name}")
-        assert any(os.path.samestat(info, os.fstat(file.fileno())) for file in theirs), result
-        shutil.rmtree(spared)
-
-
-def expect_all_or_nothing(draw, seed):
-    """Whatever the permissions, a run finishes or touches nothing, and its dry run says which."""
-    rng, folder = random.Random(seed), f"{draw.__name__}-{seed}"
-    command = draw(rng, folder)
-    for path in rng.sample(paths_in(folder), rng.randint(1, 3)):
-        draw_permissions(rng, path)
-
-    before, readable = change_times(folder), readable_files(folder)
-    theirs = open_other_users_records(folder)
-    dry_run = run(*command, "--dry-run") if command[0] != "init" else None
-    assert change_times(folder) == before, dry_run
-    result = run(*command)
-    assert dry_run is None or dry_run.returncode == result.returncode, (dry_run, result)
-    if result.returncode == 0:
-        shutil.rmtree(f"{folder}/versions/1-written-late.1", ignore_errors=True)
-        expect_to_be_spared(theirs, result)
-        expect_version(folder, command[4] if dry_run else 1)
-        assert readable_files(folder) >= readable, result
-        migrate("status", folder, STEPS)
-    else:
-        assert result.returncode == 5 and change_times(folder) == before, result
-        assert re.fullmatch(f"migrate: {folder}.*: access is denied.*\n", result.stderr), result
-    for file in theirs:
-        file.close()
-    return result.returncode
-
-
-def draw_plain_folder(seed, folder):
-    """Makes a folder with no marker, and returns a version for it and the rights to run with."""
-    rng = random.Random(seed)
-    create(folder, "mkdir -p album/2020 empty; echo photo > album/2020/1.png; ln -s album latest")
-    if rng.random() < 0.5:
-        shell(folder, "touch contacts.jsonl; chmod 600 contacts.jsonl")
-    if rng.random() < 0.2:
-        shell(folder, "ln people.jsonl album/twin")
-    if rng.random() < 0.3:
-        shell(folder, "chmod 1777 .")
-    if rng.random() < 0.2:  # as a killed init leaves it
-        shell(folder, "mkdir -p versions/1/files; ln people.jsonl versions/1/files")
-        shell(folder, "ln -s versions/1/files current.next")
-
-    paths = rng.sample(paths_in(folder), rng.randint(0, 2))
-    for path in paths + rng.sample([folder, f"{folder}/people.jsonl"], rng.randint(0, 2)):
-        draw_permissions(rng, path)
-    cannot_give_away = ["setpriv", "--bounding-set=-chown", "--inh-caps=-all"]
-    return str(rng.randint(1, 4)), rng.choice([UNPRIVILEGED] * 4 + [[], cannot_give_away])
-
-
-def full_description(folder):
-    """Returns all that `describe` does, for any mode, with the extended attributes."""
-    found = {}
-    for path in paths_in(folder):
-        info = os.lstat(path)
-        names = os.listxattr(path, follow_symlinks=False)
-        attributes = {name: os.getxattr(path, name) for name in names}
-        contents = os.readlink(path) if os.path.islink(path) else None
-        if stat.S_ISREG(info.st_mode):
-            with open(path, "rb") as file:
-                contents = file.read()
-        details = (info.st_mode, info.st_uid, info.st_gid, info.st_nlink, attributes, contents)
-        found[path.removeprefix(folder)] = details
-    return found
-
-
-def expect_like_two_commands(seed):
-    """--init leaves what init and then upgrade do, or touches nothing if either is refused."""
-    one, two = f"one-{seed}", f"two-{seed}"
-    target, rights = draw_plain_folder(seed, one)
-    draw_plain_folder(seed, two)
-    adoption = run("init", two, rights=rights)
-    upgrade = ["upgrade", two, STEPS, "--to", target]
-    expected = adoption if adoption.returncode else run(*upgrade, rights=rights)
-
-    before = change_times(one)
-    command = ["upgrade", one, STEPS, "--to", target, "--init"]
-    dry_run = run(*command, "--dry-run", rights=rights)
-    assert change_times(one) == before, dry_run
-    result = run(*command, rights=rights)
-    assert dry_run.returncode == result.returncode == expected.returncode, (dry_run, expected)
-    assert result.stdout == expected.stdout, (result, expected)
-
-    # A refused upgrade names a file where it is.
-    message = expected.stderr.replace(two, one)
-    if adoption.returncode == 0:
-        message = message.replace("/versions/1/files", "")
-    assert result.stderr == message, (result, expected)
-    if result.returncode == 0:
-        assert full_description(one) == full_description(two), result
-        return "done"
-    assert change_times(one) == before, result
-    return "init refused" if adoption.returncode else "upgrade refused"
-
-
-def with_drawn_permissions():
-    rare = [508, 1666, 1713, 1799, 2014, 2131, 2455]  # Each once showed a wrong forecast.
-    outcomes = [expect_like_two_commands(seed) for seed in [*range(400), *rare]]
-    counts = [outcomes.count(it) for it in ["done", "init refused", "upgrade refused"]]
-    assert min(counts) >= 25, counts
-
-    for draw, count in [(draw_folder, 300), (draw_merge, 200)]:
-        codes = [expect_all_or_nothing(draw, seed) for seed in range(count)]
-        assert min(codes.count(0), codes.count(5)) >= count / 4, codes
-
-
-if not are_permissions_enforced():
-    skip("root's capabilities can't be given up here")
-
-try:
-    with_own_files()
-    if IS_ROOT:
-        with_other_users_files()
-        with_other_users_open_files()
-        with_drawn_permissions()
-finally:
-    shell(".", "chmod -R u+rwX .")  # so that the folder can be removed
+with enforced_permissions():
+    for each_case in CASES:
+        each_case()
