@@ -144,21 +144,64 @@ about twice as long, and seven times their size.
 
 ## Limits
 
-- A merge knows a record only by its key. A changed key counts as a deletion and an addition, so that
-  record gets no old values. A reused key counts as the same record, which gets the old one's values.
-- A number's spelling isn't information, so a rollback may give back 1.1 where the application has
-  written 1.10.
-- `init` doesn't follow a folder's links outside it. So it accepts, and breaks, an absolute link that
-  comes back in through another, unless that's the name that it was given for the folder.
-- A dry run with `--init` assumes that a missing folder could be made.
-- A data folder's `versions` is recognized by its real path, and so not where it's mounted a second time.
+**Backups, and other programs**
+
 - A backup that was made after an interrupted run brings back its `current.next`. The version that this
   leads to then counts as unfinished, and is removed. So finish the run before you make a backup.
+- If the folder is replaced by another while a run waits for its lock, the run goes on with the one that was
+  moved away. It can then exit with 0, though the folder that now has the name wasn't upgraded.
+- Records that are written beside `current`, as by a release from before this program, are ignored. Neither
+  `status` nor a later upgrade mentions them.
 - Linux only says whether a file is open for writing to its owner, or to root with CAP_LEASE, and only on a
   local disk. Otherwise an application that ignores the lock doesn't stop a commit. What it writes to its open
   file afterward lands in `versions/N-spared.K` and not in `current`, and nothing reports that write. Each
   such commit leaves one of those folders, until you remove it.
 - Apart from that, only the lock protects a write that comes after a commit's last look.
+- A record file that's open for writing is only noticed by a step that names it. So an upgrade can commit the
+  earlier steps under a running application, and then stop with exit code 4.
+- Upgrading a folder cancels the lock on any data folder inside it, so that folder's application has to lock
+  the outer one too.
+
+**Going back**
+
+- A merge knows a record only by its key. A changed key counts as a deletion and an addition, so that
+  record gets no old values. A reused key counts as the same record, which gets the old one's values.
+- Undoing a `move` that kept no files removes each record that it leaves with only its key, and the file if
+  that empties it. That includes a record and a file that were there before the move, if the application has
+  since given that record one of the moved fields.
+- A number's spelling isn't information, so a rollback may give back 1.1 where the application has
+  written 1.10.
+- A merge's memory grows with the number of values that its step dropped, and can be far more than seven times
+  the files' size. One of 16 MB, whose step moved ten short fields and dropped eight, takes 380 MB.
+
+**Privacy**
+
+- A rollback doesn't check who may read a file, so undoing a `move` can put values from a private file in a
+  public one, with no warning.
+- Kept files don't follow a later `chmod` of the current ones, so the values that a step dropped stay as
+  readable as they were.
+
+**Links and paths**
+
+- `init` doesn't follow a folder's links outside it. So it accepts, and breaks, an absolute link that
+  comes back in through another, unless that's the name that it was given for the folder.
+- A link to a file's real path, which has `versions/N` in it, leads nowhere after the next commit, and nothing
+  warns of that. Link through `current` instead.
+- A data folder's `versions` is recognized by its real path, and so not where it's mounted a second time.
+
+**What a dry run gets wrong**
+
+- A dry run with `--init` assumes that a missing folder could be made.
+- A file that's append-only or immutable (`chattr +a` or `+i`) passes a dry run, but stops the real one with
+  exit code 5, possibly after a commit. Later upgrades and rollbacks fail too, until you clear the flag on
+  that file, which may by then be in `versions/N-discarded`.
+- With a umask that takes rights from a folder's owner, such as 177, an ordinary user's dry run passes, but
+  the real run exits with 5. A umask of 077 works.
+- If an early step makes another user's file your own, a later `move` from it can be refused for its readers,
+  though the dry run passed. The folder is then left between two releases, with exit code 1.
+- After a killed `init`, unusual permissions on the `versions` that it left can mislead the check of
+  permissions. `upgrade --init` may refuse a folder that `init` and then `upgrade` would accept, or its dry
+  run may pass where the real run exits with 5.
 
 ## What's proved
 
@@ -191,7 +234,7 @@ Nothing proves that a run finishes.
   and ACLs, that each commit has had this trial, and that no safe move is refused. A rollback makes no
   such check.
 - **Permissions.** An upgrade or a rollback builds and removes no version until its check of permissions
-  has passed. That the check foresees each denial is only tested, and REVIEWS.md has cases that it gets wrong.
+  has passed. That the check foresees each denial is only tested, and Limits has cases that it gets wrong.
 - **Adoption.** `init` and `upgrade --init` only adopt a folder if their latest look found no marker
   directly in it. They only make or adopt one once it has passed the check for being part of a data folder.
   Which folders pass is only tested. An upgrade only makes or adopts a folder if you gave `--init`, and only
