@@ -1,46 +1,119 @@
 # migrate
 
-Carries an application's data folder through ordered format changes, one whole version at a time,
-and back again. Record files are JSON Lines. It runs on Linux, on a disk with hard and symbolic links.
+When an application changes the layout of its files, every user's data folder has to follow. You describe
+each change as a step, and `migrate` carries the folder through those steps, one whole version at a time. It
+can also take the folder back again. If a step discards something, the previous files are kept, and if a run
+is killed, the same command finishes the job.
 
-    stet build                  # writes tmp/main
-    cp -r example/data tmp/demo
-    tmp/main init tmp/demo      # the folder's files become version 1
-    tmp/main status tmp/demo example/steps.json
-    tmp/main upgrade tmp/demo example/steps.json --dry-run
-    tmp/main upgrade tmp/demo example/steps.json
-    cat tmp/demo/current/contacts.jsonl
-    tmp/main rollback tmp/demo example/steps.json --to 1
+Record files are JSON Lines, with one JSON object on each line. The program runs on Linux, on a disk with
+hard and symbolic links.
 
-`upgrade` tries every remaining step on the records, or those up to `--to VERSION`, and then commits
-them one by one. Each step is also undone on a copy. If that doesn't give the records back, the step
-keeps the previous files. After an interruption, run the same command again.
+It's proved that an upgrade keeps the previous files unless it can undo its step on them, and that a rollback
+only replaces newer records if it carries them back or sets them aside. What then happens on the disk, such
+as surviving a kill, is only tested. [What's proved](#whats-proved) has the details.
 
-An application's launcher needs just one command, whether the folder is new, has no version yet, or has one:
+## A first upgrade
 
-    tmp/main upgrade FOLDER STEPS --init
+Run `stet build`, which writes the program to tmp/main. The example is a folder with three people in it:
 
-With `--init`, a missing folder is made, and one with no version marker is adopted as `init` adopts it, and
-upgraded under the same lock. The run prints what `upgrade` would after `init`, and refuses what `init`
-refuses. `--to 1` only adopts the folder. The steps are tried first, so a dry run, or a run that's refused
-for the records or permissions, leaves the folder unadopted. Keep the steps file outside the folder, or it
-moves behind `current` with the rest.
+```console
+$ cp -r example/data tmp/demo
+$ cat tmp/demo/people.jsonl
+{"id":1,"name":"Ada Lovelace","mail":"ada@example.org","fax":"555 0101"}
+{"id":2,"name":"Émilie du Châtelet","mail":"emilie@example.org","language":"fr"}
+{"id":3,"name":"Hypatia"}
+```
 
-`init` and `--init` refuse a data folder's `versions` and every folder inside it, with exit code 2, except
-the application's own folders below `current`. To tell, they look for a marker in the folders above.
+example/steps.json has three steps. This is the first, which takes a folder from version 1 to version 2:
 
-`rollback` undoes each step, or restores the files that it kept. If that would lose something written
-since the upgrade, it refuses. With `--set-aside` it goes back anyway, and keeps the newer files,
-byte for byte. A change then leaves out each line that it can't read or undo, which would stop any other
-run. Of the records that repeat a `move`'s key, the first stays. Each line is listed before its step is
-committed, as `left out: FILE line N`, by its number in the set-aside copy. So is a line whose moved value
-has no record to go back to, though its other fields stay.
+```json
+{
+  "version": 2,
+  "about": "split names",
+  "changes": [
+    {"op": "rename", "file": "people.jsonl", "field": "mail", "to": "email"},
+    {"op": "split", "file": "people.jsonl", "field": "name", "separator": " ", "into": ["given", "family"]}
+  ]
+}
+```
 
-Before an upgrade or a rollback changes anything, it works out whether the folder's owners and permissions allow the
-whole run. If they don't, it exits with 5, and names the file and the cause. So does its dry run, even on
-a read-only copy. To know the user's rights, the program reads /proc/self/status and
-/proc/sys/fs/protected_hardlinks. Without them, it assumes that only root is privileged, and that hard
-links are protected.
+One command brings the folder up to date. From then on, the application opens its files through `current`.
+
+```console
+$ tmp/main upgrade tmp/demo example/steps.json --init
+at version 1 of 4, 3 steps remain
+tried step 2 (split names) on 3 records: loses nothing
+tried step 3 (forget fax numbers) on 3 records: can't be undone at people.jsonl line 1, so it keeps the previous files
+tried step 4 (keep contacts apart) on 3 records: loses nothing
+committed version 2 of 4, 2 steps remain
+committed version 3 of 4, 1 step remains
+committed version 4 of 4, up to date
+$ cat tmp/demo/current/people.jsonl
+{"id":1,"given":"Ada","family":"Lovelace","language":"en"}
+{"id":2,"given":"Émilie","language":"fr","family":"du Châtelet"}
+{"id":3,"given":"Hypatia","language":"en"}
+$ cat tmp/demo/current/contacts.jsonl
+{"person":1,"email":"ada@example.org","verified":false}
+{"person":2,"email":"emilie@example.org","verified":false}
+```
+
+Say that the application adds a person, and then you have to go back to the first layout. With `--merge`,
+the new record comes along, and Ada gets her fax number back.
+
+```console
+$ echo '{"id":4,"given":"Grace","family":"Hopper","language":"en"}' >> tmp/demo/current/people.jsonl
+$ tmp/main rollback tmp/demo example/steps.json --to 1 --merge
+at version 4 of 4, up to date
+tried undoing step 4 (keep contacts apart): loses nothing
+tried undoing step 3 (forget fax numbers): loses nothing
+tried undoing step 2 (split names): loses nothing
+committed version 3 of 4, 1 step remains
+merged: people.jsonl: 1 added, 0 changed, 0 deleted
+committed version 2 of 4, 2 steps remain
+committed version 1 of 4, 3 steps remain
+set aside: tmp/demo/versions/1/set-aside/kept-2.1
+$ cat tmp/demo/current/people.jsonl
+{"id":1,"name":"Ada Lovelace","mail":"ada@example.org","fax":"555 0101"}
+{"id":2,"name":"Émilie du Châtelet","language":"fr","mail":"emilie@example.org"}
+{"id":3,"name":"Hypatia"}
+{"id":4,"name":"Grace Hopper"}
+```
+
+## Everyday use
+
+| Command | What it does |
+|-|-|
+| `upgrade FOLDER STEPS` | It applies the steps that remain, or those up to `--to VERSION`. |
+| `rollback FOLDER STEPS --to VERSION` | It goes back to an earlier version. |
+| `status FOLDER STEPS` | It shows the folder's version, the steps that remain, and any folders for you to look at. |
+| `init FOLDER` | It adopts a plain folder, which means that its files move behind `current` as version 1. |
+
+Add `--dry-run` to an upgrade or a rollback to try it on the records without changing anything. After an
+interruption, run the same command again.
+
+**Launching an application.** A launcher needs the same two lines, whether the folder is missing, has no
+version yet, or has one:
+
+    tmp/main upgrade FOLDER STEPS --init &&
+      flock --shared FOLDER app
+
+`--init` first makes or adopts the folder if it has to. Keep the steps file outside the folder, or it moves
+behind `current` with the rest. The shared lock keeps the folder from being changed while the application
+runs. A run that needs to change it waits 10 seconds for the lock to end, or as long as `--wait` says. An
+upgrade with nothing to do doesn't wait, so a second window can start.
+
+**Upgrading.** An upgrade tries every step on the records before it commits any, so a record that doesn't fit
+stops it with nothing changed. Each step is also undone on a copy. If that doesn't give the records back,
+the step keeps the previous files.
+
+**Going back.** A rollback undoes each step, or restores the files that it kept. Records that were written
+since the upgrade are carried back where that loses nothing. Otherwise the rollback is refused, and you have
+two options, which can be combined:
+
+- `--merge` carries the newer records back through a step that kept files, and gives them what it discarded.
+- `--set-aside` goes back anyway, and keeps a copy of the newer files, byte for byte.
+
+**Exit codes.** A command that does its job exits with 0. Otherwise it exits with one of these:
 
 | Exit code | Meaning |
 |-|-|
@@ -52,10 +125,79 @@ links are protected.
 | 101 | The output couldn't be written, or the program has a bug. `status` says how far it got |
 | 141 | The output was a pipe that closed. That interrupts the run, as a kill does |
 
-## Merging
+## The steps file
 
-`rollback --merge` carries newer records back through a step that kept files, and restores what the step
-discarded. It only affects such a step if one of its files has changed since.
+The steps file is a JSON object with a list of `steps`, as in example/steps.json. Each step has the
+`version` that it leads to, counting from 2, a few words `about` it, and a list of `changes`. For a merge, it
+also needs `keys`, as in `"keys": {"people.jsonl": "id"}`. That gives the field that identifies the records of
+a file that the step names, as that field is named after the step.
+
+Each change has an `op`, the name of a `file`, and these members:
+
+| op | Members | What it does to each record | Reversible |
+|-|-|-|-|
+| `rename` | `field`, `to` | Renames the field | always |
+| `split` | `field`, `separator`, `into` | Cuts a string into two or more fields. The last gets the rest, and those with no part are left out | always |
+| `add` | `field`, `value` | Adds a new field | always |
+| `default` | `field`, `value` | Fills in an optional field where it's missing | unless a record already had that value |
+| `drop` | `field` | Removes the field | only if no record had it |
+| `move` | `fields`, `key`, `to_file`, and `to_key` if it differs | Moves the fields to the record of `to_file` with the same key, which is made if there's none | if it's clear which records were made, and where the fields came from |
+
+Nothing is overwritten: a record that already has a field which a `rename`, `split`, `add` or `move`
+would create stops the run. If a change's `file` exists neither before nor after its step, `upgrade` and
+its dry run warn of that on standard error, and go ahead.
+
+## What's in the folder
+
+    current -> versions/4/files   the version marker, through which the application opens its files
+    versions/4/files/             the record files, and whatever else the application has
+    versions/4/history.json       the steps that were applied
+
+A run may leave four other kinds of folder. `status` lists the last three by their paths, and the program
+never removes those, so that's up to you.
+
+- **Kept,** as in `versions/4/kept/2/`. It has version 2's files, because step 3 discarded something. Leave it
+  as it is. A rollback through that step uses it up, and is refused if you've changed or removed it.
+- **Set aside,** as in `versions/1/set-aside/version-4.1/`. It has the files as they were at version 4, when a
+  rollback couldn't carry all of them back. Find the lines that the run listed as `left out:`, or compare the
+  files with today's, and enter again what you still want. Then you can remove the folder. One that's named
+  `kept-2.1` has the kept files that a merge used. You only need it for old values that the merge didn't
+  give back, such as a deleted record's.
+- **Written late,** as in `versions/3-written-late.1/`. An application that ignored the lock wrote to version 3
+  as it was being replaced, so the run exited with 4. That write is in this folder's `files`, and not in
+  `current`. Close the application, run the command again, and enter the write again. Then remove the folder.
+- **Spared,** as in `versions/3-spared.1/`. This version may have records that no other has. Either it was left
+  when you copied a backup over the folder, or a commit couldn't tell whether an application had one of its
+  files open. Look in its `files` for anything that `current` lacks, enter that again, and remove the folder.
+
+The records in these folders have the layout of the version in the folder's name, so don't copy them into
+`current` unless it's at that version. A written-late or spared folder may also share files with `current`,
+through hard links, so don't edit it in place.
+
+An interrupted run can leave `current.next`, `versions/N-seen.json`, `versions/N-discarded` or a half-built
+version. Leave those for the next upgrade or rollback to clear away.
+
+## Fine points
+
+### Adopting a folder
+
+`upgrade --init` adopts a folder as `init` does, and upgrades it under the same lock. It prints what `upgrade`
+would after `init`, and refuses what `init` refuses. With `--to 1` it only adopts the folder. The steps are
+tried first, so a dry run, or a run that's refused for the records or permissions, leaves the folder unadopted.
+
+`init` and `--init` refuse a data folder's `versions` and every folder inside it, with exit code 2, except
+the application's own folders below `current`. To tell, they look for a marker in the folders above.
+
+### Lines that are left out
+
+A line that a change can't read or undo stops a rollback, unless you give `--set-aside`. The change then
+leaves that line out. Of the records that repeat a `move`'s key, the first stays. Each line is listed before
+its step is committed, as `left out: FILE line N`, by its number in the set-aside copy. So is a line whose
+moved value has no record to go back to, though its other fields stay.
+
+### Merging
+
+`rollback --merge` only affects a step that kept files, and only if one of its files has changed since.
 
 Today's records, as carried back through any later steps, are matched with the step's original result. A
 changed file is matched by the field that the step's `keys` give, which can be added or edited at any
@@ -79,56 +221,13 @@ repeated, or if applying the step again wouldn't give today's records. With `--s
 out and lists such lines, keeping the first of a repeated key, merges the rest, and sets the newer files
 aside as well. A key that's missing, null or repeated in the step's original result is always refused.
 
-## The folder
+### Permissions
 
-    current -> versions/4/files   the version marker, through which the application opens its files
-    versions/4/files/             the record files, and whatever else the application has
-    versions/4/history.json       the steps that were applied
-    versions/4/kept/2/            version 2's files, if step 3 lost something
-    versions/4/set-aside/         newer files that a rollback couldn't carry back, and merged kept files
-    versions/3-seen.json          what a commit saw of version 3, until it has had its last look
-    versions/3-discarded/         version 3, from its last look until it's been removed
-    versions/3-written-late.1/    version 3, if an application wrote to it as it was replaced
-    versions/3-spared.1/          version 3, if it may have records that no other has
-
-A version is built and synced beside the current one, and then one rename of the marker commits it.
-The application should hold a shared `flock` on the folder while it runs, as with
-`flock --shared FOLDER app`. The runner waits 10 seconds for that to end, or as long as `--wait` says.
-An upgrade that has no step to apply, and nothing to clear away or spare, doesn't wait for shared locks, so a
-second window can start. It also stops waiting if another run does all its work.
-
-A commit also looks for an application that ignores the lock, before and after the marker moves. If the
-last look finds a write, the old version is kept as `versions/N-written-late.K`, and the run names it
-and exits with 4. If the run is killed or fails first, the next upgrade or rollback does that, and the
-one after carries on. `status` lists those folders as `written late:` until you remove them.
-
-A version is only removed if a run was building or replacing it. Any other that the marker doesn't select is
-spared, such as the newer one that's left when you copy a backup over the folder. The next upgrade or
-rollback renames it `versions/N-spared.K`, says so on standard error, and carries on. The program never
-removes that folder. `status` lists each as `spared:`, whether or not it's been renamed yet.
-
-A commit also spares the old version if it can't tell whether a record file that it replaces is open for
-writing. It says why, and still exits with 0.
-
-## The steps file
-
-See example/steps.json. Steps are numbered from 2, and each has an `about` and a list of `changes`.
-It may have `"keys": {"people.jsonl": "id"}`, which gives the field that identifies the records of a file
-that it names, as that field is named after the step.
-Each change has an `op`, the name of a `file`, and these:
-
-| op | Members | What it does to each record | Reversible |
-|-|-|-|-|
-| `rename` | `field`, `to` | Renames the field | always |
-| `split` | `field`, `separator`, `into` | Cuts a string into two or more fields. The last gets the rest, and those with no part are left out | always |
-| `add` | `field`, `value` | Adds a new field | always |
-| `default` | `field`, `value` | Fills in an optional field where it's missing | unless a record already had that value |
-| `drop` | `field` | Removes the field | only if no record had it |
-| `move` | `fields`, `key`, `to_file`, and `to_key` if it differs | Moves the fields to the record of `to_file` with the same key, which is made if there's none | if it's clear which records were made, and where the fields came from |
-
-Nothing is overwritten: a record that already has a field which a `rename`, `split`, `add` or `move`
-would create stops the run. If a change's `file` exists neither before nor after its step, `upgrade` and
-its dry run warn of that on standard error, and go ahead.
+Before an upgrade or a rollback changes anything, it works out whether the folder's owners and permissions
+allow the whole run. If they don't, it exits with 5, and names the file and the cause. So does its dry run,
+even on a read-only copy. To know the user's rights, the program reads /proc/self/status and
+/proc/sys/fs/protected_hardlinks. Without them, it assumes that only root is privileged, and that hard
+links are protected.
 
 An upgrade whose `move` would carry a value is refused, with exit code 1, unless everyone who may read
 `to_file` is sure to be able to read `file`. That goes by the two files' owners, groups, modes and ACLs,
@@ -137,6 +236,24 @@ owner and group. 600 to 640 is refused, and so are 604 to 644, and 640 to 640 in
 one more reader in its ACL. An owner always counts as a reader, and so does whoever runs the upgrade.
 The owner of `to_file` is the one that it will have afterward, which is that user unless they're root.
 A rollback makes no such check.
+
+### Commits, and applications that ignore the lock
+
+A version is built and synced beside the current one, and then one rename of the marker commits it. An
+upgrade only needs the folder to itself if it has a step to apply, or something to clear away or spare. It
+stops waiting for the lock if another run does all that work.
+
+A commit looks for an application that ignores the lock, before the marker moves and once more afterward. If
+that last look finds a write, the old version is renamed `versions/N-written-late.K`, and the run names it and
+exits with 4. If the run is killed or fails first, the next upgrade or rollback does that, and the one after
+carries on. If a commit can't tell whether a record file that it replaces is open for writing, it renames the
+old version `versions/N-spared.K`, says why, and still exits with 0.
+
+A version is only removed if a run was building or replacing it. Any other that the marker doesn't select is
+spared. The next upgrade or rollback renames it, says so on standard error, and carries on. `status` lists it
+as `spared:` whether or not it's been renamed yet.
+
+### Time and memory
 
 The files that the steps name are held in memory, at about five times their size. A million records
 (110 MB) take 20 to 40 seconds to go through the example's three steps. Going back with a merge takes
