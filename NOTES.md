@@ -23,36 +23,15 @@
 11. No version is committed, removed or spared while my application holds the folder's lock.
 
 ## Other rules
+
+### Records and steps
 - Information is every field and value, the order of the records, and whether a file exists. Spacing,
   escapes and the order of an object's fields aren't.
-- `init` takes a folder's files to be version 1, and moves them all behind `current`. For a new user
-  it makes an empty folder, which `upgrade` then takes to the latest version.
-- `init` refuses a folder that already has something else named `current`, `current.next` or
-  `versions`, or a link that would lead elsewhere afterward: a relative one that leaves the folder, or
-  an absolute one that enters it.
-- `upgrade --init` tries the steps before it adopts a folder, and prints nothing until it has adopted it
-  or been refused. So a refusal names a file where it still is, and not in `versions/1/files`. A wrong
-  steps file or `--to` leaves the folder unadopted too, and the steps file is checked first.
-- A folder with no marker whose real path ends in `versions/N/files` is refused, with exit code 2.
-- For `init` and `--init`, a folder counts as a data folder if its `current` or `current.next` is a link to
-  `versions/N/files`. They also refuse a path inside its `versions` that's missing, or has a marker of its own.
-- A run was building the version that `current.next` leads to. It was replacing one that has an
-  `N-seen.json`, if `current.next` has gone. What an earlier release left with neither is spared.
-- A spared folder's path is printed just before it's renamed, so a run that's killed then has printed it,
-  and the next does again. A dry run doesn't mention it.
-- Kept files are removed by the rollback that restores them, and set aside by one that merges. Set-aside
-  files and written-late folders are never removed.
+- A step names only top-level fields, and only regular files that are directly in `current`.
+- A step's changes can't be edited once a folder has had them, though its `about` can.
 - A record file that doesn't exist has no records, and a record without the field is left alone by a
   `rename`, `split`, `drop` or `move`.
-- A step names only top-level fields, and only regular files that are directly in `current`.
 - A line that isn't one JSON object, or that repeats a field's name, can't be read.
-- `merged:` and `left out:` lines are printed just before the marker moves, so a run that's killed then
-  may have printed them without committing. A dry run prints no `left out:` lines, and nor does a step
-  that restores kept files.
-  A rollback that stops early prints no `set aside:` lines, but `status` and the next rollback do.
-- A line whose moved value has no record to go back to is listed once, and only if its step sets the
-  newer files aside. It isn't listed if the value did go back, to a line that another change then left out.
-  `tried undoing` names the first line that's left out whole, or else the first difference.
 - A file that a step names is rewritten as compact JSON with LF endings. Numbers keep their spelling.
   Any other hard link to it keeps the old records.
 - A `split` gives a null to its first field, and refuses anything else that isn't a string, or has
@@ -61,8 +40,49 @@
   it removes only the step's own spelling. That release can't read the history of a step applied since.
 - A `move` refuses a record that has something to move if its key is missing, null or repeated. The
   keys 1 and 1.0 are the same, and "1" is another.
+
+### Adoption
+- `init` makes a missing folder, as an empty version 1.
+- `init` refuses a folder that already has something else named `current`, `current.next` or
+  `versions`, or a link that would lead elsewhere afterward: a relative one that leaves the folder, or
+  an absolute one that enters it.
+- A folder counts as a data folder if its `current` or `current.next` is a link to `versions/N/files`.
+  `init` and `--init` refuse a path inside its `versions` even if that's missing, or has a marker of its own.
+  Every command refuses a folder with no marker whose real path ends in `versions/N/files`, with exit code 2.
+- `upgrade --init` prints nothing until it has adopted the folder or been refused. A refusal names a file
+  where it still is, and not in `versions/1/files`. A wrong steps file or `--to` leaves the folder
+  unadopted, and the steps file is checked first.
+- An adoption exits with 4, and applies no step, if a file is saved or made while it runs. If the marker
+  hadn't been made yet, the next one adopts that file. Otherwise it stays beside `current`, or as
+  `versions/original-N` if the run is killed just then.
+
+### Rollbacks and merges
+- Restoring kept files takes back all the files that the step names, so a write to any of them since
+  needs `--merge` or `--set-aside`. Other files keep their newer contents.
+- For a merge, a file has changed if it was made or removed, or if its records or their order differ. A
+  file that was removed stays removed, and its records count as deleted.
+- A merge judges whether a record has a field, had it or existed at the change that it's undoing. So if
+  a step drops a field and then adds it anew, the old value comes back.
+- A moved and dropped value that can't go back to its own record stays in the set-aside files. The dropped
+  key of a record that a move made goes back to that record, and undoing an earlier move gives it to no other.
+- `--merge --set-aside` only sets the newer files aside if the merge would otherwise be refused.
+
+### What's printed
+- A failed run keeps the versions that it had committed, and has printed what remains after each. A rollback
+  that stops early prints no `set aside:` lines, but `status` and the next rollback do.
+- `merged:` and `left out:` lines are printed just before the marker moves, and a spared folder's path just
+  before it's renamed. So a run that's killed then has printed them without doing it, and the next prints
+  them again.
+- A dry run prints no `left out:` lines, and doesn't mention a version that's to be spared. A step that
+  restores kept files prints no `left out:` lines either.
+- A line whose moved value has no record to go back to is listed once, and only if its step sets the
+  newer files aside. It isn't listed if the value did go back, to a line that another change then left out.
+  `tried undoing` names the first line that's left out whole, or else the first difference.
+
+### Permissions
 - A file that a `move` makes gets the permissions of the file that it moves from. One that exists keeps
-  its own. Folders keep their owner, mode and ACLs, but not their times or other extended attributes.
+  its own, and a merged file has those of today's. `set-aside/kept-N.K` and its files have those of `kept/N`
+  and its files. Folders keep their owner, mode and ACLs, but not their times or other extended attributes.
 - Only root can give files away, so for anyone else each folder, and each file that's rewritten, kept
   or set aside, becomes their own. A run, `init` included, is refused if that user can't keep a group
   that has rights of its own, couldn't read or enter their own copy, can't link another user's file, or
@@ -71,32 +91,16 @@
 - In a sticky folder that everyone may write to, a record file is refused if it has a second hard link,
   or belongs to neither the user nor the folder's owner. A spared version's link doesn't count, but such a
   file is rewritten with no extended attributes except its ACL.
-- A step's changes can't be edited once a folder has had them, though its `about` and `keys` can.
-- Restoring kept files takes back all the files that the step names, so a write to any of them since
-  needs `--merge` or `--set-aside`. Other files keep their newer contents. A kept file that was changed
-  or removed stops the rollback, even a merge.
-- For a merge, a file has changed if it was made or removed, or if its records or their order differ. A
-  file that was removed stays removed, and its records count as deleted.
-- A merge judges whether a record has a field, had it or existed at the change that it's undoing. So if
-  a step drops a field and then adds it anew, the old value comes back.
-- A value that one step moved and then dropped goes back only to its own record. Otherwise it stays in
-  the set-aside files, and the line's other fields go back as usual. The dropped key of a record that a
-  move made goes back to that record, and undoing an earlier move gives it to no other.
-- A merged file has the permissions of today's. `set-aside/kept-N.K` and its files have those of `kept/N`
-  and its files.
-- `--merge --set-aside` only sets the newer files aside if the merge would otherwise be refused.
-- If an application that ignores the lock changes files during a commit, or is seen to have a record file
-  open for writing, the commit is refused. If that's only seen after the marker has moved, the old version
-  stays as `versions/N-written-late.K`, with the first free K, and the run exits with 4.
-- If a commit that can't tell whether a file is open is interrupted, the next upgrade or rollback asks
-  again, with its own user's rights. Until then, `status` calls the old version an interrupted run's.
-- An interrupted commit's last look is made by the next upgrade or rollback, before it tries any step,
-  and not by a status or a dry run. A folder that was copied in between has other inodes, and so counts
-  as written late.
+
+### Other programs, and interrupted runs
 - An upgrade of a folder that's past its target, with nothing to clear away, is refused without waiting for
-  shared locks. A rollback and `init` always wait for them, and so does an upgrade of a folder with no marker.
-- A failed run keeps the versions that it had committed, and has printed what remains after each.
-- `init` exits with 4 if a file is saved or made while it runs. If the marker hadn't been made yet, the
-  next `init` adopts that file. Otherwise it stays beside `current`, or as `versions/original-N` if
-  `init` is killed just then. Nothing reports a file that's saved beside `current` after a kill.
-  `upgrade --init` adopts a folder in the same way, and applies no step if that ends with 4.
+  shared locks.
+- A commit is refused if, before the marker moves, it finds that an application has changed the files or
+  has a record file open for writing.
+- A run was building the version that `current.next` leads to. It was replacing one that has an
+  `N-seen.json`, if `current.next` has gone. What an earlier release left with neither is spared.
+- The next upgrade or rollback ends an interrupted commit, and makes its last look before it tries any step.
+  It asks again, with its own user's rights, whether a replaced file is open. Until then, `status` calls the
+  old version an interrupted run's. A folder that was copied in between has other inodes, and so counts as
+  written late.
+- The K in the name of a written-late, spared or set-aside folder is the first that's free.
