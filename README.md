@@ -416,6 +416,6 @@ marker moves. Where it can't tell, it spares the old version.
 - Adopting each kind of folder that a data folder has, by seven spellings of its path.
 - Which symbolic links `init` refuses, against where the kernel says that they lead.
 - The built program with an ordinary user's rights, on read-only and unreadable files. Under root, the
-  script gives up every capability instead of changing user, and also tries another user's files, and
+  scripts give up every capability instead of changing user, and also try another user's files, and
   drawn owners, modes and ACLs. Each run has to finish or touch nothing, and its dry run has to agree.
 - Which moves are refused, on drawn permissions, against a model that tries every user and group.
