@@ -1,19 +1,18 @@
 #!/usr/bin/env python3
 """Runs the built program as an ordinary user, on folders with drawn owners, modes and ACLs."""
-import errno
 import os
 import random
 import re
 import shutil
 import subprocess
 
-from helpers import IS_ROOT, STEPS, set_acl, skip
+from helpers import IS_ROOT, STEPS, skip
 from ordinary_user import (
     STRANGER,
     UNPRIVILEGED,
     change_times,
     create,
-    describe,
+    draw_permissions,
     enforced_permissions,
     expect_version,
     migrate,
@@ -58,22 +57,6 @@ def draw_merge(rng, folder):
     migrate("upgrade", folder, STEPS, "--to", str(rng.randint(3, 4)))
     shell(folder, rng.choice(["sed -i 3d", "echo torn >>"]) + " current/people.jsonl")
     return ["rollback", folder, STEPS, "--to", str(rng.randint(1, 2)), "--merge", "--set-aside"]
-
-
-def draw_permissions(rng, path):
-    os.lchown(path, rng.choice([0, STRANGER]), rng.choice([os.getegid(), os.getegid(), STRANGER]))
-    if os.path.islink(path):
-        return
-    is_folder = os.path.isdir(path)
-    rights = [7, 7, 7, 7, 7, 7, 5, 5, 6, 3, 0] if is_folder else [6, 6, 6, 7, 4, 4, 2, 0]
-    owner, group, other, named = rng.choices(rights, k=4)
-    os.chmod(path, rng.choice([0, 0, 0, 1, 1, 2, 4]) << 9 | owner << 6 | group << 3 | other)
-    if rng.random() < 0.15:
-        kind = rng.choice(["access", "default"]) if is_folder else "access"
-        try:
-            set_acl(path, kind, owner=owner, users={0: named}, group=group, mask=7, others=other)
-        except OSError as error:
-            assert error.errno == errno.EOPNOTSUPP, error
 
 
 def readable_files(folder):
@@ -126,65 +109,10 @@ def expect_all_or_nothing(draw, seed):
     return result.returncode
 
 
-def draw_plain_folder(seed, folder):
-    """Makes a folder with no marker, and returns a version for it and the rights to run with."""
-    rng = random.Random(seed)
-    create(folder, "mkdir -p album/2020 empty; echo photo > album/2020/1.png; ln -s album latest")
-    if rng.random() < 0.5:
-        shell(folder, "touch contacts.jsonl; chmod 600 contacts.jsonl")
-    if rng.random() < 0.2:
-        shell(folder, "ln people.jsonl album/twin")
-    if rng.random() < 0.3:
-        shell(folder, "chmod 1777 .")
-    if rng.random() < 0.2:  # as a killed init leaves it
-        shell(folder, "mkdir -p versions/1/files; ln people.jsonl versions/1/files")
-        shell(folder, "ln -s versions/1/files current.next")
-
-    paths = rng.sample(paths_in(folder), rng.randint(0, 2))
-    for path in paths + rng.sample([folder, f"{folder}/people.jsonl"], rng.randint(0, 2)):
-        draw_permissions(rng, path)
-    cannot_give_away = ["setpriv", "--bounding-set=-chown", "--inh-caps=-all"]
-    return str(rng.randint(1, 4)), rng.choice([UNPRIVILEGED] * 4 + [[], cannot_give_away])
-
-
-def expect_like_two_commands(seed):
-    """--init leaves what init and then upgrade do, or touches nothing if either is refused."""
-    one, two = f"one-{seed}", f"two-{seed}"
-    target, rights = draw_plain_folder(seed, one)
-    draw_plain_folder(seed, two)
-    adoption = run("init", two, rights=rights)
-    upgrade = ["upgrade", two, STEPS, "--to", target]
-    expected = adoption if adoption.returncode else run(*upgrade, rights=rights)
-
-    before = change_times(one)
-    command = ["upgrade", one, STEPS, "--to", target, "--init"]
-    dry_run = run(*command, "--dry-run", rights=rights)
-    assert change_times(one) == before, dry_run
-    result = run(*command, rights=rights)
-    assert dry_run.returncode == result.returncode == expected.returncode, (dry_run, expected)
-    assert result.stdout == expected.stdout, (result, expected)
-
-    # A refused upgrade names a file where it is.
-    message = expected.stderr.replace(two, one)
-    if adoption.returncode == 0:
-        message = message.replace("/versions/1/files", "")
-    assert result.stderr == message, (result, expected)
-    if result.returncode == 0:
-        assert describe(one) == describe(two), result
-        return "done"
-    assert change_times(one) == before, result
-    return "init refused" if adoption.returncode else "upgrade refused"
-
-
 if not IS_ROOT:
     skip("only root can give files to another user")
 
 with enforced_permissions():
-    rare = [508, 1666, 1713, 1799, 2014, 2131, 2455]  # Each once showed a wrong forecast.
-    outcomes = [expect_like_two_commands(seed) for seed in [*range(400), *rare]]
-    counts = [outcomes.count(it) for it in ["done", "init refused", "upgrade refused"]]
-    assert min(counts) >= 25, counts
-
     for draw, count in [(draw_folder, 300), (draw_merge, 200)]:
         codes = [expect_all_or_nothing(draw, seed) for seed in range(count)]
         assert min(codes.count(0), codes.count(5)) >= count / 4, codes

@@ -4,12 +4,13 @@ Under root it stays the same user, and gives up every capability.
 """
 import collections
 import contextlib
+import errno
 import os
 import shutil
 import stat
 import subprocess
 
-from helpers import EXAMPLE, IS_ROOT, PROGRAM, skip
+from helpers import EXAMPLE, IS_ROOT, PROGRAM, set_acl, skip
 
 UNPRIVILEGED = ["setpriv", "--bounding-set=-all", "--inh-caps=-all"] if IS_ROOT else []
 STRANGER = 54321  # a user and a group that only own files
@@ -94,3 +95,19 @@ def expect_version(folder, version):
     assert os.readlink(f"{folder}/current") == f"versions/{version}/files"
     assert sorted(os.listdir(folder)) == ["current", "versions"]
     assert os.listdir(f"{folder}/versions") == [str(version)]
+
+
+def draw_permissions(rng, path):
+    os.lchown(path, rng.choice([0, STRANGER]), rng.choice([os.getegid(), os.getegid(), STRANGER]))
+    if os.path.islink(path):
+        return
+    is_folder = os.path.isdir(path)
+    rights = [7, 7, 7, 7, 7, 7, 5, 5, 6, 3, 0] if is_folder else [6, 6, 6, 7, 4, 4, 2, 0]
+    owner, group, other, named = rng.choices(rights, k=4)
+    os.chmod(path, rng.choice([0, 0, 0, 1, 1, 2, 4]) << 9 | owner << 6 | group << 3 | other)
+    if rng.random() < 0.15:
+        kind = rng.choice(["access", "default"]) if is_folder else "access"
+        try:
+            set_acl(path, kind, owner=owner, users={0: named}, group=group, mask=7, others=other)
+        except OSError as error:
+            assert error.errno == errno.EOPNOTSUPP, error
